@@ -1,5 +1,6 @@
 // Days are counted from 1 January 1970. A night has the number of the day on whose evening it
 // begins, so no rule depends on a time zone or on the clocks changing.
+import json { Json }
 import time
 
 pub const first_year = 2000
@@ -20,8 +21,11 @@ pub table Weekday | label: Str  | short: Str {
   sunday          | "Sunday"    | "Sun"
 }
 
+pub Weekday is Json
+
 // A run of nights, which includes both of its ends.
 pub data Span { first: Int, last: Int } where first <= last
+pub Span is Json
 
 pub fn Span.size(self) -> Int { @last - @first + 1 }
 pub fn Span.has(self, night: Int) -> Bool { @first <= night <= @last }

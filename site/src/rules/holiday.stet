@@ -1,0 +1,74 @@
+// Holidays and school breaks, and whose turn each one is.
+import json { Json }
+import ./pattern { Home }
+import ./timing { Timing, Turn }
+
+pub type Sharing =
+  | alternate(even_years: Home)
+  // If there's an odd night, it belongs to the first half.
+  | halves(first_in_even_years: Home)
+  | always(Home)
+  // School may be closed, but the nights stay as they would have been.
+  | as_usual
+
+pub table School | label: Str {
+  closed         | "Closed"
+  closes_after   | "Open on the first day, then closed"
+  open           | "Open as usual"
+}
+
+// `only` has the id of the one child whose holiday this is, as for a birthday.
+pub data Holiday {
+  key id: Int = 0,
+  name: Text,
+  timing: Timing,
+  sharing: Sharing,
+  school: School = :closed,
+  only: Int? = none,
+}
+
+pub Holiday is Json
+
+pub fn Sharing.home(self, turn: Turn, night: Int) -> Home? {
+  match self {
+    :alternate(home) => by_year(home, turn.year)
+    :halves(home) => {
+      is_first_half = night - turn.span.first <= turn.span.last - night
+      by_year(if is_first_half { home } else { home.other() }, turn.year)
+    }
+    :always(home) => home
+    :as_usual => none
+  }
+}
+
+fn by_year(even_years: Home, year: Int) -> Home {
+  if year % 2 == 0 { even_years } else { even_years.other() }
+}
+
+// Nobody has an alternating holiday, or the start of a split one, two years running.
+pub proof fn turns_alternate(home: Home, this: Turn, next: Turn, night: Int, next_night: Int) {
+  require next.year == this.year + 1
+  claim Sharing.alternate(home).home(this, night) is not none
+  claim Sharing.alternate(home).home(this, night) != Sharing.alternate(home).home(next, next_night)
+  claim Sharing.halves(home).home(this, this.span.first)
+    != Sharing.halves(home).home(next, next.span.first)
+}
+
+pub fn Holiday.turn_on(self, child: Int, night: Int) -> Turn? {
+  if @only is some(id) and id != child { return none }
+  @timing.turn_on(night)
+}
+
+// The home that this holiday gives a child that night, if it gives one.
+pub fn Holiday.home(self, child: Int, night: Int) -> Home? {
+  @sharing.home(try @turn_on(child, night), night)
+}
+
+pub fn Holiday.closes_school(self, child: Int, day: Int) -> Bool {
+  turn = @turn_on(child, day) else return false
+  match @school {
+    :closed => true
+    :closes_after => day > turn.span.first
+    :open => false
+  }
+}

@@ -1,0 +1,67 @@
+// When a holiday or a school break falls in each year.
+import json { Json }
+import time
+import ./days { Span, Weekday }
+
+pub const max_nights = 120
+pub const max_offset = 30
+
+pub type Length = Int where 1 <= it <= max_nights, "Enter from 1 to 120 nights."
+pub type Offset = Int where -max_offset <= it <= max_offset
+
+pub type Week = first | second | third | fourth | last
+
+// The day that a holiday is counted from. One that's `by_hand` has only the dates that are entered.
+pub type Anchor =
+  | date(month: time.Month, day: time.Day)
+  | weekday(week: Week, weekday: Weekday, month: time.Month)
+  | easter
+  | by_hand
+
+// Schools publish their dates a year at a time, so `exceptions` can replace the rule in any year.
+pub data Timing {
+  anchor: Anchor,
+  offset: Offset = 0,
+  nights: Length = 1,
+  exceptions: Map<days.Year, Span> = Map(),
+} where every year, span in exceptions { suits(span, year) }
+
+pub Timing is Json
+
+// Whether a holiday of this year may have these dates.
+pub fn suits(span: Span, year: days.Year) -> Bool {
+  whole = days.whole_year(year)
+  whole.first - max_offset <= span.first <= whole.last + max_offset
+    and span.last < span.first + max_nights
+}
+
+fn Anchor.day_in(self, year: Int) -> Int? {
+  match self {
+    :date(month, day) => days.day_of(year, month, day)
+    :weekday(:last, weekday, month) => days.on_or_after(days.day_of(year, month, 31) - 6, weekday)
+    :weekday(week, weekday, month) =>
+      days.on_or_after(days.day_of(year, month, 1) + 7 * Int(week), weekday)
+    :easter => days.easter(year)
+    :by_hand => none
+  }
+}
+
+pub fn Timing.span_in(self, year: Int) -> Span? {
+  if days.Year.of(year) is some(known) and @exceptions.get(known) is some(span) { return span }
+  first = (try @anchor.day_in(year)) + @offset
+  Span { first, last: first + @nights - 1 }
+}
+
+// One year's turn of a holiday. A winter break that runs into January still has December's year.
+pub data Turn { year: Int, span: Span }
+
+pub fn Timing.turn_on(self, night: Int) -> Turn? {
+  year = days.year_of(night)
+  for candidate in [year, year - 1, year + 1] {
+    if @span_in(candidate) is some(span) and span.has(night) {
+      return Turn { year: candidate, span }
+    }
+  }
+
+  none
+}
