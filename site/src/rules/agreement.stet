@@ -74,17 +74,14 @@ pub fn Agreement.place(self, child: Child, night: Int) -> Placement {
   claim result.home == (swapped else (on_holiday else child.pattern.home(night)))
   claim (result.layer == :pattern) == (swapped is none and on_holiday is none)
 
+  // However many holidays and swaps have come before it, any other night is just where it would
+  // have been without them.
+  spec is_ordinary = every holiday in @holidays { holiday.timing.turn_on(night) is none }
+  claim if is_ordinary and swapped is none { result.home == child.pattern.home(night) }
+
   if @swap_home(child.id, night) is some(home) { return Placement { home, layer: :swap } }
   if @holiday_home(child.id, night) is some(home) { return Placement { home, layer: :holiday } }
   Placement { home: child.pattern.home(night), layer: :pattern }
-}
-
-// However many holidays and swaps have come before it, any other night is just where it would have
-// been without them.
-pub proof fn nothing_shifts_the_pattern(agreement: Agreement, child: Child, night: Night) {
-  require every holiday in agreement.holidays { holiday.timing.turn_on(night) is none }
-  require every swap in agreement.swaps { not swap.moves.has((child.id, night)) }
-  claim agreement.place(child, night).home == child.pattern.home(night)
 }
 
 pub fn Agreement.is_school_day(self, child: Child, day: Int) -> Bool {
