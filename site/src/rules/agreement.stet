@@ -35,28 +35,34 @@ pub fn moved_to(moves: Moves, child: Int, night: Int) -> Home? {
   moves.get((child, try Night.of(night)))
 }
 
-pub fn Agreement.swap_home(self, child: Int, night: Int) -> Home? {
-  claim (result is none) == every swap in @swaps { moved_to(swap.moves, child, night) is none }
-  claim result is none or any i, swap in @swaps {
-    moved_to(swap.moves, child, night) == result
-      and every later in i + 1..@swaps.size { moved_to(@swaps[later].moves, child, night) is none }
-  }
-
-  for swap in reverse @swaps {
-    if moved_to(swap.moves, child, night) is some(home) { return home }
-  }
-
-  none
+spec fn latest_move(swaps: [Swap], child: Int, night: Int) -> Home? {
+  latest = try swaps.last()
+  if moved_to(latest.moves, child, night) is some(home) { return home }
+  latest_move(swaps[..swaps.size - 1], child, night)
 }
 
-pub fn Agreement.holiday_home(self, child: Int, night: Int) -> Home? {
-  claim (result is none) == every holiday in @holidays { holiday.home(child, night) is none }
-  claim result is none or any i, holiday in @holidays {
-    holiday.home(child, night) == result
-      and every earlier in 0..i { @holidays[earlier].home(child, night) is none }
+fn swap_home(swaps: [Swap], child: Int, night: Int) -> Home? {
+  claim result == latest_move(swaps, child, night)
+  claim (result is none) == every swap in swaps { moved_to(swap.moves, child, night) is none }
+
+  var found: Home? = none
+  for at, swap in swaps {
+    invariant found == latest_move(swaps[..at], child, night)
+
+    if moved_to(swap.moves, child, night) is some(home) { found = home }
   }
 
-  for holiday in @holidays {
+  found
+}
+
+pub fn holiday_home(holidays: [Holiday], child: Int, night: days.Day) -> Home? {
+  claim (result is none) == every holiday in holidays { holiday.home(child, night) is none }
+  claim result is none or any i, holiday in holidays {
+    holiday.home(child, night) == result
+      and every earlier in 0..i { holidays[earlier].home(child, night) is none }
+  }
+
+  for holiday in holidays {
     if holiday.home(child, night) is some(home) { return home }
   }
 
@@ -68,9 +74,11 @@ pub type Layer = pattern | holiday | swap
 // The one home that a child has on a night, and the layer that decided it.
 pub data Placement { home: Home, layer: Layer }
 
-pub fn Agreement.place(self, child: Child, night: Int) -> Placement {
-  spec swapped = @swap_home(child.id, night)
-  spec on_holiday = @holiday_home(child.id, night)
+pub fn Agreement.place(self, child: Child, night: days.Day) -> Placement {
+  claim never panics
+
+  spec swapped = swap_home(@swaps, child.id, night)
+  spec on_holiday = holiday_home(@holidays, child.id, night)
   claim result.home == (swapped else (on_holiday else child.pattern.home(night)))
   claim (result.layer == :pattern) == (swapped is none and on_holiday is none)
 
@@ -79,9 +87,34 @@ pub fn Agreement.place(self, child: Child, night: Int) -> Placement {
   spec is_ordinary = every holiday in @holidays { holiday.timing.turn_on(night) is none }
   claim if is_ordinary and swapped is none { result.home == child.pattern.home(night) }
 
-  if @swap_home(child.id, night) is some(home) { return Placement { home, layer: :swap } }
-  if @holiday_home(child.id, night) is some(home) { return Placement { home, layer: :holiday } }
+  if swap_home(@swaps, child.id, night) is some(home) { return Placement { home, layer: :swap } }
+  if holiday_home(@holidays, child.id, night) is some(home) {
+    return Placement { home, layer: :holiday }
+  }
+
   Placement { home: child.pattern.home(night), layer: :pattern }
+}
+
+// A move can come to change nothing, as when another proposal for that night is agreed first.
+fn Agreement.is_change(self, child: Int, night: Night, home: Home) -> Bool {
+  @children.any(it => it.id == child and @place(it, night).home != home)
+}
+
+// Adds the latest swap. It keeps only the nights that the parents were shown to change.
+pub fn Agreement.add_swap(edit self, swap: Swap) {
+  spec was = old self
+  claim identical(self, Agreement { ..was, swaps: @swaps })
+  claim every child in was.children {
+    every night: Night {
+      @place(child, night).home
+        == (moved_to(swap.moves, child.id, night) else was.place(child, night).home)
+    }
+  }
+
+  var moves = swap.moves
+  moves.retain((key, home) => @is_change(key.0, key.1, home))
+  @swaps.push(Swap { ..swap, moves })
+  prove identical(@swaps[..@swaps.size - 1], was.swaps[..])
 }
 
 pub fn Agreement.is_school_day(self, child: Child, day: Int) -> Bool {

@@ -8,6 +8,9 @@ pub const last_year = 2099
 
 pub type Year = Int where first_year <= it <= last_year
 
+// Any day that has a date.
+pub type Day = time.DayNumber
+
 // A night in one of the years that the calendar can show.
 pub type Night = Int where 10_957 <= it <= 47_481
 
@@ -35,12 +38,12 @@ pub fn Span.nights(self) -> List<Int> { List.filled_by(@size(), i => @first + i)
 pub fn between(a: Int, b: Int) -> Span { Span { first: min(a, b), last: max(a, b) } }
 
 // A date past the end of its month, such as 29 February in most years, means the month's last day.
-pub fn day_of(year: Int, month: time.Month, day: time.Day) -> Int {
+pub fn day_of(year: time.Year, month: time.Month, day: time.Day) -> Day {
   time.Date { year, month, day: min(day, time.days_in_month(year, month)) }.day_number()
 }
 
-pub fn date_of(day: Int) -> time.Date { time.Date.from_day_number(day) }
-pub fn year_of(day: Int) -> Int { date_of(day).year }
+pub fn date_of(day: Day) -> time.Date { time.Date.from_day_number(day) }
+pub fn year_of(day: Day) -> Int { date_of(day).year }
 
 // Day 0 was a Thursday.
 pub fn weekday_of(day: Int) -> Weekday { Weekday.all[(day + 3).floor_mod(7)] }
@@ -62,7 +65,7 @@ pub fn whole_years(first: Int, last: Int) -> Span {
 pub fn whole_year(year: Int) -> Span { whole_years(year, year) }
 
 // Western Easter Sunday, by the Gregorian computus as Meeus gives it.
-pub fn easter(year: Int) -> Int {
+pub fn easter(year: time.Year) -> Int {
   (golden, century, rest) = (year % 19, year / 100, year % 100)
   lunar_shift = (century - (century + 8) / 25 + 1) / 3
   to_full_moon = (19 * golden + century - century / 4 - lunar_shift + 15) % 30

@@ -1,5 +1,6 @@
 // Holidays and school breaks, and whose turn each one is.
 import json { Json }
+import ./days
 import ./pattern { Home }
 import ./timing { Timing, Turn }
 
@@ -29,7 +30,7 @@ pub data Holiday {
 
 pub Holiday is Json
 
-pub fn Sharing.home(self, turn: Turn, night: Int) -> Home? {
+pub fn Sharing.home(self, turn: Turn, night: days.Day) -> Home? {
   match self {
     :alternate(home) => by_year(home, turn.year)
     :halves(home) => {
@@ -46,21 +47,28 @@ fn by_year(even_years: Home, year: Int) -> Home {
 }
 
 // Nobody has an alternating holiday, or the start of a split one, two years running.
-pub proof fn turns_alternate(home: Home, this: Turn, next: Turn, night: Int, next_night: Int) {
+pub proof fn turns_alternate(
+  home: Home,
+  this: Turn,
+  next: Turn,
+  night: days.Day,
+  next_night: days.Day,
+) {
   require next.year == this.year + 1
   claim Sharing.alternate(home).home(this, night) is not none
   claim Sharing.alternate(home).home(this, night) != Sharing.alternate(home).home(next, next_night)
-  claim Sharing.halves(home).home(this, this.span.first)
-    != Sharing.halves(home).home(next, next.span.first)
+  claim if night == this.span.first and next_night == next.span.first {
+    Sharing.halves(home).home(this, night) != Sharing.halves(home).home(next, next_night)
+  }
 }
 
-pub fn Holiday.turn_on(self, child: Int, night: Int) -> Turn? {
+pub fn Holiday.turn_on(self, child: Int, night: days.Day) -> Turn? {
   if @only is some(id) and id != child { return none }
   @timing.turn_on(night)
 }
 
 // The home that this holiday gives a child that night, if it gives one.
-pub fn Holiday.home(self, child: Int, night: Int) -> Home? {
+pub fn Holiday.home(self, child: Int, night: days.Day) -> Home? {
   @sharing.home(try @turn_on(child, night), night)
 }
 

@@ -35,7 +35,7 @@ pub fn suits(span: Span, year: days.Year) -> Bool {
     and span.last < span.first + max_nights
 }
 
-fn Anchor.day_in(self, year: Int) -> Int? {
+fn Anchor.day_in(self, year: time.Year) -> Int? {
   match self {
     :date(month, day) => days.day_of(year, month, day)
     :weekday(:last, weekday, month) => days.on_or_after(days.day_of(year, month, 31) - 6, weekday)
@@ -48,14 +48,19 @@ fn Anchor.day_in(self, year: Int) -> Int? {
 
 pub fn Timing.span_in(self, year: Int) -> Span? {
   if days.Year.of(year) is some(known) and @exceptions.get(known) is some(span) { return span }
-  first = (try @anchor.day_in(year)) + @offset
+  first = (try @anchor.day_in(try time.Year.of(year))) + @offset
   Span { first, last: first + @nights - 1 }
 }
 
 // One year's turn of a holiday. A winter break that runs into January still has December's year.
 pub data Turn { year: Int, span: Span }
 
-pub fn Timing.turn_on(self, night: Int) -> Turn? {
+pub fn Timing.turn_on(self, night: days.Day) -> Turn? {
+  claim never panics
+  claim if result is some(turn) {
+    turn.span.has(night) and turn.span.last < turn.span.first + max_nights
+  }
+
   year = days.year_of(night)
   for candidate in [year, year - 1, year + 1] {
     if @span_in(candidate) is some(span) and span.has(night) {
