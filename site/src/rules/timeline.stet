@@ -1,0 +1,89 @@
+// One child's nights, worked out once for a span. Every figure on the page is read from these.
+import ./agreement { Agreement, Child, Layer, Moves, moved_to }
+import ./days { Span }
+import ./pattern { Home }
+
+pub data Entry { night: days.Day, home: Home, layer: Layer, is_school_day: Bool, holiday: Text? }
+
+pub type Timeline {
+  pub readonly child: Int,
+  pub readonly name: Text,
+  pub readonly first: days.Day,
+  pub readonly entries: List<Entry>,
+}
+  claim every i, entry in @entries { entry.night == @first + i }
+
+pub fn Timeline.new(agreement: Agreement, child: Child, span: Span) -> Timeline {
+  claim result.child == child.id and result.first == span.first
+  claim result.entries.size == span.last - span.first + 1
+  claim every entry in result.entries {
+    entry.home == agreement.place(child, entry.night).home
+      and entry.layer == agreement.place(child, entry.night).layer
+  }
+
+  var entries = List<Entry>()
+  for night in span.first..=span.last {
+    placement = agreement.place(child, night)
+    entries.push(Entry {
+      night,
+      home: placement.home,
+      layer: placement.layer,
+      is_school_day: agreement.is_school_day(child, night),
+      holiday: agreement.holiday_on(child.id, night)?.name,
+    })
+  }
+
+  Timeline { child: child.id, name: child.name, first: span.first, entries }
+}
+
+pub fn of_all(agreement: Agreement, span: Span) -> List<Timeline> {
+  agreement.children.map(child => Timeline(agreement, child, span))
+}
+
+pub fn Timeline.span(self) -> Span { Span { first: @first, last: @first + @entries.size - 1 } }
+pub fn Timeline.at(self, night: Int) -> read Entry { @entries[night - @first] }
+pub fn Timeline.home(self, night: Int) -> Home { @at(night).home }
+
+// How things would be if these moves were agreed.
+pub fn Timeline.after(self, moves: Moves) -> Timeline {
+  claim result.child == @child and result.first == @first and result.entries.size == @entries.size
+  claim every i, entry in @entries {
+    result.entries[i].home == (moved_to(moves, @child, entry.night) else entry.home)
+  }
+
+  entries = @entries.map(entry => Entry {
+    ..entry,
+    home: moved_to(moves, @child, entry.night) else entry.home,
+  })
+
+  Timeline { child: @child, name: @name, first: @first, entries }
+}
+
+pub fn Timeline.overnights(self, home: Home, period: Span) -> Int {
+  @entries.count(entry => period.has(entry.night) and entry.home == home)
+}
+
+// No night is counted for both parents, or for neither.
+pub proof fn overnights_add_up(timeline: Timeline, period: Span) {
+  claim timeline.overnights(:a, period) + timeline.overnights(:b, period)
+    == timeline.entries.count(entry => period.has(entry.night))
+}
+
+// Each unbroken run of nights that isn't spent with this parent.
+pub fn Timeline.stretches_away(self, parent: Home) -> List<Span> {
+  days.runs_of(@span().nights().filter(night => @home(night) != parent))
+}
+
+// A stretch that runs past either end of `period` counts in full. Of equals, this is the first.
+pub fn Timeline.longest_away(self, parent: Home, period: Span) -> Span? {
+  stretches = @stretches_away(parent).filter(stretch => stretch.overlaps(period))
+  stretches.min_by(stretch => (-stretch.size(), stretch.first))
+}
+
+pub fn are_apart(timelines: [Timeline], night: Int) -> Bool {
+  timelines.any(timeline => timeline.home(night) != timelines[0].home(night))
+}
+
+pub fn nights_apart(timelines: [Timeline], period: Span) -> List<Int> {
+  period.nights().filter(night => are_apart(timelines, night))
+}
