@@ -1,0 +1,115 @@
+// What would change if a proposal were agreed.
+import ./agreement { Moves }
+import ./days { Span }
+import ./handover { Handover }
+import ./pattern { Home }
+import ./timeline { Timeline }
+
+// Nights in a row on which the same children would move to the same home.
+pub data Block { span: Span, to: Home, children: List<Text> }
+
+// A school day on which the other parent would collect.
+pub data Collection { day: Int, by: Home, children: List<Text> }
+
+// A stretch away from a parent that would be longer than any that it joins or extends, which `was`.
+pub data Stretch { from: Home, span: Span, was: Int, children: List<Text> }
+
+pub data Impact {
+  blocks: List<Block> = [],
+  holidays: List<Text> = [],
+  added: List<Handover> = [],
+  removed: List<Handover> = [],
+  collections: List<Collection> = [],
+  stretches: List<Stretch> = [],
+  parted: List<Int> = [],
+  reunited: List<Int> = [],
+}
+
+pub fn extent(moves: Moves) -> Span? {
+  nights = moves.keys().map(key => Int(key.1))
+  Span { first: try nights.min(), last: try nights.max() }
+}
+
+// The timelines have to reach at least a night past the moves on each side.
+pub fn Impact.new(before: [Timeline], moves: Moves) -> Impact {
+  span = extent(moves) else return Impact {}
+  after = before.map(it => it.after(moves))
+  with_day_after = days.between(span.first, span.last + 1)
+  Impact {
+    blocks: blocks(before, after),
+    holidays: holidays_touched(before, after),
+    added: handover.only_in(after, before, with_day_after),
+    removed: handover.only_in(before, after, with_day_after),
+    collections: collections(before, after),
+    stretches: longer_stretches(before, after),
+    parted: timeline.nights_apart(after, span)
+      .filter(night => not timeline.are_apart(before, night)),
+    reunited: timeline.nights_apart(before, span)
+      .filter(night => not timeline.are_apart(after, night)),
+  }
+}
+
+fn nights_moved(before: Timeline, after: Timeline, to: Home) -> List<Int> {
+  before.span().nights().filter(night => before.home(night) != to and after.home(night) == to)
+}
+
+fn blocks(before: [Timeline], after: [Timeline]) -> List<Block> {
+  var groups = Map<(Span, Home), List<Text>>()
+  for i, child in before {
+    for to in Home.all {
+      for run in days.runs_of(nights_moved(child, after[i], to)) {
+        groups.get_or_insert((run, to), []).push(child.name)
+      }
+    }
+  }
+
+  groups
+    .map((key, children) => Block { span: key.0, to: key.1, children })
+    .sorted_by(it => it.span.first)
+}
+
+fn holidays_touched(before: [Timeline], after: [Timeline]) -> List<Text> {
+  var names = List<Text>()
+  for i, child in before {
+    for entry in child.entries {
+      name = entry.holiday else continue
+      if after[i].home(entry.night) != entry.home and not names.has(name) { names.push(name) }
+    }
+  }
+
+  names
+}
+
+fn collections(before: [Timeline], after: [Timeline]) -> List<Collection> {
+  var groups = Map<(Int, Home), List<Text>>()
+  for i, child in before {
+    for parent in Home.all {
+      for day in nights_moved(child, after[i], parent) {
+        if child.at(day).is_school_day { groups.get_or_insert((day, parent), []).push(child.name) }
+      }
+    }
+  }
+
+  groups
+    .map((key, children) => Collection { day: key.0, by: key.1, children })
+    .sorted_by(it => it.day)
+}
+
+fn longer_stretches(before: [Timeline], after: [Timeline]) -> List<Stretch> {
+  var groups = Map<(Home, Span, Int), List<Text>>()
+  for i, child in before {
+    for parent in Home.all {
+      earlier = child.stretches_away(parent)
+      for span in after[i].stretches_away(parent) {
+        was = earlier.filter(it => it.overlaps(span)).map(it => it.size()).max() else 0
+        if span.size() > was {
+          groups.get_or_insert((parent, span, was), []).push(child.name)
+        }
+      }
+    }
+  }
+
+  groups
+    .map((key, children) => Stretch { from: key.0, span: key.1, was: key.2, children })
+    .sorted_by(it => it.span.first)
+}
