@@ -44,6 +44,10 @@ pub fn Timeline.span(self) -> Span { Span { first: @first, last: @first + @entri
 pub fn Timeline.at(self, night: Int) -> read Entry { @entries[night - @first] }
 pub fn Timeline.home(self, night: Int) -> Home { @at(night).home }
 
+pub fn Timeline.home_after(self, moves: Moves, entry: Entry) -> Home {
+  moved_to(moves, @child, entry.night) else entry.home
+}
+
 // How things would be if these moves were agreed.
 pub fn Timeline.after(self, moves: Moves) -> Timeline {
   claim result.child == @child and result.first == @first and result.entries.size == @entries.size
@@ -51,11 +55,7 @@ pub fn Timeline.after(self, moves: Moves) -> Timeline {
     result.entries[i].home == (moved_to(moves, @child, entry.night) else entry.home)
   }
 
-  entries = @entries.map(entry => Entry {
-    ..entry,
-    home: moved_to(moves, @child, entry.night) else entry.home,
-  })
-
+  entries = @entries.map(entry => Entry { ..entry, home: @home_after(moves, entry) })
   Timeline { child: @child, name: @name, first: @first, entries }
 }
 
@@ -63,10 +63,16 @@ pub fn Timeline.overnights(self, home: Home, period: Span) -> Int {
   @entries.count(entry => period.has(entry.night) and entry.home == home)
 }
 
-// No night is counted for both parents, or for neither.
-pub proof fn overnights_add_up(timeline: Timeline, period: Span) {
-  claim timeline.overnights(:a, period) + timeline.overnights(:b, period)
-    == timeline.entries.count(entry => period.has(entry.night))
+pub fn Timeline.overnights_after(self, moves: Moves, home: Home, period: Span) -> Int {
+  @entries.count(entry => period.has(entry.night) and @home_after(moves, entry) == home)
+}
+
+// No night is counted for both parents, or for neither, with a proposal or without.
+pub proof fn overnights_add_up(timeline: Timeline, moves: Moves, period: Span) {
+  spec nights = timeline.entries.count(entry => period.has(entry.night))
+  claim timeline.overnights(:a, period) + timeline.overnights(:b, period) == nights
+  claim timeline.overnights_after(moves, :a, period) + timeline.overnights_after(moves, :b, period)
+    == nights
 }
 
 // Each unbroken run of nights that isn't spent with this parent.

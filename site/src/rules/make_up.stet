@@ -1,0 +1,127 @@
+// Make-up nights. Any order of preference can be passed in, since the rules are all kept here.
+import ./agreement { Moves, moved_to }
+import ./days { Night, Span }
+import ./pattern { Home }
+import ./timeline { Entry, Timeline, overnights_add_up }
+
+pub spec fn restores_count(timeline: Timeline, moves: Moves, period: Span) -> Bool {
+  timeline.overnights_after(moves, :a, period) == timeline.overnights(:a, period)
+    and timeline.overnights_after(moves, :b, period) == timeline.overnights(:b, period)
+}
+
+// Whether `moves` keeps all that's `proposed` for a child, and adds only nights that are still to
+// come and that no holiday or swap has decided.
+pub spec fn adds_ordinary_nights(
+  timeline: Timeline,
+  proposed: Moves,
+  moves: Moves,
+  today: Night,
+) -> Bool {
+  every night: Night {
+    moves.get((timeline.child, night)) == proposed.get((timeline.child, night))
+      or (not proposed.has((timeline.child, night))
+        and night > today
+        and timeline.entries.get(night - timeline.first)?.layer == :pattern)
+  }
+}
+
+spec fn are_same_for(child: Int, these: Moves, those: Moves) -> Bool {
+  every night: Night { these.get((child, night)) == those.get((child, night)) }
+}
+
+proof fn other_children_do_not_count(timeline: Timeline, these: Moves, those: Moves, period: Span) {
+  require are_same_for(timeline.child, these, those)
+  claim restores_count(timeline, these, period) == restores_count(timeline, those, period)
+
+  prove every entry in timeline.entries {
+    timeline.home_after(these, entry) == timeline.home_after(those, entry)
+  }
+}
+
+// How many more nights the moves would give a child with parent A. It's negative for fewer.
+pub fn shift(timeline: Timeline, moves: Moves, period: Span) -> Int {
+  timeline.overnights_after(moves, :a, period) - timeline.overnights(:a, period)
+}
+
+// Whether a night with `giver` is free to be given back.
+pub fn is_spare(timeline: Timeline, moves: Moves, night: Night, giver: Home, today: Night) -> Bool {
+  entry = timeline.entries.get(night - timeline.first) else return false
+  night > today
+    and entry.layer == :pattern
+    and entry.home == giver
+    and not moves.has((timeline.child, night))
+}
+
+// Adds the first of the `preferred` nights that are spare, until every child's count for `period`
+// is what it was. Returns none if there aren't enough.
+pub fn restore(
+  timelines: [Timeline],
+  proposed: Moves,
+  period: Span,
+  today: Night,
+  preferred: [Night],
+) -> Moves? {
+  require every i in 0..timelines.size {
+    every j in 0..i { timelines[i].child != timelines[j].child }
+  }
+
+  claim if result is some(moves) {
+    every timeline in timelines {
+      restores_count(timeline, moves, period)
+        and adds_ordinary_nights(timeline, proposed, moves, today)
+    }
+  }
+
+  var moves = proposed
+  for at, timeline in timelines {
+    invariant every i in 0..at { restores_count(timelines[i], moves, period) }
+    invariant every i in 0..at { adds_ordinary_nights(timelines[i], proposed, moves, today) }
+    invariant every i in at..timelines.size { are_same_for(timelines[i].child, proposed, moves) }
+
+    spec before = moves
+    if not restore_child(timeline, edit moves, period, today, preferred) { return none }
+    prove every i in 0..at { restores_count(timelines[i], moves, period) } by {
+      other_children_do_not_count(timelines[i], before, moves, period)
+    }
+  }
+
+  moves
+}
+
+fn restore_child(
+  timeline: Timeline,
+  edit moves: Moves,
+  period: Span,
+  today: Night,
+  preferred: [Night],
+) -> Bool {
+  claim if result { restores_count(timeline, moves, period) }
+  claim adds_ordinary_nights(timeline, old moves, moves, today)
+  claim every other: Int {
+    other == timeline.child or are_same_for(other, old moves, moves)
+  }
+
+  var owed = shift(timeline, moves, period)
+  for night in preferred {
+    invariant owed == shift(timeline, moves, period)
+
+    invariant adds_ordinary_nights(timeline, old moves, moves, today)
+
+    if owed == 0 { break }
+    giver: Home = if owed > 0 { :a } else { :b }
+    if period.has(night) and is_spare(timeline, moves, night, giver, today) {
+      spec before = moves
+      moves[(timeline.child, night)] = giver.other()
+      owed += if giver == :a { -1 } else { 1 }
+      proof count_differs_at(
+        timeline.entries,
+        night - timeline.first,
+        it => period.has(it.night) and timeline.home_after(before, it) == :a,
+        it => period.has(it.night) and timeline.home_after(moves, it) == :a,
+      )
+    }
+  }
+
+  proof overnights_add_up(timeline, moves, period)
+  owed == 0
+}
