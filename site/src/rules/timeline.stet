@@ -3,6 +3,8 @@ import ./agreement { Agreement, Child, Layer, Moves, moved_to }
 import ./days { Span }
 import ./pattern { Home }
 
+const margin = 130
+
 pub data Entry { night: days.Day, home: Home, layer: Layer, is_school_day: Bool, holiday: Text? }
 
 pub type Timeline {
@@ -38,6 +40,11 @@ pub fn Timeline.new(agreement: Agreement, child: Child, span: Span) -> Timeline 
 
 pub fn of_all(agreement: Agreement, span: Span) -> List<Timeline> {
   agreement.children.map(child => Timeline(agreement, child, span))
+}
+
+// The margins let a stretch that crosses either end of the period be measured in full.
+pub fn around(agreement: Agreement, period: Span) -> List<Timeline> {
+  of_all(agreement, days.between(period.first - margin, period.last + margin))
 }
 
 pub fn Timeline.span(self) -> Span { Span { first: @first, last: @first + @entries.size - 1 } }

@@ -1,0 +1,166 @@
+// Tries many sets of make-up nights near a proposal, and picks a few that are good in different
+// ways.
+import ./agreement { Agreement, Moves }
+import ./days { Night, Span }
+import ./impact { Block, Impact }
+import ./make_up { adds_ordinary_nights, restores_count }
+import ./timeline { Timeline }
+
+// Make-up nights are tried from each day that's this close to the proposal.
+const search_days = 28
+
+pub table Aim   | label: Str {
+  like_for_like | "Same days of the week"
+  few_handovers | "Few handovers"
+  short_absence | "Short time away"
+}
+
+// `moves` has the proposal's nights too, while `added` has just the make-up nights.
+pub data Suggestion { key aim: Aim, moves: Moves, added: List<Block>, impact: Impact }
+
+pub type Advice = none_needed | none_found | options(period: Span, suggestions: List<Suggestion>)
+
+// Looks in the proposal's own years first, and goes on to a later one only if they have no room.
+pub fn advise(agreement: Agreement, proposed: Moves, today: Night) -> Advice {
+  claim if result is :options(years, suggestions) {
+    every suggestion in suggestions {
+      every child in timeline.around(agreement, years) {
+        restores_count(child, suggestion.moves, years)
+          and adds_ordinary_nights(child, proposed, suggestion.moves, today)
+      }
+    }
+  }
+
+  extent = impact.extent(proposed) else return :none_needed
+  (first, last) = (days.year_of(extent.first), days.year_of(extent.last))
+  latest = max(last, days.year_of(today))
+  for until in [last, latest, min(latest + 1, days.last_year)] {
+    period = days.whole_years(first, until)
+    timelines = timeline.around(agreement, period)
+    if timelines.all(it => make_up.shift(it, proposed, period) == 0) { return :none_needed }
+    found = candidates(timelines, proposed, period, today, extent)
+    if not found.is_empty() {
+      return :options(period, pick(timelines, proposed, found, extent))
+    }
+  }
+
+  :none_found
+}
+
+fn candidates(
+  timelines: [Timeline],
+  proposed: Moves,
+  period: Span,
+  today: Night,
+  extent: Span,
+) -> List<Moves> {
+  claim every moves in result {
+    every child in timelines {
+      restores_count(child, moves, period) and adds_ordinary_nights(child, proposed, moves, today)
+    }
+  }
+
+  nights = spare_nights(timelines, proposed, period, today)
+  nearest = nights.map(it => gap(it.night, extent)).min() else return []
+  var found = List<Moves>()
+  for start in nights {
+    if gap(start.night, extent) > nearest + search_days { continue }
+    moves = make_up.restore(timelines, proposed, period, today, in_order(nights, start.night))
+      else continue
+    if not found.has(moves) { found.push(moves) }
+  }
+
+  found
+}
+
+// A night that can be given back by this many of the children whose counts have changed.
+data Spare { night: Night, children: Int }
+
+fn spare_nights(timelines: [Timeline], proposed: Moves, period: Span, today: Night) -> List<Spare> {
+  var counts = Map<Night, Int>()
+  for child in timelines {
+    shift = make_up.shift(child, proposed, period)
+    if shift == 0 { continue }
+    for night in period.nights() {
+      if make_up.is_spare(child, proposed, night, if shift > 0 { :a } else { :b }, today) {
+        counts.get_or_insert(night, 0) += 1
+      }
+    }
+  }
+
+  counts.map((night, children) => Spare { night, children })
+}
+
+// Nights that siblings can share come first. Then the order runs on from `start`, and lastly back.
+fn in_order(nights: [Spare], start: Int) -> List<Night> {
+  nights
+    .sorted_by(it => (-it.children, it.night < start, (it.night - start).abs()))
+    .map(it => it.night)
+}
+
+fn gap(night: Int, extent: Span) -> Int {
+  min((night - extent.first).abs(), (night - extent.last).abs())
+}
+
+// What a set of moves would cost the family. Less is better for each of these.
+data Costs { nights_apart: Int, unlike_nights: Int, handovers: Int, absence: Int, distance: Int }
+
+fn Costs.new(timelines: [Timeline], moves: Moves, extent: Span) -> Costs {
+  effect = Impact(timelines, moves)
+  Costs {
+    nights_apart: effect.parted.size,
+    unlike_nights: timelines.sum(child => unlike_nights(child, moves)),
+    handovers: effect.added.sum(it => it.children.size)
+      - effect.removed.sum(it => it.children.size),
+    absence: effect.stretches.map(it => it.span.size()).max() else 0,
+    distance: moves.keys().sum(key => gap(key.1, extent)),
+  }
+}
+
+// How far the moves are from trading each Monday for a Monday, each Tuesday for a Tuesday and so
+// on.
+fn unlike_nights(child: Timeline, moves: Moves) -> Int {
+  var shifts = List.filled(7, 0)
+  for key, home in moves {
+    (id, night) = key
+    if id == child.child and child.home(night) != home {
+      shifts[Int(days.weekday_of(night))] += if home == :a { 1 } else { -1 }
+    }
+  }
+
+  shifts.sum(shift => shift.abs())
+}
+
+// Keeping siblings together comes before any aim.
+fn Costs.rank(self, aim: Aim) -> List<Int> {
+  match aim {
+    :like_for_like => [@nights_apart, @unlike_nights, @distance, @handovers]
+    :few_handovers => [@nights_apart, @handovers, @absence, @distance]
+    :short_absence => [@nights_apart, @absence, @handovers, @distance]
+  }
+}
+
+fn pick(timelines: [Timeline], proposed: Moves, found: [Moves], extent: Span) -> List<Suggestion> {
+  claim every suggestion in result {
+    any moves in found { identical(suggestion.moves, moves) }
+  }
+
+  costs = found.map(moves => Costs(timelines, moves, extent))
+  var picked = List<Suggestion>()
+  for aim in Aim.all {
+    best = List.filled_by(found.size, i => i).min_by(i => costs[i].rank(aim)) else break
+    moves = found[best]
+    if aim == :like_for_like and costs[best].unlike_nights > 0 { continue }
+    if picked.any(it => it.moves == moves) { continue }
+    var added = moves
+    added.retain((key, _) => not proposed.has(key))
+    picked.push(Suggestion {
+      aim,
+      moves,
+      added: Impact(timelines, added).blocks,
+      impact: Impact(timelines, moves),
+    })
+  }
+
+  picked
+}

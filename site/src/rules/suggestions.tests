@@ -1,0 +1,82 @@
+import time
+import ./agreement { Swap }
+import ./fixtures { family, march, march_holiday, moves_of }
+import ./holiday { Sharing }
+import ./pattern { Home, Preset }
+
+fn added_days(suggestion: Suggestion) -> List<Int> {
+  suggestion.added.flat_map(block => block.span.nights().map(night => night - march(0)))
+}
+
+test "a weekend can be made up with a weekend, or without adding a handover" {
+  :options(period, found) =
+    advise(family(), moves_of([1, 2], march(19), march(21), :b), march(1)) else panic("no options")
+  expect period == days.whole_year(2027)
+  expect found[0].aim == :like_for_like and added_days(found[0]) == [12, 13, 14]
+  expect found.any(it => it.impact.added.size == it.impact.removed.size)
+  expect found.all(it => it.impact.parted.is_empty())
+}
+
+test "siblings stay together when one of them has a holiday" {
+  var agreed = family()
+  agreed.holidays.push(march_holiday("Mia's birthday", 13, 1, :always(:b)))
+  agreed.holidays[0].only = 1
+  :options(_, found) =
+    advise(agreed, moves_of([1, 2], march(19), march(21), :b), march(1)) else panic("no options")
+  expect found.all(it => it.impact.parted.is_empty() and not added_days(it).has(13))
+}
+
+test "a swap at the very end of a year is made up in the next" {
+  eve = days.day_of(2027, 12, 31)
+  expect advise(family(), moves_of([1], eve, eve, :a), eve - 1) is :options(period, _)
+    and period == days.whole_years(2027, 2028)
+}
+
+test "an even trade needs nothing more" {
+  var moves = moves_of([1], march(7), march(7), :b)
+  moves[(1, march(8))] = :a
+  expect advise(family(), moves, march(1)) == :none_needed
+}
+
+test "a parent who has only holidays is never asked to give one back" {
+  var agreed = family()
+  agreed.children[0].pattern.cycle = List.filled(7, Home.a)
+  agreed.holidays.push(march_holiday("Break", 10, 20, :always(:b)))
+  expect advise(agreed, moves_of([1], march(2), march(2), :b), march(1)) == :none_found
+}
+
+type Few = Int where 1 <= it <= 9
+
+// This goes through the agreement itself, and so doesn't share the timelines that the search used.
+test "agreeing to any suggestion restores the counts and keeps the holidays" (
+  preset: Preset,
+  holidays: [(time.Day, Few, Sharing); 2],
+  day: time.Day,
+  nights: Few,
+  to: Home,
+  today: time.Day,
+) {
+  var before = family()
+  before.children[1].pattern.cycle = preset.cycle()
+  for (start, length, sharing) in holidays {
+    before.holidays.push(march_holiday("Break", start, length, sharing))
+  }
+
+  proposed = moves_of([1, 2], march(day), march(day + nights - 1), to)
+  advice = advise(before, proposed, march(today))
+  expect advice != :none_found
+  :options(period, found) = advice else return
+  expect not found.is_empty()
+  for suggestion in found {
+    var after = copy before
+    after.add_swap(Swap { id: 9, title: "", moves: suggestion.moves, agreed_on: march(today) })
+    for child in before.children {
+      moved =
+        period.nights().filter(it => before.place(child, it).home != after.place(child, it).home)
+      expect 2 * moved.count(night => after.place(child, night).home == :a) == moved.size
+      for night in moved.filter(it => not proposed.has((child.id, it))) {
+        expect night > march(today) and before.holidays.all(it => it.home(child.id, night) is none)
+      }
+    }
+  }
+}
