@@ -7,7 +7,13 @@ import ./pattern { Home }
 pub data Proposal { key id: Int, title: Text = "", moves: Moves = Map() }
 
 // Children, holidays, proposals and swaps all take their ids from `next_id`.
-pub data Plan { agreement: Agreement, proposals: List<Proposal> = [], next_id: Int }
+pub data Plan {
+  agreement: Agreement,
+  proposals: List<Proposal> = [],
+  next_id: Int,
+  is_example: Bool = false,
+}
+
 pub Plan is Json
 
 pub fn Plan.new_id(edit self) -> Int {
