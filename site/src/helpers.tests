@@ -1,0 +1,28 @@
+// What the page tests share. Their clock starts on Monday 1 March 2027.
+import json
+import test_tabs { BrowserTab, css, open_blank_tab }
+import ./rules/agreement { Agreement }
+import ./rules/fixtures { family, march }
+import ./rules/plan { Plan, Proposal }
+
+pub fn open_family(agreed: Agreement = family(), proposals: List<Proposal> = []) -> BrowserTab {
+  tab = open_blank_tab()
+  tab.store(:local, "plan", json.encode(Plan { agreement: agreed, proposals, next_id: 200 }))
+  tab.visit("/")
+  tab
+}
+
+// A day of March 2027 on the calendar.
+pub fn day(number: Int) -> Text { css("#night-{march(number)}") }
+
+// The color of the first child's ribbon on each of these days. A capital is a proposed change.
+pub fn ribbon(tab: BrowserTab, first: Int, last: Int) -> Text {
+  var letters = ""
+  for number in first..=last {
+    classes = tab.attribute(css("#night-{march(number)} :nth-child(1 of .ribbon)"), "class") else ""
+    letter = if classes.contains("home-a") { "a" } else { "b" }
+    letters.add(if classes.contains("proposed") { letter.upper_ascii() } else { letter })
+  }
+
+  letters
+}

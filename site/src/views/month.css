@@ -1,0 +1,63 @@
+h3 {
+  margin: 0 0 0.25rem;
+  font-size: 1.05rem;
+}
+
+.weekdays,
+.days {
+  display: grid;
+  grid-template-columns: repeat(7, minmax(0, 1fr));
+}
+
+.weekdays {
+  color: var(--muted-foreground);
+  font-size: 0.65rem;
+  text-align: center;
+}
+
+.day {
+  position: relative;
+  display: flex;
+  flex-direction: column;
+  align-items: stretch;
+  gap: 2px;
+  min-height: 0;
+  padding: 1px 0 4px;
+  border-radius: 0;
+  cursor: pointer;
+  user-select: none;
+  -webkit-touch-callout: none;
+}
+
+.day.holiday { background: var(--holiday); }
+.day:hover { background: var(--hover); }
+.day:focus-visible { z-index: 1; }
+
+.date {
+  align-self: center;
+  min-width: 1.15rem;
+  border-radius: 1rem;
+  font-size: 0.72rem;
+  line-height: 1.05rem;
+  text-align: center;
+  font-variant-numeric: tabular-nums;
+}
+
+.day[aria-current] .date {
+  background: var(--foreground);
+  color: var(--background);
+  font-weight: 700;
+}
+
+.day .mark { position: absolute; }
+.day .apart { top: 6px; right: 0; }
+
+.holiday-notes {
+  margin: 0.4rem 0 0;
+  padding: 0;
+  list-style: none;
+  color: var(--muted-foreground);
+  font-size: 0.72rem;
+}
+
+.holiday-notes b { color: var(--holiday-ink); font-weight: 600; }

@@ -1,0 +1,59 @@
+// A month of nights. Each child has a ribbon in the color of their home, which breaks at a
+// handover.
+import time
+import ../rules/days
+import ../rules/sheet { Cell, Lane }
+import ../state/saved
+import ../state/showing
+import ../state/today
+import ../words/dates
+import ../words/phrases
+
+pub view Month(month: time.Month) {
+  live span = days.whole_month(showing.year, month)
+  live cells = @span.nights().map(night => sheet.cell(showing.timelines, showing.timelines, night))
+
+  <section class="month" id="month-{month}" aria-label={dates.month_name(month)}>
+    <h3>{dates.month_name(month)}</h3>
+    <div class="weekdays" aria-hidden="true">
+      for weekday in days.Weekday.all { <span>{weekday.short.first_bytes(1)}</span> }
+    </div>
+    <div class="days">
+      for blank in 0..Int(days.weekday_of(@span.first)) { <span></span> }
+      for cell in @cells { <Day cell={cell}/> }
+    </div>
+    <ul class="holiday-notes">
+      for i, run in sheet.holiday_runs(showing.timelines, @span) key i {
+        <li>
+          <b>{run.name}</b>
+          " {dates.brief_span(run.span)}"
+          if run.home is some(home) { ", {saved.agreement.parents.name(home)}" }
+        </li>
+      }
+    </ul>
+  </section>
+}
+
+view Day(cell: Cell) {
+  <button
+    class="day plain"
+    class.holiday={not cell.holidays.is_empty()}
+    id="night-{cell.night}"
+    aria-label={phrases.cell(saved.agreement.parents, cell)}
+    aria-current={if cell.night == today.night { "date" } else { none }}
+  >
+    <span class="date">{days.date_of(cell.night).day}</span>
+    if cell.is_apart { <span class="mark apart"></span> }
+    for lane in cell.lanes { <Ribbon lane={lane}/> }
+  </button>
+}
+
+view Ribbon(lane: Lane) {
+  <span
+    class="ribbon home-{lane.home.name}"
+    class.starts={lane.starts_stay}
+    class.ends={lane.ends_stay}
+    class.swapped={lane.is_swapped}
+    class.proposed={lane.proposed is not none}
+  ></span>
+}

@@ -1,0 +1,25 @@
+// The phrases that the page and the printed summary share. None of them takes a side.
+import ../rules/agreement { Parents }
+import ../rules/sheet { Cell }
+import ./dates
+
+// As in "Mia, Leo and Ada".
+pub fn listed(names: [Text]) -> Text {
+  last = names.last() else return ""
+  if names.size == 1 { last } else { "{names[..names.size - 1].join(", ")} and {last}" }
+}
+
+// All that a day's colors show, for a screen reader.
+pub fn cell(parents: Parents, day: Cell) -> Text {
+  var parts: List<Text> = [dates.full(day.night)]
+  parts.extend(day.holidays)
+  for lane in day.lanes {
+    proposal = if lane.proposed is some(home) { " (proposed: {parents.name(home)})" } else { "" }
+    parts.push("{lane.name} with {parents.name(lane.home)}{proposal}")
+  }
+
+  parts.join(", ")
+}
+
+expect listed(["Mia"]) == "Mia"
+expect listed(["Mia", "Leo", "Ada"]) == "Mia, Leo and Ada"
