@@ -4,24 +4,28 @@
   gap: 1.1rem 1.4rem;
 }
 
-.legend {
-  display: flex;
-  flex-wrap: wrap;
-  gap: 0.25rem 0.9rem;
-  margin: 0 0 0.9rem;
-  padding: 0 0 0.7rem;
-  border-bottom: 1px solid var(--border);
-  color: var(--muted-foreground);
-  font-size: 0.75rem;
-  list-style: none;
+.how { justify-content: space-between; margin-bottom: 0.5rem; }
+.how p { display: flex; align-items: center; gap: 0.4rem; margin: 0; font-weight: 500; }
+
+.drag-count {
+  position: fixed;
+  z-index: 5;
+  top: 0.75rem;
+  left: 50%;
+  margin: 0;
+  padding: 0.5rem 1.1rem;
+  border-radius: 2rem;
+  background: var(--home);
+  color: var(--on-home);
+  box-shadow: 0 4px 16px #0003;
+  font-weight: 600;
+  translate: -50%;
+  pointer-events: none;
 }
 
-.legend li { display: flex; align-items: center; gap: 0.35rem; }
-.legend .ribbon { width: 1.3rem; margin: 0; }
+.by-touch { display: none; }
 
-.holiday-swatch {
-  width: 0.9rem;
-  height: 0.9rem;
-  border-radius: 3px;
-  background: var(--holiday);
+@media (pointer: coarse) {
+  .by-touch { display: inline; }
+  .by-mouse { display: none; }
 }

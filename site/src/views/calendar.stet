@@ -1,33 +1,83 @@
-import ../rules/pattern { Home }
+// The months, and the drag that proposes a swap across them.
+import browser
+import icons { Icon }
+import extra/sortable/dragging
+import ../rules/days { Night }
+import ../state/proposing
 import ../state/saved
+import ../words/dates
+import ./legend { Legend }
 import ./month { Month }
 
 pub view Calendar() {
+  live drag = dragging.drag<Night>(
+    on.lift: lift(value),
+    on.follow: follow(),
+    on.drop: proposing.finish_drag(),
+    on.cancel: proposing.cancel_drag(),
+  )
+
+  // A quick pointer may be several nights along by its first move.
+  fn lift(first: Night) {
+    proposing.drag_to(first)
+    follow()
+  }
+
+  fn follow() {
+    if night_at(@drag.pointer) is some(night) { proposing.drag_to(night) }
+  }
+
+  task cancel_on_escape {
+    run while @drag.is_lifted
+
+    await Window.wait_for_key("Escape")
+    proposing.cancel_drag()
+    @drag.stop()
+  }
+
   <div class="calendar paper">
+    <Instructions/>
     <Legend/>
-    <div class="months">
-      for number in 1..=12 { <Month month={number}/> }
+    <div class="months" on.touchmove={if @drag.is_lifted { event.prevent_default() }}>
+      for number in 1..=12 {
+        <Month month={number} on.press={@drag.begin(value.0, value.1)}/>
+      }
     </div>
+    if proposing.stroke is some(stroke) {
+      <p class="drag-count home-{stroke.to.name}" role="status">
+        "{dates.nights(stroke.span.size())} with {saved.parents.name(stroke.to)}"
+      </p>
+    }
   </div>
 }
 
-view Legend() {
-  live children = saved.agreement.children.map(child => child.name)
+fn night_at(point: dragging.Point) -> Night? {
+  day = try (try document.element_from_point(point.x, point.y)).closest(".day")
+  Night.of(try (try day.id.strip_prefix("night-")).to_int())
+}
 
-  <ul class="legend" aria-label="Key">
-    for home in Home.all {
-      <li>
-        <span class="ribbon starts ends home-{home.name}"></span>
-        {saved.agreement.parents.name(home)}
-      </li>
+view Instructions() {
+  <div class="how row">
+    <p>
+      <Icon name={icons.pointer}/>
+      <span class="by-mouse">"Drag across nights to propose a swap."</span>
+      <span class="by-touch">"Hold a night, then drag to propose a swap."</span>
+    </p>
+    if saved.agreement.children.size > 1 {
+      <div class="segmented" role="group" aria-label="Whose nights a drag moves">
+        <ChildChoice id={none} label="All children"/>
+        for child in saved.agreement.children { <ChildChoice id={child.id} label={child.name}/> }
+      </div>
     }
-    <li><span class="holiday-swatch"></span>"Holiday"</li>
-    <li><span class="ribbon starts ends home-a proposed"></span>"Proposed"</li>
-    <li><span class="ribbon starts ends home-a swapped"></span>"Agreed swap"</li>
-    <li><span class="mark new-handover"></span>"New handover"</li>
-    if @children.size > 1 {
-      <li><span class="mark apart"></span>"Siblings apart"</li>
-      <li>"Lines from the top: {@children.join(", ")}"</li>
-    }
-  </ul>
+  </div>
+}
+
+view ChildChoice(id: Int?, label: Str) {
+  <button
+    class="small"
+    aria-pressed={proposing.only_child == id}
+    on.click={proposing.choose_child(id)}
+  >
+    {label}
+  </button>
 }

@@ -50,7 +50,8 @@ h3 {
 }
 
 .day .mark { position: absolute; }
-.day .apart { top: 6px; right: 0; }
+.day .new-handover { top: 6px; left: -3.5px; }
+.day .apart { top: 0; right: 1px; }
 
 .holiday-notes {
   margin: 0.4rem 0 0;

@@ -3,15 +3,17 @@
 import time
 import ../rules/days
 import ../rules/sheet { Cell, Lane }
+import ../state/proposing
 import ../state/saved
 import ../state/showing
 import ../state/today
 import ../words/dates
 import ../words/phrases
 
-pub view Month(month: time.Month) {
+pub view Month(month: time.Month, on.press: (days.Night, EventHandle)) {
   live span = days.whole_month(showing.year, month)
-  live cells = @span.nights().map(night => sheet.cell(showing.timelines, showing.timelines, night))
+  live cells =
+    @span.nights().map(night => sheet.cell(showing.timelines, proposing.timelines, night))
 
   <section class="month" id="month-{month}" aria-label={dates.month_name(month)}>
     <h3>{dates.month_name(month)}</h3>
@@ -20,29 +22,33 @@ pub view Month(month: time.Month) {
     </div>
     <div class="days">
       for blank in 0..Int(days.weekday_of(@span.first)) { <span></span> }
-      for cell in @cells { <Day cell={cell}/> }
+      for cell in @cells {
+        <Day cell={cell} on.pointerdown={on.press((cell.night, event.handle))}/>
+      }
     </div>
     <ul class="holiday-notes">
       for i, run in sheet.holiday_runs(showing.timelines, @span) key i {
         <li>
           <b>{run.name}</b>
           " {dates.brief_span(run.span)}"
-          if run.home is some(home) { ", {saved.agreement.parents.name(home)}" }
+          if run.home is some(home) { ", {saved.parents.name(home)}" }
         </li>
       }
     </ul>
   </section>
 }
 
-view Day(cell: Cell) {
+view Day(cell: Cell, ...button) {
   <button
     class="day plain"
     class.holiday={not cell.holidays.is_empty()}
     id="night-{cell.night}"
-    aria-label={phrases.cell(saved.agreement.parents, cell)}
+    aria-label={phrases.cell(saved.parents, cell)}
     aria-current={if cell.night == today.night { "date" } else { none }}
+    ...
   >
     <span class="date">{days.date_of(cell.night).day}</span>
+    if cell.has_new_handover { <span class="mark new-handover"></span> }
     if cell.is_apart { <span class="mark apart"></span> }
     for lane in cell.lanes { <Ribbon lane={lane}/> }
   </button>

@@ -1,0 +1,51 @@
+// The proposal that's open, and the drag that's adding to it.
+import ../rules/agreement { Moves }
+import ../rules/days { Night }
+import ../rules/stroke { Stroke }
+import ./saved
+import ./showing
+
+// This is kept when its proposal is agreed or discarded, so that Undo opens it again.
+var open_id: Int? = saved.family.proposals.last()?.id
+
+var chosen_child: Int? = none
+
+// The nights on which a drag began and has now reached.
+var dragged: (Night, Night)? = none
+
+pub live open = saved.family.proposals.first_where(it => it.id == @open_id)
+pub live moves: Moves = @open?.moves else Moves()
+
+// The one child whom a drag moves, or none if it moves them all.
+pub live only_child = saved.agreement.children.first_where(it => it.id == @chosen_child)?.id
+
+pub live stroke = @dragged.map(((from, until)) => stroke_between(from, until))
+
+// How the year would be with the open proposal, and with a drag that hasn't yet ended.
+pub live timelines = {
+  shown = @stroke?.apply(saved.agreement, @moves) else @moves
+  showing.timelines.map(it => it.after(shown))
+}
+
+// A drag sends all its nights to the home that its first night isn't in.
+fn stroke_between(from: Night, until: Night) -> Stroke {
+  children = saved.agreement.children.filter(it => @only_child is none or it.id == @only_child)
+  home = @moves.get((children[0].id, from)) else saved.agreement.place(children[0], from).home
+  Stroke { children: children.map(it => it.id), span: days.between(from, until), to: home.other() }
+}
+
+pub fn choose_child(id: Int?) { @chosen_child = id }
+
+pub fn drag_to(night: Night) { @dragged = (@dragged?.0 else night, night) }
+pub fn cancel_drag() { @dragged = none }
+
+pub fn finish_drag() {
+  finished = copy (@stroke else return)
+  @dragged = none
+  add(finished)
+}
+
+pub fn add(addition: Stroke) {
+  id = @open_id
+  @open_id = saved.change(family => addition.propose(edit family, id))
+}
