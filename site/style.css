@@ -29,6 +29,17 @@ h2, h3 { font-family: var(--font-heading); }
   background: var(--paper);
 }
 
+.dot {
+  display: inline-block;
+  flex: none;
+  width: 0.7em;
+  height: 0.7em;
+  margin-right: 0.4em;
+  border-radius: 50%;
+  background: var(--home);
+  print-color-adjust: exact;
+}
+
 /* A ribbon is one child's night. Those of one stay join up, and are rounded at its ends. */
 .ribbon {
   display: block;

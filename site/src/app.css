@@ -11,3 +11,5 @@ h1 {
 
 .house { display: flex; color: var(--home); font-size: 1.5rem; }
 .house + .house { margin: 0 0.45rem 0 -0.15rem; }
+
+main { display: grid; grid-template-columns: minmax(0, 1fr); gap: 0.75rem; }

@@ -1,6 +1,7 @@
 import icons { Icon }
 import widgets/tooltips
 import ./views/calendar { Calendar }
+import ./views/figures { Figures }
 import ./views/history
 import ./views/stepper { Stepper }
 
@@ -16,6 +17,7 @@ view Page() {
     </header>
     <main>
       <Stepper/>
+      <Figures/>
       <Calendar/>
     </main>
     <tooltips.Tooltips/>

@@ -35,6 +35,9 @@ pub fn Span.has(self, night: Int) -> Bool { @first <= night <= @last }
 pub fn Span.overlaps(self, other: Span) -> Bool { @first <= other.last and other.first <= @last }
 pub fn Span.nights(self) -> List<Int> { List.filled_by(@size(), i => @first + i) }
 
+// Whether `outer` has nights to spare at both ends.
+pub fn Span.is_inside(self, outer: Span) -> Bool { outer.first < @first and @last < outer.last }
+
 pub fn between(a: Int, b: Int) -> Span { Span { first: min(a, b), last: max(a, b) } }
 
 // A date past the end of its month, such as 29 February in most years, means the month's last day.

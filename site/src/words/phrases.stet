@@ -1,5 +1,6 @@
 // The phrases that the page and the printed summary share. None of them takes a side.
 import ../rules/agreement { Parents }
+import ../rules/days { Span }
 import ../rules/sheet { Cell }
 import ./dates
 
@@ -7,6 +8,11 @@ import ./dates
 pub fn listed(names: [Text]) -> Text {
   last = names.last() else return ""
   if names.size == 1 { last } else { "{names[..names.size - 1].join(", ")} and {last}" }
+}
+
+// A stretch that reaches the edge of the nights that were `searched` may go on further.
+pub fn stretch_length(span: Span, searched: Span) -> Text {
+  if span.is_inside(searched) { dates.nights(span.size()) } else { "{span.size()} nights or more" }
 }
 
 // All that a day's colors show, for a screen reader.
