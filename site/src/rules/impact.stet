@@ -11,8 +11,8 @@ pub data Block { span: Span, to: Home, children: List<Text> }
 // A school day on which the other parent would collect.
 pub data Collection { day: Int, by: Home, children: List<Text> }
 
-// A stretch away from a parent that would be longer than any that it joins or extends, which `was`.
-pub data Stretch { from: Home, span: Span, was: Int, children: List<Text> }
+// A stretch away from a parent that would be longer than any that it joins or extends.
+pub data Stretch { from: Home, span: Span, children: List<Text> }
 
 pub data Impact {
   blocks: List<Block> = [],
@@ -96,20 +96,20 @@ fn collections(before: [Timeline], after: [Timeline]) -> List<Collection> {
 }
 
 fn longer_stretches(before: [Timeline], after: [Timeline]) -> List<Stretch> {
-  var groups = Map<(Home, Span, Int), List<Text>>()
+  var groups = Map<(Home, Span), List<Text>>()
   for i, child in before {
     for parent in Home.all {
       earlier = child.stretches_away(parent)
       for span in after[i].stretches_away(parent) {
         was = earlier.filter(it => it.overlaps(span)).map(it => it.size()).max() else 0
         if span.size() > was {
-          groups.get_or_insert((parent, span, was), []).push(child.name)
+          groups.get_or_insert((parent, span), []).push(child.name)
         }
       }
     }
   }
 
   groups
-    .map((key, children) => Stretch { from: key.0, span: key.1, was: key.2, children })
+    .map((key, children) => Stretch { from: key.0, span: key.1, children })
     .sorted_by(it => it.span.first)
 }

@@ -13,7 +13,7 @@ test "starting a week early moves its handover from school to Saturday" {
     blocks: [Block { span: in_march(6, 7), to: :b, children: both }],
     added: [Handover { day: march(6), to: :b, is_at_school: false, children: both }],
     removed: [Handover { day: march(8), to: :b, is_at_school: true, children: both }],
-    stretches: [Stretch { from: :a, span: in_march(6, 14), was: 7, children: both }],
+    stretches: [Stretch { from: :a, span: in_march(6, 14), children: both }],
   }
 }
 

@@ -1,6 +1,7 @@
 // The phrases that the page and the printed summary share. None of them takes a side.
 import ../rules/agreement { Parents }
 import ../rules/days { Span }
+import ../rules/handover { Handover }
 import ../rules/sheet { Cell }
 import ./dates
 
@@ -13,6 +14,12 @@ pub fn listed(names: [Text]) -> Text {
 // A stretch that reaches the edge of the nights that were `searched` may go on further.
 pub fn stretch_length(span: Span, searched: Span) -> Text {
   if span.is_inside(searched) { dates.nights(span.size()) } else { "{span.size()} nights or more" }
+}
+
+pub fn place(is_at_school: Bool) -> Str { if is_at_school { "at school" } else { "in person" } }
+
+pub fn trip(parents: Parents, move: Handover) -> Text {
+  "{listed(move.children)} to {parents.name(move.to)}, {place(move.is_at_school)}"
 }
 
 // All that a day's colors show, for a screen reader.

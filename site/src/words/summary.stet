@@ -1,0 +1,68 @@
+// A proposal in plain sentences. They say what would happen, and never who asked, gains or loses.
+import ../rules/agreement { Parents }
+import ../rules/days { Span }
+import ../rules/handover { Handover }
+import ../rules/impact { Block, Collection, Impact, Stretch }
+import ../rules/pattern { Home }
+import ../rules/review { Count, Review }
+import ./dates
+import ./phrases { listed }
+
+pub table Topic     | heading: Str {
+  nights            | "Nights that would change"
+  holidays          | "Holidays affected"
+  overnights        | "Overnights"
+  added_handovers   | "New handovers"
+  removed_handovers | "Handovers no longer needed"
+  school            | "School collections"
+  time_away         | "Longer stretches away"
+  siblings          | "Siblings"
+}
+
+pub fn lines(topic: Topic, parents: Parents, review: Review) -> List<Text> {
+  effect = review.impact
+  match topic {
+    :nights => effect.blocks.map(it => block_line(parents, it))
+    :holidays => effect.holidays
+    :overnights => review.counts.map(it => count_line(parents, it))
+    :added_handovers => effect.added.map(it => handover_line(parents, it))
+    :removed_handovers => effect.removed.map(it => handover_line(parents, it))
+    :school => effect.collections.map(it => collection_line(parents, it))
+    :time_away => effect.stretches.map(it => stretch_line(parents, it, review.searched))
+    :siblings => sibling_lines(effect)
+  }
+}
+
+fn block_line(parents: Parents, block: Block) -> Text {
+  nights = "{dates.full_span(block.span)} ({dates.nights(block.span.size())})"
+  "{nights}: {listed(block.children)} with {parents.name(block.to)}"
+}
+
+// The parents are named in alphabetical order, so whoever set up the calendar doesn't come first.
+fn count_line(parents: Parents, count: Count) -> Text {
+  shares = Home.all.sorted_by(home => parents.name(home).lower_ascii()).map(home => {
+    (before, after) = (count.before.of(home), count.after.of(home))
+    "{after} with {parents.name(home)} ({if before == after { "unchanged" } else { "now {before}" }})"
+  })
+
+  "{listed(count.children)} in {count.year}: {shares.join(", ")}"
+}
+
+fn handover_line(parents: Parents, handover: Handover) -> Text {
+  "{dates.short(handover.day)}: {phrases.trip(parents, handover)}"
+}
+
+fn collection_line(parents: Parents, collection: Collection) -> Text {
+  "{dates.short(collection.day)}: {parents.name(collection.by)} collects {listed(collection.children)}"
+}
+
+fn stretch_line(parents: Parents, stretch: Stretch, searched: Span) -> Text {
+  who = "{listed(stretch.children)} away from {parents.name(stretch.from)}"
+  when = if stretch.span.is_inside(searched) { ", {dates.brief_span(stretch.span)}" } else { "" }
+  "{who} for {phrases.stretch_length(stretch.span, searched)}{when}"
+}
+
+fn sibling_lines(effect: Impact) -> List<Text> {
+  days.runs_of(effect.parted).map(run => "{dates.brief_span(run)}: in different homes")
+    + days.runs_of(effect.reunited).map(run => "{dates.brief_span(run)}: no longer apart")
+}

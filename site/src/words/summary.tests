@@ -1,0 +1,41 @@
+import ../rules/agreement { Moves }
+import ../rules/fixtures { family, march, march_holiday, moves_of }
+import ../rules/pattern { mirrored }
+
+fn all_lines(agreed: agreement.Agreement, moves: Moves) -> List<Text> {
+  found = review.of(agreed, moves) else return []
+  Topic.all.flat_map(topic => lines(topic, agreed.parents, found))
+}
+
+test "a summary gives every effect of a proposal" {
+  var agreed = family()
+  agreed.holidays.push(march_holiday("Fair", 7, 1, :always(:a)))
+  expect all_lines(agreed, moves_of([2], march(5), march(7), :b)) == [
+    "Fri 5 Mar to Sun 7 Mar 2027 (3 nights): Leo with Sam",
+    "Fair",
+    "Mia in 2027: 182 with Alex (unchanged), 183 with Sam (unchanged)",
+    "Leo in 2027: 179 with Alex (now 182), 186 with Sam (now 183)",
+    "Fri 5 Mar: Leo to Sam, at school",
+    "Mon 8 Mar: Leo to Sam, at school",
+    "Fri 5 Mar: Sam collects Leo",
+    "Leo away from Alex for 10 nights, 5–14 Mar",
+    "5–7 Mar: in different homes",
+  ]
+}
+
+test "a proposal over New Year has a count for each year" {
+  eve = days.day_of(2027, 12, 31)
+  expect all_lines(family(), moves_of([1, 2], eve, eve + 2, :a))[1..3] == [
+    "Mia and Leo in 2027: 183 with Alex (now 182), 182 with Sam (now 183)",
+    "Mia and Leo in 2028: 184 with Alex (now 182), 182 with Sam (now 184)",
+  ]
+}
+
+test "it reads the same whichever parent was entered first" {
+  var mirror = family()
+  mirror.parents = Parents { a: "Sam", b: "Alex" }
+  for edit child in mirror.children { child.pattern.cycle = mirrored(child.pattern.cycle) }
+  (first, to) = (march(each(1..=14)), each(Home.a, Home.b))
+  expect all_lines(mirror, moves_of([1], first, first + 9, to.other()))
+    == all_lines(family(), moves_of([1], first, first + 9, to))
+}
