@@ -29,6 +29,19 @@ h2, h3 { font-family: var(--font-heading); }
   background: var(--paper);
 }
 
+.pile { display: grid; grid-template-columns: minmax(0, 1fr); align-content: start; gap: 0.75rem; }
+
+.caption {
+  margin: 0 0 0.2rem;
+  color: var(--muted-foreground);
+  font: 600 0.68rem/1.4 var(--font-sans);
+  letter-spacing: 0.06em;
+  text-transform: uppercase;
+}
+
+/* On the right, a toast would cover the proposal's buttons. */
+.toasts { --toasts-inset: auto auto 1rem 1rem; }
+
 .dot {
   display: inline-block;
   flex: none;

@@ -12,4 +12,16 @@ h1 {
 .house { display: flex; color: var(--home); font-size: 1.5rem; }
 .house + .house { margin: 0 0.45rem 0 -0.15rem; }
 
-main { display: grid; grid-template-columns: minmax(0, 1fr); gap: 0.75rem; }
+.with-side { display: grid; grid-template-columns: minmax(0, 1fr); align-items: start; gap: 0.75rem; }
+
+@media screen and (min-width: 60rem) {
+  .with-side { grid-template-columns: minmax(0, 1fr) 21.5rem; }
+
+  aside {
+    position: sticky;
+    top: 0.75rem;
+    max-height: calc(100dvh - 1.5rem);
+    overflow-y: auto;
+    scrollbar-width: thin;
+  }
+}

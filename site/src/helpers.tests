@@ -2,7 +2,7 @@
 import json
 import test_tabs { BrowserTab, css, open_blank_tab }
 import ./rules/agreement { Agreement }
-import ./rules/fixtures { family, march }
+import ./rules/fixtures { family, march, moves_of }
 import ./rules/plan { Plan, Proposal }
 
 pub fn open_family(agreed: Agreement = family(), proposals: List<Proposal> = []) -> BrowserTab {
@@ -26,3 +26,16 @@ pub fn ribbon(tab: BrowserTab, first: Int, last: Int) -> Text {
 
   letters
 }
+
+// Both children would spend Alex's weekend of 19 to 21 March with Sam.
+pub fn wedding() -> Proposal {
+  Proposal { id: 50, title: "Wedding", moves: moves_of([1, 2], march(19), march(21), :b) }
+}
+
+pub fn agree(tab: BrowserTab) {
+  tab.click("Mark as agreed")
+  tab.click("Yes, it's agreed")
+}
+
+// Each child's agreed nights with Alex, and then with Sam.
+pub fn overnights(tab: BrowserTab) -> Text { tab.texts(css(".overnights strong")).join(" ") }

@@ -1,9 +1,12 @@
 // The proposal that's open, and the drag that's adding to it.
 import ../rules/agreement { Moves }
 import ../rules/days { Night }
+import ../rules/impact
+import ../rules/review
 import ../rules/stroke { Stroke }
 import ./saved
 import ./showing
+import ./today
 
 // This is kept when its proposal is agreed or discarded, so that Undo opens it again.
 var open_id: Int? = saved.family.proposals.last()?.id
@@ -15,6 +18,7 @@ var dragged: (Night, Night)? = none
 
 pub live open = saved.family.proposals.first_where(it => it.id == @open_id)
 pub live moves: Moves = @open?.moves else Moves()
+pub live reviewed = review.of(saved.agreement, @moves)
 
 // The one child whom a drag moves, or none if it moves them all.
 pub live only_child = saved.agreement.children.first_where(it => it.id == @chosen_child)?.id
@@ -48,4 +52,28 @@ pub fn finish_drag() {
 pub fn add(addition: Stroke) {
   id = @open_id
   @open_id = saved.change(family => addition.propose(edit family, id))
+}
+
+pub fn rename(id: Int, title: Str) { saved.change(family => family.rename(id, title.trim())) }
+
+pub fn discard() {
+  id = @open_id else return
+  saved.change(family => family.discard(id))
+}
+
+pub fn agree() {
+  (id, date) = (@open_id else return, today.night)
+  saved.change(family => family.agree(id, date))
+}
+
+pub fn set_aside() { @open_id = none }
+
+pub fn show(id: Int) {
+  @open_id = id
+  if impact.extent(@moves) is some(span) { showing.go_to(span.first) }
+}
+
+pub fn reopen(id: Int) {
+  saved.change(family => family.reopen(id))
+  show(id)
 }

@@ -11,7 +11,7 @@ with test_tabs
 // then Sam's five nights to the end of the year.
 test "the figures stay as agreed, with a proposal's beside them" {
   tab = open_family(proposals: [Proposal { id: 9, moves: moves_of([2], march(6), march(7), :b) }])
-  expect tab.texts(css(".overnights"))
+  expect tab.texts(css("dd.overnights"))
     == ["182 49.9%", "183 50.1%", "182 49.9% 180 if agreed", "183 50.1% 185 if agreed"]
   expect tab.texts(css(".away")) == [
     "7 nights 28 Dec – 3 Jan",
