@@ -19,6 +19,8 @@ pub data Impact {
   holidays: List<Text> = [],
   added: List<Handover> = [],
   removed: List<Handover> = [],
+  // A child who joins a sibling's handover is in `added`, but doesn't make an extra one.
+  extra_handovers: Int = 0,
   collections: List<Collection> = [],
   stretches: List<Stretch> = [],
   parted: List<Int> = [],
@@ -40,6 +42,8 @@ pub fn Impact.new(before: [Timeline], moves: Moves) -> Impact {
     holidays: holidays_touched(before, after),
     added: handover.only_in(after, before, with_day_after),
     removed: handover.only_in(before, after, with_day_after),
+    extra_handovers: handover.during(after, with_day_after).size
+      - handover.during(before, with_day_after).size,
     collections: collections(before, after),
     stretches: longer_stretches(before, after),
     parted: timeline.nights_apart(after, span)
@@ -48,6 +52,8 @@ pub fn Impact.new(before: [Timeline], moves: Moves) -> Impact {
       .filter(night => not timeline.are_apart(after, night)),
   }
 }
+
+pub fn Impact.longest_stretch(self) -> Int { @stretches.map(it => it.span.size()).max() else 0 }
 
 fn nights_moved(before: Timeline, after: Timeline, to: Home) -> List<Int> {
   before.span().nights().filter(night => before.home(night) != to and after.home(night) == to)
@@ -102,9 +108,7 @@ fn longer_stretches(before: [Timeline], after: [Timeline]) -> List<Stretch> {
       earlier = child.stretches_away(parent)
       for span in after[i].stretches_away(parent) {
         was = earlier.filter(it => it.overlaps(span)).map(it => it.size()).max() else 0
-        if span.size() > was {
-          groups.get_or_insert((parent, span), []).push(child.name)
-        }
+        if span.size() > was { groups.get_or_insert((parent, span), []).push(child.name) }
       }
     }
   }

@@ -7,7 +7,9 @@ import ./timeline
 
 pub data Overnights { a: Int, b: Int }
 
-pub fn Overnights.of(self, home: Home) -> Int { if home == :a { @a } else { @b } }
+pub fn Overnights.of(self, home: Home) -> Int {
+  if home == :a { @a } else { @b }
+}
 
 // Children whose numbers are the same share one Count.
 pub data Count { year: Int, before: Overnights, after: Overnights, children: List<Text> }
@@ -28,11 +30,16 @@ pub fn of(agreement: Agreement, moves: Moves) -> Review? {
     whole = days.whole_year(year)
     for child in timelines {
       before = Overnights { a: child.overnights(:a, whole), b: child.overnights(:b, whole) }
-      after = Overnights { a: child.overnights_after(moves, :a, whole), b: child.overnights_after(moves, :b, whole) }
+      after = Overnights {
+        a: child.overnights_after(moves, :a, whole),
+        b: child.overnights_after(moves, :b, whole),
+      }
+
       groups.get_or_insert((year, before, after), []).push(child.name)
     }
   }
 
-  counts = groups.map((key, children) => Count { year: key.0, before: key.1, after: key.2, children })
+  counts =
+    groups.map((key, children) => Count { year: key.0, before: key.1, after: key.2, children })
   Review { impact: effect, counts, searched: timelines[0].span() }
 }

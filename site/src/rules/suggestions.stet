@@ -110,9 +110,8 @@ fn Costs.new(timelines: [Timeline], moves: Moves, extent: Span) -> Costs {
   Costs {
     nights_apart: effect.parted.size,
     unlike_nights: timelines.sum(child => unlike_nights(child, moves)),
-    handovers: effect.added.sum(it => it.children.size)
-      - effect.removed.sum(it => it.children.size),
-    absence: effect.stretches.map(it => it.span.size()).max() else 0,
+    handovers: effect.extra_handovers,
+    absence: effect.longest_stretch(),
     distance: moves.keys().sum(key => gap(key.1, extent)),
   }
 }

@@ -4,6 +4,7 @@ import ../rules/days { Night }
 import ../rules/impact
 import ../rules/review
 import ../rules/stroke { Stroke }
+import ../rules/suggestions { Aim }
 import ./saved
 import ./showing
 import ./today
@@ -16,19 +17,29 @@ var chosen_child: Int? = none
 // The nights on which a drag began and has now reached.
 var dragged: (Night, Night)? = none
 
+// The make-up nights that the pointer is resting on.
+var previewed: Aim? = none
+
 pub live open = saved.family.proposals.first_where(it => it.id == @open_id)
 pub live moves: Moves = @open?.moves else Moves()
 pub live reviewed = review.of(saved.agreement, @moves)
+pub live advice = suggestions.advise(saved.agreement, @moves, today.night)
 
 // The one child whom a drag moves, or none if it moves them all.
 pub live only_child = saved.agreement.children.first_where(it => it.id == @chosen_child)?.id
 
 pub live stroke = @dragged.map(((from, until)) => stroke_between(from, until))
 
-// How the year would be with the open proposal, and with a drag that hasn't yet ended.
+// How the year would be with the open proposal, and with any drag or preview that's going on.
 pub live timelines = {
-  shown = @stroke?.apply(saved.agreement, @moves) else @moves
+  shown = @stroke?.apply(saved.agreement, @moves) else (suggested(@previewed) else @moves)
   showing.timelines.map(it => it.after(shown))
+}
+
+fn suggested(aim: Aim?) -> Moves? {
+  wanted = try aim
+  :options(_, options) = @advice else return none
+  options.first_where(it => it.aim == wanted)?.moves
 }
 
 // A drag sends all its nights to the home that its first night isn't in.
@@ -52,6 +63,20 @@ pub fn finish_drag() {
 pub fn add(addition: Stroke) {
   id = @open_id
   @open_id = saved.change(family => addition.propose(edit family, id))
+}
+
+pub fn preview(aim: Aim?) { @previewed = aim }
+
+// A suggestion that goes from under the pointer never hears it leave.
+task end_preview {
+  restart on @moves
+
+  @previewed = none
+}
+
+pub fn make_up(aim: Aim) {
+  (id, all_moves) = (@open_id, suggested(aim) else return)
+  @open_id = saved.change(family => family.propose(id, all_moves))
 }
 
 pub fn rename(id: Int, title: Str) { saved.change(family => family.rename(id, title.trim())) }

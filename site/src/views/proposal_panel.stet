@@ -7,6 +7,7 @@ import ../rules/review { Review }
 import ../state/proposing
 import ../state/saved
 import ../words/summary { Topic }
+import ./make_up_nights { MakeUpNights }
 
 const main_topics: List<Topic> = [:nights, :holidays, :overnights]
 
@@ -46,6 +47,7 @@ view OpenProposal(proposal: Proposal) {
   />
   if proposing.reviewed is some(review) {
     for topic in main_topics { <Lines topic={topic} review={review}/> }
+    <MakeUpNights/>
     for topic in Topic.all {
       if not main_topics.has(topic) { <Lines topic={topic} review={review}/> }
     }

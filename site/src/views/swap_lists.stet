@@ -9,7 +9,9 @@ pub view SwapLists() {
   live waiting = saved.family.proposals.filter(it => it.id != proposing.open?.id)
 
   if proposing.open is not none {
-    <button class="ghost small" on.click={proposing.set_aside()}>"Set aside and start another"</button>
+    <button class="ghost small" on.click={proposing.set_aside()}>
+      "Set aside and start another"
+    </button>
   }
   if not @waiting.is_empty() {
     <section class="waiting paper">
@@ -19,7 +21,9 @@ pub view SwapLists() {
           name = name_of(proposal.title, proposal.moves)
           <li>
             <div>{name}</div>
-            <button class="small" aria-label="Open {name}" on.click={proposing.show(proposal.id)}>"Open"</button>
+            <button class="small" aria-label="Open {name}" on.click={proposing.show(proposal.id)}>
+              "Open"
+            </button>
           </li>
         }
       </ul>
@@ -33,7 +37,14 @@ pub view SwapLists() {
           name = name_of(swap.title, swap.moves)
           <li>
             <div>{name}<small>"Marked as agreed on {dates.full(swap.agreed_on)}"</small></div>
-            <button class="small" aria-label="Reopen {name}" data-tip="Turn it back into a proposal" on.click={proposing.reopen(swap.id)}>"Reopen"</button>
+            <button
+              class="small"
+              aria-label="Reopen {name}"
+              data-tip="Turn it back into a proposal"
+              on.click={proposing.reopen(swap.id)}
+            >
+              "Reopen"
+            </button>
           </li>
         }
       </ul>

@@ -23,6 +23,14 @@ pub fn brief_span(span: Span) -> Text {
   "{day_and_month(span.first)} – {day_and_month(span.last)}"
 }
 
+// As in "Fri 5 – Sun 7 Mar".
+pub fn with_weekdays(span: Span) -> Text {
+  (first, last) = (days.date_of(span.first), days.date_of(span.last))
+  if span.size() == 1 { return short(span.first) }
+  if first.month != last.month { return "{short(span.first)} – {short(span.last)}" }
+  "{days.weekday_of(span.first).short} {first.day} – {short(span.last)}"
+}
+
 // As in "Fri 5 Mar to Sun 7 Mar 2027".
 pub fn full_span(span: Span) -> Text {
   if span.size() == 1 { return full(span.first) }

@@ -16,7 +16,9 @@ pub fn stretch_length(span: Span, searched: Span) -> Text {
   if span.is_inside(searched) { dates.nights(span.size()) } else { "{span.size()} nights or more" }
 }
 
-pub fn place(is_at_school: Bool) -> Str { if is_at_school { "at school" } else { "in person" } }
+pub fn place(is_at_school: Bool) -> Str {
+  if is_at_school { "at school" } else { "in person" }
+}
 
 pub fn trip(parents: Parents, move: Handover) -> Text {
   "{listed(move.children)} to {parents.name(move.to)}, {place(move.is_at_school)}"

@@ -1,0 +1,79 @@
+import ../rules/days { Span }
+import ../rules/impact { Impact }
+import ../rules/suggestions { Suggestion }
+import ../state/proposing
+import ../state/saved
+import ../words/dates
+import ../words/phrases { listed }
+
+pub view MakeUpNights() {
+  <div class="make-up">
+    <h3 class="caption">"Make-up nights"</h3>
+    match proposing.advice {
+      :none_needed => <p>
+        "None needed. Each child has as many nights with each parent as before."
+      </p>
+      :none_found => <p>
+        "There aren't enough ordinary nights to give back, and holidays are never used."
+      </p>
+      :options(period, options) => {
+        <p>
+          "Any one of these restores the count for {years(period)}, and takes nobody's holiday."
+        </p>
+        <ul on.pointerleave={proposing.preview(none)}>
+          for option in options { <Option option={option}/> }
+        </ul>
+      }
+    }
+  </div>
+}
+
+fn years(period: Span) -> Text {
+  (first, last) = (days.year_of(period.first), days.year_of(period.last))
+  if first == last { "{first}" } else { "{first} to {last} together" }
+}
+
+view Option(option: Suggestion) {
+  <li on.pointerenter={proposing.preview(option.aim)}>
+    <div>
+      <b>{option.aim.label}</b>
+      for i, block in option.added key i {
+        <div class="block">
+          <span class="dot home-{block.to.name}"></span>
+          "{dates.with_weekdays(block.span)}"
+          if block.children.size < saved.agreement.children.size { ", {listed(block.children)}" }
+          " with {saved.parents.name(block.to)}"
+        </div>
+      }
+      <small class="muted">{outcome(option.impact)}</small>
+    </div>
+    <button
+      class="small"
+      aria-label="Add make-up nights: {option.aim.label}"
+      on.click={proposing.make_up(option.aim)}
+    >
+      "Add"
+    </button>
+  </li>
+}
+
+// What the whole proposal would come to, with these nights added.
+fn outcome(effect: Impact) -> Text {
+  extra = effect.extra_handovers
+  var parts: List<Text> = [
+    if extra == 0 {
+      "No extra handovers"
+    } else {
+      "{extra.abs().with_noun("handover", "handovers")} {if extra > 0 { "more" } else { "fewer" }}"
+    },
+  ]
+  if effect.longest_stretch() > 0 {
+    parts.push("up to {dates.nights(effect.longest_stretch())} away")
+  }
+
+  if not effect.parted.is_empty() {
+    parts.push("siblings apart {dates.nights(effect.parted.size)}")
+  }
+
+  parts.join(", ")
+}

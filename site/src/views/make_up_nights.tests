@@ -1,0 +1,30 @@
+import test_tabs { css }
+import ../helpers { agree, open_family, overnights, ribbon, wedding }
+import ../rules/fixtures { family, march_holiday }
+
+with test_tabs
+
+test "make-up nights join the proposal, and restore the count once it's agreed" {
+  tab = open_family(proposals: [wedding()])
+  expect tab.texts(css(".make-up .block"))[0] == "Fri 12 – Sun 14 Mar with Alex"
+  expect tab.texts(css(".make-up small"))[0] == "No extra handovers, up to 10 nights away"
+  tab.click("Add make-up nights: Same days of the week")
+  expect ribbon(tab, 11, 22) == "bBBBaaaaAAAb" and tab.has_text(css(".make-up"), "None needed")
+  agree(tab)
+  expect ribbon(tab, 11, 22) == "baaaaaaabbbb" and overnights(tab) == "182 183 182 183"
+}
+
+test "a holiday weekend isn't offered" {
+  var agreed = family()
+  agreed.holidays.push(march_holiday("Sam's birthday", 13, 1, :always(:b)))
+  tab = open_family(agreed, [wedding()])
+  expect tab.texts(css(".make-up .block"))[0] == "Fri 26 – Sun 28 Mar with Alex"
+}
+
+test "a suggestion is drawn on the calendar while the pointer is on it" {
+  tab = open_family(proposals: [wedding()])
+  tab.hover("Add make-up nights: Same days of the week")
+  expect ribbon(tab, 11, 15) == "bBBBa"
+  tab.hover("Today")
+  expect ribbon(tab, 11, 15) == "bbbba"
+}
