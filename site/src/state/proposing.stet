@@ -43,7 +43,7 @@ fn suggested(aim: Aim?) -> Moves? {
 }
 
 // A drag sends all its nights to the home that its first night isn't in.
-fn stroke_between(from: Night, until: Night) -> Stroke {
+pub fn stroke_between(from: Night, until: Night) -> Stroke {
   children = saved.agreement.children.filter(it => @only_child is none or it.id == @only_child)
   home = @moves.get((children[0].id, from)) else saved.agreement.place(children[0], from).home
   Stroke { children: children.map(it => it.id), span: days.between(from, until), to: home.other() }

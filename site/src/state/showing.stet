@@ -4,12 +4,18 @@ import ../rules/timeline
 import ./saved
 import ./today
 
-pub var year: days.Year = days.year_of(today.night)
+// The night that the Tab key stops at. The calendar always shows it.
+pub var cursor = today.night
 
+pub live year = days.year_of(@cursor)
 pub live period = days.whole_year(@year)
 
 // These have only what's agreed.
 pub live timelines = timeline.around(saved.agreement, @period)
 
-pub fn step(by: Int) { @year = days.Year.of(@year + by) else return }
-pub fn go_to(night: days.Night) { @year = days.year_of(night) }
+pub fn go_to(night: Int) { @cursor = days.Night.of(night) else return }
+
+pub fn step(by: Int) {
+  date = days.date_of(@cursor).plus_months(12 * by) else return
+  go_to(date.day_number())
+}

@@ -5,11 +5,18 @@ import extra/sortable/dragging
 import ../rules/days { Night }
 import ../state/proposing
 import ../state/saved
+import ../state/showing
 import ../words/dates
+import ./day_card { DayCard }
 import ./legend { Legend }
 import ./month { Month }
 
 pub view Calendar() {
+  var chosen: Night? = none
+
+  // A drag that ends on its first night is followed by a click there.
+  var has_dragged = false
+
   live drag = dragging.drag<Night>(
     on.lift: lift(value),
     on.follow: follow(),
@@ -17,8 +24,14 @@ pub view Calendar() {
     on.cancel: proposing.cancel_drag(),
   )
 
+  fn press(night: Night, handle: EventHandle) {
+    @has_dragged = false
+    @drag.begin(night, handle)
+  }
+
   // A quick pointer may be several nights along by its first move.
   fn lift(first: Night) {
+    @has_dragged = true
     proposing.drag_to(first)
     follow()
   }
@@ -38,17 +51,42 @@ pub view Calendar() {
   <div class="calendar paper">
     <Instructions/>
     <Legend/>
-    <div class="months" on.touchmove={if @drag.is_lifted { event.prevent_default() }}>
+    <div
+      class="months"
+      on.keydown={
+        @has_dragged = false
+        move_cursor(event)
+      }
+      on.touchmove={if @drag.is_lifted { event.prevent_default() }}
+    >
       for number in 1..=12 {
-        <Month month={number} on.press={@drag.begin(value.0, value.1)}/>
+        <Month month={number} on.press={press(value.0, value.1)} on.choose={if not @has_dragged { @chosen = value }}/>
       }
     </div>
+    if @chosen is some(night) and showing.period.has(night) {
+      <DayCard key={night} night={night} on.close={@chosen = none}/>
+    }
     if proposing.stroke is some(stroke) {
       <p class="drag-count home-{stroke.to.name}" role="status">
         "{dates.nights(stroke.span.size())} with {saved.parents.name(stroke.to)}"
       </p>
     }
   </div>
+}
+
+fn move_cursor(key: KeyEvent) {
+  if key.alt or key.ctrl or key.meta { return }
+  step = match key.key {
+    "ArrowLeft" => -1
+    "ArrowRight" => 1
+    "ArrowUp" => -7
+    "ArrowDown" => 7
+    else => return
+  }
+
+  key.prevent_default()
+  showing.go_to(showing.cursor + step)
+  Window.focus("night-{showing.cursor}")
 }
 
 fn night_at(point: dragging.Point) -> Night? {
@@ -60,7 +98,7 @@ view Instructions() {
   <div class="how row">
     <p>
       <Icon name={icons.pointer}/>
-      <span class="by-mouse">"Drag across nights to propose a swap."</span>
+      <span class="by-mouse">"Drag across nights to propose a swap, or click one for details."</span>
       <span class="by-touch">"Hold a night, then drag to propose a swap."</span>
     </p>
     if saved.agreement.children.size > 1 {

@@ -10,7 +10,7 @@ import ../state/today
 import ../words/dates
 import ../words/phrases
 
-pub view Month(month: time.Month, on.press: (days.Night, EventHandle)) {
+pub view Month(month: time.Month, on.press: (days.Night, EventHandle), on.choose: days.Night) {
   live span = days.whole_month(showing.year, month)
   live cells =
     @span.nights().map(night => sheet.cell(showing.timelines, proposing.timelines, night))
@@ -23,7 +23,7 @@ pub view Month(month: time.Month, on.press: (days.Night, EventHandle)) {
     <div class="days">
       for blank in 0..Int(days.weekday_of(@span.first)) { <span></span> }
       for cell in @cells {
-        <Day cell={cell} on.pointerdown={on.press((cell.night, event.handle))}/>
+        <Day cell={cell} on.pointerdown={on.press((cell.night, event.handle))} on.click={on.choose(cell.night)}/>
       }
     </div>
     <ul class="holiday-notes">
@@ -45,6 +45,8 @@ view Day(cell: Cell, ...button) {
     id="night-{cell.night}"
     aria-label={phrases.cell(saved.parents, cell)}
     aria-current={if cell.night == today.night { "date" } else { none }}
+    tabindex={if cell.night == showing.cursor { 0 } else { -1 }}
+    on.focus={showing.go_to(cell.night)}
     ...
   >
     <span class="date">{days.date_of(cell.night).day}</span>

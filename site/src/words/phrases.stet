@@ -3,6 +3,7 @@ import ../rules/agreement { Parents }
 import ../rules/days { Span }
 import ../rules/handover { Handover }
 import ../rules/sheet { Cell }
+import ../rules/timeline { Entry, Timeline }
 import ./dates
 
 // As in "Mia, Leo and Ada".
@@ -22,6 +23,26 @@ pub fn place(is_at_school: Bool) -> Str {
 
 pub fn trip(parents: Parents, move: Handover) -> Text {
   "{listed(move.children)} to {parents.name(move.to)}, {place(move.is_at_school)}"
+}
+
+pub fn reason(entry: Entry) -> Text {
+  during = if entry.holiday is some(name) { ", during {name}" } else { "" }
+  match entry.layer {
+    :pattern => "Regular pattern{during}"
+    :holiday => entry.holiday else "Holiday"
+    :swap => "Agreed swap{during}"
+  }
+}
+
+// Whoever has the child that night collects from school.
+pub fn journey(parents: Parents, child: Timeline, day: Int) -> Text {
+  (from, to) = (parents.name(child.home(day - 1)), parents.name(child.home(day)))
+  match (child.at(day).is_school_day, child.home(day - 1) == child.home(day)) {
+    (true, true) => "{to} collects from school"
+    (true, false) => "{from} drops off at school, {to} collects"
+    (false, true) => "No school"
+    (false, false) => "No school. {from} hands over to {to} in person"
+  }
 }
 
 // All that a day's colors show, for a screen reader.

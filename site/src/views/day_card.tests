@@ -1,0 +1,59 @@
+import test_tabs { css }
+import ../helpers { day, open_family, ribbon, wedding }
+import ../rules/fixtures { family, march_holiday }
+
+with test_tabs
+
+test "a day says where each child sleeps, why, and who collects" {
+  var agreed = family()
+  agreed.children[1].goes_to_school = false
+  agreed.holidays.push(march_holiday("Fair", 10, 1, :always(:a)))
+  tab = open_family(agreed)
+  tab.click(day(8))
+  expect tab.texts(css(".child-day")) == [
+    "Mia sleeps at Sam's Regular pattern Alex drops off at school, Sam collects",
+    "Leo sleeps at Sam's Regular pattern No school. Alex hands over to Sam in person",
+  ]
+  tab.press("escape")
+  tab.click(day(9))
+  expect tab.texts(css(".child-day"))[0]
+    == "Mia sleeps at Sam's Regular pattern Sam collects from school"
+  tab.click(day(10))
+  expect tab.texts(css(".child-day"))[0]
+    == "Mia sleeps at Alex's Fair No school. Sam hands over to Alex in person"
+}
+
+test "a swap can be proposed with the keys alone" {
+  tab = open_family()
+  tab.press_in(day(1), "down")
+  tab.press("right")
+  tab.press("enter")
+  tab.type(css("#swap-nights"), "3")
+  tab.press("enter")
+  expect ribbon(tab, 8, 12) == "bBBBb" and tab.is_focused(day(9))
+}
+
+test "a count that's blank or too large proposes nothing" {
+  tab = open_family()
+  tab.click(day(2))
+  tab.type(css("#swap-nights"), each("", "0", "500"))
+  tab.click("Propose")
+  expect ribbon(tab, 1, 3) == "aaa"
+}
+
+test "one night of a proposal can be taken back" {
+  tab = open_family(proposals: [wedding()])
+  tab.click(day(21))
+  expect tab.count(css(".child-day"), showing: "Proposed: at Sam's instead") == 2
+  tab.click("Take back")
+  expect ribbon(tab, 18, 22) == "aAAab"
+}
+
+test "a drag within one night proposes it, and doesn't open its card" {
+  tab = open_family()
+  tab.point_at(day(2), 3.0, 10.0)
+  tab.pointer_down()
+  tab.point_at(day(2), 20.0, 10.0)
+  tab.pointer_up()
+  expect ribbon(tab, 1, 3) == "aAa" and tab.count(css(".day-card")) == 0
+}
