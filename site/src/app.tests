@@ -1,5 +1,5 @@
 import test_tabs { css, open_tab }
-import ./helpers { day, open_family, ribbon }
+import ./helpers { day, open_family, ribbon, wedding }
 import ./rules/fixtures { family, march_holiday }
 
 with test_tabs
@@ -22,4 +22,17 @@ test "a holiday is drawn over the pattern, and changes hands the next year" {
   expect tab.texts(css(".holiday-notes li")) == ["Ski week 3–5 Mar, Alex"]
   tab.click("Today")
   expect tab.texts(css(".stepper h2")) == ["2027"]
+}
+
+test "a month names who collects from school, on school days only" {
+  var agreed = family()
+  agreed.holidays.push(march_holiday("Teachers' day", 2, 1, :as_usual))
+  tab = open_family(agreed, [wedding()])
+  tab.click("Month")
+  expect tab.count(css(".day")) == 31
+  expect tab.count(css(".collector"), showing: "Alex") == 12
+  expect tab.count(css(".collector"), showing: "Sam") == 10
+  expect tab.has_text(day(19), "Alex collects") and tab.has_text(day(2), "Teachers' day")
+  for _ in 0..3 { tab.click("Previous month") }
+  expect tab.texts(css(".stepper h2")) == ["December 2026"]
 }

@@ -19,6 +19,8 @@ pub data Cell {
   key night: days.Night,
   lanes: List<Lane>,
   holidays: List<Text>,
+  // The parents who collect a child from school.
+  collectors: List<Home>,
   is_apart: Bool,
   has_new_handover: Bool,
 }
@@ -33,7 +35,8 @@ pub fn cell(agreed: [Timeline], proposed: [Timeline], night: days.Night) -> Cell
     }
   }
 
-  Cell { night, lanes, holidays, is_apart: timeline.are_apart(agreed, night), has_new_handover }
+  collectors = Home.all.filter(parent => agreed.any(child => child.at(night).is_school_day and child.home(night) == parent))
+  Cell { night, lanes, holidays, collectors, is_apart: timeline.are_apart(agreed, night), has_new_handover }
 }
 
 fn lane(agreed: Timeline, proposed: Timeline, night: Int) -> Lane {

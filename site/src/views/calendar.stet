@@ -29,6 +29,12 @@ pub view Calendar() {
     @drag.begin(night, handle)
   }
 
+  fn choose(night: Night) {
+    if @has_dragged { return }
+    showing.go_to(night)
+    @chosen = night
+  }
+
   // A quick pointer may be several nights along by its first move.
   fn lift(first: Night) {
     @has_dragged = true
@@ -60,10 +66,11 @@ pub view Calendar() {
       on.touchmove={if @drag.is_lifted { event.prevent_default() }}
     >
       for number in 1..=12 {
-        <Month month={number} on.press={press(value.0, value.1)} on.choose={if not @has_dragged { @chosen = value }}/>
+        if showing.screen == :month and number != showing.month { continue }
+        <Month month={number} is_large={showing.screen == :month} on.press={press(value.0, value.1)} on.choose={choose(value)}/>
       }
     </div>
-    if @chosen is some(night) and showing.period.has(night) {
+    if @chosen is some(night) and night == showing.cursor {
       <DayCard key={night} night={night} on.close={@chosen = none}/>
     }
     if proposing.stroke is some(stroke) {

@@ -29,3 +29,8 @@ b { font-size: 0.85rem; }
   line-height: 0.85rem;
   white-space: nowrap;
 }
+
+/* On a phone, the calendar comes first. */
+@media (max-width: 44rem) {
+  .figures { order: 1; }
+}

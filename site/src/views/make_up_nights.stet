@@ -68,7 +68,7 @@ fn outcome(effect: Impact) -> Text {
     },
   ]
   if effect.longest_stretch() > 0 {
-    parts.push("up to {dates.nights(effect.longest_stretch())} away")
+    parts.push("longest new stay {dates.nights(effect.longest_stretch())}")
   }
 
   if not effect.parted.is_empty() {

@@ -7,7 +7,7 @@ with test_tabs
 test "make-up nights join the proposal, and restore the count once it's agreed" {
   tab = open_family(proposals: [wedding()])
   expect tab.texts(css(".make-up .block"))[0] == "Fri 12 – Sun 14 Mar with Alex"
-  expect tab.texts(css(".make-up small"))[0] == "No extra handovers, up to 10 nights away"
+  expect tab.texts(css(".make-up small"))[0] == "No extra handovers, longest new stay 10 nights"
   tab.click("Add make-up nights: Same days of the week")
   expect ribbon(tab, 11, 22) == "bBBBaaaaAAAb" and tab.has_text(css(".make-up"), "None needed")
   agree(tab)

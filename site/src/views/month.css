@@ -62,3 +62,30 @@ h3 {
 }
 
 .holiday-notes b { color: var(--holiday-ink); font-weight: 600; }
+
+.large .weekdays { padding-bottom: 0.3rem; font-size: 0.75rem; text-align: left; text-indent: 0.4rem; }
+.large .day { justify-content: start; min-height: 5.6rem; border-top: 1px solid var(--border); }
+.large .date { align-self: start; min-width: 1.4rem; margin: 0.1rem 0.3rem; font-size: 0.85rem; line-height: 1.4rem; }
+.large .mark { top: 0.7rem; }
+.large .apart { right: 0.5rem; }
+
+.large .ribbon {
+  --dot-at: calc(100% - 0.5rem) 50%;
+  height: 1.1rem;
+  padding-left: 0.45rem;
+  overflow: hidden;
+  font-size: 0.72rem;
+  font-weight: 600;
+  line-height: 1.1rem;
+  text-overflow: ellipsis;
+  white-space: nowrap;
+}
+
+.notes { display: grid; padding: 0 0.4rem; color: var(--muted-foreground); font-size: 0.72rem; line-height: 1.3; }
+.notes b { color: var(--holiday-ink); font-weight: 600; }
+.collector { display: flex; align-items: center; gap: 0.2em; }
+.collector :global(svg) { flex: none; width: 1.1em; height: 1.1em; }
+
+@media (max-width: 44rem) {
+  .notes { padding: 0 0.1rem; font-size: 0.6rem; }
+}

@@ -1,5 +1,6 @@
 // A month of nights. Each child has a ribbon in the color of their home, which breaks at a
 // handover.
+import icons { Icon }
 import time
 import ../rules/days
 import ../rules/sheet { Cell, Lane }
@@ -10,20 +11,20 @@ import ../state/today
 import ../words/dates
 import ../words/phrases
 
-pub view Month(month: time.Month, on.press: (days.Night, EventHandle), on.choose: days.Night) {
+pub view Month(month: time.Month, is_large: Bool, on.press: (days.Night, EventHandle), on.choose: days.Night) {
   live span = days.whole_month(showing.year, month)
   live cells =
     @span.nights().map(night => sheet.cell(showing.timelines, proposing.timelines, night))
 
-  <section class="month" id="month-{month}" aria-label={dates.month_name(month)}>
-    <h3>{dates.month_name(month)}</h3>
+  <section class="month" class.large={is_large} aria-label={dates.month_name(month)}>
+    if not is_large { <h3>{dates.month_name(month)}</h3> }
     <div class="weekdays" aria-hidden="true">
-      for weekday in days.Weekday.all { <span>{weekday.short.first_bytes(1)}</span> }
+      for weekday in days.Weekday.all { <span>{weekday.short.first_bytes(if is_large { 3 } else { 1 })}</span> }
     </div>
     <div class="days">
       for blank in 0..Int(days.weekday_of(@span.first)) { <span></span> }
       for cell in @cells {
-        <Day cell={cell} on.pointerdown={on.press((cell.night, event.handle))} on.click={on.choose(cell.night)}/>
+        <Day cell={cell} is_large={is_large} on.pointerdown={on.press((cell.night, event.handle))} on.click={on.choose(cell.night)}/>
       }
     </div>
     <ul class="holiday-notes">
@@ -38,7 +39,9 @@ pub view Month(month: time.Month, on.press: (days.Night, EventHandle), on.choose
   </section>
 }
 
-view Day(cell: Cell, ...button) {
+view Day(cell: Cell, is_large: Bool, ...button) {
+  live starts_row = days.weekday_of(cell.night) == :monday or days.date_of(cell.night).day == 1
+
   <button
     class="day plain"
     class.holiday={not cell.holidays.is_empty()}
@@ -52,16 +55,34 @@ view Day(cell: Cell, ...button) {
     <span class="date">{days.date_of(cell.night).day}</span>
     if cell.has_new_handover { <span class="mark new-handover"></span> }
     if cell.is_apart { <span class="mark apart"></span> }
-    for lane in cell.lanes { <Ribbon lane={lane}/> }
+    for lane in cell.lanes { <Ribbon lane={lane} is_named={is_large and (lane.starts_stay or @starts_row)}/> }
+    if is_large { <DayNotes cell={cell}/> }
   </button>
 }
 
-view Ribbon(lane: Lane) {
+view Ribbon(lane: Lane, is_named: Bool) {
   <span
     class="ribbon home-{lane.home.name}"
     class.starts={lane.starts_stay}
     class.ends={lane.ends_stay}
     class.swapped={lane.is_swapped}
     class.proposed={lane.proposed is not none}
-  ></span>
+  >
+    if is_named and lane.proposed is none {
+      {lane.name}
+      <span class="wide-only">" at {saved.parents.name(lane.home)}'s"</span>
+    }
+  </span>
+}
+
+view DayNotes(cell: Cell) {
+  <span class="notes">
+    for parent in cell.collectors {
+      <span class="collector">
+        <Icon name={icons.backpack}/>
+        <span>{saved.parents.name(parent)}<span class="wide-only">" collects"</span></span>
+      </span>
+    }
+    for name in cell.holidays { <b>{name}</b> }
+  </span>
 }

@@ -9,7 +9,8 @@ import ../state/saved
 import ../words/summary { Topic }
 import ./make_up_nights { MakeUpNights }
 
-const main_topics: List<Topic> = [:nights, :holidays, :overnights]
+// These come above the make-up nights, and the rest below.
+const main_topics: List<Topic> = [:nights, :holidays, :added_handovers, :removed_handovers, :overnights]
 
 pub view ProposalPanel() {
   <section id="proposal" class="proposal paper" aria-label="Proposal" tabindex="-1">

@@ -1,2 +1,6 @@
-.stepper { display: flex; align-items: center; gap: 0.15rem; }
-h2 { margin: 0; font-size: 1.6rem; text-align: center; white-space: nowrap; }
+.stepper { display: flex; align-items: center; }
+h2 { margin: 0 0.5rem; font-size: 1.5rem; white-space: nowrap; }
+
+@media print {
+  button { display: none; }
+}
