@@ -10,7 +10,8 @@ pub data Stroke { children: List<Int>, span: Span, to: Home }
 pub fn Stroke.apply(self, agreement: Agreement, moves: Moves) -> Moves {
   var painted = moves
   for child in agreement.children.filter(child => @children.has(child.id)) {
-    for night in @span.nights() {
+    for day in @span.nights() {
+      night = days.Night(day)
       if agreement.place(child, night).home == @to {
         _ = painted.swap_remove((child.id, night))
       } else {

@@ -46,6 +46,12 @@ pub view Calendar() {
     if night_at(@drag.pointer) is some(night) { proposing.drag_to(night) }
   }
 
+  task close_card_when_cursor_leaves {
+    restart on showing.cursor
+
+    if @chosen != showing.cursor { @chosen = none }
+  }
+
   task cancel_on_escape {
     run while @drag.is_lifted
 

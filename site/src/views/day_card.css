@@ -15,3 +15,4 @@ form {
 
 label { font-size: 0.78rem; font-weight: 400; }
 input { width: 100%; }
+button { align-self: end; }

@@ -9,7 +9,7 @@
   gap: 0.3rem 0.75rem;
 }
 
-.family { display: flex; flex: 1 1 7.5rem; flex-direction: column; justify-content: end; }
+.family { display: flex; flex: 1 1 8.75rem; flex-direction: column; justify-content: end; }
 
 header { display: flex; grid-column: 1 / -1; align-items: center; }
 h3 { margin: 0 0.6rem 0 0; font-size: 1.15rem; }
@@ -17,7 +17,7 @@ h3 { margin: 0 0.6rem 0 0; font-size: 1.15rem; }
 
 dl, dd, dt { margin: 0; }
 dl { display: block; gap: 0; }
-dt, small { color: var(--muted-foreground); font-size: 0.72rem; font-weight: 400; }
+dt, small { color: var(--muted-foreground); font: 400 0.72rem/1.5 var(--font-sans); }
 strong { font-size: 1.4rem; line-height: 1.15; font-variant-numeric: tabular-nums; }
 b { font-size: 0.85rem; }
 

@@ -21,7 +21,7 @@ pub view Figures() {
 view ChildFigures(agreed: Timeline, proposed: Timeline) {
   <section class="child paper" aria-label="{agreed.name}'s year">
     <header>
-      <h3>{agreed.name}</h3>
+      <h3>{agreed.name}<small>" in {showing.year}"</small></h3>
       for home in Home.all {
         nights = agreed.overnights(home, showing.period)
         <span class="ribbon starts ends home-{home.name}" style.flex-grow={nights}></span>
@@ -70,7 +70,7 @@ view FamilyFigures() {
   live handovers = handover.during(showing.timelines, showing.period).size
 
   <dl class="family paper">
-    <dt>"Handovers"</dt>
+    <dt>"Handovers in {showing.year}"</dt>
     <dd class="handover-count">
       <strong>"{@handovers}"</strong>
       <IfAgreed

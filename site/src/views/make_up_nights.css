@@ -3,10 +3,10 @@ p { margin: 0; }
 ul { display: grid; gap: 0.35rem; margin: 0.4rem 0 0; padding: 0; list-style: none; }
 
 li {
-  display: flex;
+  display: grid;
+  grid-template-columns: 1fr auto;
   align-items: center;
-  justify-content: space-between;
-  gap: 0.4rem;
+  gap: 0.15rem 0.4rem;
   padding: 0.45rem 0.6rem;
   border: 1px solid var(--border);
   border-radius: 0.6rem;
@@ -16,5 +16,4 @@ li {
 
 li:hover { border-color: var(--primary); }
 b { font-weight: 600; }
-small { font-size: 0.72rem; }
-button { flex: none; }
+small { grid-column: 1 / -1; font-size: 0.72rem; }

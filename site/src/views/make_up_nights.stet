@@ -45,7 +45,6 @@ view Option(option: Suggestion) {
           " with {saved.parents.name(block.to)}"
         </div>
       }
-      <small class="muted">{outcome(option.impact)}</small>
     </div>
     <button
       class="small"
@@ -54,6 +53,7 @@ view Option(option: Suggestion) {
     >
       "Add"
     </button>
+    <small class="muted">{outcome(option.impact)}</small>
   </li>
 }
 
