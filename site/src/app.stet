@@ -3,8 +3,10 @@ import widgets/tabs
 import widgets/toasts
 import widgets/tooltips
 import ./state/proposing
+import ./state/showing
 import ./views/calendar { Calendar }
 import ./views/figures { Figures }
+import ./views/handover_table { HandoverTable }
 import ./views/history
 import ./views/proposal_panel { ProposalPanel }
 import ./views/stepper { Stepper }
@@ -20,7 +22,11 @@ view Page() {
     <main>
       <tabs.Panel id="screens">
         <div class="with-side">
-          <div class="pile"><Stepper/><Figures/><Calendar/></div>
+          <div class="pile">
+            <Stepper/>
+            <Figures/>
+            if showing.screen == :handovers { <HandoverTable/> } else { <Calendar/> }
+          </div>
           <aside class="pile"><ProposalPanel/><SwapLists/></aside>
         </div>
       </tabs.Panel>

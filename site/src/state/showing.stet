@@ -7,6 +7,7 @@ import ./today
 pub table Screen | label: Str {
   year | "Year"
   month | "Month"
+  handovers | "Handovers"
 }
 
 // A phone has room for one month.
