@@ -76,3 +76,10 @@ h2, h3 { font-family: var(--font-heading); }
 .mark { display: inline-block; flex: none; width: 7px; height: 7px; print-color-adjust: exact; }
 .mark.apart { border: 1.5px solid light-dark(#b23a62, #f291b1); border-radius: 50%; }
 .mark.new-handover { background: var(--foreground); rotate: 45deg; scale: 0.85; }
+
+@media print {
+  body { background: none; }
+
+  /* The look only covers the page behind a dialog, which would still add sheets to the summary. */
+  body:has(:modal) :not(:modal, :modal *, :has(:modal)) { display: none !important; }
+}

@@ -8,6 +8,7 @@ import ../state/proposing
 import ../state/saved
 import ../words/summary { Topic }
 import ./make_up_nights { MakeUpNights }
+import ./summary_dialog { SummaryDialog }
 
 // These come above the make-up nights, and the rest below.
 const main_topics: List<Topic> = [:nights, :holidays, :added_handovers, :removed_handovers, :overnights]
@@ -27,6 +28,8 @@ pub view ProposalPanel() {
 }
 
 view OpenProposal(proposal: Proposal) {
+  var shows_summary = false
+
   <header class="row">
     <h2>"Proposal"</h2>
     <span class="badge primary">"Not agreed yet"</span>
@@ -53,8 +56,12 @@ view OpenProposal(proposal: Proposal) {
       if not main_topics.has(topic) { <Lines topic={topic} review={review}/> }
     }
     <footer class="row">
+      <button on.click={@shows_summary = true}><Icon name={icons.printer}/>"Summary"</button>
       <button class="primary" on.click={ask_to_agree()}>"Mark as agreed"</button>
     </footer>
+    if @shows_summary {
+      <SummaryDialog title={proposal.title} review={review} on.close={@shows_summary = false}/>
+    }
   } else {
     <p class="muted">"These nights are already as proposed, so there's nothing left to agree."</p>
   }

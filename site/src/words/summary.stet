@@ -14,9 +14,42 @@ pub table Topic     | heading: Str {
   overnights        | "Overnights"
   added_handovers   | "New handovers"
   removed_handovers | "Handovers no longer needed"
-  school            | "School collections"
+  school            | "Changed school collections"
   time_away         | "Longer stretches away"
-  siblings          | "Siblings"
+  siblings          | "Changes for siblings"
+}
+
+pub data Section { key heading: Text, lines: List<Text> }
+pub data Summary { heading: Text, introduction: Text, sections: List<Section>, signers: List<Text> }
+
+pub fn Summary.new(parents: Parents, title: Str, review: Review, today: Int) -> Summary {
+  signers = alphabetical(parents).map(home => "{parents.name(home)}")
+  sections = Topic.all.map(topic => {
+    found = lines(topic, parents, review)
+    Section { heading: topic.heading, lines: if found.is_empty() { ["None"] } else { found } }
+  })
+
+  Summary {
+    heading: if title.is_empty() { "Proposed change" } else { "Proposed change: {title}" },
+    introduction: "Prepared for {listed(signers)} on {dates.full(today)}. Nothing changes until both agree. A night is dated by the evening on which it begins.",
+    sections,
+    signers,
+  }
+}
+
+pub fn Summary.plain_text(self) -> Text {
+  var text = "{@heading}\n{@introduction}\n"
+  for section in @sections {
+    text.add("\n{section.heading}\n")
+    for line in section.lines { text.add("- {line}\n") }
+  }
+
+  text
+}
+
+// The parents are named in this order, so that whoever set up the calendar doesn't come first.
+fn alphabetical(parents: Parents) -> List<Home> {
+  Home.all.sorted_by(home => parents.name(home).lower_ascii())
 }
 
 pub fn lines(topic: Topic, parents: Parents, review: Review) -> List<Text> {
@@ -38,9 +71,8 @@ fn block_line(parents: Parents, block: Block) -> Text {
   "{nights}: {listed(block.children)} with {parents.name(block.to)}"
 }
 
-// The parents are named in alphabetical order, so whoever set up the calendar doesn't come first.
 fn count_line(parents: Parents, count: Count) -> Text {
-  shares = Home.all.sorted_by(home => parents.name(home).lower_ascii()).map(home => {
+  shares = alphabetical(parents).map(home => {
     (before, after) = (count.before.of(home), count.after.of(home))
     "{after} with {parents.name(home)} ({if before == after { "unchanged" } else { "now {before}" }})"
   })
