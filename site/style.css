@@ -31,6 +31,8 @@ h2, h3 { font-family: var(--font-heading); }
 
 .pile { display: grid; grid-template-columns: minmax(0, 1fr); align-content: start; gap: 0.75rem; }
 
+.pair { display: grid; grid-template-columns: repeat(2, minmax(0, 1fr)); gap: 0.75rem; }
+
 .caption {
   margin: 0 0 0.2rem;
   color: var(--muted-foreground);

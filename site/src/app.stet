@@ -8,6 +8,7 @@ import ./views/calendar { Calendar }
 import ./views/figures { Figures }
 import ./views/handover_table { HandoverTable }
 import ./views/history
+import ./views/people { People }
 import ./views/proposal_panel { ProposalPanel }
 import ./views/stepper { Stepper }
 import ./views/swap_lists { SwapLists }
@@ -21,18 +22,36 @@ view Page() {
     <TopBar/>
     <main>
       <tabs.Panel id="screens">
-        <div class="with-side">
-          <div class="pile">
-            <Stepper/>
-            <Figures/>
-            if showing.screen == :handovers { <HandoverTable/> } else { <Calendar/> }
-          </div>
-          <aside class="pile"><ProposalPanel/><SwapLists/></aside>
-        </div>
+        match showing.screen {
+          :year | :month => <BesideProposal><Calendar/></BesideProposal>
+          :handovers => <BesideProposal><HandoverTable/></BesideProposal>
+          :agreement => <AgreementScreen/>
+        }
       </tabs.Panel>
     </main>
     <dialog.ConfirmDialog/>
     <toasts.ToastList/>
     <tooltips.Tooltips/>
+  </div>
+}
+
+view BesideProposal(children: view()) {
+  <div class="with-side">
+    <div class="pile">
+      <Stepper/>
+      <Figures/>
+      children()
+    </div>
+    <aside class="pile"><ProposalPanel/><SwapLists/></aside>
+  </div>
+}
+
+view AgreementScreen() {
+  <div class="pile">
+    <Stepper/>
+    <Figures/>
+    <div class="halves">
+      <div class="pile"><People/></div>
+    </div>
   </div>
 }

@@ -31,6 +31,25 @@ pub fn Pattern.weeks(self) -> Int { @cycle.size / 7 }
 // The Monday on which the round of the cycle that includes `day` began.
 pub fn Pattern.round_start(self, day: Int) -> Int { day - (day - @start).floor_mod(@cycle.size) }
 
+// A longer cycle is filled out by repeating this one.
+pub fn Pattern.with_weeks(self, weeks: Int) -> Pattern {
+  Pattern { start: @start, cycle: List.filled_by(7 * weeks, i => @home(@start + i)) }
+}
+
+pub fn Pattern.a_week_later(self) -> Pattern {
+  Pattern { start: @start, cycle: List.filled_by(@cycle.size, i => @home(@start + i - 7)) }
+}
+
+pub fn Pattern.with_night_switched(self, index: Int) -> Pattern {
+  var cycle = @cycle
+  cycle[index] = cycle[index].other()
+  Pattern { start: @start, cycle }
+}
+
+pub fn Pattern.is_same_as(self, other: Pattern) -> Bool {
+  days.between(0, @cycle.size * other.weeks()).nights().all(night => @home(night) == other.home(night))
+}
+
 // Each letter is a night, beginning on a Monday.
 pub table Preset     | label: Str                            | nights: Str {
   two_two_three      | "2-2-3"                               | "aabbaaabbaabbb"

@@ -8,6 +8,7 @@ pub table Screen | label: Str {
   year | "Year"
   month | "Month"
   handovers | "Handovers"
+  agreement | "Agreement"
 }
 
 // A phone has room for one month.

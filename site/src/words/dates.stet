@@ -10,7 +10,7 @@ pub fn short(day: Int) -> Text { "{days.weekday_of(day).short} {day_and_month(da
 // As in "Fri 5 Mar 2027".
 pub fn full(day: Int) -> Text { "{short(day)} {days.year_of(day)}" }
 
-fn day_and_month(day: Int) -> Text {
+pub fn day_and_month(day: Int) -> Text {
   date = days.date_of(day)
   "{date.day} {month_name(date.month).first_bytes(3)}"
 }

@@ -1,0 +1,45 @@
+// Changes to the standing agreement: its names, its patterns and its holidays.
+import widgets/toasts
+import ../rules/agreement { Child }
+import ../rules/pattern { Home, Pattern }
+import ../rules/setup
+import ./saved
+
+// Tells the person why, if a name can't be used.
+fn accepts(name: Str, others: [Text]) -> Bool {
+  problem = setup.name_problem(name, others) else return true
+  toasts.show(problem, kind: :warning)
+  false
+}
+
+pub fn rename_parent(home: Home, name: Str) {
+  if not accepts(name, ["{saved.parents.name(home.other())}"]) { return }
+  saved.change(family => setup.rename_parent(edit family, home, name.trim()))
+}
+
+fn change_child(id: Int, change: pure fn(edit Child)) {
+  saved.change(family => {
+    if edit family.agreement.children.first_where(it => it.id == id) is some(child) { change(edit child) }
+  })
+}
+
+pub fn rename_child(id: Int, name: Str) {
+  others = saved.agreement.children.filter(it => it.id != id).map(it => it.name)
+  if accepts(name, others) { change_child(id, child => child.name = name.trim()) }
+}
+
+pub fn set_pattern(id: Int, pattern: Pattern) { change_child(id, child => child.pattern = pattern) }
+pub fn set_school(id: Int, goes: Bool) { change_child(id, child => child.goes_to_school = goes) }
+
+// A new child starts on the first one's pattern. Returns false if the name can't be used.
+pub fn add_child(name: Str) -> Bool {
+  if not accepts(name, saved.agreement.children.map(it => it.name)) { return false }
+  shared = copy saved.agreement.children[0].pattern
+  saved.change(family => setup.add_child(edit family, name.trim(), shared))
+  true
+}
+
+pub fn remove_child(child: Child) {
+  saved.change(family => setup.remove_child(edit family, child.id))
+  toasts.show("{child.name} is removed from the calendar. Undo reverses that.")
+}
