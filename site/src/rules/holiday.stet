@@ -42,7 +42,7 @@ pub fn Sharing.home(self, turn: Turn, night: days.Day) -> Home? {
   }
 }
 
-fn by_year(even_years: Home, year: Int) -> Home {
+pub fn by_year(even_years: Home, year: Int) -> Home {
   if year % 2 == 0 { even_years } else { even_years.other() }
 }
 
