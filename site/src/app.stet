@@ -8,6 +8,7 @@ import ./views/calendar { Calendar }
 import ./views/figures { Figures }
 import ./views/handover_table { HandoverTable }
 import ./views/history
+import ./views/holiday_list { HolidayList }
 import ./views/people { People }
 import ./views/proposal_panel { ProposalPanel }
 import ./views/stepper { Stepper }
@@ -52,6 +53,7 @@ view AgreementScreen() {
     <Figures/>
     <div class="halves">
       <div class="pile"><People/></div>
+      <HolidayList/>
     </div>
   </div>
 }

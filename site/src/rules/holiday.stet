@@ -1,6 +1,6 @@
 // Holidays and school breaks, and whose turn each one is.
 import json { Json }
-import ./days
+import ./days { Span }
 import ./pattern { Home }
 import ./timing { Timing, Turn }
 
@@ -79,4 +79,15 @@ pub fn Holiday.closes_school(self, child: Int, day: Int) -> Bool {
     :closes_after => day > turn.span.first
     :open => false
   }
+}
+
+// Who has which of its nights in a year.
+pub fn Holiday.parts(self, year: Int) -> List<(Home?, Span)> {
+  turn = Turn { year, span: @timing.span_in(year) else return [] }
+  var spans = Map<Home?, Span>()
+  for night in turn.span.nights() {
+    spans.get_or_insert(@sharing.home(turn, night), days.between(night, night)).last = night
+  }
+
+  spans.map((home, span) => (home, span))
 }

@@ -1,6 +1,8 @@
 // Changes to the standing agreement: its names, its patterns and its holidays.
+import extra/sortable
 import widgets/toasts
 import ../rules/agreement { Child }
+import ../rules/holiday { Holiday }
 import ../rules/pattern { Home, Pattern }
 import ../rules/setup
 import ./saved
@@ -42,4 +44,15 @@ pub fn add_child(name: Str) -> Bool {
 pub fn remove_child(child: Child) {
   saved.change(family => setup.remove_child(edit family, child.id))
   toasts.show("{child.name} is removed from the calendar. Undo reverses that.")
+}
+
+pub fn save_holiday(holiday: Holiday) { saved.change(family => setup.save_holiday(edit family, holiday)) }
+
+pub fn move_holiday(move: sortable.Move<Int>) {
+  saved.change(family => move.apply(edit family.agreement.holidays, it => it.id))
+}
+
+pub fn remove_holiday(holiday: Holiday) {
+  saved.change(family => family.agreement.holidays.retain(it => it.id != holiday.id))
+  toasts.show("{holiday.name} is removed. Undo brings it back.")
 }

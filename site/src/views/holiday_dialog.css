@@ -1,0 +1,11 @@
+.holiday-dialog { width: 38rem; max-width: calc(100vw - 1rem); }
+
+.preview {
+  display: grid;
+  grid-template-columns: auto 1fr;
+  gap: 0.15rem 0.75rem;
+  padding: 0.6rem 0.8rem;
+  border-radius: 0.6rem;
+  background: var(--desk);
+  font-size: 0.8rem;
+}

@@ -1,0 +1,84 @@
+import widgets/dialog
+import ../rules/holiday { Holiday, School }
+import ../rules/holiday_draft { HolidayDraft, Share }
+import ../rules/pattern { Home }
+import ../state/arranging
+import ../state/saved
+import ./holiday_dates { ExactDates, YearlyRule }
+import ./turns { Turns }
+
+pub view HolidayDialog(initial: HolidayDraft, on.close) {
+  var draft = initial
+  var has_tried = false
+
+  fn save() {
+    @has_tried = true
+    arranging.save_holiday(finished(@draft) else return)
+    on.close()
+  }
+
+  <dialog.AlertDialog class="holiday-dialog" aria-label="Holiday" on.close={on.close()}>
+    <form class="pile" on.submit={save()}>
+      <h2>"Holiday or school break"</h2>
+      <label>"Name" <input maxlength="40" value={edit @draft.name}/></label>
+      <YearlyRule draft={edit @draft}/>
+      <ExactDates exact={edit @draft.exact}/>
+      <Sharing draft={edit @draft}/>
+      if finished(@draft) is some(holiday) {
+        <div class="preview">
+          for year in @draft.year..@draft.year + 3 { <b>"{year}"</b><Turns holiday={holiday} year={year}/> }
+        </div>
+      }
+      if @has_tried and mistake(@draft) is some(message) { <p class="alert danger" role="alert">{message}</p> }
+      <footer>
+        <button type="button" on.click={on.close()}>"Cancel"</button>
+        <button class="primary">"Save"</button>
+      </footer>
+    </form>
+  </dialog.AlertDialog>
+}
+
+fn finished(draft: HolidayDraft) -> Holiday? { draft.finish() catch _ { return none } }
+
+fn mistake(draft: HolidayDraft) -> Text? {
+  _ = draft.finish() catch found { return found.message }
+  none
+}
+
+view Sharing(edit draft: HolidayDraft) {
+  <div class="pair">
+    <label>
+      "Shared how"
+      <select value={edit @draft.share}>
+        for share in Share.all { <option value={share.name}>{share.label}</option> }
+      </select>
+    </label>
+    if @draft.share != :as_usual {
+      <label>
+        match @draft.share {
+          :alternate => "In {@draft.year}, with"
+          :halves => "First half in {@draft.year}, with"
+          else => "With"
+        }
+        <select value={edit @draft.home}>
+          for home in Home.all { <option value={home.name}>{saved.parents.name(home)}</option> }
+        </select>
+      </label>
+    }
+  </div>
+  <div class="pair">
+    <label>
+      "School"
+      <select value={edit @draft.school}>
+        for school in School.all { <option value={school.name}>{school.label}</option> }
+      </select>
+    </label>
+    <label>
+      "Applies to"
+      <select value={edit @draft.only}>
+        <option value="">"All children"</option>
+        for child in saved.agreement.children { <option value={child.id}>{child.name}</option> }
+      </select>
+    </label>
+  </div>
+}

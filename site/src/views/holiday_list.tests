@@ -1,0 +1,66 @@
+import test_tabs { BrowserTab, css, role }
+import ../helpers { open_family, overnights }
+import ../rules/fixtures { family, march_holiday }
+
+with test_tabs
+
+fn start_adding(name: Str) -> BrowserTab {
+  tab = open_family()
+  tab.click("Agreement")
+  tab.click("Add holiday")
+  tab.click(role(:menuitem, name))
+  tab
+}
+
+test "a holiday is given to one parent this year, and goes to the other the next" {
+  tab = start_adding("Thanksgiving")
+  tab.type("In 2027, with", "Sam")
+  expect tab.texts(css(".preview .turns")) == [
+    "Wed 24 – Sun 28 Nov with Sam",
+    "Wed 22 – Sun 26 Nov with Alex",
+    "Wed 21 – Sun 25 Nov with Sam",
+  ]
+  tab.click("Save")
+  expect overnights(tab) == "177 188 177 188"
+  tab.click("Remove Thanksgiving")
+  expect overnights(tab) == "182 183 182 183"
+}
+
+test "a half-filled form says what's missing, and keeps the rest" {
+  tab = start_adding("Your own, or a birthday")
+  tab.type("Goes by", "Only the dates that I enter")
+  tab.click("Enter exact dates for one year")
+  tab.type("First night", "2027-03-08")
+  tab.type("Applies to", "Leo")
+  tab.click("Save")
+  expect tab.is_visible("Give the holiday a name.")
+  tab.type("Name", "Camp")
+  expect tab.is_visible("Enter both the first night and the last.")
+  tab.type("Last night", "2027-03-10")
+  tab.click("Save")
+  expect overnights(tab) == "182 183 185 180"
+  tab.click("Next year")
+  expect tab.texts(css(".holiday-row")) == ["Camp Leo only No dates in 2028"]
+}
+
+test "the higher of two holidays wins, and a canceled edit changes nothing" {
+  var agreed = family()
+  agreed.holidays = [
+    march_holiday("Break", 1, 7, :always(:b)),
+    march_holiday("Birthday", 3, 1, :always(:a)),
+  ]
+  tab = open_family(agreed)
+  tab.click("Agreement")
+  tab.click("Edit Break")
+  tab.type("Nights", "2")
+  tab.click("Cancel")
+  expect overnights(tab) == "175 190 175 190"
+  tab.press_in("Move Birthday", "space")
+  tab.press("up")
+  tab.press("space")
+  expect overnights(tab) == "176 189 176 189"
+  tab.click("Edit Break")
+  tab.type("Starts", "5 days after")
+  tab.click("Save")
+  expect overnights(tab) == "180 185 180 185"
+}
