@@ -17,7 +17,8 @@
 }
 
 body { background: var(--desk); overflow-wrap: anywhere; }
-h2, h3 { font-family: var(--font-heading); }
+h2, h3 { margin: 0; font-family: var(--font-heading); }
+h2 { font-size: 1.25rem; }
 
 .home-a { --home: var(--home-a); --other-home: var(--home-b); --on-home: #fff; }
 .home-b { --home: var(--home-b); --other-home: var(--home-a); --on-home: #33220a; }

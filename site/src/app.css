@@ -1,5 +1,6 @@
 .page { max-width: 92rem; margin: 0 auto; padding: 0 clamp(0.5rem, 2vw, 1.25rem) 3rem; }
 main :global([role=tabpanel]) { margin: 0; padding: 0; }
+.heading { justify-content: space-between; }
 
 .with-side,
 .halves { display: grid; grid-template-columns: minmax(0, 1fr); align-items: start; gap: 0.75rem; }

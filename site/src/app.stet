@@ -9,6 +9,7 @@ import ./views/figures { Figures }
 import ./views/handover_table { HandoverTable }
 import ./views/history
 import ./views/holiday_list { HolidayList }
+import ./views/new_family
 import ./views/people { People }
 import ./views/proposal_panel { ProposalPanel }
 import ./views/stepper { Stepper }
@@ -30,16 +31,21 @@ view Page() {
         }
       </tabs.Panel>
     </main>
+    <new_family.Dialog/>
     <dialog.ConfirmDialog/>
     <toasts.ToastList/>
     <tooltips.Tooltips/>
   </div>
 }
 
+view Heading() {
+  <div class="heading row"><Stepper/><new_family.ExampleNotice/></div>
+}
+
 view BesideProposal(children: view()) {
   <div class="with-side">
     <div class="pile">
-      <Stepper/>
+      <Heading/>
       <Figures/>
       children()
     </div>
@@ -49,7 +55,7 @@ view BesideProposal(children: view()) {
 
 view AgreementScreen() {
   <div class="pile">
-    <Stepper/>
+    <Heading/>
     <Figures/>
     <div class="halves">
       <div class="pile"><People/></div>

@@ -47,6 +47,17 @@ pub fn name_problem(name: Str, others: [Text]) -> Text? {
   none
 }
 
+pub fn family_problem(parents: Parents, children: [Text]) -> Text? {
+  groups: List<List<Text>> = [[parents.a, parents.b], children]
+  for names in groups {
+    for i, name in names {
+      if name_problem(name, names[..i]) is some(problem) { return problem }
+    }
+  }
+
+  if children.is_empty() { "Name at least one child." } else { none }
+}
+
 // A holiday that isn't in the plan goes above any longer one, so that Christmas isn't lost under
 // the winter break.
 pub fn save_holiday(edit family: Plan, holiday: Holiday) {

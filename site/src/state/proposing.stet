@@ -102,3 +102,9 @@ pub fn reopen(id: Int) {
   saved.change(family => family.reopen(id))
   show(id)
 }
+
+// Another plan's ids mean other things.
+pub fn start_over() {
+  (@open_id, @chosen_child) = (none, none)
+  if saved.family.proposals.last()?.id is some(id) { show(id) }
+}

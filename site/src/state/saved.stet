@@ -24,6 +24,8 @@ pub fn change<R: Owned>(make_change: pure fn(edit Plan) -> R) -> R {
   answer
 }
 
+pub fn replace_with(other: Plan) { change(current => current = other) }
+
 pub fn step_back() {
   @slot.read_again()
   var current = copy @family

@@ -1,6 +1,5 @@
 .proposal { display: grid; grid-template-columns: minmax(0, 1fr); gap: 0.75rem; outline: none; }
-h2, p { margin: 0; }
-h2 { font-size: 1.25rem; }
+p { margin: 0; }
 
 ul { margin: 0; padding: 0; list-style: none; font-size: 0.84rem; }
 li + li { margin-top: 0.15rem; }
