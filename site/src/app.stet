@@ -3,6 +3,7 @@ import widgets/tabs
 import widgets/toasts
 import widgets/tooltips
 import ./state/proposing
+import ./state/saved
 import ./state/showing
 import ./views/calendar { Calendar }
 import ./views/figures { Figures }
@@ -12,6 +13,7 @@ import ./views/holiday_list { HolidayList }
 import ./views/new_family
 import ./views/people { People }
 import ./views/proposal_panel { ProposalPanel }
+import ./views/share_dialog { OfferDialog }
 import ./views/stepper { Stepper }
 import ./views/swap_lists { SwapLists }
 import ./views/top_bar { TopBar }
@@ -22,6 +24,11 @@ claim before proposing.agree() { dialog.confirm returned true }
 view Page() {
   <div class="page" on.keydown={history.press(event)}>
     <TopBar/>
+    if saved.is_unreadable {
+      <p class="alert danger" role="alert">
+        "Your saved calendar couldn't be read, so this is the example. If you have a backup, open it from Share."
+      </p>
+    }
     <main>
       <tabs.Panel id="screens">
         match showing.screen {
@@ -32,6 +39,7 @@ view Page() {
       </tabs.Panel>
     </main>
     <new_family.Dialog/>
+    <OfferDialog/>
     <dialog.ConfirmDialog/>
     <toasts.ToastList/>
     <tooltips.Tooltips/>

@@ -2,17 +2,20 @@
 import storage
 import extra/undo
 import ../rules/example
+import ../rules/exchange
 import ../rules/plan { Plan }
 import ./today
 
 var history = undo.History<Plan>.new(max_steps: 200)
 
 // Undoing past another tab's change would erase it.
-live slot = storage.slot("plan", example.family(today.night), on.outside_change: @history.clear())
+live slot = storage.slot("plan", example.family(today.night), from_text: exchange.from_text, on.outside_change: @history.clear())
 
 pub live family = @slot.value
 pub live agreement = @family.agreement
 pub live parents = @agreement.parents
+pub live is_empty = @slot.found is none
+pub live is_unreadable = @slot.is_unreadable
 pub live can_undo = @history.can_undo()
 pub live can_redo = @history.can_redo()
 

@@ -2,6 +2,7 @@ import icons { Icon }
 import widgets/tabs
 import ../state/showing { Screen }
 import ./history
+import ./share_dialog { ShareButton }
 
 pub view TopBar() {
   <header>
@@ -15,6 +16,6 @@ pub view TopBar() {
         view label(screen) { {screen.label} }
       </tabs.Tabs>
     </nav>
-    <div class="tools"><history.Buttons/></div>
+    <div class="tools"><history.Buttons/><ShareButton/></div>
   </header>
 }

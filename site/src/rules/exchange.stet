@@ -1,0 +1,46 @@
+// A plan as text, for a link, a file or the browser's storage. Any of those may come back damaged.
+import codec
+import json
+import ./plan { Plan }
+
+pub fn to_text(family: Plan) -> Text { json.encode(family) }
+
+pub fn from_text(text: Str) -> Plan? {
+  family = try json.try_decode<Plan>(text)
+  if is_sound(family) { family } else { none }
+}
+
+pub fn to_link_code(family: Plan) -> Text { codec.base64_url(to_text(family)) }
+
+pub fn from_link_code(code: Str) -> Plan? {
+  bytes = try codec.from_base64_exact(code, codec.base64_url_safe)
+  from_text(try bytes.utf8())
+}
+
+fn is_sound(family: Plan) -> Bool {
+  agreed = family.agreement
+  ids = agreed.children.map(it => it.id)
+    + agreed.holidays.map(it => it.id)
+    + agreed.swaps.map(it => it.id)
+    + family.proposals.map(it => it.id)
+
+  not agreed.children.is_empty()
+    and Set.of(ids).size == ids.size
+    and ids.all(id => 0 < id < family.next_id)
+    and u32.of(family.next_id) is not none
+}
+
+// Adds the other plan's proposals, apart from those that are here already. Returns how many.
+pub fn take_proposals(edit ours: Plan, theirs: Plan) -> Int {
+  claim identical(ours.agreement, (old ours).agreement)
+
+  var added = 0
+  for proposal in theirs.proposals {
+    if ours.proposals.any(it => it.moves == proposal.moves) { continue }
+    id = ours.propose(none, proposal.moves)
+    ours.rename(id, proposal.title)
+    added += 1
+  }
+
+  added
+}

@@ -1,0 +1,21 @@
+import ./example
+import ./fixtures { march }
+
+test "a plan comes back from its link, unless that's cut short" {
+  family = example.family(march(1))
+  code = to_link_code(family)
+  expect from_link_code(code) == family
+  expect from_link_code(code.first_bytes(code.size - each(1..=8))) is none
+}
+
+test "a plan that the page couldn't work with is refused" {
+  var family = example.family(march(1))
+  match each(0..4) {
+    0 => family.agreement.children.clear()
+    1 => family.agreement.children[1].id = family.agreement.children[0].id
+    2 => family.next_id = 2
+    else => family.next_id = Int.max_value()
+  }
+
+  expect from_text(to_text(family)) is none
+}

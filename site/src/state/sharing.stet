@@ -1,0 +1,66 @@
+// With no server, a calendar reaches the other parent inside a link or a file.
+import browser
+import router
+import widgets/toasts
+import ../rules/exchange
+import ../rules/plan { Plan }
+import ./proposing
+import ./saved
+
+// What follows the # in an address is never sent to the site that hosts the page.
+const link_prefix = "plan="
+
+// A plan that has arrived, and is waiting for a yes before it replaces this one.
+pub var offered: Plan? = none
+
+pub action copy_link() {
+  skip if running
+
+  link = "{window.origin}{window.location.pathname}#{link_prefix}{exchange.to_link_code(saved.family)}"
+  if await Clipboard.write(link) {
+    toasts.show("The link is copied.", kind: :success)
+  } else {
+    toasts.show("This browser wouldn't copy it. Save a file instead.", kind: :error)
+  }
+}
+
+pub fn save_file() { Files.download(File([exchange.to_text(saved.family)], "two-homes.json")) }
+
+pub action open_file(file: File) {
+  queue if running
+
+  text = await Files.read_text(file)
+  receive(exchange.from_text(text else ""), "That file isn't a Two Homes calendar.")
+}
+
+task open_link {
+  restart on router.fragment()
+
+  fragment = router.fragment()
+  code = fragment.strip_prefix(link_prefix) else return
+  receive(exchange.from_link_code(code), "That link is damaged, or was cut short.")
+  router.replace("#")
+}
+
+// What has been agreed here is never replaced without asking.
+fn receive(found: Plan?, problem: Text) {
+  theirs = found else return toasts.show(problem, kind: :error)
+  if theirs.agreement == saved.agreement { return take_proposals(theirs) }
+  @offered = theirs
+  if saved.is_empty { accept_offer() }
+}
+
+fn take_proposals(theirs: Plan) {
+  added = saved.change(ours => exchange.take_proposals(edit ours, theirs))
+  news = added.with_noun("new proposal", "new proposals")
+  toasts.show("Its agreed calendar matches yours, and it has {news}.")
+  if added > 0 { proposing.start_over() }
+}
+
+pub fn accept_offer() {
+  saved.replace_with(@offered.take() else return)
+  proposing.start_over()
+  toasts.show("The shared calendar is open.", kind: :success)
+}
+
+pub fn decline_offer() { @offered = none }

@@ -1,0 +1,70 @@
+import icons { Icon }
+import uploads
+import widgets/dialog
+import ../state/sharing
+import ./new_family
+
+pub view ShareButton() {
+  var is_open = false
+
+  <button on.click={@is_open = true}><Icon name={icons.share_2}/>"Share"</button>
+  if @is_open { <ShareDialog on.close={@is_open = false}/> }
+}
+
+view ShareDialog(on.close) {
+  fn open_file(files: List<File>) {
+    sharing.open_file(files.first() else return)
+    on.close()
+  }
+
+  fn start_again() {
+    new_family.open()
+    on.close()
+  }
+
+  <dialog.Dialog aria-label="Share and save" on.close={on.close()}>
+    <h2>"Share and save"</h2>
+    <p class="muted">"Your calendar is kept only in this browser."</p>
+    <ul class="list">
+      <li>
+        <div>
+          "Send it to the other parent"
+          <small>
+            "The link holds a copy, with all your proposals. Anyone who has it can read it."
+          </small>
+        </div>
+        <button class="primary" on.click={sharing.copy_link()}>"Copy link"</button>
+      </li>
+      <li>
+        <div>"Keep a backup"</div>
+        <uploads.FileButton accept=".json" multiple={false} on.files={open_file(value)}>
+          "Open file"
+        </uploads.FileButton>
+        <button on.click={sharing.save_file()}>"Save file"</button>
+      </li>
+      <li>
+        <div>"Start again"</div>
+        <button on.click={start_again()}>"New calendar"</button>
+      </li>
+    </ul>
+    <footer><button on.click={on.close()}>"Close"</button></footer>
+  </dialog.Dialog>
+}
+
+// This isn't a `dialog.confirm`, which can take the arrival of the link itself for Back, and
+// decline.
+pub view OfferDialog() {
+  if sharing.offered is not none {
+    <dialog.AlertDialog aria-label="Replace your calendar?" on.close={sharing.decline_offer()}>
+      <h2>"Replace your calendar with this one?"</h2>
+      <p>
+        "Its names, patterns, holidays or agreed swaps aren't the same as yours. "
+        "Undo brings yours back, until you reload or close this page."
+      </p>
+      <footer>
+        <button on.click={sharing.decline_offer()}>"Keep mine"</button>
+        <button class="danger" on.click={sharing.accept_offer()}>"Replace mine"</button>
+      </footer>
+    </dialog.AlertDialog>
+  }
+}

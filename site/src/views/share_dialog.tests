@@ -1,0 +1,62 @@
+import test_tabs { BrowserTab, css, open_tab }
+import ../helpers { agree, open_family, overnights, ribbon, wedding }
+
+with test_tabs
+
+fn link_from(tab: BrowserTab) -> Text {
+  tab.click("Share")
+  tab.click("Copy link")
+  tab.click("Close")
+  copied = tab.copied() else panic("nothing was copied")
+  "/#{copied.cut('#').1 else panic("the link has no plan")}"
+}
+
+test "a link carries the calendar to the other parent, and later a counter-proposal" {
+  set_time_limit(2m)
+  alex = open_family(proposals: [wedding()])
+  sam = open_tab(link_from(alex), browser: "sam")
+  expect overnights(sam) == "182 183 182 183" and ribbon(sam, 18, 22) == "aAAAb"
+  expect not sam.address().contains("plan=")
+  sam.click("Add make-up nights: Same days of the week")
+  reply = link_from(sam)
+  alex.visit(reply)
+  alex.visit(reply)
+  expect ribbon(alex, 11, 22) == "bBBBaaaaAAAb" and alex.count(css(".waiting li")) == 1
+}
+
+test "a link can't change what's agreed without asking" {
+  set_time_limit(2m)
+  alex = open_family(proposals: [wedding()])
+  sam = open_tab(link_from(alex), browser: "sam")
+  agree(sam)
+  reply = link_from(sam)
+  alex.visit(reply)
+  alex.click("Keep mine")
+  expect overnights(alex) == "182 183 182 183"
+  alex.visit(reply)
+  alex.click("Replace mine")
+  expect overnights(alex) == "179 186 179 186"
+  alex.click("Undo")
+  expect overnights(alex) == "182 183 182 183"
+}
+
+test "a backup brings a discarded proposal back, and another kind of file does no harm" {
+  set_time_limit(2m)
+  tab = open_family(proposals: [wedding()])
+  tab.click("Share")
+  tab.click("Save file")
+  tab.add_file("backup.json", "application/json", tab.downloads()[0].body)
+  tab.add_file("other.json", "application/json", "[]".bytes)
+  tab.type(css("input[type=file]"), "other.json")
+  expect tab.is_visible("That file isn't a Two Homes calendar.")
+  tab.click("Discard proposal")
+  tab.click("Share")
+  tab.type(css("input[type=file]"), "backup.json")
+  expect ribbon(tab, 18, 22) == "aAAAb"
+}
+
+test "the page says so when its saved calendar can't be read" {
+  tab = open_family()
+  tab.store(:local, "plan", "damaged")
+  expect tab.has_text(css(".alert"), "couldn't be read")
+}
