@@ -3,9 +3,13 @@ import browser
 import router
 import widgets/toasts
 import ../rules/exchange
+import ../rules/handover
 import ../rules/plan { Plan }
+import ../words/calendar_file
 import ./proposing
 import ./saved
+import ./showing
+import ./today
 
 // What follows the # in an address is never sent to the site that hosts the page.
 const link_prefix = "plan="
@@ -25,6 +29,12 @@ pub action copy_link() {
 }
 
 pub fn save_file() { Files.download(File([exchange.to_text(saved.family)], "two-homes.json")) }
+
+pub fn save_handovers() {
+  handovers = handover.during(showing.timelines, showing.period)
+  text = calendar_file.write(saved.parents, handovers, today.night)
+  Files.download(Files.from_bytes("handovers-{showing.year}.ics", "text/calendar", text))
+}
 
 pub action open_file(file: File) {
   queue if running

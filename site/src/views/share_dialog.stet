@@ -2,6 +2,7 @@ import icons { Icon }
 import uploads
 import widgets/dialog
 import ../state/sharing
+import ../state/showing
 import ./new_family
 
 pub view ShareButton() {
@@ -34,6 +35,13 @@ view ShareDialog(on.close) {
           </small>
         </div>
         <button class="primary" on.click={sharing.copy_link()}>"Copy link"</button>
+      </li>
+      <li>
+        <div>
+          "Add to a calendar app"
+          <small>"The handovers of {showing.year}, as they're agreed today."</small>
+        </div>
+        <button on.click={sharing.save_handovers()}>"Download .ics"</button>
       </li>
       <li>
         <div>"Keep a backup"</div>

@@ -60,3 +60,13 @@ test "the page says so when its saved calendar can't be read" {
   tab.store(:local, "plan", "damaged")
   expect tab.has_text(css(".alert"), "couldn't be read")
 }
+
+test "a calendar app gets the agreed handovers, and not the proposed ones" {
+  tab = open_family(proposals: [wedding()])
+  tab.click("Share")
+  tab.click("Download .ics")
+  text = tab.downloads()[0].text()
+  expect text.lines().count(line => line.starts_with("BEGIN:VEVENT")) == 52
+  expect text.contains("DATE:20270322\r\nSUMMARY:Mia and Leo to Sam\\, at school\r\n")
+  expect not text.contains("20270319")
+}
