@@ -16,9 +16,12 @@
   --home-b: #f0b254;
 }
 
-body { background: var(--desk); overflow-wrap: anywhere; }
-h2, h3 { margin: 0; font-family: var(--font-heading); }
+html, body { background: var(--desk); overflow-wrap: anywhere; }
+h2, h3 { font-family: var(--font-heading); }
 h2 { font-size: 1.25rem; }
+
+/* The look would cut a row's second line short. */
+.list small { white-space: normal; }
 
 .home-a { --home: var(--home-a); --other-home: var(--home-b); --on-home: #fff; }
 .home-b { --home: var(--home-b); --other-home: var(--home-a); --on-home: #33220a; }
@@ -31,8 +34,9 @@ h2 { font-size: 1.25rem; }
 }
 
 .pile { display: grid; grid-template-columns: minmax(0, 1fr); align-content: start; gap: 0.75rem; }
+.pile > h2 { margin: 0; }
 
-.pair { display: grid; grid-template-columns: repeat(2, minmax(0, 1fr)); gap: 0.75rem; }
+.pair { display: grid; grid-template-columns: repeat(auto-fit, minmax(11rem, 1fr)); gap: 0.75rem; }
 
 .caption {
   margin: 0 0 0.2rem;
@@ -81,7 +85,8 @@ h2 { font-size: 1.25rem; }
 .mark.new-handover { background: var(--foreground); rotate: 45deg; scale: 0.85; }
 
 @media print {
-  body { background: none; }
+  html, body { background: none; }
+  .screen-only:not(:has(:modal)) { display: none !important; }
 
   /* The look only covers the page behind a dialog, which would still add sheets to the summary. */
   body:has(:modal) :not(:modal, :modal *, :has(:modal)) { display: none !important; }

@@ -17,3 +17,7 @@ main :global([role=tabpanel]) { margin: 0; padding: 0; }
     scrollbar-width: thin;
   }
 }
+
+@media print {
+  .page { padding: 0; }
+}

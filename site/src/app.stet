@@ -12,7 +12,7 @@ import ./views/history
 import ./views/holiday_list { HolidayList }
 import ./views/new_family
 import ./views/people { People }
-import ./views/proposal_panel { ProposalPanel }
+import ./views/proposal_panel { JumpToProposal, ProposalPanel }
 import ./views/share_dialog { OfferDialog }
 import ./views/stepper { Stepper }
 import ./views/swap_lists { SwapLists }
@@ -56,8 +56,9 @@ view BesideProposal(children: view()) {
       <Heading/>
       <Figures/>
       children()
+      <JumpToProposal/>
     </div>
-    <aside class="pile"><ProposalPanel/><SwapLists/></aside>
+    <aside class="pile screen-only"><ProposalPanel/><SwapLists/></aside>
   </div>
 }
 

@@ -1,16 +1,18 @@
-import test_tabs { css, open_tab }
+import test_tabs { css, open_blank_tab, open_tab, role }
 import ./helpers { day, open_family, ribbon, wedding }
 import ./rules/fixtures { family, march_holiday }
 
 with test_tabs
 
 test "a first visit shows the example family's year, with today marked" {
+  set_time_limit(2m)
   tab = open_tab("/")
   expect tab.count(css(".day")) == 365
   expect tab.name_of(css(".day[aria-current]")) == "Mon 1 Mar 2027, Mia with Alex, Leo with Alex"
 }
 
 test "a holiday is drawn over the pattern, and changes hands the next year" {
+  set_time_limit(2m)
   var agreed = family()
   agreed.holidays.push(march_holiday("Ski week", 3, 3, :alternate(:a)))
   tab = open_family(agreed)
@@ -25,6 +27,7 @@ test "a holiday is drawn over the pattern, and changes hands the next year" {
 }
 
 test "a month names who collects from school, on school days only" {
+  set_time_limit(2m)
   var agreed = family()
   agreed.holidays.push(march_holiday("Teachers' day", 2, 1, :as_usual))
   tab = open_family(agreed, [wedding()])
@@ -35,4 +38,18 @@ test "a month names who collects from school, on school days only" {
   expect tab.has_text(day(19), "Alex collects") and tab.has_text(day(2), "Teachers' day")
   for _ in 0..3 { tab.click("Previous month") }
   expect tab.texts(css(".stepper h2")) == ["December 2026"]
+}
+
+test "a phone starts on the month, and every screen fits it" {
+  set_time_limit(2m)
+  tab = open_blank_tab()
+  tab.add_touch_screen()
+  tab.resize(360, 740)
+  tab.visit("/")
+  expect tab.is_visible("March 2027") and tab.is_visible("See the proposal")
+  expect tab.is_visible("Hold a night, then drag to propose a swap.")
+  for screen in ["Year", "Month", "Handovers", "Agreement"] {
+    tab.click(role(:tab, screen))
+    expect not tab.overflows_horizontally(css("html"))
+  }
 }

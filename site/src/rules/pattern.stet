@@ -47,7 +47,9 @@ pub fn Pattern.with_night_switched(self, index: Int) -> Pattern {
 }
 
 pub fn Pattern.is_same_as(self, other: Pattern) -> Bool {
-  days.between(0, @cycle.size * other.weeks()).nights().all(night => @home(night) == other.home(night))
+  days.between(0, @cycle.size * other.weeks())
+    .nights()
+    .all(night => @home(night) == other.home(night))
 }
 
 // Each letter is a night, beginning on a Monday.

@@ -35,8 +35,17 @@ pub fn cell(agreed: [Timeline], proposed: [Timeline], night: days.Night) -> Cell
     }
   }
 
-  collectors = Home.all.filter(parent => agreed.any(child => child.at(night).is_school_day and child.home(night) == parent))
-  Cell { night, lanes, holidays, collectors, is_apart: timeline.are_apart(agreed, night), has_new_handover }
+  collectors = Home.all.filter(
+    parent => agreed.any(child => child.at(night).is_school_day and child.home(night) == parent)
+  )
+  Cell {
+    night,
+    lanes,
+    holidays,
+    collectors,
+    is_apart: timeline.are_apart(agreed, night),
+    has_new_handover,
+  }
 }
 
 fn lane(agreed: Timeline, proposed: Timeline, night: Int) -> Lane {

@@ -21,7 +21,9 @@ pub fn rename_parent(home: Home, name: Str) {
 
 fn change_child(id: Int, change: pure fn(edit Child)) {
   saved.change(family => {
-    if edit family.agreement.children.first_where(it => it.id == id) is some(child) { change(edit child) }
+    if edit family.agreement.children.first_where(it => it.id == id) is some(child) {
+      change(edit child)
+    }
   })
 }
 
@@ -46,7 +48,9 @@ pub fn remove_child(child: Child) {
   toasts.show("{child.name} is removed from the calendar. Undo reverses that.")
 }
 
-pub fn save_holiday(holiday: Holiday) { saved.change(family => setup.save_holiday(edit family, holiday)) }
+pub fn save_holiday(holiday: Holiday) {
+  saved.change(family => setup.save_holiday(edit family, holiday))
+}
 
 pub fn move_holiday(move: sortable.Move<Int>) {
   saved.change(family => move.apply(edit family.agreement.holidays, it => it.id))

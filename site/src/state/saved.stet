@@ -9,7 +9,12 @@ import ./today
 var history = undo.History<Plan>.new(max_steps: 200)
 
 // Undoing past another tab's change would erase it.
-live slot = storage.slot("plan", example.family(today.night), from_text: exchange.from_text, on.outside_change: @history.clear())
+live slot = storage.slot(
+  "plan",
+  example.family(today.night),
+  from_text: exchange.from_text,
+  on.outside_change: @history.clear(),
+)
 
 pub live family = @slot.value
 pub live agreement = @family.agreement

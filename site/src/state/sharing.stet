@@ -20,7 +20,8 @@ pub var offered: Plan? = none
 pub action copy_link() {
   skip if running
 
-  link = "{window.origin}{window.location.pathname}#{link_prefix}{exchange.to_link_code(saved.family)}"
+  link =
+    "{window.origin}{window.location.pathname}#{link_prefix}{exchange.to_link_code(saved.family)}"
   if await Clipboard.write(link) {
     toasts.show("The link is copied.", kind: :success)
   } else {
@@ -28,7 +29,9 @@ pub action copy_link() {
   }
 }
 
-pub fn save_file() { Files.download(File([exchange.to_text(saved.family)], "two-homes.json")) }
+pub fn save_file() {
+  Files.download(File([exchange.to_text(saved.family)], "two-homes.json"))
+}
 
 pub fn save_handovers() {
   handovers = handover.during(showing.timelines, showing.period)

@@ -5,10 +5,10 @@ import ./saved
 import ./today
 
 pub table Screen | label: Str {
-  year | "Year"
-  month | "Month"
-  handovers | "Handovers"
-  agreement | "Agreement"
+  year           | "Year"
+  month          | "Month"
+  handovers      | "Handovers"
+  agreement      | "Agreement"
 }
 
 // A phone has room for one month.

@@ -29,3 +29,7 @@
   .by-touch { display: inline; }
   .by-mouse { display: none; }
 }
+
+@media print {
+  .months { grid-template-columns: repeat(auto-fit, minmax(21%, 1fr)); gap: 0.6rem 1rem; }
+}

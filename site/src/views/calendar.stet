@@ -73,7 +73,12 @@ pub view Calendar() {
     >
       for number in 1..=12 {
         if showing.screen == :month and number != showing.month { continue }
-        <Month month={number} is_large={showing.screen == :month} on.press={press(value.0, value.1)} on.choose={choose(value)}/>
+        <Month
+          month={number}
+          is_large={showing.screen == :month}
+          on.press={press(value.0, value.1)}
+          on.choose={choose(value)}
+        />
       }
     </div>
     if @chosen is some(night) and night == showing.cursor {
@@ -108,10 +113,12 @@ fn night_at(point: dragging.Point) -> Night? {
 }
 
 view Instructions() {
-  <div class="how row">
+  <div class="how row screen-only">
     <p>
       <Icon name={icons.pointer}/>
-      <span class="by-mouse">"Drag across nights to propose a swap, or click one for details."</span>
+      <span class="by-mouse">
+        "Drag across nights to propose a swap, or click one for details."
+      </span>
       <span class="by-touch">"Hold a night, then drag to propose a swap."</span>
     </p>
     if saved.agreement.children.size > 1 {

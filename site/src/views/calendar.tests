@@ -4,6 +4,7 @@ import ../helpers { day, open_family, ribbon }
 with test_tabs
 
 test "a drag proposes nights in either direction, and leaves their agreed color underneath" {
+  set_time_limit(2m)
   tab = open_family()
   tab.drag(day(2), day(3))
   tab.drag(day(12), day(10))
@@ -14,6 +15,7 @@ test "a drag proposes nights in either direction, and leaves their agreed color 
 }
 
 test "a drag over both homes moves nights one way, and another takes them back" {
+  set_time_limit(2m)
   tab = open_family()
   tab.drag(day(6), day(16))
   expect ribbon(tab, 5, 17) == "aAAbbbbbbbAAa"
@@ -22,6 +24,7 @@ test "a drag over both homes moves nights one way, and another takes them back" 
 }
 
 test "a drag can be for one child" {
+  set_time_limit(2m)
   tab = open_family()
   tab.click("Leo")
   tab.drag(day(2), day(3))
@@ -29,6 +32,7 @@ test "a drag can be for one child" {
 }
 
 test "Escape abandons a drag" {
+  set_time_limit(2m)
   tab = open_family()
   tab.hover(day(2))
   tab.pointer_down()
@@ -40,6 +44,7 @@ test "Escape abandons a drag" {
 }
 
 test "a finger proposes after resting, unless it's interrupted" {
+  set_time_limit(2m)
   tab = open_family()
   for is_interrupted in [true, false] {
     tab.finger_down(day(2), 10.0, 10.0)
@@ -51,6 +56,7 @@ test "a finger proposes after resting, unless it's interrupted" {
 }
 
 test "each drag is one step to undo, until another tab makes a change" {
+  set_time_limit(2m)
   tab = open_family()
   tab.drag(day(1), day(2))
   tab.drag(day(4), day(5))

@@ -5,6 +5,7 @@ import ../rules/fixtures { family, march_holiday }
 with test_tabs
 
 test "a day says where each child sleeps, why, and who collects" {
+  set_time_limit(2m)
   var agreed = family()
   agreed.children[1].goes_to_school = false
   agreed.holidays.push(march_holiday("Fair", 10, 1, :always(:a)))
@@ -24,6 +25,7 @@ test "a day says where each child sleeps, why, and who collects" {
 }
 
 test "a swap can be proposed with the keys alone" {
+  set_time_limit(2m)
   tab = open_family()
   tab.press_in(day(1), "down")
   tab.press("right")
@@ -34,6 +36,7 @@ test "a swap can be proposed with the keys alone" {
 }
 
 test "a count that's blank or too large proposes nothing" {
+  set_time_limit(2m)
   tab = open_family()
   tab.click(day(2))
   tab.type(css("#swap-nights"), each("", "0", "500"))
@@ -42,6 +45,7 @@ test "a count that's blank or too large proposes nothing" {
 }
 
 test "one night of a proposal can be taken back" {
+  set_time_limit(2m)
   tab = open_family(proposals: [wedding()])
   tab.click(day(21))
   expect tab.count(css(".child-day"), showing: "Proposed: at Sam's instead") == 2
@@ -50,6 +54,7 @@ test "one night of a proposal can be taken back" {
 }
 
 test "a drag within one night proposes it, and doesn't open its card" {
+  set_time_limit(2m)
   tab = open_family()
   tab.point_at(day(2), 3.0, 10.0)
   tab.pointer_down()

@@ -3,7 +3,7 @@
 
 .child {
   display: grid;
-  flex: 3 1 20rem;
+  flex: 3 1 17rem;
   grid-template-columns: repeat(2, minmax(0, 1fr));
   align-content: start;
   gap: 0.3rem 0.75rem;
@@ -31,6 +31,6 @@ b { font-size: 0.85rem; }
 }
 
 /* On a phone, the calendar comes first. */
-@media (max-width: 44rem) {
+@media screen and (max-width: 44rem) {
   .figures { order: 1; }
 }

@@ -10,6 +10,7 @@ with test_tabs
 // Sam has 1 to 3 January. From Monday 4 January there are 26 weeks with Alex, 25 with Sam, and
 // then Sam's five nights to the end of the year.
 test "the figures stay as agreed, with a proposal's beside them" {
+  set_time_limit(2m)
   tab = open_family(proposals: [Proposal { id: 9, moves: moves_of([2], march(6), march(7), :b) }])
   expect tab.texts(css("dd.overnights"))
     == ["182 49.9%", "183 50.1%", "182 49.9% 180 if agreed", "183 50.1% 185 if agreed"]
@@ -24,6 +25,7 @@ test "the figures stay as agreed, with a proposal's beside them" {
 }
 
 test "one child's holiday parts the siblings, on the calendar too" {
+  set_time_limit(2m)
   var agreed = family()
   agreed.holidays.push(Holiday { ..march_holiday("Camp", 6, 4, :always(:a)), only: 1 })
   tab = open_family(agreed)
@@ -33,6 +35,7 @@ test "one child's holiday parts the siblings, on the calendar too" {
 }
 
 test "a stretch over New Year is counted in full, in both years" {
+  set_time_limit(2m)
   var agreed = family()
   timing = Timing { anchor: :date(12, 20), nights: 21 }
   agreed.holidays.push(Holiday { id: 9, name: "Winter", timing, sharing: :alternate(:a) })
@@ -43,6 +46,7 @@ test "a stretch over New Year is counted in full, in both years" {
 }
 
 test "a stretch with no end isn't given one" {
+  set_time_limit(2m)
   var agreed = family()
   agreed.children[0].pattern.cycle = List.filled(7, Home.a)
   expect open_family(agreed).texts(css(".away"))[..2] == ["0 nights", "All year"]

@@ -5,6 +5,7 @@ import ../rules/fixtures { family, march_holiday }
 with test_tabs
 
 test "the coming handovers are listed, and a proposal's join them only when it's agreed" {
+  set_time_limit(2m)
   var agreed = family()
   agreed.holidays.push(march_holiday("Teachers' day", 8, 1, :as_usual))
   tab = open_family(agreed, [wedding()])

@@ -37,7 +37,9 @@ pub view YearlyRule(edit draft: HolidayDraft) {
       <label>
         "Starts"
         <select value={edit @draft.offset}>
-          for offset in -max_offset..=max_offset { <option value={offset}>{offset_label(offset)}</option> }
+          for offset in -max_offset..=max_offset {
+            <option value={offset}>{offset_label(offset)}</option>
+          }
         </select>
       </label>
       <label>"Nights" <input inputmode="numeric" value={edit @draft.nights}/></label>
@@ -55,8 +57,17 @@ pub view ExactDates(edit exact: List<Dates>) {
     <div class="exact">
       <label>"First night" <input type="date" value={edit @exact[i].first}/></label>
       <label>"Last night" <input type="date" value={edit @exact[i].last}/></label>
-      <button type="button" class="ghost icon" aria-label="Remove these dates" on.click={_ = @exact.remove(i)}><Icon name={icons.x}/></button>
+      <button
+        type="button"
+        class="ghost icon"
+        aria-label="Remove these dates"
+        on.click={_ = @exact.remove(i)}
+      >
+        <Icon name={icons.x}/>
+      </button>
     </div>
   }
-  <button type="button" class="link" on.click={@exact.push(Dates {})}>"Enter exact dates for one year"</button>
+  <button type="button" class="link" on.click={@exact.push(Dates {})}>
+    "Enter exact dates for one year"
+  </button>
 }

@@ -26,10 +26,14 @@ pub view HolidayDialog(initial: HolidayDraft, on.close) {
       <Sharing draft={edit @draft}/>
       if finished(@draft) is some(holiday) {
         <div class="preview">
-          for year in @draft.year..@draft.year + 3 { <b>"{year}"</b><Turns holiday={holiday} year={year}/> }
+          for year in @draft.year..@draft.year + 3 {
+            <b>"{year}"</b><Turns holiday={holiday} year={year}/>
+          }
         </div>
       }
-      if @has_tried and mistake(@draft) is some(message) { <p class="alert danger" role="alert">{message}</p> }
+      if @has_tried and mistake(@draft) is some(message) {
+        <p class="alert danger" role="alert">{message}</p>
+      }
       <footer>
         <button type="button" on.click={on.close()}>"Cancel"</button>
         <button class="primary">"Save"</button>
@@ -38,7 +42,9 @@ pub view HolidayDialog(initial: HolidayDraft, on.close) {
   </dialog.AlertDialog>
 }
 
-fn finished(draft: HolidayDraft) -> Holiday? { draft.finish() catch _ { return none } }
+fn finished(draft: HolidayDraft) -> Holiday? {
+  draft.finish() catch _ { return none }
+}
 
 fn mistake(draft: HolidayDraft) -> Text? {
   _ = draft.finish() catch found { return found.message }
@@ -61,7 +67,9 @@ view Sharing(edit draft: HolidayDraft) {
           else => "With"
         }
         <select value={edit @draft.home}>
-          for home in Home.all { <option value={home.name}>{saved.parents.name(home)}</option> }
+          for home in Home.all {
+            <option value={home.name}>{saved.parents.name(home)}</option>
+          }
         </select>
       </label>
     }

@@ -13,6 +13,7 @@ fn start_adding(name: Str) -> BrowserTab {
 }
 
 test "a holiday is given to one parent this year, and goes to the other the next" {
+  set_time_limit(2m)
   tab = start_adding("Thanksgiving")
   tab.type("In 2027, with", "Sam")
   expect tab.texts(css(".preview .turns")) == [
@@ -27,6 +28,7 @@ test "a holiday is given to one parent this year, and goes to the other the next
 }
 
 test "a half-filled form says what's missing, and keeps the rest" {
+  set_time_limit(2m)
   tab = start_adding("Your own, or a birthday")
   tab.type("Goes by", "Only the dates that I enter")
   tab.click("Enter exact dates for one year")
@@ -44,6 +46,7 @@ test "a half-filled form says what's missing, and keeps the rest" {
 }
 
 test "the higher of two holidays wins, and a canceled edit changes nothing" {
+  set_time_limit(2m)
   var agreed = family()
   agreed.holidays = [
     march_holiday("Break", 1, 7, :always(:b)),

@@ -11,7 +11,7 @@ pub view MakeUpNights() {
     <h3 class="caption">"Make-up nights"</h3>
     match proposing.advice {
       :none_needed => <p>
-        "None needed. Each child has as many nights with each parent as before."
+        "None needed. In all, each child has as many nights with each parent as before."
       </p>
       :none_found => <p>
         "There aren't enough ordinary nights to give back, and holidays are never used."

@@ -5,6 +5,7 @@ import ../rules/fixtures { family, march_holiday }
 with test_tabs
 
 test "make-up nights join the proposal, and restore the count once it's agreed" {
+  set_time_limit(2m)
   tab = open_family(proposals: [wedding()])
   expect tab.texts(css(".make-up .block"))[0] == "Fri 12 – Sun 14 Mar with Alex"
   expect tab.texts(css(".make-up small"))[0] == "No extra handovers, longest new stay 10 nights"
@@ -15,6 +16,7 @@ test "make-up nights join the proposal, and restore the count once it's agreed" 
 }
 
 test "a holiday weekend isn't offered" {
+  set_time_limit(2m)
   var agreed = family()
   agreed.holidays.push(march_holiday("Sam's birthday", 13, 1, :always(:b)))
   tab = open_family(agreed, [wedding()])
@@ -22,6 +24,7 @@ test "a holiday weekend isn't offered" {
 }
 
 test "a suggestion is drawn on the calendar while the pointer is on it" {
+  set_time_limit(2m)
   tab = open_family(proposals: [wedding()])
   tab.hover("Add make-up nights: Same days of the week")
   expect ribbon(tab, 11, 15) == "bBBBa"

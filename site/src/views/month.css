@@ -1,3 +1,5 @@
+.month { break-inside: avoid; }
+
 h3 {
   margin: 0 0 0.25rem;
   font-size: 1.05rem;
@@ -29,7 +31,7 @@ h3 {
   -webkit-touch-callout: none;
 }
 
-.day.holiday { background: var(--holiday); }
+.day.holiday { background: var(--holiday); print-color-adjust: exact; }
 .day:hover { background: var(--hover); }
 .day:focus-visible { z-index: 1; }
 

@@ -11,7 +11,12 @@ import ../state/today
 import ../words/dates
 import ../words/phrases
 
-pub view Month(month: time.Month, is_large: Bool, on.press: (days.Night, EventHandle), on.choose: days.Night) {
+pub view Month(
+  month: time.Month,
+  is_large: Bool,
+  on.press: (days.Night, EventHandle),
+  on.choose: days.Night,
+) {
   live span = days.whole_month(showing.year, month)
   live cells =
     @span.nights().map(night => sheet.cell(showing.timelines, proposing.timelines, night))
@@ -19,12 +24,21 @@ pub view Month(month: time.Month, is_large: Bool, on.press: (days.Night, EventHa
   <section class="month" class.large={is_large} aria-label={dates.month_name(month)}>
     if not is_large { <h3>{dates.month_name(month)}</h3> }
     <div class="weekdays" aria-hidden="true">
-      for weekday in days.Weekday.all { <span>{weekday.short.first_bytes(if is_large { 3 } else { 1 })}</span> }
+      for weekday in days.Weekday.all {
+        <span>
+          {weekday.short.first_bytes(if is_large { 3 } else { 1 })}
+        </span>
+      }
     </div>
     <div class="days">
       for blank in 0..Int(days.weekday_of(@span.first)) { <span></span> }
       for cell in @cells {
-        <Day cell={cell} is_large={is_large} on.pointerdown={on.press((cell.night, event.handle))} on.click={on.choose(cell.night)}/>
+        <Day
+          cell={cell}
+          is_large={is_large}
+          on.pointerdown={on.press((cell.night, event.handle))}
+          on.click={on.choose(cell.night)}
+        />
       }
     </div>
     <ul class="holiday-notes">
@@ -55,7 +69,9 @@ view Day(cell: Cell, is_large: Bool, ...button) {
     <span class="date">{days.date_of(cell.night).day}</span>
     if cell.has_new_handover { <span class="mark new-handover"></span> }
     if cell.is_apart { <span class="mark apart"></span> }
-    for lane in cell.lanes { <Ribbon lane={lane} is_named={is_large and (lane.starts_stay or @starts_row)}/> }
+    for lane in cell.lanes {
+      <Ribbon lane={lane} is_named={is_large and (lane.starts_stay or @starts_row)}/>
+    }
     if is_large { <DayNotes cell={cell}/> }
   </button>
 }

@@ -14,7 +14,7 @@ pub fn open() { @is_open = true }
 
 pub view ExampleNotice() {
   if saved.family.is_example {
-    <div class="example row">
+    <div class="row screen-only">
       "This is an example family."
       <button class="primary small" on.click={open()}>"Set up your own"</button>
     </div>

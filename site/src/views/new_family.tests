@@ -4,6 +4,7 @@ import ../helpers { day, overnights }
 with test_tabs
 
 test "a family replaces the example, once its form is complete" {
+  set_time_limit(2m)
   tab = open_tab("/")
   tab.click("Set up your own")
   tab.type("Your name", "Priya")

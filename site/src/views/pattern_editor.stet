@@ -16,15 +16,25 @@ pub view PatternEditor(child: Child) {
   <div class="choices">
     <label>
       "Pattern"
-      <select aria-label="{child.name}'s pattern" value={preset_of(@current.cycle)} on.change={if value is some(preset) { set(Pattern { ..@current, cycle: preset.cycle() }) }}>
+      <select
+        aria-label="{child.name}'s pattern"
+        value={preset_of(@current.cycle)}
+        on.change={if value is some(preset) { set(Pattern { ..@current, cycle: preset.cycle() }) }}
+      >
         <option value="" disabled>"Your own"</option>
         for preset in Preset.all { <option value={preset.name}>{preset.label}</option> }
       </select>
     </label>
     <label>
-      "Repeats every"
-      <select aria-label="Weeks in {child.name}'s pattern" value={@current.weeks()} on.change={set(@current.with_weeks(value))}>
-        for weeks in 1..=max_weeks { <option value={weeks}>{weeks.with_noun("week", "weeks")}</option> }
+      "Length"
+      <select
+        aria-label="Weeks in {child.name}'s pattern"
+        value={@current.weeks()}
+        on.change={set(@current.with_weeks(value))}
+      >
+        for weeks in 1..=max_weeks {
+          <option value={weeks}>{weeks.with_noun("week", "weeks")}</option>
+        }
       </select>
     </label>
   </div>
@@ -34,13 +44,19 @@ pub view PatternEditor(child: Child) {
     for i, home in @current.cycle key i {
       night = @current.start + i
       if i % 7 == 0 { <small class="week">{dates.day_and_month(night)}</small> }
-      <button class="plain home-{home.name}" aria-label="{child.name}, {dates.short(night)}, with {saved.parents.name(home)}" on.click={set(@current.with_night_switched(i))}>
+      <button
+        class="plain home-{home.name}"
+        aria-label="{child.name}, {dates.short(night)}, with {saved.parents.name(home)}"
+        on.click={set(@current.with_night_switched(i))}
+      >
         {saved.parents.name(home)}
       </button>
     }
   </div>
   <div class="row">
-    <button class="small" on.click={set(Pattern { ..@current, cycle: mirrored(@current.cycle) })}>"Switch parents"</button>
+    <button class="small" on.click={set(Pattern { ..@current, cycle: mirrored(@current.cycle) })}>
+      "Switch parents"
+    </button>
     if @current.weeks() > 1 {
       <button class="small" on.click={set(@current.a_week_later())}>"Start a week later"</button>
     }

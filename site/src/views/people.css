@@ -1,4 +1,4 @@
 article, form { padding-top: 0.9rem; border-top: 1px solid var(--border); }
 form { max-width: none; }
-.name { flex: none; width: 9.5rem; }
+.name { flex: 1; width: 5rem; max-width: 10rem; }
 header .name { font: 700 1.05rem var(--font-heading); }

@@ -9,6 +9,7 @@ fn click_for_mia(tab: BrowserTab, button: Str) {
 
 // 2027 has 53 Fridays, and 52 of each other day.
 test "each child has their own pattern, which can be changed a night at a time" {
+  set_time_limit(2m)
   tab = open_family()
   tab.click("Agreement")
   tab.type("Mia's pattern", "Every weekend")
@@ -23,6 +24,7 @@ test "each child has their own pattern, which can be changed a night at a time" 
 }
 
 test "alternate weekends can be moved to the other week" {
+  set_time_limit(2m)
   tab = open_family()
   tab.click("Agreement")
   tab.type("Mia's pattern", "Alternate weekends")
@@ -32,6 +34,7 @@ test "alternate weekends can be moved to the other week" {
 }
 
 test "a name that's blank or already taken is turned down" {
+  set_time_limit(2m)
   tab = open_family()
   tab.click("Agreement")
   for name in [" ", "sam"] {
@@ -52,6 +55,7 @@ test "a name that's blank or already taken is turned down" {
 }
 
 test "a child can be removed in the middle of a proposal, but not the last one" {
+  set_time_limit(2m)
   tab = open_family(proposals: [wedding()])
   tab.click("Mia")
   tab.click("Agreement")

@@ -11,8 +11,6 @@ b { font-weight: 600; }
 .removed_handovers li { color: var(--muted-foreground); }
 
 footer {
-  position: sticky;
-  bottom: 0;
   margin: 0 -1.1rem -1rem;
   padding: 0.75rem 1.1rem;
   border-top: 1px solid var(--border);
@@ -21,3 +19,17 @@ footer {
 }
 
 footer button { flex: 1; }
+
+.jump {
+  position: sticky;
+  bottom: 0.75rem;
+  order: 2;
+  justify-self: end;
+  border-radius: 2rem;
+  box-shadow: 0 4px 16px #0004;
+}
+
+@media (min-width: 60rem) {
+  footer { position: sticky; bottom: 0; }
+  .jump { display: none; }
+}

@@ -11,7 +11,9 @@ import ./make_up_nights { MakeUpNights }
 import ./summary_dialog { SummaryDialog }
 
 // These come above the make-up nights, and the rest below.
-const main_topics: List<Topic> = [:nights, :holidays, :added_handovers, :removed_handovers, :overnights]
+const main_topics: List<Topic> = [
+  :nights, :holidays, :added_handovers, :removed_handovers, :overnights,
+]
 
 pub view ProposalPanel() {
   <section id="proposal" class="proposal paper" aria-label="Proposal" tabindex="-1">
@@ -25,6 +27,16 @@ pub view ProposalPanel() {
       <p class="muted">"Nothing changes until you mark it as agreed."</p>
     }
   </section>
+}
+
+// On a narrow screen, the panel is a long way below the calendar.
+pub view JumpToProposal() {
+  if proposing.open is not none {
+    <button class="jump primary screen-only" on.click={Window.scroll_to("proposal")}>
+      "See the proposal"
+      <Icon name={icons.arrow_down}/>
+    </button>
+  }
 }
 
 view OpenProposal(proposal: Proposal) {

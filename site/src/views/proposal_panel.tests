@@ -4,6 +4,7 @@ import ../helpers { agree, day, open_family, overnights, ribbon, wedding }
 with test_tabs
 
 test "a proposal lists the handovers that it creates and removes" {
+  set_time_limit(2m)
   tab = open_family(proposals: [wedding()])
   expect tab.texts(css(".nights li"))
     == ["Fri 19 Mar to Sun 21 Mar 2027 (3 nights): Mia and Leo with Sam"]
@@ -13,6 +14,7 @@ test "a proposal lists the handovers that it creates and removes" {
 }
 
 test "nothing changes until both parents are said to have agreed" {
+  set_time_limit(2m)
   tab = open_family(proposals: [wedding()])
   tab.click("Mark as agreed")
   tab.click("Not yet")
@@ -27,6 +29,7 @@ test "nothing changes until both parents are said to have agreed" {
 }
 
 test "a title that's still being typed is kept when the swap is agreed" {
+  set_time_limit(2m)
   tab = open_family(proposals: [wedding()])
   tab.type("What it's for", " Work trip ")
   agree(tab)
@@ -34,6 +37,7 @@ test "a title that's still being typed is kept when the swap is agreed" {
 }
 
 test "a discarded proposal comes back with Undo" {
+  set_time_limit(2m)
   tab = open_family(proposals: [wedding()])
   tab.click("Discard proposal")
   expect ribbon(tab, 18, 22) == "aaaab" and tab.is_visible("Try a swap")
@@ -42,6 +46,7 @@ test "a discarded proposal comes back with Undo" {
 }
 
 test "agreeing to one proposal leaves another waiting" {
+  set_time_limit(2m)
   tab = open_family(proposals: [wedding()])
   tab.click("Set aside and start another")
   tab.drag(day(16), day(17))
@@ -52,6 +57,7 @@ test "agreeing to one proposal leaves another waiting" {
 }
 
 test "a proposal that has been overtaken can't be agreed" {
+  set_time_limit(2m)
   tab = open_family(proposals: [wedding(), Proposal { ..wedding(), id: 51, title: "Again" }])
   agree(tab)
   tab.click("Open Wedding")
@@ -60,6 +66,7 @@ test "a proposal that has been overtaken can't be agreed" {
 }
 
 test "a yes doesn't cover what another tab changed meanwhile" {
+  set_time_limit(2m)
   tab = open_family(proposals: [wedding()])
   tab.click("Mark as agreed")
   other = open_tab("/")

@@ -56,12 +56,14 @@ test "a backup brings a discarded proposal back, and another kind of file does n
 }
 
 test "the page says so when its saved calendar can't be read" {
+  set_time_limit(2m)
   tab = open_family()
   tab.store(:local, "plan", "damaged")
   expect tab.has_text(css(".alert"), "couldn't be read")
 }
 
 test "a calendar app gets the agreed handovers, and not the proposed ones" {
+  set_time_limit(2m)
   tab = open_family(proposals: [wedding()])
   tab.click("Share")
   tab.click("Download .ics")

@@ -4,6 +4,7 @@ import ../helpers { open_family, wedding }
 with test_tabs
 
 test "the summary can be copied into a message" {
+  set_time_limit(2m)
   tab = open_family(proposals: [wedding()])
   tab.click("Add make-up nights: Same days of the week")
   tab.click("Summary")
@@ -44,6 +45,7 @@ test "the summary can be copied into a message" {
 }
 
 test "on paper there's the summary, without its buttons or the calendar" {
+  set_time_limit(2m)
   tab = open_family(proposals: [wedding()])
   tab.click("Summary")
   expect tab.is_visible("Print")

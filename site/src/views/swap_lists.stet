@@ -36,7 +36,11 @@ pub view SwapLists() {
         for swap in saved.agreement.swaps.reversed() {
           name = name_of(swap.title, swap.moves)
           <li>
-            <div>{name}<small>"Marked as agreed on {dates.full(swap.agreed_on)}"</small></div>
+            <div>
+              {name}
+              if not swap.title.is_empty() { <small>{dates_of(swap.moves)}</small> }
+              <small>"Marked as agreed on {dates.full(swap.agreed_on)}"</small>
+            </div>
             <button
               class="small"
               aria-label="Reopen {name}"
@@ -53,6 +57,9 @@ pub view SwapLists() {
 }
 
 fn name_of(title: Str, moves: Moves) -> Text {
-  if not title.is_empty() { return title }
+  if title.is_empty() { dates_of(moves) } else { title }
+}
+
+fn dates_of(moves: Moves) -> Text {
   impact.extent(moves).map(span => dates.full_span(span)) else "Untitled"
 }

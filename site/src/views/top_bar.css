@@ -11,5 +11,5 @@ nav { margin-left: 2rem; }
 }
 
 @media print {
-  .tools { display: none; }
+  nav, .tools { display: none; }
 }

@@ -12,7 +12,13 @@ pub view TopBar() {
       "Two Homes"
     </h1>
     <nav>
-      <tabs.Tabs id="screens" aria-label="Views" items={Screen.all} selected={showing.screen} on.select={showing.open(value)}>
+      <tabs.Tabs
+        id="screens"
+        aria-label="Views"
+        items={Screen.all}
+        selected={showing.screen}
+        on.select={showing.open(value)}
+      >
         view label(screen) { {screen.label} }
       </tabs.Tabs>
     </nav>

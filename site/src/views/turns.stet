@@ -1,4 +1,3 @@
-import ../rules/days
 import ../rules/holiday { Holiday }
 import ../state/saved
 import ../words/dates
