@@ -20,6 +20,14 @@ pub data Suggestion { key aim: Aim, moves: Moves, added: List<Block>, impact: Im
 
 pub type Advice = none_needed | none_found | options(period: Span, suggestions: List<Suggestion>)
 
+spec fn spares_holidays(agreement: Agreement, child: Int, proposed: Moves, moves: Moves) -> Bool {
+  every night: Night {
+    if moves.has((child, night)) and not proposed.has((child, night)) {
+      every holiday in agreement.holidays { holiday.home(child, night) is none }
+    }
+  }
+}
+
 // Looks in the proposal's own years first, and goes on to a later one only if they have no room.
 pub fn advise(agreement: Agreement, proposed: Moves, today: Night) -> Advice {
   claim if result is :options(years, suggestions) {
@@ -27,6 +35,15 @@ pub fn advise(agreement: Agreement, proposed: Moves, today: Night) -> Advice {
       every child in timeline.around(agreement, years) {
         restores_count(child, suggestion.moves, years)
           and adds_ordinary_nights(child, proposed, suggestion.moves, today)
+      }
+    }
+  }
+
+  // Whatever the layers say, no suggestion moves a night that a holiday gives to either parent.
+  claim if result is :options(_, suggestions) {
+    every suggestion in suggestions {
+      every i in 0..agreement.children.size {
+        spares_holidays(agreement, agreement.children[i].id, proposed, suggestion.moves)
       }
     }
   }

@@ -15,8 +15,17 @@ pub type Timeline {
 }
   claim every i, entry in @entries { entry.night == @first + i }
 
+// Whether it's this child's timeline, and never passes off one of their holidays as the pattern.
+pub spec fn is_for(timeline: Timeline, agreement: Agreement, child: Int) -> Bool {
+  timeline.child == child and every entry in timeline.entries {
+    if entry.layer == :pattern {
+      every holiday in agreement.holidays { holiday.home(child, entry.night) is none }
+    }
+  }
+}
+
 pub fn Timeline.new(agreement: Agreement, child: Child, span: Span) -> Timeline {
-  claim result.child == child.id and result.first == span.first
+  claim is_for(result, agreement, child.id) and result.first == span.first
   claim result.entries.size == span.last - span.first + 1
   claim every entry in result.entries {
     entry.home == agreement.place(child, entry.night).home
@@ -39,11 +48,17 @@ pub fn Timeline.new(agreement: Agreement, child: Child, span: Span) -> Timeline 
 }
 
 pub fn of_all(agreement: Agreement, span: Span) -> List<Timeline> {
+  claim result.size == agreement.children.size
+  claim every i in 0..result.size { is_for(result[i], agreement, agreement.children[i].id) }
+
   agreement.children.map(child => Timeline(agreement, child, span))
 }
 
 // The margins let a stretch that crosses either end of the period be measured in full.
 pub fn around(agreement: Agreement, period: Span) -> List<Timeline> {
+  claim result.size == agreement.children.size
+  claim every i in 0..result.size { is_for(result[i], agreement, agreement.children[i].id) }
+
   of_all(agreement, days.between(period.first - margin, period.last + margin))
 }
 
