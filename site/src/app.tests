@@ -1,4 +1,4 @@
-import test_tabs { css, open_blank_tab, open_tab, role }
+import test_tabs { css, open_blank_tab, open_tab, role, wait }
 import ./helpers { day, open_family, ribbon, wedding }
 import ./rules/fixtures { family, march_holiday }
 
@@ -52,4 +52,18 @@ test "a phone starts on the month, and every screen fits it" {
     tab.click(role(:tab, screen))
     expect not tab.overflows_horizontally(css("html"))
   }
+}
+
+test "today moves on at midnight" {
+  set_time_limit(2m)
+  tab = open_family()
+  wait(16h)
+  expect tab.texts(css(".day[aria-current]")) == ["2"]
+}
+
+test "the page survives random use" {
+  set_time_limit(5m)
+  tab = open_tab("/")
+  tab.click(role(:tab, each("Month", "Agreement")))
+  tab.run_random_steps(60)
 }

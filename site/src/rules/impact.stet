@@ -105,8 +105,10 @@ fn longer_stretches(before: [Timeline], after: [Timeline]) -> List<Stretch> {
   var groups = Map<(Home, Span), List<Text>>()
   for i, child in before {
     for parent in Home.all {
+      moved = nights_moved(child, after[i], parent.other())
       earlier = child.stretches_away(parent)
       for span in after[i].stretches_away(parent) {
+        if not moved.any(night => span.has(night)) { continue }
         was = earlier.filter(it => it.overlaps(span)).map(it => it.size()).max() else 0
         if span.size() > was { groups.get_or_insert((parent, span), []).push(child.name) }
       }

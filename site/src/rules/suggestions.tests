@@ -80,3 +80,10 @@ test "agreeing to any suggestion restores the counts and keeps the holidays" (
     }
   }
 }
+
+test "the first and last nights that the calendar shows can be made up" {
+  ends = days.whole_years(days.first_year, days.last_year)
+  night = each(ends.first, ends.last)
+  to = family().place(family().children[0], night).home.other()
+  expect advise(family(), moves_of([1], night, night, to), march(1)) is :options(_, _)
+}
