@@ -36,6 +36,9 @@ test "a month names who collects from school, on school days only" {
   expect tab.count(css(".collector"), showing: "Alex") == 12
   expect tab.count(css(".collector"), showing: "Sam") == 10
   expect tab.has_text(day(19), "Alex collects") and tab.has_text(day(2), "Teachers' day")
+  expect tab.has_text(day(8), "Mia at Sam's") and tab.has_text(day(15), "Leo at Alex's")
+  expect tab.texts(css(".day:has(.starts) .date")) == ["1", "8", "15", "19", "22", "29"]
+  expect tab.texts(css(".day:has(.ends) .date")) == ["7", "14", "18", "21", "28"]
   for _ in 0..3 { tab.click("Previous month") }
   expect tab.texts(css(".stepper h2")) == ["December 2026"]
 }

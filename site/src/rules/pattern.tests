@@ -32,3 +32,9 @@ test "a preset is recognized either way round" (preset: Preset) {
 }
 
 expect preset_of(List.filled(7, Home.a)) is none
+
+test "a pattern of three weeks starts a week later, and not a week earlier" {
+  monday = days.day_of(2027, 1, 4)
+  pattern = Pattern { start: monday, cycle: List.filled(21, Home.a) }.with_night_switched(0)
+  expect [0, 7, 14].map(n => pattern.a_week_later().home(monday + n)) == [:a, :b, :a]
+}

@@ -1,5 +1,5 @@
 import ./common_holidays { Common }
-import ./fixtures { family }
+import ./fixtures { family, march, moves_of }
 
 test "a new holiday goes above longer ones, and an edited one stays where it is" {
   var ours = Plan { agreement: family(), next_id: 3 }
@@ -12,4 +12,15 @@ test "a new holiday goes above longer ones, and an edited one stays where it is"
   save_holiday(edit ours, christmas)
   expect ours.agreement.holidays.map(it => "{it.name} {it.timing.nights}")
     == ["Christmas 30", "Easter 3", "Winter break 14"]
+}
+
+test "a child takes their own holidays and swaps with them" {
+  var ours = Plan { agreement: family(), next_id: 3 }
+  save_holiday(edit ours, Holiday { ..Common.easter.holiday(), only: 1 })
+  save_holiday(edit ours, Common.christmas.holiday())
+  id = ours.propose(none, moves_of([1], march(2), march(2), :b))
+  ours.agree(id, march(1))
+  remove_child(edit ours, 1)
+  expect ours.agreement.holidays.map(it => it.name) == ["Christmas"]
+  expect ours.agreement.swaps.is_empty()
 }

@@ -1,5 +1,5 @@
 import test_tabs { css }
-import ../helpers { day, open_family, ribbon, wedding }
+import ../helpers { agree, day, open_family, ribbon, wedding }
 import ../rules/fixtures { family, march_holiday }
 
 with test_tabs
@@ -61,4 +61,12 @@ test "a drag within one night proposes it, and doesn't open its card" {
   tab.point_at(day(2), 20.0, 10.0)
   tab.pointer_up()
   expect ribbon(tab, 1, 3) == "aAa" and tab.count(css(".day-card")) == 0
+}
+
+test "a night that has been swapped says so" {
+  set_time_limit(2m)
+  tab = open_family(proposals: [wedding()])
+  agree(tab)
+  tab.click(day(20))
+  expect tab.texts(css(".child-day"))[0] == "Mia sleeps at Sam's Agreed swap No school"
 }

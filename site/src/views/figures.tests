@@ -30,6 +30,7 @@ test "one child's holiday parts the siblings, on the calendar too" {
   agreed.holidays.push(Holiday { ..march_holiday("Camp", 6, 4, :always(:a)), only: 1 })
   tab = open_family(agreed)
   expect tab.texts(css(".overnights strong")) == ["184", "181", "182", "183"]
+  expect (tab.attribute(css(".child:first-child .ribbon.home-a"), "style") else "").contains("184")
   expect tab.texts(css(".apart-count")) == ["2 nights"]
   expect tab.texts(css(".day:has(.apart)")) == ["8", "9"]
 }

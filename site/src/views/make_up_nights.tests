@@ -1,6 +1,7 @@
 import test_tabs { css }
 import ../helpers { agree, open_family, overnights, ribbon, wedding }
-import ../rules/fixtures { family, march_holiday }
+import ../rules/fixtures { family, march, march_holiday, moves_of }
+import ../rules/plan { Proposal }
 
 with test_tabs
 
@@ -30,4 +31,12 @@ test "a suggestion is drawn on the calendar while the pointer is on it" {
   expect ribbon(tab, 11, 15) == "bBBBa"
   tab.hover("Today")
   expect ribbon(tab, 11, 15) == "bbbba"
+}
+
+test "a suggestion says how many handovers the whole proposal would add" {
+  set_time_limit(2m)
+  tab = open_family(proposals: [Proposal { id: 9, moves: moves_of([2], march(3), march(3), :b) }])
+  expect tab.texts(css(".make-up .block"))[0] == "Wed 10 Mar, Leo with Alex"
+  expect tab.texts(css(".make-up small"))[0]
+    == "4 handovers more, longest new stay 1 night, siblings apart 2 nights"
 }
