@@ -51,8 +51,16 @@ pub fn stroke_between(from: Night, until: Night) -> Stroke {
 
 pub fn choose_child(id: Int?) { @chosen_child = id }
 
-pub fn drag_to(night: Night) { @dragged = (@dragged?.0 else night, night) }
+pub fn start_drag(night: Night) { @dragged = (night, night) }
+pub fn drag_to(night: Night) { @dragged = (@dragged?.0 else return, night) }
 pub fn cancel_drag() { @dragged = none }
+
+// A calendar that goes from the screen can't report the end of its drag.
+task end_drag_with_its_screen {
+  restart on showing.screen
+
+  cancel_drag()
+}
 
 pub fn finish_drag() {
   finished = copy (@stroke else return)

@@ -38,7 +38,7 @@ pub view Calendar() {
   // A quick pointer may be several nights along by its first move.
   fn lift(first: Night) {
     @has_dragged = true
-    proposing.drag_to(first)
+    proposing.start_drag(first)
     follow()
   }
 

@@ -67,3 +67,15 @@ test "each drag is one step to undo, until another tab makes a change" {
   other.drag(day(6), day(7))
   expect ribbon(tab, 1, 7) == "AAaAAAA" and tab.is_disabled("Undo")
 }
+
+test "leaving the calendar in the middle of a drag abandons it" {
+  set_time_limit(2m)
+  tab = open_family()
+  tab.hover(day(2))
+  tab.pointer_down()
+  tab.point_at(day(4), 10.0, 10.0)
+  tab.press_in("Year", "end")
+  tab.pointer_up()
+  tab.click("Year")
+  expect ribbon(tab, 1, 5) == "aaaaa" and tab.is_disabled("Undo")
+}
