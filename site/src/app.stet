@@ -18,7 +18,7 @@ import ./views/stepper { Stepper }
 import ./views/swap_lists { SwapLists }
 import ./views/top_bar { TopBar }
 
-// No handler can agree a proposal without asking first.
+// Any handler that marks the open proposal as agreed has to ask first.
 claim before proposing.agree() { dialog.confirm returned true }
 
 view Page() {

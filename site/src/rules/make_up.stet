@@ -74,6 +74,7 @@ pub fn restore(
 
   var moves = proposed
   for at, timeline in timelines {
+    // The children so far have been made up, and the rest haven't been touched.
     invariant every i in 0..at { restores_count(timelines[i], moves, period) }
     invariant every i in 0..at { adds_ordinary_nights(timelines[i], proposed, moves, today) }
     invariant every i in at..timelines.size { are_same_for(timelines[i].child, proposed, moves) }
