@@ -24,13 +24,20 @@ pub spec fn is_for(timeline: Timeline, agreement: Agreement, child: Int) -> Bool
   }
 }
 
-pub fn Timeline.new(agreement: Agreement, child: Child, span: Span) -> Timeline {
-  claim is_for(result, agreement, child.id) and result.first == span.first
-  claim result.entries.size == span.last - span.first + 1
-  claim every entry in result.entries {
+pub spec fn follows(timeline: Timeline, agreement: Agreement, child: Child) -> Bool {
+  every entry in timeline.entries {
     entry.home == agreement.place(child, entry.night).home
       and entry.layer == agreement.place(child, entry.night).layer
   }
+}
+
+pub spec fn covers(timeline: Timeline, span: Span) -> Bool {
+  timeline.first <= span.first and span.last < timeline.first + timeline.entries.size
+}
+
+pub fn Timeline.new(agreement: Agreement, child: Child, span: Span) -> Timeline {
+  claim is_for(result, agreement, child.id) and result.first == span.first
+  claim follows(result, agreement, child) and result.entries.size == span.last - span.first + 1
 
   var entries = List<Entry>()
   for night in span.first..=span.last {
@@ -50,6 +57,8 @@ pub fn Timeline.new(agreement: Agreement, child: Child, span: Span) -> Timeline 
 pub fn of_all(agreement: Agreement, span: Span) -> List<Timeline> {
   claim result.size == agreement.children.size
   claim every i in 0..result.size { is_for(result[i], agreement, agreement.children[i].id) }
+  claim every i in 0..result.size { follows(result[i], agreement, agreement.children[i]) }
+  claim every timeline in result { covers(timeline, span) }
 
   agreement.children.map(child => Timeline(agreement, child, span))
 }
@@ -58,6 +67,8 @@ pub fn of_all(agreement: Agreement, span: Span) -> List<Timeline> {
 pub fn around(agreement: Agreement, period: Span) -> List<Timeline> {
   claim result.size == agreement.children.size
   claim every i in 0..result.size { is_for(result[i], agreement, agreement.children[i].id) }
+  claim every i in 0..result.size { follows(result[i], agreement, agreement.children[i]) }
+  claim every timeline in result { covers(timeline, period) }
 
   of_all(agreement, days.between(period.first - margin, period.last + margin))
 }
