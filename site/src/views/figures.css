@@ -3,13 +3,14 @@
 
 .child {
   display: grid;
-  flex: 3 1 17rem;
+  flex: 3 1 16.5rem;
   grid-template-columns: repeat(2, minmax(0, 1fr));
   align-content: start;
   gap: 0.3rem 0.75rem;
 }
 
-.family { display: flex; flex: 1 1 8.75rem; flex-direction: column; justify-content: end; }
+.family { display: flex; flex: 1 1 8.75rem; flex-wrap: wrap; align-content: end; }
+.family > div { flex: 1 1 6.5rem; }
 
 header { display: flex; grid-column: 1 / -1; align-items: center; }
 h3 { margin: 0 0.6rem 0 0; font-size: 1.15rem; }

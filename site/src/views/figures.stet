@@ -70,23 +70,27 @@ view FamilyFigures() {
   live handovers = handover.during(showing.timelines, showing.period).size
 
   <dl class="family paper">
-    <dt>"Handovers in {showing.year}"</dt>
-    <dd class="handover-count">
-      <strong>"{@handovers}"</strong>
-      <IfAgreed
-        now="{@handovers}"
-        then="{handover.during(proposing.timelines, showing.period).size}"
-      />
-    </dd>
-    if showing.timelines.size > 1 {
-      <dt>"Siblings apart"</dt>
-      <dd class="apart-count">
-        <b>{dates.nights(@apart)}</b>
+    <div>
+      <dt>"Handovers in {showing.year}"</dt>
+      <dd class="handover-count">
+        <strong>"{@handovers}"</strong>
         <IfAgreed
-          now="{@apart}"
-          then="{timeline.nights_apart(proposing.timelines, showing.period).size}"
+          now="{@handovers}"
+          then="{handover.during(proposing.timelines, showing.period).size}"
         />
       </dd>
+    </div>
+    if showing.timelines.size > 1 {
+      <div>
+        <dt>"Siblings apart"</dt>
+        <dd class="apart-count">
+          <b>{dates.nights(@apart)}</b>
+          <IfAgreed
+            now="{@apart}"
+            then="{timeline.nights_apart(proposing.timelines, showing.period).size}"
+          />
+        </dd>
+      </div>
     }
   </dl>
 }
