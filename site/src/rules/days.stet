@@ -67,6 +67,28 @@ pub fn whole_years(first: Int, last: Int) -> Span {
 
 pub fn whole_year(year: Int) -> Span { whole_years(year, year) }
 
+// Each day is in the year that it's dated with, and in no other.
+pub proof fn years_hold_their_days(day: Day, year: time.Year) {
+  claim (day < day_of(year, 1, 1)) == (year_of(day) < year)
+  claim (day > day_of(year, 12, 31)) == (year_of(day) > year)
+
+  time.date_round_trip_from_day(day)
+  time.epoch_day_is_monotonic(date_of(day), time.Date { year, month: 1, day: 1 })
+  time.epoch_day_is_monotonic(time.Date { year, month: 12, day: 31 }, date_of(day))
+}
+
+pub proof fn years_follow_on(year: time.Year) {
+  claim 364 <= day_of(year, 12, 31) - day_of(year, 1, 1) <= 365
+  claim if year < 9999 { day_of(year + 1, 1, 1) == day_of(year, 12, 31) + 1 }
+}
+
+pub proof fn nights_are_in_known_years(day: Day) {
+  claim (Night.of(day) is not none) == (first_year <= year_of(day) <= last_year)
+
+  years_hold_their_days(day, first_year)
+  years_hold_their_days(day, last_year)
+}
+
 // Western Easter Sunday, by the Gregorian computus as Meeus gives it.
 pub fn easter(year: time.Year) -> Int {
   (golden, century, rest) = (year % 19, year / 100, year % 100)

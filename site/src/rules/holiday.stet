@@ -30,7 +30,19 @@ pub data Holiday {
 
 pub Holiday is Json
 
+pub spec fn is_for(holiday: Holiday, child: Int) -> Bool {
+  holiday.only is none or holiday.only == child
+}
+
 pub fn Sharing.home(self, turn: Turn, night: days.Day) -> Home? {
+  claim (result is none) == (self == :as_usual)
+  claim if self is :always(home) { result == home }
+  claim if self is :alternate(home) { (result == home) == (turn.year % 2 == 0) }
+
+  // The first half has any odd night, and all the rest go to the other parent.
+  spec is_early = night - turn.span.first < (turn.span.last - turn.span.first + 2) / 2
+  claim if self is :halves(home) { (result == home) == (is_early == (turn.year % 2 == 0)) }
+
   match self {
     :alternate(home) => by_year(home, turn.year)
     :halves(home) => {
@@ -62,6 +74,27 @@ pub proof fn turns_alternate(
   }
 }
 
+// A split holiday has one handover. Its two parts are equal, or the first has one night more, and
+// the parents change places the next year, even if its dates and its length have changed.
+pub proof fn halves_are_fair(home: Home, this: Turn, next: Turn, middle: days.Day) {
+  require next.year == this.year + 1
+  require is_dated(this.span) and is_dated(next.span)
+  require this.span.first <= middle < this.span.last
+
+  spec split = Sharing.halves(home)
+  spec (early, late) = (middle - this.span.first + 1, this.span.last - middle)
+  claim (split.home(this, middle) != split.home(this, middle + 1)) == (0 <= early - late <= 1)
+  claim split.home(this, this.span.first) != split.home(this, this.span.last)
+  claim split.home(this, this.span.last) == split.home(next, next.span.first)
+  claim if next.span.first < next.span.last {
+    split.home(this, this.span.last) != split.home(next, next.span.last)
+  }
+}
+
+spec fn is_dated(span: Span) -> Bool {
+  days.Day.of(span.first) is not none and days.Day.of(span.last) is not none
+}
+
 pub fn Holiday.turn_on(self, child: Int, night: days.Day) -> Turn? {
   if @only is some(id) and id != child { return none }
   @timing.turn_on(night)
@@ -69,10 +102,21 @@ pub fn Holiday.turn_on(self, child: Int, night: days.Day) -> Turn? {
 
 // The home that this holiday gives a child that night, if it gives one.
 pub fn Holiday.home(self, child: Int, night: days.Day) -> Home? {
+  claim if not is_for(self, child) { result is none }
+  claim if is_for(self, child) {
+    if @timing.turn_on(night) is some(turn) {
+      result == @sharing.home(turn, night)
+    } else {
+      result is none
+    }
+  }
+
   @sharing.home(try @turn_on(child, night), night)
 }
 
 pub fn Holiday.closes_school(self, child: Int, day: Int) -> Bool {
+  claim if result { is_for(self, child) }
+
   turn = @turn_on(child, day) else return false
   match @school {
     :closed => true

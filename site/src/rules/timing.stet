@@ -52,6 +52,19 @@ pub fn Timing.span_in(self, year: Int) -> Span? {
   Span { first, last: first + @nights - 1 }
 }
 
+// So a night can only belong to its own year's turn, or to the one before or after.
+proof fn stays_near_its_year(timing: Timing, year: days.Year, night: days.Day) {
+  claim if timing.span_in(year) is some(span) and span.has(night) {
+    year - 1 <= days.year_of(night) <= year + 1
+  }
+
+  days.years_hold_their_days(night, year - 1)
+  days.years_hold_their_days(night, year + 1)
+  days.years_follow_on(year - 1)
+  days.years_follow_on(year)
+  days.years_follow_on(year + 1)
+}
+
 // One year's turn of a holiday. A winter break that runs into January still has December's year.
 pub data Turn { year: Int, span: Span }
 
@@ -59,6 +72,14 @@ pub fn Timing.turn_on(self, night: days.Day) -> Turn? {
   claim never panics
   claim if result is some(turn) {
     turn.span.has(night) and turn.span.last < turn.span.first + max_nights
+  }
+
+  // A night is found just when it's among some year's dates, and it counts as that year's.
+  claim if result is some(turn) { @span_in(turn.year) == turn.span }
+  claim every year: days.Year {
+    if @span_in(year) is some(span) and span.has(night) { result is not none }
+  } by {
+    stays_near_its_year(self, year, night)
   }
 
   year = days.year_of(night)
