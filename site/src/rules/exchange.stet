@@ -1,7 +1,7 @@
 // A plan as text, for a link, a file or the browser's storage. Any of those may come back damaged.
 import codec
 import json
-import ./plan { Plan }
+import ./plan { Plan, Proposal }
 
 pub fn to_text(family: Plan) -> Text { json.encode(family) }
 
@@ -32,13 +32,27 @@ fn is_sound(family: Plan) -> Bool {
 
 // Adds the other plan's proposals, apart from those that are here already. Returns how many.
 pub fn take_proposals(edit ours: Plan, theirs: Plan) -> Int {
-  claim identical(ours.agreement, (old ours).agreement)
+  spec was = old ours
+  claim identical(ours.agreement, was.agreement)
+  claim ours.proposals.size == was.proposals.size + result
+  claim identical(ours.proposals[..was.proposals.size], was.proposals[..])
+
+  // All of theirs are here now, and nothing else is new.
+  claim every sent in theirs.proposals {
+    any it in ours.proposals { it.moves == sent.moves }
+  }
+
+  claim every i in was.proposals.size..ours.proposals.size {
+    any sent in theirs.proposals {
+      identical(sent.moves, ours.proposals[i].moves) and sent.title == ours.proposals[i].title
+    }
+  }
 
   var added = 0
   for proposal in theirs.proposals {
     if ours.proposals.any(it => it.moves == proposal.moves) { continue }
-    id = ours.propose(none, proposal.moves)
-    ours.rename(id, proposal.title)
+    id = ours.new_id()
+    ours.proposals.push(Proposal { ..proposal, id })
     added += 1
   }
 

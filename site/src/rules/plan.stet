@@ -21,9 +21,27 @@ pub fn Plan.new_id(edit self) -> Int {
   @next_id - 1
 }
 
+pub spec fn Plan.proposal(self, id: Int?) -> Proposal? { @proposals.first_where(it => it.id == id) }
+
+pub spec fn Plan.proposals_besides(self, id: Int) -> List<Proposal> {
+  @proposals.filter(it => it.id != id)
+}
+
+// Whether `next_id` is new to the proposals, as it is in any plan that has been read.
+pub spec fn Plan.has_unused_id(self) -> Bool {
+  every it in @proposals { it.id < @next_id }
+}
+
 // Sets the nights of the proposal that has this id, or else starts a new one. Returns its id.
 pub fn Plan.propose(edit self, id: Int?, moves: Moves) -> Int {
   claim identical(@agreement, old @agreement)
+  claim identical(@proposals_besides(result), (old self).proposals_besides(result))
+  claim if (old self).proposal(id) is some(was) {
+    result == was.id and identical(@proposal(result), some(Proposal { ..was, moves }))
+  } else {
+    result == old @next_id
+      and identical(@proposals[..], old @proposals[..] + [Proposal { id: result, moves }])
+  }
 
   if @proposals.find_where(it => it.id == id) is some(at) {
     @proposals[at].moves = moves
@@ -37,12 +55,16 @@ pub fn Plan.propose(edit self, id: Int?, moves: Moves) -> Int {
 
 pub fn Plan.rename(edit self, id: Int, title: Str) {
   claim identical(@agreement, old @agreement)
+  claim identical(@proposals_besides(id), (old self).proposals_besides(id))
+  claim identical(@proposal(id)?.moves, (old self).proposal(id)?.moves)
+  claim if @proposal(id) is some(renamed) { renamed.title == title }
 
   if @proposals.find_where(it => it.id == id) is some(at) { @proposals[at].title = title }
 }
 
 pub fn Plan.discard(edit self, id: Int) {
   claim identical(@agreement, old @agreement)
+  claim identical(@proposals, (old self).proposals_besides(id))
 
   @proposals.retain(it => it.id != id)
 }
@@ -52,6 +74,8 @@ pub fn Plan.agree(edit self, id: Int, today: Night) {
   spec found = (old @proposals).find_where(it => it.id == id)
   claim identical(@agreement, Agreement { ..was, swaps: @agreement.swaps })
   claim if found is none { identical(self, old self) }
+  claim identical(@proposals_besides(id), (old self).proposals_besides(id))
+  claim if found is not none { @proposals.size == (old @proposals).size - 1 }
 
   // Each night that was proposed goes where it was proposed to, and no other night moves.
   claim if found is some(at) {

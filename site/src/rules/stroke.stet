@@ -1,31 +1,104 @@
 // What a drag across the calendar asks for.
-import ./agreement { Agreement, Moves }
-import ./days { Span }
+import ./agreement { Agreement, Child, Moves }
+import ./days { Night, Span }
 import ./pattern { Home }
 import ./plan { Plan }
 
 pub data Stroke { children: List<Int>, span: Span, to: Home }
 
-// A night that's dragged back to its agreed home leaves the proposal.
-pub fn Stroke.apply(self, agreement: Agreement, moves: Moves) -> Moves {
-  var painted = moves
-  for child in agreement.children.filter(child => @children.has(child.id)) {
-    for day in @span.nights() {
-      night = days.Night(day)
-      if agreement.place(child, night).home == @to {
-        _ = painted.swap_remove((child.id, night))
+// What a proposal should hold for a night that the stroke has crossed.
+spec fn wanted(stroke: Stroke, agreement: Agreement, child: Child, night: Night) -> Home? {
+  if agreement.place(child, night).home == stroke.to { none } else { stroke.to }
+}
+
+// Whether the stroke has changed just the nights that it crosses, for just its own children.
+spec fn is_painted(
+  stroke: Stroke,
+  agreement: Agreement,
+  among: [Child],
+  was: Moves,
+  now: Moves,
+) -> Bool {
+  every id: Int {
+    every night: Night {
+      if stroke.span.has(night) and stroke.children.has(id) and among.any(it => it.id == id) {
+        any child in among {
+          child.id == id and now.get((id, night)) == wanted(stroke, agreement, child, night)
+        }
       } else {
-        painted[(child.id, night)] = @to
+        now.get((id, night)) == was.get((id, night))
       }
     }
+  }
+}
+
+// A night that's dragged back to its agreed home leaves the proposal.
+pub fn Stroke.apply(self, agreement: Agreement, moves: Moves) -> Moves {
+  claim is_painted(self, agreement, agreement.children, moves, result)
+
+  var painted = moves
+  for at, child in agreement.children {
+    invariant is_painted(self, agreement, agreement.children[..at], moves, painted)
+
+    if @children.has(child.id) { @paint(agreement, child, edit painted) }
   }
 
   painted
 }
 
+// The same for one child, and for the stroke's nights before `end`.
+spec fn is_painted_until(
+  end: Int,
+  stroke: Stroke,
+  agreement: Agreement,
+  child: Child,
+  was: Moves,
+  now: Moves,
+) -> Bool {
+  every id: Int {
+    every night: Night {
+      if id == child.id and stroke.span.first <= night < end {
+        now.get((id, night)) == wanted(stroke, agreement, child, night)
+      } else {
+        now.get((id, night)) == was.get((id, night))
+      }
+    }
+  }
+}
+
+fn Stroke.paint(self, agreement: Agreement, child: Child, edit moves: Moves) {
+  claim is_painted_until(@span.last + 1, self, agreement, child, old moves, moves)
+
+  for day in @span.first..@span.last + 1 {
+    invariant is_painted_until(day, self, agreement, child, old moves, moves)
+
+    night = Night(day)
+    if agreement.place(child, night).home == @to {
+      _ = moves.swap_remove((child.id, night))
+    } else {
+      moves[(child.id, night)] = @to
+    }
+  }
+}
+
 // Adds the stroke to a proposal, or else to a new one, and returns its id.
 pub fn Stroke.propose(self, edit family: Plan, id: Int?) -> Int {
-  claim identical(family.agreement, (old family).agreement)
+  spec was = old family
+  claim identical(family.agreement, was.agreement)
+  claim identical(family.proposals_besides(result), was.proposals_besides(result))
+  claim result == (was.proposal(id)?.id else was.next_id)
+  claim if was.has_unused_id() {
+    is_painted(
+      self,
+      was.agreement,
+      was.agreement.children,
+      was.proposal(id)?.moves else Moves(),
+      family.proposal(result)?.moves else Moves(),
+    )
+  }
+
+  // A proposal goes when its last night is taken back.
+  claim if was.has_unused_id() and family.proposal(result) is some(it) { not it.moves.is_empty() }
 
   earlier = family.proposals.first_where(it => it.id == id)?.moves else Moves()
   moves = @apply(family.agreement, earlier)
