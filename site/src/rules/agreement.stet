@@ -104,6 +104,8 @@ fn Agreement.is_change(self, child: Int, night: Night, home: Home) -> Bool {
 pub fn Agreement.add_swap(edit self, swap: Swap) {
   spec was = old self
   claim identical(self, Agreement { ..was, swaps: @swaps })
+  claim @swaps.size == was.swaps.size + 1 and @swaps[was.swaps.size].id == swap.id
+  claim identical(@swaps[..was.swaps.size], was.swaps[..])
   claim every child in was.children {
     every night: Night {
       @place(child, night).home
@@ -115,6 +117,34 @@ pub fn Agreement.add_swap(edit self, swap: Swap) {
   moves.retain((key, home) => @is_change(key.0, key.1, home))
   @swaps.push(Swap { ..swap, moves })
   prove identical(@swaps[..@swaps.size - 1], was.swaps[..])
+}
+
+// Whether the nights that the swap at `gone` decided are back where they were before it, and no
+// other night has moved.
+pub spec fn undoes_swap(was: Agreement, now: Agreement, gone: Int) -> Bool {
+  every child in was.children {
+    every night: Night {
+      if moved_to(was.swaps[gone].moves, child.id, night) is none
+          or any later in gone + 1..was.swaps.size {
+            moved_to(was.swaps[later].moves, child.id, night) is not none
+          } {
+        now.place(child, night) == was.place(child, night)
+      } else {
+        now.place(child, night) == Agreement { ..was, swaps: was.swaps[..gone] }.place(child, night)
+      }
+    }
+  }
+}
+
+pub fn Agreement.remove_swap(edit self, at: Int) -> Swap {
+  require 0 <= at < @swaps.size
+
+  spec was = old self
+  claim identical(self, Agreement { ..was, swaps: @swaps }) and identical(result, was.swaps[at])
+  claim identical(@swaps[..], was.swaps[..at] + was.swaps[at + 1..])
+  claim undoes_swap(was, self, at)
+
+  @swaps.remove(at)
 }
 
 pub fn Agreement.is_school_day(self, child: Child, day: Int) -> Bool {

@@ -1,6 +1,6 @@
 // A family's whole document: what's agreed, and beside it the proposals that aren't.
 import json { Json }
-import ./agreement { Agreement, Moves, Swap, moved_to }
+import ./agreement { Agreement, Moves, Swap, moved_to, undoes_swap }
 import ./days { Night }
 import ./pattern { Home }
 
@@ -95,7 +95,31 @@ pub fn Plan.agree(edit self, id: Int, today: Night) {
 
 // Turns an agreed swap back into a proposal.
 pub fn Plan.reopen(edit self, id: Int) {
-  at = @agreement.swaps.find_where(it => it.id == id) else return
-  swap = @agreement.swaps.remove(at)
+  spec was = old @agreement
+  spec found = was.swaps.find_where(it => it.id == id)
+  claim identical(@agreement, Agreement { ..was, swaps: @agreement.swaps })
+  claim if found is none { identical(self, old self) }
+  claim if found is some(at) {
+    undoes_swap(was, @agreement, at)
+      and identical(@agreement.swaps[..], was.swaps[..at] + was.swaps[at + 1..])
+      and identical(
+        @proposals[..],
+        old @proposals[..]
+          + [Proposal { id, title: was.swaps[at].title, moves: was.swaps[at].moves }],
+      )
+  }
+
+  index = @agreement.swaps.find_where(it => it.id == id) else return
+  swap = @agreement.remove_swap(index)
   @proposals.push(Proposal { id, title: swap.title, moves: swap.moves })
+}
+
+// A swap that was agreed by mistake can be reopened, and leaves no trace in what's agreed.
+pub fn reopening_undoes_agreeing(family: Plan, id: Int, today: Night) -> ProofOnly<Bool> {
+  claim if every swap in family.agreement.swaps { swap.id != id } { result }
+
+  var changed = copy family
+  changed.agree(id, today)
+  changed.reopen(id)
+  proof_only(identical(changed.agreement, family.agreement))
 }

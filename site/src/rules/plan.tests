@@ -41,3 +41,16 @@ test "changing a proposal that has been agreed meanwhile starts another" {
   expect plan.propose(id, moves_of([1], march(5), march(5), :b)) != id
   expect mia_on(plan, 5) == :a
 }
+
+test "reopening a swap leaves the nights of the swaps before and after it" {
+  var plan = new_plan()
+  for (first, last, home) in [(1, 5, Home.b), (2, 4, Home.a), (3, 3, Home.b)] {
+    id = plan.propose(none, moves_of([1], march(first), march(last), home))
+    plan.agree(id, march(1))
+  }
+
+  expect [1, 2, 3, 4, 5, 6].map(day => mia_on(plan, day)) == [:b, :a, :b, :a, :b, :a]
+  plan.reopen(4)
+  expect [1, 2, 3, 4, 5, 6].map(day => mia_on(plan, day)) == [:b, :b, :b, :b, :b, :a]
+  expect plan.proposals == [Proposal { id: 4, moves: moves_of([1], march(2), march(4), :a) }]
+}
