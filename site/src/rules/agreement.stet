@@ -147,6 +147,52 @@ pub fn Agreement.remove_swap(edit self, at: Int) -> Swap {
   @swaps.remove(at)
 }
 
+// Takes the child's own holidays and swaps too.
+pub fn Agreement.remove_child(edit self, id: Int) {
+  spec was = old self
+  claim identical(@children, was.children.filter(it => it.id != id))
+  claim every child in @children {
+    every night: Night { @place(child, night) == was.place(child, night) }
+  }
+
+  @children.retain(child => child.id != id)
+  @holidays = holidays_without(@holidays, id)
+  @swaps = swaps_without(@swaps, id)
+}
+
+fn holidays_without(holidays: [Holiday], gone: Int) -> List<Holiday> {
+  claim every child: Int {
+    every night: Night {
+      child == gone or holiday_home(result, child, night) == holiday_home(holidays, child, night)
+    }
+  }
+
+  holidays.filter(it => it.only != gone)
+}
+
+fn swaps_without(swaps: [Swap], gone: Int) -> List<Swap> {
+  claim moves_others_alike(result, swaps, gone)
+
+  var kept = List<Swap>()
+  for at, swap in swaps {
+    invariant moves_others_alike(kept, swaps[..at], gone)
+
+    var moves = swap.moves
+    moves.retain((key, _) => key.0 != gone)
+    if not moves.is_empty() { kept.push(Swap { ..swap, moves }) }
+  }
+
+  kept
+}
+
+spec fn moves_others_alike(these: [Swap], those: [Swap], besides: Int) -> Bool {
+  every child: Int {
+    every night: Night {
+      child == besides or latest_move(these, child, night) == latest_move(those, child, night)
+    }
+  }
+}
+
 pub fn Agreement.is_school_day(self, child: Child, day: Int) -> Bool {
   child.goes_to_school
     and not days.is_weekend(day)

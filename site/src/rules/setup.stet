@@ -1,6 +1,7 @@
 // Changes to a plan's children and holidays.
 import ./agreement { Agreement, Child, Parents }
-import ./holiday { Holiday }
+import ./days { Night }
+import ./holiday { Holiday, is_for }
 import ./pattern { Home, Pattern }
 import ./plan { Plan }
 
@@ -16,15 +17,42 @@ pub fn add_child(edit family: Plan, name: Str, pattern: Pattern) {
   family.agreement.children.push(Child { id, name, pattern })
 }
 
+// Whether a child has the same home in both agreements on a night, and for the same reason.
+spec fn stays(was: Agreement, now: Agreement, child: Child, night: Night) -> Bool {
+  now.place(child, night) == was.place(child, night)
+}
+
 // Takes a child's own holidays and swaps too. A plan always keeps one child.
 pub fn remove_child(edit family: Plan, id: Int) {
+  spec was = old family
+  claim if was.agreement.children.size <= 1 {
+    identical(family, was)
+  } else {
+    identical(family.agreement.children, was.agreement.children.filter(it => it.id != id))
+  }
+
+  // The other children keep every night, whether it's agreed or proposed.
+  claim every child in family.agreement.children {
+    every night: Night { stays(was.agreement, family.agreement, child, night) }
+  }
+
+  claim every proposal in was.proposals {
+    every key, home in proposal.moves {
+      key.0 == id
+        or any it in family.proposals { it.id == proposal.id and it.moves.get(key) == home }
+    }
+  }
+
+  claim every it in family.proposals {
+    every key, home in it.moves {
+      any proposal in was.proposals { proposal.id == it.id and proposal.moves.get(key) == home }
+    }
+  }
+
   if family.agreement.children.size <= 1 { return }
-  family.agreement.children.retain(child => child.id != id)
-  family.agreement.holidays.retain(it => it.only != id)
-  for edit swap in family.agreement.swaps { swap.moves.retain((key, _) => key.0 != id) }
+  family.agreement.remove_child(id)
   for edit proposal in family.proposals { proposal.moves.retain((key, _) => key.0 != id) }
 
-  family.agreement.swaps.retain(swap => not swap.moves.is_empty())
   family.proposals.retain(proposal => not proposal.moves.is_empty())
 }
 
@@ -61,6 +89,27 @@ pub fn family_problem(parents: Parents, children: [Text]) -> Text? {
 // A holiday that isn't in the plan goes above any longer one, so that Christmas isn't lost under
 // the winter break.
 pub fn save_holiday(edit family: Plan, holiday: Holiday) {
+  spec was = (old family).agreement
+  spec replaced = was.holidays.first_where(it => it.id == holiday.id)
+  claim identical(family.agreement, Agreement { ..was, holidays: family.agreement.holidays })
+  claim any it in family.agreement.holidays { identical(it, Holiday { ..holiday, id: it.id }) }
+
+  // A night moves only if this holiday has it, or had it before it was edited.
+  claim every child in was.children {
+    every night: Night {
+      if holiday.home(child.id, night) is none and replaced?.home(child.id, night) is none {
+        stays(was, family.agreement, child, night)
+      }
+    }
+  }
+
+  // One child's holiday leaves the others alone.
+  claim every child in was.children {
+    if not is_for(holiday, child.id) and not (replaced is some(it) and is_for(it, child.id)) {
+      every night: Night { stays(was, family.agreement, child, night) }
+    }
+  }
+
   if family.agreement.holidays.find_where(it => it.id == holiday.id) is some(at) {
     family.agreement.holidays[at] = holiday
     return
@@ -70,6 +119,24 @@ pub fn save_holiday(edit family: Plan, holiday: Holiday) {
   edit holidays = family.agreement.holidays
   longer = holidays.find_where(it => longest(it) > longest(holiday))
   holidays.insert(longer else holidays.size, Holiday { ..holiday, id })
+}
+
+pub fn remove_holiday(edit family: Plan, id: Int) {
+  spec was = (old family).agreement
+  claim identical(family.agreement, Agreement {
+    ..was,
+    holidays: was.holidays.filter(it => it.id != id),
+  })
+
+  claim every child in was.children {
+    every night: Night {
+      if every it in was.holidays { it.id != id or it.home(child.id, night) is none } {
+        stays(was, family.agreement, child, night)
+      }
+    }
+  }
+
+  family.agreement.holidays.retain(it => it.id != id)
 }
 
 fn longest(holiday: Holiday) -> Int {

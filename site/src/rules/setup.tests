@@ -24,3 +24,16 @@ test "a child takes their own holidays and swaps with them" {
   expect ours.agreement.holidays.map(it => it.name) == ["Christmas"]
   expect ours.agreement.swaps.is_empty()
 }
+
+test "a sibling keeps their part of a shared swap and proposal, and the last child stays" {
+  var ours = Plan { agreement: family(), next_id: 3 }
+  id = ours.propose(none, moves_of([1, 2], march(2), march(3), :b))
+  ours.agree(id, march(1))
+  _ = ours.propose(none, moves_of([1], march(4), march(4), :b))
+  _ = ours.propose(none, moves_of([1, 2], march(5), march(5), :b))
+  remove_child(edit ours, 1)
+  remove_child(edit ours, 2)
+  expect ours.agreement.children.map(it => it.name) == ["Leo"]
+  expect ours.agreement.swaps.map(it => it.moves) == [moves_of([2], march(2), march(3), :b)]
+  expect ours.proposals.map(it => it.moves) == [moves_of([2], march(5), march(5), :b)]
+}

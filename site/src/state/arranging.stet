@@ -57,6 +57,6 @@ pub fn move_holiday(move: sortable.Move<Int>) {
 }
 
 pub fn remove_holiday(holiday: Holiday) {
-  saved.change(family => family.agreement.holidays.retain(it => it.id != holiday.id))
+  saved.change(family => setup.remove_holiday(edit family, holiday.id))
   toasts.show("{holiday.name} is removed. Undo brings it back.")
 }
