@@ -67,6 +67,8 @@ pub fn whole_years(first: Int, last: Int) -> Span {
 
 pub fn whole_year(year: Int) -> Span { whole_years(year, year) }
 
+pub const all_years = whole_years(first_year, last_year)
+
 // Each day is in the year that it's dated with, and in no other.
 pub proof fn years_hold_their_days(day: Day, year: time.Year) {
   claim (day < day_of(year, 1, 1)) == (year_of(day) < year)
@@ -82,11 +84,26 @@ pub proof fn years_follow_on(year: time.Year) {
   claim if year < 9999 { day_of(year + 1, 1, 1) == day_of(year, 12, 31) + 1 }
 }
 
-pub proof fn nights_are_in_known_years(day: Day) {
-  claim (Night.of(day) is not none) == (first_year <= year_of(day) <= last_year)
+pub proof fn nights_have_known_years(night: Night) {
+  claim first_year <= year_of(night) <= last_year
 
-  years_hold_their_days(day, first_year)
-  years_hold_their_days(day, last_year)
+  years_hold_their_days(night, first_year)
+  years_hold_their_days(night, last_year)
+}
+
+pub proof fn whole_years_hold_their_nights(first: Year, last: Year) {
+  require first <= last
+
+  spec years = whole_years(first, last)
+  claim year_of(years.first) == first and year_of(years.last) == last
+  claim all_years.first <= years.first and years.last <= all_years.last
+  claim every night: Night { years.has(night) == (first <= year_of(night) <= last) } by {
+    years_hold_their_days(night, first)
+    years_hold_their_days(night, last)
+  }
+
+  time.epoch_day_round_trip(time.Date { year: first, month: 1, day: 1 })
+  time.epoch_day_round_trip(time.Date { year: last, month: 12, day: 31 })
 }
 
 // Western Easter Sunday, by the Gregorian computus as Meeus gives it.

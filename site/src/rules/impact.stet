@@ -3,6 +3,7 @@ import ./agreement { Moves }
 import ./days { Span }
 import ./handover { Handover }
 import ./pattern { Home }
+import ./tally { lie_within }
 import ./timeline { Timeline }
 
 // Nights in a row on which the same children would move to the same home.
@@ -28,6 +29,13 @@ pub data Impact {
 }
 
 pub fn extent(moves: Moves) -> Span? {
+  claim (result is none) == moves.is_empty()
+  claim if result is some(span) {
+    lie_within(moves, span)
+      and moves.any((key, _) => key.1 == span.first)
+      and moves.any((key, _) => key.1 == span.last)
+  }
+
   nights = moves.keys().map(key => Int(key.1))
   Span { first: try nights.min(), last: try nights.max() }
 }

@@ -1,7 +1,8 @@
 // Make-up nights. Any order of preference can be passed in, since the rules are all kept here.
-import ./agreement { Moves, moved_to }
+import ./agreement { Agreement, Moves, moved_to }
 import ./days { Night, Span }
 import ./pattern { Home }
+import ./tally { is_even }
 import ./timeline { Entry, Timeline, overnights_add_up }
 
 pub spec fn restores_count(timeline: Timeline, moves: Moves, period: Span) -> Bool {
@@ -25,6 +26,12 @@ pub spec fn adds_ordinary_nights(
   }
 }
 
+// Whether `moves` keeps all that's `proposed`, and adds nothing outside the period.
+pub spec fn adds_within(period: Span, proposed: Moves, moves: Moves) -> Bool {
+  (every key, home in proposed { moves.get(key) == home })
+    and every key, _ in moves { proposed.has(key) or period.has(key.1) }
+}
+
 spec fn are_same_for(child: Int, these: Moves, those: Moves) -> Bool {
   every night: Night { these.get((child, night)) == those.get((child, night)) }
 }
@@ -41,6 +48,24 @@ proof fn other_children_do_not_count(timeline: Timeline, these: Moves, those: Mo
 // How many more nights the moves would give a child with parent A. It's negative for fewer.
 pub fn shift(timeline: Timeline, moves: Moves, period: Span) -> Int {
   timeline.overnights_after(moves, :a, period) - timeline.overnights(:a, period)
+}
+
+// Counts that are read from the timelines are the agreement's own.
+pub proof fn counts_are_the_agreements(
+  timelines: [Timeline],
+  agreement: Agreement,
+  moves: Moves,
+  period: Span,
+) {
+  require timeline.are_of(timelines, agreement, period)
+  claim every i, child in agreement.children {
+    restores_count(timelines[i], moves, period) == is_even(agreement, moves, child, period)
+      and (shift(timelines[i], moves, period) == 0) == is_even(agreement, moves, child, period)
+  } by {
+    tally.timelines_count_truly(timelines[i], agreement, child, moves, :a, period)
+    tally.timelines_count_truly(timelines[i], agreement, child, moves, :b, period)
+    overnights_add_up(timelines[i], moves, period)
+  }
 }
 
 // Whether a night with `giver` is free to be given back.
@@ -72,6 +97,8 @@ pub fn restore(
     }
   }
 
+  claim if result is some(moves) { adds_within(period, proposed, moves) }
+
   var moves = proposed
   for at, timeline in timelines {
     // The children so far have been made up, and the rest haven't been touched.
@@ -98,6 +125,7 @@ fn restore_child(
 ) -> Bool {
   claim if result { restores_count(timeline, moves, period) }
   claim adds_ordinary_nights(timeline, old moves, moves, today)
+  claim adds_within(period, old moves, moves)
   claim every other: Int {
     other == timeline.child or are_same_for(other, old moves, moves)
   }

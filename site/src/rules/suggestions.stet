@@ -3,7 +3,8 @@
 import ./agreement { Agreement, Moves }
 import ./days { Night, Span }
 import ./impact { Block, Impact }
-import ./make_up { adds_ordinary_nights, restores_count }
+import ./make_up { adds_ordinary_nights, adds_within, restores_count }
+import ./tally { all_are_even, is_even, lie_within }
 import ./timeline { Timeline }
 
 // Make-up nights are tried from each day that's this close to the proposal.
@@ -28,6 +29,22 @@ spec fn spares_holidays(agreement: Agreement, child: Int, proposed: Moves, moves
   }
 }
 
+// Whether these are whole years, which begin with the proposal's first and hold all its nights.
+spec fn are_years_of(proposed: Moves, years: Span) -> Bool {
+  years == days.whole_years(days.year_of(years.first), days.year_of(years.last))
+    and (any key, _ in proposed { days.year_of(key.1) == days.year_of(years.first) })
+    and lie_within(proposed, years)
+}
+
+// Whether `moves` is the proposal with make-up nights, all within `years`, that restore each
+// child's count there. Whatever the layers say, none is a night that a holiday gives to a parent.
+spec fn makes_up(agreement: Agreement, proposed: Moves, moves: Moves, years: Span) -> Bool {
+  adds_within(years, proposed, moves) and every child in agreement.children {
+    is_even(agreement, moves, child, years)
+      and spares_holidays(agreement, child.id, proposed, moves)
+  }
+}
+
 // Looks in the proposal's own years first, and goes on to a later one only if they have no room.
 pub fn advise(agreement: Agreement, proposed: Moves, today: Night) -> Advice {
   claim if result is :options(years, suggestions) {
@@ -39,29 +56,81 @@ pub fn advise(agreement: Agreement, proposed: Moves, today: Night) -> Advice {
     }
   }
 
-  // Whatever the layers say, no suggestion moves a night that a holiday gives to either parent.
-  claim if result is :options(_, suggestions) {
-    every suggestion in suggestions {
-      every i in 0..agreement.children.size {
-        spares_holidays(agreement, agreement.children[i].id, proposed, suggestion.moves)
-      }
-    }
+  claim if result is :options(years, suggestions) {
+    are_years_of(proposed, years)
+      and not suggestions.is_empty()
+      and every it in suggestions { makes_up(agreement, proposed, it.moves, years) }
   }
+
+  // None are needed just when no child's count would change, taking all the years together.
+  claim (result is :none_needed) == all_are_even(agreement, proposed, days.all_years)
 
   extent = impact.extent(proposed) else return :none_needed
   (first, last) = (days.year_of(extent.first), days.year_of(extent.last))
   latest = max(last, days.year_of(today))
+  proof days.nights_have_known_years(today)
+  proof days.nights_have_known_years(extent.last)
   for until in [last, latest, min(latest + 1, days.last_year)] {
     period = days.whole_years(first, until)
-    timelines = timeline.around(agreement, period)
-    if timelines.all(it => make_up.shift(it, proposed, period) == 0) { return :none_needed }
-    found = candidates(timelines, proposed, period, today, extent)
-    if not found.is_empty() {
-      return :options(period, pick(timelines, proposed, found, extent))
-    }
+    proof years_from_extent(agreement, proposed, extent, until)
+    advice = advise_within(agreement, proposed, today, period, extent)
+    if advice is not :none_found { return advice }
   }
 
   :none_found
+}
+
+proof fn years_from_extent(agreement: Agreement, proposed: Moves, extent: Span, until: Int) {
+  require impact.extent(proposed) == extent
+  require days.year_of(extent.last) <= until <= days.last_year
+
+  spec first = days.year_of(extent.first)
+  spec years = days.whole_years(first, until)
+  claim are_years_of(proposed, years)
+  claim all_are_even(agreement, proposed, years)
+    == all_are_even(agreement, proposed, days.all_years)
+
+  days.nights_have_known_years(extent.first)
+  days.years_hold_their_days(extent.first, first)
+  days.years_hold_their_days(extent.last, first)
+  days.years_hold_their_days(extent.last, until)
+  days.whole_years_hold_their_nights(first, until)
+  prove every child in agreement.children {
+    is_even(agreement, proposed, child, years)
+      == is_even(agreement, proposed, child, days.all_years)
+  } by {
+    tally.any_years_will_do(agreement, proposed, child, years, days.all_years)
+  }
+}
+
+fn advise_within(
+  agreement: Agreement,
+  proposed: Moves,
+  today: Night,
+  period: Span,
+  extent: Span,
+) -> Advice {
+  claim (result is :none_needed) == all_are_even(agreement, proposed, period)
+  claim if result is :options(years, suggestions) {
+    years == period and not suggestions.is_empty() and every it in suggestions {
+      makes_up(agreement, proposed, it.moves, period)
+        and every child in timeline.around(agreement, period) {
+          restores_count(child, it.moves, period)
+            and adds_ordinary_nights(child, proposed, it.moves, today)
+        }
+    }
+  }
+
+  timelines = timeline.around(agreement, period)
+  proof make_up.counts_are_the_agreements(timelines, agreement, proposed, period)
+  if timelines.all(it => make_up.shift(it, proposed, period) == 0) { return :none_needed }
+  found = candidates(timelines, proposed, period, today, extent)
+  if found.is_empty() { return :none_found }
+  prove every moves in found { makes_up(agreement, proposed, moves, period) } by {
+    make_up.counts_are_the_agreements(timelines, agreement, moves, period)
+  }
+
+  :options(period, pick(timelines, proposed, found, extent))
 }
 
 fn candidates(
@@ -76,6 +145,8 @@ fn candidates(
       restores_count(child, moves, period) and adds_ordinary_nights(child, proposed, moves, today)
     }
   }
+
+  claim every moves in result { adds_within(period, proposed, moves) }
 
   nights = spare_nights(timelines, proposed, period, today)
   nearest = nights.map(it => gap(it.night, extent)).min() else return []
@@ -160,6 +231,8 @@ fn pick(timelines: [Timeline], proposed: Moves, found: [Moves], extent: Span) ->
   claim every suggestion in result {
     any moves in found { identical(suggestion.moves, moves) }
   }
+
+  claim result.is_empty() == found.is_empty()
 
   costs = found.map(moves => Costs(timelines, moves, extent))
   var picked = List<Suggestion>()

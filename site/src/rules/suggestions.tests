@@ -87,3 +87,20 @@ test "the first and last nights that the calendar shows can be made up" {
   to = family().place(family().children[0], night).home.other()
   expect advise(family(), moves_of([1], night, night, to), march(1)) is :options(_, _)
 }
+
+test "a trade across New Year needs nothing more, but one child's even trade isn't enough" {
+  eve = days.day_of(2027, 12, 31)
+  var moves = moves_of([1, 2], eve, eve, :a)
+  moves[(1, eve + 3)] = :b
+  expect advise(family(), moves, march(1)) is :options(period, _)
+    and period == days.whole_years(2027, 2028)
+  moves[(2, eve + 4)] = :b
+  expect advise(family(), moves, march(1)) == :none_needed
+}
+
+test "a swap in a year that's over is made up in this one" {
+  night = days.day_of(2025, 3, 3)
+  to = family().place(family().children[0], night).home.other()
+  expect advise(family(), moves_of([1], night, night, to), march(1)) is :options(period, _)
+    and period == days.whole_years(2025, 2027)
+}

@@ -35,6 +35,15 @@ pub spec fn covers(timeline: Timeline, span: Span) -> Bool {
   timeline.first <= span.first and span.last < timeline.first + timeline.entries.size
 }
 
+// Whether there's a timeline for each child, in order, that has all the nights of `span`.
+pub spec fn are_of(timelines: [Timeline], agreement: Agreement, span: Span) -> Bool {
+  timelines.size == agreement.children.size and every i, child in agreement.children {
+    is_for(timelines[i], agreement, child.id)
+      and follows(timelines[i], agreement, child)
+      and covers(timelines[i], span)
+  }
+}
+
 pub fn Timeline.new(agreement: Agreement, child: Child, span: Span) -> Timeline {
   claim is_for(result, agreement, child.id) and result.first == span.first
   claim follows(result, agreement, child) and result.entries.size == span.last - span.first + 1
@@ -55,20 +64,14 @@ pub fn Timeline.new(agreement: Agreement, child: Child, span: Span) -> Timeline 
 }
 
 pub fn of_all(agreement: Agreement, span: Span) -> List<Timeline> {
-  claim result.size == agreement.children.size
-  claim every i in 0..result.size { is_for(result[i], agreement, agreement.children[i].id) }
-  claim every i in 0..result.size { follows(result[i], agreement, agreement.children[i]) }
-  claim every timeline in result { covers(timeline, span) }
+  claim are_of(result, agreement, span)
 
   agreement.children.map(child => Timeline(agreement, child, span))
 }
 
 // The margins let a stretch that crosses either end of the period be measured in full.
 pub fn around(agreement: Agreement, period: Span) -> List<Timeline> {
-  claim result.size == agreement.children.size
-  claim every i in 0..result.size { is_for(result[i], agreement, agreement.children[i].id) }
-  claim every i in 0..result.size { follows(result[i], agreement, agreement.children[i]) }
-  claim every timeline in result { covers(timeline, period) }
+  claim are_of(result, agreement, period)
 
   of_all(agreement, days.between(period.first - margin, period.last + margin))
 }
