@@ -113,13 +113,3 @@ pub fn Plan.reopen(edit self, id: Int) {
   swap = @agreement.remove_swap(index)
   @proposals.push(Proposal { id, title: swap.title, moves: swap.moves })
 }
-
-// A swap that was agreed by mistake can be reopened, and leaves no trace in what's agreed.
-pub fn reopening_undoes_agreeing(family: Plan, id: Int, today: Night) -> ProofOnly<Bool> {
-  claim if every swap in family.agreement.swaps { swap.id != id } { result }
-
-  var changed = copy family
-  changed.agree(id, today)
-  changed.reopen(id)
-  proof_only(identical(changed.agreement, family.agreement))
-}

@@ -1,6 +1,6 @@
 // Tries many sets of make-up nights near a proposal, and picks a few that are good in different
 // ways.
-import ./agreement { Agreement, Moves }
+import ./agreement { Agreement, Child, Moves }
 import ./days { Night, Span }
 import ./impact { Block, Impact }
 import ./make_up { adds_ordinary_nights, adds_within, restores_count }
@@ -21,10 +21,20 @@ pub data Suggestion { key aim: Aim, moves: Moves, added: List<Block>, impact: Im
 
 pub type Advice = none_needed | none_found | options(period: Span, suggestions: List<Suggestion>)
 
-spec fn spares_holidays(agreement: Agreement, child: Int, proposed: Moves, moves: Moves) -> Bool {
+// Whether a child's added nights are all still to come, and decided by the pattern. Whatever the
+// layers say, none is a night that a holiday gives to either parent.
+spec fn spares_holidays(
+  agreement: Agreement,
+  child: Child,
+  proposed: Moves,
+  moves: Moves,
+  today: Night,
+) -> Bool {
   every night: Night {
-    if moves.has((child, night)) and not proposed.has((child, night)) {
-      every holiday in agreement.holidays { holiday.home(child, night) is none }
+    if moves.has((child.id, night)) and not proposed.has((child.id, night)) {
+      night > today
+        and agreement.place(child, night).layer == :pattern
+        and every holiday in agreement.holidays { holiday.home(child.id, night) is none }
     }
   }
 }
@@ -34,14 +44,22 @@ spec fn are_years_of(proposed: Moves, years: Span) -> Bool {
   years == days.whole_years(days.year_of(years.first), days.year_of(years.last))
     and (any key, _ in proposed { days.year_of(key.1) == days.year_of(years.first) })
     and lie_within(proposed, years)
+    and days.all_years.first <= years.first
+    and years.last <= days.all_years.last
 }
 
 // Whether `moves` is the proposal with make-up nights, all within `years`, that restore each
-// child's count there. Whatever the layers say, none is a night that a holiday gives to a parent.
-spec fn makes_up(agreement: Agreement, proposed: Moves, moves: Moves, years: Span) -> Bool {
+// child's count there.
+spec fn makes_up(
+  agreement: Agreement,
+  proposed: Moves,
+  moves: Moves,
+  years: Span,
+  today: Night,
+) -> Bool {
   adds_within(years, proposed, moves) and every child in agreement.children {
     is_even(agreement, moves, child, years)
-      and spares_holidays(agreement, child.id, proposed, moves)
+      and spares_holidays(agreement, child, proposed, moves, today)
   }
 }
 
@@ -59,7 +77,7 @@ pub fn advise(agreement: Agreement, proposed: Moves, today: Night) -> Advice {
   claim if result is :options(years, suggestions) {
     are_years_of(proposed, years)
       and not suggestions.is_empty()
-      and every it in suggestions { makes_up(agreement, proposed, it.moves, years) }
+      and every it in suggestions { makes_up(agreement, proposed, it.moves, years, today) }
   }
 
   // None are needed just when no child's count would change, taking all the years together.
@@ -113,7 +131,7 @@ fn advise_within(
   claim (result is :none_needed) == all_are_even(agreement, proposed, period)
   claim if result is :options(years, suggestions) {
     years == period and not suggestions.is_empty() and every it in suggestions {
-      makes_up(agreement, proposed, it.moves, period)
+      makes_up(agreement, proposed, it.moves, period, today)
         and every child in timeline.around(agreement, period) {
           restores_count(child, it.moves, period)
             and adds_ordinary_nights(child, proposed, it.moves, today)
@@ -126,7 +144,7 @@ fn advise_within(
   if timelines.all(it => make_up.shift(it, proposed, period) == 0) { return :none_needed }
   found = candidates(timelines, proposed, period, today, extent)
   if found.is_empty() { return :none_found }
-  prove every moves in found { makes_up(agreement, proposed, moves, period) } by {
+  prove every moves in found { makes_up(agreement, proposed, moves, period, today) } by {
     make_up.counts_are_the_agreements(timelines, agreement, moves, period)
   }
 

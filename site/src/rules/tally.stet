@@ -107,3 +107,28 @@ pub proof fn any_years_will_do(
     )
   }
 }
+
+// Once the moves are agreed, the agreed count is the one that was worked out for them.
+pub proof fn agreeing_gives_the_count(
+  was: Agreement,
+  now: Agreement,
+  moves: Moves,
+  child: Child,
+  period: Span,
+) {
+  require days.all_years.first <= period.first and period.last <= days.all_years.last
+  require every night: Night {
+    now.place(child, night).home
+      == (moved_to(moves, child.id, night) else was.place(child, night).home)
+  }
+
+  claim every home: Home {
+    nights_with(now, Moves(), child, home, period) == nights_with(was, moves, child, home, period)
+  } by {
+    count_same(
+      range_list(period.first, period.last + 1),
+      it => sleeps_at(now, Moves(), child, home, it),
+      it => sleeps_at(was, moves, child, home, it),
+    )
+  }
+}

@@ -1,0 +1,74 @@
+// What the parents can count on after several steps in a row. Each function takes the steps that
+// the page would, and claims how things then stand. Nothing calls them.
+import ./agreement { Agreement, Child, Moves }
+import ./days { Night, Span }
+import ./plan { Plan }
+import ./suggestions
+import ./tally { nights_with }
+
+// A swap that was agreed by mistake can be reopened, and leaves no trace in what's agreed.
+pub fn reopening_undoes_agreeing(family: Plan, id: Int, today: Night) -> ProofOnly<Bool> {
+  claim if every swap in family.agreement.swaps { swap.id != id } { result }
+
+  var changed = copy family
+  changed.agree(id, today)
+  changed.reopen(id)
+  proof_only(identical(changed.agreement, family.agreement))
+}
+
+// Adding any suggestion to a proposal, and agreeing to it, leaves the agreed counts as they were.
+pub fn making_up_keeps_the_counts(
+  family: Plan,
+  id: Int,
+  today: Night,
+  choice: Int,
+) -> ProofOnly<Bool> {
+  claim result
+
+  was = family.agreement
+  proposed = family.proposals.first_where(it => it.id == id)?.moves else return proof_only(true)
+  :options(years, options) = suggestions.advise(was, proposed, today) else return proof_only(true)
+  moves = options.get(choice)?.moves else return proof_only(true)
+
+  var changed = copy family
+  _ = changed.propose(id, moves)
+  changed.agree(id, today)
+  now = changed.agreement
+  prove every child in was.children { has_same_counts(was, now, child, years) } by {
+    tally.agreeing_gives_the_count(was, now, moves, child, years)
+  }
+
+  proof_only(
+    every child in was.children {
+      has_same_counts(was, now, child, years)
+        and moves_fairly(was, now, child, proposed, years, today)
+    }
+  )
+}
+
+spec fn has_same_counts(was: Agreement, now: Agreement, child: Child, years: Span) -> Bool {
+  nights_with(now, Moves(), child, :a, years) == nights_with(was, Moves(), child, :a, years)
+    and nights_with(now, Moves(), child, :b, years) == nights_with(was, Moves(), child, :b, years)
+}
+
+// Whether the proposed nights are where they were proposed, and any other night that has moved is
+// one of these years' that's still to come, and was neither a swap's nor a holiday's.
+spec fn moves_fairly(
+  was: Agreement,
+  now: Agreement,
+  child: Child,
+  proposed: Moves,
+  years: Span,
+  today: Night,
+) -> Bool {
+  every night: Night {
+    if proposed.get((child.id, night)) is some(home) {
+      now.place(child, night).home == home and years.has(night)
+    } else if now.place(child, night).home != was.place(child, night).home {
+      years.has(night)
+        and night > today
+        and was.place(child, night).layer == :pattern
+        and every holiday in was.holidays { holiday.home(child.id, night) is none }
+    }
+  }
+}
