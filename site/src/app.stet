@@ -2,8 +2,9 @@ import widgets/dialog
 import widgets/tabs
 import widgets/toasts
 import widgets/tooltips
-import ./state/proposing
+import ./rules/agreement { Agreement }
 import ./state/saved
+import ./state/sharing
 import ./state/showing
 import ./views/calendar { Calendar }
 import ./views/figures { Figures }
@@ -18,8 +19,26 @@ import ./views/stepper { Stepper }
 import ./views/swap_lists { SwapLists }
 import ./views/top_bar { TopBar }
 
-// Any handler that marks the open proposal as agreed has to ask first.
-claim before proposing.agree() { dialog.confirm returned true }
+// No handler can add a swap without asking first.
+claim before Agreement.add_swap(_, _) { dialog.confirm returned true }
+
+// These are the only ways to change the saved plan. The first two take any handler's closure, and
+// rules/edits proves that none of those makes a swap.
+claim never uses saved.change except [
+  saved.change_proposals,
+  saved.change_setup,
+  saved.agree,
+  saved.reopen,
+  saved.remove_child,
+  saved.start_family,
+  saved.replace_with,
+]
+
+claim never uses Storage.set except [saved.change, saved.step_back, saved.step_forward]
+
+// Only a link or a file replaces it whole.
+claim never uses saved.replace_with except [sharing.accept_offer]
+claim never uses sharing.accept_offer except [OfferDialog, sharing.receive]
 
 view Page() {
   <div class="page" on.keydown={history.press(event)}>

@@ -100,18 +100,23 @@ fn Agreement.is_change(self, child: Int, night: Night, home: Home) -> Bool {
   @children.any(it => it.id == child and @place(it, night).home != home)
 }
 
+// Whether each night in `moves` is now where they say, and every other is where it was.
+pub spec fn takes_moves(was: Agreement, now: Agreement, moves: Moves) -> Bool {
+  every child in was.children {
+    every night: Night {
+      now.place(child, night).home
+        == (moved_to(moves, child.id, night) else was.place(child, night).home)
+    }
+  }
+}
+
 // Adds the latest swap. It keeps only the nights that the parents were shown to change.
 pub fn Agreement.add_swap(edit self, swap: Swap) {
   spec was = old self
   claim identical(self, Agreement { ..was, swaps: @swaps })
   claim @swaps.size == was.swaps.size + 1 and @swaps[was.swaps.size].id == swap.id
   claim identical(@swaps[..was.swaps.size], was.swaps[..])
-  claim every child in was.children {
-    every night: Night {
-      @place(child, night).home
-        == (moved_to(swap.moves, child.id, night) else was.place(child, night).home)
-    }
-  }
+  claim takes_moves(was, self, swap.moves)
 
   var moves = swap.moves
   moves.retain((key, home) => @is_change(key.0, key.1, home))

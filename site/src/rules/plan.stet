@@ -1,6 +1,6 @@
 // A family's whole document: what's agreed, and beside it the proposals that aren't.
 import json { Json }
-import ./agreement { Agreement, Moves, Swap, moved_to, undoes_swap }
+import ./agreement { Agreement, Moves, Swap, takes_moves, undoes_swap }
 import ./days { Night }
 import ./pattern { Home }
 
@@ -78,19 +78,24 @@ pub fn Plan.agree(edit self, id: Int, today: Night) {
   claim if found is not none { @proposals.size == (old @proposals).size - 1 }
 
   // Each night that was proposed goes where it was proposed to, and no other night moves.
-  claim if found is some(at) {
-    every child in was.children {
-      every night: Night {
-        @agreement.place(child, night).home
-          == (moved_to((old @proposals)[at].moves, child.id, night)
-            else was.place(child, night).home)
-      }
-    }
-  }
+  claim if found is some(at) { takes_moves(was, @agreement, (old @proposals)[at].moves) }
 
   index = @proposals.find_where(it => it.id == id) else return
   proposal = @proposals.remove(index)
   @agreement.add_swap(Swap { id, title: proposal.title, moves: proposal.moves, agreed_on: today })
+}
+
+// A yes covers only the plan that was seen, and not what another tab has made of it since.
+pub fn Plan.agree_as_seen(edit self, seen: Plan, id: Int, today: Night) -> Bool {
+  claim result == (old self == seen)
+  claim if not result { identical(self, old self) }
+  claim if result and (old self).proposal(id) is some(proposal) {
+    takes_moves(old @agreement, @agreement, proposal.moves)
+  }
+
+  if self != seen { return false }
+  @agree(id, today)
+  true
 }
 
 // Turns an agreed swap back into a proposal.

@@ -6,6 +6,8 @@ import ./pattern { Home, Pattern }
 import ./plan { Plan }
 
 pub fn new_family(parents: Parents, children: [Text], pattern: Pattern) -> Plan {
+  claim result.agreement.swaps.is_empty()
+
   var family = Plan { agreement: Agreement { parents, children: [] }, next_id: 1 }
   for name in children { add_child(edit family, name, pattern) }
 

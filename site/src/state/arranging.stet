@@ -16,11 +16,11 @@ fn accepts(name: Str, others: [Text]) -> Bool {
 
 pub fn rename_parent(home: Home, name: Str) {
   if not accepts(name, ["{saved.parents.name(home.other())}"]) { return }
-  saved.change(family => setup.rename_parent(edit family, home, name.trim()))
+  saved.change_setup(family => setup.rename_parent(edit family, home, name.trim()))
 }
 
 fn change_child(id: Int, change: pure fn(edit Child)) {
-  saved.change(family => {
+  saved.change_setup(family => {
     if edit family.agreement.children.first_where(it => it.id == id) is some(child) {
       change(edit child)
     }
@@ -39,24 +39,24 @@ pub fn set_school(id: Int, goes: Bool) { change_child(id, child => child.goes_to
 pub fn add_child(name: Str) -> Bool {
   if not accepts(name, saved.agreement.children.map(it => it.name)) { return false }
   shared = copy saved.agreement.children[0].pattern
-  saved.change(family => setup.add_child(edit family, name.trim(), shared))
+  saved.change_setup(family => setup.add_child(edit family, name.trim(), shared))
   true
 }
 
 pub fn remove_child(child: Child) {
-  saved.change(family => setup.remove_child(edit family, child.id))
+  saved.remove_child(child.id)
   toasts.show("{child.name} is removed from the calendar. Undo reverses that.")
 }
 
 pub fn save_holiday(holiday: Holiday) {
-  saved.change(family => setup.save_holiday(edit family, holiday))
+  saved.change_setup(family => setup.save_holiday(edit family, holiday))
 }
 
 pub fn move_holiday(move: sortable.Move<Int>) {
-  saved.change(family => move.apply(edit family.agreement.holidays, it => it.id))
+  saved.change_setup(family => move.apply(edit family.agreement.holidays, it => it.id))
 }
 
 pub fn remove_holiday(holiday: Holiday) {
-  saved.change(family => setup.remove_holiday(edit family, holiday.id))
+  saved.change_setup(family => setup.remove_holiday(edit family, holiday.id))
   toasts.show("{holiday.name} is removed. Undo brings it back.")
 }

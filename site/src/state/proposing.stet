@@ -70,7 +70,7 @@ pub fn finish_drag() {
 
 pub fn add(addition: Stroke) {
   id = @open_id
-  @open_id = saved.change(family => addition.propose(edit family, id))
+  @open_id = saved.change_proposals(family => addition.propose(edit family, id))
 }
 
 pub fn preview(aim: Aim?) { @previewed = aim }
@@ -84,19 +84,16 @@ task end_preview {
 
 pub fn make_up(aim: Aim) {
   (id, all_moves) = (@open_id, suggested(aim) else return)
-  @open_id = saved.change(family => family.propose(id, all_moves))
+  @open_id = saved.change_proposals(family => family.propose(id, all_moves))
 }
 
-pub fn rename(id: Int, title: Str) { saved.change(family => family.rename(id, title.trim())) }
+pub fn rename(id: Int, title: Str) {
+  saved.change_proposals(family => family.rename(id, title.trim()))
+}
 
 pub fn discard() {
   id = @open_id else return
-  saved.change(family => family.discard(id))
-}
-
-pub fn agree() {
-  (id, date) = (@open_id else return, today.night)
-  saved.change(family => family.agree(id, date))
+  saved.change_proposals(family => family.discard(id))
 }
 
 pub fn set_aside() { @open_id = none }
@@ -107,7 +104,7 @@ pub fn show(id: Int) {
 }
 
 pub fn reopen(id: Int) {
-  saved.change(family => family.reopen(id))
+  saved.reopen(id)
   show(id)
 }
 

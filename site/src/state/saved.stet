@@ -1,9 +1,13 @@
 // The plan, which is kept in this browser. Every change to it goes through this file.
 import storage
 import extra/undo
+import ../rules/agreement { Parents }
+import ../rules/edits
 import ../rules/example
 import ../rules/exchange
+import ../rules/pattern { Pattern }
 import ../rules/plan { Plan }
+import ../rules/setup
 import ./today
 
 var history = undo.History<Plan>.new(max_steps: 200)
@@ -24,12 +28,33 @@ pub live is_unreadable = @slot.is_unreadable
 pub live can_undo = @history.can_undo()
 pub live can_redo = @history.can_redo()
 
-pub fn change<R: Owned>(make_change: pure fn(edit Plan) -> R) -> R {
+fn change<R: Owned>(make_change: pure fn(edit Plan) -> R) -> R {
   @slot.read_again()
   before = copy @family
   answer = @slot.change(make_change)
   if @family != before { @history.record(before) }
   answer
+}
+
+pub fn change_proposals<R: Owned>(make_change: pure fn(edit Plan) -> R) -> R {
+  change(current => edits.of_proposals(edit current, make_change))
+}
+
+pub fn change_setup(make_change: pure fn(edit Plan)) {
+  change(current => edits.of_setup(edit current, make_change))
+}
+
+// Returns false if the plan is no longer the one that was `seen` when the parents were asked.
+pub fn agree(seen: Plan, id: Int) -> Bool {
+  date = today.night
+  change(current => current.agree_as_seen(seen, id, date))
+}
+
+pub fn reopen(id: Int) { change(current => current.reopen(id)) }
+pub fn remove_child(id: Int) { change(current => setup.remove_child(edit current, id)) }
+
+pub fn start_family(names: Parents, children: [Text], pattern: Pattern) {
+  change(current => current = setup.new_family(names, children, pattern))
 }
 
 pub fn replace_with(other: Plan) { change(current => current = other) }

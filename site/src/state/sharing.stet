@@ -64,7 +64,7 @@ fn receive(found: Plan?, problem: Text) {
 }
 
 fn take_proposals(theirs: Plan) {
-  added = saved.change(ours => exchange.take_proposals(edit ours, theirs))
+  added = saved.change_proposals(ours => exchange.take_proposals(edit ours, theirs))
   news = added.with_noun("new proposal", "new proposals")
   toasts.show("Its agreed calendar matches yours, and it has {news}.")
   if added > 0 { proposing.start_over() }

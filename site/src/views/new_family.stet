@@ -44,7 +44,7 @@ view Form() {
     @has_tried = true
     if @problem is not none { return }
     pattern = Pattern { start: days.monday_of(today.night), cycle: @preset.cycle() }
-    saved.replace_with(setup.new_family(@parents, @children, pattern))
+    saved.start_family(copy @parents, copy @children, pattern)
     proposing.start_over()
     showing.open(:agreement)
     @is_open = false

@@ -69,7 +69,7 @@ view OpenProposal(proposal: Proposal) {
     }
     <footer class="row">
       <button on.click={@shows_summary = true}><Icon name={icons.printer}/>"Summary"</button>
-      <button class="primary" on.click={ask_to_agree()}>"Mark as agreed"</button>
+      <button class="primary" on.click={ask_to_agree(proposal.id)}>"Mark as agreed"</button>
     </footer>
     if @shows_summary {
       <SummaryDialog title={proposal.title} review={review} on.close={@shows_summary = false}/>
@@ -102,7 +102,7 @@ fn discard() {
   toasts.show("The proposal is discarded. Undo brings it back.")
 }
 
-action ask_to_agree() {
+action ask_to_agree(id: Int) {
   skip if running
 
   seen = copy saved.family
@@ -117,7 +117,7 @@ action ask_to_agree() {
     return
   }
 
-  if saved.family != seen {
+  if not saved.agree(seen, id) {
     toasts.show(
       "The calendar changed in another tab. Please check the proposal again.",
       kind: :warning,
@@ -125,6 +125,5 @@ action ask_to_agree() {
     return
   }
 
-  proposing.agree()
   toasts.show("The swap is agreed, and is now part of the calendar.", kind: :success)
 }

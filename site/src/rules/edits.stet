@@ -1,0 +1,18 @@
+// The two kinds of edit that a handler may hand to the saved plan. The claims here are proved for
+// each closure that the page passes, including any that's added later.
+import ./plan { Plan }
+
+// Work on the proposals leaves all that's agreed as it was.
+pub fn of_proposals<R: Owned>(edit family: Plan, make_change: pure fn(edit Plan) -> R) -> R {
+  claim identical(family.agreement, (old family).agreement)
+
+  make_change(edit family)
+}
+
+// Work on the names, patterns and holidays can't agree, reopen or change a swap or a proposal.
+pub fn of_setup(edit family: Plan, make_change: pure fn(edit Plan)) {
+  claim identical(family.agreement.swaps, (old family).agreement.swaps)
+  claim identical(family.proposals, (old family).proposals)
+
+  make_change(edit family)
+}
