@@ -12,6 +12,12 @@ pub fn open_family(agreed: Agreement = family(), proposals: List<Proposal> = [])
   tab
 }
 
+// Another tab saves this plan, and the news hasn't yet reached `tab`.
+pub fn change_unheard(tab: BrowserTab, agreed: Agreement, proposals: List<Proposal>) {
+  changed = Plan { agreement: agreed, proposals, next_id: 200 }
+  tab.store(:local, "plan", json.encode(changed), is_heard: false)
+}
+
 // A day of March 2027 on the calendar.
 pub fn day(number: Int) -> Text { css("#night-{march(number)}") }
 

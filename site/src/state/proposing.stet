@@ -1,4 +1,5 @@
 // The proposal that's open, and the drag that's adding to it.
+import widgets/toasts
 import ../rules/agreement { Moves }
 import ../rules/days { Night }
 import ../rules/impact
@@ -82,8 +83,14 @@ task end_preview {
   @previewed = none
 }
 
+// A suggestion holds only for the plan that it was worked out from.
 pub fn make_up(aim: Aim) {
-  (id, all_moves) = (@open_id, suggested(aim) else return)
+  (id, all_moves, seen) = (@open_id, suggested(aim) else return, copy saved.family)
+  saved.catch_up()
+  if saved.family != seen {
+    return toasts.show("The calendar changed in another tab. Please choose again.", kind: :warning)
+  }
+
   @open_id = saved.change_proposals(family => family.propose(id, all_moves))
 }
 

@@ -28,6 +28,9 @@ pub live is_unreadable = @slot.is_unreadable
 pub live can_undo = @history.can_undo()
 pub live can_redo = @history.can_redo()
 
+// Takes in what another tab has just saved, which this one may not have heard of.
+pub fn catch_up() { @slot.read_again() }
+
 fn change<R: Owned>(make_change: pure fn(edit Plan) -> R) -> R {
   @slot.read_again()
   before = copy @family

@@ -58,6 +58,7 @@ task open_link {
 // What has been agreed here is never replaced without asking.
 fn receive(found: Plan?, problem: Text) {
   theirs = found else return toasts.show(problem, kind: :error)
+  saved.catch_up()
   if theirs.agreement == saved.agreement { return take_proposals(theirs) }
   @offered = theirs
   if saved.is_empty { accept_offer() }

@@ -1,5 +1,5 @@
 import test_tabs { css }
-import ../helpers { agree, open_family, overnights, ribbon, wedding }
+import ../helpers { agree, change_unheard, open_family, overnights, ribbon, wedding }
 import ../rules/fixtures { family, march, march_holiday, moves_of }
 import ../rules/plan { Proposal }
 
@@ -39,4 +39,16 @@ test "a suggestion says how many handovers the whole proposal would add" {
   expect tab.texts(css(".make-up .block"))[0] == "Wed 10 Mar, Leo with Alex"
   expect tab.texts(css(".make-up small"))[0]
     == "4 handovers more, longest new stay 1 night, siblings apart 2 nights"
+}
+
+test "a suggestion isn't added once another tab has made it a holiday" {
+  set_time_limit(2m)
+  tab = open_family(proposals: [wedding()])
+  var agreed = family()
+  agreed.holidays.push(march_holiday("Sam's birthday", 13, 1, :always(:b)))
+  change_unheard(tab, agreed, [wedding()])
+  tab.click("Add make-up nights: Same days of the week")
+  expect ribbon(tab, 11, 22) == "bbbbaaaaAAAb"
+  expect tab.texts(css(".make-up .block"))[0] == "Fri 26 – Sun 28 Mar with Alex"
+  expect tab.is_visible("The calendar changed in another tab. Please choose again.")
 }

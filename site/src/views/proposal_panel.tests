@@ -1,8 +1,6 @@
-import json
 import test_tabs { css, open_tab }
-import ../helpers { agree, day, open_family, overnights, ribbon, wedding }
+import ../helpers { agree, change_unheard, day, open_family, overnights, ribbon, wedding }
 import ../rules/fixtures { family, march, moves_of }
-import ../rules/plan { Plan }
 
 with test_tabs
 
@@ -84,8 +82,7 @@ test "nor does a yes cover a change that this tab hasn't heard of yet" {
   tab = open_family(proposals: [wedding()])
   tab.click("Mark as agreed")
   longer = Proposal { ..wedding(), moves: moves_of([1, 2], march(15), march(21), :b) }
-  changed = Plan { agreement: family(), proposals: [longer], next_id: 200 }
-  tab.store(:local, "plan", json.encode(changed), is_heard: false)
+  change_unheard(tab, family(), [longer])
   tab.click("Yes, it's agreed")
   expect overnights(tab) == "182 183 182 183" and ribbon(tab, 14, 22) == "bAAAAAAAb"
   expect tab.is_visible("The calendar changed in another tab. Please check the proposal again.")

@@ -1,5 +1,6 @@
 import test_tabs { BrowserTab, css, open_tab }
-import ../helpers { agree, open_family, overnights, ribbon, wedding }
+import ../helpers { agree, change_unheard, open_family, overnights, ribbon, wedding }
+import ../rules/fixtures { family, march_holiday }
 
 with test_tabs
 
@@ -38,6 +39,18 @@ test "a link can't change what's agreed without asking" {
   expect overnights(alex) == "179 186 179 186"
   alex.click("Undo")
   expect overnights(alex) == "182 183 182 183"
+}
+
+test "a link doesn't replace a calendar that another tab has only just saved" {
+  set_time_limit(2m)
+  link = link_from(open_family(proposals: [wedding()]))
+  sam = open_tab("/", browser: "sam")
+  var own = family()
+  own.holidays.push(march_holiday("Ski week", 3, 3, :always(:b)))
+  change_unheard(sam, own, [])
+  sam.visit(link)
+  sam.click("Keep mine")
+  expect overnights(sam) == "179 186 179 186"
 }
 
 test "a backup brings a discarded proposal back, and another kind of file does no harm" {
