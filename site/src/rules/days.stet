@@ -33,7 +33,15 @@ pub Span is Json
 pub fn Span.size(self) -> Int { @last - @first + 1 }
 pub fn Span.has(self, night: Int) -> Bool { @first <= night <= @last }
 pub fn Span.overlaps(self, other: Span) -> Bool { @first <= other.last and other.first <= @last }
-pub fn Span.nights(self) -> List<Int> { List.filled_by(@size(), i => @first + i) }
+
+pub fn Span.nights(self) -> List<Int> {
+  claim result.size == @last - @first + 1 and every i, night in result { night == @first + i }
+  claim every night: Int { result.has(night) == @has(night) } by {
+    prove if @has(night) { result[night - @first] == night }
+  }
+
+  List.filled_by(@size(), i => @first + i)
+}
 
 // Whether `outer` has nights to spare at both ends.
 pub fn Span.is_inside(self, outer: Span) -> Bool { outer.first < @first and @last < outer.last }
@@ -106,6 +114,16 @@ pub proof fn whole_years_hold_their_nights(first: Year, last: Year) {
   time.epoch_day_round_trip(time.Date { year: last, month: 12, day: 31 })
 }
 
+pub proof fn years_hold_a_span(span: Span) {
+  require Night.of(span.first) is not none and Night.of(span.last) is not none
+
+  spec years = whole_years(year_of(span.first), year_of(span.last))
+  claim years.first <= span.first and span.last <= years.last
+
+  years_hold_their_days(span.first, year_of(span.first))
+  years_hold_their_days(span.last, year_of(span.last))
+}
+
 // Western Easter Sunday, by the Gregorian computus as Meeus gives it.
 pub fn easter(year: time.Year) -> Int {
   (golden, century, rest) = (year % 19, year / 100, year % 100)
@@ -118,6 +136,10 @@ pub fn easter(year: time.Year) -> Int {
 
 // Joins nights that follow one another. They have to be in order.
 pub fn runs_of(nights: [Int]) -> List<Span> {
+  claim every night: Int {
+    nights.has(night) == any run in result { run.has(night) }
+  }
+
   var runs = List<Span>()
   for night in nights {
     if runs.last()?.last == night - 1 {

@@ -1,6 +1,7 @@
 // What would change if a proposal were agreed.
-import ./agreement { Moves }
+import ./agreement { Moves, moved_to }
 import ./days { Span }
+import ./groups { gather }
 import ./handover { Handover }
 import ./pattern { Home }
 import ./tally { lie_within }
@@ -40,8 +41,26 @@ pub fn extent(moves: Moves) -> Span? {
   Span { first: try nights.min(), last: try nights.max() }
 }
 
+// Whether the timeline has this night, and the moves would take the child to this home instead.
+pub spec fn takes_to(moves: Moves, timeline: Timeline, night: Int, to: Home) -> Bool {
+  timeline.is_at(to.other(), night) and moved_to(moves, timeline.child, night) == to
+}
+
+pub spec fn has_the_nights(blocks: [Block], before: [Timeline], moves: Moves) -> Bool {
+  (every block in blocks { not block.children.is_empty() }) and every name: Text {
+    every night: Int {
+      every to: Home {
+        has_night(blocks, name, night, to)
+          == any child in before { child.name == name and takes_to(moves, child, night, to) }
+      }
+    }
+  }
+}
+
 // The timelines have to reach at least a night past the moves on each side.
 pub fn Impact.new(before: [Timeline], moves: Moves) -> Impact {
+  claim has_the_nights(result.blocks, before, moves)
+
   span = extent(moves) else return Impact {}
   after = before.map(it => it.after(moves))
   with_day_after = days.between(span.first, span.last + 1)
@@ -63,22 +82,73 @@ pub fn Impact.new(before: [Timeline], moves: Moves) -> Impact {
 
 pub fn Impact.longest_stretch(self) -> Int { @stretches.map(it => it.span.size()).max() else 0 }
 
+spec fn is_moved(before: Timeline, after: Timeline, night: Int, to: Home) -> Bool {
+  before.is_at(to.other(), night) and after.is_at(to, night)
+}
+
 fn nights_moved(before: Timeline, after: Timeline, to: Home) -> List<Int> {
+  claim every night: Int { result.has(night) == is_moved(before, after, night, to) }
+
   before.span().nights().filter(night => before.home(night) != to and after.home(night) == to)
 }
 
+fn runs_moved(before: Timeline, after: Timeline) -> List<(Span, Home)> {
+  claim every night: Int {
+    every to: Home {
+      is_moved(before, after, night, to) == any run in result { run.0.has(night) and run.1 == to }
+    }
+  }
+
+  days.runs_of(nights_moved(before, after, :a)).map(run => (run, Home.a))
+    + days.runs_of(nights_moved(before, after, :b)).map(run => (run, Home.b))
+}
+
+pub spec fn has_night(blocks: [Block], name: Text, night: Int, to: Home) -> Bool {
+  any block in blocks {
+    block.span.has(night) and block.to == to and block.children.has(name)
+  }
+}
+
 fn blocks(before: [Timeline], after: [Timeline]) -> List<Block> {
-  var groups = Map<(Span, Home), List<Text>>()
-  for i, child in before {
-    for to in Home.all {
-      for run in days.runs_of(nights_moved(child, after[i], to)) {
-        groups.get_or_insert((run, to), []).push(child.name)
+  require before.size == after.size
+
+  claim every block in result {
+    not block.children.is_empty() and every name in block.children {
+      any i, child in before {
+        child.name == name and every night in block.span.first..=block.span.last {
+          is_moved(child, after[i], night, block.to)
+        }
       }
     }
   }
 
-  groups
-    .map((key, children) => Block { span: key.0, to: key.1, children })
+  claim every i, child in before {
+    every night: Int {
+      every to: Home {
+        if is_moved(child, after[i], night, to) { has_night(result, child.name, night, to) }
+      }
+    }
+  }
+
+  var runs = List<((Span, Home), Text)>()
+  for i, child in before {
+    invariant every done in 0..i {
+      every night: Int {
+        every to: Home {
+          if is_moved(before[done], after[done], night, to) {
+            any it in runs {
+              it.0.0.has(night) and it.0.1 == to and it.1 == before[done].name
+            }
+          }
+        }
+      }
+    }
+
+    for run in runs_moved(child, after[i]) { runs.push((run, child.name)) }
+  }
+
+  gather(runs)
+    .map(((key, children)) => Block { span: key.0, to: key.1, children })
     .sorted_by(it => it.span.first)
 }
 

@@ -1,5 +1,6 @@
 // All that the parents are shown about a proposal, whichever year is on the screen.
 import ./agreement { Agreement, Moves }
+import ./changes
 import ./days { Span }
 import ./impact { Impact }
 import ./pattern { Home }
@@ -18,11 +19,18 @@ pub data Review { impact: Impact, counts: List<Count>, searched: Span }
 
 // Returns none if the moves would change nothing.
 pub fn of(agreement: Agreement, moves: Moves) -> Review? {
+  claim (result is none) == changes.changes_nothing(agreement, moves)
+  claim if result is some(review) {
+    changes.lists_the_nights(review.impact.blocks, agreement, moves)
+  }
+
   extent = try impact.extent(moves)
   years = Set.of(moves.keys().map(key => days.year_of(key.1)).sorted())
   period = days.whole_years(days.year_of(extent.first), days.year_of(extent.last))
   timelines = timeline.around(agreement, period)
+  proof days.years_hold_a_span(extent)
   effect = Impact(timelines, moves)
+  proof changes.blocks_list_the_nights(effect.blocks, timelines, agreement, moves, period)
   if effect.blocks.is_empty() { return none }
 
   var groups = Map<(Int, Overnights, Overnights), List<Text>>()

@@ -25,7 +25,7 @@ pub spec fn is_for(timeline: Timeline, agreement: Agreement, child: Int) -> Bool
 }
 
 pub spec fn follows(timeline: Timeline, agreement: Agreement, child: Child) -> Bool {
-  every entry in timeline.entries {
+  timeline.name == child.name and every entry in timeline.entries {
     entry.home == agreement.place(child, entry.night).home
       and entry.layer == agreement.place(child, entry.night).layer
   }
@@ -79,6 +79,11 @@ pub fn around(agreement: Agreement, period: Span) -> List<Timeline> {
 pub fn Timeline.span(self) -> Span { Span { first: @first, last: @first + @entries.size - 1 } }
 pub fn Timeline.at(self, night: Int) -> read Entry { @entries[night - @first] }
 pub fn Timeline.home(self, night: Int) -> Home { @at(night).home }
+
+// Whether the timeline has this night, and has the child at this home.
+pub spec fn Timeline.is_at(self, home: Home, night: Int) -> Bool {
+  @first <= night < @first + @entries.size and @entries[night - @first].home == home
+}
 
 pub fn Timeline.home_after(self, moves: Moves, entry: Entry) -> Home {
   moved_to(moves, @child, entry.night) else entry.home
