@@ -198,7 +198,9 @@ spec fn moves_others_alike(these: [Swap], those: [Swap], besides: Int) -> Bool {
   }
 }
 
-pub fn Agreement.is_school_day(self, child: Child, day: Int) -> Bool {
+pub fn Agreement.is_school_day(self, child: Child, day: days.Day) -> Bool {
+  claim never panics
+
   child.goes_to_school
     and not days.is_weekend(day)
     and not @holidays.any(holiday => holiday.closes_school(child.id, day))

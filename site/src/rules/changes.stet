@@ -2,10 +2,11 @@
 // summary to list just that. Only proofs use this file.
 import ./agreement { Agreement, Child, Moves }
 import ./days { Span }
-import ./impact { Block, has_night, takes_to }
+import ./handover { Handover, Trip, has_trip }
+import ./impact { Block, Impact, changes_trip, has_night, takes_to }
 import ./pattern { Home }
 import ./tally { lie_within, sleeps_at }
-import ./timeline { Timeline }
+import ./timeline { Timeline, has_room_around }
 
 pub spec fn would_move(
   agreement: Agreement,
@@ -27,12 +28,46 @@ pub spec fn changes_nothing(agreement: Agreement, moves: Moves) -> Bool {
 }
 
 pub spec fn lists_the_nights(blocks: [Block], agreement: Agreement, moves: Moves) -> Bool {
-  every name: Text {
+  (every block in blocks { not block.children.is_empty() }) and every name: Text {
     every night: Int {
       every to: Home {
         has_night(blocks, name, night, to) == any child in agreement.children {
           child.name == name and would_move(agreement, moves, child, night, to)
         }
+      }
+    }
+  }
+}
+
+// Whether a child would make this trip if the moves were agreed.
+spec fn travels(agreement: Agreement, moves: Moves, child: Child, trip: Trip) -> Bool {
+  day = days.Day.of(trip.day) else return false
+  sleeps_at(agreement, moves, child, trip.to.other(), day - 1)
+    and sleeps_at(agreement, moves, child, trip.to, day)
+    and agreement.is_school_day(child, day) == trip.is_at_school
+}
+
+spec fn travels_only_with(
+  these: Moves,
+  those: Moves,
+  agreement: Agreement,
+  child: Child,
+  trip: Trip,
+) -> Bool {
+  travels(agreement, these, child, trip) and not travels(agreement, those, child, trip)
+}
+
+// Whether the handovers are just those that there would be with `these` moves and not with `those`.
+pub spec fn lists_the_handovers(
+  handovers: [Handover],
+  agreement: Agreement,
+  these: Moves,
+  those: Moves,
+) -> Bool {
+  (every it in handovers { not it.children.is_empty() }) and every name: Text {
+    every trip: Trip {
+      has_trip(handovers, name, trip) == any child in agreement.children {
+        child.name == name and travels_only_with(these, those, agreement, child, trip)
       }
     }
   }
@@ -75,6 +110,35 @@ pub proof fn blocks_list_the_nights(
       every night: Int {
         every to: Home { not has_night(blocks, child.name, night, to) }
       }
+    }
+  }
+}
+
+pub proof fn impact_lists_the_handovers(
+  effect: Impact,
+  timelines: [Timeline],
+  agreement: Agreement,
+  moves: Moves,
+  period: Span,
+) {
+  require timeline.are_of(timelines, agreement, period) and lie_within(moves, period)
+  require every it in timelines { has_room_around(it, period) }
+  require impact.has_the_trips(effect.added, true, timelines, moves)
+  require impact.has_the_trips(effect.removed, false, timelines, moves)
+  claim lists_the_handovers(effect.added, agreement, moves, Moves())
+  claim lists_the_handovers(effect.removed, agreement, Moves(), moves)
+
+  prove every i, child in agreement.children {
+    every trip: Trip {
+      changes_trip(moves, timelines[i], trip, true)
+        == travels_only_with(moves, Moves(), agreement, child, trip)
+    }
+  }
+
+  prove every i, child in agreement.children {
+    every trip: Trip {
+      changes_trip(moves, timelines[i], trip, false)
+        == travels_only_with(Moves(), moves, agreement, child, trip)
     }
   }
 }

@@ -13,7 +13,17 @@ pub fn gather<K: Key + Copy>(named: [(K, Text)]) -> List<(K, List<Text>)> {
   }
 
   var groups = Map<K, List<Text>>()
-  for (key, name) in named { groups.get_or_insert(key, []).push(name) }
+  for at, (key, name) in named {
+    invariant every shared, names in groups {
+      not names.is_empty() and every one in names {
+        any it in named { it.0 == shared and it.1 == one }
+      }
+    }
+
+    invariant every it in named[..at] { groups.get(it.0) is some(names) and names.has(it.1) }
+
+    groups.get_or_insert(key, []).push(name)
+  }
 
   groups.map((key, names) => (key, names))
 }

@@ -2,7 +2,7 @@
 import ./agreement { Moves, moved_to }
 import ./days { Span }
 import ./groups { gather }
-import ./handover { Handover }
+import ./handover { Handover, Trip, arrives, has_trip }
 import ./pattern { Home }
 import ./tally { lie_within }
 import ./timeline { Timeline }
@@ -46,6 +46,38 @@ pub spec fn takes_to(moves: Moves, timeline: Timeline, night: Int, to: Home) -> 
   timeline.is_at(to.other(), night) and moved_to(moves, timeline.child, night) == to
 }
 
+// Whether a child would go to this home on this day, if the moves were agreed.
+spec fn arrives_after(moves: Moves, timeline: Timeline, day: Int, to: Home) -> Bool {
+  ends_at(moves, timeline, day - 1, to.other()) and ends_at(moves, timeline, day, to)
+}
+
+spec fn ends_at(moves: Moves, timeline: Timeline, night: Int, home: Home) -> Bool {
+  takes_to(moves, timeline, night, home)
+    or (timeline.is_at(home, night) and not takes_to(moves, timeline, night, home.other()))
+}
+
+// Whether the moves would create this trip for a child, or else remove it.
+pub spec fn changes_trip(moves: Moves, timeline: Timeline, trip: Trip, is_new: Bool) -> Bool {
+  timeline.has_school(trip.day) == trip.is_at_school
+    and arrives_after(moves, timeline, trip.day, trip.to) == is_new
+    and arrives(timeline, trip.day, trip.to) != is_new
+}
+
+pub spec fn has_the_trips(
+  handovers: [Handover],
+  are_new: Bool,
+  before: [Timeline],
+  moves: Moves,
+) -> Bool {
+  (every it in handovers { not it.children.is_empty() }) and every name: Text {
+    every trip: Trip {
+      has_trip(handovers, name, trip) == any child in before {
+        child.name == name and changes_trip(moves, child, trip, are_new)
+      }
+    }
+  }
+}
+
 pub spec fn has_the_nights(blocks: [Block], before: [Timeline], moves: Moves) -> Bool {
   (every block in blocks { not block.children.is_empty() }) and every name: Text {
     every night: Int {
@@ -60,10 +92,29 @@ pub spec fn has_the_nights(blocks: [Block], before: [Timeline], moves: Moves) ->
 // The timelines have to reach at least a night past the moves on each side.
 pub fn Impact.new(before: [Timeline], moves: Moves) -> Impact {
   claim has_the_nights(result.blocks, before, moves)
+  claim has_the_trips(result.added, true, before, moves)
+  claim has_the_trips(result.removed, false, before, moves)
 
   span = extent(moves) else return Impact {}
   after = before.map(it => it.after(moves))
   with_day_after = days.between(span.first, span.last + 1)
+  prove every i, child in before {
+    every day: Int {
+      every to: Home {
+        after[i].is_at(to, day) == ends_at(moves, child, day, to)
+          and after[i].has_school(day) == child.has_school(day)
+      }
+    }
+  }
+
+  prove every child in before {
+    every day: Int {
+      every to: Home {
+        with_day_after.has(day) or arrives_after(moves, child, day, to) == arrives(child, day, to)
+      }
+    }
+  }
+
   Impact {
     blocks: blocks(before, after),
     holidays: holidays_touched(before, after),

@@ -24,6 +24,11 @@ pub fn of(agreement: Agreement, moves: Moves) -> Review? {
     changes.lists_the_nights(review.impact.blocks, agreement, moves)
   }
 
+  claim if result is some(review) {
+    changes.lists_the_handovers(review.impact.added, agreement, moves, Moves())
+      and changes.lists_the_handovers(review.impact.removed, agreement, Moves(), moves)
+  }
+
   extent = try impact.extent(moves)
   years = Set.of(moves.keys().map(key => days.year_of(key.1)).sorted())
   period = days.whole_years(days.year_of(extent.first), days.year_of(extent.last))
@@ -31,6 +36,7 @@ pub fn of(agreement: Agreement, moves: Moves) -> Review? {
   proof days.years_hold_a_span(extent)
   effect = Impact(timelines, moves)
   proof changes.blocks_list_the_nights(effect.blocks, timelines, agreement, moves, period)
+  proof changes.impact_lists_the_handovers(effect, timelines, agreement, moves, period)
   if effect.blocks.is_empty() { return none }
 
   var groups = Map<(Int, Overnights, Overnights), List<Text>>()

@@ -28,11 +28,16 @@ pub spec fn follows(timeline: Timeline, agreement: Agreement, child: Child) -> B
   timeline.name == child.name and every entry in timeline.entries {
     entry.home == agreement.place(child, entry.night).home
       and entry.layer == agreement.place(child, entry.night).layer
+      and entry.is_school_day == agreement.is_school_day(child, entry.night)
   }
 }
 
 pub spec fn covers(timeline: Timeline, span: Span) -> Bool {
   timeline.first <= span.first and span.last < timeline.first + timeline.entries.size
+}
+
+pub spec fn has_room_around(timeline: Timeline, span: Span) -> Bool {
+  timeline.first < span.first and span.last + 1 < timeline.first + timeline.entries.size
 }
 
 // Whether there's a timeline for each child, in order, that has all the nights of `span`.
@@ -72,6 +77,7 @@ pub fn of_all(agreement: Agreement, span: Span) -> List<Timeline> {
 // The margins let a stretch that crosses either end of the period be measured in full.
 pub fn around(agreement: Agreement, period: Span) -> List<Timeline> {
   claim are_of(result, agreement, period)
+  claim every timeline in result { has_room_around(timeline, period) }
 
   of_all(agreement, days.between(period.first - margin, period.last + margin))
 }
@@ -85,6 +91,10 @@ pub spec fn Timeline.is_at(self, home: Home, night: Int) -> Bool {
   @first <= night < @first + @entries.size and @entries[night - @first].home == home
 }
 
+pub spec fn Timeline.has_school(self, day: Int) -> Bool {
+  @first <= day < @first + @entries.size and @entries[day - @first].is_school_day
+}
+
 pub fn Timeline.home_after(self, moves: Moves, entry: Entry) -> Home {
   moved_to(moves, @child, entry.night) else entry.home
 }
@@ -95,6 +105,9 @@ pub fn Timeline.after(self, moves: Moves) -> Timeline {
   claim every i, entry in @entries {
     result.entries[i].home == (moved_to(moves, @child, entry.night) else entry.home)
   }
+
+  claim result.name == @name
+  claim every i, entry in @entries { result.entries[i].is_school_day == entry.is_school_day }
 
   entries = @entries.map(entry => Entry { ..entry, home: @home_after(moves, entry) })
   Timeline { child: @child, name: @name, first: @first, entries }
