@@ -1,11 +1,13 @@
 // What agreeing to some moves would change, said from the agreement itself, and what it means for a
 // summary to list just that. Only proofs use this file.
+import time
 import ./agreement { Agreement, Child, Moves }
 import ./days { Span }
 import ./handover { Handover, Trip, has_trip }
 import ./impact { Block, Impact, changes_trip, has_night, takes_to }
 import ./pattern { Home }
-import ./tally { lie_within, sleeps_at }
+import ./review { Count }
+import ./tally { lie_within, nights_with, sleeps_at }
 import ./timeline { Timeline, has_room_around }
 
 pub spec fn would_move(
@@ -71,6 +73,39 @@ pub spec fn lists_the_handovers(
       }
     }
   }
+}
+
+pub spec fn touches(moves: Moves, year: Int) -> Bool {
+  any key, _ in moves { days.year_of(key.1) == year }
+}
+
+pub spec fn is_true_of(count: Count, agreement: Agreement, moves: Moves, child: Child) -> Bool {
+  year = time.Year.of(count.year) else return false
+  whole = days.whole_year(year)
+  count.before.a == nights_with(agreement, Moves(), child, :a, whole)
+    and count.before.b == nights_with(agreement, Moves(), child, :b, whole)
+    and count.after.a == nights_with(agreement, moves, child, :a, whole)
+    and count.after.b == nights_with(agreement, moves, child, :b, whole)
+}
+
+// Whether each count is right, and each child has one for each year that the moves touch.
+pub spec fn lists_the_counts(counts: [Count], agreement: Agreement, moves: Moves) -> Bool {
+  (every count in counts {
+    touches(moves, count.year) and not count.children.is_empty() and every name in count.children {
+      any child in agreement.children {
+        child.name == name and is_true_of(count, agreement, moves, child)
+      }
+    }
+  })
+    and every key, _ in moves {
+      every child in agreement.children {
+        any count in counts {
+          count.year == days.year_of(key.1)
+            and count.children.has(child.name)
+            and is_true_of(count, agreement, moves, child)
+        }
+      }
+    }
 }
 
 proof fn timelines_show_the_moves(

@@ -73,7 +73,11 @@ pub fn whole_years(first: Int, last: Int) -> Span {
   Span { first: day_of(first, 1, 1), last: day_of(last, 12, 31) }
 }
 
-pub fn whole_year(year: Int) -> Span { whole_years(year, year) }
+pub fn whole_year(year: time.Year) -> Span {
+  claim never panics
+
+  whole_years(year, year)
+}
 
 pub const all_years = whole_years(first_year, last_year)
 
@@ -90,6 +94,12 @@ pub proof fn years_hold_their_days(day: Day, year: time.Year) {
 pub proof fn years_follow_on(year: time.Year) {
   claim 364 <= day_of(year, 12, 31) - day_of(year, 1, 1) <= 365
   claim if year < 9999 { day_of(year + 1, 1, 1) == day_of(year, 12, 31) + 1 }
+}
+
+proof fn years_are_in_order(early: time.Year, late: time.Year) {
+  claim if early <= late {
+    day_of(early, 1, 1) <= day_of(late, 1, 1) and day_of(early, 12, 31) <= day_of(late, 12, 31)
+  }
 }
 
 pub proof fn nights_have_known_years(night: Night) {
@@ -119,6 +129,17 @@ pub proof fn years_hold_a_span(span: Span) {
 
   spec years = whole_years(year_of(span.first), year_of(span.last))
   claim years.first <= span.first and span.last <= years.last
+  claim every night: Night {
+    if span.has(night) {
+      years.first <= whole_year(year_of(night)).first
+        and whole_year(year_of(night)).last <= years.last
+    }
+  } by {
+    years_hold_their_days(night, year_of(span.first))
+    years_hold_their_days(night, year_of(span.last))
+    years_are_in_order(year_of(span.first), year_of(night))
+    years_are_in_order(year_of(night), year_of(span.last))
+  }
 
   years_hold_their_days(span.first, year_of(span.first))
   years_hold_their_days(span.last, year_of(span.last))

@@ -1,10 +1,13 @@
 // All that the parents are shown about a proposal, whichever year is on the screen.
+import time
 import ./agreement { Agreement, Moves }
-import ./changes
+import ./changes { touches }
 import ./days { Span }
+import ./groups { gather }
 import ./impact { Impact }
 import ./pattern { Home }
-import ./timeline
+import ./tally
+import ./timeline { Timeline }
 
 pub data Overnights { a: Int, b: Int }
 
@@ -29,8 +32,9 @@ pub fn of(agreement: Agreement, moves: Moves) -> Review? {
       and changes.lists_the_handovers(review.impact.removed, agreement, Moves(), moves)
   }
 
+  claim if result is some(review) { changes.lists_the_counts(review.counts, agreement, moves) }
+
   extent = try impact.extent(moves)
-  years = Set.of(moves.keys().map(key => days.year_of(key.1)).sorted())
   period = days.whole_years(days.year_of(extent.first), days.year_of(extent.last))
   timelines = timeline.around(agreement, period)
   proof days.years_hold_a_span(extent)
@@ -39,21 +43,147 @@ pub fn of(agreement: Agreement, moves: Moves) -> Review? {
   proof changes.impact_lists_the_handovers(effect, timelines, agreement, moves, period)
   if effect.blocks.is_empty() { return none }
 
-  var groups = Map<(Int, Overnights, Overnights), List<Text>>()
-  for year in years {
-    whole = days.whole_year(year)
-    for child in timelines {
-      before = Overnights { a: child.overnights(:a, whole), b: child.overnights(:b, whole) }
-      after = Overnights {
-        a: child.overnights_after(moves, :a, whole),
-        b: child.overnights_after(moves, :b, whole),
-      }
+  found = counts(timelines, moves)
+  proof counts_are_true(found, timelines, agreement, moves, period)
+  Review { impact: effect, counts: found, searched: timelines[0].span() }
+}
 
-      groups.get_or_insert((year, before, after), []).push(child.name)
+// A child's overnights in one year, as they're agreed and as they would be.
+data Figures { year: Int, before: Overnights, after: Overnights }
+
+spec fn Count.figures(self) -> Figures { Figures { year: @year, before: @before, after: @after } }
+
+fn Figures.new(child: Timeline, moves: Moves, year: Int) -> Figures {
+  claim result.year == year and is_read_from(result, child, moves)
+
+  whole = days.whole_year(year)
+  Figures {
+    year,
+    before: Overnights { a: child.overnights(:a, whole), b: child.overnights(:b, whole) },
+    after: Overnights {
+      a: child.overnights_after(moves, :a, whole),
+      b: child.overnights_after(moves, :b, whole),
+    },
+  }
+}
+
+fn counts(timelines: [Timeline], moves: Moves) -> List<Count> {
+  claim has_the_counts(result, timelines, moves)
+
+  named = figures_of_all(timelines, moves, years_of(moves))
+  found = gather(named)
+    .map(((it, children)) => Count { year: it.year, before: it.before, after: it.after, children })
+  prove every it in named {
+    any count in found {
+      identical(count.figures(), it.0) and count.children.has(it.1)
     }
   }
 
-  counts =
-    groups.map((key, children) => Count { year: key.0, before: key.1, after: key.2, children })
-  Review { impact: effect, counts, searched: timelines[0].span() }
+  prove every key, _ in moves {
+    every child in timelines {
+      any it in named {
+        it.0.year == days.year_of(key.1) and it.1 == child.name and is_read_from(it.0, child, moves)
+      }
+    }
+  }
+
+  found
+}
+
+fn figures_of_all(timelines: [Timeline], moves: Moves, years: [Int]) -> List<(Figures, Text)> {
+  claim every it in result {
+    years.has(it.0.year)
+      and any child in timelines { child.name == it.1 and is_read_from(it.0, child, moves) }
+  }
+
+  claim every year in years {
+    every child in timelines {
+      any it in result {
+        it.0.year == year and it.1 == child.name and is_read_from(it.0, child, moves)
+      }
+    }
+  }
+
+  years.flat_map(year => timelines.map(child => (Figures(child, moves, year), child.name)))
+}
+
+fn years_of(moves: Moves) -> List<Int> {
+  claim every year in result { touches(moves, year) }
+  claim every key, _ in moves { result.has(days.year_of(key.1)) }
+
+  var years = List<Int>()
+  for key, _ in moves {
+    year = days.year_of(key.1)
+    if not years.has(year) { years.push(year) }
+  }
+
+  years.sorted()
+}
+
+spec fn is_read_from(figures: Figures, timeline: Timeline, moves: Moves) -> Bool {
+  year = time.Year.of(figures.year) else return false
+  whole = days.whole_year(year)
+  figures.before.a == timeline.overnights(:a, whole)
+    and figures.before.b == timeline.overnights(:b, whole)
+    and figures.after.a == timeline.overnights_after(moves, :a, whole)
+    and figures.after.b == timeline.overnights_after(moves, :b, whole)
+}
+
+spec fn has_the_counts(found: [Count], timelines: [Timeline], moves: Moves) -> Bool {
+  (every count in found {
+    touches(moves, count.year) and not count.children.is_empty() and every name in count.children {
+      any child in timelines {
+        child.name == name and is_read_from(count.figures(), child, moves)
+      }
+    }
+  })
+    and every key, _ in moves {
+      every child in timelines {
+        any count in found {
+          count.year == days.year_of(key.1)
+            and count.children.has(child.name)
+            and is_read_from(count.figures(), child, moves)
+        }
+      }
+    }
+}
+
+proof fn counts_are_true(
+  found: [Count],
+  timelines: [Timeline],
+  agreement: Agreement,
+  moves: Moves,
+  period: Span,
+) {
+  require timeline.are_of(timelines, agreement, period) and has_the_counts(found, timelines, moves)
+  require every key, _ in moves {
+    period.first <= days.whole_year(days.year_of(key.1)).first
+      and days.whole_year(days.year_of(key.1)).last <= period.last
+  }
+
+  claim changes.lists_the_counts(found, agreement, moves)
+
+  prove every count in found {
+    every i, child in agreement.children {
+      is_read_from(count.figures(), timelines[i], moves)
+        == changes.is_true_of(count, agreement, moves, child)
+    }
+  } by {
+    tally.timelines_count_truly(
+      timelines[i],
+      agreement,
+      child,
+      moves,
+      :a,
+      days.whole_year(count.year),
+    )
+    tally.timelines_count_truly(
+      timelines[i],
+      agreement,
+      child,
+      moves,
+      :b,
+      days.whole_year(count.year),
+    )
+  }
 }
