@@ -103,7 +103,7 @@ fn Agreement.is_change(self, child: Int, night: Night, home: Home) -> Bool {
 // Whether each night in `moves` is now where they say, and every other is where it was.
 pub spec fn takes_moves(was: Agreement, now: Agreement, moves: Moves) -> Bool {
   every child in was.children {
-    every night: Night {
+    every night: days.Day {
       now.place(child, night).home
         == (moved_to(moves, child.id, night) else was.place(child, night).home)
     }

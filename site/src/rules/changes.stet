@@ -4,7 +4,7 @@ import time
 import ./agreement { Agreement, Child, Moves }
 import ./days { Span }
 import ./handover { Handover, Trip, has_trip }
-import ./impact { Block, Impact, changes_trip, has_night, takes_to }
+import ./impact { Block, Collection, Impact, changes_trip, has_collection, has_night, takes_to }
 import ./pattern { Home }
 import ./review { Count }
 import ./tally { lie_within, nights_with, sleeps_at }
@@ -35,6 +35,29 @@ pub spec fn lists_the_nights(blocks: [Block], agreement: Agreement, moves: Moves
       every to: Home {
         has_night(blocks, name, night, to) == any child in agreement.children {
           child.name == name and would_move(agreement, moves, child, night, to)
+        }
+      }
+    }
+  }
+}
+
+spec fn has_school(agreement: Agreement, child: Child, day: Int) -> Bool {
+  days.Day.of(day) is some(known) and agreement.is_school_day(child, known)
+}
+
+// Whoever has the night collects from school that day.
+pub spec fn lists_the_collections(
+  collections: [Collection],
+  agreement: Agreement,
+  moves: Moves,
+) -> Bool {
+  every name: Text {
+    every day: Int {
+      every by: Home {
+        has_collection(collections, name, day, by) == any child in agreement.children {
+          child.name == name
+            and has_school(agreement, child, day)
+            and would_move(agreement, moves, child, day, by)
         }
       }
     }
@@ -144,6 +167,29 @@ pub proof fn blocks_list_the_nights(
     prove every child in agreement.children {
       every night: Int {
         every to: Home { not has_night(blocks, child.name, night, to) }
+      }
+    }
+  }
+}
+
+pub proof fn impact_lists_the_collections(
+  effect: Impact,
+  timelines: [Timeline],
+  agreement: Agreement,
+  moves: Moves,
+  period: Span,
+) {
+  require timeline.are_of(timelines, agreement, period) and lie_within(moves, period)
+  require impact.has_the_collections(effect.collections, timelines, moves)
+  claim lists_the_collections(effect.collections, agreement, moves)
+
+  timelines_show_the_moves(timelines, agreement, moves, period)
+  prove every i, child in agreement.children {
+    every day: Int {
+      every by: Home {
+        if takes_to(moves, timelines[i], day, by) {
+          timelines[i].has_school(day) == has_school(agreement, child, day)
+        }
       }
     }
   }

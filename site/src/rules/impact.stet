@@ -89,9 +89,26 @@ pub spec fn has_the_nights(blocks: [Block], before: [Timeline], moves: Moves) ->
   }
 }
 
+pub spec fn has_the_collections(
+  collections: [Collection],
+  before: [Timeline],
+  moves: Moves,
+) -> Bool {
+  every name: Text {
+    every day: Int {
+      every by: Home {
+        has_collection(collections, name, day, by) == any child in before {
+          child.name == name and child.has_school(day) and takes_to(moves, child, day, by)
+        }
+      }
+    }
+  }
+}
+
 // The timelines have to reach at least a night past the moves on each side.
 pub fn Impact.new(before: [Timeline], moves: Moves) -> Impact {
   claim has_the_nights(result.blocks, before, moves)
+  claim has_the_collections(result.collections, before, moves)
   claim has_the_trips(result.added, true, before, moves)
   claim has_the_trips(result.removed, false, before, moves)
 
@@ -215,19 +232,61 @@ fn holidays_touched(before: [Timeline], after: [Timeline]) -> List<Text> {
   names
 }
 
+pub spec fn has_collection(collections: [Collection], name: Text, day: Int, by: Home) -> Bool {
+  any it in collections { it.day == day and it.by == by and it.children.has(name) }
+}
+
 fn collections(before: [Timeline], after: [Timeline]) -> List<Collection> {
-  var groups = Map<(Int, Home), List<Text>>()
-  for i, child in before {
-    for parent in Home.all {
-      for day in nights_moved(child, after[i], parent) {
-        if child.at(day).is_school_day { groups.get_or_insert((day, parent), []).push(child.name) }
+  require before.size == after.size
+
+  claim every it in result {
+    not it.children.is_empty() and every name in it.children {
+      any i, child in before {
+        child.name == name and child.has_school(it.day) and is_moved(child, after[i], it.day, it.by)
       }
     }
   }
 
-  groups
-    .map((key, children) => Collection { day: key.0, by: key.1, children })
+  claim every i, child in before {
+    every day: Int {
+      every by: Home {
+        if child.has_school(day) and is_moved(child, after[i], day, by) {
+          has_collection(result, child.name, day, by)
+        }
+      }
+    }
+  }
+
+  var named = List<((Int, Home), Text)>()
+  for i, child in before {
+    invariant every done in 0..i {
+      every day: Int {
+        every by: Home {
+          if before[done].has_school(day) and is_moved(before[done], after[done], day, by) {
+            named.has(((day, by), before[done].name))
+          }
+        }
+      }
+    }
+
+    for moved in school_days_moved(child, after[i]) { named.push((moved, child.name)) }
+  }
+
+  gather(named)
+    .map(((key, children)) => Collection { day: key.0, by: key.1, children })
     .sorted_by(it => it.day)
+}
+
+fn school_days_moved(before: Timeline, after: Timeline) -> List<(Int, Home)> {
+  claim every day: Int {
+    every by: Home {
+      result.has((day, by)) == (before.has_school(day) and is_moved(before, after, day, by))
+    }
+  }
+
+  moved = nights_moved(before, after, :a).map(day => (day, Home.a))
+    + nights_moved(before, after, :b).map(day => (day, Home.b))
+  moved.filter(it => before.at(it.0).is_school_day)
 }
 
 fn longer_stretches(before: [Timeline], after: [Timeline]) -> List<Stretch> {

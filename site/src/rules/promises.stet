@@ -2,9 +2,10 @@
 // the page would, and claims how things then stand. Nothing calls them.
 import ./agreement { Agreement, Child, Moves }
 import ./days { Night, Span }
+import ./pattern { Home }
 import ./plan { Plan }
 import ./suggestions
-import ./tally { nights_with }
+import ./tally { nights_with, sleeps_at }
 
 // A swap that was agreed by mistake can be reopened, and leaves no trace in what's agreed.
 pub fn reopening_undoes_agreeing(family: Plan, id: Int, today: Night) -> ProofOnly<Bool> {
@@ -71,4 +72,25 @@ spec fn moves_fairly(
         and every holiday in was.holidays { holiday.home(child.id, night) is none }
     }
   }
+}
+
+// A summary's claims say where each child would sleep. Once it's agreed, that's where they do, and
+// their school days are the same, so their counts, handovers and collections are the summary's too.
+pub fn agreeing_does_what_was_shown(family: Plan, id: Int, today: Night) -> ProofOnly<Bool> {
+  claim result
+
+  was = family.agreement
+  moves = family.proposals.first_where(it => it.id == id)?.moves else return proof_only(true)
+  var changed = copy family
+  changed.agree(id, today)
+  now = changed.agreement
+  proof_only(
+    identical(now.children, was.children) and every child in was.children {
+      every day: days.Day {
+        now.is_school_day(child, day) == was.is_school_day(child, day) and every home: Home {
+          sleeps_at(now, Moves(), child, home, day) == sleeps_at(was, moves, child, home, day)
+        }
+      }
+    }
+  )
 }

@@ -34,6 +34,10 @@ pub fn of(agreement: Agreement, moves: Moves) -> Review? {
 
   claim if result is some(review) { changes.lists_the_counts(review.counts, agreement, moves) }
 
+  claim if result is some(review) {
+    changes.lists_the_collections(review.impact.collections, agreement, moves)
+  }
+
   extent = try impact.extent(moves)
   period = days.whole_years(days.year_of(extent.first), days.year_of(extent.last))
   timelines = timeline.around(agreement, period)
@@ -41,6 +45,7 @@ pub fn of(agreement: Agreement, moves: Moves) -> Review? {
   effect = Impact(timelines, moves)
   proof changes.blocks_list_the_nights(effect.blocks, timelines, agreement, moves, period)
   proof changes.impact_lists_the_handovers(effect, timelines, agreement, moves, period)
+  proof changes.impact_lists_the_collections(effect, timelines, agreement, moves, period)
   if effect.blocks.is_empty() { return none }
 
   found = counts(timelines, moves)
