@@ -156,6 +156,14 @@ pub fn Agreement.remove_swap(edit self, at: Int) -> Swap {
 pub fn Agreement.remove_child(edit self, id: Int) {
   spec was = old self
   claim identical(@children, was.children.filter(it => it.id != id))
+  claim every other: Int {
+    @holidays.count(it => it.id == other) <= was.holidays.count(it => it.id == other)
+  }
+
+  claim every other: Int {
+    @swaps.count(it => it.id == other) <= was.swaps.count(it => it.id == other)
+  }
+
   claim every child in @children {
     every night: Night { @place(child, night) == was.place(child, night) }
   }
@@ -177,10 +185,16 @@ fn holidays_without(holidays: [Holiday], gone: Int) -> List<Holiday> {
 
 fn swaps_without(swaps: [Swap], gone: Int) -> List<Swap> {
   claim moves_others_alike(result, swaps, gone)
+  claim every id: Int {
+    result.count(it => it.id == id) <= swaps.count(it => it.id == id)
+  }
 
   var kept = List<Swap>()
   for at, swap in swaps {
     invariant moves_others_alike(kept, swaps[..at], gone)
+    invariant every id: Int {
+      kept.count(it => it.id == id) <= swaps[..at].count(it => it.id == id)
+    }
 
     var moves = swap.moves
     moves.retain((key, _) => key.0 != gone)

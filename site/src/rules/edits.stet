@@ -5,6 +5,7 @@ import ./plan { Plan }
 // Work on the proposals leaves all that's agreed as it was.
 pub fn of_proposals<R: Owned>(edit family: Plan, make_change: pure fn(edit Plan) -> R) -> R {
   claim identical(family.agreement, (old family).agreement)
+  claim if (old family).has_sound_ids() { family.has_sound_ids() }
 
   make_change(edit family)
 }
@@ -13,6 +14,7 @@ pub fn of_proposals<R: Owned>(edit family: Plan, make_change: pure fn(edit Plan)
 pub fn of_setup(edit family: Plan, make_change: pure fn(edit Plan)) {
   claim identical(family.agreement.swaps, (old family).agreement.swaps)
   claim identical(family.proposals, (old family).proposals)
+  claim if (old family).has_sound_ids() { family.has_sound_ids() }
 
   make_change(edit family)
 }

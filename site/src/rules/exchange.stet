@@ -6,6 +6,8 @@ import ./plan { Plan, Proposal }
 pub fn to_text(family: Plan) -> Text { json.encode(family) }
 
 pub fn from_text(text: Str) -> Plan? {
+  claim if result is some(family) { family.has_sound_ids() }
+
   family = try json.try_decode<Plan>(text)
   if is_sound(family) { family } else { none }
 }
@@ -18,12 +20,15 @@ pub fn from_link_code(code: Str) -> Plan? {
 }
 
 fn is_sound(family: Plan) -> Bool {
+  claim if result { family.has_sound_ids() }
+
   agreed = family.agreement
   ids = agreed.children.map(it => it.id)
     + agreed.holidays.map(it => it.id)
     + agreed.swaps.map(it => it.id)
     + family.proposals.map(it => it.id)
 
+  prove every id: Int { family.uses_of(id) == ids.count(it => it == id) }
   not agreed.children.is_empty()
     and Set.of(ids).size == ids.size
     and ids.all(id => 0 < id < family.next_id)

@@ -27,9 +27,27 @@ pub spec fn Plan.proposals_besides(self, id: Int) -> List<Proposal> {
   @proposals.filter(it => it.id != id)
 }
 
-// Whether `next_id` is new to the proposals, as it is in any plan that has been read.
-pub spec fn Plan.has_unused_id(self) -> Bool {
-  every it in @proposals { it.id < @next_id }
+pub spec fn Plan.uses_of(self, id: Int) -> Int {
+  @agreement.children.count(it => it.id == id)
+    + @agreement.holidays.count(it => it.id == id)
+    + @agreement.swaps.count(it => it.id == id)
+    + @proposals.count(it => it.id == id)
+}
+
+// Whether no id is used twice, or is yet to be given out. A plan that broke this couldn't be read
+// again, and one proposal could be taken for another.
+pub spec fn Plan.has_sound_ids(self) -> Bool {
+  @next_id > 0 and every id: Int {
+    @uses_of(id) <= (if 0 < id < @next_id { 1 } else { 0 })
+  }
+}
+
+pub proof fn next_id_is_new(family: Plan) {
+  claim if family.has_sound_ids() { family.proposal(family.next_id) is none }
+
+  prove if family.has_sound_ids() { family.uses_of(family.next_id) <= 0 }
+
+  count_range(family.proposals, it => it.id == family.next_id)
 }
 
 // Sets the nights of the proposal that has this id, or else starts a new one. Returns its id.
@@ -89,6 +107,7 @@ pub fn Plan.agree(edit self, id: Int, today: Night) {
 pub fn Plan.agree_as_seen(edit self, seen: Plan, id: Int, today: Night) -> Bool {
   claim result == (old self == seen)
   claim if not result { identical(self, old self) }
+  claim if (old self).has_sound_ids() { @has_sound_ids() }
   claim if result and (old self).proposal(id) is some(proposal) {
     takes_moves(old @agreement, @agreement, proposal.moves)
   }
@@ -102,6 +121,7 @@ pub fn Plan.agree_as_seen(edit self, seen: Plan, id: Int, today: Night) -> Bool 
 pub fn Plan.reopen(edit self, id: Int) {
   spec was = old @agreement
   spec found = was.swaps.find_where(it => it.id == id)
+  claim if (old self).has_sound_ids() { @has_sound_ids() }
   claim identical(@agreement, Agreement { ..was, swaps: @agreement.swaps })
   claim if found is none { identical(self, old self) }
   claim if found is some(at) {

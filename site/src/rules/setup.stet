@@ -6,7 +6,7 @@ import ./pattern { Home, Pattern }
 import ./plan { Plan }
 
 pub fn new_family(parents: Parents, children: [Text], pattern: Pattern) -> Plan {
-  claim result.agreement.swaps.is_empty()
+  claim result.agreement.swaps.is_empty() and result.has_sound_ids()
 
   var family = Plan { agreement: Agreement { parents, children: [] }, next_id: 1 }
   for name in children { add_child(edit family, name, pattern) }
@@ -27,6 +27,7 @@ spec fn stays(was: Agreement, now: Agreement, child: Child, night: Night) -> Boo
 // Takes a child's own holidays and swaps too. A plan always keeps one child.
 pub fn remove_child(edit family: Plan, id: Int) {
   spec was = old family
+  claim if was.has_sound_ids() { family.has_sound_ids() }
   claim if was.agreement.children.size <= 1 {
     identical(family, was)
   } else {
@@ -54,6 +55,10 @@ pub fn remove_child(edit family: Plan, id: Int) {
   if family.agreement.children.size <= 1 { return }
   family.agreement.remove_child(id)
   for edit proposal in family.proposals { proposal.moves.retain((key, _) => key.0 != id) }
+
+  prove every other: Int {
+    family.proposals.count(it => it.id == other) == was.proposals.count(it => it.id == other)
+  }
 
   family.proposals.retain(proposal => not proposal.moves.is_empty())
 }

@@ -87,7 +87,7 @@ pub fn Stroke.propose(self, edit family: Plan, id: Int?) -> Int {
   claim identical(family.agreement, was.agreement)
   claim identical(family.proposals_besides(result), was.proposals_besides(result))
   claim result == (was.proposal(id)?.id else was.next_id)
-  claim if was.has_unused_id() {
+  claim if was.has_sound_ids() {
     is_painted(
       self,
       was.agreement,
@@ -98,8 +98,9 @@ pub fn Stroke.propose(self, edit family: Plan, id: Int?) -> Int {
   }
 
   // A proposal goes when its last night is taken back.
-  claim if was.has_unused_id() and family.proposal(result) is some(it) { not it.moves.is_empty() }
+  claim if was.has_sound_ids() and family.proposal(result) is some(it) { not it.moves.is_empty() }
 
+  proof plan.next_id_is_new(family)
   earlier = family.proposals.first_where(it => it.id == id)?.moves else Moves()
   moves = @apply(family.agreement, earlier)
   changed = family.propose(id, moves)
