@@ -1,6 +1,7 @@
 import ../rules/agreement { Moves }
 import ../rules/fixtures { family, march, march_holiday, moves_of }
 import ../rules/pattern { mirrored }
+import ../rules/samples { Sample, proposed_in }
 
 fn all_lines(agreed: agreement.Agreement, moves: Moves) -> List<Text> {
   found = review.of(agreed, moves) else return []
@@ -38,4 +39,30 @@ test "it reads the same whichever parent was entered first" {
   (first, to) = (march(each(1..=14)), each(Home.a, Home.b))
   expect all_lines(mirror, moves_of([1], first, first + 9, to.other()))
     == all_lines(family(), moves_of([1], first, first + 9, to))
+}
+
+test "the signed sheet has a line for all that was found, and one count for each child and year" (
+  sample: Sample,
+) {
+  plan = sample.plan()
+  found = review.of(plan.agreement, proposed_in(plan)) else return
+  effect = found.impact
+  sheet = Summary(plan.agreement.parents, "", found, march(1))
+  sizes: List<Int> = [
+    effect.blocks.size,
+    effect.holidays.size,
+    found.counts.size,
+    effect.added.size,
+    effect.removed.size,
+    effect.collections.size,
+    effect.stretches.size,
+    days.runs_of(effect.parted).size + days.runs_of(effect.reunited).size,
+  ]
+  expect sheet.sections.map(it => it.lines.count(line => line != "None")) == sizes
+  expect sheet.plain_text().lines().count(line => line.starts_with("- "))
+    == sizes.sum(it => max(it, 1))
+
+  years = Set.of(proposed_in(plan).keys().map(key => days.year_of(key.1)))
+  expect found.counts.sum(it => it.children.size) == 3 * years.size
+  expect found.counts == found.counts.sorted_by(it => it.year)
 }

@@ -1,0 +1,70 @@
+// Generated families, whose holidays, swaps and proposal all fall in the six weeks around New Year
+// 2028, so that they often overlap.
+import ./agreement { Agreement, Moves, Parents }
+import ./days { Span }
+import ./holiday { Holiday, School, Sharing }
+import ./pattern { Home, Pattern, Preset }
+import ./plan { Plan }
+import ./setup
+import ./stroke { Stroke }
+import ./timing { Timing }
+
+pub type Offset = Int where 0 <= it < 42
+type Few = Int where 1 <= it <= 12
+type Who = Int where 1 <= it <= 3
+
+// Offset 0 is 21 December 2027, and the last few wrap round to the days before it.
+pub fn night_at(offset: Offset) -> Int { days.day_of(2027, 12, 11) + (offset + 10) % 42 }
+
+data Drag { only: Who?, from: Offset, nights: Few, to: Home }
+data Break { only: Who?, from: Offset, nights: Few, sharing: Sharing, school: School }
+
+pub data Sample {
+  children: [(Preset, Bool); 3],
+  holidays: [Break; 3],
+  swaps: [Drag; 2],
+  proposal: [Drag; 3],
+}
+
+fn Drag.stroke(self) -> Stroke {
+  first = night_at(@from)
+  children: List<Int> = if @only is some(id) { [id] } else { [1, 2, 3] }
+  Stroke { children, span: Span { first, last: first + @nights - 1 }, to: @to }
+}
+
+fn Break.holiday(self, name: Text) -> Holiday {
+  date = days.date_of(night_at(@from))
+  timing = Timing { anchor: :date(date.month, date.day), nights: @nights }
+  Holiday { name, timing, sharing: @sharing, school: @school, only: @only }
+}
+
+// The proposal is drawn before the swaps are agreed, so they may have overtaken some of its nights.
+pub fn Sample.plan(self) -> Plan {
+  weekly = Pattern { start: days.day_of(2027, 3, 1), cycle: Preset.weeks_from_monday.cycle() }
+  var family = setup.new_family(Parents { a: "Alex", b: "Sam" }, ["Mia", "Leo", "Ada"], weekly)
+  for i, (preset, goes_to_school) in @children {
+    family.agreement.children[i].pattern.cycle = preset.cycle()
+    family.agreement.children[i].goes_to_school = goes_to_school
+  }
+
+  for i, it in @holidays { setup.save_holiday(edit family, it.holiday("Break {i}")) }
+
+  var id: Int? = none
+  for drag in @proposal { id = drag.stroke().propose(edit family, id) }
+  for drag in @swaps {
+    swap = drag.stroke().propose(edit family, none)
+    family.agree(swap, night_at(0))
+  }
+
+  family
+}
+
+pub fn proposed_in(family: Plan) -> Moves { family.proposals.first()?.moves else Moves() }
+
+// What's agreed once the sample's proposal is, with these nights.
+pub fn once_agreed(family: Plan, moves: Moves) -> Agreement {
+  var changed = copy family
+  id = changed.propose(family.proposals.first()?.id, moves)
+  changed.agree(id, night_at(0))
+  changed.agreement
+}
