@@ -1,8 +1,10 @@
 import time
-import ./agreement { Swap }
+import ./agreement { Placement, Swap }
 import ./fixtures { family, march, march_holiday, moves_of }
 import ./holiday { Sharing }
 import ./pattern { Home, Preset }
+import ./review
+import ./samples { Offset, Sample, night_at, once_agreed, proposed_in }
 
 fn added_days(suggestion: Suggestion) -> List<Int> {
   suggestion.added.flat_map(block => block.span.nights().map(night => night - march(0)))
@@ -103,4 +105,59 @@ test "a swap in a year that's over is made up in this one" {
   to = family().place(family().children[0], night).home.other()
   expect advise(family(), moves_of([1], night, night, to), march(1)) is :options(period, _)
     and period == days.whole_years(2025, 2027)
+}
+
+// Whether each child has as many ordinary nights left to give back as the proposal moves in all.
+fn has_room(was: Agreement, now: Agreement, proposed: Moves, years: Span, today: Night) -> Bool {
+  was.children.all(child => Home.all.all(gainer => {
+    nights = years.nights()
+    gained = nights.count(it => now.place(child, it).home == gainer)
+      - nights.count(it => was.place(child, it).home == gainer)
+    free = nights.filter(it => it > today and not proposed.has((child.id, it)))
+    gained <= free.count(it => was.place(child, it) == Placement { home: gainer, layer: :pattern })
+  }))
+}
+
+test "nights are offered whenever there are enough, from as few years as will do" (
+  sample: Sample,
+  offset: Offset,
+  has_one_home: Bool,
+) {
+  set_time_limit(2m)
+  var plan = sample.plan()
+  if has_one_home {
+    plan.agreement.children[2].pattern.cycle = List.filled(7, Home.a)
+  }
+
+  (was, proposed, today) = (plan.agreement, proposed_in(plan), night_at(offset))
+  advice = advise(was, proposed, today)
+  if advice is :none_needed { return }
+
+  years = proposed.keys().map(key => days.year_of(key.1)).sorted()
+  (first, last) = (years[0], years[years.size - 1])
+  now = once_agreed(plan, proposed)
+  choices = days.between(last, max(last, days.year_of(today)) + 1)
+    .nights()
+    .map(until => days.whole_years(first, until))
+  shortest = choices.first_where(it => has_room(was, now, proposed, it, today))
+  expect (advice is :none_found) == (shortest is none)
+  :options(period, found) = advice else return
+  expect period == shortest
+
+  // Each one shows just the nights that it adds, and what the whole proposal would then come to.
+  for suggestion in found {
+    var shown = copy proposed
+    for block in suggestion.added {
+      for child in was.children.filter(it => block.children.has(it.name)) {
+        for night in block.span.nights() {
+          expect not shown.has((child.id, night))
+          shown[(child.id, night)] = block.to
+        }
+      }
+    }
+
+    expect shown == suggestion.moves
+    expect review.of(was, shown)?.impact == suggestion.impact
+    expect advise(was, shown, today) == :none_needed
+  }
 }
