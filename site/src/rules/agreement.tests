@@ -47,3 +47,9 @@ test "school is open on weekdays that no break closes" {
     == [1, 3, 4, 5]
   expect not agreement.is_school_day(Child { ..mia, goes_to_school: false }, march(1))
 }
+
+test "one child's day off leaves a sibling at school" {
+  var agreement = family()
+  agreement.holidays.push(Holiday { ..march_holiday("Trip", 2, 1, :as_usual), only: 2 })
+  expect agreement.children.map(it => agreement.is_school_day(it, march(2))) == [true, false]
+}

@@ -38,3 +38,14 @@ test "a break can begin after school" {
   closed = List.filled_by(7, i => holiday.closes_school(1, day_of(2026, 12, 28) + i))
   expect closed == [false, false, true, true, true, true, false]
 }
+
+test "the parts that are shown for a year are the nights that the holiday gives" (
+  timing: Timing,
+  sharing: Sharing,
+  year: days.Year,
+) {
+  holiday = Holiday { name: "Break", timing: Timing { ..timing, exceptions: Map() }, sharing }
+  shown = holiday.parts(year).flat_map(((home, span)) => span.nights().map(night => (night, home)))
+  nights = holiday.timing.span_in(year)?.nights() else []
+  expect shown == nights.map(night => (night, holiday.home(1, night)))
+}

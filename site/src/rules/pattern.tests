@@ -38,3 +38,15 @@ test "a pattern of three weeks starts a week later, and not a week earlier" {
   pattern = Pattern { start: monday, cycle: List.filled(21, Home.a) }.with_night_switched(0)
   expect [0, 7, 14].map(n => pattern.a_week_later().home(monday + n)) == [:a, :b, :a]
 }
+
+test "a new length keeps the nights that both lengths have" (pattern: Pattern) {
+  changed = pattern.with_weeks(each(1..=max_weeks))
+  shared = min(changed.cycle.size, pattern.cycle.size)
+  expect changed.start == pattern.start and changed.cycle[..shared] == pattern.cycle[..shared]
+}
+
+test "patterns are the same only if they never differ" {
+  weekly = Pattern { start: days.day_of(2027, 1, 4), cycle: Preset.every_weekend.cycle() }
+  expect weekly.is_same_as(weekly.with_weeks(6))
+  expect not weekly.is_same_as(weekly.with_weeks(6).with_night_switched(each(0..42)))
+}

@@ -118,6 +118,29 @@ fn has_room(was: Agreement, now: Agreement, proposed: Moves, years: Span, today:
   }))
 }
 
+// Whether a suggestion is what its label says, and no other keeps the siblings together more.
+fn keeps_its_aim(
+  chosen: Suggestion,
+  all: [Suggestion],
+  was: Agreement,
+  now: Agreement,
+  years: Span,
+) -> Bool {
+  effect = chosen.impact
+  if all.any(it => it.impact.parted.size < effect.parted.size) { return false }
+  match chosen.aim {
+    :few_handovers => all.all(it => effect.extra_handovers <= it.impact.extra_handovers)
+    :short_absence => all.all(it => effect.longest_stretch() <= it.impact.longest_stretch())
+    :like_for_like => was.children.all(
+      child => weekdays_with_a(was, child, years) == weekdays_with_a(now, child, years)
+    )
+  }
+}
+
+fn weekdays_with_a(agreed: Agreement, child: Child, years: Span) -> List<Int> {
+  years.nights().filter(it => agreed.place(child, it).home == :a).map(it => it % 7).sorted()
+}
+
 test "nights are offered whenever there are enough, from as few years as will do" (
   sample: Sample,
   offset: Offset,
@@ -159,5 +182,15 @@ test "nights are offered whenever there are enough, from as few years as will do
     expect shown == suggestion.moves
     expect review.of(was, shown)?.impact == suggestion.impact
     expect advise(was, shown, today) == :none_needed
+    expect keeps_its_aim(suggestion, found, was, once_agreed(plan, shown), period)
   }
+}
+
+test "a whole season can be made up, if the year has just enough nights left" {
+  // Alex has 91 nights from 1 January to 27 June, and Sam has 91 after 2 July.
+  proposed = moves_of([1, 2], days.day_of(2027, 1, 1), days.day_of(2027, 6, 27), :b)
+  expect advise(family(), proposed, days.day_of(2027, 7, 2)) is :options(period, _)
+    and period == days.whole_year(2027)
+  expect advise(family(), proposed, days.day_of(2027, 7, 3)) is :options(period, _)
+    and period == days.whole_years(2027, 2028)
 }

@@ -26,3 +26,11 @@ test "siblings are apart when any of them is in the other home" {
   expect nights_apart(timelines[1..], in_march(1, 31)) == []
   expect nights_apart([], in_march(1, 31)) == []
 }
+
+test "a stretch is followed for 130 nights beyond either end of the year" {
+  var agreement = family()
+  agreement.children[0].pattern.cycle = List.filled(7, Home.a)
+  year = days.whole_year(2027)
+  expect around(agreement, year)[0].longest_away(:b, year)
+    == days.between(year.first - 130, year.last + 130)
+}

@@ -41,3 +41,10 @@ test "every night of a holiday is found" (
   for night in span.nights() { expect timing.turn_on(night) == Turn { year, span } }
   expect timing.turn_on(span.first - 1) is none and timing.turn_on(span.last + 1) is none
 }
+
+test "where one year's dates run into the next's, the night belongs to its own year" {
+  var timing = Timing { anchor: :date(1, 2), nights: 3 }
+  timing.exceptions[2027] = days.between(days.day_of(2027, 12, 30), days.day_of(2028, 1, 3))
+  expect [1, 2, 3, 4].map(day => timing.turn_on(days.day_of(2028, 1, day))?.year)
+    == [2027, 2028, 2028, 2028]
+}

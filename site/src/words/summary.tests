@@ -1,5 +1,6 @@
 import ../rules/agreement { Moves }
 import ../rules/fixtures { family, march, march_holiday, moves_of }
+import ../rules/holiday { Holiday }
 import ../rules/pattern { mirrored }
 import ../rules/samples { Sample, proposed_in }
 
@@ -21,6 +22,17 @@ test "a summary gives every effect of a proposal" {
     "Fri 5 Mar: Sam collects Leo",
     "Leo away from Alex for 10 nights, 5–14 Mar",
     "5–7 Mar: in different homes",
+  ]
+}
+
+test "a summary says when a handover is in person, and when siblings are together again" {
+  var agreed = family()
+  agreed.holidays.push(Holiday { ..march_holiday("Camp", 6, 2, :always(:b)), only: 2 })
+  expect all_lines(agreed, moves_of([1], march(6), march(7), :b))[3..] == [
+    "Sat 6 Mar: Mia to Sam, in person",
+    "Mon 8 Mar: Mia to Sam, at school",
+    "Mia away from Alex for 9 nights, 6–14 Mar",
+    "6–7 Mar: no longer apart",
   ]
 }
 
