@@ -1,6 +1,8 @@
 import test_tabs { css }
 import ../helpers { agree, change_unheard, open_family, overnights, ribbon, wedding }
+import ../rules/days
 import ../rules/fixtures { family, march, march_holiday, moves_of }
+import ../rules/pattern { Home }
 import ../rules/plan { Proposal }
 
 with test_tabs
@@ -51,4 +53,25 @@ test "a suggestion isn't added once another tab has made it a holiday" {
   expect ribbon(tab, 11, 22) == "bbbbaaaaAAAb"
   expect tab.texts(css(".make-up .block"))[0] == "Fri 26 – Sun 28 Mar with Alex"
   expect tab.is_visible("The calendar changed in another tab. Please choose again.")
+}
+
+test "the page names the years over which the count is restored" {
+  set_time_limit(2m)
+  tab = open_family(proposals: [wedding()])
+  expect tab.texts(css(".make-up p"))
+    == ["Any one of these restores the count for 2027, and takes nobody's holiday."]
+  eve = days.day_of(2027, 12, 31)
+  later = open_family(proposals: [Proposal { id: 9, moves: moves_of([1], eve, eve + 1, :a) }])
+  expect later.texts(css(".make-up p")) == [
+    "Any one of these restores the count for 2027 to 2028 together, and takes nobody's holiday.",
+  ]
+}
+
+test "the page says when nights are owed and can't be given back" {
+  set_time_limit(2m)
+  var agreed = family()
+  agreed.children[0].pattern.cycle = List.filled(7, Home.a)
+  tab = open_family(agreed, [wedding()])
+  expect tab.texts(css(".make-up p"))
+    == ["There aren't enough ordinary nights to give back, and holidays are never used."]
 }

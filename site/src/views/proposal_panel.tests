@@ -1,5 +1,6 @@
 import test_tabs { css, open_tab }
 import ../helpers { agree, change_unheard, day, open_family, overnights, ribbon, wedding }
+import ../rules/agreement { Swap }
 import ../rules/fixtures { family, march, moves_of }
 
 with test_tabs
@@ -86,4 +87,17 @@ test "nor does a yes cover a change that this tab hasn't heard of yet" {
   tab.click("Yes, it's agreed")
   expect overnights(tab) == "182 183 182 183" and ribbon(tab, 14, 22) == "bAAAAAAAb"
   expect tab.is_visible("The calendar changed in another tab. Please check the proposal again.")
+}
+
+test "Undo and Redo don't erase a swap that another tab has only just agreed" {
+  set_time_limit(2m)
+  step = each("Undo", "Redo")
+  tab = open_family(proposals: [wedding()])
+  tab.click("Discard proposal")
+  if step == "Redo" { tab.click("Undo") }
+  var agreed = family()
+  agreed.swaps.push(Swap { id: 50, title: "", moves: wedding().moves, agreed_on: march(1) })
+  change_unheard(tab, agreed, [])
+  tab.click(step)
+  expect overnights(tab) == "179 186 179 186"
 }

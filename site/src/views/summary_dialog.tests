@@ -44,6 +44,17 @@ test "the summary can be copied into a message" {
     """
 }
 
+test "the sheet that's signed has the same lines as the text that's copied" {
+  set_time_limit(2m)
+  tab = open_family(proposals: [wedding()])
+  tab.click("Add make-up nights: Same days of the week")
+  tab.click("Summary")
+  tab.click("Copy as text")
+  copied = (tab.copied() else panic("nothing was copied")).lines().filter(it => not it.is_empty())
+  expect tab.texts(css(".summary article :is(h2, h3, li), .summary article > p"))
+    == copied.map(it => "{it.strip_prefix("- ") else it}")
+}
+
 test "on paper there's the summary, without its buttons or the calendar" {
   set_time_limit(2m)
   tab = open_family(proposals: [wedding()])
