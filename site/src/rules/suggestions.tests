@@ -2,7 +2,7 @@ import time
 import ./agreement { Placement, Swap }
 import ./fixtures { family, march, march_holiday, moves_of }
 import ./holiday { Sharing }
-import ./pattern { Home, Preset }
+import ./pattern { Home, Preset, mirrored }
 import ./review
 import ./samples { Offset, Sample, night_at, once_agreed, proposed_in }
 
@@ -187,10 +187,16 @@ test "nights are offered whenever there are enough, from as few years as will do
 }
 
 test "a whole season can be made up, if the year has just enough nights left" {
-  // Alex has 91 nights from 1 January to 27 June, and Sam has 91 after 2 July.
-  proposed = moves_of([1, 2], days.day_of(2027, 1, 1), days.day_of(2027, 6, 27), :b)
-  expect advise(family(), proposed, days.day_of(2027, 7, 2)) is :options(period, _)
+  // The other parent has 91 nights from 1 January to 27 June, and `to` has 91 after 2 July.
+  var agreed = family()
+  to = each(Home.b, Home.a)
+  if to == :a {
+    for edit child in agreed.children { child.pattern.cycle = mirrored(child.pattern.cycle) }
+  }
+
+  proposed = moves_of([1, 2], days.day_of(2027, 1, 1), days.day_of(2027, 6, 27), to)
+  expect advise(agreed, proposed, days.day_of(2027, 7, 2)) is :options(period, _)
     and period == days.whole_year(2027)
-  expect advise(family(), proposed, days.day_of(2027, 7, 3)) is :options(period, _)
+  expect advise(agreed, proposed, days.day_of(2027, 7, 3)) is :options(period, _)
     and period == days.whole_years(2027, 2028)
 }
