@@ -141,6 +141,19 @@ pub spec fn undoes_swap(was: Agreement, now: Agreement, gone: Int) -> Bool {
   }
 }
 
+spec fn latest_of(earlier: [Swap], later: [Swap], child: Int, night: Int) -> Home? {
+  if latest_move(later, child, night) is some(home) { return home }
+  latest_move(earlier, child, night)
+}
+
+proof fn later_swaps_win(earlier: [Swap], later: [Swap], child: Int, night: Int) {
+  claim latest_move(earlier + later, child, night) == latest_of(earlier, later, child, night)
+
+  if later.size > 0 {
+    later_swaps_win(earlier, later[..later.size - 1], child, night)
+  }
+}
+
 pub fn Agreement.remove_swap(edit self, at: Int) -> Swap {
   require 0 <= at < @swaps.size
 
@@ -148,6 +161,19 @@ pub fn Agreement.remove_swap(edit self, at: Int) -> Swap {
   claim identical(self, Agreement { ..was, swaps: @swaps }) and identical(result, was.swaps[at])
   claim identical(@swaps[..], was.swaps[..at] + was.swaps[at + 1..])
   claim undoes_swap(was, self, at)
+
+  // The later swaps win as they did, and where none has the night, the earlier ones decide.
+  prove every child in was.children {
+    every night: Night {
+      latest_move(was.swaps[..at] + was.swaps[at + 1..], child.id, night)
+          == latest_of(was.swaps[..at], was.swaps[at + 1..], child.id, night)
+        and latest_move(was.swaps, child.id, night)
+          == latest_of(was.swaps[..at + 1], was.swaps[at + 1..], child.id, night)
+    }
+  } by {
+    later_swaps_win(was.swaps[..at], was.swaps[at + 1..], child.id, night)
+    later_swaps_win(was.swaps[..at + 1], was.swaps[at + 1..], child.id, night)
+  }
 
   @swaps.remove(at)
 }
@@ -192,9 +218,6 @@ fn swaps_without(swaps: [Swap], gone: Int) -> List<Swap> {
   var kept = List<Swap>()
   for at, swap in swaps {
     invariant moves_others_alike(kept, swaps[..at], gone)
-    invariant every id: Int {
-      kept.count(it => it.id == id) <= swaps[..at].count(it => it.id == id)
-    }
 
     var moves = swap.moves
     moves.retain((key, _) => key.0 != gone)

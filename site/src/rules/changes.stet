@@ -184,15 +184,6 @@ pub proof fn impact_lists_the_collections(
   claim lists_the_collections(effect.collections, agreement, moves)
 
   timelines_show_the_moves(timelines, agreement, moves, period)
-  prove every i, child in agreement.children {
-    every day: Int {
-      every by: Home {
-        if takes_to(moves, timelines[i], day, by) {
-          timelines[i].has_school(day) == has_school(agreement, child, day)
-        }
-      }
-    }
-  }
 }
 
 pub proof fn impact_lists_the_handovers(

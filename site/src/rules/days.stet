@@ -36,9 +36,7 @@ pub fn Span.overlaps(self, other: Span) -> Bool { @first <= other.last and other
 
 pub fn Span.nights(self) -> List<Int> {
   claim result.size == @last - @first + 1 and every i, night in result { night == @first + i }
-  claim every night: Int { result.has(night) == @has(night) } by {
-    prove if @has(night) { result[night - @first] == night }
-  }
+  claim every night: Int { result.has(night) == @has(night) }
 
   List.filled_by(@size(), i => @first + i)
 }
@@ -85,10 +83,6 @@ pub const all_years = whole_years(first_year, last_year)
 pub proof fn years_hold_their_days(day: Day, year: time.Year) {
   claim (day < day_of(year, 1, 1)) == (year_of(day) < year)
   claim (day > day_of(year, 12, 31)) == (year_of(day) > year)
-
-  time.date_round_trip_from_day(day)
-  time.epoch_day_is_monotonic(date_of(day), time.Date { year, month: 1, day: 1 })
-  time.epoch_day_is_monotonic(time.Date { year, month: 12, day: 31 }, date_of(day))
 }
 
 pub proof fn years_follow_on(year: time.Year) {
@@ -96,17 +90,8 @@ pub proof fn years_follow_on(year: time.Year) {
   claim if year < 9999 { day_of(year + 1, 1, 1) == day_of(year, 12, 31) + 1 }
 }
 
-proof fn years_are_in_order(early: time.Year, late: time.Year) {
-  claim if early <= late {
-    day_of(early, 1, 1) <= day_of(late, 1, 1) and day_of(early, 12, 31) <= day_of(late, 12, 31)
-  }
-}
-
 pub proof fn nights_have_known_years(night: Night) {
   claim first_year <= year_of(night) <= last_year
-
-  years_hold_their_days(night, first_year)
-  years_hold_their_days(night, last_year)
 }
 
 pub proof fn whole_years_hold_their_nights(first: Year, last: Year) {
@@ -115,34 +100,7 @@ pub proof fn whole_years_hold_their_nights(first: Year, last: Year) {
   spec years = whole_years(first, last)
   claim year_of(years.first) == first and year_of(years.last) == last
   claim all_years.first <= years.first and years.last <= all_years.last
-  claim every night: Night { years.has(night) == (first <= year_of(night) <= last) } by {
-    years_hold_their_days(night, first)
-    years_hold_their_days(night, last)
-  }
-
-  time.epoch_day_round_trip(time.Date { year: first, month: 1, day: 1 })
-  time.epoch_day_round_trip(time.Date { year: last, month: 12, day: 31 })
-}
-
-pub proof fn years_hold_a_span(span: Span) {
-  require Night.of(span.first) is not none and Night.of(span.last) is not none
-
-  spec years = whole_years(year_of(span.first), year_of(span.last))
-  claim years.first <= span.first and span.last <= years.last
-  claim every night: Night {
-    if span.has(night) {
-      years.first <= whole_year(year_of(night)).first
-        and whole_year(year_of(night)).last <= years.last
-    }
-  } by {
-    years_hold_their_days(night, year_of(span.first))
-    years_hold_their_days(night, year_of(span.last))
-    years_are_in_order(year_of(span.first), year_of(night))
-    years_are_in_order(year_of(night), year_of(span.last))
-  }
-
-  years_hold_their_days(span.first, year_of(span.first))
-  years_hold_their_days(span.last, year_of(span.last))
+  claim every night: Night { years.has(night) == (first <= year_of(night) <= last) }
 }
 
 // Western Easter Sunday, by the Gregorian computus as Meeus gives it.

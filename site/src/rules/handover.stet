@@ -83,18 +83,10 @@ fn trips(these: [Timeline], those: [Timeline], period: Span) -> List<(Trip, Text
 
   var found = List<(Trip, Text)>()
   for day in period.first..period.last + 1 {
+    // Every trip on an earlier day has been found.
     invariant has_trips_before(day, found, these, those, period)
 
     for i, timeline in these {
-      invariant has_trips_before(day, found, these, those, period)
-      invariant every done in 0..i {
-        every trip: Trip {
-          if trip.day == day and is_only_in(these, those, done, trip) {
-            found.has((trip, these[done].name))
-          }
-        }
-      }
-
       to = arrival(timeline, day) else continue
       if those.get(i) is some(other) and arrival(other, day) == to { continue }
       found.push((Trip { day, to, is_at_school: timeline.at(day).is_school_day }, timeline.name))

@@ -46,8 +46,6 @@ pub proof fn next_id_is_new(family: Plan) {
   claim if family.has_sound_ids() { family.proposal(family.next_id) is none }
 
   prove if family.has_sound_ids() { family.uses_of(family.next_id) <= 0 }
-
-  count_range(family.proposals, it => it.id == family.next_id)
 }
 
 // Sets the nights of the proposal that has this id, or else starts a new one. Returns its id.

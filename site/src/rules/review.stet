@@ -41,7 +41,6 @@ pub fn of(agreement: Agreement, moves: Moves) -> Review? {
   extent = try impact.extent(moves)
   period = days.whole_years(days.year_of(extent.first), days.year_of(extent.last))
   timelines = timeline.around(agreement, period)
-  proof days.years_hold_a_span(extent)
   effect = Impact(timelines, moves)
   proof changes.blocks_list_the_nights(effect.blocks, timelines, agreement, moves, period)
   proof changes.impact_lists_the_handovers(effect, timelines, agreement, moves, period)

@@ -87,7 +87,6 @@ pub fn advise(agreement: Agreement, proposed: Moves, today: Night) -> Advice {
   (first, last) = (days.year_of(extent.first), days.year_of(extent.last))
   latest = max(last, days.year_of(today))
   proof days.nights_have_known_years(today)
-  proof days.nights_have_known_years(extent.last)
   for until in [last, latest, min(latest + 1, days.last_year)] {
     period = days.whole_years(first, until)
     proof years_from_extent(agreement, proposed, extent, until)
@@ -108,10 +107,6 @@ proof fn years_from_extent(agreement: Agreement, proposed: Moves, extent: Span, 
   claim all_are_even(agreement, proposed, years)
     == all_are_even(agreement, proposed, days.all_years)
 
-  days.nights_have_known_years(extent.first)
-  days.years_hold_their_days(extent.first, first)
-  days.years_hold_their_days(extent.last, first)
-  days.years_hold_their_days(extent.last, until)
   days.whole_years_hold_their_nights(first, until)
   prove every child in agreement.children {
     is_even(agreement, proposed, child, years)

@@ -58,11 +58,9 @@ proof fn stays_near_its_year(timing: Timing, year: days.Year, night: days.Day) {
     year - 1 <= days.year_of(night) <= year + 1
   }
 
-  days.years_hold_their_days(night, year - 1)
   days.years_hold_their_days(night, year + 1)
   days.years_follow_on(year - 1)
   days.years_follow_on(year)
-  days.years_follow_on(year + 1)
 }
 
 // One year's turn of a holiday. A winter break that runs into January still has December's year.
