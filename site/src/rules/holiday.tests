@@ -1,4 +1,5 @@
 import ./days { day_of }
+import ./timing { Anchor, Length, Offset }
 
 fn winter_break(sharing: Sharing) -> Holiday {
   Holiday { name: "Winter break", timing: Timing { anchor: :date(12, 29), nights: 5 }, sharing }
@@ -40,11 +41,13 @@ test "a break can begin after school" {
 }
 
 test "the parts that are shown for a year are the nights that the holiday gives" (
-  timing: Timing,
+  anchor: Anchor,
+  offset: Offset,
+  length: Length,
   sharing: Sharing,
   year: days.Year,
 ) {
-  holiday = Holiday { name: "Break", timing: Timing { ..timing, exceptions: Map() }, sharing }
+  holiday = Holiday { name: "Break", timing: Timing { anchor, offset, nights: length }, sharing }
   shown = holiday.parts(year).flat_map(((home, span)) => span.nights().map(night => (night, home)))
   nights = holiday.timing.span_in(year)?.nights() else []
   expect shown == nights.map(night => (night, holiday.home(1, night)))

@@ -41,70 +41,6 @@ pub fn extent(moves: Moves) -> Span? {
   Span { first: try nights.min(), last: try nights.max() }
 }
 
-// Whether the timeline has this night, and the moves would take the child to this home instead.
-pub spec fn takes_to(moves: Moves, timeline: Timeline, night: Int, to: Home) -> Bool {
-  timeline.is_at(to.other(), night) and moved_to(moves, timeline.child, night) == to
-}
-
-// Whether a child would go to this home on this day, if the moves were agreed.
-spec fn arrives_after(moves: Moves, timeline: Timeline, day: Int, to: Home) -> Bool {
-  ends_at(moves, timeline, day - 1, to.other()) and ends_at(moves, timeline, day, to)
-}
-
-spec fn ends_at(moves: Moves, timeline: Timeline, night: Int, home: Home) -> Bool {
-  takes_to(moves, timeline, night, home)
-    or (timeline.is_at(home, night) and not takes_to(moves, timeline, night, home.other()))
-}
-
-// Whether the moves would create this trip for a child, or else remove it.
-pub spec fn changes_trip(moves: Moves, timeline: Timeline, trip: Trip, is_new: Bool) -> Bool {
-  timeline.has_school(trip.day) == trip.is_at_school
-    and arrives_after(moves, timeline, trip.day, trip.to) == is_new
-    and arrives(timeline, trip.day, trip.to) != is_new
-}
-
-pub spec fn has_the_trips(
-  handovers: [Handover],
-  are_new: Bool,
-  before: [Timeline],
-  moves: Moves,
-) -> Bool {
-  (every it in handovers { not it.children.is_empty() }) and every name: Text {
-    every trip: Trip {
-      has_trip(handovers, name, trip) == any child in before {
-        child.name == name and changes_trip(moves, child, trip, are_new)
-      }
-    }
-  }
-}
-
-pub spec fn has_the_nights(blocks: [Block], before: [Timeline], moves: Moves) -> Bool {
-  (every block in blocks { not block.children.is_empty() }) and every name: Text {
-    every night: Int {
-      every to: Home {
-        has_night(blocks, name, night, to)
-          == any child in before { child.name == name and takes_to(moves, child, night, to) }
-      }
-    }
-  }
-}
-
-pub spec fn has_the_collections(
-  collections: [Collection],
-  before: [Timeline],
-  moves: Moves,
-) -> Bool {
-  every name: Text {
-    every day: Int {
-      every by: Home {
-        has_collection(collections, name, day, by) == any child in before {
-          child.name == name and child.has_school(day) and takes_to(moves, child, day, by)
-        }
-      }
-    }
-  }
-}
-
 // The timelines have to reach at least a night past the moves on each side.
 pub fn Impact.new(before: [Timeline], moves: Moves) -> Impact {
   claim has_the_nights(result.blocks, before, moves)
@@ -306,4 +242,70 @@ fn longer_stretches(before: [Timeline], after: [Timeline]) -> List<Stretch> {
   groups
     .map((key, children) => Stretch { from: key.0, span: key.1, children })
     .sorted_by(it => it.span.first)
+}
+
+// The rest says what the claims on `Impact.new` mean. changes.stet restates them for an agreement.
+
+// Whether the timeline has this night, and the moves would take the child to this home instead.
+pub spec fn takes_to(moves: Moves, timeline: Timeline, night: Int, to: Home) -> Bool {
+  timeline.is_at(to.other(), night) and moved_to(moves, timeline.child, night) == to
+}
+
+// Whether a child would go to this home on this day, if the moves were agreed.
+spec fn arrives_after(moves: Moves, timeline: Timeline, day: Int, to: Home) -> Bool {
+  ends_at(moves, timeline, day - 1, to.other()) and ends_at(moves, timeline, day, to)
+}
+
+spec fn ends_at(moves: Moves, timeline: Timeline, night: Int, home: Home) -> Bool {
+  takes_to(moves, timeline, night, home)
+    or (timeline.is_at(home, night) and not takes_to(moves, timeline, night, home.other()))
+}
+
+// Whether the moves would create this trip for a child, or else remove it.
+pub spec fn changes_trip(moves: Moves, timeline: Timeline, trip: Trip, is_new: Bool) -> Bool {
+  timeline.has_school(trip.day) == trip.is_at_school
+    and arrives_after(moves, timeline, trip.day, trip.to) == is_new
+    and arrives(timeline, trip.day, trip.to) != is_new
+}
+
+pub spec fn has_the_trips(
+  handovers: [Handover],
+  are_new: Bool,
+  before: [Timeline],
+  moves: Moves,
+) -> Bool {
+  (every it in handovers { not it.children.is_empty() }) and every name: Text {
+    every trip: Trip {
+      has_trip(handovers, name, trip) == any child in before {
+        child.name == name and changes_trip(moves, child, trip, are_new)
+      }
+    }
+  }
+}
+
+pub spec fn has_the_nights(blocks: [Block], before: [Timeline], moves: Moves) -> Bool {
+  (every block in blocks { not block.children.is_empty() }) and every name: Text {
+    every night: Int {
+      every to: Home {
+        has_night(blocks, name, night, to)
+          == any child in before { child.name == name and takes_to(moves, child, night, to) }
+      }
+    }
+  }
+}
+
+pub spec fn has_the_collections(
+  collections: [Collection],
+  before: [Timeline],
+  moves: Moves,
+) -> Bool {
+  every name: Text {
+    every day: Int {
+      every by: Home {
+        has_collection(collections, name, day, by) == any child in before {
+          child.name == name and child.has_school(day) and takes_to(moves, child, day, by)
+        }
+      }
+    }
+  }
 }
