@@ -26,20 +26,71 @@ parts match, and otherwise asks before it replaces anything. The two copies aren
 
 ## The rules, and what's proved
 
-| Rule | What's proved | Where |
-|-|-|-|
-| Each child has exactly one home each night | Every child gets one home for every date, and no night is counted for both parents or for neither. | `agreement`, `timeline` |
-| Holidays override the pattern without shifting it | The latest agreed swap wins, then the highest holiday that gives the night to a parent. Any other night follows the pattern, which repeats by date alone. The turns of an alternating holiday go to different parents in consecutive years. | `agreement`, `pattern`, `holiday` |
-| A proposal changes nothing until it's agreed | Making, changing, renaming, importing or discarding a proposal leaves the agreement as it was. Agreeing puts each proposed night where it was proposed, and moves no other. | `plan`, `stroke`, `exchange` |
-| Make-up nights restore the count, and take nobody's holiday | Each suggestion gives every child their earlier count with each parent, over the years that it names. It keeps the proposed nights, and adds only nights after today that no holiday or agreed swap has decided for that child. | `make_up`, `suggestions` |
+The names in brackets are files in site/src/rules.
 
-Those files are in site/src/rules. Finding a night's home is proved never to panic. The other claims
-hold whenever their code returns.
+**Each child has exactly one home each night.** Every child gets one home for every date, and no
+night is counted for both parents or for neither. (`agreement`, `timeline`, `tally`)
 
-**Only tested:** the dates on which a holiday falls, and which year's turn a night belongs to; that
-make-up nights are found when there are some, and which are offered; handovers, school collections,
-stretches away and nights apart; the summary's words; links and files; and all that the page draws,
-and does when it's used.
+**Holidays override the pattern without shifting it.** (`agreement`, `pattern`, `holiday`, `timing`,
+`setup`)
+
+- The latest agreed swap wins, then the highest holiday that gives the night to a parent. Any other
+  night follows the pattern, which repeats by date alone.
+- Every night among a holiday's dates is found. Working out those dates is only tested, and so is
+  which year's turn wins if two overlap.
+- An alternating holiday changes hands each year. A split one gives its first half, with any odd
+  night, to one parent and the rest to the other, and they change places each year.
+- One child's holiday moves none of a sibling's nights. Saving or removing a holiday moves no night
+  outside its old and new dates. Removing a child leaves the others' nights, agreed and proposed.
+
+**A proposal changes nothing until it's agreed.** (`plan`, `stroke`, `exchange`, `edits`, `promises`,
+and site/src/app.stet)
+
+- Making, changing, renaming, importing or discarding a proposal leaves the agreement and the other
+  proposals as they were. A drag changes just the nights that it crosses, for the chosen children.
+- Agreeing puts each proposed night where it was proposed, and moves no other. It does nothing if
+  the calendar is no longer the one that the parents were asked about.
+- Reopening a swap puts the nights that it decided back where they were before it, and moves no
+  other. Agreeing and then reopening leaves the agreement as it was.
+- On the page, no handler can add a swap unless a question has been answered with yes, and none can
+  save the plan except in the ways that app.stet lists. Work on proposals can't change what's
+  agreed, and work on names, patterns and holidays can't change a swap or a proposal. This covers
+  handlers that are added later. What the question says is only tested.
+- Two things bring in a whole plan, swaps and all: Undo and Redo, and opening a link or a file. That
+  the first only goes back to what was there, and that the second asks, is only tested.
+- No edit gives two things the same id. A saved plan, a link or a file is checked for that, and for
+  its dates, each time that it's read, and is refused if it fails.
+
+**Make-up nights restore the count, and take nobody's holiday.** (`suggestions`, `make_up`,
+`promises`)
+
+- The years that a suggestion names are whole ones. They begin with the proposal's first, and hold
+  every proposed night and every make-up night.
+- Adding a suggestion and then agreeing to it leaves each child's agreed count with each parent, over
+  those years, as it was. It keeps the proposed nights, and moves only other nights that are after
+  today and that no holiday or agreed swap has decided for that child.
+- "None needed" is the answer just when no child's count would change, taking all years together.
+- It's only tested that nights are found whenever there are enough, that no more years are used than
+  are needed, and that a suggestion's label and the dates that it shows are right.
+
+**The summary lists just what agreeing would change.** (`review`, `changes`, `promises`)
+
+- Its nights, school collections, new handovers and dropped handovers are all of those that would
+  change, and no others. Each child has the right counts, before and after, for each year that the
+  proposal touches. There's no summary just when no night would change.
+- The proof stops at those lists, and goes by children's names. The page refuses a name that's
+  taken, though a file that was edited by hand could repeat one.
+- It's only tested that each item comes once and in order, and that the sentences say what the lists
+  hold. So are the holidays affected, the longer stretches and the changes for siblings, and which
+  days are school days.
+
+Finding a night's home is proved never to panic. The other claims hold whenever their code returns,
+and those about the page rest on Stet's experimental model of one.
+
+**Also only tested:** the year's stretches away and nights apart; the pattern editor and the holiday
+form; links and files; that each control passes the right values to these rules; and all that the
+page draws. Generated families are used to compare summaries, suggestions and days with a plain look
+at the calendar before and after agreeing.
 
 ## Where the brief was silent
 
@@ -52,12 +103,16 @@ and does when it's used.
 - A holiday that runs over New Year keeps one turn throughout. A split one gives its odd night to
   the first half. The ready-made holidays have typical US dates, so check them against your own.
 - A stretch that crosses New Year counts in full, up to 130 nights beyond the year.
+- **Reopen** changes what's agreed without asking, and Undo reverses it.
+- If another tab has changed the calendar meanwhile, **Mark as agreed** and adding make-up nights do
+  nothing, and say so.
 - A pattern applies to every year from 2000 to 2099, so changing it changes past counts too.
 
 ## The code
 
 In site/src, `rules` has the plain functions and their claims, `words` turns their answers into
-sentences, `state` has the vars, and `views` draws them. Tests sit beside what they test.
+sentences, `state` has the vars, and `views` draws them. Tests sit beside what they test. In `rules`,
+`tally`, `changes` and `promises` are only for proofs.
 
 It uses Stet's look, icons, tabs, dialogs, menus, toasts, tooltips, shortcuts, floating panel, file
 button, undo, data table, and sortable list with its dragging. It leaves these parts:
