@@ -23,6 +23,16 @@ test "a drag over both homes moves nights one way, and another takes them back" 
   expect ribbon(tab, 5, 17) == "aAAbbbbbbbaaa"
 }
 
+test "dragging over both homes again takes the swap back, from either end" {
+  set_time_limit(2m)
+  (from, until) = each((5, 10), (10, 5))
+  tab = open_family()
+  tab.drag(day(5), day(10))
+  expect ribbon(tab, 4, 11) == "aAAAbbbb"
+  tab.drag(day(from), day(until))
+  expect ribbon(tab, 4, 11) == "aaaabbbb" and tab.is_visible("Try a swap")
+}
+
 test "a drag can be for one child" {
   set_time_limit(2m)
   tab = open_family()
