@@ -11,7 +11,7 @@ import ./timing { Timing }
 
 pub type Offset = Int where 0 <= it < 42
 type Few = Int where 1 <= it <= 12
-type Who = Int where 1 <= it <= 3
+pub type Who = Int where 1 <= it <= 3
 
 // Offset 0 is 21 December 2027, and the last few wrap round to the days before it.
 pub fn night_at(offset: Offset) -> Int { days.day_of(2027, 12, 11) + (offset + 10) % 42 }

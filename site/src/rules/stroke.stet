@@ -6,6 +6,20 @@ import ./plan { Plan }
 
 pub data Stroke { children: List<Int>, span: Span, to: Home }
 
+// A drag sends all its nights to the home that its first night isn't in. It's for all the children,
+// unless there's `only` one.
+pub fn Stroke.of_drag(
+  agreement: Agreement,
+  moves: Moves,
+  only: Int?,
+  from: Night,
+  until: Night,
+) -> Stroke {
+  children = agreement.children.filter(it => only is none or it.id == only)
+  home = moves.get((children[0].id, from)) else agreement.place(children[0], from).home
+  Stroke { children: children.map(it => it.id), span: days.between(from, until), to: home.other() }
+}
+
 // What a proposal should hold for a night that the stroke has crossed.
 spec fn wanted(stroke: Stroke, agreement: Agreement, child: Child, night: Night) -> Home? {
   if agreement.place(child, night).home == stroke.to { none } else { stroke.to }

@@ -43,11 +43,8 @@ fn suggested(aim: Aim?) -> Moves? {
   options.first_where(it => it.aim == wanted)?.moves
 }
 
-// A drag sends all its nights to the home that its first night isn't in.
 pub fn stroke_between(from: Night, until: Night) -> Stroke {
-  children = saved.agreement.children.filter(it => @only_child is none or it.id == @only_child)
-  home = @moves.get((children[0].id, from)) else saved.agreement.place(children[0], from).home
-  Stroke { children: children.map(it => it.id), span: days.between(from, until), to: home.other() }
+  Stroke.of_drag(saved.agreement, @moves, @only_child, from, until)
 }
 
 pub fn choose_child(id: Int?) { @chosen_child = id }
