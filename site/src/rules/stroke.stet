@@ -4,10 +4,12 @@ import ./days { Night, Span }
 import ./pattern { Home }
 import ./plan { Plan }
 
-pub data Stroke { children: List<Int>, span: Span, to: Home }
+// A stroke with no `to` takes its nights out of the proposal.
+pub data Stroke { children: List<Int>, span: Span, to: Home? }
 
-// A drag sends all its nights to the home that its first night isn't in. It's for all the children,
-// unless there's `only` one.
+// A drag sends all its nights to the home that its first night isn't in. It takes them back instead
+// if it begins on a proposed change, or crosses one and has every night at one home already.
+// It's for all the children, unless there's `only` one.
 pub fn Stroke.of_drag(
   agreement: Agreement,
   moves: Moves,
@@ -16,9 +18,24 @@ pub fn Stroke.of_drag(
   until: Night,
 ) -> Stroke {
   children = agreement.children.filter(it => only is none or it.id == only)
-  home = moves.get((children[0].id, from)) else agreement.place(children[0], from).home
-  Stroke { children: children.map(it => it.id), span: days.between(from, until), to: home.other() }
+  span = days.between(from, until)
+  crossed = children.flat_map(child => span.nights().map(it => Homes(agreement, moves, child, it)))
+  start = Homes(agreement, moves, children[0], from)
+  is_taking_back = start.is_change()
+    or (crossed.any(it => it.is_change()) and crossed.all(it => it.proposed == start.proposed))
+  to: Home? = if is_taking_back { none } else { start.agreed.other() }
+  Stroke { children: children.map(it => it.id), span, to }
 }
+
+// Where a child sleeps on a night, and where they would with the proposal.
+data Homes { agreed: Home, proposed: Home }
+
+fn Homes.new(agreement: Agreement, moves: Moves, child: Child, night: Night) -> Homes {
+  agreed = agreement.place(child, night).home
+  Homes { agreed, proposed: moves.get((child.id, night)) else agreed }
+}
+
+fn Homes.is_change(self) -> Bool { @proposed != @agreed }
 
 // What a proposal should hold for a night that the stroke has crossed.
 spec fn wanted(stroke: Stroke, agreement: Agreement, child: Child, night: Night) -> Home? {
@@ -46,7 +63,7 @@ spec fn is_painted(
   }
 }
 
-// A night that's dragged back to its agreed home leaves the proposal.
+// A night that's taken back, or sent to its agreed home, leaves the proposal.
 pub fn Stroke.apply(self, agreement: Agreement, moves: Moves) -> Moves {
   claim is_painted(self, agreement, agreement.children, moves, result)
 
@@ -87,10 +104,10 @@ fn Stroke.paint(self, agreement: Agreement, child: Child, edit moves: Moves) {
     invariant is_painted_until(day, self, agreement, child, old moves, moves)
 
     night = Night(day)
-    if agreement.place(child, night).home == @to {
-      _ = moves.swap_remove((child.id, night))
+    if @to is some(home) and home != agreement.place(child, night).home {
+      moves[(child.id, night)] = home
     } else {
-      moves[(child.id, night)] = @to
+      _ = moves.swap_remove((child.id, night))
     }
   }
 }

@@ -23,6 +23,8 @@
   pointer-events: none;
 }
 
+.drag-count.taking-back { background: var(--foreground); color: var(--background); }
+
 .by-touch { display: none; }
 
 @media (pointer: coarse) {

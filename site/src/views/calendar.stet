@@ -85,9 +85,14 @@ pub view Calendar() {
       <DayCard key={night} night={night} on.close={@chosen = none}/>
     }
     if proposing.stroke is some(stroke) {
-      <p class="drag-count home-{stroke.to.name}" role="status">
-        "{dates.nights(stroke.span.size())} with {saved.parents.name(stroke.to)}"
-      </p>
+      nights = dates.nights(stroke.span.size())
+      if stroke.to is some(home) {
+        <p class="drag-count home-{home.name}" role="status">
+          "{nights} with {saved.parents.name(home)}"
+        </p>
+      } else {
+        <p class="drag-count taking-back" role="status">"Take back {nights}"</p>
+      }
     }
   </div>
 }

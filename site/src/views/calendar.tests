@@ -1,5 +1,5 @@
 import test_tabs { css, open_tab, wait }
-import ../helpers { day, open_family, ribbon }
+import ../helpers { day, open_family, ribbon, wedding }
 
 with test_tabs
 
@@ -31,6 +31,15 @@ test "dragging over both homes again takes the swap back, from either end" {
   expect ribbon(tab, 4, 11) == "aAAAbbbb"
   tab.drag(day(from), day(until))
   expect ribbon(tab, 4, 11) == "aaaabbbb" and tab.is_visible("Try a swap")
+}
+
+test "a drag says when it's taking nights back" {
+  set_time_limit(2m)
+  tab = open_family(proposals: [wedding()])
+  tab.hover(day(20))
+  tab.pointer_down()
+  tab.point_at(day(23), 10.0, 10.0)
+  expect tab.is_visible("Take back 4 nights") and ribbon(tab, 18, 24) == "aAaabbb"
 }
 
 test "a drag can be for one child" {

@@ -53,7 +53,7 @@ view SwapForm(night: Night, on.done) {
   live last = min(night + (@nights else 1) - 1, days.whole_year(days.last_year).last)
   live stroke = proposing.stroke_between(night, @last)
   live children = saved.agreement.children.filter(it => @stroke.children.has(it.id))
-  live is_taking_back = @children.all(it => saved.agreement.place(it, night).home == @stroke.to)
+  live aim = @stroke.to.map(home => "with {saved.parents.name(home)}") else "to take back"
 
   fn submit() {
     proposing.add(copy @stroke)
@@ -62,11 +62,11 @@ view SwapForm(night: Night, on.done) {
 
   <form on.submit={submit()}>
     <label>
-      "Nights with {saved.parents.name(@stroke.to)} for {phrases.listed(@children.map(it => it.name))}, from this one"
+      "Nights {@aim} for {phrases.listed(@children.map(it => it.name))}, from this one"
       <input id="swap-nights" inputmode="numeric" required value={edit @nights}/>
     </label>
     <button class="primary" autofocus>
-      if @is_taking_back and @nights == 1 { "Take back" } else { "Propose" }
+      if @stroke.to is none { "Take back" } else { "Propose" }
     </button>
   </form>
 }

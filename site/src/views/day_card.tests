@@ -53,6 +53,15 @@ test "one night of a proposal can be taken back" {
   expect ribbon(tab, 18, 22) == "aAAab"
 }
 
+test "nights in both homes can be taken back with the keys" {
+  set_time_limit(2m)
+  tab = open_family(proposals: [wedding()])
+  tab.press_in(day(20), "enter")
+  tab.type("Nights to take back for Mia and Leo, from this one", "12")
+  tab.click("Take back")
+  expect ribbon(tab, 18, 30) == "aAaabbbbbbbaa"
+}
+
 test "a drag within one night proposes it, and doesn't open its card" {
   set_time_limit(2m)
   tab = open_family()
