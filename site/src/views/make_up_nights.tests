@@ -1,8 +1,8 @@
 import test_tabs { css }
-import ../helpers { agree, change_unheard, open_family, overnights, ribbon, wedding }
+import ../helpers { agree, change_unheard, day, open_family, overnights, ribbon, wedding }
 import ../rules/days
 import ../rules/fixtures { family, march, march_holiday, moves_of }
-import ../rules/pattern { Home }
+import ../rules/pattern { Home, Preset }
 import ../rules/plan { Proposal }
 
 with test_tabs
@@ -16,6 +16,19 @@ test "make-up nights join the proposal, and restore the count once it's agreed" 
   expect ribbon(tab, 11, 22) == "bBBBaaaaAAAb" and tab.has_text(css(".make-up"), "None needed")
   agree(tab)
   expect ribbon(tab, 11, 22) == "baaaaaaabbbb" and overnights(tab) == "182 183 182 183"
+}
+
+// Sam has the Wednesday and the Thursday of that week already.
+test "a week away isn't made up with nights from the middle of it" {
+  set_time_limit(2m)
+  var agreed = family()
+  for edit child in agreed.children { child.pattern.cycle = Preset.two_two_three.cycle() }
+  tab = open_family(agreed)
+  tab.drag(day(15), day(21))
+  expect ribbon(tab, 15, 21) == "AAbbAAA"
+  tab.click("Add make-up nights: Short time away")
+  agree(tab)
+  expect ribbon(tab, 15, 21) == "bbbbbbb"
 }
 
 test "a holiday weekend isn't offered" {
