@@ -4,6 +4,7 @@ import ./agreement { Agreement, Child, Moves }
 import ./days { Night, Span }
 import ./pattern { Home }
 import ./plan { Plan }
+import ./stroke { Stroke }
 import ./suggestions
 import ./tally { nights_with, sleeps_at }
 
@@ -72,6 +73,38 @@ spec fn moves_fairly(
         and every holiday in was.holidays { holiday.home(child.id, night) is none }
     }
   }
+}
+
+// Whichever suggestion is added to it, a stay that was dragged is agreed whole. That includes the
+// nights that were at that home already.
+pub fn making_up_leaves_the_stay_whole(
+  family: Plan,
+  id: Int,
+  drag: Stroke,
+  today: Night,
+  choice: Int,
+) -> ProofOnly<Bool> {
+  claim result
+
+  was = family.agreement
+  to = drag.to else return proof_only(true)
+  earlier = family.proposals.first_where(it => it.id == id)?.moves else return proof_only(true)
+  :options(_, options) =
+    suggestions.advise(was, drag.apply(was, earlier), today) else return proof_only(true)
+  moves = options.get(choice)?.moves else return proof_only(true)
+
+  var changed = copy family
+  _ = changed.propose(id, moves)
+  changed.agree(id, today)
+  proof_only(
+    every child in was.children {
+      every night: Night {
+        if drag.children.has(child.id) and drag.span.has(night) {
+          changed.agreement.place(child, night).home == to
+        }
+      }
+    }
+  )
 }
 
 // A summary's claims say where each child would sleep. Once it's agreed, that's where they do, and
