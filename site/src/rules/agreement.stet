@@ -95,8 +95,9 @@ pub fn Agreement.place(self, child: Child, night: days.Day) -> Placement {
   Placement { home: child.pattern.home(night), layer: :pattern }
 }
 
-// A move can come to change nothing, as when another proposal for that night is agreed first.
-fn Agreement.is_change(self, child: Int, night: Night, home: Home) -> Bool {
+// A move may change nothing, as when the night is at that home already, or another proposal for it
+// is agreed first.
+pub fn Agreement.is_change(self, child: Int, night: Night, home: Home) -> Bool {
   @children.any(it => it.id == child and @place(it, night).home != home)
 }
 

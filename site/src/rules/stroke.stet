@@ -37,59 +37,59 @@ fn Homes.new(agreement: Agreement, moves: Moves, child: Child, night: Night) -> 
 
 fn Homes.is_change(self) -> Bool { @proposed != @agreed }
 
-// What a proposal should hold for a night that the stroke has crossed.
-spec fn wanted(stroke: Stroke, agreement: Agreement, child: Child, night: Night) -> Home? {
-  if agreement.place(child, night).home == stroke.to { none } else { stroke.to }
+spec fn crosses(stroke: Stroke, among: [Child], id: Int, night: Int) -> Bool {
+  stroke.span.has(night) and stroke.children.has(id) and among.any(it => it.id == id)
 }
 
-// Whether the stroke has changed just the nights that it crosses, for just its own children.
-spec fn is_painted(
-  stroke: Stroke,
-  agreement: Agreement,
-  among: [Child],
-  was: Moves,
-  now: Moves,
-) -> Bool {
+// Whether the stroke has set just the nights that it crosses, for just its own children. Taking
+// some back may also let go of others that would have changed nothing.
+spec fn is_painted(stroke: Stroke, agreement: Agreement, was: Moves, now: Moves) -> Bool {
   every id: Int {
     every night: Night {
-      if stroke.span.has(night) and stroke.children.has(id) and among.any(it => it.id == id) {
-        any child in among {
-          child.id == id and now.get((id, night)) == wanted(stroke, agreement, child, night)
-        }
+      if crosses(stroke, agreement.children, id, night) {
+        now.get((id, night)) == stroke.to
       } else {
         now.get((id, night)) == was.get((id, night))
+          or (stroke.to is none
+            and not now.has((id, night))
+            and was.get((id, night)) is some(home)
+            and not agreement.is_change(id, night, home))
       }
     }
   }
 }
 
-// A night that's taken back, or sent to its agreed home, leaves the proposal.
+// The proposal holds even the nights that are at that home already, since they're part of the stay
+// that's asked for, and so aren't free to be make-up nights.
 pub fn Stroke.apply(self, agreement: Agreement, moves: Moves) -> Moves {
-  claim is_painted(self, agreement, agreement.children, moves, result)
+  claim is_painted(self, agreement, moves, result)
 
   var painted = moves
   for at, child in agreement.children {
-    invariant is_painted(self, agreement, agreement.children[..at], moves, painted)
+    invariant every id: Int {
+      every night: Night {
+        painted.get((id, night))
+          == if crosses(self, agreement.children[..at], id, night) {
+            @to
+          } else {
+            moves.get((id, night))
+          }
+      }
+    }
 
-    if @children.has(child.id) { @paint(agreement, child, edit painted) }
+    if @children.has(child.id) { @paint(child.id, edit painted) }
   }
 
+  if @to is none { drop_idle_stays(agreement, edit painted) }
   painted
 }
 
-// The same for one child, and for the stroke's nights before `end`.
-spec fn is_painted_until(
-  end: Int,
-  stroke: Stroke,
-  agreement: Agreement,
-  child: Child,
-  was: Moves,
-  now: Moves,
-) -> Bool {
+// Whether the stroke has set one child's nights before `end`, and no others.
+spec fn is_painted_until(end: Int, stroke: Stroke, child: Int, was: Moves, now: Moves) -> Bool {
   every id: Int {
     every night: Night {
-      if id == child.id and stroke.span.first <= night < end {
-        now.get((id, night)) == wanted(stroke, agreement, child, night)
+      if id == child and stroke.span.first <= night < end {
+        now.get((id, night)) == stroke.to
       } else {
         now.get((id, night)) == was.get((id, night))
       }
@@ -97,19 +97,29 @@ spec fn is_painted_until(
   }
 }
 
-fn Stroke.paint(self, agreement: Agreement, child: Child, edit moves: Moves) {
-  claim is_painted_until(@span.last + 1, self, agreement, child, old moves, moves)
+fn Stroke.paint(self, child: Int, edit moves: Moves) {
+  claim is_painted_until(@span.last + 1, self, child, old moves, moves)
 
   for day in @span.first..@span.last + 1 {
-    invariant is_painted_until(day, self, agreement, child, old moves, moves)
+    invariant is_painted_until(day, self, child, old moves, moves)
 
-    night = Night(day)
-    if @to is some(home) and home != agreement.place(child, night).home {
-      moves[(child.id, night)] = home
-    } else {
-      _ = moves.swap_remove((child.id, night))
-    }
+    key = (child, Night(day))
+    if @to is some(home) { moves[key] = home } else { _ = moves.swap_remove(key) }
   }
+}
+
+// The calendar marks only changes, so a run of nights with none left would linger unseen.
+fn drop_idle_stays(agreement: Agreement, edit moves: Moves) {
+  claim every key, home in moves { (old moves).get(key) == home }
+  claim every key, home in old moves {
+    moves.has(key) or not agreement.is_change(key.0, key.1, home)
+  }
+
+  var changes = copy moves
+  changes.retain((key, home) => agreement.is_change(key.0, key.1, home))
+  nights = Set.of(moves.keys().map(key => Int(key.1))).keys().sorted()
+  idle = days.runs_of(nights).filter(run => not changes.any((key, _) => run.has(key.1)))
+  moves.retain((key, _) => not idle.any(run => run.has(key.1)))
 }
 
 // Adds the stroke to a proposal, or else to a new one, and returns its id.
@@ -122,7 +132,6 @@ pub fn Stroke.propose(self, edit family: Plan, id: Int?) -> Int {
     is_painted(
       self,
       was.agreement,
-      was.agreement.children,
       was.proposal(id)?.moves else Moves(),
       family.proposal(result)?.moves else Moves(),
     )

@@ -26,7 +26,7 @@ test "a week away isn't made up with nights from the middle of it" {
   tab = open_family(agreed)
   tab.drag(day(15), day(21))
   expect ribbon(tab, 15, 21) == "AAbbAAA"
-  tab.click("Add make-up nights: Short time away")
+  tab.click(css(".make-up li:{each("first", "last")}-child button"))
   agree(tab)
   expect ribbon(tab, 15, 21) == "bbbbbbb"
 }
