@@ -1,4 +1,4 @@
-import test_tabs { css }
+import test_tabs { BrowserTab, css }
 import ../helpers { agree, change_unheard, day, open_family, overnights, ribbon, wedding }
 import ../rules/days
 import ../rules/fixtures { family, march, march_holiday, moves_of }
@@ -19,13 +19,28 @@ test "make-up nights join the proposal, and restore the count once it's agreed" 
 }
 
 // Sam has the Wednesday and the Thursday of that week already.
-test "a week away isn't made up with nights from the middle of it" {
-  set_time_limit(2m)
+fn propose_week_away() -> BrowserTab {
   var agreed = family()
   for edit child in agreed.children { child.pattern.cycle = Preset.two_two_three.cycle() }
   tab = open_family(agreed)
   tab.drag(day(15), day(21))
   expect ribbon(tab, 15, 21) == "AAbbAAA"
+  tab
+}
+
+test "a week away isn't made up with nights from the middle of it" {
+  set_time_limit(2m)
+  tab = propose_week_away()
+  tab.click(css(".make-up li:{each("first", "last")}-child button"))
+  agree(tab)
+  expect ribbon(tab, 15, 21) == "bbbbbbb"
+}
+
+test "nor is it broken up once it's been agreed, for another swap or after it's reopened" {
+  set_time_limit(2m)
+  tab = propose_week_away()
+  agree(tab)
+  if each(true, false) { tab.drag(day(10), day(11)) } else { tab.click(css(".agreed button")) }
   tab.click(css(".make-up li:{each("first", "last")}-child button"))
   agree(tab)
   expect ribbon(tab, 15, 21) == "bbbbbbb"
