@@ -18,6 +18,18 @@ pub fn reopening_undoes_agreeing(family: Plan, id: Int, today: Night) -> ProofOn
   proof_only(identical(changed.agreement, family.agreement))
 }
 
+// And it comes back with all the nights that were proposed.
+pub fn reopening_brings_back_the_proposal(family: Plan, id: Int, today: Night) -> ProofOnly<Bool> {
+  claim if every swap in family.agreement.swaps { swap.id != id } { result }
+
+  proposed = family.proposals.first_where(it => it.id == id)?.moves else return proof_only(true)
+  var changed = copy family
+  changed.agree(id, today)
+  changed.reopen(id)
+  reopened = changed.proposals.last()?.moves else Moves()
+  proof_only(every key: (Int, Night) { reopened.get(key) == proposed.get(key) })
+}
+
 // Adding any suggestion to a proposal, and agreeing to it, leaves the agreed counts as they were.
 pub fn making_up_keeps_the_counts(
   family: Plan,
@@ -101,6 +113,33 @@ pub fn making_up_leaves_the_stay_whole(
       every night: Night {
         if drag.children.has(child.id) and drag.span.has(night) {
           changed.agreement.place(child, night).home == to
+        }
+      }
+    }
+  )
+}
+
+// Once a proposal is agreed, none of its nights is offered to make up for a later one.
+pub fn making_up_spares_an_agreed_stay(
+  family: Plan,
+  id: Int,
+  later: Moves,
+  today: Night,
+  choice: Int,
+) -> ProofOnly<Bool> {
+  claim result
+
+  stay = family.proposals.first_where(it => it.id == id)?.moves else return proof_only(true)
+  var changed = copy family
+  changed.agree(id, today)
+  :options(_, options) =
+    suggestions.advise(changed.agreement, later, today) else return proof_only(true)
+  moves = options.get(choice)?.moves else return proof_only(true)
+  proof_only(
+    every child in family.agreement.children {
+      every night: Night {
+        if stay.has((child.id, night)) {
+          moves.has((child.id, night)) == later.has((child.id, night))
         }
       }
     }
