@@ -19,7 +19,26 @@ pub data Child { key id: Int, name: Text, pattern: Pattern, goes_to_school: Bool
 // Where a child, by id, is to sleep on a night. As a Map, it can't name two homes for one night.
 pub type Moves = Map<(Int, Night), Home>
 
-pub data Swap { key id: Int, title: Text, moves: Moves, agreed_on: Night }
+// `unchanged` has the proposed nights that were at that home already. The parents weren't shown
+// them, so they decide no night's home, and are only kept from being make-up nights.
+pub data Swap { key id: Int, title: Text, moves: Moves, agreed_on: Night, unchanged: Moves = Map() }
+
+// Whether these are just the swap's nights, changed or not.
+pub spec fn Swap.holds(self, nights: Moves) -> Bool {
+  every key: (Int, Night) {
+    nights.get(key) == if @moves.has(key) { @moves.get(key) } else { @unchanged.get(key) }
+  }
+}
+
+// All the nights that were proposed.
+pub fn Swap.proposed(self) -> Moves {
+  claim @holds(result)
+
+  var all = @unchanged
+  for key, home in @moves { all[key] = home }
+
+  all
+}
 
 // Where they overlap, an earlier holiday wins, and so does a later swap.
 pub data Agreement {
@@ -101,6 +120,11 @@ pub fn Agreement.is_change(self, child: Int, night: Night, home: Home) -> Bool {
   @children.any(it => it.id == child and @place(it, night).home != home)
 }
 
+// Whether an agreed swap counts on this night, though it didn't have to move it.
+pub fn Agreement.is_spoken_for(self, child: Int, night: Int) -> Bool {
+  @swaps.any(swap => moved_to(swap.unchanged, child, night) is not none)
+}
+
 // Whether each night in `moves` is now where they say, and every other is where it was.
 pub spec fn takes_moves(was: Agreement, now: Agreement, moves: Moves) -> Bool {
   every child in was.children {
@@ -111,17 +135,18 @@ pub spec fn takes_moves(was: Agreement, now: Agreement, moves: Moves) -> Bool {
   }
 }
 
-// Adds the latest swap. It keeps only the nights that the parents were shown to change.
+// Adds the latest swap. It moves only the nights that the parents were shown to change.
 pub fn Agreement.add_swap(edit self, swap: Swap) {
   spec was = old self
   claim identical(self, Agreement { ..was, swaps: @swaps })
   claim @swaps.size == was.swaps.size + 1 and @swaps[was.swaps.size].id == swap.id
   claim identical(@swaps[..was.swaps.size], was.swaps[..])
-  claim takes_moves(was, self, swap.moves)
+  claim takes_moves(was, self, swap.moves) and @swaps[was.swaps.size].holds(swap.moves)
 
-  var moves = swap.moves
+  var moves = swap.moves, unchanged = swap.moves
   moves.retain((key, home) => @is_change(key.0, key.1, home))
-  @swaps.push(Swap { ..swap, moves })
+  unchanged.retain((key, _) => not moves.has(key))
+  @swaps.push(Swap { ..swap, moves, unchanged })
   prove identical(@swaps[..@swaps.size - 1], was.swaps[..])
 }
 
@@ -220,9 +245,10 @@ fn swaps_without(swaps: [Swap], gone: Int) -> List<Swap> {
   for at, swap in swaps {
     invariant moves_others_alike(kept, swaps[..at], gone)
 
-    var moves = swap.moves
+    var moves = swap.moves, unchanged = swap.unchanged
     moves.retain((key, _) => key.0 != gone)
-    if not moves.is_empty() { kept.push(Swap { ..swap, moves }) }
+    unchanged.retain((key, _) => key.0 != gone)
+    if not moves.is_empty() { kept.push(Swap { ..swap, moves, unchanged }) }
   }
 
   kept

@@ -19,3 +19,10 @@ test "a plan that the page couldn't work with is refused" {
 
   expect from_text(to_text(family)) is none
 }
+
+test "a swap that was saved without its unchanged nights is still read" {
+  var family = example.family(march(1))
+  family.agree(family.proposals[0].id, march(1))
+  older = to_text(family).replace(`,"unchanged":[]`, "")
+  expect older != to_text(family) and from_text(older) == family
+}

@@ -11,7 +11,7 @@ pub spec fn restores_count(timeline: Timeline, moves: Moves, period: Span) -> Bo
 }
 
 // Whether `moves` keeps all that's `proposed` for a child, and adds only nights that are still to
-// come and that no holiday or swap has decided.
+// come and that no holiday or swap has decided or counts on.
 pub spec fn adds_ordinary_nights(
   timeline: Timeline,
   proposed: Moves,
@@ -22,7 +22,8 @@ pub spec fn adds_ordinary_nights(
     moves.get((timeline.child, night)) == proposed.get((timeline.child, night))
       or (not proposed.has((timeline.child, night))
         and night > today
-        and timeline.entries.get(night - timeline.first)?.layer == :pattern)
+        and timeline.entries.get(night - timeline.first)?.layer == :pattern
+        and timeline.entries.get(night - timeline.first)?.is_spoken_for == false)
   }
 }
 
@@ -73,6 +74,7 @@ pub fn is_spare(timeline: Timeline, moves: Moves, night: Night, giver: Home, tod
   entry = timeline.entries.get(night - timeline.first) else return false
   night > today
     and entry.layer == :pattern
+    and not entry.is_spoken_for
     and entry.home == giver
     and not moves.has((timeline.child, night))
 }

@@ -95,6 +95,10 @@ pub fn Plan.agree(edit self, id: Int, today: Night) {
 
   // Each night that was proposed goes where it was proposed to, and no other night moves.
   claim if found is some(at) { takes_moves(was, @agreement, (old @proposals)[at].moves) }
+  claim if found is some(at) {
+    @agreement.swaps.size == was.swaps.size + 1
+      and @agreement.swaps[was.swaps.size].holds((old @proposals)[at].moves)
+  }
 
   index = @proposals.find_where(it => it.id == id) else return
   proposal = @proposals.remove(index)
@@ -128,11 +132,11 @@ pub fn Plan.reopen(edit self, id: Int) {
       and identical(
         @proposals[..],
         old @proposals[..]
-          + [Proposal { id, title: was.swaps[at].title, moves: was.swaps[at].moves }],
+          + [Proposal { id, title: was.swaps[at].title, moves: was.swaps[at].proposed() }],
       )
   }
 
   index = @agreement.swaps.find_where(it => it.id == id) else return
   swap = @agreement.remove_swap(index)
-  @proposals.push(Proposal { id, title: swap.title, moves: swap.moves })
+  @proposals.push(Proposal { id, title: swap.title, moves: swap.proposed() })
 }

@@ -37,3 +37,12 @@ test "a sibling keeps their part of a shared swap and proposal, and the last chi
   expect ours.agreement.swaps.map(it => it.moves) == [moves_of([2], march(2), march(3), :b)]
   expect ours.proposals.map(it => it.moves) == [moves_of([2], march(5), march(5), :b)]
 }
+
+test "a reopened stay has no nights for a child who has been removed" {
+  var ours = Plan { agreement: family(), next_id: 3 }
+  id = ours.propose(none, moves_of([1, 2], march(6), march(9), :b))
+  ours.agree(id, march(1))
+  remove_child(edit ours, 1)
+  ours.reopen(id)
+  expect ours.proposals.map(it => it.moves) == [moves_of([2], march(6), march(9), :b)]
+}

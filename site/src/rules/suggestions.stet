@@ -34,6 +34,7 @@ spec fn spares_holidays(
     if moves.has((child.id, night)) and not proposed.has((child.id, night)) {
       night > today
         and agreement.place(child, night).layer == :pattern
+        and not agreement.is_spoken_for(child.id, night)
         and every holiday in agreement.holidays { holiday.home(child.id, night) is none }
     }
   }

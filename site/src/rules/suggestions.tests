@@ -113,7 +113,8 @@ fn has_room(was: Agreement, now: Agreement, proposed: Moves, years: Span, today:
     nights = years.nights()
     gained = nights.count(it => now.place(child, it).home == gainer)
       - nights.count(it => was.place(child, it).home == gainer)
-    free = nights.filter(it => it > today and not proposed.has((child.id, it)))
+    stays = was.swaps.map(swap => swap.proposed()) + [proposed]
+    free = nights.filter(it => it > today and not stays.any(stay => stay.has((child.id, it))))
     gained <= free.count(it => was.place(child, it) == Placement { home: gainer, layer: :pattern })
   }))
 }

@@ -5,7 +5,14 @@ import ./pattern { Home }
 
 const margin = 130
 
-pub data Entry { night: days.Day, home: Home, layer: Layer, is_school_day: Bool, holiday: Text? }
+pub data Entry {
+  night: days.Day,
+  home: Home,
+  layer: Layer,
+  is_spoken_for: Bool,
+  is_school_day: Bool,
+  holiday: Text?,
+}
 
 pub type Timeline {
   pub readonly child: Int,
@@ -28,6 +35,7 @@ pub spec fn follows(timeline: Timeline, agreement: Agreement, child: Child) -> B
   timeline.name == child.name and every entry in timeline.entries {
     entry.home == agreement.place(child, entry.night).home
       and entry.layer == agreement.place(child, entry.night).layer
+      and entry.is_spoken_for == agreement.is_spoken_for(child.id, entry.night)
       and entry.is_school_day == agreement.is_school_day(child, entry.night)
   }
 }
@@ -60,6 +68,7 @@ pub fn Timeline.new(agreement: Agreement, child: Child, span: Span) -> Timeline 
       night,
       home: placement.home,
       layer: placement.layer,
+      is_spoken_for: agreement.is_spoken_for(child.id, night),
       is_school_day: agreement.is_school_day(child, night),
       holiday: agreement.holiday_on(child.id, night)?.name,
     })
