@@ -1,6 +1,8 @@
 import test_tabs { BrowserTab, css, open_tab }
 import ../helpers { agree, change_unheard, open_family, overnights, ribbon, wedding }
-import ../rules/fixtures { family, march_holiday }
+import ../rules/exchange
+import ../rules/fixtures { family, march, march_holiday, moves_of }
+import ../rules/plan { Plan }
 
 with test_tabs
 
@@ -23,6 +25,18 @@ test "a link carries the calendar to the other parent, and later a counter-propo
   alex.visit(reply)
   alex.visit(reply)
   expect ribbon(alex, 11, 22) == "bBBBaaaaAAAb" and alex.count(css(".waiting li")) == 1
+}
+
+test "a link still brings a proposal after each parent has marked the same swap as agreed" {
+  set_time_limit(2m)
+  alex = open_family(proposals: [wedding()])
+  agree(alex)
+  var sams = Plan { agreement: family(), proposals: [wedding()], next_id: 200 }
+  sams.agree(wedding().id, march(2))
+  _ = sams.propose(none, moves_of([1, 2], march(9), march(10), :a))
+  alex.visit("/#plan={exchange.to_link_code(sams)}")
+  expect ribbon(alex, 8, 22) == "bBBbbbbaaaabbbb" and not alex.is_visible("Replace mine")
+  expect alex.is_visible("Marked as agreed on Mon 1 Mar 2027")
 }
 
 test "a link can't change what's agreed without asking" {
