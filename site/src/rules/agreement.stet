@@ -275,3 +275,6 @@ pub fn Agreement.holiday_on(self, child: Int, night: Int) -> Holiday? {
   if @holidays.first_where(it => it.home(child, night) is not none) is some(found) { return found }
   @holidays.first_where(it => it.turn_on(child, night) is not none)
 }
+
+// Whether two parents' copies say the same.
+pub fn Agreement.has_terms_of(self, other: Agreement) -> Bool { self == other }

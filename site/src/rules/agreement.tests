@@ -1,4 +1,5 @@
 import ./fixtures { family, march, march_holiday, moves_of }
+import ./samples { Sample }
 
 fn first_fortnight(agreement: Agreement, child: Int = 0) -> Text {
   List
@@ -52,4 +53,50 @@ test "one child's day off leaves a sibling at school" {
   var agreement = family()
   agreement.holidays.push(Holiday { ..march_holiday("Trip", 2, 1, :as_usual), only: 2 })
   expect agreement.children.map(it => agreement.is_school_day(it, march(2))) == [true, false]
+}
+
+test "two copies have the same terms, however each came to be written down" (sample: Sample) {
+  ours = sample.plan().agreement
+  var theirs = copy ours
+  match each(0..4) {
+    0 => for edit holiday in theirs.holidays { holiday.id += 50 }
+    1 => for edit swap in theirs.swaps {
+      swap = Swap { ..swap, id: swap.id + 50, title: "Trip", agreed_on: march(2) }
+    }
+    2 => for edit child in theirs.children {
+      child.pattern = Pattern { ..child.pattern.with_weeks(4), start: child.pattern.start + 14 }
+    }
+    else => {
+      var all = Moves()
+      for swap in ours.swaps {
+        for key, home in swap.moves { all[key] = home }
+      }
+
+      theirs.swaps = [Swap { id: 50, title: "", moves: all, agreed_on: march(2) }]
+    }
+  }
+
+  expect ours.has_terms_of(theirs) and theirs.has_terms_of(ours)
+}
+
+test "a copy with any one term changed doesn't have the same terms" (sample: Sample) {
+  ours = sample.plan().agreement
+  var theirs = copy ours
+  match each(0..9) {
+    0 => theirs.parents = Parents { a: ours.parents.b, b: ours.parents.a }
+    1 => theirs.children[2].name = "Zoe"
+    2 => theirs.children[2].id = 50
+    3 => theirs.children[2].goes_to_school = not ours.children[2].goes_to_school
+    4 => theirs.children[2].pattern = ours.children[2].pattern.with_weeks(6).with_night_switched(41)
+    5 => _ = theirs.children.pop()
+    6 => theirs.holidays.reverse()
+    7 => theirs.holidays[2].timing.nights += 1
+    else => {
+      night = samples.night_at(0)
+      moves = moves_of([3], night, night, ours.place(ours.children[2], night).home.other())
+      theirs.add_swap(Swap { id: 50, title: "", moves, agreed_on: march(2) })
+    }
+  }
+
+  expect not ours.has_terms_of(theirs) and not theirs.has_terms_of(ours)
 }

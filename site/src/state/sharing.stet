@@ -59,7 +59,7 @@ task open_link {
 fn receive(found: Plan?, problem: Text) {
   theirs = found else return toasts.show(problem, kind: :error)
   saved.catch_up()
-  if theirs.agreement == saved.agreement { return take_proposals(theirs) }
+  if theirs.agreement.has_terms_of(saved.agreement) { return take_proposals(theirs) }
   @offered = theirs
   if saved.is_empty { accept_offer() }
 }
