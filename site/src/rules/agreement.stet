@@ -276,5 +276,29 @@ pub fn Agreement.holiday_on(self, child: Int, night: Int) -> Holiday? {
   @holidays.first_where(it => it.turn_on(child, night) is not none)
 }
 
-// Whether two parents' copies say the same.
-pub fn Agreement.has_terms_of(self, other: Agreement) -> Bool { self == other }
+// Whether two parents' copies say the same, whenever and in whatever order each was written down.
+// The children's ids have to match, since a proposal goes by them.
+pub fn Agreement.has_terms_of(self, other: Agreement) -> Bool {
+  if @children.size != other.children.size { return false }
+  for i, child in @children {
+    if not child.has_terms_of(other.children[i]) { return false }
+  }
+
+  @parents == other.parents
+    and @holidays.map(it => Holiday { ..it, id: 0 })
+      == other.holidays.map(it => Holiday { ..it, id: 0 })
+    and swapped_nights(@swaps) == swapped_nights(other.swaps)
+}
+
+fn Child.has_terms_of(self, other: Child) -> Bool {
+  Child { ..self, pattern: other.pattern } == other and @pattern.is_same_as(other.pattern)
+}
+
+fn swapped_nights(swaps: [Swap]) -> Moves {
+  var nights = Moves()
+  for swap in swaps {
+    for key, home in swap.moves { nights[key] = home }
+  }
+
+  nights
+}
