@@ -55,6 +55,20 @@ test "a link can't change what's agreed without asking" {
   expect overnights(alex) == "182 183 182 183"
 }
 
+// A link to a calendar that isn't the one in any other test.
+fn other_link() -> Text {
+  var agreed = family()
+  agreed.parents.b = "Jo"
+  "/#plan={exchange.to_link_code(Plan { agreement: agreed, next_id: 3 })}"
+}
+
+test "before a link replaces the calendar, the page says that its proposals would go too" {
+  set_time_limit(2m)
+  tab = open_family(proposals: [wedding()])
+  tab.visit(other_link())
+  expect tab.has_text(css("dialog"), "the calendar that you have now, and your 1 proposal.")
+}
+
 test "a link doesn't replace a calendar that another tab has only just saved" {
   set_time_limit(2m)
   link = link_from(open_family(proposals: [wedding()]))
