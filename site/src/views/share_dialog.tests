@@ -69,6 +69,31 @@ test "before a link replaces the calendar, the page says that its proposals woul
   expect tab.has_text(css("dialog"), "the calendar that you have now, and your 1 proposal.")
 }
 
+test "every way of replacing the calendar warns of the work that would go, even on the example" {
+  set_time_limit(2m)
+  tab = open_tab("/")
+  has_proposal = each(true, false)
+  if has_proposal {
+    tab.click("Add make-up nights: Few handovers")
+  } else {
+    tab.click("Discard proposal")
+  }
+
+  match each(0..3) {
+    0 => tab.click("Set up your own")
+    1 => tab.visit(other_link())
+    else => {
+      other = Plan { agreement: family(), next_id: 3 }
+      tab.add_file("other.json", "application/json", exchange.to_text(other).bytes)
+      tab.click("Share")
+      tab.type(css("input[type=file]"), "other.json")
+    }
+  }
+
+  rest = if has_proposal { ", and your 1 proposal" } else { "" }
+  expect tab.has_text(css("dialog"), "This replaces the calendar that you have now{rest}.")
+}
+
 test "a link doesn't replace a calendar that another tab has only just saved" {
   set_time_limit(2m)
   link = link_from(open_family(proposals: [wedding()]))
