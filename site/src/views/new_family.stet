@@ -7,6 +7,7 @@ import ../state/proposing
 import ../state/saved
 import ../state/showing
 import ../state/today
+import ./replacing { ReplacementWarning }
 
 var is_open = false
 
@@ -67,8 +68,8 @@ view Form() {
     </label>
     <p class="muted">
       "Next you can adjust the pattern and add holidays. It's all kept in this browser."
-      if not saved.family.is_example { <b>" This replaces the calendar that you have now."</b> }
     </p>
+    <ReplacementWarning/>
     if @has_tried and @problem is some(message) {
       <p class="alert danger" role="alert">{message}</p>
     }

@@ -7,6 +7,7 @@ test "a family replaces the example, once its form is complete" {
   set_time_limit(2m)
   tab = open_tab("/")
   tab.click("Set up your own")
+  expect not tab.has_text(css("dialog"), "This replaces")
   tab.type("Your name", "Priya")
   tab.click("Create calendar")
   expect tab.is_visible("A name can't be blank.")

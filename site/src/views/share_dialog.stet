@@ -4,6 +4,7 @@ import widgets/dialog
 import ../state/sharing
 import ../state/showing
 import ./new_family
+import ./replacing { ReplacementWarning }
 
 pub view ShareButton() {
   var is_open = false
@@ -65,10 +66,8 @@ pub view OfferDialog() {
   if sharing.offered is not none {
     <dialog.AlertDialog aria-label="Replace your calendar?" on.close={sharing.decline_offer()}>
       <h2>"Replace your calendar with this one?"</h2>
-      <p>
-        "Its names, patterns, holidays or agreed swaps aren't the same as yours. "
-        "Undo brings yours back, until you reload or close this page."
-      </p>
+      <p>"Its names, patterns, holidays or agreed swaps aren't the same as yours."</p>
+      <ReplacementWarning/>
       <footer>
         <button on.click={sharing.decline_offer()}>"Keep mine"</button>
         <button class="danger" on.click={sharing.accept_offer()}>"Replace mine"</button>
