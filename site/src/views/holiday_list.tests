@@ -1,4 +1,4 @@
-import test_tabs { BrowserTab, css, role }
+import test_tabs { BrowserTab, css, open_tab, role }
 import ../helpers { open_family, overnights }
 import ../rules/fixtures { family, march_holiday }
 
@@ -66,4 +66,22 @@ test "the higher of two holidays wins, and a canceled edit changes nothing" {
   tab.type("Starts", "5 days after")
   tab.click("Save")
   expect overnights(tab) == "180 185 180 185"
+}
+
+test "a form that was left open doesn't undo another tab's change to that holiday" {
+  set_time_limit(2m)
+  var agreed = family()
+  agreed.holidays.push(march_holiday("Ski week", 3, 3, :always(:b)))
+  tab = open_family(agreed)
+  tab.click("Agreement")
+  tab.click("Edit Ski week")
+  other = open_tab("/")
+  other.click("Agreement")
+  other.click("Edit Ski week")
+  other.type("Nights", "5")
+  other.click("Save")
+  tab.type("Name", "Skiing")
+  tab.click("Save")
+  expect overnights(other) == "177 188 177 188"
+  expect tab.has_text(css("dialog .alert"), "changed in another tab")
 }
