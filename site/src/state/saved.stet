@@ -44,7 +44,8 @@ pub fn change_proposals<R: Owned>(make_change: pure fn(edit Plan) -> R) -> R {
 }
 
 pub fn change_setup(make_change: pure fn(edit Plan)) {
-  change(current => edits.of_setup(edit current, make_change))
+  seen = copy @agreement
+  change(current => edits.of_setup(edit current, seen, make_change))
 }
 
 // Returns false if the plan is no longer the one that was `seen` when the parents were asked.

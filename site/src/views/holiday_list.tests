@@ -1,6 +1,8 @@
+import json
 import test_tabs { BrowserTab, css, open_tab, role }
 import ../helpers { open_family, overnights }
 import ../rules/fixtures { family, march_holiday }
+import ../rules/plan { Plan }
 
 with test_tabs
 
@@ -84,4 +86,29 @@ test "a form that was left open doesn't undo another tab's change to that holida
   tab.click("Save")
   expect overnights(other) == "177 188 177 188"
   expect tab.has_text(css("dialog .alert"), "changed in another tab")
+}
+
+test "a form is saved just when its holiday and its child have outlasted another tab's change" {
+  set_time_limit(2m)
+  var agreed = family()
+  agreed.holidays.push(march_holiday("Ski week", 3, 3, :always(:b)))
+  tab = open_family(agreed)
+  tab.click("Agreement")
+  tab.click("Edit Ski week")
+  tab.type("Applies to", "Leo")
+
+  change = each("edited", "removed", "child removed", "unrelated")
+  match change {
+    "edited" => agreed.holidays[0].sharing = :always(:a)
+    "removed" => agreed.holidays.clear()
+    "child removed" => _ = agreed.children.pop()
+    else => agreed.parents.a = "Jo"
+  }
+
+  theirs = json.encode(Plan { agreement: agreed, next_id: 200 })
+  tab.store(:local, "plan", theirs, is_heard: each(true, false))
+  tab.click("Save")
+  is_refused = change != "unrelated"
+  expect (tab.stored(:local, "plan") == theirs) == is_refused
+  expect tab.is_visible(css("dialog .alert")) == is_refused
 }
