@@ -13,11 +13,14 @@ pub fn of_proposals<R: Owned>(edit family: Plan, make_change: pure fn(edit Plan)
 
 // Work on the names, patterns and holidays can't agree, reopen or change a swap or a proposal. It's
 // worked out from the agreement that was `seen`, so it mustn't be laid over any other.
-pub fn of_setup(edit family: Plan, seen: Agreement, make_change: pure fn(edit Plan)) {
+pub fn of_setup(edit family: Plan, seen: Agreement, make_change: pure fn(edit Plan)) -> Bool {
+  claim result == ((old family).agreement == seen)
   claim if (old family).agreement != seen { identical(family, old family) }
   claim identical(family.agreement.swaps, (old family).agreement.swaps)
   claim identical(family.proposals, (old family).proposals)
   claim if (old family).has_sound_ids() { family.has_sound_ids() }
 
+  if family.agreement != seen { return false }
   make_change(edit family)
+  true
 }

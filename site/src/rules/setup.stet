@@ -93,6 +93,20 @@ pub fn family_problem(parents: Parents, children: [Text]) -> Text? {
   if children.is_empty() { "Name at least one child." } else { none }
 }
 
+// Why a form can't be saved, if another tab has overtaken it. `opened` is the holiday that the
+// agreement had when the form appeared, and is none for a new one.
+pub fn holiday_conflict(agreed: Agreement, opened: Holiday?, holiday: Holiday) -> Text? {
+  if agreed.holidays.first_where(it => it.id == holiday.id) != opened {
+    return "This holiday was changed in another tab. Cancel to see how it stands now."
+  }
+
+  if holiday.only is some(id) and not agreed.children.any(it => it.id == id) {
+    return "That child was removed in another tab. Choose whom this applies to."
+  }
+
+  none
+}
+
 // A holiday that isn't in the plan goes above any longer one, so that Christmas isn't lost under
 // the winter break.
 pub fn save_holiday(edit family: Plan, holiday: Holiday) {

@@ -4,8 +4,16 @@ import widgets/toasts
 import ../rules/agreement { Child }
 import ../rules/holiday { Holiday }
 import ../rules/pattern { Home, Pattern }
+import ../rules/plan { Plan }
 import ../rules/setup
 import ./saved
+
+// Tells the person, if another tab has got there first.
+fn change_setup(make_change: pure fn(edit Plan)) -> ignorable Bool {
+  if saved.change_setup(make_change) { return true }
+  toasts.show("The calendar changed in another tab. Please try again.", kind: :warning)
+  false
+}
 
 // Tells the person why, if a name can't be used.
 fn accepts(name: Str, others: [Text]) -> Bool {
@@ -16,11 +24,11 @@ fn accepts(name: Str, others: [Text]) -> Bool {
 
 pub fn rename_parent(home: Home, name: Str) {
   if not accepts(name, ["{saved.parents.name(home.other())}"]) { return }
-  saved.change_setup(family => setup.rename_parent(edit family, home, name.trim()))
+  change_setup(family => setup.rename_parent(edit family, home, name.trim()))
 }
 
 fn change_child(id: Int, change: pure fn(edit Child)) {
-  saved.change_setup(family => {
+  change_setup(family => {
     if edit family.agreement.children.first_where(it => it.id == id) is some(child) {
       change(edit child)
     }
@@ -35,12 +43,11 @@ pub fn rename_child(id: Int, name: Str) {
 pub fn set_pattern(id: Int, pattern: Pattern) { change_child(id, child => child.pattern = pattern) }
 pub fn set_school(id: Int, goes: Bool) { change_child(id, child => child.goes_to_school = goes) }
 
-// A new child starts on the first one's pattern. Returns false if the name can't be used.
+// A new child starts on the first one's pattern. Returns false if they weren't added.
 pub fn add_child(name: Str) -> Bool {
   if not accepts(name, saved.agreement.children.map(it => it.name)) { return false }
   shared = copy saved.agreement.children[0].pattern
-  saved.change_setup(family => setup.add_child(edit family, name.trim(), shared))
-  true
+  change_setup(family => setup.add_child(edit family, name.trim(), shared))
 }
 
 pub fn remove_child(child: Child) {
@@ -48,15 +55,18 @@ pub fn remove_child(child: Child) {
   toasts.show("{child.name} is removed from the calendar. Undo reverses that.")
 }
 
-pub fn save_holiday(holiday: Holiday) {
-  saved.change_setup(family => setup.save_holiday(edit family, holiday))
+// Returns false if it wasn't saved.
+pub fn save_holiday(opened: Holiday?, holiday: Holiday) -> Bool {
+  saved.catch_up()
+  if setup.holiday_conflict(saved.agreement, opened, holiday) is not none { return false }
+  change_setup(family => setup.save_holiday(edit family, holiday))
 }
 
 pub fn move_holiday(move: sortable.Move<Int>) {
-  saved.change_setup(family => move.apply(edit family.agreement.holidays, it => it.id))
+  change_setup(family => move.apply(edit family.agreement.holidays, it => it.id))
 }
 
 pub fn remove_holiday(holiday: Holiday) {
-  saved.change_setup(family => setup.remove_holiday(edit family, holiday.id))
+  if not change_setup(family => setup.remove_holiday(edit family, holiday.id)) { return }
   toasts.show("{holiday.name} is removed. Undo brings it back.")
 }

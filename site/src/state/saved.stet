@@ -43,7 +43,8 @@ pub fn change_proposals<R: Owned>(make_change: pure fn(edit Plan) -> R) -> R {
   change(current => edits.of_proposals(edit current, make_change))
 }
 
-pub fn change_setup(make_change: pure fn(edit Plan)) {
+// Returns false if another tab has changed the agreement, and this one hadn't heard.
+pub fn change_setup(make_change: pure fn(edit Plan)) -> Bool {
   seen = copy @agreement
   change(current => edits.of_setup(edit current, seen, make_change))
 }

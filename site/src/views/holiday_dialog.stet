@@ -1,7 +1,9 @@
 import widgets/dialog
+import ../rules/agreement { Agreement }
 import ../rules/holiday { Holiday, School }
 import ../rules/holiday_draft { HolidayDraft, Share }
 import ../rules/pattern { Home }
+import ../rules/setup
 import ../state/arranging
 import ../state/saved
 import ./holiday_dates { ExactDates, YearlyRule }
@@ -10,11 +12,11 @@ import ./turns { Turns }
 pub view HolidayDialog(initial: HolidayDraft, on.close) {
   var draft = initial
   var has_tried = false
+  var opened = saved.agreement.holidays.first_where(it => it.id == initial.id)
 
   fn save() {
     @has_tried = true
-    arranging.save_holiday(finished(@draft) else return)
-    on.close()
+    if arranging.save_holiday(copy @opened, finished(@draft) else return) { on.close() }
   }
 
   <dialog.AlertDialog class="holiday-dialog" aria-label="Holiday" on.close={on.close()}>
@@ -31,7 +33,7 @@ pub view HolidayDialog(initial: HolidayDraft, on.close) {
           }
         </div>
       }
-      if @has_tried and mistake(@draft) is some(message) {
+      if @has_tried and problem(@draft, saved.agreement, @opened) is some(message) {
         <p class="alert danger" role="alert">{message}</p>
       }
       <footer>
@@ -46,9 +48,9 @@ fn finished(draft: HolidayDraft) -> Holiday? {
   draft.finish() catch _ { return none }
 }
 
-fn mistake(draft: HolidayDraft) -> Text? {
-  _ = draft.finish() catch found { return found.message }
-  none
+fn problem(draft: HolidayDraft, agreed: Agreement, opened: Holiday?) -> Text? {
+  holiday = draft.finish() catch found { return found.message }
+  setup.holiday_conflict(agreed, opened, holiday)
 }
 
 view Sharing(edit draft: HolidayDraft) {

@@ -1,5 +1,7 @@
 import test_tabs { BrowserTab, css }
-import ../helpers { day, open_family, overnights, ribbon, wedding }
+import ../helpers { change_unheard, day, open_family, overnights, ribbon, wedding }
+import ../rules/fixtures { family }
+import ../rules/pattern { Preset }
 
 with test_tabs
 
@@ -64,4 +66,16 @@ test "a child can be removed in the middle of a proposal, but not the last one" 
   tab.click("Goes to school")
   tab.click("Year")
   expect tab.texts(css(".added_handovers li")) == ["Fri 19 Mar: Leo to Sam, in person"]
+}
+
+test "a pattern that another tab has only just chosen isn't overwritten" {
+  set_time_limit(2m)
+  tab = open_family()
+  tab.click("Agreement")
+  var agreed = family()
+  agreed.children[0].pattern.cycle = Preset.every_weekend.cycle()
+  change_unheard(tab, agreed, [])
+  tab.click("Mia, Wed 3 Mar, with Alex")
+  expect overnights(tab) == "260 105 182 183"
+  expect tab.is_visible("The calendar changed in another tab. Please try again.")
 }
