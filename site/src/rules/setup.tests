@@ -46,3 +46,9 @@ test "a reopened stay has no nights for a child who has been removed" {
   ours.reopen(id)
   expect ours.proposals.map(it => it.moves) == [moves_of([2], march(6), march(9), :b)]
 }
+
+test "a name that only looks new is taken" {
+  name = each("Zoe\u{308}", "ZOË", "Zoë\u{a0}")
+  expect name_problem(name, ["Mia", "Zoë"]) is not none
+  expect name_problem("Zoe", ["Mia", "Zoë"]) is none
+}
