@@ -1,4 +1,5 @@
 // Changes to a plan's children and holidays.
+import unicode
 import ./agreement { Agreement, Child, Parents }
 import ./days { Night }
 import ./holiday { Holiday, is_for }
@@ -75,7 +76,7 @@ pub fn rename_parent(edit family: Plan, home: Home, name: Str) {
 // A summary would be ambiguous if two parents, or two children, had the same name.
 pub fn name_problem(name: Str, others: [Text]) -> Text? {
   if name.is_blank() { return "A name can't be blank." }
-  if others.any(other => other.trim().equals_no_case_ascii(name.trim())) {
+  if others.any(other => unicode.name_key(other) == unicode.name_key(name)) {
     return "“{name.trim()}” is used twice. Please give each person a different name."
   }
 
