@@ -21,8 +21,22 @@ only been tried in Chromium.
 4. **Summary** gives a neutral sheet to print or copy. **Mark as agreed** makes the swap count.
 
 The calendar is kept in your browser. **Share** puts a copy in a link for the other parent, saves a
-backup, or exports the year's handovers. Opening a link adds its proposals to yours if the agreed
-parts match, and otherwise asks before it replaces anything. The two copies aren't kept in step.
+backup, or exports the year's handovers. Opening a link adds its proposals to yours if the names,
+patterns, holidays and swapped nights match, whenever each of you marked them as agreed. Otherwise it
+asks before it replaces your calendar and your proposals. The two copies aren't kept in step.
+
+## Questions for the owner
+
+- Should **Reopen** ask first? It changes what's agreed in one click, and Undo reverses it.
+- Should a link show what's different before it replaces a calendar? It says only that something
+  is, so a changed holiday could come in unnoticed beside a swap that was expected.
+- Should make-up nights go on for more than one extra year? They don't, so a long stay with a parent
+  who has only alternate weekends can get "There aren't enough ordinary nights".
+- Should a holiday whose dates are all entered by hand alternate by turn? It goes by the year of its
+  first night, so breaks that begin on 30 December 2026 and 1 January 2028 go to the same parent.
+- Should a link or file that was edited by hand be checked further? It can give two children one
+  name, which makes a summary ambiguous, or use up the ids, so that the calendar can't be read after
+  its next change.
 
 ## The rules, and what's proved
 
@@ -47,19 +61,20 @@ night is counted for both parents or for neither. (`agreement`, `timeline`, `tal
 and site/src/app.stet)
 
 - Making, changing, renaming, importing or discarding a proposal leaves the agreement and the other
-  proposals as they were. A drag changes just the nights that it crosses, for the chosen children.
+  proposals as they were.
+- A drag moves just the nights that it crosses, for the chosen children. Which home it sends them to,
+  and that a second drag takes them back, is only tested.
 - Agreeing puts each proposed night where it was proposed, and moves no other. It does nothing if
   the calendar is no longer the one that the parents were asked about.
-- Reopening a swap puts the nights that it decided back where they were before it, and moves no
-  other. Agreeing and then reopening leaves the agreement as it was.
-- On the page, no handler can add a swap unless a question has been answered with yes, and none can
-  save the plan except in the ways that app.stet lists. Work on proposals can't change what's
-  agreed, and work on names, patterns and holidays can't change a swap or a proposal. This covers
-  handlers that are added later. What the question says is only tested.
-- Two things bring in a whole plan, swaps and all: Undo and Redo, and opening a link or a file. That
-  the first only goes back to what was there, and that the second asks, is only tested.
-- No edit gives two things the same id. A saved plan, a link or a file is checked for that, and for
-  its dates, each time that it's read, and is refused if it fails.
+- Reopening a swap puts the nights that it decided back where they'd be without it, and moves no
+  other. Agreeing and then reopening brings back both the agreement and the proposal as they were.
+- No control can add a swap until a question has been answered with yes, even one that's added
+  later. What the question says is only tested.
+- Work on names, patterns and holidays can't change a swap or a proposal, though removing a child
+  takes their nights out of both.
+- Undo, Redo, a link and a file each bring in a whole calendar, swaps and all, so they're outside
+  these proofs. It's only tested that the first two go back to what was there, and that the others
+  ask first.
 
 **Make-up nights restore the count, and take nobody's holiday.** (`suggestions`, `make_up`,
 `promises`)
@@ -67,22 +82,27 @@ and site/src/app.stet)
 - The years that a suggestion names are whole ones. They begin with the proposal's first, and hold
   every proposed night and every make-up night.
 - Adding a suggestion and then agreeing to it leaves each child's agreed count with each parent, over
-  those years, as it was. It keeps the proposed nights, and moves only other nights that are after
-  today and that no holiday or agreed swap has decided for that child.
+  those years, as it was. It moves only nights that are after today, and that no holiday or agreed
+  swap has decided for that child. That's if the calendar doesn't change between the two steps.
+- A suggestion never breaks up a stay that's in the proposal or has been agreed. That includes the
+  dragged nights that were at that home already.
 - "None needed" is the answer just when no child's count would change, taking all years together.
-- It's only tested that nights are found whenever there are enough, that no more years are used than
-  are needed, and that a suggestion's label and the dates that it shows are right.
+- It's only tested that nights are found whenever the years that are searched have enough, that no
+  more years are used than are needed, and that a suggestion's label and dates are right.
 
 **The summary lists just what agreeing would change.** (`review`, `changes`, `promises`)
 
 - Its nights, school collections, new handovers and dropped handovers are all of those that would
   change, and no others. Each child has the right counts, before and after, for each year that the
   proposal touches. There's no summary just when no night would change.
-- The proof stops at those lists, and goes by children's names. The page refuses a name that's
-  taken, though a file that was edited by hand could repeat one.
+- The proof stops at those lists, and goes by children's names. That the page refuses a name that's
+  taken is only tested.
 - It's only tested that each item comes once and in order, and that the sentences say what the lists
   hold. So are the holidays affected, the longer stretches and the changes for siblings, and which
   days are school days.
+
+No edit gives two things the same id. A saved plan, a link or a file is checked for that, and for its
+dates, each time that it's read, and is refused if it fails.
 
 Finding a night's home is proved never to panic. The other claims hold whenever their code returns,
 and those about the page rest on Stet's experimental model of one.
@@ -97,15 +117,20 @@ at the calendar before and after agreeing.
 - A night is dated by its evening, and whoever has it collects from school that day. School days are
   Monday to Friday, unless a holiday closes the school. There are no times of day.
 - "The earlier count" is the total for the calendar year or years that the proposal touches. If
-  they have too few nights left, make-up nights go on into a later year, and the page names the years.
+  they have too few nights left, make-up nights go on as far as the end of next year, or of the year
+  after the proposal's last if that's later, and the page names the years.
+- A drag sends its nights to the home that its first night isn't in. It takes them back instead if it
+  begins on a proposed change, or crosses one and has every night at one home already.
+- Dragged nights that were at that home already aren't marked or listed. If the calendar changes
+  under them, a proposal lists them as changes, while an agreed swap lets them follow the calendar.
 - Parents may propose swapping a holiday, and the summary says so. A school break in which the
   regular pattern continues is nobody's holiday, so it can supply make-up nights.
 - A holiday that runs over New Year keeps one turn throughout. A split one gives its odd night to
   the first half. The ready-made holidays have typical US dates, so check them against your own.
 - A stretch that crosses New Year counts in full, up to 130 nights beyond the year.
-- **Reopen** changes what's agreed without asking, and Undo reverses it.
-- If another tab has changed the calendar meanwhile, **Mark as agreed** and adding make-up nights do
-  nothing, and say so.
+- If another tab has changed the calendar meanwhile, **Mark as agreed**, adding make-up nights and
+  changing a name, pattern or holiday do nothing, and say so. An open holiday form can still be
+  saved, unless that holiday was changed or its child removed.
 - A pattern applies to every year from 2000 to 2099, so changing it changes past counts too.
 
 ## The code
