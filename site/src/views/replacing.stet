@@ -3,7 +3,11 @@ import ../state/saved
 // What's lost when another calendar takes this one's place. An untouched example is no loss.
 pub view ReplacementWarning() {
   live count = saved.family.proposals.size
-  live rest = if @count == 0 { "" } else { ", and your {@count.with_noun("proposal", "proposals")}" }
+  live rest = if @count == 0 {
+    ""
+  } else {
+    ", and your {@count.with_noun("proposal", "proposals")}"
+  }
 
   if not saved.is_empty {
     <p>

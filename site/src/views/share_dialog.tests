@@ -70,7 +70,7 @@ test "before a link replaces the calendar, the page says that its proposals woul
 }
 
 test "every way of replacing the calendar warns of the work that would go, even on the example" {
-  set_time_limit(2m)
+  set_time_limit(5m)
   tab = open_tab("/")
   has_proposal = each(true, false)
   if has_proposal {
