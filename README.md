@@ -23,20 +23,8 @@ only been tried in Chromium.
 The calendar is kept in your browser. **Share** puts a copy in a link for the other parent, saves a
 backup, or exports the year's handovers. Opening a link adds its proposals to yours if the names,
 patterns, holidays and swapped nights match, whenever each of you marked them as agreed. Otherwise it
-asks before it replaces your calendar and your proposals. The two copies aren't kept in step.
-
-## Questions for the owner
-
-- Should **Reopen** ask first? It changes what's agreed in one click, and Undo reverses it.
-- Should a link show what's different before it replaces a calendar? It says only that something
-  is, so a changed holiday could come in unnoticed beside a swap that was expected.
-- Should make-up nights go on for more than one extra year? They don't, so a long stay with a parent
-  who has only alternate weekends can get "There aren't enough ordinary nights".
-- Should a holiday whose dates are all entered by hand alternate by turn? It goes by the year of its
-  first night, so breaks that begin on 30 December 2026 and 1 January 2028 go to the same parent.
-- Should a link or file that was edited by hand be checked further? It can give two children one
-  name, which makes a summary ambiguous, or use up the ids, so that the calendar can't be read after
-  its next change.
+lists the differences, and asks before it replaces your calendar and your proposals. The two copies
+aren't kept in step.
 
 ## The rules, and what's proved
 
@@ -112,13 +100,29 @@ form; links and files; that each control passes the right values to these rules;
 page draws. Generated families are used to compare summaries, suggestions and days with a plain look
 at the calendar before and after agreeing.
 
+## Links and files
+
+- The question before replacing lists every difference between the two agreements, and nothing else,
+  with how each stands in mine and in theirs. Below that are each child's overnights, now and after
+  replacing, for this year and next, where they'd change.
+- Children are matched by name, as the form compares names, whenever and in whatever order they were
+  added. Their own holidays, swapped nights and proposals go with the name. A renamed child is listed
+  as one who's only in mine and one who's only in theirs.
+- A proposal that's taken from a link moves the same named children, on the same nights, as it did
+  for its sender, and changes nothing that's agreed.
+- A link or file is refused, with the form's reason, if the form would refuse its parents' or its
+  children's names. A calendar that's already saved with such names still opens, and matches no link
+  until someone is renamed.
+- A calendar that the page has accepted opens again after any change.
+
 ## Where the brief was silent
 
 - A night is dated by its evening, and whoever has it collects from school that day. School days are
   Monday to Friday, unless a holiday closes the school. There are no times of day.
 - "The earlier count" is the total for the calendar year or years that the proposal touches. If
   they have too few nights left, make-up nights go on as far as the end of next year, or of the year
-  after the proposal's last if that's later, and the page names the years.
+  after the proposal's last if that's later, and the page names the years. If there still aren't
+  enough, it names the last year that was searched.
 - A drag sends its nights to the home that its first night isn't in. It takes them back instead if it
   begins on a proposed change, or crosses one and has every night at one home already.
 - Dragged nights that were at that home already aren't marked or listed. If the calendar changes
@@ -127,10 +131,16 @@ at the calendar before and after agreeing.
   regular pattern continues is nobody's holiday, so it can supply make-up nights.
 - A holiday that runs over New Year keeps one turn throughout. A split one gives its odd night to
   the first half. The ready-made holidays have typical US dates, so check them against your own.
+- A holiday that has only hand-entered dates goes by the year of each first night, and not by turn.
+  So breaks that begin on 30 December 2026 and 1 January 2028 go to the same parent. If it alternates
+  or is split, the form warns when two in a row would begin with the same parent, and suggests "A
+  fixed date" with exact dates instead. It can still be saved.
+- **Reopen** asks first. It names the swap, and lists the nights that would move or says that none
+  would.
 - A stretch that crosses New Year counts in full, up to 130 nights beyond the year.
-- If another tab has changed the calendar meanwhile, **Mark as agreed**, adding make-up nights and
-  changing a name, pattern or holiday do nothing, and say so. An open holiday form can still be
-  saved, unless that holiday was changed or its child removed.
+- If another tab has changed the calendar meanwhile, **Mark as agreed**, **Reopen**, **Replace mine**,
+  adding make-up nights and changing a name, pattern or holiday do nothing, and say so. An open
+  holiday form can still be saved, unless that holiday was changed or its child removed.
 - A pattern applies to every year from 2000 to 2099, so changing it changes past counts too.
 
 ## The code
