@@ -1,5 +1,6 @@
 import test_tabs { BrowserTab, css, open_tab }
 import ../helpers { agree, change_unheard, open_family, overnights, ribbon, wedding }
+import ../rules/agreement { Agreement }
 import ../rules/exchange
 import ../rules/fixtures { family, march, march_holiday, moves_of }
 import ../rules/plan { Plan }
@@ -137,4 +138,25 @@ test "a calendar app gets the agreed handovers, and not the proposed ones" {
   expect text.lines().count(line => line.starts_with("BEGIN:VEVENT")) == 52
   expect text.contains("DATE:20270322\r\nSUMMARY:Mia and Leo to Sam\\, at school\r\n")
   expect not text.contains("20270319")
+}
+
+fn open_file(tab: BrowserTab, sent: Plan) {
+  tab.add_file("sent.json", "application/json", exchange.to_text(sent).bytes)
+  tab.click("Share")
+  tab.type(css("input[type=file]"), "sent.json")
+}
+
+fn two_mias() -> Agreement {
+  var agreed = family()
+  agreed.children[1].name = "Mia"
+  agreed
+}
+
+test "a file that gives two children one name is refused" {
+  set_time_limit(2m)
+  tab = open_family(proposals: [wedding()])
+  before = tab.stored(:local, "plan")
+  open_file(tab, Plan { agreement: two_mias(), next_id: 3 })
+  expect not tab.is_visible("Replace mine") and tab.stored(:local, "plan") == before
+  expect tab.has_text(css(".toast"), "“Mia” is used twice.")
 }
