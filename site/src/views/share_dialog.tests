@@ -35,7 +35,7 @@ test "a link still brings a proposal after each parent has marked the same swap 
   var sams = Plan { agreement: family(), proposals: [wedding()], next_id: 200 }
   sams.agree(wedding().id, march(2))
   _ = sams.propose(none, moves_of([1, 2], march(9), march(10), :a))
-  alex.visit("/#plan={exchange.to_link_code(sams)}")
+  alex.visit(link_to(sams))
   expect ribbon(alex, 8, 22) == "bBBbbbbaaaabbbb" and not alex.is_visible("Replace mine")
   expect alex.is_visible("Marked as agreed on Mon 1 Mar 2027")
 }
@@ -60,7 +60,7 @@ test "a link can't change what's agreed without asking" {
 fn other_link() -> Text {
   var agreed = family()
   agreed.parents.b = "Jo"
-  "/#plan={exchange.to_link_code(Plan { agreement: agreed, next_id: 3 })}"
+  link_to(Plan { agreement: agreed, next_id: 3 })
 }
 
 test "before a link replaces the calendar, the page says that its proposals would go too" {
@@ -83,12 +83,7 @@ test "every way of replacing the calendar warns of the work that would go, even 
   match each(0..3) {
     0 => tab.click("Set up your own")
     1 => tab.visit(other_link())
-    else => {
-      other = Plan { agreement: family(), next_id: 3 }
-      tab.add_file("other.json", "application/json", exchange.to_text(other).bytes)
-      tab.click("Share")
-      tab.type(css("input[type=file]"), "other.json")
-    }
+    else => open_file(tab, Plan { agreement: family(), next_id: 3 })
   }
 
   rest = if has_proposal { ", and your 1 proposal" } else { "" }
@@ -140,6 +135,8 @@ test "a calendar app gets the agreed handovers, and not the proposed ones" {
   expect not text.contains("20270319")
 }
 
+fn link_to(sent: Plan) -> Text { "/#plan={exchange.to_link_code(sent)}" }
+
 fn open_file(tab: BrowserTab, sent: Plan) {
   tab.add_file("sent.json", "application/json", exchange.to_text(sent).bytes)
   tab.click("Share")
@@ -159,4 +156,38 @@ test "a file that gives two children one name is refused" {
   open_file(tab, Plan { agreement: two_mias(), next_id: 3 })
   expect not tab.is_visible("Replace mine") and tab.stored(:local, "plan") == before
   expect tab.has_text(css(".toast"), "“Mia” is used twice.")
+}
+
+test "no link or file brings in names that the form would refuse, even on a first visit" {
+  set_time_limit(5m)
+  var sent = Plan { agreement: family(), next_id: 3 }
+  (blank, twice) =
+    ("A name can't be blank.", " is used twice. Please give each person a different name.")
+  (sam, leo, reason) = each(
+    ("Sam", " ", blank),
+    ("", "Leo", blank),
+    ("Sam", "MIA\u{a0}", "“MIA\u{a0}”{twice}"),
+    ("alex", "Leo", "“alex”{twice}"),
+  )
+  (sent.agreement.parents.b, sent.agreement.children[1].name) = (sam, leo)
+
+  tab = if each(true, false) { open_family() } else { open_tab("/") }
+  before = tab.stored(:local, "plan")
+  if each(true, false) { open_file(tab, sent) } else { tab.visit(link_to(sent)) }
+  expect not tab.is_visible("Replace mine") and tab.stored(:local, "plan") == before
+  expect tab.has_text(css(".toast"), reason)
+}
+
+test "a calendar that's already saved with one name twice opens, so that it can be mended" {
+  set_time_limit(2m)
+  tab = open_family(two_mias())
+  expect overnights(tab) == "182 183 182 183"
+  link = link_to(Plan { agreement: family(), proposals: [wedding()], next_id: 200 })
+  tab.visit(link)
+  tab.click("Keep mine")
+  tab.click("Agreement")
+  tab.type(css("article:last-of-type input.name"), "Leo")
+  tab.press("enter")
+  tab.visit(link)
+  expect tab.is_visible("Its agreed calendar matches yours, and it has 1 new proposal.")
 }
