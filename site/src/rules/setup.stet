@@ -94,6 +94,11 @@ pub fn family_problem(parents: Parents, children: [Text]) -> Text? {
   if children.is_empty() { "Name at least one child." } else { none }
 }
 
+// Why the form would refuse this agreement's names.
+pub fn names_problem(agreed: Agreement) -> Text? {
+  family_problem(agreed.parents, agreed.children.map(it => it.name))
+}
+
 // Why a form can't be saved, if another tab has overtaken it. `opened` is the holiday that the
 // agreement had when the form appeared, and is none for a new one.
 pub fn holiday_conflict(agreed: Agreement, opened: Holiday?, holiday: Holiday) -> Text? {

@@ -5,6 +5,7 @@ import widgets/toasts
 import ../rules/exchange
 import ../rules/handover
 import ../rules/plan { Plan }
+import ../rules/setup
 import ../words/calendar_file
 import ./proposing
 import ./saved
@@ -58,6 +59,10 @@ task open_link {
 // What has been agreed here is never replaced without asking.
 fn receive(found: Plan?, problem: Text) {
   theirs = found else return toasts.show(problem, kind: :error)
+  if setup.names_problem(theirs.agreement) is some(reason) {
+    return toasts.show("The shared calendar wasn't opened. {reason}", kind: :error)
+  }
+
   saved.catch_up()
   if theirs.agreement.has_terms_of(saved.agreement) { return take_proposals(theirs) }
   @offered = theirs
