@@ -4,6 +4,7 @@ import ../rules/agreement { Agreement }
 import ../rules/exchange
 import ../rules/fixtures { family, march, march_holiday, moves_of }
 import ../rules/plan { Plan }
+import ../rules/setup
 
 with test_tabs
 
@@ -190,4 +191,30 @@ test "a calendar that's already saved with one name twice opens, so that it can 
   tab.press("enter")
   tab.visit(link)
   expect tab.is_visible("Its agreed calendar matches yours, and it has 1 new proposal.")
+}
+
+fn with_children(names: [Text]) -> Plan {
+  var plan = Plan { agreement: family(), next_id: 3 }
+  for name in names {
+    setup.add_child(edit plan, name, family().children[0].pattern)
+  }
+
+  plan
+}
+
+test "a proposal for a child whom each parent added is taken without a question" {
+  set_time_limit(2m)
+  tab = open_family(with_children(["Ada", "Kit"]).agreement)
+  var sams = with_children(["Kit", "Ada"])
+  _ = sams.propose(none, moves_of([sams.agreement.children[3].id], march(19), march(21), :b))
+  for news in ["1 new proposal", "0 new proposals"] {
+    tab.visit(link_to(sams))
+    expect not tab.is_visible("Replace mine")
+    expect tab.is_visible("Its agreed calendar matches yours, and it has {news}.")
+  }
+
+  expect tab.count(css(".waiting li")) == 0
+  expect tab.texts(css(".nights li")) == ["Fri 19 Mar to Sun 21 Mar 2027 (3 nights): Ada with Sam"]
+  agree(tab)
+  expect overnights(tab) == "182 183 182 183 179 186 182 183"
 }
