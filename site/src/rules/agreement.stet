@@ -1,6 +1,7 @@
 // All that the parents have agreed, in three layers: swaps over holidays over each child's pattern.
 // A proposal is no part of an Agreement, so it can't affect anything here.
 import json { Json }
+import unicode
 import ./days { Night }
 import ./holiday { Holiday }
 import ./pattern { Home, Pattern }
@@ -15,6 +16,11 @@ pub fn Parents.name(self, home: Home) -> Str {
 }
 
 pub data Child { key id: Int, name: Text, pattern: Pattern, goes_to_school: Bool = true }
+
+// Names are compared as the form compares them.
+pub fn Child.is_namesake_of(self, other: Child) -> Bool {
+  unicode.name_key(@name) == unicode.name_key(other.name)
+}
 
 // Where a child, by id, is to sleep on a night. As a Map, it can't name two homes for one night.
 pub type Moves = Map<(Int, Night), Home>
@@ -49,6 +55,13 @@ pub data Agreement {
 }
 
 pub Agreement is Json
+
+// Whether no two children share a name or an id.
+pub spec fn Agreement.tells_children_apart(self) -> Bool {
+  every i, one in @children {
+    every j, other in @children { i == j or (one.id != other.id and not one.is_namesake_of(other)) }
+  }
+}
 
 pub fn moved_to(moves: Moves, child: Int, night: Int) -> Home? {
   moves.get((child, try Night.of(night)))

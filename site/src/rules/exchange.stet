@@ -1,6 +1,9 @@
 // A plan as text, for a link, a file or the browser's storage. Any of those may come back damaged.
 import codec
 import json
+import ./agreement { Agreement, Moves }
+import ./days { Night }
+import ./pattern { Home }
 import ./plan { Plan, Proposal }
 
 pub fn to_text(family: Plan) -> Text { json.encode(family) }
@@ -35,6 +38,19 @@ fn is_sound(family: Plan) -> Bool {
     and u32.of(family.next_id) is not none
 }
 
+// Whether `taken` moves each of our children just as `sent` moves theirs of the same name.
+spec fn moves_alike(ours: Agreement, taken: Moves, theirs: Agreement, sent: Moves) -> Bool {
+  every child in ours.children {
+    every night: Night {
+      every home: Home {
+        (taken.get((child.id, night)) == home) == any namesake in theirs.children {
+          namesake.is_namesake_of(child) and sent.get((namesake.id, night)) == home
+        }
+      }
+    }
+  }
+}
+
 // Adds the other plan's proposals, apart from those that are here already. Returns how many.
 pub fn take_proposals(edit ours: Plan, theirs: Plan) -> Int {
   spec was = old ours
@@ -50,6 +66,15 @@ pub fn take_proposals(edit ours: Plan, theirs: Plan) -> Int {
   claim every i in was.proposals.size..ours.proposals.size {
     any sent in theirs.proposals {
       identical(sent.moves, ours.proposals[i].moves) and sent.title == ours.proposals[i].title
+    }
+  }
+
+  // Each of theirs moves the same named children here, on the same nights.
+  claim if was.agreement.tells_children_apart() and theirs.agreement.tells_children_apart() {
+    every sent in theirs.proposals {
+      any it in ours.proposals {
+        moves_alike(was.agreement, it.moves, theirs.agreement, sent.moves)
+      }
     }
   }
 

@@ -1,5 +1,6 @@
 import ./example
 import ./fixtures { march }
+import ./samples { Sample, proposed_in }
 
 test "a plan comes back from its link, unless that's cut short" {
   family = example.family(march(1))
@@ -25,4 +26,16 @@ test "a swap that was saved without its unchanged nights is still read" {
   family.agree(family.proposals[0].id, march(1))
   older = to_text(family).replace(`,"unchanged":[]`, "")
   expect older != to_text(family) and from_text(older) == family
+}
+
+test "a proposal goes with the children's names, in whatever order they were added" (
+  sample: Sample,
+) {
+  var ours = sample.plan(), theirs = sample.plan(order: samples.orders[each(0..6)])
+  theirs.agreement.children[0].name = theirs.agreement.children[0].name.upper_ascii()
+  expect theirs.agreement.has_terms_of(ours.agreement)
+  expect take_proposals(edit ours, theirs) == 0
+  ours.proposals.clear()
+  expect take_proposals(edit ours, theirs) == 1
+  expect proposed_in(ours) == proposed_in(sample.plan())
 }

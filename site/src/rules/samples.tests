@@ -26,33 +26,43 @@ pub data Sample {
   proposal: [Drag; 3],
 }
 
-fn Drag.stroke(self) -> Stroke {
+const names: List<Text> = ["Mia", "Leo", "Ada"]
+
+// The orders in which the children can have been added, which give them their ids.
+pub const orders: List<List<Who>> =
+  [[1, 2, 3], [1, 3, 2], [2, 1, 3], [2, 3, 1], [3, 1, 2], [3, 2, 1]]
+
+fn id_of(who: Who, order: [Who]) -> Int { (order.find(who) else panic("no such child")) + 1 }
+
+fn Drag.stroke(self, order: [Who]) -> Stroke {
   first = night_at(@from)
-  children: List<Int> = if @only is some(id) { [id] } else { [1, 2, 3] }
+  children: List<Int> = if @only is some(who) { [id_of(who, order)] } else { [1, 2, 3] }
   Stroke { children, span: Span { first, last: first + @nights - 1 }, to: @to }
 }
 
-fn Break.holiday(self, name: Text) -> Holiday {
+fn Break.holiday(self, name: Text, order: [Who]) -> Holiday {
   date = days.date_of(night_at(@from))
   timing = Timing { anchor: :date(date.month, date.day), nights: @nights }
-  Holiday { name, timing, sharing: @sharing, school: @school, only: @only }
+  only = @only.map(who => id_of(who, order))
+  Holiday { name, timing, sharing: @sharing, school: @school, only }
 }
 
 // The proposal is drawn before the swaps are agreed, so they may have overtaken some of its nights.
-pub fn Sample.plan(self) -> Plan {
+pub fn Sample.plan(self, order: List<Who> = [1, 2, 3]) -> Plan {
   weekly = Pattern { start: days.day_of(2027, 3, 1), cycle: Preset.weeks_from_monday.cycle() }
-  var family = setup.new_family(Parents { a: "Alex", b: "Sam" }, ["Mia", "Leo", "Ada"], weekly)
-  for i, (preset, goes_to_school) in @children {
+  var family = setup.new_family(Parents { a: "Alex", b: "Sam" }, order.map(who => names[who - 1]), weekly)
+  for i, who in order {
+    (preset, goes_to_school) = @children[who - 1]
     family.agreement.children[i].pattern.cycle = preset.cycle()
     family.agreement.children[i].goes_to_school = goes_to_school
   }
 
-  for i, it in @holidays { setup.save_holiday(edit family, it.holiday("Break {i}")) }
+  for i, it in @holidays { setup.save_holiday(edit family, it.holiday("Break {i}", order)) }
 
   var id: Int? = none
-  for drag in @proposal { id = drag.stroke().propose(edit family, id) }
+  for drag in @proposal { id = drag.stroke(order).propose(edit family, id) }
   for drag in @swaps {
-    swap = drag.stroke().propose(edit family, none)
+    swap = drag.stroke(order).propose(edit family, none)
     family.agree(swap, night_at(0))
   }
 
