@@ -4,6 +4,7 @@ import json { Json }
 import unicode
 import ./days { Night }
 import ./holiday { Holiday }
+import ./ids
 import ./pattern { Home, Pattern }
 
 pub data Parents { a: Text, b: Text }
@@ -17,10 +18,8 @@ pub fn Parents.name(self, home: Home) -> Str {
 
 pub data Child { key id: Int, name: Text, pattern: Pattern, goes_to_school: Bool = true }
 
-// Names are compared as the form compares them.
-pub fn Child.is_namesake_of(self, other: Child) -> Bool {
-  unicode.name_key(@name) == unicode.name_key(other.name)
-}
+// The name as the form compares it.
+pub fn Child.name_key(self) -> Text { unicode.name_key(@name) }
 
 // Where a child, by id, is to sleep on a night. As a Map, it can't name two homes for one night.
 pub type Moves = Map<(Int, Night), Home>
@@ -56,10 +55,12 @@ pub data Agreement {
 
 pub Agreement is Json
 
-// Whether no two children share a name or an id.
+// Whether each child has a name of their own, and an id of their own that a plan could give out.
 pub spec fn Agreement.tells_children_apart(self) -> Bool {
   every i, one in @children {
-    every j, other in @children { i == j or (one.id != other.id and not one.is_namesake_of(other)) }
+    one.id > 0 and every j, other in @children {
+      i == j or (one.id != other.id and one.name_key() != other.name_key())
+    }
   }
 }
 
@@ -290,21 +291,17 @@ pub fn Agreement.holiday_on(self, child: Int, night: Int) -> Holiday? {
 }
 
 // Whether two parents' copies say the same, whenever and in whatever order each was written down.
-// The children's ids have to match, since a proposal goes by them.
 pub fn Agreement.has_terms_of(self, other: Agreement) -> Bool {
-  if @children.size != other.children.size { return false }
-  for i, child in @children {
-    if not child.has_terms_of(other.children[i]) { return false }
-  }
-
-  @parents == other.parents
-    and @holidays.map(it => Holiday { ..it, id: 0 })
-      == other.holidays.map(it => Holiday { ..it, id: 0 })
-    and swapped_nights(@swaps) == swapped_nights(other.swaps)
+  (ours, theirs) = ids.aligned(self, other)
+  ours.parents == theirs.parents
+    and ours.children.size == theirs.children.size
+    and ours.children.all(child => theirs.children.any(it => it.has_terms_of(child)))
+    and ours.holidays == theirs.holidays
+    and swapped_nights(ours.swaps) == swapped_nights(theirs.swaps)
 }
 
 fn Child.has_terms_of(self, other: Child) -> Bool {
-  Child { ..self, pattern: other.pattern } == other and @pattern.is_same_as(other.pattern)
+  @id == other.id and @goes_to_school == other.goes_to_school and @pattern.is_same_as(other.pattern)
 }
 
 fn swapped_nights(swaps: [Swap]) -> Moves {

@@ -85,7 +85,7 @@ test "a copy with any one term changed doesn't have the same terms" (sample: Sam
   match each(0..9) {
     0 => theirs.parents = Parents { a: ours.parents.b, b: ours.parents.a }
     1 => theirs.children[2].name = "Zoe"
-    2 => theirs.children[2].id = 50
+    2 => theirs.holidays[0].only = if ours.holidays[0].only == 1 { 2 } else { 1 }
     3 => theirs.children[2].goes_to_school = not ours.children[2].goes_to_school
     4 => theirs.children[2].pattern = ours.children[2].pattern.with_weeks(6).with_night_switched(41)
     5 => _ = theirs.children.pop()
@@ -99,4 +99,14 @@ test "a copy with any one term changed doesn't have the same terms" (sample: Sam
   }
 
   expect not ours.has_terms_of(theirs) and not theirs.has_terms_of(ours)
+}
+
+test "a copy that has one name twice matches nothing" {
+  var twice = family()
+  twice.children[1].name = "mia"
+  var once = family()
+  _ = once.children.pop()
+  for other in [family(), once, copy twice] {
+    expect not twice.has_terms_of(other) and not other.has_terms_of(twice)
+  }
 }

@@ -1,9 +1,7 @@
 // A plan as text, for a link, a file or the browser's storage. Any of those may come back damaged.
 import codec
 import json
-import ./agreement { Agreement, Moves }
-import ./days { Night }
-import ./pattern { Home }
+import ./ids { moves_alike, moves_by_name }
 import ./plan { Plan, Proposal }
 
 pub fn to_text(family: Plan) -> Text { json.encode(family) }
@@ -38,19 +36,6 @@ fn is_sound(family: Plan) -> Bool {
     and u32.of(family.next_id) is not none
 }
 
-// Whether `taken` moves each of our children just as `sent` moves theirs of the same name.
-spec fn moves_alike(ours: Agreement, taken: Moves, theirs: Agreement, sent: Moves) -> Bool {
-  every child in ours.children {
-    every night: Night {
-      every home: Home {
-        (taken.get((child.id, night)) == home) == any namesake in theirs.children {
-          namesake.is_namesake_of(child) and sent.get((namesake.id, night)) == home
-        }
-      }
-    }
-  }
-}
-
 // Adds the other plan's proposals, apart from those that are here already. Returns how many.
 pub fn take_proposals(edit ours: Plan, theirs: Plan) -> Int {
   spec was = old ours
@@ -60,12 +45,15 @@ pub fn take_proposals(edit ours: Plan, theirs: Plan) -> Int {
 
   // All of theirs are here now, and nothing else is new.
   claim every sent in theirs.proposals {
-    any it in ours.proposals { it.moves == sent.moves }
+    any it in ours.proposals {
+      it.moves == moves_by_name(was.agreement, theirs.agreement, sent.moves)
+    }
   }
 
   claim every i in was.proposals.size..ours.proposals.size {
     any sent in theirs.proposals {
-      identical(sent.moves, ours.proposals[i].moves) and sent.title == ours.proposals[i].title
+      identical(moves_by_name(was.agreement, theirs.agreement, sent.moves), ours.proposals[i].moves)
+        and sent.title == ours.proposals[i].title
     }
   }
 
@@ -79,10 +67,27 @@ pub fn take_proposals(edit ours: Plan, theirs: Plan) -> Int {
   }
 
   var added = 0
-  for proposal in theirs.proposals {
-    if ours.proposals.any(it => it.moves == proposal.moves) { continue }
+  for at, proposal in theirs.proposals {
+    invariant if was.agreement.tells_children_apart() and theirs.agreement.tells_children_apart() {
+      every sent in theirs.proposals[..at] {
+        any it in ours.proposals {
+          moves_alike(was.agreement, it.moves, theirs.agreement, sent.moves)
+        }
+      }
+    }
+
+    moves = moves_by_name(ours.agreement, theirs.agreement, proposal.moves)
+    prove if was.agreement.tells_children_apart() and theirs.agreement.tells_children_apart() {
+      every it in ours.proposals {
+        if it.moves == moves {
+          moves_alike(was.agreement, it.moves, theirs.agreement, proposal.moves)
+        }
+      }
+    }
+
+    if ours.proposals.any(it => it.moves == moves) { continue }
     id = ours.new_id()
-    ours.proposals.push(Proposal { ..proposal, id })
+    ours.proposals.push(Proposal { ..proposal, id, moves })
     added += 1
   }
 

@@ -1,5 +1,5 @@
 import ./example
-import ./fixtures { march }
+import ./fixtures { march, moves_of }
 import ./samples { Sample, proposed_in }
 
 test "a plan comes back from its link, unless that's cut short" {
@@ -38,4 +38,13 @@ test "a proposal goes with the children's names, in whatever order they were add
   ours.proposals.clear()
   expect take_proposals(edit ours, theirs) == 1
   expect proposed_in(ours) == proposed_in(sample.plan())
+}
+
+test "a link's nights for a child whom it doesn't have move none of ours" {
+  var ours = Plan { agreement: fixtures.family(), next_id: 9 }
+  var theirs = copy ours
+  theirs.agreement.children[1].id = 3
+  _ = theirs.propose(none, moves_of([1, 2], march(2), march(2), :b))
+  expect take_proposals(edit ours, theirs) == 1
+  expect proposed_in(ours) == moves_of([1], march(2), march(2), :b)
 }

@@ -29,8 +29,14 @@ pub data Sample {
 const names: List<Text> = ["Mia", "Leo", "Ada"]
 
 // The orders in which the children can have been added, which give them their ids.
-pub const orders: List<List<Who>> =
-  [[1, 2, 3], [1, 3, 2], [2, 1, 3], [2, 3, 1], [3, 1, 2], [3, 2, 1]]
+pub const orders: List<List<Who>> = [
+  [1, 2, 3],
+  [1, 3, 2],
+  [2, 1, 3],
+  [2, 3, 1],
+  [3, 1, 2],
+  [3, 2, 1],
+]
 
 fn id_of(who: Who, order: [Who]) -> Int { (order.find(who) else panic("no such child")) + 1 }
 
@@ -50,14 +56,17 @@ fn Break.holiday(self, name: Text, order: [Who]) -> Holiday {
 // The proposal is drawn before the swaps are agreed, so they may have overtaken some of its nights.
 pub fn Sample.plan(self, order: List<Who> = [1, 2, 3]) -> Plan {
   weekly = Pattern { start: days.day_of(2027, 3, 1), cycle: Preset.weeks_from_monday.cycle() }
-  var family = setup.new_family(Parents { a: "Alex", b: "Sam" }, order.map(who => names[who - 1]), weekly)
+  var family =
+    setup.new_family(Parents { a: "Alex", b: "Sam" }, order.map(who => names[who - 1]), weekly)
   for i, who in order {
     (preset, goes_to_school) = @children[who - 1]
     family.agreement.children[i].pattern.cycle = preset.cycle()
     family.agreement.children[i].goes_to_school = goes_to_school
   }
 
-  for i, it in @holidays { setup.save_holiday(edit family, it.holiday("Break {i}", order)) }
+  for i, it in @holidays {
+    setup.save_holiday(edit family, it.holiday("Break {i}", order))
+  }
 
   var id: Int? = none
   for drag in @proposal { id = drag.stroke(order).propose(edit family, id) }
