@@ -218,3 +218,15 @@ test "a proposal for a child whom each parent added is taken without a question"
   agree(tab)
   expect overnights(tab) == "182 183 182 183 179 186 182 183"
 }
+
+test "a link that has used up its ids doesn't cost the calendar at the next change" {
+  set_time_limit(2m)
+  tab = open_family()
+  tab.visit(link_to(Plan { ..with_children(["Ada"]), next_id: 4_294_967_295 }))
+  tab.click("Replace mine")
+  tab.click("Agreement")
+  tab.type("Another child's name", "Kit")
+  tab.click("Add child")
+  tab.reload()
+  expect overnights(tab) == "182 183 182 183 182 183 182 183"
+}
