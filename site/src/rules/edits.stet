@@ -7,6 +7,7 @@ import ./plan { Plan }
 pub fn of_proposals<R: Owned>(edit family: Plan, make_change: pure fn(edit Plan) -> R) -> R {
   claim identical(family.agreement, (old family).agreement)
   claim if (old family).has_sound_ids() { family.has_sound_ids() }
+  claim if (old family).is_readable() { family.is_readable() }
 
   make_change(edit family)
 }
@@ -19,6 +20,7 @@ pub fn of_setup(edit family: Plan, seen: Agreement, make_change: pure fn(edit Pl
   claim identical(family.agreement.swaps, (old family).agreement.swaps)
   claim identical(family.proposals, (old family).proposals)
   claim if (old family).has_sound_ids() { family.has_sound_ids() }
+  claim if (old family).is_readable() { family.is_readable() }
 
   if family.agreement != seen { return false }
   make_change(edit family)

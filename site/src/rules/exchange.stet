@@ -7,7 +7,7 @@ import ./plan { Plan, Proposal }
 pub fn to_text(family: Plan) -> Text { json.encode(family) }
 
 pub fn from_text(text: Str) -> Plan? {
-  claim if result is some(family) { family.has_sound_ids() }
+  claim if result is some(family) { family.is_readable() }
 
   family = try json.try_decode<Plan>(text)
   if is_sound(family) { family } else { none }
@@ -21,7 +21,7 @@ pub fn from_link_code(code: Str) -> Plan? {
 }
 
 fn is_sound(family: Plan) -> Bool {
-  claim if result { family.has_sound_ids() }
+  claim result == family.is_readable()
 
   agreed = family.agreement
   ids = agreed.children.map(it => it.id)

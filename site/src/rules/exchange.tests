@@ -1,6 +1,8 @@
+import ./common_holidays { Common }
 import ./example
 import ./fixtures { march, moves_of }
 import ./samples { Sample, proposed_in }
+import ./setup
 
 test "a plan comes back from its link, unless that's cut short" {
   family = example.family(march(1))
@@ -47,4 +49,33 @@ test "a link's nights for a child whom it doesn't have move none of ours" {
   _ = theirs.propose(none, moves_of([1, 2], march(2), march(2), :b))
   expect take_proposals(edit ours, theirs) == 1
   expect proposed_in(ours) == moves_of([1], march(2), march(2), :b)
+}
+
+type Edit = add_child | remove_child | add_holiday(Common) | propose | agree | reopen | take_link
+
+fn apply(edit family: Plan, change: Edit, sent: Plan) {
+  first = copy family.agreement.children[0]
+  match change {
+    :add_child => setup.add_child(edit family, "Child {family.next_id}", first.pattern)
+    :remove_child => setup.remove_child(edit family, first.id)
+    :add_holiday(common) => setup.save_holiday(edit family, common.holiday())
+    :propose => _ = family.propose(none, moves_of([first.id], march(6), march(9), :b))
+    :agree => family.agree(family.proposals.last()?.id else return, march(1))
+    :reopen => family.reopen(family.agreement.swaps.last()?.id else return)
+    :take_link => _ = take_proposals(edit family, sent)
+  }
+}
+
+test "a plan that was accepted can be changed, and then read from storage or a link" (
+  sample: Sample,
+  edits: [Edit; 5],
+) {
+  bits = each(8, 31, 32, 53, 63)
+  sent = Plan { ..sample.plan(), next_id: Int.max_value() >> (63 - bits) }
+  var family = from_link_code(to_link_code(sent)) else return
+  for change in edits {
+    apply(edit family, change, sent)
+    expect from_text(to_text(family)) == family
+    expect from_link_code(to_link_code(family)) is not none
+  }
 }

@@ -42,6 +42,11 @@ pub spec fn Plan.has_sound_ids(self) -> Bool {
   }
 }
 
+// The page reads back just these plans, so every edit has to leave one.
+pub spec fn Plan.is_readable(self) -> Bool {
+  @has_sound_ids() and not @agreement.children.is_empty()
+}
+
 pub proof fn next_id_is_new(family: Plan) {
   claim if family.has_sound_ids() { family.proposal(family.next_id) is none }
 
@@ -110,6 +115,7 @@ pub fn Plan.agree_as_seen(edit self, seen: Plan, id: Int, today: Night) -> Bool 
   claim result == (old self == seen)
   claim if not result { identical(self, old self) }
   claim if (old self).has_sound_ids() { @has_sound_ids() }
+  claim if (old self).is_readable() { @is_readable() }
   claim if result and (old self).proposal(id) is some(proposal) {
     takes_moves(old @agreement, @agreement, proposal.moves)
   }
@@ -124,6 +130,7 @@ pub fn Plan.reopen(edit self, id: Int) {
   spec was = old @agreement
   spec found = was.swaps.find_where(it => it.id == id)
   claim if (old self).has_sound_ids() { @has_sound_ids() }
+  claim if (old self).is_readable() { @is_readable() }
   claim identical(@agreement, Agreement { ..was, swaps: @agreement.swaps })
   claim if found is none { identical(self, old self) }
   claim if found is some(at) {

@@ -8,6 +8,7 @@ import ./plan { Plan }
 
 pub fn new_family(parents: Parents, children: [Text], pattern: Pattern) -> Plan {
   claim result.agreement.swaps.is_empty() and result.has_sound_ids()
+  claim children.is_empty() or result.is_readable()
 
   var family = Plan { agreement: Agreement { parents, children: [] }, next_id: 1 }
   for name in children { add_child(edit family, name, pattern) }
@@ -29,6 +30,7 @@ spec fn stays(was: Agreement, now: Agreement, child: Child, night: Night) -> Boo
 pub fn remove_child(edit family: Plan, id: Int) {
   spec was = old family
   claim if was.has_sound_ids() { family.has_sound_ids() }
+  claim if was.is_readable() { family.is_readable() }
   claim if was.agreement.children.size <= 1 {
     identical(family, was)
   } else {
