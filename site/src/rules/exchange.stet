@@ -1,7 +1,7 @@
 // A plan as text, for a link, a file or the browser's storage. Any of those may come back damaged.
 import codec
 import json
-import ./ids { moves_alike, moves_by_name }
+import ./ids { moves_alike, moves_by_name, renumbered }
 import ./plan { Plan, Proposal }
 
 pub fn to_text(family: Plan) -> Text { json.encode(family) }
@@ -13,27 +13,42 @@ pub fn from_text(text: Str) -> Plan? {
   if is_sound(family) { family } else { none }
 }
 
+// Whoever wrote a file may have used up its ids, so it gets new ones. A limit wouldn't do, since a
+// plan that was just within it would pass it at the next change.
+pub fn from_file(text: Str) -> Plan? {
+  claim if result is some(family) { family.is_readable() }
+
+  family = renumbered(try from_text(text))
+  if is_sound(family) { family } else { none }
+}
+
 pub fn to_link_code(family: Plan) -> Text { codec.base64_url(to_text(family)) }
 
 pub fn from_link_code(code: Str) -> Plan? {
   bytes = try codec.from_base64_exact(code, codec.base64_url_safe)
-  from_text(try bytes.utf8())
+  from_file(try bytes.utf8())
 }
 
 fn is_sound(family: Plan) -> Bool {
   claim result == family.is_readable()
 
-  agreed = family.agreement
-  ids = agreed.children.map(it => it.id)
-    + agreed.holidays.map(it => it.id)
-    + agreed.swaps.map(it => it.id)
-    + family.proposals.map(it => it.id)
+  used = family.used_ids()
+  proof repeats_are_counted(used)
+  not family.agreement.children.is_empty()
+    and Set.of(used).size == used.size
+    and used.all(id => 0 < id < family.next_id)
+}
 
-  prove every id: Int { family.uses_of(id) == ids.count(it => it == id) }
-  not agreed.children.is_empty()
-    and Set.of(ids).size == ids.size
-    and ids.all(id => 0 < id < family.next_id)
-    and u32.of(family.next_id) is not none
+proof fn repeats_are_counted(ids: [Int]) {
+  claim every later in 0..ids.size {
+    every earlier in 0..later {
+      ids[earlier] != ids[later] or ids.count(it => it == ids[later]) > 1
+    }
+  } by {
+    count_join(ids[..later], ids[later..], it => it == ids[later])
+    count_range(ids[..later], it => it == ids[later])
+    count_range(ids[later..], it => it == ids[later])
+  }
 }
 
 // Adds the other plan's proposals, apart from those that are here already. Returns how many.

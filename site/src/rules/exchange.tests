@@ -1,8 +1,13 @@
+import ./agreement { Swap }
 import ./common_holidays { Common }
+import ./days
 import ./example
 import ./fixtures { march, moves_of }
+import ./holiday { Holiday }
+import ./review
 import ./samples { Sample, proposed_in }
 import ./setup
+import ./timeline
 
 test "a plan comes back from its link, unless that's cut short" {
   family = example.family(march(1))
@@ -13,14 +18,13 @@ test "a plan comes back from its link, unless that's cut short" {
 
 test "a plan that the page couldn't work with is refused" {
   var family = example.family(march(1))
-  match each(0..4) {
+  match each(0..3) {
     0 => family.agreement.children.clear()
     1 => family.agreement.children[1].id = family.agreement.children[0].id
-    2 => family.next_id = 2
-    else => family.next_id = Int.max_value()
+    else => family.next_id = 2
   }
 
-  expect from_text(to_text(family)) is none
+  expect from_text(to_text(family)) is none and from_file(to_text(family)) is none
 }
 
 test "a swap that was saved without its unchanged nights is still read" {
@@ -72,10 +76,46 @@ test "a plan that was accepted can be changed, and then read from storage or a l
 ) {
   bits = each(8, 31, 32, 53, 63)
   sent = Plan { ..sample.plan(), next_id: Int.max_value() >> (63 - bits) }
-  var family = from_link_code(to_link_code(sent)) else return
+  var family = from_link_code(to_link_code(sent)) else panic("the link was refused")
   for change in edits {
     apply(edit family, change, sent)
     expect from_text(to_text(family)) == family
     expect from_link_code(to_link_code(family)) is not none
+  }
+}
+
+test "new ids change nothing else about a plan" (sample: Sample) {
+  var sent = sample.plan()
+  setup.remove_child(edit sent, each(1, 2))
+  family = from_file(to_text(sent)) else panic("the file was refused")
+  (was, now) = (sent.agreement, family.agreement)
+  expect family.next_id == sent.used_ids().size + 1 and now.parents == was.parents
+  expect now.holidays.map(it => it.name) == was.holidays.map(it => it.name)
+  expect now.swaps.map(it => it.agreed_on) == was.swaps.map(it => it.agreed_on)
+  expect review.of(now, proposed_in(family)) == review.of(was, proposed_in(sent))
+
+  weeks = days.between(samples.night_at(32), samples.night_at(31) + 12)
+  expect timeline.of_all(now, weeks).map(it => (it.name, it.entries))
+    == timeline.of_all(was, weeks).map(it => (it.name, it.entries))
+}
+
+test "a child who's added later doesn't inherit what a file had for nobody" {
+  var sent = Plan { agreement: fixtures.family(), next_id: 4 }
+  setup.save_holiday(edit sent, Holiday {
+    ..fixtures.march_holiday("Trip", 3, 3, :always(:b)),
+    only: 6,
+  })
+
+  swap = sent.new_id()
+  moves = moves_of([3, 5, 6], march(1), march(2), :b)
+  sent.agreement.swaps.push(Swap { id: swap, title: "", moves, agreed_on: march(1) })
+
+  var family = from_file(to_text(sent)) else panic("the file was refused")
+  for name in ["Ada", "Kit"] {
+    setup.add_child(edit family, name, sent.agreement.children[0].pattern)
+  }
+
+  for child in family.agreement.children {
+    expect [1, 3].all(day => family.agreement.place(child, march(day)).home == :a)
   }
 }

@@ -3,6 +3,7 @@ import ./agreement { Agreement, Child, Moves, Swap }
 import ./days { Night }
 import ./holiday { Holiday }
 import ./pattern { Home }
+import ./plan { Plan, Proposal }
 
 // Each old id, with the new one that takes its place.
 pub type NewIds = Map<Int, Int>
@@ -107,4 +108,21 @@ fn new_id(ids: NewIds, id: Int) -> Int { ids.get(id) else nobody }
 pub fn aligned(ours: Agreement, theirs: Agreement) -> (Agreement, Agreement) {
   unchanged = Map.of(ours.children, it => (it.id, it.id))
   (agreement_with(unchanged, ours), agreement_with(by_name(ours, theirs), theirs))
+}
+
+// The same plan, with ids that count from 1.
+pub fn renumbered(family: Plan) -> Plan {
+  var ids = NewIds()
+  for at, id in family.used_ids().sorted() { ids[id] = at + 1 }
+
+  Plan {
+    ..family,
+    agreement: agreement_with(ids, family.agreement),
+    proposals: family.proposals.map(it => Proposal {
+      ..it,
+      id: new_id(ids, it.id),
+      moves: moves_with(ids, it.moves),
+    }),
+    next_id: ids.size + 1,
+  }
 }

@@ -34,6 +34,15 @@ pub spec fn Plan.uses_of(self, id: Int) -> Int {
     + @proposals.count(it => it.id == id)
 }
 
+pub fn Plan.used_ids(self) -> List<Int> {
+  claim every id: Int { @uses_of(id) == result.count(it => it == id) }
+
+  @agreement.children.map(it => it.id)
+    + @agreement.holidays.map(it => it.id)
+    + @agreement.swaps.map(it => it.id)
+    + @proposals.map(it => it.id)
+}
+
 // Whether no id is used twice, or is yet to be given out. A plan that broke this couldn't be read
 // again, and one proposal could be taken for another.
 pub spec fn Plan.has_sound_ids(self) -> Bool {

@@ -44,7 +44,7 @@ pub action open_file(file: File) {
   queue if running
 
   text = await Files.read_text(file)
-  receive(exchange.from_text(text else ""), "That file isn't a Two Homes calendar.")
+  receive(exchange.from_file(text else ""), "That file isn't a Two Homes calendar.")
 }
 
 task open_link {

@@ -222,8 +222,15 @@ test "a proposal for a child whom each parent added is taken without a question"
 test "a link that has used up its ids doesn't cost the calendar at the next change" {
   set_time_limit(2m)
   tab = open_family()
-  tab.visit(link_to(Plan { ..with_children(["Ada"]), next_id: 4_294_967_295 }))
-  tab.click("Replace mine")
+  used_up = Plan { ..with_children(["Ada"]), next_id: 4_294_967_295 }
+  if each(true, false) {
+    tab.visit(link_to(used_up))
+    tab.click("Replace mine")
+  } else {
+    // An earlier version of the page has taken it in.
+    tab.store(:local, "plan", exchange.to_text(used_up))
+  }
+
   tab.click("Agreement")
   tab.type("Another child's name", "Kit")
   tab.click("Add child")
