@@ -12,9 +12,9 @@ import ./views/handover_table { HandoverTable }
 import ./views/history
 import ./views/holiday_list { HolidayList }
 import ./views/new_family
+import ./views/offer_dialog { OfferDialog }
 import ./views/people { People }
 import ./views/proposal_panel { JumpToProposal, ProposalPanel }
-import ./views/share_dialog { OfferDialog }
 import ./views/stepper { Stepper }
 import ./views/swap_lists { SwapLists }
 import ./views/top_bar { TopBar }

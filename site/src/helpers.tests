@@ -2,6 +2,7 @@
 import json
 import test_tabs { BrowserTab, css, open_blank_tab }
 import ./rules/agreement { Agreement }
+import ./rules/exchange
 import ./rules/fixtures { family, march, moves_of }
 import ./rules/plan { Plan, Proposal }
 
@@ -17,6 +18,8 @@ pub fn change_unheard(tab: BrowserTab, agreed: Agreement, proposals: List<Propos
   changed = Plan { agreement: agreed, proposals, next_id: 200 }
   tab.store(:local, "plan", json.encode(changed), is_heard: false)
 }
+
+pub fn link_to(sent: Plan) -> Text { "/#plan={exchange.to_link_code(sent)}" }
 
 // A day of March 2027 on the calendar.
 pub fn day(number: Int) -> Text { css("#night-{march(number)}") }

@@ -4,7 +4,6 @@ import widgets/dialog
 import ../state/sharing
 import ../state/showing
 import ./new_family
-import ./replacing { ReplacementWarning }
 
 pub view ShareButton() {
   var is_open = false
@@ -58,20 +57,4 @@ view ShareDialog(on.close) {
     </ul>
     <footer><button on.click={on.close()}>"Close"</button></footer>
   </dialog.Dialog>
-}
-
-// This isn't a `dialog.confirm`, which can take the arrival of the link itself for Back, and
-// decline.
-pub view OfferDialog() {
-  if sharing.offered is not none {
-    <dialog.AlertDialog aria-label="Replace your calendar?" on.close={sharing.decline_offer()}>
-      <h2>"Replace your calendar with this one?"</h2>
-      <p>"Its names, patterns, holidays or agreed swaps aren't the same as yours."</p>
-      <ReplacementWarning/>
-      <footer>
-        <button on.click={sharing.decline_offer()}>"Keep mine"</button>
-        <button class="danger" on.click={sharing.accept_offer()}>"Replace mine"</button>
-      </footer>
-    </dialog.AlertDialog>
-  }
 }

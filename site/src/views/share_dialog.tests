@@ -1,5 +1,5 @@
 import test_tabs { BrowserTab, css, open_tab }
-import ../helpers { agree, change_unheard, open_family, overnights, ribbon, wedding }
+import ../helpers { agree, change_unheard, link_to, open_family, overnights, ribbon, wedding }
 import ../rules/agreement { Agreement }
 import ../rules/exchange
 import ../rules/fixtures { family, march, march_holiday, moves_of }
@@ -135,8 +135,6 @@ test "a calendar app gets the agreed handovers, and not the proposed ones" {
   expect text.contains("DATE:20270322\r\nSUMMARY:Mia and Leo to Sam\\, at school\r\n")
   expect not text.contains("20270319")
 }
-
-fn link_to(sent: Plan) -> Text { "/#plan={exchange.to_link_code(sent)}" }
 
 fn open_file(tab: BrowserTab, sent: Plan) {
   tab.add_file("sent.json", "application/json", exchange.to_text(sent).bytes)
