@@ -1,9 +1,11 @@
 import test_tabs { BrowserTab, css }
 import ../helpers { link_to, open_family, overnights, ribbon, wedding }
-import ../rules/agreement { Agreement }
+import ../rules/agreement { Agreement, Swap }
 import ../rules/common_holidays { Common }
-import ../rules/fixtures { family, march }
+import ../rules/days
+import ../rules/fixtures { family, march, march_holiday, moves_of }
 import ../rules/holiday { Holiday, Sharing }
+import ../rules/pattern { Preset }
 import ../rules/plan { Plan }
 
 with test_tabs
@@ -37,4 +39,102 @@ test "a changed holiday is listed beside the swap that was expected" {
   ]
   tab.click("Keep mine")
   expect overnights(tab) == "182 183 182 183" and ribbon(tab, 18, 22) == "aAAAb"
+}
+
+const weekly = "Alternate weeks, from Monday. Every 2 weeks, as from Mon 1 Mar 2027: with Alex 1–7 Mar; with Sam 8–14 Mar"
+
+// Changes one term, and returns how the question should put that.
+fn change_term(edit agreed: Agreement, which: Int) -> List<Text> {
+  edit christmas = agreed.holidays[0]
+  match which {
+    0 => {
+      christmas.name = "Xmas"
+      ["Christmas: name | Christmas | Xmas"]
+    }
+    1 => {
+      christmas.timing = Common.thanksgiving.holiday().timing
+      [
+        "Christmas: dates | 2 nights from 24 December | 5 nights from 1 day before the fourth Thursday of November",
+      ]
+    }
+    2 => {
+      christmas.timing.exceptions[2040] =
+        days.between(days.day_of(2040, 12, 23), days.day_of(2040, 12, 26))
+      ["Christmas: exact dates for 2040 | None | Sun 23 Dec to Wed 26 Dec 2040"]
+    }
+    3 => {
+      christmas.sharing = :halves(:a)
+      [
+        "Christmas: sharing | Alternates by year, with Alex in 2027 | Split in half, with Sam first in 2027",
+      ]
+    }
+    4 => {
+      christmas.school = :open
+      ["Christmas: school | Closed | Open as usual"]
+    }
+    5 => {
+      christmas.only = 2
+      ["Christmas: children | All children | Leo only"]
+    }
+    6 => {
+      _ = agreed.holidays.pop()
+      [
+        "Trip (Mia only) is only in mine | 3 nights from 3 March. Regular pattern continues. School: closed. Number 2 in the order. | Not in this calendar",
+      ]
+    }
+    7 => {
+      agreed.holidays.insert(0, Holiday { ..Common.easter.holiday(), id: 20 })
+      [
+        "Easter is only in theirs | Not in this calendar | 3 nights from 2 days before Easter Sunday. Alternates by year, with Sam in 2027. School: closed. Number 1 in the order.",
+      ]
+    }
+    8 => {
+      agreed.holidays.reverse()
+      ["Order of holidays | Christmas, then Trip (Mia only) | Trip (Mia only), then Christmas"]
+    }
+    9 => {
+      agreed.parents.b = "Jo"
+      ["The other parent's name | Sam | Jo"]
+    }
+    10 => {
+      agreed.children[1].name = "Theo"
+      [
+        "Leo is only in mine | Goes to school. {weekly}. | Not in this calendar",
+        "Theo is only in theirs | Not in this calendar | Goes to school. {weekly}.",
+      ]
+    }
+    11 => {
+      agreed.children[1].pattern.cycle = Preset.every_weekend.cycle()
+      [
+        "Leo's pattern | {weekly} | Every weekend. Every week, as from Mon 1 Mar 2027: with Alex 1–4 Mar and 7 Mar; with Sam 5–6 Mar",
+      ]
+    }
+    12 => {
+      agreed.children[0].goes_to_school = false
+      ["Mia's schooling | Goes to school | Doesn't go to school"]
+    }
+    else => {
+      agreed.swaps[0].moves = moves_of([2], march(9), march(9), :b)
+      [
+        "Swapped nights for Leo, Tue 9 Mar 2027 | With Alex | With Sam",
+        "Swapped nights for Leo, Wed 10 Mar 2027 | With Alex | Not swapped",
+      ]
+    }
+  }
+}
+
+test "whichever term a link changes, the question lists that and nothing else" {
+  set_time_limit(5m)
+  var agreed = with_christmas()
+  agreed.holidays.push(Holiday { ..march_holiday("Trip", 3, 3, :as_usual), only: 1 })
+  moves = moves_of([2], march(9), march(10), :a)
+  agreed.swaps.push(Swap { id: 50, title: "", moves, agreed_on: march(1) })
+  tab = open_family(agreed)
+  for which in 0..14 {
+    var sent = copy agreed
+    expected = change_term(edit sent, which)
+    tab.visit(link_to(Plan { agreement: sent, next_id: 200 }))
+    expect differences(tab) == expected
+    tab.click("Keep mine")
+  }
 }
