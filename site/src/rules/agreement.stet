@@ -39,10 +39,7 @@ pub spec fn Swap.holds(self, nights: Moves) -> Bool {
 pub fn Swap.proposed(self) -> Moves {
   claim @holds(result)
 
-  var all = @unchanged
-  for key, home in @moves { all[key] = home }
-
-  all
+  laid_over(@unchanged, @moves)
 }
 
 // Where they overlap, an earlier holiday wins, and so does a later swap.
@@ -304,11 +301,34 @@ fn Child.has_terms_of(self, other: Child) -> Bool {
   @id == other.id and @goes_to_school == other.goes_to_school and @pattern.is_same_as(other.pattern)
 }
 
-fn swapped_nights(swaps: [Swap]) -> Moves {
+pub fn swapped_nights(swaps: [Swap]) -> Moves {
+  claim every child: Int {
+    every night: Night {
+      moved_to(result, child, night) == latest_move(swaps, child, night)
+    }
+  }
+
   var nights = Moves()
-  for swap in swaps {
-    for key, home in swap.moves { nights[key] = home }
+  for at, swap in swaps {
+    invariant every child: Int {
+      every night: Night {
+        moved_to(nights, child, night) == latest_move(swaps[..at], child, night)
+      }
+    }
+
+    nights = laid_over(nights, swap.moves)
   }
 
   nights
+}
+
+fn laid_over(take under: Moves, over: Moves) -> Moves {
+  claim every key: (Int, Night) {
+    result.get(key) == if over.has(key) { over.get(key) } else { under.get(key) }
+  }
+
+  var all = under
+  for key, home in over { all[key] = home }
+
+  all
 }

@@ -1,0 +1,239 @@
+// All that differs between my copy of the agreement and theirs.
+import unicode
+import ./agreement { Agreement, Child, Moves, moved_to, swapped_nights }
+import ./days { Night, Span }
+import ./groups { gather }
+import ./holiday { Holiday }
+import ./ids
+import ./pattern { Home }
+
+pub type Side = mine | theirs
+
+// Where one holiday is in each copy's list.
+pub data Places { mine: Int, theirs: Int }
+
+pub type Aspect = name | dates | exact_dates(days.Year) | sharing | school | children
+
+// The home that each copy's swaps give a night, if they give one.
+pub data Homes { mine: Home?, theirs: Home? }
+
+pub data Nights { span: Span, homes: Homes, children: List<Text> }
+
+pub type Difference =
+  | parent(home: Home, mine: Text, theirs: Text)
+  | lone_child(only_in: Side, child: Child)
+  | pattern(mine: Child, theirs: Child)
+  | schooling(mine: Child, theirs: Child)
+  | lone_holiday(only_in: Side, at: Int)
+  | holiday(places: Places, aspect: Aspect)
+  // These are the holidays that have passed another, in my order.
+  | order(List<Places>)
+  | nights(Nights)
+
+// In these two copies, children who have the same name have the same id.
+pub data Comparison { mine: Agreement, theirs: Agreement, differences: List<Difference> }
+
+pub fn Comparison.new(my_copy: Agreement, their_copy: Agreement) -> Comparison {
+  (mine, theirs) = ids.aligned(my_copy, their_copy)
+  everyone = mine.children + lone(theirs.children, mine.children)
+  differences = of_parents(my_copy, their_copy)
+    + of_children(mine.children, theirs.children)
+    + of_holidays(mine.holidays, theirs.holidays)
+    + of_nights(swapped_nights(mine.swaps), swapped_nights(theirs.swaps), everyone)
+      .map(it => Difference.nights(it))
+  Comparison { mine, theirs, differences }
+}
+
+pub fn Comparison.copy_of(self, side: Side) -> read Agreement {
+  if side == :mine { @mine } else { @theirs }
+}
+
+fn of_parents(mine: Agreement, theirs: Agreement) -> List<Difference> {
+  Home.all
+    .filter(home => mine.parents.name(home) != theirs.parents.name(home))
+    .map(home => Difference.parent(home, mine.parents.name(home), theirs.parents.name(home)))
+}
+
+fn lone(these: [Child], those: [Child]) -> List<Child> {
+  these.filter(child => not those.any(it => it.id == child.id))
+}
+
+fn of_children(mine: [Child], theirs: [Child]) -> List<Difference> {
+  var found = lone(mine, theirs).map(it => Difference.lone_child(:mine, it))
+    + lone(theirs, mine).map(it => Difference.lone_child(:theirs, it))
+  for child in mine {
+    other = theirs.first_where(it => it.id == child.id) else continue
+    if not child.pattern.is_same_as(other.pattern) { found.push(:pattern(child, other)) }
+    if child.goes_to_school != other.goes_to_school { found.push(:schooling(child, other)) }
+  }
+
+  found
+}
+
+fn of_holidays(mine: [Holiday], theirs: [Holiday]) -> List<Difference> {
+  pairs = pair_up(mine, theirs)
+  var found = List<Difference>()
+  for at in 0..mine.size {
+    if not pairs.any(it => it.mine == at) { found.push(:lone_holiday(:mine, at)) }
+  }
+
+  for at in 0..theirs.size {
+    if not pairs.any(it => it.theirs == at) { found.push(:lone_holiday(:theirs, at)) }
+  }
+
+  for pair in pairs {
+    for aspect in aspects(mine[pair.mine], theirs[pair.theirs]) {
+      found.push(:holiday(pair, aspect))
+    }
+  }
+
+  moved = pairs.filter(one => pairs.any(it => (it.mine < one.mine) != (it.theirs < one.theirs)))
+  if not moved.is_empty() { found.push(:order(moved)) }
+  found
+}
+
+// Two holidays are one if they have the same name, or differ in nothing else. Names can repeat, so
+// the most alike are paired first.
+fn pair_up(mine: [Holiday], theirs: [Holiday]) -> List<Places> {
+  names = theirs.map(it => unicode.name_key(it.name))
+  var choices = List<(Bool, Int, Places)>()
+  for i, holiday in mine {
+    name = unicode.name_key(holiday.name)
+    for j, other in theirs {
+      (is_renamed, changed) = (name != names[j], aspects(holiday, other).size)
+      if is_renamed and changed > 1 { continue }
+      choices.push((is_renamed, changed, Places { mine: i, theirs: j }))
+    }
+  }
+
+  var pairs = List<Places>()
+  for (_, _, pair) in choices.sorted_by(it => (it.0, it.1)) {
+    if not pairs.any(it => it.mine == pair.mine or it.theirs == pair.theirs) { pairs.push(pair) }
+  }
+
+  pairs.sort_by(it => it.mine)
+  while crossed_twins(pairs, mine, theirs) is some((upper, lower)) {
+    (pairs[upper].theirs, pairs[lower].theirs) = (pairs[lower].theirs, pairs[upper].theirs)
+  }
+
+  pairs
+}
+
+// Two holidays that are just alike in either copy can't be said to have passed each other.
+fn crossed_twins(pairs: [Places], mine: [Holiday], theirs: [Holiday]) -> (Int, Int)? {
+  for lower, one in pairs {
+    for upper, other in pairs[..lower] {
+      if other.theirs < one.theirs { continue }
+      if mine[one.mine] == mine[other.mine] or theirs[one.theirs] == theirs[other.theirs] {
+        return (upper, lower)
+      }
+    }
+  }
+
+  none
+}
+
+fn aspects(mine: Holiday, theirs: Holiday) -> List<Aspect> {
+  // This stops being true if holidays get a new field that isn't compared here.
+  claim result.is_empty() == (Holiday { ..mine, id: theirs.id } == theirs)
+
+  (this, that) = (mine.timing, theirs.timing)
+  var found = List<Aspect>()
+  if mine.name != theirs.name { found.push(:name) }
+  if (this.anchor, this.offset, this.nights) != (that.anchor, that.offset, that.nights) {
+    found.push(:dates)
+  }
+
+  found += years_changed(this.exceptions, that.exceptions).map(year => Aspect.exact_dates(year))
+  if mine.sharing != theirs.sharing { found.push(:sharing) }
+  if mine.school != theirs.school { found.push(:school) }
+  if mine.only != theirs.only { found.push(:children) }
+  found
+}
+
+fn years_changed(mine: Map<days.Year, Span>, theirs: Map<days.Year, Span>) -> List<days.Year> {
+  claim result.is_empty() == (mine == theirs)
+
+  changed = mine.keys().filter(year => mine.get(year) != theirs.get(year))
+  (changed + theirs.keys().filter(year => not mine.has(year))).sorted()
+}
+
+fn homes_on(mine: Moves, theirs: Moves, child: Int, night: Int) -> Homes {
+  Homes { mine: moved_to(mine, child, night), theirs: moved_to(theirs, child, night) }
+}
+
+spec fn differs(
+  mine: Moves,
+  theirs: Moves,
+  children: [Child],
+  name: Text,
+  night: Night,
+  homes: Homes,
+) -> Bool {
+  homes.mine != homes.theirs and any child in children {
+    child.name == name and homes == homes_on(mine, theirs, child.id, night)
+  }
+}
+
+fn of_nights(mine: Moves, theirs: Moves, children: [Child]) -> List<Nights> {
+  // A night is listed just when the swaps differ on it, and with the home that each gives it.
+  claim every name: Text {
+    every night: Night {
+      every homes: Homes {
+        (any it in result {
+          it.span.has(night) and it.homes == homes and it.children.has(name)
+        }) == differs(mine, theirs, children, name, night, homes)
+      }
+    }
+  }
+
+  nights = Set.of((mine.keys() + theirs.keys()).map(key => key.1)).keys().sorted()
+  prove every night: Night {
+    every child: Int {
+      if mine.has((child, night)) or theirs.has((child, night)) { nights.has(night) }
+    }
+  }
+
+  var named = List<((Span, Homes), Text)>()
+  for at, child in children {
+    invariant every name: Text {
+      every night: Night {
+        every homes: Homes {
+          (any it in named { it.0.0.has(night) and it.0.1 == homes and it.1 == name })
+            == differs(mine, theirs, children[..at], name, night, homes)
+        }
+      }
+    }
+
+    named += runs(mine, theirs, child.id, nights).map(it => (it, child.name))
+  }
+
+  gather(named)
+    .map(((run, names)) => Nights { span: run.0, homes: run.1, children: names })
+    .sorted_by(it => it.span.first)
+}
+
+// Each run of a child's nights that the two copies' swaps treat differently, all in the same way.
+fn runs(mine: Moves, theirs: Moves, child: Int, nights: [Night]) -> List<(Span, Homes)> {
+  claim every night: Night {
+    every homes: Homes {
+      (any run in result { run.0.has(night) and run.1 == homes })
+        == (nights.has(night)
+          and homes.mine != homes.theirs
+          and homes == homes_on(mine, theirs, child, night))
+    }
+  }
+
+  var found = List<(Span, Homes)>()
+  for night in nights {
+    homes = homes_on(mine, theirs, child, night)
+    if homes.mine == homes.theirs { continue }
+    if edit found.last() is some(run) and run.0.last == night - 1 and run.1 == homes {
+      run.0.last = night
+    } else {
+      found.push((days.between(night, night), homes))
+    }
+  }
+
+  found
+}
