@@ -48,8 +48,7 @@ pub view YearlyRule(edit draft: HolidayDraft) {
 }
 
 fn offset_label(offset: Int) -> Text {
-  if offset == 0 { return "That evening" }
-  "{offset.abs().with_noun("day", "days")} {if offset < 0 { "before" } else { "after" }}"
+  if offset == 0 { "That evening" } else { dates.offset(offset) }
 }
 
 pub view ExactDates(edit exact: List<Dates>) {

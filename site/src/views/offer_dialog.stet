@@ -1,20 +1,52 @@
 // The question before a link or a file replaces the calendar.
 import widgets/dialog
+import ../rules/differences { Comparison }
+import ../rules/plan { Plan }
+import ../state/saved
 import ../state/sharing
+import ../state/today
+import ../words/comparison { Row, difference_row }
 import ./replacing { ReplacementWarning }
 
 // This isn't a `dialog.confirm`, which can take the arrival of the link itself for Back, and
 // decline.
 pub view OfferDialog() {
-  if sharing.offered is not none {
-    <dialog.AlertDialog aria-label="Replace your calendar?" on.close={sharing.decline_offer()}>
+  if sharing.offered is some(theirs) {
+    <dialog.AlertDialog
+      class="offer"
+      aria-label="Replace your calendar?"
+      on.close={sharing.decline_offer()}
+    >
       <h2>"Replace your calendar with this one?"</h2>
-      <p>"Its names, patterns, holidays or agreed swaps aren't the same as yours."</p>
+      <Changes theirs={theirs}/>
       <ReplacementWarning/>
       <footer>
-        <button on.click={sharing.decline_offer()}>"Keep mine"</button>
+        <button autofocus on.click={sharing.decline_offer()}>"Keep mine"</button>
         <button class="danger" on.click={sharing.accept_offer()}>"Replace mine"</button>
       </footer>
     </dialog.AlertDialog>
   }
+}
+
+view Changes(theirs: Plan) {
+  live compared = Comparison(saved.agreement, theirs.agreement)
+  live rows = @compared.differences.map(it => difference_row(@compared, it, today.night))
+
+  <div class="changes" role="region" aria-label="What would change" tabindex="0">
+    <section class="differences">
+      <h3 class="caption">{@rows.size.with_noun("difference", "differences")}</h3>
+      <Rows rows={@rows} mine="Mine" theirs="Theirs"/>
+    </section>
+  </div>
+}
+
+view Rows(rows: List<Row>, mine: Str, theirs: Str) {
+  <ul>
+    for i, row in rows key i {
+      <li>
+        <h4>{row.topic}</h4>
+        <dl><dt>{mine}</dt><dd>{row.mine}</dd><dt>{theirs}</dt><dd>{row.theirs}</dd></dl>
+      </li>
+    }
+  </ul>
 }

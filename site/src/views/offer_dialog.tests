@@ -101,6 +101,8 @@ fn change_term(edit agreed: Agreement, which: Int) -> List<Text> {
       [
         "Leo is only in mine | Goes to school. {weekly}. | Not in this calendar",
         "Theo is only in theirs | Not in this calendar | Goes to school. {weekly}.",
+        "Swapped nights for Leo, Tue 9 Mar to Wed 10 Mar 2027 | With Alex | Not swapped",
+        "Swapped nights for Theo, Tue 9 Mar to Wed 10 Mar 2027 | Not swapped | With Alex",
       ]
     }
     11 => {

@@ -4,6 +4,7 @@ import ../rules/agreement { Child }
 import ../rules/pattern { Home }
 import ../state/arranging
 import ../state/saved
+import ../words/phrases
 import ./pattern_editor { PatternEditor }
 
 pub view People() {
@@ -14,7 +15,7 @@ pub view People() {
         <label>
           <span>
             <span class="dot home-{home.name}"></span>
-            {if home == :a { "One parent" } else { "The other parent" }}
+            {phrases.parent_label(home)}
           </span>
           <input
             maxlength="30"

@@ -40,6 +40,11 @@ pub fn full_span(span: Span) -> Text {
 
 pub fn nights(count: Int) -> Text { count.with_noun("night", "nights") }
 
+// As in "2 days before".
+pub fn offset(count: Int) -> Text {
+  "{count.abs().with_noun("day", "days")} {if count < 0 { "before" } else { "after" }}"
+}
+
 test "a span says no more than it has to" {
   eve = days.day_of(2027, 12, 31)
   spans = [days.between(eve, eve), days.between(eve - 2, eve), days.between(eve, eve + 1)]

@@ -2,6 +2,7 @@
 import ../rules/agreement { Parents }
 import ../rules/days { Span }
 import ../rules/handover { Handover }
+import ../rules/pattern { Home }
 import ../rules/sheet { Cell }
 import ../rules/timeline { Entry, Timeline }
 import ./dates
@@ -15,6 +16,10 @@ pub fn listed(names: [Text]) -> Text {
 // A stretch that reaches the edge of the nights that were `searched` may go on further.
 pub fn stretch_length(span: Span, searched: Span) -> Text {
   if span.is_inside(searched) { dates.nights(span.size()) } else { "{span.size()} nights or more" }
+}
+
+pub fn parent_label(home: Home) -> Str {
+  if home == :a { "One parent" } else { "The other parent" }
 }
 
 pub fn place(is_at_school: Bool) -> Str {

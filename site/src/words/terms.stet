@@ -1,0 +1,109 @@
+// The parts of an agreement in words, as one copy has them.
+import ../rules/agreement { Agreement, Child, Parents }
+import ../rules/days
+import ../rules/differences { Aspect }
+import ../rules/holiday { Holiday, Sharing, by_year }
+import ../rules/pattern { Home, Pattern, preset_of }
+import ../rules/timing { Timing }
+import ./dates
+import ./phrases { listed }
+
+pub fn schooling(child: Child) -> Text {
+  if child.goes_to_school { "Goes to school" } else { "Doesn't go to school" }
+}
+
+// Every pattern is told from this week's Monday, so that two can be read side by side.
+pub fn routine(parents: Parents, regular: Pattern, today: Int) -> Text {
+  monday = days.monday_of(today)
+  round = days.between(monday, monday + regular.cycle.size - 1).nights()
+  shares = Home.all.filter_map(home => {
+    stays = days.runs_of(round.filter(night => regular.home(night) == home))
+    if stays.is_empty() { return none }
+    "with {parents.name(home)} {listed(stays.map(dates.brief_span))}"
+  })
+
+  label = if preset_of(regular.cycle) is some(preset) { "{preset.label}. " } else { "" }
+  weeks = if regular.weeks() == 1 { "week" } else { "{regular.weeks()} weeks" }
+  "{label}Every {weeks}, as from {dates.full(monday)}: {shares.join("; ")}"
+}
+
+// Enough to tell it from the copy's other holidays.
+pub fn holiday_title(agreed: Agreement, at: Int) -> Text {
+  named = agreed.holidays[at]
+  var notes = List<Text>()
+  if named.only is not none { notes.push(whose(agreed, named)) }
+  if agreed.holidays.count(it => it.name == named.name and it.only == named.only) > 1 {
+    notes.push("number {at + 1}")
+  }
+
+  if notes.is_empty() { named.name } else { "{named.name} ({notes.join(", ")})" }
+}
+
+pub fn whole_holiday(agreed: Agreement, at: Int, year: Int) -> Text {
+  it = agreed.holidays[at]
+  exact = it.timing.exceptions.keys()
+    .sorted()
+    .map(its_year => "For {its_year}, {exact_dates(it.timing, its_year)}")
+  sentences = [usual_dates(it.timing)] + exact + [
+    sharing(agreed.parents, it.sharing, year),
+    "School: {it.school.label.lower_ascii()}",
+    "Number {at + 1} in the order",
+  ]
+  "{sentences.join(". ")}."
+}
+
+pub fn aspect_title(aspect: Aspect) -> Text {
+  match aspect {
+    :name => "name"
+    :dates => "dates"
+    :exact_dates(year) => "exact dates for {year}"
+    :sharing => "sharing"
+    :school => "school"
+    :children => "children"
+  }
+}
+
+pub fn holiday_aspect(agreed: Agreement, at: Int, aspect: Aspect, year: Int) -> Text {
+  it = agreed.holidays[at]
+  match aspect {
+    :name => it.name
+    :dates => usual_dates(it.timing)
+    :exact_dates(its_year) => exact_dates(it.timing, its_year)
+    :sharing => sharing(agreed.parents, it.sharing, year)
+    :school => it.school.label
+    :children => whose(agreed, it)
+  }
+}
+
+fn usual_dates(when: Timing) -> Text {
+  anchor = match when.anchor {
+    :date(month, day) => "{day} {dates.month_name(month)}"
+    :weekday(week, weekday, month) => "the {week.name} {weekday.label} of {dates.month_name(month)}"
+    :easter => "Easter Sunday"
+    :by_hand if when.offset == 0 and when.nights == 1 => return "Only the dates that are entered"
+    // Only a hand-edited link has these, but they're among its terms.
+    :by_hand => "no yearly date"
+  }
+
+  offset = if when.offset == 0 { "" } else { "{dates.offset(when.offset)} " }
+  "{dates.nights(when.nights)} from {offset}{anchor}"
+}
+
+fn exact_dates(when: Timing, year: days.Year) -> Text {
+  when.exceptions.get(year).map(span => dates.full_span(span)) else "None"
+}
+
+fn sharing(parents: Parents, shared: Sharing, year: Int) -> Text {
+  match shared {
+    :alternate(home) => "Alternates by year, with {parents.name(by_year(home, year))} in {year}"
+    :halves(home) => "Split in half, with {parents.name(by_year(home, year))} first in {year}"
+    :always(home) => "With {parents.name(home)} every year"
+    :as_usual => "Regular pattern continues"
+  }
+}
+
+fn whose(agreed: Agreement, named: Holiday) -> Text {
+  id = named.only else return "All children"
+  child = agreed.children.first_where(it => it.id == id) else return "None of the children"
+  "{child.name} only"
+}
