@@ -1,11 +1,11 @@
 // All that differs between my copy of the agreement and theirs.
 import unicode
-import ./agreement { Agreement, Child, Moves, moved_to, swapped_nights }
+import ./agreement { Agreement, Child, Moves, Parents, moved_to, swapped_nights }
 import ./days { Night, Span }
 import ./groups { gather }
 import ./holiday { Holiday }
 import ./ids
-import ./pattern { Home }
+import ./pattern { Home, mirrored }
 
 pub type Side = mine | theirs
 
@@ -30,11 +30,11 @@ pub type Difference =
   | order(List<Places>)
   | nights(Nights)
 
-// In these two copies, children who have the same name have the same id.
+// In these two copies, children who have the same name have the same id, and parents the same home.
 pub data Comparison { mine: Agreement, theirs: Agreement, differences: List<Difference> }
 
 pub fn Comparison.new(my_copy: Agreement, their_copy: Agreement) -> Comparison {
-  (mine, theirs) = ids.aligned(my_copy, their_copy)
+  (mine, theirs) = ids.aligned(my_copy, facing(my_copy.parents, their_copy))
   everyone = mine.children + lone(theirs.children, mine.children)
   differences = of_parents(my_copy, their_copy)
     + of_children(mine.children, theirs.children)
@@ -46,6 +46,27 @@ pub fn Comparison.new(my_copy: Agreement, their_copy: Agreement) -> Comparison {
 
 pub fn Comparison.copy_of(self, side: Side) -> read Agreement {
   if side == :mine { @mine } else { @theirs }
+}
+
+// Whoever sets up a calendar comes first in it. If the parents have changed places in theirs, it's
+// turned round, so that the list and the counts show what would change for each of them by name.
+fn facing(mine: Parents, theirs: Agreement) -> Agreement {
+  opposite = Parents { a: theirs.parents.b, b: theirs.parents.a }
+  if names_shared(mine, opposite) <= names_shared(mine, theirs.parents) { return theirs }
+
+  var turned = Agreement { ..theirs, parents: opposite }
+  for edit child in turned.children { child.pattern.cycle = mirrored(child.pattern.cycle) }
+  for edit holiday in turned.holidays { holiday.sharing = holiday.sharing.mirrored() }
+  for edit swap in turned.swaps {
+    for _, edit home in swap.moves { home = home.other() }
+    for _, edit home in swap.unchanged { home = home.other() }
+  }
+
+  turned
+}
+
+fn names_shared(these: Parents, those: Parents) -> Int {
+  Home.all.count(home => unicode.name_key(these.name(home)) == unicode.name_key(those.name(home)))
 }
 
 fn of_parents(mine: Agreement, theirs: Agreement) -> List<Difference> {

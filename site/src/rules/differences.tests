@@ -252,3 +252,22 @@ test "the list is right however alike the holidays are" {
     }
   }
 }
+
+test "a copy that has the parents the other way round is compared by their names" (sample: Sample) {
+  mine = sample.plan().agreement
+  theirs = Agreement { ..mine, parents: Parents { a: "Sam", b: "Alex" } }
+  compared = Comparison(mine, theirs)
+  for child in mine.children {
+    expect compared.differences.any(it => it is :pattern(changed, _) and changed == child)
+    for offset in 0..42 {
+      night = samples.night_at(offset)
+      turned = compared.theirs.children[child.id - 1]
+      expect compared.theirs.parents.name(compared.theirs.place(turned, night).home)
+        == theirs.parents.name(theirs.place(child, night).home)
+    }
+  }
+
+  // This one gives each parent the same nights as mine does.
+  expect Comparison(theirs, compared.theirs).differences
+    == [:parent(:a, "Sam", "Alex"), :parent(:b, "Alex", "Sam")]
+}

@@ -54,6 +54,14 @@ pub fn Sharing.home(self, turn: Turn, night: days.Day) -> Home? {
   }
 }
 
+// The same, with the parents in each other's places.
+pub table Sharing.mirrored(self) -> Sharing {
+  :alternate(home) => :alternate(home.other())
+  :halves(home) => :halves(home.other())
+  :always(home) => :always(home.other())
+  :as_usual => :as_usual
+}
+
 pub fn by_year(even_years: Home, year: Int) -> Home {
   if year % 2 == 0 { even_years } else { even_years.other() }
 }
