@@ -6,6 +6,8 @@ import ./groups { gather }
 import ./holiday { Holiday }
 import ./ids
 import ./pattern { Home, mirrored }
+import ./review { Overnights }
+import ./timeline { Timeline }
 
 pub type Side = mine | theirs
 
@@ -35,17 +37,38 @@ pub data Comparison { mine: Agreement, theirs: Agreement, differences: List<Diff
 
 pub fn Comparison.new(my_copy: Agreement, their_copy: Agreement) -> Comparison {
   (mine, theirs) = ids.aligned(my_copy, facing(my_copy.parents, their_copy))
-  everyone = mine.children + lone(theirs.children, mine.children)
   differences = of_parents(my_copy, their_copy)
     + of_children(mine.children, theirs.children)
     + of_holidays(mine.holidays, theirs.holidays)
-    + of_nights(swapped_nights(mine.swaps), swapped_nights(theirs.swaps), everyone)
+    + of_nights(swapped_nights(mine.swaps), swapped_nights(theirs.swaps), everyone(mine, theirs))
       .map(it => Difference.nights(it))
   Comparison { mine, theirs, differences }
 }
 
 pub fn Comparison.copy_of(self, side: Side) -> read Agreement {
   if side == :mine { @mine } else { @theirs }
+}
+
+// A year's overnights, which are none in a copy that doesn't have the child.
+pub data Recount { year: Int, mine: Overnights?, theirs: Overnights?, children: List<Text> }
+
+// The counts that differ, this year and next. Children whose numbers are the same share one.
+pub fn Comparison.recounts(self, this_year: days.Year) -> List<Recount> {
+  var named = List<((Int, Overnights?, Overnights?), Text)>()
+  for year in this_year..=this_year + 1 {
+    for child in everyone(@mine, @theirs) {
+      (mine, theirs) = (overnights(@mine, child.id, year), overnights(@theirs, child.id, year))
+      if mine != theirs { named.push(((year, mine, theirs), child.name)) }
+    }
+  }
+
+  gather(named).map(((it, children)) => Recount { year: it.0, mine: it.1, theirs: it.2, children })
+}
+
+fn overnights(agreed: Agreement, id: Int, year: Int) -> Overnights? {
+  whole = days.whole_year(year)
+  nights = Timeline(agreed, try agreed.children.first_where(it => it.id == id), whole)
+  Overnights { a: nights.overnights(:a, whole), b: nights.overnights(:b, whole) }
 }
 
 // Whoever sets up a calendar comes first in it. If the parents have changed places in theirs, it's
@@ -73,6 +96,10 @@ fn of_parents(mine: Agreement, theirs: Agreement) -> List<Difference> {
   Home.all
     .filter(home => mine.parents.name(home) != theirs.parents.name(home))
     .map(home => Difference.parent(home, mine.parents.name(home), theirs.parents.name(home)))
+}
+
+fn everyone(mine: Agreement, theirs: Agreement) -> List<Child> {
+  mine.children + lone(theirs.children, mine.children)
 }
 
 fn lone(these: [Child], those: [Child]) -> List<Child> {

@@ -1,11 +1,12 @@
 // The question before a link or a file replaces the calendar.
 import widgets/dialog
+import ../rules/days
 import ../rules/differences { Comparison }
 import ../rules/plan { Plan }
 import ../state/saved
 import ../state/sharing
 import ../state/today
-import ../words/comparison { Row, difference_row }
+import ../words/comparison { Row, count_row, difference_row }
 import ./replacing { ReplacementWarning }
 
 // This isn't a `dialog.confirm`, which can take the arrival of the link itself for Back, and
@@ -31,12 +32,19 @@ pub view OfferDialog() {
 view Changes(theirs: Plan) {
   live compared = Comparison(saved.agreement, theirs.agreement)
   live rows = @compared.differences.map(it => difference_row(@compared, it, today.night))
+  live counts = @compared.recounts(days.year_of(today.night)).map(it => count_row(@compared, it))
 
   <div class="changes" role="region" aria-label="What would change" tabindex="0">
     <section class="differences">
       <h3 class="caption">{@rows.size.with_noun("difference", "differences")}</h3>
       <Rows rows={@rows} mine="Mine" theirs="Theirs"/>
     </section>
+    if not @counts.is_empty() {
+      <section class="counts">
+        <h3 class="caption">"Overnights that would change"</h3>
+        <Rows rows={@counts} mine="Now" theirs="After replacing"/>
+      </section>
+    }
   </div>
 }
 

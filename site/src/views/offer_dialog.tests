@@ -1,8 +1,9 @@
 import test_tabs { BrowserTab, css }
 import ../helpers { link_to, open_family, overnights, ribbon, wedding }
-import ../rules/agreement { Agreement, Swap }
+import ../rules/agreement { Agreement, Parents, Swap }
 import ../rules/common_holidays { Common }
 import ../rules/days
+import ../rules/example
 import ../rules/fixtures { family, march, march_holiday, moves_of }
 import ../rules/holiday { Holiday, Sharing }
 import ../rules/pattern { Preset }
@@ -22,9 +23,9 @@ fn link_with_wedding_agreed(agreed: Agreement) -> Text {
 }
 
 // Each is its topic, how it stands in mine, and how it stands in theirs.
-fn differences(tab: BrowserTab) -> List<Text> {
-  tab.texts(css(".differences :is(h4, dd)")).chunks(3).map(it => it.join(" | "))
-}
+fn rows(cells: [Text]) -> List<Text> { cells.chunks(3).map(it => it.join(" | ")) }
+fn differences(tab: BrowserTab) -> List<Text> { rows(tab.texts(css(".differences :is(h4, dd)"))) }
+fn counts(tab: BrowserTab) -> List<Text> { rows(tab.texts(css(".counts :is(h4, dd)"))) }
 
 const wedding_row =
   "Swapped nights for Mia and Leo, Fri 19 Mar to Sun 21 Mar 2027 | Not swapped | With Sam"
@@ -37,8 +38,52 @@ test "a changed holiday is listed beside the swap that was expected" {
     "Christmas: sharing | Alternates by year, with Alex in 2027 | With Sam every year",
     wedding_row,
   ]
+  expect counts(tab)
+    == ["Mia and Leo in 2027 | 182 with Alex, 183 with Sam | 177 with Alex, 188 with Sam"]
   tab.click("Keep mine")
   expect overnights(tab) == "182 183 182 183" and ribbon(tab, 18, 22) == "aAAAb"
+}
+
+test "a holiday that's the same in both isn't mentioned" {
+  set_time_limit(2m)
+  tab = open_family(with_christmas(), [wedding()])
+  tab.visit(link_with_wedding_agreed(with_christmas()))
+  expect differences(tab) == [wedding_row] and not tab.has_text(css("dialog"), "Christmas")
+  expect counts(tab)
+    == ["Mia and Leo in 2027 | 182 with Alex, 183 with Sam | 179 with Alex, 186 with Sam"]
+}
+
+test "the counts are for this year and next, whichever is showing, and for every child" {
+  set_time_limit(2m)
+  tab = open_family()
+  tab.click("Next year")
+  var sent = Agreement { ..with_christmas(), parents: Parents { a: "Alex", b: "Jo" } }
+  sent.children[1].name = "Theo"
+  tab.visit(link_to(Plan { agreement: sent, next_id: 200 }))
+  expect counts(tab) == [
+    "Leo in 2027 | 182 with Alex, 183 with Sam | Not in this calendar",
+    "Theo in 2027 | Not in this calendar | 182 with Alex, 183 with Jo",
+    "Mia in 2028 | 182 with Alex, 184 with Sam | 181 with Alex, 185 with Jo",
+    "Leo in 2028 | 182 with Alex, 184 with Sam | Not in this calendar",
+    "Theo in 2028 | Not in this calendar | 181 with Alex, 185 with Jo",
+  ]
+}
+
+test "on a phone, a long list scrolls and both buttons stay in reach" {
+  set_time_limit(2m)
+  tab = open_family(proposals: [wedding()])
+  tab.resize(360, 640)
+  tab.visit(link_to(example.family(march(1))))
+  last = css(".counts li:last-child")
+  expect differences(tab).size == 9 and tab.bounding_box(last).y > 640
+  for button in ["Keep mine", "Replace mine"] {
+    box = tab.bounding_box(button)
+    expect box.y > 0 and box.y + box.height <= 640 and box.x > 0 and box.x + box.width <= 360
+  }
+
+  tab.scroll_by(css(".changes"), 0, 5000)
+  expect tab.bounding_box(last).y < tab.bounding_box("Keep mine").y
+  expect not tab.overflows_horizontally(css(".changes"))
 }
 
 const weekly = "Alternate weeks, from Monday. Every 2 weeks, as from Mon 1 Mar 2027: with Alex 1–7 Mar; with Sam 8–14 Mar"

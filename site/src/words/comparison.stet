@@ -1,10 +1,12 @@
 // How two copies differ, in words. They say what each has, and never who changed it.
 import ../rules/agreement { Parents }
 import ../rules/days
-import ../rules/differences { Comparison, Difference, Side }
+import ../rules/differences { Comparison, Difference, Recount, Side }
 import ../rules/pattern { Home }
+import ../rules/review { Overnights }
 import ./dates
 import ./phrases { listed }
+import ./summary { alphabetical }
 import ./terms
 
 pub data Row { topic: Text, mine: Text, theirs: Text }
@@ -69,4 +71,18 @@ fn lone_row(side: Side, title: Str, details: Text) -> Row {
 
 fn swapped_to(parents: Parents, home: Home?) -> Text {
   home.map(it => "With {parents.name(it)}") else "Not swapped"
+}
+
+pub fn count_row(compared: Comparison, count: Recount) -> Row {
+  order = alphabetical(compared.mine.parents)
+  Row {
+    topic: "{listed(count.children)} in {count.year}",
+    mine: shares(compared.mine.parents, order, count.mine),
+    theirs: shares(compared.theirs.parents, order, count.theirs),
+  }
+}
+
+fn shares(parents: Parents, order: [Home], count: Overnights?) -> Text {
+  nights = count else return absent
+  order.map(home => "{nights.of(home)} with {parents.name(home)}").join(", ")
 }

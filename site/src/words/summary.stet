@@ -48,7 +48,7 @@ pub fn Summary.plain_text(self) -> Text {
 }
 
 // The parents are named in this order, so that whoever set up the calendar doesn't come first.
-fn alphabetical(parents: Parents) -> List<Home> {
+pub fn alphabetical(parents: Parents) -> List<Home> {
   Home.all.sorted_by(home => parents.name(home).lower_ascii())
 }
 
