@@ -134,6 +134,15 @@ pub fn Plan.agree_as_seen(edit self, seen: Plan, id: Int, today: Night) -> Bool 
   true
 }
 
+pub fn Plan.replace_as_seen(edit self, seen: Plan, other: Plan) -> Bool {
+  claim result == (old self == seen)
+  claim identical(self, if result { other } else { old self })
+
+  if self != seen { return false }
+  self = other
+  true
+}
+
 // Turns an agreed swap back into a proposal.
 pub fn Plan.reopen(edit self, id: Int) {
   spec was = old @agreement

@@ -62,7 +62,10 @@ pub fn start_family(names: Parents, children: [Text], pattern: Pattern) {
   change(current => current = setup.new_family(names, children, pattern))
 }
 
-pub fn replace_with(other: Plan) { change(current => current = other) }
+// Returns false if the plan is no longer the one that was `seen` beside the other.
+pub fn replace_with(other: Plan, seen: Plan) -> Bool {
+  change(current => current.replace_as_seen(seen, other))
+}
 
 pub fn step_back() {
   @slot.read_again()

@@ -15,8 +15,11 @@ import ./today
 // What follows the # in an address is never sent to the site that hosts the page.
 const link_prefix = "plan="
 
-// A plan that has arrived, and is waiting for a yes before it replaces this one.
-pub var offered: Plan? = none
+// A plan that has arrived, and the one that was here then.
+pub data Offer { theirs: Plan, mine: Plan }
+
+// This is waiting for a yes.
+pub var offered: Offer? = none
 
 pub action copy_link() {
   skip if running
@@ -65,7 +68,7 @@ fn receive(found: Plan?, problem: Text) {
 
   saved.catch_up()
   if theirs.agreement.has_terms_of(saved.agreement) { return take_proposals(theirs) }
-  @offered = theirs
+  @offered = Offer { theirs, mine: saved.family }
   if saved.is_empty { accept_offer() }
 }
 
@@ -77,7 +80,14 @@ fn take_proposals(theirs: Plan) {
 }
 
 pub fn accept_offer() {
-  saved.replace_with(@offered.take() else return)
+  offer = @offered.take() else return
+  if not saved.replace_with(offer.theirs, offer.mine) {
+    return toasts.show(
+      "The calendar changed in another tab, so nothing was replaced. Please open the link or file again.",
+      kind: :warning,
+    )
+  }
+
   proposing.start_over()
   toasts.show("The shared calendar is open.", kind: :success)
 }

@@ -2,9 +2,7 @@
 import widgets/dialog
 import ../rules/days
 import ../rules/differences { Comparison }
-import ../rules/plan { Plan }
-import ../state/saved
-import ../state/sharing
+import ../state/sharing { Offer }
 import ../state/today
 import ../words/comparison { Row, count_row, difference_row }
 import ./replacing { ReplacementWarning }
@@ -12,14 +10,14 @@ import ./replacing { ReplacementWarning }
 // This isn't a `dialog.confirm`, which can take the arrival of the link itself for Back, and
 // decline.
 pub view OfferDialog() {
-  if sharing.offered is some(theirs) {
+  if sharing.offered is some(offer) {
     <dialog.AlertDialog
       class="offer"
       aria-label="Replace your calendar?"
       on.close={sharing.decline_offer()}
     >
       <h2>"Replace your calendar with this one?"</h2>
-      <Changes theirs={theirs}/>
+      <Changes offer={offer}/>
       <ReplacementWarning/>
       <footer>
         <button autofocus on.click={sharing.decline_offer()}>"Keep mine"</button>
@@ -29,8 +27,8 @@ pub view OfferDialog() {
   }
 }
 
-view Changes(theirs: Plan) {
-  live compared = Comparison(saved.agreement, theirs.agreement)
+view Changes(offer: Offer) {
+  live compared = Comparison(offer.mine.agreement, offer.theirs.agreement)
   live rows = @compared.differences.map(it => difference_row(@compared, it, today.night))
   live counts = @compared.recounts(days.year_of(today.night)).map(it => count_row(@compared, it))
 

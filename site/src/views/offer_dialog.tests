@@ -4,6 +4,7 @@ import ../rules/agreement { Agreement, Parents, Swap }
 import ../rules/common_holidays { Common }
 import ../rules/days
 import ../rules/example
+import ../rules/exchange
 import ../rules/fixtures { family, march, march_holiday, moves_of }
 import ../rules/holiday { Holiday, Sharing }
 import ../rules/pattern { Preset }
@@ -67,6 +68,31 @@ test "the counts are for this year and next, whichever is showing, and for every
     "Leo in 2028 | 182 with Alex, 184 with Sam | Not in this calendar",
     "Theo in 2028 | Not in this calendar | 181 with Alex, 185 with Jo",
   ]
+}
+
+test "\"Replace mine\" replaces nothing once another tab has changed the calendar" {
+  set_time_limit(2m)
+  tab = open_family()
+  link = link_with_wedding_agreed(family())
+  tab.visit(link)
+  var changed = Plan { agreement: family(), next_id: 200 }
+  if each(true, false) {
+    changed.agreement = with_christmas()
+  } else {
+    changed.proposals.push(wedding())
+  }
+
+  tab.store(:local, "plan", exchange.to_text(changed), is_heard: each(true, false))
+  tab.click("Replace mine")
+  expect tab.stored(:local, "plan") == exchange.to_text(changed)
+  expect tab.has_text(
+    css(".toast"),
+    "The calendar changed in another tab, so nothing was replaced.",
+  )
+
+  tab.visit(link)
+  tab.click("Replace mine")
+  expect overnights(tab) == "179 186 179 186"
 }
 
 test "on a phone, a long list scrolls and both buttons stay in reach" {
