@@ -2,6 +2,7 @@
 import widgets/dialog
 import ../rules/days
 import ../rules/differences { Comparison }
+import ../rules/setup
 import ../state/sharing { Offer }
 import ../state/today
 import ../words/comparison { Row, count_row, difference_row }
@@ -33,6 +34,9 @@ view Changes(offer: Offer) {
   live counts = @compared.recounts(days.year_of(today.night)).map(it => count_row(@compared, it))
 
   <div class="changes" role="region" aria-label="What would change" tabindex="0">
+    if setup.names_problem(offer.mine.agreement) is some(reason) {
+      <p class="alert warning">"Your calendar matches no other until you change a name. {reason}"</p>
+    }
     <section class="differences">
       <h3 class="caption">{@rows.size.with_noun("difference", "differences")}</h3>
       <Rows rows={@rows} mine="Mine" theirs="Theirs"/>

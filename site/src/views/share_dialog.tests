@@ -183,6 +183,7 @@ test "a calendar that's already saved with one name twice opens, so that it can 
   expect overnights(tab) == "182 183 182 183"
   link = link_to(Plan { agreement: family(), proposals: [wedding()], next_id: 200 })
   tab.visit(link)
+  expect tab.has_text(css("dialog .alert"), "until you change a name. “Mia” is used twice.")
   tab.click("Keep mine")
   tab.click("Agreement")
   tab.type(css("article:last-of-type input.name"), "Leo")
