@@ -46,6 +46,10 @@ h2 { font-size: 1.25rem; }
   text-transform: uppercase;
 }
 
+/* A question may list nights, one run to a line. A long list scrolls, and leaves the buttons. */
+dialog.confirm[open] { display: flex; flex-direction: column; }
+dialog.confirm p { overflow-y: auto; white-space: pre-line; }
+
 /* On the right, a toast would cover the proposal's buttons. */
 .toasts { --toasts-inset: auto auto 1rem 1rem; }
 

@@ -3,6 +3,7 @@ import widgets/tabs
 import widgets/toasts
 import widgets/tooltips
 import ./rules/agreement { Agreement }
+import ./rules/plan { Plan }
 import ./state/saved
 import ./state/sharing
 import ./state/showing
@@ -19,8 +20,9 @@ import ./views/stepper { Stepper }
 import ./views/swap_lists { SwapLists }
 import ./views/top_bar { TopBar }
 
-// No handler can add a swap without asking first.
+// No handler can add a swap, or reopen one, without asking first.
 claim before Agreement.add_swap(_, _) { dialog.confirm returned true }
+claim before Plan.reopen(_, _) { dialog.confirm returned true }
 
 // These are the only ways to change the saved plan. The first two take any handler's closure, and
 // rules/edits proves that none of those makes a swap.

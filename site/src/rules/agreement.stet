@@ -215,6 +215,48 @@ pub fn Agreement.remove_swap(edit self, at: Int) -> Swap {
   @swaps.remove(at)
 }
 
+// Where each of a swap's nights would be without it.
+pub fn Agreement.moves_back(self, at: Int) -> Moves {
+  require 0 <= at < @swaps.size
+
+  claim if @children.all_distinct(it => it.id) {
+    follows_for(result, @swaps[at].moves.keys(), @without_swap(at), @children)
+  }
+
+  without = @without_swap(at)
+  keys = @swaps[at].moves.keys()
+  var back = Moves()
+  for done, key in keys {
+    invariant if @children.all_distinct(it => it.id) {
+      follows_for(back, keys[..done], without, @children)
+    }
+
+    child = @children.first_where(it => it.id == key.0) else continue
+    back[key] = without.place(child, key.1).home
+  }
+
+  back
+}
+
+fn Agreement.without_swap(self, at: Int) -> Agreement {
+  Agreement { ..self, swaps: @swaps[..at] + @swaps[at + 1..] }
+}
+
+// Whether `moves` has these children's `nights` and no others, each at its home in `agreed`.
+spec fn follows_for(
+  moves: Moves,
+  nights: [(Int, Night)],
+  agreed: Agreement,
+  children: [Child],
+) -> Bool {
+  every child in children {
+    every night: Night {
+      moves.get((child.id, night))
+        == if nights.has((child.id, night)) { some(agreed.place(child, night).home) } else { none }
+    }
+  }
+}
+
 // Takes the child's own holidays and swaps too.
 pub fn Agreement.remove_child(edit self, id: Int) {
   spec was = old self

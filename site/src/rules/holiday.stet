@@ -57,9 +57,9 @@ pub fn Sharing.home(self, turn: Turn, night: days.Day) -> Home? {
 // The same, with the parents in each other's places.
 pub table Sharing.mirrored(self) -> Sharing {
   :alternate(home) => :alternate(home.other())
-  :halves(home) => :halves(home.other())
-  :always(home) => :always(home.other())
-  :as_usual => :as_usual
+  :halves(home)    => :halves(home.other())
+  :always(home)    => :always(home.other())
+  :as_usual        => :as_usual
 }
 
 pub fn by_year(even_years: Home, year: Int) -> Home {

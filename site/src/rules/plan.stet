@@ -165,3 +165,13 @@ pub fn Plan.reopen(edit self, id: Int) {
   swap = @agreement.remove_swap(index)
   @proposals.push(Proposal { id, title: swap.title, moves: swap.proposed() })
 }
+
+pub fn Plan.reopen_as_seen(edit self, seen: Plan, id: Int) -> Bool {
+  claim result == (old self == seen)
+  claim if not result { identical(self, old self) }
+  claim if (old self).is_readable() { @is_readable() }
+
+  if self != seen { return false }
+  @reopen(id)
+  true
+}

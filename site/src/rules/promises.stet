@@ -30,6 +30,25 @@ pub fn reopening_brings_back_the_proposal(family: Plan, id: Int, today: Night) -
   proof_only(every key: (Int, Night) { reopened.get(key) == proposed.get(key) })
 }
 
+// The question before reopening is a summary of `moves_back`. Those are just the nights that move.
+pub fn reopening_does_what_was_shown(family: Plan, id: Int) -> ProofOnly<Bool> {
+  claim if family.agreement.children.all_distinct(it => it.id) { result }
+
+  was = family.agreement
+  at = was.swaps.find_where(it => it.id == id) else return proof_only(true)
+  back = was.moves_back(at)
+  var changed = copy family
+  changed.reopen(id)
+  proof_only(
+    every child in was.children {
+      every night: Night {
+        changed.agreement.place(child, night).home
+          == (back.get((child.id, night)) else was.place(child, night).home)
+      }
+    }
+  )
+}
+
 // Adding any suggestion to a proposal, and agreeing to it, leaves the agreed counts as they were.
 pub fn making_up_keeps_the_counts(
   family: Plan,

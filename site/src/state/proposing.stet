@@ -107,11 +107,6 @@ pub fn show(id: Int) {
   if impact.extent(@moves) is some(span) { showing.go_to(span.first) }
 }
 
-pub fn reopen(id: Int) {
-  saved.reopen(id)
-  show(id)
-}
-
 // Another plan's ids mean other things.
 pub fn start_over() {
   (@open_id, @chosen_child) = (none, none)

@@ -55,7 +55,9 @@ pub fn agree(seen: Plan, id: Int) -> Bool {
   change(current => current.agree_as_seen(seen, id, date))
 }
 
-pub fn reopen(id: Int) { change(current => current.reopen(id)) }
+// Likewise.
+pub fn reopen(seen: Plan, id: Int) -> Bool { change(current => current.reopen_as_seen(seen, id)) }
+
 pub fn remove_child(id: Int) { change(current => setup.remove_child(edit current, id)) }
 
 pub fn start_family(names: Parents, children: [Text], pattern: Pattern) {

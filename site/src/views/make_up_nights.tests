@@ -40,7 +40,13 @@ test "nor is it broken up once it's been agreed, for another swap or after it's 
   set_time_limit(2m)
   tab = propose_week_away()
   agree(tab)
-  if each(true, false) { tab.drag(day(10), day(11)) } else { tab.click(css(".agreed button")) }
+  if each(true, false) {
+    tab.drag(day(10), day(11))
+  } else {
+    tab.click(css(".agreed button"))
+    tab.click("Yes, reopen it")
+  }
+
   tab.click(css(".make-up li:{each("first", "last")}-child button"))
   agree(tab)
   expect ribbon(tab, 15, 21) == "bbbbbbb"

@@ -35,7 +35,9 @@ view Changes(offer: Offer) {
 
   <div class="changes" role="region" aria-label="What would change" tabindex="0">
     if setup.names_problem(offer.mine.agreement) is some(reason) {
-      <p class="alert warning">"Your calendar matches no other until you change a name. {reason}"</p>
+      <p class="alert warning">
+        "Your calendar matches no other until you change a name. {reason}"
+      </p>
     }
     <section class="differences">
       <h3 class="caption">{@rows.size.with_noun("difference", "differences")}</h3>

@@ -27,6 +27,7 @@ test "nothing changes until both parents are said to have agreed" {
   expect tab.texts(css(".day:has(.swapped)")) == ["19", "20", "21"]
   expect tab.is_visible("Marked as agreed on Mon 1 Mar 2027")
   tab.click("Reopen Wedding")
+  tab.click("Yes, reopen it")
   expect overnights(tab) == "182 183 182 183" and ribbon(tab, 18, 22) == "aAAAb"
 }
 

@@ -1,9 +1,13 @@
 // The proposals that aren't open, and the swaps that have been agreed.
-import ../rules/agreement { Moves }
+import widgets/dialog
+import widgets/toasts
+import ../rules/agreement { Agreement, Moves }
 import ../rules/impact
+import ../rules/review
 import ../state/proposing
 import ../state/saved
 import ../words/dates
+import ../words/summary
 
 pub view SwapLists() {
   live waiting = saved.family.proposals.filter(it => it.id != proposing.open?.id)
@@ -45,7 +49,7 @@ pub view SwapLists() {
               class="small"
               aria-label="Reopen {name}"
               data-tip="Turn it back into a proposal"
-              on.click={proposing.reopen(swap.id)}
+              on.click={ask_to_reopen(swap.id)}
             >
               "Reopen"
             </button>
@@ -54,6 +58,39 @@ pub view SwapLists() {
       </ul>
     </section>
   }
+}
+
+action ask_to_reopen(id: Int) {
+  skip if running
+
+  seen = copy saved.family
+  at = seen.agreement.swaps.find_where(it => it.id == id) else return
+  swap = seen.agreement.swaps[at]
+  question = "Reopen “{name_of(swap.title, swap.moves)}”?"
+  detail = "It would be a proposal again. {what_reopening_moves(seen.agreement, at)}"
+  if not await dialog.confirm(
+    question,
+    detail: detail,
+    accept: "Yes, reopen it",
+    decline: "Keep it agreed",
+  ) {
+    return
+  }
+
+  if not saved.reopen(seen, id) {
+    return toasts.show(
+      "The calendar changed in another tab, so nothing was reopened.",
+      kind: :warning,
+    )
+  }
+
+  proposing.show(id)
+}
+
+fn what_reopening_moves(agreed: Agreement, at: Int) -> Text {
+  reviewed = review.of(agreed, agreed.moves_back(at)) else return "No nights would move."
+  lines = summary.lines(:nights, agreed.parents, reviewed).map(line => "\n• {line}")
+  "These nights would move:{lines.join("")}"
 }
 
 fn name_of(title: Str, moves: Moves) -> Text {
