@@ -3,7 +3,7 @@ import time
 import ./days { Span, Weekday }
 import ./holiday { Holiday, School, Sharing, by_year }
 import ./pattern { Home }
-import ./timing { Anchor, Length, Offset, Timing, Week, max_nights, suits }
+import ./timing { Anchor, Length, Offset, Timing, Turn, Week, max_nights, suits }
 
 pub table Rule | label: Str {
   date         | "A fixed date"
@@ -80,6 +80,10 @@ pub fn HolidayDraft.of(saved: Holiday, year: Int) -> HolidayDraft {
 
 pub fn HolidayDraft.finish(self) -> Holiday {
   if @name.is_blank() { fail Mistake { message: "Give the holiday a name." } }
+  @as_entered()
+}
+
+fn HolidayDraft.as_entered(self) -> Holiday {
   sharing: Sharing = match @share {
     :alternate => :alternate(by_year(@home, @year))
     :halves => :halves(by_year(@home, @year))
@@ -91,6 +95,27 @@ pub fn HolidayDraft.finish(self) -> Holiday {
   for dates in @exact { add_exception(edit timing, dates) }
 
   Holiday { id: @id, name: @name.trim(), timing, sharing, school: @school, only: @only }
+}
+
+// Two sets of dates in a row that would begin with the same parent.
+pub data Repeat { earlier: Span, later: Span, home: Home }
+
+// Hand-entered dates go by the year of their first night, so they may not take turns as expected.
+pub fn HolidayDraft.repeats(self) -> List<Repeat> {
+  if @rule != :by_hand or @share is :always | :as_usual { return [] }
+  entered = @as_entered() catch Mistake(_) { return [] }
+  turns = entered.timing.exceptions
+    .map((year, span) => Turn { year, span })
+    .sorted_by(it => it.span.first)
+  homes = turns.map(turn => entered.sharing.home(turn, turn.span.first))
+  var found = List<Repeat>()
+  for i in 1..turns.size {
+    if homes[i] is some(home) and homes[i - 1] == home {
+      found.push(Repeat { earlier: turns[i - 1].span, later: turns[i].span, home })
+    }
+  }
+
+  found
 }
 
 fn HolidayDraft.usual_timing(self) -> Timing {

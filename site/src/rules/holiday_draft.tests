@@ -44,3 +44,22 @@ test "each mistake is explained" {
       == message
   }
 }
+
+test "hand-entered dates in a row are reported just when they should take turns, and wouldn't" {
+  starts = ["2031-01-01", "2028-01-01", "2029-01-01", "2026-12-30"]
+  draft = HolidayDraft {
+    year: 2027,
+    rule: each(Rule.by_hand, Rule.date),
+    share: Share.all[each(0..4)],
+    home: :b,
+    exact: starts.map(it => dates(it, it)),
+  }
+
+  found = draft.repeats()
+    .map(it => "{days.date_of(it.earlier.first)} {days.date_of(it.later.first)} {it.home.name}")
+  if draft.rule == :by_hand and draft.share is :alternate | :halves {
+    expect found == ["2026-12-30 2028-01-01 a", "2029-01-01 2031-01-01 b"]
+  } else {
+    expect found.is_empty()
+  }
+}

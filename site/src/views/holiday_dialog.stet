@@ -1,11 +1,12 @@
 import widgets/dialog
 import ../rules/agreement { Agreement }
 import ../rules/holiday { Holiday, School }
-import ../rules/holiday_draft { HolidayDraft, Share }
+import ../rules/holiday_draft { HolidayDraft, Rule, Share }
 import ../rules/pattern { Home }
 import ../rules/setup
 import ../state/arranging
 import ../state/saved
+import ../words/dates
 import ./holiday_dates { ExactDates, YearlyRule }
 import ./turns { Turns }
 
@@ -33,6 +34,7 @@ pub view HolidayDialog(initial: HolidayDraft, on.close) {
           }
         </div>
       }
+      <RepeatWarning draft={@draft}/>
       if @has_tried and problem(@draft, saved.agreement, @opened) is some(message) {
         <p class="alert danger" role="alert">{message}</p>
       }
@@ -51,6 +53,19 @@ fn finished(draft: HolidayDraft) -> Holiday? {
 fn problem(draft: HolidayDraft, agreed: Agreement, opened: Holiday?) -> Text? {
   holiday = draft.finish() catch found { return found.message }
   setup.holiday_conflict(agreed, opened, holiday)
+}
+
+view RepeatWarning(draft: HolidayDraft) {
+  live sentences = draft.repeats().map(it => {
+    both = "{dates.full_span(it.earlier)} and {dates.full_span(it.later)}"
+    "{both} would both begin with {saved.parents.name(it.home)}."
+  })
+
+  if not @sentences.is_empty() {
+    <p class="alert warning" role="status">
+      "{@sentences.join(" ")} Turns go by the year of the first night. You could use “{Rule.date.label}” with exact dates instead."
+    </p>
+  }
 }
 
 view Sharing(edit draft: HolidayDraft) {

@@ -47,6 +47,38 @@ test "a half-filled form says what's missing, and keeps the rest" {
   expect tab.texts(css(".holiday-row")) == ["Camp Leo only No dates in 2028"]
 }
 
+fn enter_dates(tab: BrowserTab, row: Int, first: Str, last: Str) {
+  tab.type(css(":nth-child({row} of .exact) label:first-of-type input"), first)
+  tab.type(css(":nth-child({row} of .exact) label:last-of-type input"), last)
+}
+
+test "the form warns when two New Years would begin with the same parent, and can still be saved" {
+  set_time_limit(2m)
+  tab = start_adding("Your own, or a birthday")
+  tab.type("Name", "New Year")
+  tab.type("Goes by", "Only the dates that I enter")
+  tab.type("In 2027, with", "Sam")
+  for _ in 0..2 { tab.click("Enter exact dates for one year") }
+
+  enter_dates(tab, 1, "2026-12-30", "2027-01-02")
+  enter_dates(tab, 2, "2028-01-01", "2028-01-03")
+  expect tab.texts(css("dialog .alert")) == [
+    "Wed 30 Dec 2026 to Sat 2 Jan 2027 and Sat 1 Jan to Mon 3 Jan 2028 would both begin with Alex. Turns go by the year of the first night. You could use “A fixed date” with exact dates instead.",
+  ]
+  tab.click("Save")
+  tab.click("Previous year")
+  expect tab.texts(css(".holiday-row")) == ["New Year Wed 30 Dec – Sat 2 Jan with Alex"]
+  for _ in 0..2 { tab.click("Next year") }
+
+  expect tab.texts(css(".holiday-row")) == ["New Year Sat 1 – Mon 3 Jan with Alex"]
+  tab.click("Edit New Year")
+  enter_dates(tab, 2, "2027-12-31", "2028-01-03")
+  expect not tab.is_visible(css("dialog .alert"))
+  tab.click("Save")
+  tab.click("Previous year")
+  expect tab.texts(css(".holiday-row")) == ["New Year Fri 31 Dec – Mon 3 Jan with Sam"]
+}
+
 test "the higher of two holidays wins, and a canceled edit changes nothing" {
   set_time_limit(2m)
   var agreed = family()
