@@ -19,7 +19,10 @@ pub table Aim   | label: Str {
 // `moves` has the proposal's nights too, while `added` has just the make-up nights.
 pub data Suggestion { key aim: Aim, moves: Moves, added: List<Block>, impact: Impact }
 
-pub type Advice = none_needed | none_found | options(period: Span, suggestions: List<Suggestion>)
+pub type Advice =
+  | none_needed
+  | none_found(searched: Span)
+  | options(period: Span, suggestions: List<Suggestion>)
 
 // Whether a child's added nights are all still to come, and decided by the pattern. Whatever the
 // layers say, none is a night that a holiday gives to either parent.
@@ -88,14 +91,15 @@ pub fn advise(agreement: Agreement, proposed: Moves, today: Night) -> Advice {
   (first, last) = (days.year_of(extent.first), days.year_of(extent.last))
   latest = max(last, days.year_of(today))
   proof days.nights_have_known_years(today)
-  for until in [last, latest, min(latest + 1, days.last_year)] {
+  furthest = min(latest + 1, days.last_year)
+  for until in [last, latest, furthest] {
     period = days.whole_years(first, until)
     proof years_from_extent(agreement, proposed, extent, until)
     advice = advise_within(agreement, proposed, today, period, extent)
-    if advice is not :none_found { return advice }
+    if advice is not :none_found(_) { return advice }
   }
 
-  :none_found
+  :none_found(days.whole_years(first, furthest))
 }
 
 proof fn years_from_extent(agreement: Agreement, proposed: Moves, extent: Span, until: Int) {
@@ -139,7 +143,7 @@ fn advise_within(
   proof make_up.counts_are_the_agreements(timelines, agreement, proposed, period)
   if timelines.all(it => make_up.shift(it, proposed, period) == 0) { return :none_needed }
   found = candidates(timelines, proposed, period, today, extent)
-  if found.is_empty() { return :none_found }
+  if found.is_empty() { return :none_found(period) }
   prove every moves in found { makes_up(agreement, proposed, moves, period, today) } by {
     make_up.counts_are_the_agreements(timelines, agreement, moves, period)
   }

@@ -44,7 +44,8 @@ test "a parent who has only holidays is never asked to give one back" {
   var agreed = family()
   agreed.children[0].pattern.cycle = List.filled(7, Home.a)
   agreed.holidays.push(march_holiday("Break", 10, 20, :always(:b)))
-  expect advise(agreed, moves_of([1], march(2), march(2), :b), march(1)) == :none_found
+  expect advise(agreed, moves_of([1], march(2), march(2), :b), march(1))
+    == :none_found(days.whole_years(2027, 2028))
 }
 
 type Few = Int where 1 <= it <= 9
@@ -66,7 +67,7 @@ test "agreeing to any suggestion restores the counts and keeps the holidays" (
 
   proposed = moves_of([1, 2], march(day), march(day + nights - 1), to)
   advice = advise(before, proposed, march(today))
-  expect advice != :none_found
+  expect advice is not :none_found(_)
   :options(period, found) = advice else return
   expect not found.is_empty()
   for suggestion in found {
@@ -164,7 +165,8 @@ test "nights are offered whenever there are enough, from as few years as will do
     .nights()
     .map(until => days.whole_years(first, until))
   shortest = choices.first_where(it => has_room(was, now, proposed, it, today))
-  expect (advice is :none_found) == (shortest is none)
+  expect (advice is :none_found(_)) == (shortest is none)
+  if advice is :none_found(searched) { expect searched == choices.last() }
   :options(period, found) = advice else return
   expect period == shortest
 

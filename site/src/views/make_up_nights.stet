@@ -13,8 +13,8 @@ pub view MakeUpNights() {
       :none_needed => <p>
         "None needed. In all, each child has as many nights with each parent as before."
       </p>
-      :none_found => <p>
-        "There aren't enough ordinary nights to give back, and holidays are never used."
+      :none_found(searched) => <p>
+        "There aren't enough ordinary nights by the end of {days.year_of(searched.last)} to give back, and holidays are never used."
       </p>
       :options(period, options) => {
         <p>

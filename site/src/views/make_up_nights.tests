@@ -106,6 +106,21 @@ test "the page says when nights are owed and can't be given back" {
   var agreed = family()
   agreed.children[0].pattern.cycle = List.filled(7, Home.a)
   tab = open_family(agreed, [wedding()])
-  expect tab.texts(css(".make-up p"))
-    == ["There aren't enough ordinary nights to give back, and holidays are never used."]
+  expect tab.texts(css(".make-up p")) == [
+    "There aren't enough ordinary nights by the end of 2028 to give back, and holidays are never used.",
+  ]
+}
+
+test "a summer with an alternate-weekends parent is made up, but not with September too" {
+  set_time_limit(2m)
+  var agreed = family()
+  _ = agreed.children.pop()
+  agreed.children[0].pattern.cycle = Preset.alternate_weekends.cycle()
+  (month, message) = each(
+    (9, "There aren't enough ordinary nights by the end of 2028"),
+    (8, "restores the count for 2027 to 2028 together"),
+  )
+  moves = moves_of([1], days.day_of(2027, 6, 1), days.day_of(2027, month, 31), :b)
+  tab = open_family(agreed, [Proposal { id: 9, moves }])
+  expect tab.has_text(css(".make-up p"), message)
 }
