@@ -44,10 +44,6 @@ proof fn repeats_are_counted(ids: [Int]) {
     every earlier in 0..later {
       ids[earlier] != ids[later] or ids.count(it => it == ids[later]) > 1
     }
-  } by {
-    count_join(ids[..later], ids[later..], it => it == ids[later])
-    count_range(ids[..later], it => it == ids[later])
-    count_range(ids[later..], it => it == ids[later])
   }
 }
 

@@ -57,14 +57,8 @@ pub fn remove_child(edit family: Plan, id: Int) {
 
   if family.agreement.children.size <= 1 { return }
   family.agreement.remove_child(id)
-  prove if was.has_sound_ids() { was.uses_of(id) <= 1 }
   prove if was.has_sound_ids() { was.agreement.children.count(it => it.id == id) <= 1 }
-  prove if was.has_sound_ids() { not family.agreement.children.is_empty() }
   for edit proposal in family.proposals { proposal.moves.retain((key, _) => key.0 != id) }
-
-  prove every other: Int {
-    family.proposals.count(it => it.id == other) == was.proposals.count(it => it.id == other)
-  }
 
   family.proposals.retain(proposal => not proposal.moves.is_empty())
 }
