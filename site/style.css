@@ -48,7 +48,7 @@ h2 { font-size: 1.25rem; }
 
 /* A question may list nights, one run to a line. A long list scrolls, and leaves the buttons. */
 dialog.confirm[open] { display: flex; flex-direction: column; }
-dialog.confirm p { overflow-y: auto; white-space: pre-line; }
+dialog.confirm p { margin-bottom: 0; overflow-y: auto; white-space: pre-line; }
 
 /* On the right, a toast would cover the proposal's buttons. */
 .toasts { --toasts-inset: auto auto 1rem 1rem; }
