@@ -6,13 +6,13 @@ import ./pattern { Home }
 import ./plan { Plan, Proposal }
 
 // Each old id, with the new one that takes its place.
-pub type NewIds = Map<Int, Int>
+type NewIds = Map<Int, Int>
 
 // No child has this id. A hand-edited link can have a holiday for a child who isn't in it.
-pub const nobody = 0
+const nobody = 0
 
 // Each of their children gets the id of ours who has that name, or else one that no plan gives out.
-pub fn by_name(ours: Agreement, theirs: Agreement) -> NewIds {
+fn by_name(ours: Agreement, theirs: Agreement) -> NewIds {
   claim every was, _ in result {
     any child in theirs.children { child.id == was }
   }
@@ -41,7 +41,7 @@ spec fn goes_by_name(ids: NewIds, ours: Agreement, child: Child) -> Bool {
 }
 
 // Nights whose child has no new id are left out, or they could fall to someone else.
-pub fn moves_with(ids: NewIds, moves: Moves) -> Moves {
+fn moves_with(ids: NewIds, moves: Moves) -> Moves {
   claim every key, _ in moves {
     if ids.get(key.0) is some(id) { result.has((id, key.1)) }
   }
@@ -83,7 +83,7 @@ pub fn moves_by_name(ours: Agreement, theirs: Agreement, sent: Moves) -> Moves {
 }
 
 // Holidays and swaps follow their children. What has no new id of its own gets `nobody`.
-pub fn agreement_with(ids: NewIds, agreed: Agreement) -> Agreement {
+fn agreement_with(ids: NewIds, agreed: Agreement) -> Agreement {
   Agreement {
     parents: agreed.parents,
     children: agreed.children.map(it => Child { ..it, id: new_id(ids, it.id) }),

@@ -55,7 +55,7 @@ pub fn agree(seen: Plan, id: Int) -> Bool {
   change(current => current.agree_as_seen(seen, id, date))
 }
 
-// Likewise.
+// Returns false if the plan is no longer the one that was `seen` when they were asked to reopen.
 pub fn reopen(seen: Plan, id: Int) -> Bool { change(current => current.reopen_as_seen(seen, id)) }
 
 pub fn remove_child(id: Int) { change(current => setup.remove_child(edit current, id)) }
