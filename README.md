@@ -18,7 +18,8 @@ only been tried in Chromium.
 2. **Drag across nights** to propose a swap, and over them again to take it back. On a phone, hold a
    night first. You can also click a day, or reach it with the arrow keys, and propose from there.
 3. The panel lists the handovers that the swap creates and removes, and offers **make-up nights**.
-4. **Summary** gives a neutral sheet to print or copy. **Mark as agreed** makes the swap count.
+4. **Summary** gives a neutral sheet to print or copy. **Mark as agreed** makes the swap count, and
+   **Reopen** turns it back into a proposal. Both ask first.
 
 The calendar is kept in your browser. **Share** puts a copy in a link for the other parent, saves a
 backup, or exports the year's handovers. Opening a link adds its proposals to yours if the names,
@@ -56,8 +57,10 @@ and site/src/app.stet)
   the calendar is no longer the one that the parents were asked about.
 - Reopening a swap puts the nights that it decided back where they'd be without it, and moves no
   other. Agreeing and then reopening brings back both the agreement and the proposal as they were.
-- No control can add a swap until a question has been answered with yes, even one that's added
-  later. What the question says is only tested.
+- The nights that are worked out for Reopen's question are just those that reopening then moves. It
+  does nothing if the calendar is no longer the one that was asked about.
+- No control can add or reopen a swap until a question has been answered with yes, even one that's
+  added later. What the question says is only tested.
 - Work on names, patterns and holidays can't change a swap or a proposal, though removing a child
   takes their nights out of both.
 - Undo, Redo, a link and a file each bring in a whole calendar, swaps and all, so they're outside
@@ -76,7 +79,8 @@ and site/src/app.stet)
   dragged nights that were at that home already.
 - "None needed" is the answer just when no child's count would change, taking all years together.
 - It's only tested that nights are found whenever the years that are searched have enough, that no
-  more years are used than are needed, and that a suggestion's label and dates are right.
+  more years are used than are needed, and that a suggestion's label and dates, and the last year
+  that's named as searched, are right.
 
 **The summary lists just what agreeing would change.** (`review`, `changes`, `promises`)
 
@@ -84,36 +88,61 @@ and site/src/app.stet)
   change, and no others. Each child has the right counts, before and after, for each year that the
   proposal touches. There's no summary just when no night would change.
 - The proof stops at those lists, and goes by children's names. That the page refuses a name that's
-  taken is only tested.
+  taken, in a form, a link or a file, is only tested.
 - It's only tested that each item comes once and in order, and that the sentences say what the lists
   hold. So are the holidays affected, the longer stretches and the changes for siblings, and which
   days are school days.
 
-No edit gives two things the same id. A saved plan, a link or a file is checked for that, and for its
-dates, each time that it's read, and is refused if it fails.
+**The question before replacing lists every difference between the two agreements, and nothing
+else.** (`differences`, `plan`)
+
+- For each child who's compared, a night is listed just when the two copies' swaps differ on it, and
+  with the home that each gives it. Two holidays that are paired have something listed just when
+  they differ.
+- "Replace mine" does nothing if the calendar is no longer the one that was compared.
+- The rest is only tested: pairing the children, the parents and the holidays, the other kinds of
+  difference, the overnights and the wording. On generated pairs, making the listed changes to mine
+  gives theirs, none can be left out, and the list is empty just when the copies match.
+
+**A proposal that's taken from a link moves the same named children, on the same nights, as it did
+for its sender, and changes nothing that's agreed.** (`exchange`, `ids`)
+
+- That's proved of the plan as it was read, where each copy's children have different names. Reading
+  the link, and taking its proposals only when the names and the terms match, are only tested.
+
+**A calendar that the page has accepted opens again after any change.** (`exchange`, `edits`, `plan`,
+`setup`)
+
+- No edit gives two things the same id, or removes the last child. The check on what's read passes
+  just the plans that have a child and sound ids, however large those are.
+- A saved plan, a link or a file gets that check, and one of its dates, each time that it's read, and
+  is refused if it fails. A link or a file is then given new ids, so it can't have used them up.
+- It's only tested that a plan comes back from its text as it was, and that new ids change nothing
+  else.
 
 Finding a night's home is proved never to panic. The other claims hold whenever their code returns,
 and those about the page rest on Stet's experimental model of one.
 
 **Also only tested:** the year's stretches away and nights apart; the pattern editor and the holiday
-form; links and files; that each control passes the right values to these rules; and all that the
+form, with its warning; that each control passes the right values to these rules; and all that the
 page draws. Generated families are used to compare summaries, suggestions and days with a plain look
 at the calendar before and after agreeing.
 
 ## Links and files
 
-- The question before replacing lists every difference between the two agreements, and nothing else,
-  with how each stands in mine and in theirs. Below that are each child's overnights, now and after
-  replacing, for this year and next, where they'd change.
+- The question before replacing says how each difference stands in mine and in theirs. Below that
+  are each child's overnights, now and after replacing, for this year and next, where they'd change.
 - Children are matched by name, as the form compares names, whenever and in whatever order they were
   added. Their own holidays, swapped nights and proposals go with the name. A renamed child is listed
   as one who's only in mine and one who's only in theirs.
-- A proposal that's taken from a link moves the same named children, on the same nights, as it did
-  for its sender, and changes nothing that's agreed.
+- A holiday is listed as changed if it has the same name in both, or differs only in its name. Any
+  other is listed as only in one copy. The order names just the holidays that have passed another.
+- A copy that has the parents the other way round doesn't match. Its patterns, holidays, swaps and
+  overnights are compared by the parents' names.
 - A link or file is refused, with the form's reason, if the form would refuse its parents' or its
   children's names. A calendar that's already saved with such names still opens, and matches no link
   until someone is renamed.
-- A calendar that the page has accepted opens again after any change.
+- Nights that a hand-edited link has for a child who isn't in it are ignored.
 
 ## Where the brief was silent
 
@@ -153,5 +182,7 @@ It uses Stet's look, icons, tabs, dialogs, menus, toasts, tooltips, shortcuts, f
 button, undo, data table, and sortable list with its dragging. It leaves these parts:
 
 - The data table's grid, and list_keys, since a calendar's days aren't rows of records or one list.
+- The data table, for the differences, since it pages its rows or draws only those in view, and they
+  have to be read through in one scroll with the overnights. The diff view compares text, not terms.
 - The combobox's MultiSelect, since children's names are typed once and have no options to pick from.
 - Panes, since the page scrolls as a whole and its side panel needs no resizing.
