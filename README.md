@@ -128,6 +128,29 @@ form, with its warning; that each control passes the right values to these rules
 page draws. Generated families are used to compare summaries, suggestions and days with a plain look
 at the calendar before and after agreeing.
 
+## Later patterns, and turns in a break
+
+- A night follows the child's latest pattern that has begun, or else the original. Holidays and
+  agreed swaps lie on top, and open proposals keep their nights.
+- A later pattern begins on any night from 2000 to 2099, for one child or for all. If one of them has
+  another that begins that night, it's refused for everyone. Once it's saved, each child's is their
+  own to edit or remove.
+- A new one's first week is the Monday to Sunday that holds its first night. Moving that night
+  afterwards doesn't shift its weeks.
+- Its form gives each affected child's overnights and longest stretches away, now and afterwards, for
+  the first night's year and the next, and for the year that a moved first night leaves. It gives the
+  earliest night before today that would move, and the nights that would leave an agreed swap's stay,
+  in any year. It can still be saved.
+- The original is still edited in place, and a later pattern is removed at once, as a holiday is.
+  Neither shows those figures first, and Undo reverses both.
+- A new child gets all of the first child's patterns. **Same as Mia** puts all of hers in place of all
+  of that child's.
+- The form saves nothing, and says so, if another tab has changed an affected child's patterns, or
+  has added or removed such a child. Any other change there doesn't stop it.
+- A holiday or break can be shared in turns of 1 to 28 nights, counted from its first night each year
+  and on through New Year. The last may be short. The parent who begins alternates by year, or is
+  always the same. They're holiday nights, and a higher holiday or a swap doesn't shift them.
+
 ## Links and files
 
 - The question before replacing says how each difference stands in mine and in theirs. Below that
@@ -135,6 +158,9 @@ at the calendar before and after agreeing.
 - Children are matched by name, as the form compares names, whenever and in whatever order they were
   added. Their own holidays, swapped nights and proposals go with the name. A renamed child is listed
   as one who's only in mine and one who's only in theirs.
+- Later patterns match if they have the same first nights and would give the same homes for ever, in
+  whatever order they were entered. One whose first night has moved is listed as one that's only in
+  mine and one that's only in theirs.
 - A holiday is listed as changed if it has the same name in both, or differs only in its name. Any
   other is listed as only in one copy. The order names just the holidays that have passed another.
 - A copy that has the parents the other way round doesn't match. Its patterns, holidays, swaps and
@@ -161,16 +187,20 @@ at the calendar before and after agreeing.
 - A holiday that runs over New Year keeps one turn throughout. A split one gives its odd night to
   the first half. The ready-made holidays have typical US dates, so check them against your own.
 - A holiday that has only hand-entered dates goes by the year of each first night, and not by turn.
-  So breaks that begin on 30 December 2026 and 1 January 2028 go to the same parent. If it alternates
-  or is split, the form warns when two in a row would begin with the same parent, and suggests "A
-  fixed date" with exact dates instead. It can still be saved.
+  So breaks that begin on 30 December 2026 and 1 January 2028 go to the same parent. If the parent who
+  begins it alternates, the form warns when two in a row would begin with the same one, and suggests
+  "A fixed date" with exact dates instead. It can still be saved.
 - **Reopen** asks first. It names the swap, and lists the nights that would move or says that none
   would.
 - A stretch that crosses New Year counts in full, up to 130 nights beyond the year.
 - If another tab has changed the calendar meanwhile, **Mark as agreed**, **Reopen**, **Replace mine**,
   adding make-up nights and changing a name, pattern or holiday do nothing, and say so. An open
   holiday form can still be saved, unless that holiday was changed or its child removed.
-- A pattern applies to every year from 2000 to 2099, so changing it changes past counts too.
+- The original pattern reaches back to 2000, so changing it changes past counts too.
+- Make-up dates have their years when the count is restored over more than one. A summary's handovers
+  have theirs when its nights and handovers aren't all in one year.
+- Under a month, a break that keeps the regular pattern names no parent, even for a swapped night. A
+  holiday that gives its nights to a parent lists a swapped one with the parent who now has it.
 
 ## The code
 
