@@ -1,5 +1,5 @@
-// All that the parents have agreed, in three layers: swaps over holidays over each child's pattern.
-// A proposal is no part of an Agreement, so it can't affect anything here.
+// All that the parents have agreed, in three layers: swaps over holidays over each child's
+// patterns. A proposal is no part of an Agreement, so it can't affect anything here.
 import json { Json }
 import unicode
 import ./days { Night }
@@ -16,7 +16,51 @@ pub fn Parents.name(self, home: Home) -> Str {
   }
 }
 
-pub data Child { key id: Int, name: Text, pattern: Pattern, goes_to_school: Bool = true }
+// Each pattern by its first night. As a Map, it can't have two that begin together, and the order
+// in which they were entered means nothing.
+pub type LaterPatterns = Map<Night, Pattern>
+
+// `pattern` is the original, which holds until the first of the `later` ones begins.
+pub data Child {
+  key id: Int,
+  name: Text,
+  pattern: Pattern,
+  goes_to_school: Bool = true,
+  later: LaterPatterns = Map(),
+}
+
+// The first night of the latest pattern that has begun, or none while the original holds.
+pub fn latest_begun(later: LaterPatterns, night: Int) -> Night? {
+  claim if result is some(first) { later.has(first) and first <= night }
+  claim every first, _ in later {
+    first > night or (result is some(latest) and first <= latest)
+  }
+
+  var found: Night? = none
+  for first, _ in later {
+    if first <= night and (found else first) <= first { found = first }
+  }
+
+  found
+}
+
+// Where the patterns alone put the child. No holiday or swap has any part in this.
+pub fn Child.regular_home(self, night: days.Day) -> Home {
+  first = latest_begun(@later, night) else return @pattern.home(night)
+  @later[first].home(night)
+}
+
+pub proof fn nights_follow_the_latest_pattern(child: Child, night: days.Day) {
+  claim if every first, _ in child.later { night < first } {
+    child.regular_home(night) == child.pattern.home(night)
+  }
+
+  claim every first, pattern in child.later {
+    if first <= night and every other, _ in child.later { other <= first or night < other } {
+      child.regular_home(night) == pattern.home(night)
+    }
+  }
+}
 
 // The name as the form compares it.
 pub fn Child.name_key(self) -> Text { unicode.name_key(@name) }
@@ -109,20 +153,20 @@ pub fn Agreement.place(self, child: Child, night: days.Day) -> Placement {
 
   spec swapped = swap_home(@swaps, child.id, night)
   spec on_holiday = holiday_home(@holidays, child.id, night)
-  claim result.home == (swapped else (on_holiday else child.pattern.home(night)))
+  claim result.home == (swapped else (on_holiday else child.regular_home(night)))
   claim (result.layer == :pattern) == (swapped is none and on_holiday is none)
 
   // However many holidays and swaps have come before it, any other night is just where it would
   // have been without them.
   spec is_ordinary = every holiday in @holidays { holiday.timing.turn_on(night) is none }
-  claim if is_ordinary and swapped is none { result.home == child.pattern.home(night) }
+  claim if is_ordinary and swapped is none { result.home == child.regular_home(night) }
 
   if swap_home(@swaps, child.id, night) is some(home) { return Placement { home, layer: :swap } }
   if holiday_home(@holidays, child.id, night) is some(home) {
     return Placement { home, layer: :holiday }
   }
 
-  Placement { home: child.pattern.home(night), layer: :pattern }
+  Placement { home: child.regular_home(night), layer: :pattern }
 }
 
 // A move may change nothing, as when the night is at that home already, or another proposal for it

@@ -1,4 +1,4 @@
-import ./fixtures { family, march, march_holiday, moves_of }
+import ./fixtures { family, homes_from, in_2027, march, march_holiday, moves_of, year_count }
 import ./samples { Sample }
 
 fn first_fortnight(agreement: Agreement, child: Int = 0) -> Text {
@@ -12,6 +12,29 @@ test "the pattern carries on after a holiday as if there had been none" {
   expect first_fortnight(agreement) == "aaaaaaabbbbbbb"
   agreement.holidays.push(march_holiday("Trip", 3, 3, :always(:b)))
   expect first_fortnight(agreement) == "aabbbaabbbbbbb"
+}
+
+test "a later pattern takes over on its first night, and leaves the past as it was" {
+  (before, after) = (fixtures.weekend_family(), fixtures.stepped_up())
+  expect [2026, 2027, 2028].map(it => year_count(before, 0, it))
+    == [(313, 52), (313, 52), (314, 52)]
+  expect [2026, 2027, 2028].map(it => year_count(after, 0, it))
+    == [(313, 52), (273, 92), (184, 182)]
+  expect homes_from(after, 0, in_2027(9, 1), 20) == "aabbaaaaaaaabbbbbbba"
+}
+
+test "later patterns go by their first nights, and not by the order in which they were entered" {
+  agreed = fixtures.with_summer_weekends()
+  expect [2027, 2028].map(it => year_count(agreed, 0, it)) == [(261, 104), (184, 182)]
+}
+
+test "holidays and swaps lie on top of a later pattern, which carries on after them" {
+  var agreed = family()
+  agreed.children[0].later[march(3)] = Pattern { start: march(1), cycle: List.filled(7, Home.b) }
+  agreed.holidays.push(march_holiday("Trip", 2, 3, :always(:a)))
+  moves = moves_of([1], march(9), march(10), :a)
+  agreed.add_swap(Swap { id: 3, title: "", moves, agreed_on: march(1) })
+  expect first_fortnight(agreed) == "aaaabbbbaabbbb"
 }
 
 test "an earlier holiday wins, unless it leaves the nights as usual" {

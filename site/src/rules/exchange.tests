@@ -34,6 +34,38 @@ test "a swap that was saved without its unchanged nights is still read" {
   expect older != to_text(family) and from_text(older) == family
 }
 
+// The page wrote this before it had later patterns or turns.
+const older_plan = concat([
+  `{"agreement":{"parents":{"a":"Alex","b":"Sam"},"children":[`,
+  `{"id":1,"name":"Mia","pattern":{"start":20878,"cycle":`,
+  `["a","a","a","a","a","a","a","b","b","b","b","b","b","b"]},"goes_to_school":true},`,
+  `{"id":2,"name":"Leo","pattern":{"start":20878,"cycle":`,
+  `["a","a","a","a","a","a","a","b","b","b","b","b","b","b"]},"goes_to_school":true}],"holidays":[`,
+  `{"id":4,"name":"Fair","timing":{"anchor":{"date":[3,9]},"offset":0,"nights":1,"exceptions":[]},`,
+  `"sharing":{"alternate":"b"},"school":"closed"},`,
+  `{"id":3,"name":"Break","timing":{"anchor":{"date":[3,2]},"offset":0,"nights":3,"exceptions":[]},`,
+  `"sharing":{"halves":"a"},"school":"closed"}],"swaps":[{"id":5,"title":"",`,
+  `"moves":[[[2,20884],"b"]],"agreed_on":20878,"unchanged":[[[2,20885],"b"]]}]},`,
+  `"proposals":[],"next_id":6,"is_example":false}`,
+]).utf8_lossy()
+
+test "a calendar, a file or a link from before opens with every night as it was" {
+  for found in [
+    from_text(older_plan),
+    from_file(older_plan),
+    from_link_code(codec.base64_url(older_plan)),
+  ] {
+    agreed = found?.agreement else panic("it was refused")
+    expect [0, 1].map(child => fixtures.homes_from(agreed, child, march(1), 14))
+      == ["abbaaaababbbbb", "abbaaabbabbbbb"]
+  }
+}
+
+test "a link carries later patterns" {
+  sent = Plan { agreement: fixtures.with_summer_weekends(), next_id: 3 }
+  expect from_link_code(to_link_code(sent)) == sent
+}
+
 test "a proposal goes with the children's names, in whatever order they were added" (
   sample: Sample,
 ) {

@@ -20,6 +20,56 @@ pub fn family() -> Agreement {
   }
 }
 
+pub fn in_2027(month: time.Month, day: time.Day) -> Int { days.day_of(2027, month, day) }
+
+// Both children are on alternate weekends, and Sam has 5 and 6 March 2027.
+pub fn weekend_family() -> Agreement {
+  var agreed = family()
+  for edit child in agreed.children { child.pattern.cycle = Preset.alternate_weekends.cycle() }
+
+  agreed
+}
+
+// They step up to alternate weeks on Monday 6 September 2027, and Alex has that week.
+pub fn stepped_up() -> Agreement {
+  var agreed = weekend_family()
+  for edit child in agreed.children {
+    child.later[in_2027(9, 6)] = Pattern {
+      start: in_2027(9, 6),
+      cycle: Preset.weeks_from_monday.cycle(),
+    }
+  }
+
+  agreed
+}
+
+// Before that, Sam has every weekend from Monday 7 June.
+pub fn with_summer_weekends() -> Agreement {
+  var agreed = stepped_up()
+  for edit child in agreed.children {
+    child.later[in_2027(6, 7)] = Pattern {
+      start: in_2027(6, 7),
+      cycle: Preset.every_weekend.cycle(),
+    }
+  }
+
+  agreed
+}
+
+// A letter for the child's home on each night.
+pub fn homes_from(agreed: Agreement, child: Int, first: Int, nights: Int) -> Text {
+  List
+    .filled_by(nights, i => "{agreed.place(agreed.children[child], first + i).home.name}")
+    .join("")
+}
+
+// The child's nights with Alex, and with Sam.
+pub fn year_count(agreed: Agreement, child: Int, year: Int) -> (Int, Int) {
+  whole = days.whole_year(year)
+  homes = homes_from(agreed, child, whole.first, whole.size()).bytes
+  (homes.count(it => it == 'a'), homes.count(it => it == 'b'))
+}
+
 pub fn march_holiday(name: Str, day: time.Day, nights: Int, sharing: Sharing) -> Holiday {
   Holiday { id: 100 + day, name, timing: Timing { anchor: :date(3, day), nights }, sharing }
 }

@@ -14,8 +14,8 @@ pub table Home.other(self) -> Home {
 
 pub type Cycle = List<Home> where 7 <= it.size <= 7 * max_weeks and it.size % 7 == 0
 
-// `start` is a Monday on which the cycle begins.
-pub data Pattern { start: days.Night, cycle: Cycle } where days.weekday_of(start) == :monday
+// `start` is a Monday on which the cycle begins. The week that holds 1 January 2000 begins in 1999.
+pub data Pattern { start: days.Day, cycle: Cycle } where days.weekday_of(start) == :monday
 pub Pattern is Json
 
 // This goes by the date alone, so nothing that's laid over a pattern can shift it.
