@@ -384,7 +384,27 @@ pub fn Agreement.has_terms_of(self, other: Agreement) -> Bool {
 }
 
 fn Child.has_terms_of(self, other: Child) -> Bool {
-  @id == other.id and @goes_to_school == other.goes_to_school and @pattern.is_same_as(other.pattern)
+  @id == other.id and @goes_to_school == other.goes_to_school and @has_patterns_of(other)
+}
+
+pub fn Child.has_patterns_of(self, other: Child) -> Bool {
+  @pattern.is_same_as(other.pattern) and firsts_that_differ(@later, other.later).is_empty()
+}
+
+// The nights on which only one of the two begins a pattern, or they begin different ones, in order.
+pub fn firsts_that_differ(these: LaterPatterns, those: LaterPatterns) -> List<Night> {
+  claim every first: Night {
+    result.has(first)
+      == if these.get(first) is some(this) {
+        not (those.get(first) is some(that) and this.is_same_as(that))
+      } else {
+        those.has(first)
+      }
+  }
+
+  changed =
+    these.keys().filter(first => not those.has(first) or not these[first].is_same_as(those[first]))
+  (changed + those.keys().filter(first => not these.has(first))).sorted()
 }
 
 pub fn swapped_nights(swaps: [Swap]) -> Moves {

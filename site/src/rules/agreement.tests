@@ -81,13 +81,19 @@ test "one child's day off leaves a sibling at school" {
 test "two copies have the same terms, however each came to be written down" (sample: Sample) {
   ours = sample.plan().agreement
   var theirs = copy ours
-  match each(0..4) {
+  match each(0..5) {
     0 => for edit holiday in theirs.holidays { holiday.id += 50 }
     1 => for edit swap in theirs.swaps {
       swap = Swap { ..swap, id: swap.id + 50, title: "Trip", agreed_on: march(2) }
     }
     2 => for edit child in theirs.children {
       child.pattern = Pattern { ..child.pattern.with_weeks(4), start: child.pattern.start + 14 }
+    }
+    3 => for edit child in theirs.children {
+      child.later = Map.of(child.later.keys().reversed(), first => {
+        later = child.later[first]
+        (first, Pattern { ..later.with_weeks(4), start: later.start + 14 })
+      })
     }
     else => {
       var all = Moves()
@@ -119,6 +125,21 @@ test "a copy with any one term changed doesn't have the same terms" (sample: Sam
       moves = moves_of([3], night, night, ours.place(ours.children[2], night).home.other())
       theirs.add_swap(Swap { id: 50, title: "", moves, agreed_on: march(2) })
     }
+  }
+
+  expect not ours.has_terms_of(theirs) and not theirs.has_terms_of(ours)
+}
+
+test "a later pattern that's gone, moved or changed by one night is another term" {
+  ours = fixtures.stepped_up()
+  var theirs = copy ours
+  edit later = theirs.children[1].later
+  step = later.swap_remove(in_2027(9, 6)) else panic("there's no step-up")
+  match each(0..3) {
+    0 => {}
+    // This moves no night, since Alex has 6 September either way.
+    1 => later[in_2027(9, 7)] = step
+    else => later[in_2027(9, 6)] = step.with_weeks(6).with_night_switched(41)
   }
 
   expect not ours.has_terms_of(theirs) and not theirs.has_terms_of(ours)

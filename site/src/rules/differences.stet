@@ -1,11 +1,13 @@
 // All that differs between my copy of the agreement and theirs.
 import unicode
-import ./agreement { Agreement, Child, Moves, Parents, moved_to, swapped_nights }
+import ./agreement {
+  Agreement, Child, Moves, Parents, firsts_that_differ, moved_to, swapped_nights,
+}
 import ./days { Night, Span }
 import ./groups { gather }
 import ./holiday { Holiday }
 import ./ids
-import ./pattern { Home, mirrored }
+import ./pattern { Home, Pattern, mirrored }
 import ./review { Overnights }
 import ./timeline { Timeline }
 
@@ -25,6 +27,8 @@ pub type Difference =
   | parent(home: Home, mine: Text, theirs: Text)
   | lone_child(only_in: Side, child: Child)
   | pattern(mine: Child, theirs: Child)
+  // A side is none if it has no pattern that begins on that night.
+  | later_pattern(child: Text, first: Night, mine: Pattern?, theirs: Pattern?)
   | schooling(mine: Child, theirs: Child)
   | lone_holiday(only_in: Side, at: Int)
   | holiday(places: Places, aspect: Aspect)
@@ -78,7 +82,11 @@ fn facing(mine: Parents, theirs: Agreement) -> Agreement {
   if names_shared(mine, opposite) <= names_shared(mine, theirs.parents) { return theirs }
 
   var turned = Agreement { ..theirs, parents: opposite }
-  for edit child in turned.children { child.pattern.cycle = mirrored(child.pattern.cycle) }
+  for edit child in turned.children {
+    child.pattern.cycle = mirrored(child.pattern.cycle)
+    for _, edit later in child.later { later.cycle = mirrored(later.cycle) }
+  }
+
   for edit holiday in turned.holidays { holiday.sharing = holiday.sharing.mirrored() }
   for edit swap in turned.swaps {
     for _, edit home in swap.moves { home = home.other() }
@@ -112,6 +120,10 @@ fn of_children(mine: [Child], theirs: [Child]) -> List<Difference> {
   for child in mine {
     other = theirs.first_where(it => it.id == child.id) else continue
     if not child.pattern.is_same_as(other.pattern) { found.push(:pattern(child, other)) }
+    for first in firsts_that_differ(child.later, other.later) {
+      found.push(:later_pattern(child.name, first, child.later.get(first), other.later.get(first)))
+    }
+
     if child.goes_to_school != other.goes_to_school { found.push(:schooling(child, other)) }
   }
 

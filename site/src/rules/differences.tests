@@ -61,6 +61,11 @@ fn terms_with(compared: Comparison, listed: [Difference]) -> Terms {
       :lone_child(:mine, child) => _ = terms.children.swap_remove(key_of(child.name))
       :lone_child(:theirs, child) => terms.children[key_of(child.name)] = routine(child)
       :pattern(child, other) => terms.children[key_of(child.name)].0 = routine(other).0
+      :later_pattern(name, first, mine, theirs) => {
+        edit later = terms.children[key_of(name)].2
+        expect later.get(first) == mine.map(it => fortnight(it))
+        if theirs is some(it) { later[first] = fortnight(it) } else { _ = later.swap_remove(first) }
+      }
       :schooling(child, other) => terms.children[key_of(child.name)].1 = other.goes_to_school
       :nights(Nights { span, homes, children }) => for name in children {
         for night in span.nights() {
@@ -82,7 +87,7 @@ fn terms_with(compared: Comparison, listed: [Difference]) -> Terms {
 
 data Terms {
   parents: List<Text>,
-  children: Map<Text, (List<Home>, Bool)>,
+  children: Map<Text, Routine>,
   holidays: List<Holiday>,
   nights: Map<(Text, Int), Home>,
 }
@@ -90,8 +95,13 @@ data Terms {
 fn key_of(name: Str) -> Text { name.lower_ascii() }
 
 // No sample's pattern is longer than two weeks.
-fn routine(child: Child) -> (List<Home>, Bool) {
-  (List.filled_by(14, night => child.pattern.home(night)), child.goes_to_school)
+fn fortnight(regular: Pattern) -> List<Home> { List.filled_by(14, night => regular.home(night)) }
+
+type Routine = (List<Home>, Bool, Map<Night, List<Home>>)
+
+fn routine(child: Child) -> Routine {
+  later = Map.of(child.later.keys(), first => (first, fortnight(child.later[first])))
+  (fortnight(child.pattern), child.goes_to_school, later)
 }
 
 fn Terms.new(agreed: Agreement) -> Terms {
@@ -113,6 +123,8 @@ fn Terms.new(agreed: Agreement) -> Terms {
 
 type Change =
   | child(Who)
+  | step(Who)
+  | step_weeks(Who)
   | holiday(Who)
   | swaps
   | rename_parent
@@ -125,12 +137,16 @@ type Change =
   | copy_holiday(Who)
   | remove_holiday(Who)
 
-// The first three kinds of change take that part from the `other` sample.
+// The first five kinds of change take that part from the `other` sample.
 fn changed_copy(sample: Sample, other: Sample, changes: [Change], order: List<Who>) -> Agreement {
   var mixed = copy sample
   for change in changes {
     match change {
       :child(who) => mixed.children[who - 1] = other.children[who - 1]
+      :step(which) => mixed.steps[which - 1] = other.steps[which - 1]
+      :step_weeks(which) => if edit mixed.steps[which - 1] is some(step) {
+        step.preset = other.children[which - 1].0
+      }
       :holiday(which) => mixed.holidays[which - 1] = other.holidays[which - 1]
       :swaps => mixed.swaps[1] = other.swaps[1]
       else => {}

@@ -1,5 +1,5 @@
-// Generated families, whose holidays, swaps and proposal all fall in the six weeks around New Year
-// 2028, so that they often overlap.
+// Generated families, whose later patterns, holidays, swaps and proposal all fall in the six weeks
+// around New Year 2028, so that they often overlap.
 import ./agreement { Agreement, Moves, Parents }
 import ./days { Span }
 import ./holiday { Holiday, School, Sharing }
@@ -18,9 +18,15 @@ pub fn night_at(offset: Offset) -> Int { days.day_of(2027, 12, 11) + (offset + 1
 
 data Drag { only: Who?, from: Offset, nights: Few, to: Home }
 data Break { only: Who?, from: Offset, nights: Few, sharing: Sharing, school: School }
+pub data Step { only: Who?, from: Offset, preset: Preset }
+
+pub fn Step.pattern(self) -> Pattern {
+  Pattern { start: days.monday_of(night_at(@from)), cycle: @preset.cycle() }
+}
 
 pub data Sample {
   children: [(Preset, Bool); 3],
+  steps: [Step?; 3],
   holidays: [Break; 3],
   swaps: [Drag; 2],
   proposal: [Drag; 3],
@@ -62,6 +68,9 @@ pub fn Sample.plan(self, order: List<Who> = [1, 2, 3]) -> Plan {
     (preset, goes_to_school) = @children[who - 1]
     family.agreement.children[i].pattern.cycle = preset.cycle()
     family.agreement.children[i].goes_to_school = goes_to_school
+    for step in @steps.filter_map(it => it).filter(it => (it.only else who) == who) {
+      family.agreement.children[i].later[night_at(step.from)] = step.pattern()
+    }
   }
 
   for i, it in @holidays {

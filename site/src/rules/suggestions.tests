@@ -152,6 +152,7 @@ test "nights are offered whenever there are enough, from as few years as will do
   var plan = sample.plan()
   if has_one_home {
     plan.agreement.children[2].pattern.cycle = List.filled(7, Home.a)
+    plan.agreement.children[2].later.clear()
   }
 
   (was, proposed, today) = (plan.agreement, proposed_in(plan), night_at(offset))

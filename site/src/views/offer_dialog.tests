@@ -5,7 +5,7 @@ import ../rules/common_holidays { Common }
 import ../rules/days
 import ../rules/example
 import ../rules/exchange
-import ../rules/fixtures { family, march, march_holiday, moves_of }
+import ../rules/fixtures { family, in_2027, march, march_holiday, moves_of }
 import ../rules/holiday { Holiday, Sharing }
 import ../rules/pattern { Preset }
 import ../rules/plan { Plan }
@@ -210,4 +210,68 @@ test "whichever term a link changes, the question lists that and nothing else" {
     expect differences(tab) == expected
     tab.click("Keep mine")
   }
+}
+
+const step_up = "Alternate weeks, from Monday. Every 2 weeks, as from Mon 6 Sep 2027: with Alex 6–12 Sep; with Sam 13–19 Sep"
+
+test "a link's later pattern is listed for each child, with its first night and the overnights" {
+  set_time_limit(2m)
+  tab = open_family(fixtures.weekend_family())
+  tab.visit(link_to(Plan { agreement: fixtures.stepped_up(), next_id: 200 }))
+  expect differences(tab) == [
+    "Mia's pattern from Mon 6 Sep 2027 | Not in this calendar | {step_up}",
+    "Leo's pattern from Mon 6 Sep 2027 | Not in this calendar | {step_up}",
+  ]
+  expect counts(tab) == [
+    "Mia and Leo in 2027 | 313 with Alex, 52 with Sam | 273 with Alex, 92 with Sam",
+    "Mia and Leo in 2028 | 314 with Alex, 52 with Sam | 184 with Alex, 182 with Sam",
+  ]
+  tab.click("Replace mine")
+  expect overnights(tab) == "273 92 273 92"
+}
+
+test "a later pattern that's removed or changed is listed, and so are those of a child who's gone" {
+  set_time_limit(2m)
+  tab = open_family(fixtures.stepped_up())
+  var sent = fixtures.stepped_up()
+  sent.children[0].later.clear()
+  sent.children[1].later[in_2027(9, 6)].cycle = Preset.every_weekend.cycle()
+  tab.visit(link_to(Plan { agreement: sent, next_id: 200 }))
+  expect differences(tab) == [
+    "Mia's pattern from Mon 6 Sep 2027 | {step_up} | Not in this calendar",
+    "Leo's pattern from Mon 6 Sep 2027 | {step_up} | Every weekend. Every week, as from Mon 6 Sep 2027: with Alex 6–9 Sep and 12 Sep; with Sam 10–11 Sep",
+  ]
+  tab.click("Keep mine")
+
+  sent = fixtures.stepped_up()
+  _ = sent.children.pop()
+  tab.visit(link_to(Plan { agreement: sent, next_id: 200 }))
+  expect differences(tab) == [
+    "Leo is only in mine | Goes to school. Alternate weekends. Every 2 weeks, as from Mon 1 Mar 2027: with Alex 1–4 Mar and 7–14 Mar; with Sam 5–6 Mar. Then: {step_up}. | Not in this calendar",
+  ]
+}
+
+test "an original pattern that has ended is told on dates that it covered" {
+  set_time_limit(2m)
+  var agreed = family()
+  agreed.children[0].later[march(-13)] = agreed.children[0].pattern
+  tab = open_family(agreed)
+  agreed.children[0].pattern.cycle = Preset.every_weekend.cycle()
+  tab.visit(link_to(Plan { agreement: agreed, next_id: 200 }))
+  expect differences(tab) == [
+    "Mia's original pattern | Alternate weeks, from Monday. Every 2 weeks, as from Mon 4 Jan 2027: with Alex 4–10 Jan; with Sam 11–17 Jan | Every weekend. Every week, as from Mon 4 Jan 2027: with Alex 4–7 Jan and 10 Jan; with Sam 8–9 Jan",
+  ]
+}
+
+test "later patterns that were entered in the opposite order match, so the proposals are added" {
+  set_time_limit(2m)
+  tab = open_family(fixtures.with_summer_weekends())
+  var sent = fixtures.with_summer_weekends()
+  for edit child in sent.children {
+    child.later = Map.of(child.later.keys().reversed(), first => (first, child.later[first]))
+  }
+
+  tab.visit(link_to(Plan { agreement: sent, proposals: [wedding()], next_id: 200 }))
+  expect not tab.is_visible("Replace mine") and ribbon(tab, 18, 22) == "abbAa"
+  expect tab.is_visible("Its agreed calendar matches yours, and it has 1 new proposal.")
 }

@@ -19,14 +19,21 @@ pub fn difference_row(compared: Comparison, difference: Difference, today: Int) 
       mine: my_name,
       theirs: their_name,
     }
-    :lone_child(side, child) => {
-      routine = terms.routine(compared.copy_of(side).parents, child.pattern, today)
-      lone_row(side, child.name, "{terms.schooling(child)}. {routine}.")
+    :lone_child(side, child) =>
+      lone_row(side, child.name, terms.whole_child(compared.copy_of(side).parents, child, today))
+    :pattern(child, other) => {
+      monday = terms.monday_for_originals([child, other], today)
+      is_only_one = child.later.is_empty() and other.later.is_empty()
+      Row {
+        topic: "{child.name}'s {if is_only_one { "pattern" } else { "original pattern" }}",
+        mine: terms.routine(mine.parents, child.pattern, monday),
+        theirs: terms.routine(theirs.parents, other.pattern, monday),
+      }
     }
-    :pattern(child, other) => Row {
-      topic: "{child.name}'s pattern",
-      mine: terms.routine(mine.parents, child.pattern, today),
-      theirs: terms.routine(theirs.parents, other.pattern, today),
+    :later_pattern(name, first, my_pattern, their_pattern) => Row {
+      topic: "{name}'s pattern from {dates.full(first)}",
+      mine: my_pattern.map(it => terms.routine(mine.parents, it, first)) else absent,
+      theirs: their_pattern.map(it => terms.routine(theirs.parents, it, first)) else absent,
     }
     :schooling(child, other) => Row {
       topic: "{child.name}'s schooling",

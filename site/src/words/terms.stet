@@ -3,7 +3,7 @@ import ../rules/agreement { Agreement, Child, Parents }
 import ../rules/days
 import ../rules/differences { Aspect }
 import ../rules/holiday { Holiday, Sharing, by_year }
-import ../rules/pattern { Home, Pattern, preset_of }
+import ../rules/pattern { Home, Pattern, max_weeks, preset_of }
 import ../rules/timing { Timing }
 import ./dates
 import ./phrases { listed }
@@ -12,10 +12,22 @@ pub fn schooling(child: Child) -> Text {
   if child.goes_to_school { "Goes to school" } else { "Doesn't go to school" }
 }
 
-// Every pattern is told from this week's Monday, so that two can be read side by side.
-pub fn routine(parents: Parents, regular: Pattern, today: Int) -> Text {
-  monday = days.monday_of(today)
-  round = days.between(monday, monday + regular.cycle.size - 1).nights()
+// Original patterns are all told from one Monday, so that two can be read side by side. It's this
+// week's, unless a later pattern would have begun by the end of the round.
+pub fn monday_for_originals(children: [Child], today: Int) -> Int {
+  first = children.flat_map(it => it.later.keys()).min() else return days.monday_of(today)
+  days.monday_of(min(today, first - 7 * max_weeks))
+}
+
+pub fn whole_child(parents: Parents, child: Child, today: Int) -> Text {
+  original = routine(parents, child.pattern, monday_for_originals([child], today))
+  later =
+    child.later.keys().sorted().map(first => "Then: {routine(parents, child.later[first], first)}")
+  "{([schooling(child), original] + later).join(". ")}."
+}
+
+pub fn routine(parents: Parents, regular: Pattern, from: Int) -> Text {
+  round = days.between(from, from + regular.cycle.size - 1).nights()
   shares = Home.all.filter_map(home => {
     stays = days.runs_of(round.filter(night => regular.home(night) == home))
     if stays.is_empty() { return none }
@@ -24,7 +36,7 @@ pub fn routine(parents: Parents, regular: Pattern, today: Int) -> Text {
 
   label = if preset_of(regular.cycle) is some(preset) { "{preset.label}. " } else { "" }
   weeks = if regular.weeks() == 1 { "week" } else { "{regular.weeks()} weeks" }
-  "{label}Every {weeks}, as from {dates.full(monday)}: {shares.join("; ")}"
+  "{label}Every {weeks}, as from {dates.full(from)}: {shares.join("; ")}"
 }
 
 // Enough to tell it from the copy's other holidays.
