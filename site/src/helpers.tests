@@ -48,3 +48,21 @@ pub fn agree(tab: BrowserTab) {
 
 // Each child's agreed nights with Alex, and then with Sam.
 pub fn overnights(tab: BrowserTab) -> Text { tab.texts(css(".overnights strong")).join(" ") }
+
+// Fills in the form for a later pattern, under Agreement, and leaves it open.
+pub fn enter_pattern(tab: BrowserTab, first: Str, preset: Str, child: Str = "All children") {
+  tab.click("Add a later pattern")
+  tab.type("First night", first)
+  tab.type("Applies to", child)
+  tab.type("Later pattern", preset)
+}
+
+pub fn open_agreement(agreed: Agreement, proposals: List<Proposal> = []) -> BrowserTab {
+  tab = open_family(agreed, proposals)
+  tab.click("Agreement")
+  tab
+}
+
+pub fn stored_plan(tab: BrowserTab) -> Plan {
+  exchange.from_text(tab.stored(:local, "plan") else "") else panic("no plan is saved")
+}

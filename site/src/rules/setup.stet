@@ -1,6 +1,6 @@
 // Changes to a plan's children and holidays.
 import unicode
-import ./agreement { Agreement, Child, Parents }
+import ./agreement { Agreement, Child, LaterPatterns, Parents }
 import ./days { Night }
 import ./holiday { Holiday, is_for }
 import ./pattern { Home, Pattern }
@@ -16,9 +16,9 @@ pub fn new_family(parents: Parents, children: [Text], pattern: Pattern) -> Plan 
   family
 }
 
-pub fn add_child(edit family: Plan, name: Str, pattern: Pattern) {
+pub fn add_child(edit family: Plan, name: Str, pattern: Pattern, later: LaterPatterns = Map()) {
   id = family.new_id()
-  family.agreement.children.push(Child { id, name, pattern })
+  family.agreement.children.push(Child { id, name, pattern, later })
 }
 
 // Whether a child has the same home in both agreements on a night, and for the same reason.

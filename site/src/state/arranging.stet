@@ -2,10 +2,13 @@
 import extra/sortable
 import widgets/toasts
 import ../rules/agreement { Child }
+import ../rules/days { Night }
 import ../rules/holiday { Holiday }
+import ../rules/later_patterns { Change }
 import ../rules/pattern { Home, Pattern }
 import ../rules/plan { Plan }
 import ../rules/setup
+import ../words/phrases
 import ./saved
 
 // Tells the person, if another tab has got there first.
@@ -43,11 +46,33 @@ pub fn rename_child(id: Int, name: Str) {
 pub fn set_pattern(id: Int, pattern: Pattern) { change_child(id, child => child.pattern = pattern) }
 pub fn set_school(id: Int, goes: Bool) { change_child(id, child => child.goes_to_school = goes) }
 
-// A new child starts on the first one's pattern. Returns false if they weren't added.
+pub fn copy_patterns(id: Int, sibling: Child) {
+  change_child(id, child => child = Child {
+    ..child,
+    pattern: sibling.pattern,
+    later: sibling.later,
+  })
+}
+
+// Returns false if it wasn't saved.
+pub fn save_later_pattern(opened: [Child], change: Change) -> Bool {
+  saved.catch_up()
+  if change.refusal(opened, saved.agreement.children) is not none { return false }
+  change_setup(family => _ = later_patterns.save(edit family, opened, change))
+}
+
+pub fn remove_later_pattern(child: Child, first: Night) {
+  if not change_setup(family => later_patterns.remove(edit family, child.id, first)) { return }
+  toasts.show("{phrases.later_pattern(child.name, first)} is removed. Undo brings it back.")
+}
+
+// A new child starts with the first one's patterns. Returns false if they weren't added.
 pub fn add_child(name: Str) -> Bool {
   if not accepts(name, saved.agreement.children.map(it => it.name)) { return false }
-  shared = copy saved.agreement.children[0].pattern
-  change_setup(family => setup.add_child(edit family, name.trim(), shared))
+  first = copy saved.agreement.children[0]
+  change_setup(
+    family => setup.add_child(edit family, name.trim(), first.pattern, later: first.later)
+  )
 }
 
 pub fn remove_child(child: Child) {

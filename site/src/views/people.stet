@@ -1,13 +1,24 @@
 // The parents' names, and a card for each child.
 import icons { Icon }
 import ../rules/agreement { Child }
-import ../rules/pattern { Home }
+import ../rules/days
+import ../rules/later_patterns { PatternDraft }
+import ../rules/pattern { Home, Pattern, Preset }
 import ../state/arranging
 import ../state/saved
+import ../state/today
 import ../words/phrases
-import ./pattern_editor { PatternEditor }
+import ./pattern_dialog { PatternDialog }
+import ./pattern_list { PatternList }
 
 pub view People() {
+  var editing: PatternDraft? = none
+
+  fn start_adding() {
+    cycle = Preset.weeks_from_monday.cycle()
+    @editing = PatternDraft { pattern: Pattern { start: days.monday_of(today.night), cycle } }
+  }
+
   <section class="paper pile">
     <h2>"Parents"</h2>
     <div class="pair">
@@ -27,16 +38,22 @@ pub view People() {
     </div>
   </section>
   <section class="paper pile">
-    <hgroup>
-      <h2>"Regular patterns"</h2>
-      <p>"Start from a common one, and press any night to switch it."</p>
-    </hgroup>
-    for child in saved.agreement.children { <ChildCard child={child}/> }
+    <div class="title">
+      <hgroup>
+        <h2>"Regular patterns"</h2>
+        <p>"Start from a common one, and press any night to switch it."</p>
+      </hgroup>
+      <button on.click={start_adding()}><Icon name={icons.plus}/>"Add a later pattern"</button>
+    </div>
+    for child in saved.agreement.children { <ChildCard child={child} on.open={@editing = value}/> }
     <NewChild/>
+    if @editing is some(draft) {
+      <PatternDialog initial={draft} on.close={@editing = none}/>
+    }
   </section>
 }
 
-view ChildCard(child: Child) {
+view ChildCard(child: Child, on.open: PatternDraft) {
   <article class="pile" aria-label={child.name}>
     <header class="row">
       <input
@@ -65,7 +82,7 @@ view ChildCard(child: Child) {
         </button>
       }
     </header>
-    <PatternEditor child={child}/>
+    <PatternList child={child} on.open={on.open(value)}/>
   </article>
 }
 

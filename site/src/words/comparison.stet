@@ -31,7 +31,7 @@ pub fn difference_row(compared: Comparison, difference: Difference, today: Int) 
       }
     }
     :later_pattern(name, first, my_pattern, their_pattern) => Row {
-      topic: "{name}'s pattern from {dates.full(first)}",
+      topic: phrases.later_pattern(name, first),
       mine: my_pattern.map(it => terms.routine(mine.parents, it, first)) else absent,
       theirs: their_pattern.map(it => terms.routine(theirs.parents, it, first)) else absent,
     }

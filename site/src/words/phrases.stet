@@ -22,6 +22,10 @@ pub fn parent_label(home: Home) -> Str {
   if home == :a { "One parent" } else { "The other parent" }
 }
 
+pub fn later_pattern(child: Str, first: Int) -> Text {
+  "{child}'s pattern from {dates.full(first)}"
+}
+
 pub fn place(is_at_school: Bool) -> Str {
   if is_at_school { "at school" } else { "in person" }
 }

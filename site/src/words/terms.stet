@@ -12,6 +12,18 @@ pub fn schooling(child: Child) -> Text {
   if child.goes_to_school { "Goes to school" } else { "Doesn't go to school" }
 }
 
+// The dates of the pattern that begins on `first` and gives way on `next`. The original has no
+// first night, and the latest has no next.
+pub fn covered(first: Int?, next: Int?) -> Text {
+  match (first, next) {
+    (none, none) => "All dates"
+    (none, some(end)) if end == days.all_years.first => "No dates"
+    (none, some(end)) => "Until {dates.full(end - 1)}"
+    (some(start), some(end)) => dates.full_span(days.between(start, end - 1))
+    (some(start), none) => "From {dates.full(start)}"
+  }
+}
+
 // Original patterns are all told from one Monday, so that two can be read side by side. It's this
 // week's, unless a later pattern would have begun by the end of the round.
 pub fn monday_for_originals(children: [Child], today: Int) -> Int {
