@@ -1,5 +1,4 @@
 // The year's totals. Each is what's agreed, with the proposal's beside it where that differs.
-import ../rules/days { Span }
 import ../rules/handover
 import ../rules/pattern { Home }
 import ../rules/timeline { Timeline }
@@ -7,7 +6,7 @@ import ../state/proposing
 import ../state/saved
 import ../state/showing
 import ../words/dates
-import ../words/phrases
+import ../words/phrases { time_away }
 
 pub view Figures() {
   <div class="figures">
@@ -48,21 +47,16 @@ view ParentFigures(agreed: Timeline, proposed: Timeline, home: Home) {
     </dd>
     <dt>"Longest away from {saved.parents.name(home)}"</dt>
     <dd class="away">
-      <b>{length_of(@away, showing.period, agreed.span())}</b>
+      <b>{time_away(@away, showing.period, agreed.span())}</b>
       if @away is some(span) and span.is_inside(agreed.span()) {
         <small>" {dates.brief_span(span)}"</small>
       }
       <IfAgreed
-        now={length_of(@away, showing.period, agreed.span())}
-        then={length_of(@proposed_away, showing.period, agreed.span())}
+        now={time_away(@away, showing.period, agreed.span())}
+        then={time_away(@proposed_away, showing.period, agreed.span())}
       />
     </dd>
   </dl>
-}
-
-fn length_of(stretch: Span?, year: Span, searched: Span) -> Text {
-  span = stretch else return dates.nights(0)
-  if year.is_inside(span) { "All year" } else { phrases.stretch_length(span, searched) }
 }
 
 view FamilyFigures() {

@@ -5,8 +5,9 @@ import ../rules/differences { Comparison }
 import ../rules/setup
 import ../state/sharing { Offer }
 import ../state/today
-import ../words/comparison { Row, count_row, difference_row }
+import ../words/comparison { count_row, difference_row }
 import ./replacing { ReplacementWarning }
+import ./rows { Rows }
 
 // This isn't a `dialog.confirm`, which can take the arrival of the link itself for Back, and
 // decline.
@@ -50,15 +51,4 @@ view Changes(offer: Offer) {
       </section>
     }
   </div>
-}
-
-view Rows(rows: List<Row>, mine: Str, theirs: Str) {
-  <ul>
-    for i, row in rows key i {
-      <li>
-        <h4>{row.topic}</h4>
-        <dl><dt>{mine}</dt><dd>{row.mine}</dd><dt>{theirs}</dt><dd>{row.theirs}</dd></dl>
-      </li>
-    }
-  </ul>
 }

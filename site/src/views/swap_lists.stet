@@ -1,12 +1,12 @@
 // The proposals that aren't open, and the swaps that have been agreed.
 import widgets/dialog
 import widgets/toasts
-import ../rules/agreement { Agreement, Moves }
-import ../rules/impact
+import ../rules/agreement { Agreement }
 import ../rules/review
 import ../state/proposing
 import ../state/saved
 import ../words/dates
+import ../words/phrases { swap_dates, swap_name }
 import ../words/summary
 
 pub view SwapLists() {
@@ -22,7 +22,7 @@ pub view SwapLists() {
       <h2 class="caption">"Proposals set aside"</h2>
       <ul class="list">
         for proposal in @waiting {
-          name = name_of(proposal.title, proposal.moves)
+          name = swap_name(proposal.title, proposal.moves)
           <li>
             <div>{name}</div>
             <button class="small" aria-label="Open {name}" on.click={proposing.show(proposal.id)}>
@@ -38,11 +38,11 @@ pub view SwapLists() {
       <h2 class="caption">"Agreed swaps"</h2>
       <ul class="list">
         for swap in saved.agreement.swaps.reversed() {
-          name = name_of(swap.title, swap.moves)
+          name = swap_name(swap.title, swap.moves)
           <li>
             <div>
               {name}
-              if not swap.title.is_empty() { <small>{dates_of(swap.moves)}</small> }
+              if not swap.title.is_empty() { <small>{swap_dates(swap.moves)}</small> }
               <small>"Marked as agreed on {dates.full(swap.agreed_on)}"</small>
             </div>
             <button
@@ -66,7 +66,7 @@ action ask_to_reopen(id: Int) {
   seen = copy saved.family
   at = seen.agreement.swaps.find_where(it => it.id == id) else return
   swap = seen.agreement.swaps[at]
-  question = "Reopen “{name_of(swap.title, swap.moves)}”?"
+  question = "Reopen “{swap_name(swap.title, swap.moves)}”?"
   detail = "It would be a proposal again. {what_reopening_moves(seen.agreement, at)}"
   if not await dialog.confirm(
     question,
@@ -91,12 +91,4 @@ fn what_reopening_moves(agreed: Agreement, at: Int) -> Text {
   reviewed = review.of(agreed, agreed.moves_back(at)) else return "No nights would move."
   lines = summary.lines(:nights, agreed.parents, reviewed).map(line => "\n• {line}")
   "These nights would move:{lines.join("")}"
-}
-
-fn name_of(title: Str, moves: Moves) -> Text {
-  if title.is_empty() { dates_of(moves) } else { title }
-}
-
-fn dates_of(moves: Moves) -> Text {
-  impact.extent(moves).map(span => dates.full_span(span)) else "Untitled"
 }

@@ -89,7 +89,7 @@ pub fn count_row(compared: Comparison, count: Recount) -> Row {
   }
 }
 
-fn shares(parents: Parents, order: [Home], count: Overnights?) -> Text {
+pub fn shares(parents: Parents, order: [Home], count: Overnights?) -> Text {
   nights = count else return absent
   order.map(home => "{nights.of(home)} with {parents.name(home)}").join(", ")
 }

@@ -1,7 +1,8 @@
 // The phrases that the page and the printed summary share. None of them takes a side.
-import ../rules/agreement { Parents }
+import ../rules/agreement { Moves, Parents }
 import ../rules/days { Span }
 import ../rules/handover { Handover }
+import ../rules/impact
 import ../rules/pattern { Home }
 import ../rules/sheet { Cell }
 import ../rules/timeline { Entry, Timeline }
@@ -16,6 +17,19 @@ pub fn listed(names: [Text]) -> Text {
 // A stretch that reaches the edge of the nights that were `searched` may go on further.
 pub fn stretch_length(span: Span, searched: Span) -> Text {
   if span.is_inside(searched) { dates.nights(span.size()) } else { "{span.size()} nights or more" }
+}
+
+pub fn time_away(stretch: Span?, year: Span, searched: Span) -> Text {
+  span = stretch else return dates.nights(0)
+  if year.is_inside(span) { "All year" } else { stretch_length(span, searched) }
+}
+
+pub fn swap_name(title: Str, moves: Moves) -> Text {
+  if title.is_empty() { swap_dates(moves) } else { title }
+}
+
+pub fn swap_dates(moves: Moves) -> Text {
+  impact.extent(moves).map(span => dates.full_span(span)) else "Untitled"
 }
 
 pub fn parent_label(home: Home) -> Str {

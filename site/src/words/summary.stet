@@ -66,7 +66,7 @@ pub fn lines(topic: Topic, parents: Parents, review: Review) -> List<Text> {
   }
 }
 
-fn block_line(parents: Parents, block: Block) -> Text {
+pub fn block_line(parents: Parents, block: Block) -> Text {
   nights = "{dates.full_span(block.span)} ({dates.nights(block.span.size())})"
   "{nights}: {listed(block.children)} with {parents.name(block.to)}"
 }
