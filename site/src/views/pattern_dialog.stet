@@ -7,6 +7,7 @@ import ../state/arranging
 import ../state/saved
 import ../words/phrases { listed }
 import ./pattern_editor { PatternEditor }
+import ./pattern_outlook { PatternOutlook }
 
 pub view PatternDialog(initial: PatternDraft, on.close) {
   var draft = initial
@@ -64,6 +65,8 @@ pub view PatternDialog(initial: PatternDraft, on.close) {
         } else {
           <p class="problem muted" role="status">{message}</p>
         }
+      } else if @change is some(change) {
+        <PatternOutlook change={change}/>
       }
       <footer>
         <button type="button" on.click={on.close()}>"Cancel"</button>
