@@ -19,6 +19,8 @@ pub data Cell {
   key night: days.Night,
   lanes: List<Lane>,
   holidays: List<Text>,
+  // The children who have a later pattern that begins this night.
+  new_patterns: List<Text>,
   // The parents who collect a child from school.
   collectors: List<Home>,
   is_apart: Bool,
@@ -42,6 +44,11 @@ pub fn cell(agreed: [Timeline], proposed: [Timeline], night: days.Night) -> Cell
     night,
     lanes,
     holidays,
+    new_patterns: agreed.filter_map(child => if child.at(night).begins_pattern {
+      child.name
+    } else {
+      none
+    }),
     collectors,
     is_apart: timeline.are_apart(agreed, night),
     has_new_handover,

@@ -11,6 +11,7 @@ pub data Entry {
   layer: Layer,
   is_spoken_for: Bool,
   is_school_day: Bool,
+  begins_pattern: Bool,
   holiday: Text?,
 }
 
@@ -70,6 +71,7 @@ pub fn Timeline.new(agreement: Agreement, child: Child, span: Span) -> Timeline 
       layer: placement.layer,
       is_spoken_for: agreement.is_spoken_for(child.id, night),
       is_school_day: agreement.is_school_day(child, night),
+      begins_pattern: days.Night.of(night) is some(first) and child.later.has(first),
       holiday: agreement.holiday_on(child.id, night)?.name,
     })
   }

@@ -41,6 +41,7 @@ view ChildDay(agreed: Timeline, proposed: Timeline, night: Night) {
   <div class="child-day home-{@home.name}">
     <b>"{agreed.name} sleeps at {saved.parents.name(@home)}'s"</b>
     <div>{phrases.reason(agreed.at(night))}</div>
+    if agreed.at(night).begins_pattern { <div>"First night of a new pattern"</div> }
     <div>{phrases.journey(saved.parents, agreed, night)}</div>
     if proposed.home(night) != @home {
       <div class="primary">"Proposed: at {saved.parents.name(@home.other())}'s instead"</div>

@@ -1,6 +1,6 @@
 import test_tabs { css }
 import ../helpers { agree, day, open_family, ribbon, wedding }
-import ../rules/fixtures { family, march_holiday }
+import ../rules/fixtures { family, march, march_holiday }
 
 with test_tabs
 
@@ -78,4 +78,24 @@ test "a night that has been swapped says so" {
   agree(tab)
   tab.click(day(20))
   expect tab.texts(css(".child-day"))[0] == "Mia sleeps at Sam's Agreed swap No school"
+}
+
+test "the month and the day mark a pattern's first night, even under a holiday" {
+  set_time_limit(2m)
+  var agreed = family()
+  agreed.holidays.push(march_holiday("Fair", 10, 1, :always(:a)))
+  for edit child in agreed.children { child.later[march(22)] = child.pattern }
+
+  agreed.children[1].later[march(10)] = agreed.children[1].pattern.a_week_later()
+  tab = open_family(agreed)
+  tab.click("Month")
+  expect tab.texts(css(".day:has(.new-pattern) :is(.date, .new-pattern)"))
+    == ["10", "New pattern for Leo", "22", "New pattern"]
+  expect tab.name_of(day(10))
+    == "Wed 10 Mar 2027, Fair, New pattern for Leo, Mia with Alex, Leo with Alex"
+  tab.click(day(10))
+  expect tab.texts(css(".child-day")) == [
+    "Mia sleeps at Alex's Fair No school. Sam hands over to Alex in person",
+    "Leo sleeps at Alex's Fair First night of a new pattern No school. Sam hands over to Alex in person",
+  ]
 }

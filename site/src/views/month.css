@@ -85,6 +85,7 @@ h3 {
 
 .notes { display: grid; padding: 0 0.4rem; color: var(--muted-foreground); font-size: 0.72rem; line-height: 1.3; }
 .notes b { color: var(--holiday-ink); font-weight: 600; }
+.notes .new-pattern { color: var(--foreground); }
 .collector { display: flex; align-items: center; gap: 0.2em; }
 .collector :global(svg) { flex: none; width: 1.1em; height: 1.1em; }
 

@@ -100,5 +100,6 @@ view DayNotes(cell: Cell) {
       </span>
     }
     for name in cell.holidays { <b>{name}</b> }
+    if phrases.new_pattern(cell) is some(note) { <b class="new-pattern">{note}</b> }
   </span>
 }

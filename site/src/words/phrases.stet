@@ -68,10 +68,17 @@ pub fn journey(parents: Parents, child: Timeline, day: Int) -> Text {
   }
 }
 
+pub fn new_pattern(day: Cell) -> Text? {
+  if day.new_patterns.is_empty() { return none }
+  if day.new_patterns.size == day.lanes.size { return "New pattern" }
+  "New pattern for {listed(day.new_patterns)}"
+}
+
 // All that a day's colors show, for a screen reader.
 pub fn cell(parents: Parents, day: Cell) -> Text {
   var parts: List<Text> = [dates.full(day.night)]
   parts.extend(day.holidays)
+  if new_pattern(day) is some(note) { parts.push(note) }
   for lane in day.lanes {
     proposal = if lane.proposed is some(home) { " (proposed: {parents.name(home)})" } else { "" }
     parts.push("{lane.name} with {parents.name(lane.home)}{proposal}")
