@@ -169,6 +169,19 @@ pub fn Agreement.place(self, child: Child, night: days.Day) -> Placement {
   Placement { home: child.regular_home(night), layer: :pattern }
 }
 
+// Where no swap or higher holiday has the night, a holiday's own dates and terms decide it. So its
+// turns aren't shifted by any pattern, or by the nights that others have taken from it.
+pub proof fn holidays_keep_their_turns(agreed: Agreement, child: Child, at: Int, night: days.Day) {
+  require 0 <= at < agreed.holidays.size and holiday.is_for(agreed.holidays[at], child.id)
+  require every higher in 0..at { agreed.holidays[higher].home(child.id, night) is none }
+  require every swap in agreed.swaps { moved_to(swap.moves, child.id, night) is none }
+
+  spec it = agreed.holidays[at]
+  claim if it.timing.turn_on(night) is some(turn) and it.sharing.home(turn, night) is some(home) {
+    agreed.place(child, night) == Placement { home, layer: :holiday }
+  }
+}
+
 // A move may change nothing, as when the night is at that home already, or another proposal for it
 // is agreed first.
 pub fn Agreement.is_change(self, child: Int, night: Night, home: Home) -> Bool {

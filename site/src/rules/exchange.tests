@@ -66,6 +66,16 @@ test "a link carries later patterns" {
   expect from_link_code(to_link_code(sent)) == sent
 }
 
+test "a link carries a break's turns, unless they have 0 or 29 nights" {
+  var sent = Plan { agreement: fixtures.family(), next_id: 3 }
+  sharing: holiday.Sharing = each(:turns(28, :b), :fixed_turns(28, :b))
+  setup.save_holiday(edit sent, Holiday { ..Common.summer_break.holiday(), sharing })
+  expect from_link_code(to_link_code(sent)) == sent
+  for (nights, is_read) in [(0, false), (1, true), (29, false)] {
+    expect (from_file(to_text(sent).replace("[28,", "[{nights},")) is not none) == is_read
+  }
+}
+
 test "a proposal goes with the children's names, in whatever order they were added" (
   sample: Sample,
 ) {

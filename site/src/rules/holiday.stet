@@ -4,10 +4,17 @@ import ./days { Span }
 import ./pattern { Home }
 import ./timing { Timing, Turn }
 
+pub const max_turn = 28
+
+pub type TurnLength = Int where 1 <= it <= max_turn, "A turn can have from 1 to 28 nights."
+
 pub type Sharing =
   | alternate(even_years: Home)
   // If there's an odd night, it belongs to the first half.
   | halves(first_in_even_years: Home)
+  // The parents take turns of this many nights, counted from its first night.
+  | turns(nights: TurnLength, first_in_even_years: Home)
+  | fixed_turns(nights: TurnLength, first: Home)
   | always(Home)
   // School may be closed, but the nights stay as they would have been.
   | as_usual
@@ -49,17 +56,25 @@ pub fn Sharing.home(self, turn: Turn, night: days.Day) -> Home? {
       is_first_half = night - turn.span.first <= turn.span.last - night
       by_year(if is_first_half { home } else { home.other() }, turn.year)
     }
+    :turns(nights, home) => in_turns(by_year(home, turn.year), nights, night - turn.span.first)
+    :fixed_turns(nights, home) => in_turns(home, nights, night - turn.span.first)
     :always(home) => home
     :as_usual => none
   }
 }
 
+fn in_turns(first: Home, length: TurnLength, nights_before: Int) -> Home {
+  if nights_before / length % 2 == 0 { first } else { first.other() }
+}
+
 // The same, with the parents in each other's places.
 pub table Sharing.mirrored(self) -> Sharing {
-  :alternate(home) => :alternate(home.other())
-  :halves(home)    => :halves(home.other())
-  :always(home)    => :always(home.other())
-  :as_usual        => :as_usual
+  :alternate(home)           => :alternate(home.other())
+  :halves(home)              => :halves(home.other())
+  :turns(nights, home)       => :turns(nights, home.other())
+  :fixed_turns(nights, home) => :fixed_turns(nights, home.other())
+  :always(home)              => :always(home.other())
+  :as_usual                  => :as_usual
 }
 
 pub fn by_year(even_years: Home, year: Int) -> Home {
@@ -99,6 +114,24 @@ pub proof fn halves_are_fair(home: Home, this: Turn, next: Turn, middle: days.Da
   }
 }
 
+// A break changes hands just when a whole number of turns has gone by since its first night, so
+// only the last can be short.
+pub proof fn turns_are_whole(length: TurnLength, home: Home, this: Turn, night: days.Day) {
+  require is_dated(this.span) and this.span.first <= night < this.span.last
+
+  spec (yearly, fixed) = (Sharing.turns(length, home), Sharing.fixed_turns(length, home))
+  spec ends_turn = (night + 1 - this.span.first) % length == 0
+  claim (yearly.home(this, night) != yearly.home(this, night + 1)) == ends_turn
+  claim (fixed.home(this, night) != fixed.home(this, night + 1)) == ends_turn
+}
+
+pub proof fn turns_begin_as_agreed(length: TurnLength, home: Home, this: Turn) {
+  require is_dated(this.span)
+
+  claim Sharing.fixed_turns(length, home).home(this, this.span.first) == home
+  claim (Sharing.turns(length, home).home(this, this.span.first) == home) == (this.year % 2 == 0)
+}
+
 spec fn is_dated(span: Span) -> Bool {
   days.Day.of(span.first) is not none and days.Day.of(span.last) is not none
 }
@@ -136,10 +169,15 @@ pub fn Holiday.closes_school(self, child: Int, day: Int) -> Bool {
 // Who has which of its nights in a year.
 pub fn Holiday.parts(self, year: Int) -> List<(Home?, Span)> {
   turn = Turn { year, span: @timing.span_in(year) else return [] }
-  var spans = Map<Home?, Span>()
+  var found = List<(Home?, Span)>()
   for night in turn.span.nights() {
-    spans.get_or_insert(@sharing.home(turn, night), days.between(night, night)).last = night
+    home = @sharing.home(turn, night)
+    if edit found.last() is some(part) and part.0 == home {
+      part.1.last = night
+    } else {
+      found.push((home, days.between(night, night)))
+    }
   }
 
-  spans.map((home, span) => (home, span))
+  found
 }

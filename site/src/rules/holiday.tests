@@ -23,6 +23,20 @@ test "the halves of a break change places each year, and the first has the odd n
   expect homes(even, 2026) == "-bbaa--"
 }
 
+test "turns are counted from the first night and on through New Year, and the last may be short" {
+  expect homes(winter_break(:turns(2, :b)), 2026) == "-bbaab-"
+  expect homes(winter_break(:turns(2, :b)), 2027) == "-aabba-"
+  expect homes(winter_break(:turns(1, :b)), 2026) == "-babab-"
+  expect homes(winter_break(:turns(28, :b)), 2026) == "-bbbbb-"
+  expect homes(winter_break(:fixed_turns(2, :b)), each(2026, 2027)) == "-bbaab-"
+}
+
+test "turns are counted from a year's exact dates, and keep that year's first parent" {
+  var holiday = winter_break(:turns(2, :b))
+  holiday.timing.exceptions[2026] = days.between(day_of(2027, 1, 1), day_of(2027, 1, 3))
+  expect homes(holiday, 2026) == "----bba"
+}
+
 expect homes(winter_break(:always(:b)), 2026) == "-bbbbb-"
 expect homes(winter_break(:always(:b)), 2027) == "-bbbbb-"
 expect homes(winter_break(:as_usual), 2027) == "-------"

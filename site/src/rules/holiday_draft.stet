@@ -1,7 +1,7 @@
 // A holiday as its form holds it, where any field may be half filled in.
 import time
 import ./days { Span, Weekday }
-import ./holiday { Holiday, School, Sharing, by_year }
+import ./holiday { Holiday, School, Sharing, TurnLength, by_year, max_turn }
 import ./pattern { Home }
 import ./timing { Anchor, Length, Offset, Timing, Turn, Week, max_nights, suits }
 
@@ -15,6 +15,8 @@ pub table Rule | label: Str {
 pub table Share | label: Str {
   alternate     | "Alternates by year"
   halves        | "Split in half, alternating"
+  turns         | "In turns, alternating who begins"
+  fixed_turns   | "In turns, same parent begins"
   always        | "Same parent every year"
   as_usual      | "Regular pattern continues"
 }
@@ -36,6 +38,7 @@ pub data HolidayDraft {
   nights: Length? = 1,
   exact: List<Dates> = [],
   share: Share = :alternate,
+  turn_length: TurnLength? = 7,
   home: Home = :a,
   school: School = :closed,
   only: Int? = none,
@@ -73,6 +76,18 @@ pub fn HolidayDraft.of(saved: Holiday, year: Int) -> HolidayDraft {
   match saved.sharing {
     :alternate(home) => HolidayDraft { ..draft, share: :alternate, home: by_year(home, year) }
     :halves(home) => HolidayDraft { ..draft, share: :halves, home: by_year(home, year) }
+    :turns(turn_length, home) => HolidayDraft {
+      ..draft,
+      share: :turns,
+      turn_length,
+      home: by_year(home, year),
+    }
+    :fixed_turns(turn_length, home) => HolidayDraft {
+      ..draft,
+      share: :fixed_turns,
+      turn_length,
+      home,
+    }
     :always(home) => HolidayDraft { ..draft, share: :always, home }
     :as_usual => HolidayDraft { ..draft, share: :as_usual }
   }
@@ -87,6 +102,8 @@ fn HolidayDraft.as_entered(self) -> Holiday {
   sharing: Sharing = match @share {
     :alternate => :alternate(by_year(@home, @year))
     :halves => :halves(by_year(@home, @year))
+    :turns => :turns(@nights_in_turn(), by_year(@home, @year))
+    :fixed_turns => :fixed_turns(@nights_in_turn(), @home)
     :always => :always(@home)
     :as_usual => :as_usual
   }
@@ -97,12 +114,16 @@ fn HolidayDraft.as_entered(self) -> Holiday {
   Holiday { id: @id, name: @name.trim(), timing, sharing, school: @school, only: @only }
 }
 
+fn HolidayDraft.nights_in_turn(self) -> TurnLength {
+  @turn_length else fail Mistake { message: "A turn can have from 1 to {max_turn} nights." }
+}
+
 // Two sets of dates in a row that would begin with the same parent.
 pub data Repeat { earlier: Span, later: Span, home: Home }
 
 // Hand-entered dates go by the year of their first night, so they may not take turns as expected.
 pub fn HolidayDraft.repeats(self) -> List<Repeat> {
-  if @rule != :by_hand or @share is :always | :as_usual { return [] }
+  if @rule != :by_hand or @share is :fixed_turns | :always | :as_usual { return [] }
   entered = @as_entered() catch Mistake(_) { return [] }
   turns = entered.timing.exceptions
     .map((year, span) => Turn { year, span })

@@ -32,6 +32,9 @@ test "each mistake is explained" {
   expect mistake(HolidayDraft { ..draft, month: 2, day: 30 }) == "That month has no day 30."
   expect mistake(HolidayDraft { ..draft, month: 2, day: 29 }) == ""
   expect mistake(HolidayDraft { ..draft, nights: none }) == "Enter from 1 to 120 nights."
+  expect mistake(HolidayDraft { ..draft, share: :turns, turn_length: none })
+    == "A turn can have from 1 to 28 nights."
+  expect mistake(HolidayDraft { ..draft, turn_length: none }) == ""
   expect mistake(HolidayDraft { ..draft, rule: :by_hand }) == "Add its dates for at least one year."
   for (first, last, message) in [
     ("2027-05-01", "", "Enter both the first night and the last."),
@@ -50,14 +53,14 @@ test "hand-entered dates in a row are reported just when they should take turns,
   draft = HolidayDraft {
     year: 2027,
     rule: each(Rule.by_hand, Rule.date),
-    share: Share.all[each(0..4)],
+    share: Share.all[each(0..6)],
     home: :b,
     exact: starts.map(it => dates(it, it)),
   }
 
   found = draft.repeats()
     .map(it => "{days.date_of(it.earlier.first)} {days.date_of(it.later.first)} {it.home.name}")
-  if draft.rule == :by_hand and draft.share is :alternate | :halves {
+  if draft.rule == :by_hand and draft.share is :alternate | :halves | :turns {
     expect found == ["2026-12-30 2028-01-01 a", "2029-01-01 2031-01-01 b"]
   } else {
     expect found.is_empty()

@@ -81,6 +81,8 @@ view Sharing(edit draft: HolidayDraft) {
         match @draft.share {
           :alternate => "In {@draft.year}, with"
           :halves => "First half in {@draft.year}, with"
+          :turns => "First turn in {@draft.year}, with"
+          :fixed_turns => "First turn, with"
           else => "With"
         }
         <select value={edit @draft.home}>
@@ -91,6 +93,11 @@ view Sharing(edit draft: HolidayDraft) {
       </label>
     }
   </div>
+  if @draft.share is :turns | :fixed_turns {
+    <label>
+      "Nights in each turn" <input inputmode="numeric" value={edit @draft.turn_length}/>
+    </label>
+  }
   <div class="pair">
     <label>
       "School"

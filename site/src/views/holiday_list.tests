@@ -1,7 +1,7 @@
 import json
 import test_tabs { BrowserTab, css, open_tab, role }
-import ../helpers { open_family, overnights }
-import ../rules/fixtures { family, march_holiday }
+import ../helpers { open_agreement, open_family, overnights, stored_plan }
+import ../rules/fixtures { family, homes_from, in_2027, march_holiday }
 import ../rules/plan { Plan }
 
 with test_tabs
@@ -27,6 +27,71 @@ test "a holiday is given to one parent this year, and goes to the other the next
   expect overnights(tab) == "177 188 177 188"
   tab.click("Remove Thanksgiving")
   expect overnights(tab) == "182 183 182 183"
+}
+
+fn start_summer_in_turns() -> BrowserTab {
+  tab = open_agreement(fixtures.weekend_family())
+  tab.click("Add holiday")
+  tab.click(role(:menuitem, "Summer break"))
+  tab.type("Shared how", "In turns, alternating who begins")
+  tab.type("First turn in 2027, with", "Sam")
+  tab
+}
+
+test "a summer is shared in turns, which a higher holiday doesn't shift" {
+  set_time_limit(2m)
+  tab = start_summer_in_turns()
+  tab.click("Save")
+  expect tab.texts(css(".holiday-row .turns div")) == [
+    "Fri 25 Jun – Thu 1 Jul with Sam",
+    "Fri 2 – Thu 8 Jul with Alex",
+    "Fri 9 – Thu 15 Jul with Sam",
+    "Fri 16 – Thu 22 Jul with Alex",
+    "Fri 23 – Thu 29 Jul with Sam",
+    "Fri 30 Jul – Thu 5 Aug with Alex",
+    "Fri 6 – Thu 12 Aug with Sam",
+    "Fri 13 – Thu 19 Aug with Alex",
+    "Fri 20 – Sun 22 Aug with Sam",
+  ]
+  expect homes_from(stored_plan(tab).agreement, 0, in_2027(8, 22), 13) == "baaaaaaaaaaab"
+  expect overnights(tab) == "292 73 292 73"
+
+  tab.click("Add holiday")
+  tab.click(role(:menuitem, "Your own, or a birthday"))
+  for (field, entry) in [
+    ("Name", "Fourth"), ("In month", "July"), ("Day", "4"), ("In 2027, with", "Sam"),
+  ] {
+    tab.type(field, entry)
+  }
+
+  tab.click("Save")
+  expect overnights(tab) == "291 74 291 74"
+  expect homes_from(stored_plan(tab).agreement, 0, in_2027(7, 1), 16) == "baabaaaabbbbbbba"
+  tab.click("Remove Fourth")
+  tab.click("Next year")
+  expect tab.texts(css(".holiday-row .turns div"))[0] == "Fri 30 Jun – Thu 6 Jul with Alex"
+  expect overnights(tab) == "294 72 294 72"
+}
+
+test "turns of 0 or 29 nights are refused, and the same parent can begin every year" {
+  set_time_limit(2m)
+  tab = start_summer_in_turns()
+  for nights in ["0", "29", ""] {
+    tab.type("Nights in each turn", nights)
+    tab.click("Save")
+    expect stored_plan(tab).agreement.holidays.is_empty()
+  }
+
+  expect tab.texts(css("dialog .alert")) == ["A turn can have from 1 to 28 nights."]
+  tab.type("Nights in each turn", "28")
+  tab.type("Shared how", "In turns, same parent begins")
+  expect tab.texts(css(".preview .turns div:first-child")) == [
+    "Fri 25 Jun – Thu 22 Jul with Sam",
+    "Fri 30 Jun – Thu 27 Jul with Sam",
+    "Fri 29 Jun – Thu 26 Jul with Sam",
+  ]
+  tab.click("Save")
+  expect stored_plan(tab).agreement.holidays.map(it => it.sharing) == [:fixed_turns(28, :b)]
 }
 
 test "a half-filled form says what's missing, and keeps the rest" {

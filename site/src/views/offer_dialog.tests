@@ -1,5 +1,5 @@
 import test_tabs { BrowserTab, css }
-import ../helpers { link_to, open_family, overnights, ribbon, wedding }
+import ../helpers { link_to, open_agreement, open_family, overnights, ribbon, wedding }
 import ../rules/agreement { Agreement, Parents, Swap }
 import ../rules/common_holidays { Common }
 import ../rules/days
@@ -274,4 +274,20 @@ test "later patterns that were entered in the opposite order match, so the propo
   tab.visit(link_to(Plan { agreement: sent, proposals: [wedding()], next_id: 200 }))
   expect not tab.is_visible("Replace mine") and ribbon(tab, 18, 22) == "abbAa"
   expect tab.is_visible("Its agreed calendar matches yours, and it has 1 new proposal.")
+}
+
+test "any change to a break's turns is listed" {
+  set_time_limit(2m)
+  tab = open_agreement(with_christmas(:turns(7, :a)))
+  mine = "In turns of 7 nights, alternating by year, with Sam first in 2027"
+  changes: List<(Sharing, Text)> = [
+    (:turns(1, :a), "In turns of 1 night, alternating by year, with Sam first in 2027"),
+    (:turns(7, :b), "In turns of 7 nights, alternating by year, with Alex first in 2027"),
+    (:fixed_turns(7, :b), "In turns of 7 nights, with Sam first every year"),
+  ]
+  for (sharing, theirs) in changes {
+    tab.visit(link_to(Plan { agreement: with_christmas(sharing), next_id: 200 }))
+    expect differences(tab) == ["Christmas: sharing | {mine} | {theirs}"]
+    tab.click("Keep mine")
+  }
 }

@@ -121,6 +121,9 @@ fn sharing(parents: Parents, shared: Sharing, year: Int) -> Text {
   match shared {
     :alternate(home) => "Alternates by year, with {parents.name(by_year(home, year))} in {year}"
     :halves(home) => "Split in half, with {parents.name(by_year(home, year))} first in {year}"
+    :turns(nights, home) => "In turns of {dates.nights(nights)}, alternating by year, with {parents.name(by_year(home, year))} first in {year}"
+    :fixed_turns(nights, home) =>
+      "In turns of {dates.nights(nights)}, with {parents.name(home)} first every year"
     :always(home) => "With {parents.name(home)} every year"
     :as_usual => "Regular pattern continues"
   }
