@@ -1,6 +1,7 @@
 import test_tabs { css, open_blank_tab, open_tab, role, wait }
 import ./helpers { day, open_family, ribbon, wedding }
-import ./rules/fixtures { family, march_holiday }
+import ./rules/agreement { Swap }
+import ./rules/fixtures { family, march, march_holiday, moves_of }
 
 with test_tabs
 
@@ -24,6 +25,17 @@ test "a holiday is drawn over the pattern, and changes hands the next year" {
   expect tab.texts(css(".holiday-notes li")) == ["Ski week 3–5 Mar, Alex"]
   tab.click("Today")
   expect tab.texts(css(".stepper h2")) == ["2027"]
+}
+
+test "a break that keeps the regular pattern isn't credited with a swap inside it" {
+  set_time_limit(2m)
+  var agreed = fixtures.weekend_family()
+  agreed.holidays.push(march_holiday("Break", 6, 10, :as_usual))
+  moves = moves_of([1, 2], march(8), march(9), :b)
+  agreed.add_swap(Swap { id: 9, title: "", moves, agreed_on: march(1) })
+  tab = open_family(agreed)
+  tab.click("Month")
+  expect ribbon(tab, 7, 10) == "abba" and tab.texts(css(".holiday-notes li")) == ["Break 6–15 Mar"]
 }
 
 test "a month names who collects from school, on school days only" {

@@ -77,7 +77,7 @@ pub fn holiday_runs(agreed: [Timeline], month: Span) -> List<HolidayRun> {
     for child in agreed {
       entry = child.at(night)
       name = entry.holiday else continue
-      home: Home? = if entry.layer == :pattern { none } else { entry.home }
+      home: Home? = if entry.is_plain_break { none } else { entry.home }
       edit found = nights.get_or_insert((name, home), [])
       if found.last() != night { found.push(night) }
     }

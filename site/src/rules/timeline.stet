@@ -13,6 +13,8 @@ pub data Entry {
   is_school_day: Bool,
   begins_pattern: Bool,
   holiday: Text?,
+  // Whether that's a break in which the regular pattern continues.
+  is_plain_break: Bool,
 }
 
 pub type Timeline {
@@ -65,6 +67,7 @@ pub fn Timeline.new(agreement: Agreement, child: Child, span: Span) -> Timeline 
   var entries = List<Entry>()
   for night in span.first..=span.last {
     placement = agreement.place(child, night)
+    holiday = agreement.holiday_on(child.id, night)
     entries.push(Entry {
       night,
       home: placement.home,
@@ -72,7 +75,8 @@ pub fn Timeline.new(agreement: Agreement, child: Child, span: Span) -> Timeline 
       is_spoken_for: agreement.is_spoken_for(child.id, night),
       is_school_day: agreement.is_school_day(child, night),
       begins_pattern: days.Night.of(night) is some(first) and child.later.has(first),
-      holiday: agreement.holiday_on(child.id, night)?.name,
+      holiday: holiday?.name,
+      is_plain_break: holiday?.sharing == :as_usual,
     })
   }
 
