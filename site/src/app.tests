@@ -1,5 +1,5 @@
 import test_tabs { css, open_blank_tab, open_tab, role, wait }
-import ./helpers { day, open_family, ribbon, wedding }
+import ./helpers { agree, day, open_family, ribbon, wedding }
 import ./rules/agreement { Swap }
 import ./rules/fixtures { family, march, march_holiday, moves_of }
 
@@ -53,6 +53,19 @@ test "a month names who collects from school, on school days only" {
   expect tab.texts(css(".day:has(.ends) .date")) == ["7", "14", "18", "21", "28"]
   for _ in 0..3 { tab.click("Previous month") }
   expect tab.texts(css(".stepper h2")) == ["December 2026"]
+}
+
+test "a month says whom each proposed night would go to, until it's agreed" {
+  set_time_limit(2m)
+  var proposal = wedding()
+  proposal.moves[(2, march(9))] = :a
+  tab = open_family(proposals: [proposal])
+  expect tab.count(css(".destination")) == 0
+  tab.click("Month")
+  expect tab.texts(css(".day:has(.destination) .date")) == ["9", "19", "20", "21"]
+  expect tab.texts(css(".destination")) == ["to Alex"] + List<Text>.filled(6, "to Sam")
+  agree(tab)
+  expect tab.count(css(".destination")) == 0
 }
 
 test "a phone starts on the month, and every screen fits it" {

@@ -83,6 +83,9 @@ h3 {
   white-space: nowrap;
 }
 
+/* Words can't be read on the stripes. */
+.destination { padding: 0 0.25rem; border-radius: 0.3rem; background: var(--paper); color: var(--foreground); }
+
 .notes { display: grid; padding: 0 0.4rem; color: var(--muted-foreground); font-size: 0.72rem; line-height: 1.3; }
 .notes b { color: var(--holiday-ink); font-weight: 600; }
 .notes .new-pattern { color: var(--foreground); }
@@ -91,4 +94,6 @@ h3 {
 
 @media (max-width: 44rem) {
   .notes { padding: 0 0.1rem; font-size: 0.6rem; }
+  .large .ribbon.proposed { padding-left: 0.1rem; font-size: 0.6rem; }
+  .destination { padding: 0 0.1rem; }
 }

@@ -70,13 +70,13 @@ view Day(cell: Cell, is_large: Bool, ...button) {
     if cell.has_new_handover { <span class="mark new-handover"></span> }
     if cell.is_apart { <span class="mark apart"></span> }
     for lane in cell.lanes {
-      <Ribbon lane={lane} is_named={is_large and (lane.starts_stay or @starts_row)}/>
+      <Ribbon lane={lane} is_large={is_large} starts_row={@starts_row}/>
     }
     if is_large { <DayNotes cell={cell}/> }
   </button>
 }
 
-view Ribbon(lane: Lane, is_named: Bool) {
+view Ribbon(lane: Lane, is_large: Bool, starts_row: Bool) {
   <span
     class="ribbon home-{lane.home.name}"
     class.starts={lane.starts_stay}
@@ -84,7 +84,9 @@ view Ribbon(lane: Lane, is_named: Bool) {
     class.swapped={lane.is_swapped}
     class.proposed={lane.proposed is not none}
   >
-    if is_named and lane.proposed is none {
+    if is_large and lane.proposed is some(home) {
+      <span class="destination">"to {saved.parents.name(home)}"</span>
+    } else if is_large and (lane.starts_stay or starts_row) {
       {lane.name}
       <span class="wide-only">" at {saved.parents.name(lane.home)}'s"</span>
     }
