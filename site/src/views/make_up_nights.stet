@@ -21,7 +21,7 @@ pub view MakeUpNights() {
           "Any one of these restores the count for {years(period)}, and takes nobody's holiday."
         </p>
         <ul on.pointerleave={proposing.preview(none)}>
-          for option in options { <Option option={option}/> }
+          for option in options { <Option option={option} period={period}/> }
         </ul>
       }
     }
@@ -33,14 +33,20 @@ fn years(period: Span) -> Text {
   if first == last { "{first}" } else { "{first} to {last} together" }
 }
 
-view Option(option: Suggestion) {
+view Option(option: Suggestion, period: Span) {
+  live is_one_year = days.year_of(period.first) == days.year_of(period.last)
+
   <li on.pointerenter={proposing.preview(option.aim)}>
     <div>
       <b>{option.aim.label}</b>
       for i, block in option.added key i {
         <div class="block">
           <span class="dot home-{block.to.name}"></span>
-          "{dates.with_weekdays(block.span)}"
+          if @is_one_year {
+            "{dates.with_weekdays(block.span)}"
+          } else {
+            "{dates.full_span(block.span)}"
+          }
           if block.children.size < saved.agreement.children.size { ", {listed(block.children)}" }
           " with {saved.parents.name(block.to)}"
         </div>

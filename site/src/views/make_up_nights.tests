@@ -1,7 +1,7 @@
 import test_tabs { BrowserTab, css }
 import ../helpers { agree, change_unheard, day, open_family, overnights, ribbon, wedding }
 import ../rules/days
-import ../rules/fixtures { family, march, march_holiday, moves_of }
+import ../rules/fixtures { family, in_2027, march, march_holiday, moves_of }
 import ../rules/pattern { Home, Preset }
 import ../rules/plan { Proposal }
 
@@ -123,4 +123,43 @@ test "a summer with an alternate-weekends parent is made up, but not with Septem
   moves = moves_of([1], days.day_of(2027, 6, 1), days.day_of(2027, month, 31), :b)
   tab = open_family(agreed, [Proposal { id: 9, moves }])
   expect tab.has_text(css(".make-up p"), message)
+}
+
+fn summer_with_sam() -> Proposal {
+  Proposal { id: 9, moves: moves_of([1, 2], in_2027(7, 1), in_2027(8, 31), :b) }
+}
+
+test "make-up nights that run into the next year have their years, and so do their handovers" {
+  set_time_limit(2m)
+  tab = open_family(fixtures.weekend_family(), [summer_with_sam()])
+  expect tab.texts(css(".topic.overnights li"))
+    == ["Mia and Leo in 2027: 259 with Alex (now 313), 106 with Sam (now 52)"]
+  blocks = tab.texts(css(".make-up .block"))
+  expect blocks.has("Fri 3 Sep to Sat 4 Sep 2027 with Alex")
+  expect blocks.has("Fri 7 Jan to Sat 8 Jan 2028 with Alex")
+  expect blocks.all(it => it.contains(" 2027 ") or it.contains(" 2028 "))
+
+  tab.click(css(".make-up li:first-child button"))
+  handovers = tab.texts(css(".removed_handovers b"))
+  expect handovers.has("Fri 3 Sep 2027:") and handovers.has("Fri 7 Jan 2028:")
+}
+
+test "after a step-up, any suggestion makes up a summer within its year" {
+  set_time_limit(5m)
+  tab = open_family(fixtures.stepped_up(), [summer_with_sam()])
+  tab.click("Month")
+  for _ in 0..4 { tab.click("Next month") }
+
+  expect tab.texts(css(".destination")) == List<Text>.filled(2 * 27, "to Sam")
+  expect tab.texts(css(".topic.overnights li"))
+    == ["Mia and Leo in 2027: 219 with Alex (now 273), 146 with Sam (now 92)"]
+  expect tab.has_text(css(".make-up p"), "restores the count for 2027, and")
+  expect tab.texts(css(".make-up .block")).all(it => not it.contains("202"))
+
+  for option in 1..=tab.count(css(".make-up li")) {
+    tab.click(css(".make-up li:nth-child({option}) button"))
+    agree(tab)
+    expect overnights(tab) == "273 92 273 92" and tab.count(css(".destination")) == 0
+    for _ in 0..2 { tab.click("Undo") }
+  }
 }

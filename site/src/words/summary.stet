@@ -54,12 +54,13 @@ pub fn alphabetical(parents: Parents) -> List<Home> {
 
 pub fn lines(topic: Topic, parents: Parents, review: Review) -> List<Text> {
   effect = review.impact
+  has_years = spans_years(effect)
   match topic {
     :nights => effect.blocks.map(it => block_line(parents, it))
     :holidays => effect.holidays
     :overnights => review.counts.map(it => count_line(parents, it))
-    :added_handovers => effect.added.map(it => handover_line(parents, it))
-    :removed_handovers => effect.removed.map(it => handover_line(parents, it))
+    :added_handovers => effect.added.map(it => handover_line(parents, it, has_years))
+    :removed_handovers => effect.removed.map(it => handover_line(parents, it, has_years))
     :school => effect.collections.map(it => collection_line(parents, it))
     :time_away => effect.stretches.map(it => stretch_line(parents, it, review.searched))
     :siblings => sibling_lines(effect)
@@ -80,8 +81,16 @@ fn count_line(parents: Parents, count: Count) -> Text {
   "{listed(count.children)} in {count.year}: {shares.join(", ")}"
 }
 
-fn handover_line(parents: Parents, handover: Handover) -> Text {
-  "{dates.short(handover.day)}: {phrases.trip(parents, handover)}"
+// The handovers take their year from the nights above them, unless there's more than one.
+fn spans_years(effect: Impact) -> Bool {
+  dated = effect.blocks.flat_map(it => [it.span.first, it.span.last])
+    + (effect.added + effect.removed).map(it => it.day)
+  dated.any(day => days.year_of(day) != days.year_of(dated[0]))
+}
+
+fn handover_line(parents: Parents, handover: Handover, has_year: Bool) -> Text {
+  day = if has_year { dates.full(handover.day) } else { dates.short(handover.day) }
+  "{day}: {phrases.trip(parents, handover)}"
 }
 
 fn collection_line(parents: Parents, collection: Collection) -> Text {

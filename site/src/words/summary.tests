@@ -44,6 +44,20 @@ test "a proposal over New Year has a count for each year" {
   ]
 }
 
+fn handover_dates(moves: Moves) -> List<Text> {
+  found = review.of(family(), moves) else return []
+  [Topic.added_handovers, :removed_handovers]
+    .flat_map(topic => lines(topic, family().parents, found))
+    .map(line => "{line.cut(':').0}")
+}
+
+test "handovers have their years just when they and the nights aren't all in one" {
+  eve = days.day_of(2027, 12, 31)
+  expect handover_dates(moves_of([1], eve - 1, eve - 1, :a)) == ["Thu 30 Dec", "Fri 31 Dec"]
+  expect handover_dates(moves_of([1], eve, eve, :a)) == ["Fri 31 Dec 2027", "Sat 1 Jan 2028"]
+  expect handover_dates(moves_of([1], eve, eve + 2, :a)) == ["Fri 31 Dec 2027", "Mon 3 Jan 2028"]
+}
+
 test "it reads the same whichever parent was entered first" {
   var mirror = family()
   mirror.parents = Parents { a: "Sam", b: "Alex" }
