@@ -45,14 +45,20 @@ pub type Refusal = overtaken | taken(children: List<Text>)
 
 // `opened` has the children as they were when the form appeared.
 pub fn Change.refusal(self, opened: [Child], children: [Child]) -> Refusal? {
-  now = @patterns_among(children)
-  if now.is_empty() or now != @patterns_among(opened) { return :overtaken }
+  is_unchanged = @finds_patterns(opened, children) and @finds_patterns(children, opened)
+  if not is_unchanged or not children.any(it => @is_for(it)) { return :overtaken }
   clashing = children.filter(it => @is_for(it) and @replaces != @first and it.later.has(@first))
   if clashing.is_empty() { none } else { :taken(clashing.map(it => it.name)) }
 }
 
-fn Change.patterns_among(self, children: [Child]) -> List<(Int, Pattern, agreement.LaterPatterns)> {
-  children.filter(it => @is_for(it)).map(it => (it.id, it.pattern, it.later))
+// Whether each of `these` children whom it's for is among `those`, with just the same patterns.
+fn Change.finds_patterns(self, these: [Child], those: [Child]) -> Bool {
+  these.all(
+    child => not @is_for(child)
+      or those.any(
+        it => it.id == child.id and it.pattern == child.pattern and it.later == child.later
+      )
+  )
 }
 
 // Whether the child at `i` has another home that night, or has it for another reason.
@@ -90,6 +96,15 @@ pub fn save(edit family: Plan, opened: [Child], change: Change) -> Bool {
     })
   }
 
+  // It's never laid over patterns other than those that the form was opened on.
+  claim every child in was.children {
+    if result and change.is_for(child) {
+      any it in opened {
+        it.id == child.id and it.pattern == child.pattern and it.later == child.later
+      }
+    }
+  }
+
   // Each child whom it's for gets it, and nobody loses a pattern other than the one that's edited.
   claim every i, child in was.children {
     if result and change.is_for(child) {
@@ -110,7 +125,7 @@ pub fn save(edit family: Plan, opened: [Child], change: Change) -> Bool {
   claim every i, child in was.children {
     every night: Night {
       if moves(was, family.agreement, i, night) {
-        change.is_for(child) and was.place(child, night).layer == :pattern
+        (change.only else child.id) == child.id and was.place(child, night).layer == :pattern
       }
     }
   }

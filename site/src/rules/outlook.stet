@@ -1,8 +1,8 @@
 // What saving a later pattern would change, for its form to show first.
-import ./agreement { Agreement, Child }
+import ./agreement { Agreement, Child, moved_to }
 import ./days { Night, Span }
 import ./groups { gather }
-import ./impact { Block }
+import ./impact { Block, has_night }
 import ./later_patterns { Change }
 import ./pattern { Home }
 import ./review { Overnights }
@@ -96,14 +96,44 @@ fn earliest_moved(agreed: Agreement, child: Affected, today: Night) -> Night? {
   none
 }
 
+// Whether the swap at `at` was agreed with this night at this home, where it still is and wouldn't
+// be.
+spec fn leaves(agreed: Agreement, at: Int, child: Affected, night: Night, home: Home) -> Bool {
+  opaque
+
+  (swap, id) = (agreed.swaps[at], child.now.id)
+  (moved_to(swap.moves, id, night) == home or moved_to(swap.unchanged, id, night) == home)
+    and agreed.place(child.now, night).home == home
+    and would_move(agreed, child, night)
+}
+
 fn leaving_stay(agreed: Agreement, at: Int, affected: [Affected]) -> List<Block> {
-  var named = List<((Span, Home), Text)>()
-  for child in affected {
-    for home in Home.all {
-      for run in days.runs_of(nights_leaving(agreed, at, child, home)) {
-        named.push(((run, home.other()), child.now.name))
+  require 0 <= at < agreed.swaps.size and every it in affected { it.now.id == it.afterwards.id }
+
+  claim every name: Text {
+    every night: Night {
+      every to: Home {
+        has_night(result, name, night, to) == any child in affected {
+          child.now.name == name and leaves(agreed, at, child, night, to.other())
+        }
       }
     }
+  }
+
+  var named = List<((Span, Home), Text)>()
+  for done, child in affected {
+    invariant every name: Text {
+      every night: Night {
+        every to: Home {
+          (any it in named { it.0.0.has(night) and it.0.1 == to and it.1 == name })
+            == any one in affected[..done] {
+              one.now.name == name and leaves(agreed, at, one, night, to.other())
+            }
+        }
+      }
+    }
+
+    named += runs_leaving(agreed, at, child).map(run => (run, child.now.name))
   }
 
   gather(named)
@@ -111,15 +141,31 @@ fn leaving_stay(agreed: Agreement, at: Int, affected: [Affected]) -> List<Block>
     .sorted_by(it => it.span.first)
 }
 
+// Each run of nights, with the home that it would go to.
+fn runs_leaving(agreed: Agreement, at: Int, child: Affected) -> List<(Span, Home)> {
+  require 0 <= at < agreed.swaps.size and child.now.id == child.afterwards.id
+
+  claim every night: Night {
+    every to: Home {
+      (any run in result { run.0.has(night) and run.1 == to })
+        == leaves(agreed, at, child, night, to.other())
+    }
+  }
+
+  days.runs_of(nights_leaving(agreed, at, child, :a)).map(run => (run, Home.b))
+    + days.runs_of(nights_leaving(agreed, at, child, :b)).map(run => (run, Home.a))
+}
+
 // A swap keeps the nights that it moved, so only those that were at that home already can leave.
 fn nights_leaving(agreed: Agreement, at: Int, child: Affected, home: Home) -> List<Int> {
   require 0 <= at < agreed.swaps.size and child.now.id == child.afterwards.id
 
-  claim every night: Night {
-    result.has(night)
-      == (agreed.swaps[at].proposed().get((child.now.id, night)) == home
-        and agreed.place(child.now, night).home == home
-        and would_move(agreed, child, night))
+  claim every night: Night { result.has(night) == leaves(agreed, at, child, night, home) }
+
+  prove every night: Night {
+    if moved_to(agreed.swaps[at].moves, child.now.id, night) is not none {
+      not would_move(agreed, child, night)
+    }
   }
 
   stay = agreed.swaps[at].unchanged
