@@ -56,7 +56,7 @@ pub view PatternDialog(initial: PatternDraft, on.close) {
         name="Later pattern"
         label="Later pattern"
         pattern={@change?.pattern else @draft.pattern}
-        day={@change.map(it => Int(it.first)) else @draft.pattern.start}
+        day={@change.map(it => Int(it.first)) else (initial.replaces else @draft.pattern.start)}
         on.change={@draft.pattern = value}
       />
       if @problem is some(message) {

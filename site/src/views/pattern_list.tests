@@ -108,6 +108,16 @@ test "a first night that's blank or outside the calendar is refused" {
   expect covered(tab, "Mia") == ["No dates", "From Sat 1 Jan 2000"]
 }
 
+test "while its date is blank, a pattern that's being edited is drawn where it begins now" {
+  set_time_limit(2m)
+  var agreed = stepped_up()
+  agreed.children[0].later[in_2027(9, 6)].start -= 28
+  tab = open_agreement(agreed)
+  tab.click("Edit Mia's pattern from Mon 6 Sep 2027")
+  tab.type("First night", "")
+  expect tab.texts(css("dialog .week")) == ["6 Sep", "13 Sep"]
+}
+
 test "a new child gets all the first one's patterns, and editing the original leaves the later" {
   set_time_limit(2m)
   tab = open_agreement(stepped_up())
