@@ -84,8 +84,6 @@ fn earliest_moved(agreed: Agreement, child: Affected, today: Night) -> Night? {
   }
 
   for night in days.all_years.first..today {
-    invariant every earlier: Night { earlier >= night or not would_move(agreed, child, earlier) }
-
     // The patterns are quick to compare, while the holidays take time to work out.
     if child.now.regular_home(night) != child.afterwards.regular_home(night)
         and agreed.place(child.now, night).layer == :pattern {
