@@ -1,7 +1,7 @@
 # Two Homes Calendar
 
 A parenting calendar that shows what an agreement means for the actual year. It lays holidays and
-agreed swaps over each child's regular pattern, and shows where they sleep, who collects them from
+agreed swaps over each child's regular patterns, and shows where they sleep, who collects them from
 school, their overnights, their longest stretch away from each parent, and when siblings are apart.
 
 It's a web page with no server, written in Stet. Stet's pages are experimental, and this one has
@@ -14,7 +14,8 @@ only been tried in Chromium.
 ## Using it
 
 1. The page opens on an example family. Choose **Set up your own**, and then, under **Agreement**,
-   adjust each child's pattern and add holidays and school breaks.
+   adjust each child's pattern and add holidays and school breaks. If the pattern changes from a
+   date, choose **Add a later pattern**.
 2. **Drag across nights** to propose a swap, and over them again to take it back. On a phone, hold a
    night first. You can also click a day, or reach it with the arrow keys, and propose from there.
 3. The panel lists the handovers that the swap creates and removes, and offers **make-up nights**.
@@ -38,13 +39,32 @@ night is counted for both parents or for neither. (`agreement`, `timeline`, `tal
 `setup`)
 
 - The latest agreed swap wins, then the highest holiday that gives the night to a parent. Any other
-  night follows the pattern, which repeats by date alone.
+  night follows the child's latest pattern that has begun, or else the original, and each pattern
+  repeats by date alone.
 - Every night among a holiday's dates is found. Working out those dates is only tested, and so is
   which year's turn wins if two overlap.
 - An alternating holiday changes hands each year. A split one gives its first half, with any odd
   night, to one parent and the rest to the other, and they change places each year.
+- A break in turns begins with the parent whose year it is, or who always begins, and changes hands
+  just when a whole number of turns has gone by. Its own dates and terms decide each night that no
+  swap or higher holiday has.
 - One child's holiday moves none of a sibling's nights. Saving or removing a holiday moves no night
   outside its old and new dates. Removing a child leaves the others' nights, agreed and proposed.
+
+**A change of pattern moves only its own nights.** (`later_patterns`, `outlook`)
+
+- Adding or removing a later pattern, or changing its weeks, moves no night before its first, none
+  from the next pattern's first onward, and none of a child it isn't for. Editing the original moves
+  none from the first later pattern onward.
+- Moving only a first night moves only nights between the old and new dates, unless it passes another
+  pattern's. A new pattern's first week holds its first night.
+- No change of pattern moves a night that a holiday or an agreed swap decides.
+- A pattern that's saved goes to each child whom it's for, and takes the place of none but the one
+  that's being edited. It's never saved over patterns that have changed since its form opened, and a
+  refusal changes nothing. That the form refuses no more than it should is only tested.
+- For each child, the earliest past night that would move is found, and so are just the nights that
+  would leave a swap's stay. Running those searches for every affected child and swap, and the form's
+  overnights and stretches, are only tested. So is copying patterns to a new child or a sibling.
 
 **A proposal changes nothing until it's agreed.** (`plan`, `stroke`, `exchange`, `edits`, `promises`,
 and site/src/app.stet)
@@ -117,16 +137,16 @@ for its sender, and changes nothing that's agreed.** (`exchange`, `ids`)
   just the plans that have a child and sound ids, however large those are.
 - A saved plan, a link or a file gets that check, and one of its dates, each time that it's read, and
   is refused if it fails. A link or a file is then given new ids, so it can't have used them up.
-- It's only tested that a plan comes back from its text as it was, and that new ids change nothing
-  else.
+- It's only tested that a plan comes back from its text as it was, that one from before later
+  patterns and turns keeps its nights, and that new ids change nothing else.
 
 Finding a night's home is proved never to panic. The other claims hold whenever their code returns,
 and those about the page rest on Stet's experimental model of one.
 
 **Also only tested:** the year's stretches away and nights apart; the pattern editor and the holiday
 form, with its warning; that each control passes the right values to these rules; and all that the
-page draws. Generated families are used to compare summaries, suggestions and days with a plain look
-at the calendar before and after agreeing.
+page draws. Generated families are used to compare summaries, suggestions, days and a later
+pattern's figures with a plain look at the calendar before and after.
 
 ## Later patterns, and turns in a break
 
@@ -213,6 +233,7 @@ button, undo, data table, and sortable list with its dragging. It leaves these p
 
 - The data table's grid, and list_keys, since a calendar's days aren't rows of records or one list.
 - The data table, for the differences, since it pages its rows or draws only those in view, and they
-  have to be read through in one scroll with the overnights. The diff view compares text, not terms.
+  have to be read through in one scroll with the overnights. A later pattern's form uses the same
+  rows for its few figures. The diff view compares text, not terms.
 - The combobox's MultiSelect, since children's names are typed once and have no options to pick from.
 - Panes, since the page scrolls as a whole and its side panel needs no resizing.
