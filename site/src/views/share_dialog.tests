@@ -136,6 +136,19 @@ test "a calendar app gets the agreed handovers, and not the proposed ones" {
   expect not text.contains("20270319")
 }
 
+test "a calendar app's handovers follow later patterns and a break's turns" {
+  set_time_limit(2m)
+  var agreed = fixtures.stepped_up()
+  agreed.holidays.push(march_holiday("Break", 8, 5, :fixed_turns(2, :b)))
+  tab = open_family(agreed)
+  tab.click("Share")
+  tab.click("Download .ics")
+  text = tab.downloads()[0].text()
+  expect text.contains("DATE:20270310\r\nSUMMARY:Mia and Leo to Alex\\, in person\r\n")
+  expect text.contains("DATE:20270913\r\nSUMMARY:Mia and Leo to Sam\\, at school\r\n")
+  expect not text.contains("20270917")
+}
+
 fn open_file(tab: BrowserTab, sent: Plan) {
   tab.add_file("sent.json", "application/json", exchange.to_text(sent).bytes)
   tab.click("Share")
