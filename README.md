@@ -19,6 +19,7 @@ only been tried in Chromium.
 2. **Drag across nights** to propose a swap, and over them again to take it back. On a phone, hold a
    night first. You can also click a day, or reach it with the arrow keys, and propose from there.
 3. The panel lists the handovers that the swap creates and removes, and offers **make-up nights**.
+   **Earlier** and **Later** step a suggestion to other dates, and **Add** takes those that are shown.
 4. **Summary** gives a neutral sheet to print or copy. **Mark as agreed** makes the swap count, and
    **Reopen** turns it back into a proposal. Both ask first.
 
@@ -170,6 +171,23 @@ pattern's figures with a plain look at the calendar before and after.
 - A holiday or break can be shared in turns of 1 to 28 nights, counted from its first night each year
   and on through New Year. The last may be short. The parent who begins alternates by year, or is
   always the same. They're holiday nights, and a higher holiday or a swap doesn't shift them.
+
+## Stepping a suggestion
+
+- **Earlier** and **Later** move all of one suggestion's nights together, by the fewest whole weeks at
+  which every one can be given back. They keep their weekdays, gaps, children and parent. With nowhere
+  to go, the button is disabled. A step one way and then the other brings back the same dates.
+- A night can be given back if it's after today, the pattern gives it to the other parent, and no
+  holiday, agreed stay or night of the proposal has it. It also has to be in the years that the panel
+  names, since the count is restored over those. So stepping never goes on into another year.
+- A heading says "(moved)" while it's off its first dates. It keeps its label, though other dates may
+  have more handovers or a longer stay. The line below the dates says what they come to.
+- A step is previewed on the calendar, by keyboard or touch too, until the pointer or the focus leaves.
+- Steps aren't saved or undone, and change neither the proposal nor the calendar. Changing the
+  proposal's nights or the agreement, in any tab, opening another proposal or reloading starts the
+  suggestions afresh. Renaming the proposal or going to another screen doesn't.
+- At midnight a suggestion keeps its steps, unless its first dates change or a night that it shows is
+  no longer after today.
 
 ## Links and files
 
