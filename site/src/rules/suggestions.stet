@@ -19,6 +19,22 @@ pub table Aim   | label: Str {
 // `moves` has the proposal's nights too, while `added` has just the make-up nights.
 pub data Suggestion { key aim: Aim, moves: Moves, added: List<Block>, impact: Impact }
 
+pub fn Suggestion.new(
+  aim: Aim,
+  timelines: [Timeline],
+  proposed: Moves,
+  moves: Moves,
+) -> Suggestion {
+  var added = moves
+  added.retain((key, _) => not proposed.has(key))
+  Suggestion {
+    aim,
+    moves,
+    added: Impact(timelines, added).blocks,
+    impact: Impact(timelines, moves),
+  }
+}
+
 pub type Advice =
   | none_needed
   | none_found(searched: Span)
@@ -259,14 +275,7 @@ fn pick(timelines: [Timeline], proposed: Moves, found: [Moves], extent: Span) ->
     moves = found[best]
     if aim == :like_for_like and costs[best].unlike_nights > 0 { continue }
     if picked.any(it => it.moves == moves) { continue }
-    var added = moves
-    added.retain((key, _) => not proposed.has(key))
-    picked.push(Suggestion {
-      aim,
-      moves,
-      added: Impact(timelines, added).blocks,
-      impact: Impact(timelines, moves),
-    })
+    picked.push(Suggestion(aim, timelines, proposed, moves))
   }
 
   picked

@@ -1,0 +1,82 @@
+// Moves a suggestion's make-up nights to earlier or later weeks.
+import ./agreement { Agreement, Moves }
+import ./days { Night, Span }
+import ./make_up { is_spare }
+import ./pattern { Home }
+import ./suggestions { Suggestion }
+import ./timeline { Timeline }
+
+pub table Direction | label: Str | sign: Int {
+  earlier           | "Earlier"  | -1
+  later             | "Later"    | 1
+}
+
+// All that decides which nights can be given back for a proposal.
+pub data Room { timelines: List<Timeline>, proposed: Moves, years: Span, today: Night }
+
+pub fn Room.new(agreement: Agreement, proposed: Moves, years: Span, today: Night) -> Room {
+  Room { timelines: timeline.around(agreement, years), proposed, years, today }
+}
+
+// A child's make-up night, on the date that was first suggested.
+data Given { child: Int, night: Night, to: Home }
+
+fn Room.given_in(self, first: Suggestion) -> List<Given> {
+  first.moves
+    .map((key, to) => Given { child: key.0, night: key.1, to })
+    .filter(it => not @proposed.has((it.child, it.night)))
+}
+
+// A night outside the years wouldn't restore their count.
+fn Room.can_give(self, given: Given, weeks: Int) -> Bool {
+  night = given.night + 7 * weeks
+  @years.has(night)
+    and @timelines.all(
+      it => it.child != given.child or is_spare(it, @proposed, night, given.to.other(), @today)
+    )
+}
+
+fn Room.fits(self, nights: [Given], weeks: Int) -> Bool { nights.all(it => @can_give(it, weeks)) }
+
+// The nearest week beyond `from` at which the nights fit. Weeks count from their first dates.
+fn Room.next(self, nights: [Given], from: Int, direction: Direction) -> Int? {
+  for distance in 1..=@years.size() / 7 {
+    weeks = from + direction.sign * distance
+    if @fits(nights, weeks) { return weeks }
+  }
+
+  none
+}
+
+fn Room.moves_at(self, nights: [Given], weeks: Int) -> Moves {
+  var moves = @proposed
+  for it in nights { moves[(it.child, Night(it.night + 7 * weeks))] = it.to }
+
+  moves
+}
+
+// A suggestion that's `weeks` from its first dates, and the week that each button would take it to.
+pub data Stepped { shown: Suggestion, weeks: Int, earlier: Int?, later: Int? }
+
+pub table Stepped.next(self, direction: Direction) -> Int? {
+  _ | :earlier => @earlier
+  _ | :later   => @later
+}
+
+// If the wanted dates can't be given back, as when midnight has overtaken them, it has its first.
+pub fn Room.step_to(self, first: Suggestion, wanted: Int) -> Stepped {
+  nights = @given_in(first)
+  weeks = if @fits(nights, wanted) { wanted } else { 0 }
+  shown = if weeks == 0 {
+    first
+  } else {
+    Suggestion(first.aim, @timelines, @proposed, @moves_at(nights, weeks))
+  }
+
+  Stepped {
+    shown,
+    weeks,
+    earlier: @next(nights, weeks, :earlier),
+    later: @next(nights, weeks, :later),
+  }
+}
