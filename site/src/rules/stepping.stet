@@ -1,6 +1,7 @@
 // Moves a suggestion's make-up nights to earlier or later weeks.
 import ./agreement { Agreement, Moves }
 import ./days { Night, Span }
+import ./impact { Block }
 import ./make_up { is_spare }
 import ./pattern { Home }
 import ./suggestions { Suggestion }
@@ -55,8 +56,8 @@ fn Room.moves_at(self, nights: [Given], weeks: Int) -> Moves {
   moves
 }
 
-// A suggestion that's `weeks` from its first dates, and the week that each button would take it to.
-pub data Stepped { shown: Suggestion, weeks: Int, earlier: Int?, later: Int? }
+// A suggestion that's `weeks` from its `first` dates, and the week that each button leads to.
+pub data Stepped { shown: Suggestion, first: List<Block>, weeks: Int, earlier: Int?, later: Int? }
 
 pub table Stepped.next(self, direction: Direction) -> Int? {
   _ | :earlier => @earlier
@@ -75,6 +76,7 @@ pub fn Room.step_to(self, first: Suggestion, wanted: Int) -> Stepped {
 
   Stepped {
     shown,
+    first: first.added,
     weeks,
     earlier: @next(nights, weeks, :earlier),
     later: @next(nights, weeks, :later),

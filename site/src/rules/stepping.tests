@@ -48,7 +48,7 @@ test "dates that can't be given back are never shown" {
   first = options[1]
   room = Room(weekend_family(), april_weekend(), years, march(5))
   at = room.step_to(first, each(-4, 1, 3, 40, 100_000))
-  expect at == Stepped { shown: first, weeks: 0, earlier: -2, later: 2 }
+  expect at == Stepped { shown: first, first: first.added, weeks: 0, earlier: -2, later: 2 }
 }
 
 test "stepping stops at the calendar's first and last years" {

@@ -2,8 +2,9 @@
 import widgets/toasts
 import ../rules/agreement { Moves }
 import ../rules/days { Night }
-import ../rules/impact
+import ../rules/impact { Block }
 import ../rules/review
+import ../rules/stepping { Direction, Room, Stepped }
 import ../rules/stroke { Stroke }
 import ../rules/suggestions { Aim }
 import ./saved
@@ -21,10 +22,26 @@ var dragged: (Night, Night)? = none
 // The make-up nights that the pointer is resting on.
 var previewed: Aim? = none
 
+// How many weeks each suggestion has been moved. Midnight can give an aim other first dates, which
+// mustn't inherit its steps, so those are part of the key.
+var steps = Map<(Aim, List<Block>), Int>()
+
 pub live open = saved.family.proposals.first_where(it => it.id == @open_id)
 pub live moves: Moves = @open?.moves else Moves()
 pub live reviewed = review.of(saved.agreement, @moves)
 pub live advice = suggestions.advise(saved.agreement, @moves, today.night)
+
+live room: Room? = match @advice {
+  :options(years, _) => Room(saved.agreement, @moves, years, today.night)
+  else => none
+}
+
+// The suggestions as they're shown, previewed and added.
+pub live options: List<Stepped> = if @advice is :options(_, firsts) and @room is some(room) {
+  firsts.map(it => room.step_to(it, @steps.get((it.aim, copy it.added)) else 0))
+} else {
+  []
+}
 
 // The one child whom a drag moves, or none if it moves them all.
 pub live only_child = saved.agreement.children.first_where(it => it.id == @chosen_child)?.id
@@ -39,8 +56,7 @@ pub live timelines = {
 
 fn suggested(aim: Aim?) -> Moves? {
   wanted = try aim
-  :options(_, options) = @advice else return none
-  options.first_where(it => it.aim == wanted)?.moves
+  @options.first_where(it => it.shown.aim == wanted)?.shown.moves
 }
 
 pub fn stroke_between(from: Night, until: Night) -> Stroke {
@@ -78,6 +94,18 @@ task end_preview {
   restart on @moves
 
   @previewed = none
+}
+
+pub fn step(aim: Aim, direction: Direction) {
+  option = @options.first_where(it => it.shown.aim == aim) else return
+  weeks = option.next(direction) else return
+  @steps[(aim, option.first)] = weeks
+}
+
+task start_suggestions_afresh {
+  restart on @open_id, @moves, saved.agreement
+
+  @steps.clear()
 }
 
 // A suggestion holds only for the plan that it was worked out from.

@@ -15,5 +15,6 @@ li {
 }
 
 li:hover { border-color: var(--primary); }
-b { font-weight: 600; }
+b { grid-column: 1 / -1; font-weight: 600; }
 small { grid-column: 1 / -1; font-size: 0.72rem; }
+.steps { grid-column: 1 / -1; display: flex; gap: 0.3rem; margin: 0.1rem 0; }

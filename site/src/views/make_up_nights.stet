@@ -1,6 +1,6 @@
 import ../rules/days { Span }
 import ../rules/impact { Impact }
-import ../rules/suggestions { Suggestion }
+import ../rules/stepping { Direction, Stepped }
 import ../state/proposing
 import ../state/saved
 import ../words/dates
@@ -16,12 +16,12 @@ pub view MakeUpNights() {
       :none_found(searched) => <p>
         "There aren't enough ordinary nights by the end of {days.year_of(searched.last)} to give back, and holidays are never used."
       </p>
-      :options(period, options) => {
+      :options(period, _) => {
         <p>
           "Any one of these restores the count for {years(period)}, and takes nobody's holiday."
         </p>
         <ul on.pointerleave={proposing.preview(none)}>
-          for option in options { <Option option={option} period={period}/> }
+          for it in proposing.options key it.shown.aim { <Option stepped={it} period={period}/> }
         </ul>
       }
     }
@@ -33,12 +33,18 @@ fn years(period: Span) -> Text {
   if first == last { "{first}" } else { "{first} to {last} together" }
 }
 
-view Option(option: Suggestion, period: Span) {
+view Option(stepped: Stepped, period: Span) {
   live is_one_year = days.year_of(period.first) == days.year_of(period.last)
 
+  option = stepped.shown
+
   <li on.pointerenter={proposing.preview(option.aim)}>
+    <b>
+      {option.aim.label} if stepped.weeks != 0 { " (moved)" }
+    </b>
+    // These come before the text that a step rewraps, so that they stay under the pointer.
+    <StepButtons stepped={stepped}/>
     <div>
-      <b>{option.aim.label}</b>
       for i, block in option.added key i {
         <div class="block">
           <span class="dot home-{block.to.name}"></span>
@@ -53,7 +59,7 @@ view Option(option: Suggestion, period: Span) {
       }
     </div>
     <button
-      class="small"
+      class="add small"
       aria-label="Add make-up nights: {option.aim.label}"
       on.click={proposing.make_up(option.aim)}
     >
@@ -61,6 +67,23 @@ view Option(option: Suggestion, period: Span) {
     </button>
     <small class="muted">{outcome(option.impact)}</small>
   </li>
+}
+
+view StepButtons(stepped: Stepped) {
+  aim = stepped.shown.aim
+
+  <div class="steps">
+    for direction in Direction.all {
+      <button
+        class="small"
+        aria-label="{direction.label} make-up nights: {aim.label}"
+        disabled={stepped.next(direction) is none}
+        on.click={proposing.step(aim, direction)}
+      >
+        {direction.label}
+      </button>
+    }
+  </div>
 }
 
 // What the whole proposal would come to, with these nights added.

@@ -1,8 +1,11 @@
-import test_tabs { BrowserTab, css }
-import ../helpers { agree, change_unheard, day, open_family, overnights, ribbon, wedding }
+import test_tabs { BrowserTab, css, wait }
+import ../helpers {
+  agree, change_unheard, day, open_family, overnights, ribbon, stored_plan, wedding,
+}
+import ../rules/agreement { Agreement }
 import ../rules/days
-import ../rules/fixtures { family, in_2027, march, march_holiday, moves_of }
-import ../rules/pattern { Home, Preset }
+import ../rules/fixtures { family, in_2027, march, march_holiday, moves_of, weekend_family }
+import ../rules/pattern { Home, Pattern, Preset }
 import ../rules/plan { Proposal }
 
 with test_tabs
@@ -31,7 +34,7 @@ fn propose_week_away() -> BrowserTab {
 test "a week away isn't made up with nights from the middle of it" {
   set_time_limit(2m)
   tab = propose_week_away()
-  tab.click(css(".make-up li:{each("first", "last")}-child button"))
+  tab.click(css(".make-up li:{each("first", "last")}-child .add"))
   agree(tab)
   expect ribbon(tab, 15, 21) == "bbbbbbb"
 }
@@ -47,7 +50,7 @@ test "nor is it broken up once it's been agreed, for another swap or after it's 
     tab.click("Yes, reopen it")
   }
 
-  tab.click(css(".make-up li:{each("first", "last")}-child button"))
+  tab.click(css(".make-up li:{each("first", "last")}-child .add"))
   agree(tab)
   expect ribbon(tab, 15, 21) == "bbbbbbb"
 }
@@ -139,7 +142,7 @@ test "make-up nights that run into the next year have their years, and so do the
   expect blocks.has("Fri 7 Jan to Sat 8 Jan 2028 with Alex")
   expect blocks.all(it => it.contains(" 2027 ") or it.contains(" 2028 "))
 
-  tab.click(css(".make-up li:first-child button"))
+  tab.click(css(".make-up li:first-child .add"))
   handovers = tab.texts(css(".removed_handovers b"))
   expect handovers.has("Fri 3 Sep 2027:") and handovers.has("Fri 7 Jan 2028:")
 }
@@ -157,9 +160,232 @@ test "after a step-up, any suggestion makes up a summer within its year" {
   expect tab.texts(css(".make-up .block")).all(it => not it.contains("202"))
 
   for option in 1..=tab.count(css(".make-up li")) {
-    tab.click(css(".make-up li:nth-child({option}) button"))
+    tab.click(css(".make-up li:nth-child({option}) .add"))
     agree(tab)
     expect overnights(tab) == "273 92 273 92" and tab.count(css(".destination")) == 0
     for _ in 0..2 { tab.click("Undo") }
   }
+}
+
+fn april_weekend(children: List<Int> = [1, 2]) -> Proposal {
+  Proposal { id: 9, moves: moves_of(children, in_2027(4, 9), in_2027(4, 10), :b) }
+}
+
+fn open_april(agreed: Agreement = weekend_family()) -> BrowserTab {
+  open_family(agreed, [april_weekend()])
+}
+
+const same_days = "Same days of the week"
+const few = "Few handovers"
+
+fn button(name: Str, aim: Str) -> Text { "{name} make-up nights: {aim}" }
+
+// A suggestion's heading, its dates and what they come to.
+fn shown(tab: BrowserTab, aim: Str) -> List<Text> {
+  tab.texts(css(`.make-up li:has([aria-label$="` + aim + `"]) :is(b, .block, small)`))
+}
+
+fn headings(tab: BrowserTab) -> List<Text> { tab.texts(css(".make-up b")) }
+
+// A day of April, as `day` and `ribbon` count them.
+fn april(number: Int) -> Int { 31 + number }
+
+test "Later and Earlier step one suggestion through Sam's weekends, and change nothing else" {
+  set_time_limit(2m)
+  tab = open_april()
+  (first, other, plan) = (shown(tab, few), shown(tab, same_days), stored_plan(tab))
+  expect first[..2] == [few, "Fri 2 – Sat 3 Apr with Alex"]
+  expect other[..3] == [same_days, "Sat 3 Apr with Alex", "Fri 16 Apr with Alex"]
+  for (name, span, stay) in [
+    ("Later", "Fri 16 – Sat 17 Apr", 19),
+    ("Later", "Fri 30 Apr – Sat 1 May", 26),
+    ("Earlier", "Fri 16 – Sat 17 Apr", 19),
+    ("Earlier", "Fri 2 – Sat 3 Apr", 19),
+    ("Earlier", "Fri 19 – Sat 20 Mar", 26),
+  ] {
+    tab.click(button(name, few))
+    expect shown(tab, few) == [
+      if span == "Fri 2 – Sat 3 Apr" { few } else { "Few handovers (moved)" },
+      "{span} with Alex",
+      "No extra handovers, longest new stay {stay} nights",
+    ]
+    expect shown(tab, same_days) == other and stored_plan(tab) == plan and tab.is_disabled("Undo")
+  }
+}
+
+test "the preview follows each step, and goes with the pointer" {
+  set_time_limit(2m)
+  tab = open_april()
+  tab.hover(button("Later", few))
+  expect ribbon(tab, april(2), april(17)) == "BBaaaaaAAaaaaabb"
+  tab.click(button("Later", few))
+  expect ribbon(tab, april(2), april(17)) == "bbaaaaaAAaaaaaBB"
+  tab.hover("Today")
+  expect ribbon(tab, april(2), april(17)) == "bbaaaaaAAaaaaabb"
+}
+
+test "Add takes the dates that are shown, and one Undo takes out just those" {
+  set_time_limit(2m)
+  tab = open_april()
+  tab.click(button("Later", few))
+  tab.click(button("Add", few))
+  var expected = moves_of([1, 2], in_2027(4, 16), in_2027(4, 17), :a)
+  for key, home in april_weekend().moves { expected[key] = home }
+
+  expect stored_plan(tab).proposals == [Proposal { id: 9, moves: expected }]
+  expect tab.texts(css(".added_handovers b")) == ["Fri 9 Apr:", "Sun 11 Apr:"]
+  expect tab.texts(css(".removed_handovers b")) == ["Fri 16 Apr:", "Sun 18 Apr:"]
+  tab.click("Undo")
+  expect stored_plan(tab).proposals == [april_weekend()] and tab.is_disabled("Undo")
+  expect headings(tab) == [same_days, few]
+}
+
+test "nights that are apart keep their gap, and a reload brings back their first dates" {
+  set_time_limit(2m)
+  tab = open_april()
+  tab.click(button("Later", same_days))
+  expect shown(tab, same_days) == [
+    "Same days of the week (moved)",
+    "Sat 17 Apr with Alex",
+    "Fri 30 Apr with Alex",
+    "2 handovers more, longest new stay 14 nights",
+  ]
+  tab.reload()
+  expect shown(tab, same_days)[..3] == [same_days, "Sat 3 Apr with Alex", "Fri 16 Apr with Alex"]
+}
+
+test "one child's make-up nights stay that child's" {
+  set_time_limit(2m)
+  tab = open_family(weekend_family(), [april_weekend([1])])
+  expect shown(tab, few)[1] == "Fri 2 – Sat 3 Apr, Mia with Alex"
+  tab.click(button("Later", few))
+  expect shown(tab, few)[1..] == [
+    "Fri 16 – Sat 17 Apr, Mia with Alex",
+    "2 handovers more, longest new stay 19 nights, siblings apart 4 nights",
+  ]
+  tab.click(button("Add", few))
+  expect stored_plan(tab).proposals[0].moves.keys().sorted()
+    == [9, 10, 16, 17].map(it => (1, days.Night(in_2027(4, it))))
+}
+
+test "steps follow a later pattern" {
+  set_time_limit(2m)
+  var agreed = fixtures.stepped_up()
+  for edit child in agreed.children {
+    child.later[in_2027(9, 6)].cycle = pattern.mirrored(Preset.weeks_from_monday.cycle())
+  }
+
+  moves = moves_of([1, 2], in_2027(8, 27), in_2027(8, 28), :b)
+  tab = open_family(agreed, [Proposal { id: 9, moves }])
+  expect shown(tab, few)[1] == "Fri 3 – Sat 4 Sep with Alex"
+  tab.click(button("Later", few))
+  expect shown(tab, few)[1] == "Fri 10 – Sat 11 Sep with Alex"
+  expect shown(tab, few)[2].starts_with("4 handovers more,")
+  tab.click(button("Later", few))
+  expect shown(tab, few)[1] == "Fri 24 – Sat 25 Sep with Alex"
+}
+
+// From Monday 3 May, Sam has only Wednesdays.
+fn with_wednesdays() -> Agreement {
+  var agreed = weekend_family()
+  wednesdays = Pattern { start: in_2027(5, 3), cycle: [:a, :a, :b, :a, :a, :a, :a] }
+  for edit child in agreed.children { child.later[in_2027(5, 3)] = wednesdays }
+
+  agreed
+}
+
+test "a button with nowhere to go is disabled" {
+  set_time_limit(2m)
+  tab = open_april(with_wednesdays())
+  tab.click(button("Later", same_days))
+  expect shown(tab, same_days)[1..3] == ["Sat 17 Apr with Alex", "Fri 30 Apr with Alex"]
+  expect tab.is_disabled(button("Later", same_days)) and not tab.is_disabled(button("Later", few))
+  tab.click(button("Earlier", same_days))
+  expect shown(tab, same_days)[..3] == [same_days, "Sat 3 Apr with Alex", "Fri 16 Apr with Alex"]
+  for _ in 0..2 { tab.click(button("Earlier", same_days)) }
+  expect shown(tab, same_days)[1..3] == ["Sat 6 Mar with Alex", "Fri 19 Mar with Alex"]
+  expect tab.is_disabled(button("Earlier", same_days))
+}
+
+test "a drag starts the suggestions afresh, and Undo doesn't bring their steps back" {
+  set_time_limit(2m)
+  tab = open_april()
+  tab.click(button("Later", few))
+  tab.drag(day(april(11)), day(april(10)))
+  expect headings(tab) == [few]
+  expect shown(tab, few)[1..3] == ["Sat 3 Apr with Alex", "Fri 16 – Sat 17 Apr with Alex"]
+  tab.click("Undo")
+  expect headings(tab) == [same_days, few]
+}
+
+test "so does opening another proposal, even one with the same nights" {
+  set_time_limit(2m)
+  tab = open_family(weekend_family(), [
+    Proposal { ..april_weekend(), id: 8, title: "Fair" },
+    Proposal { ..april_weekend(), title: "Zoo" },
+  ])
+  tab.click(button("Later", few))
+  for name in ["Fair", "Zoo"] {
+    tab.click("Open {name}")
+    expect headings(tab) == [same_days, few]
+  }
+}
+
+test "so does a change to the agreement, but not a new title or another screen" {
+  set_time_limit(2m)
+  tab = open_april()
+  tab.click(button("Later", few))
+  tab.type("What it's for", "Zoo")
+  for screen in ["Agreement", "Month"] { tab.click(screen) }
+  expect stored_plan(tab).proposals[0].title == "Zoo"
+  expect headings(tab) == [same_days, "Few handovers (moved)"]
+
+  other = test_tabs.open_tab("/")
+  other.click("Agreement")
+  helpers.enter_pattern(other, "2028-06-05", "Every weekend")
+  other.click("Save")
+  expect headings(tab) == [same_days, few]
+}
+
+test "moved dates aren't added once another tab has made them a holiday" {
+  set_time_limit(2m)
+  tab = open_april()
+  tab.click(button("Earlier", few))
+  var agreed = weekend_family()
+  agreed.holidays.push(march_holiday("Sam's birthday", 20, 1, :always(:b)))
+  change_unheard(tab, agreed, [april_weekend()])
+  tab.click(button("Add", few))
+  expect stored_plan(tab).proposals == [april_weekend()] and headings(tab) == [same_days, few]
+  expect tab.is_visible("The calendar changed in another tab. Please choose again.")
+}
+
+test "steps last past midnight, until a night that's shown is no longer to come" {
+  set_time_limit(5m)
+  tab = open_april()
+  for _ in 0..2 { tab.click(button("Earlier", few)) }
+  wait(3 * 24h)
+  expect shown(tab, few)[1] == "Fri 5 – Sat 6 Mar with Alex"
+  wait(24h)
+  expect shown(tab, few)[..2] == [few, "Fri 2 – Sat 3 Apr with Alex"]
+}
+
+test "a suggestion that midnight gives other first dates doesn't inherit its steps" {
+  set_time_limit(2m)
+  tab = open_family(proposals: [
+    Proposal { id: 9, moves: moves_of([1, 2], march(9), march(9), :a) },
+  ])
+  expect shown(tab, same_days)[1] == "Tue 2 Mar with Sam"
+  tab.click(button("Later", same_days))
+  wait(24h)
+  expect shown(tab, same_days)[..2] == [same_days, "Tue 16 Mar with Sam"]
+}
+
+test "two suggestions can come to the same dates, and both stay" {
+  set_time_limit(2m)
+  moves = moves_of([1, 2], march(16), march(18), :b)
+  tab = open_family(weekend_family(), [Proposal { id: 9, moves }])
+  before = shown(tab, few)
+  tab.click(button("Later", "Short time away"))
+  expect shown(tab, few) == before
+  expect shown(tab, "Short time away") == ["Short time away (moved)"] + before[1..]
 }
