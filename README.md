@@ -182,7 +182,9 @@ pattern's figures with a plain look at the calendar before and after.
   names, since the count is restored over those. So stepping never goes on into another year.
 - A heading says "(moved)" while it's off its first dates. It keeps its label, though other dates may
   have more handovers or a longer stay. The line below the dates says what they come to.
-- A step is previewed on the calendar, by keyboard or touch too, until the pointer or the focus leaves.
+- A suggestion is previewed on the calendar when the pointer or the focus comes to it, or it's
+  stepped, and until either leaves. So keyboard and touch show each step too. If the button that has
+  the focus becomes disabled, the focus goes to the pair, and another press does nothing.
 - Steps aren't saved or undone, and change neither the proposal nor the calendar. Changing the
   proposal's nights or the agreement, in any tab, opening another proposal or reloading starts the
   suggestions afresh. Renaming the proposal or going to another screen doesn't.

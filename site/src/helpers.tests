@@ -6,8 +6,13 @@ import ./rules/exchange
 import ./rules/fixtures { family, march, moves_of }
 import ./rules/plan { Plan, Proposal }
 
-pub fn open_family(agreed: Agreement = family(), proposals: List<Proposal> = []) -> BrowserTab {
+pub fn open_family(agreed: Agreement = family(), proposals: List<Proposal> = [], on_phone: Bool = false) -> BrowserTab {
   tab = open_blank_tab()
+  if on_phone {
+    tab.add_touch_screen()
+    tab.resize(320, 700)
+  }
+
   tab.store(:local, "plan", json.encode(Plan { agreement: agreed, proposals, next_id: 200 }))
   tab.visit("/")
   tab

@@ -19,8 +19,8 @@ var chosen_child: Int? = none
 // The nights on which a drag began and has now reached.
 var dragged: (Night, Night)? = none
 
-// The make-up nights that the pointer is resting on.
-var previewed: Aim? = none
+// The make-up nights that the pointer or the focus is on.
+pub var previewed: Aim? = none
 
 // How many weeks each suggestion has been moved. Midnight can give an aim other first dates, which
 // mustn't inherit its steps, so those are part of the key.
@@ -54,10 +54,9 @@ pub live timelines = {
   showing.timelines.map(it => it.after(shown))
 }
 
-fn suggested(aim: Aim?) -> Moves? {
-  wanted = try aim
-  @options.first_where(it => it.shown.aim == wanted)?.shown.moves
-}
+pub fn option(aim: Aim) -> Stepped? { @options.first_where(it => it.shown.aim == aim) }
+
+fn suggested(aim: Aim?) -> Moves? { option(try aim)?.shown.moves }
 
 pub fn stroke_between(from: Night, until: Night) -> Stroke {
   Stroke.of_drag(saved.agreement, @moves, @only_child, from, until)
@@ -97,9 +96,10 @@ task end_preview {
 }
 
 pub fn step(aim: Aim, direction: Direction) {
-  option = @options.first_where(it => it.shown.aim == aim) else return
-  weeks = option.next(direction) else return
-  @steps[(aim, option.first)] = weeks
+  from = option(aim) else return
+  weeks = from.next(direction) else return
+  @steps[(aim, from.first)] = weeks
+  @previewed = aim
 }
 
 task start_suggestions_afresh {

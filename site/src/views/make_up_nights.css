@@ -14,7 +14,8 @@ li {
   line-height: 1.35;
 }
 
-li:hover { border-color: var(--primary); }
+li:hover, li.previewed { border-color: var(--primary); }
 b { grid-column: 1 / -1; font-weight: 600; }
 small { grid-column: 1 / -1; font-size: 0.72rem; }
-.steps { grid-column: 1 / -1; display: flex; gap: 0.3rem; margin: 0.1rem 0; }
+.steps { grid-column: 1 / -1; justify-self: start; display: flex; gap: 0.3rem; margin: 0.1rem 0; }
+.steps:focus-visible { border-radius: var(--radius); outline: 2px solid var(--primary); }

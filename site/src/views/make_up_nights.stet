@@ -1,6 +1,7 @@
 import ../rules/days { Span }
 import ../rules/impact { Impact }
 import ../rules/stepping { Direction, Stepped }
+import ../rules/suggestions { Aim }
 import ../state/proposing
 import ../state/saved
 import ../words/dates
@@ -37,8 +38,16 @@ view Option(stepped: Stepped, period: Span) {
   live is_one_year = days.year_of(period.first) == days.year_of(period.last)
 
   option = stepped.shown
+  is_previewed = proposing.previewed == option.aim
 
-  <li on.pointerenter={proposing.preview(option.aim)}>
+  // Only the suggestion in hand is read out as it changes, or every drag would announce them all.
+  <li
+    class.previewed={is_previewed}
+    aria-live={if is_previewed { "polite" } else { "off" }}
+    on.pointerenter={proposing.preview(option.aim)}
+    on.focusin={proposing.preview(option.aim)}
+    on.focusout={proposing.preview(none)}
+  >
     <b>
       {option.aim.label} if stepped.weeks != 0 { " (moved)" }
     </b>
@@ -70,15 +79,28 @@ view Option(stepped: Stepped, period: Span) {
 }
 
 view StepButtons(stepped: Stepped) {
+  // A disabled button can't keep the focus. It goes to the pair and not to the other button, where
+  // one press too many would step back.
+  fn press(aim: Aim, direction: Direction) {
+    proposing.step(aim, direction)
+    if proposing.option(aim)?.next(direction) is none { Window.focus("steps-{aim.name}") }
+  }
+
   aim = stepped.shown.aim
 
-  <div class="steps">
+  <div
+    id="steps-{aim.name}"
+    class="steps"
+    role="group"
+    aria-label="Other dates for {aim.label}"
+    tabindex="-1"
+  >
     for direction in Direction.all {
       <button
         class="small"
         aria-label="{direction.label} make-up nights: {aim.label}"
         disabled={stepped.next(direction) is none}
-        on.click={proposing.step(aim, direction)}
+        on.click={press(aim, direction)}
       >
         {direction.label}
       </button>

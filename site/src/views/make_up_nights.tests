@@ -389,3 +389,48 @@ test "two suggestions can come to the same dates, and both stay" {
   expect shown(tab, few) == before
   expect shown(tab, "Short time away") == ["Short time away (moved)"] + before[1..]
 }
+
+test "a step by keyboard is previewed and read out, until the focus leaves" {
+  set_time_limit(2m)
+  tab = open_april()
+  spoken = css(".make-up [aria-live=polite] .block")
+  expect tab.count(spoken) == 0
+  tab.focus(button("Earlier", few))
+  for key in ["tab", "enter", "space"] { tab.press(key) }
+  expect tab.texts(spoken) == ["Fri 30 Apr – Sat 1 May with Alex"]
+  expect tab.is_focused(button("Later", few)) and ribbon(tab, april(29), april(32)) == "aBBa"
+  tab.focus("Today")
+  expect tab.count(spoken) == 0 and ribbon(tab, april(29), april(32)) == "abba"
+}
+
+test "the focus stays in the suggestion when its button is disabled, and doesn't step back" {
+  set_time_limit(2m)
+  tab = open_april(with_wednesdays())
+  tab.focus(button("Later", same_days))
+  for _ in 0..2 { tab.press("enter") }
+  expect tab.is_focused("Other dates for Same days of the week")
+  expect ribbon(tab, april(16), april(17)) == "bB"
+  tab.press("tab")
+  expect tab.is_focused(button("Earlier", same_days))
+}
+
+test "on a phone the buttons take taps, and stay under the finger" {
+  set_time_limit(2m)
+  tab = open_family(weekend_family(), [april_weekend([1])], on_phone: true)
+  tab.tap(button("Later", few))
+
+  // The pair is measured, since a button shrinks a little as it's pressed.
+  pair = "Other dates for Few handovers"
+  place = tab.bounding_box(pair)
+  for _ in 0..2 {
+    tab.tap(button("Earlier", few))
+    expect tab.bounding_box(pair) == place
+  }
+
+  expect shown(tab, few)[1] == "Fri 19 – Sat 20 Mar, Mia with Alex"
+  expect ribbon(tab, 18, 21) == "aBBa" and not tab.overflows_horizontally(css("html"))
+  tab.tap("Today")
+  expect ribbon(tab, 18, 21) == "abba"
+  tab.tap(button("Add", few))
+  expect ribbon(tab, 18, 21) == "aBBa" and tab.has_text(css(".make-up"), "None needed")
+}
