@@ -6,7 +6,11 @@ import ./rules/exchange
 import ./rules/fixtures { family, march, moves_of }
 import ./rules/plan { Plan, Proposal }
 
-pub fn open_family(agreed: Agreement = family(), proposals: List<Proposal> = [], on_phone: Bool = false) -> BrowserTab {
+pub fn open_family(
+  agreed: Agreement = family(),
+  proposals: List<Proposal> = [],
+  on_phone: Bool = false,
+) -> BrowserTab {
   tab = open_blank_tab()
   if on_phone {
     tab.add_touch_screen()

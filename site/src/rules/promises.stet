@@ -60,7 +60,8 @@ pub fn making_up_keeps_the_counts(
 
   was = family.agreement
   proposed = family.proposals.first_where(it => it.id == id)?.moves else return proof_only(true)
-  :options(years, options) = suggestions.advise(was, proposed, today) else return proof_only(true)
+  :options(years, options, _) =
+    suggestions.advise(was, proposed, today) else return proof_only(true)
   moves = options.get(choice)?.moves else return proof_only(true)
 
   var changed = copy family
@@ -120,7 +121,7 @@ pub fn making_up_leaves_the_stay_whole(
   was = family.agreement
   to = drag.to else return proof_only(true)
   earlier = family.proposals.first_where(it => it.id == id)?.moves else return proof_only(true)
-  :options(_, options) =
+  :options(_, options, _) =
     suggestions.advise(was, drag.apply(was, earlier), today) else return proof_only(true)
   moves = options.get(choice)?.moves else return proof_only(true)
 
@@ -151,7 +152,7 @@ pub fn making_up_spares_an_agreed_stay(
   stay = family.proposals.first_where(it => it.id == id)?.moves else return proof_only(true)
   var changed = copy family
   changed.agree(id, today)
-  :options(_, options) =
+  :options(_, options, _) =
     suggestions.advise(changed.agreement, later, today) else return proof_only(true)
   moves = options.get(choice)?.moves else return proof_only(true)
   proof_only(

@@ -1,10 +1,10 @@
 // Moves a suggestion's make-up nights to earlier or later weeks.
-import ./agreement { Agreement, Moves }
+import ./agreement { Moves }
 import ./days { Night, Span }
 import ./impact { Block }
 import ./make_up { is_spare }
 import ./pattern { Home }
-import ./suggestions { Suggestion }
+import ./suggestions { Advice, Aim, Suggestion }
 import ./timeline { Timeline }
 
 pub table Direction | label: Str | sign: Int {
@@ -13,11 +13,7 @@ pub table Direction | label: Str | sign: Int {
 }
 
 // All that decides which nights can be given back for a proposal.
-pub data Room { timelines: List<Timeline>, proposed: Moves, years: Span, today: Night }
-
-pub fn Room.new(agreement: Agreement, proposed: Moves, years: Span, today: Night) -> Room {
-  Room { timelines: timeline.around(agreement, years), proposed, years, today }
-}
+data Room { timelines: [Timeline], proposed: read Moves, years: Span, today: Night }
 
 // A child's make-up night, on the date that was first suggested.
 data Given { child: Int, night: Night, to: Home }
@@ -50,7 +46,7 @@ fn Room.next(self, nights: [Given], from: Int, direction: Direction) -> Int? {
 }
 
 fn Room.moves_at(self, nights: [Given], weeks: Int) -> Moves {
-  var moves = @proposed
+  var moves = copy @proposed
   for it in nights { moves[(it.child, Night(it.night + 7 * weeks))] = it.to }
 
   moves
@@ -65,7 +61,7 @@ pub table Stepped.next(self, direction: Direction) -> Int? {
 }
 
 // If the wanted dates can't be given back, as when midnight has overtaken them, it has its first.
-pub fn Room.step_to(self, first: Suggestion, wanted: Int) -> Stepped {
+fn Room.step_to(self, first: Suggestion, wanted: Int) -> Stepped {
   nights = @given_in(first)
   weeks = if @fits(nights, wanted) { wanted } else { 0 }
   shown = if weeks == 0 {
@@ -81,4 +77,15 @@ pub fn Room.step_to(self, first: Suggestion, wanted: Int) -> Stepped {
     earlier: @next(nights, weeks, :earlier),
     later: @next(nights, weeks, :later),
   }
+}
+
+// How many weeks each suggestion has been moved. Midnight can give an aim other first dates, which
+// mustn't inherit its steps, so those are part of the key.
+pub type Steps = Map<(Aim, List<Block>), Int>
+
+// The advice's suggestions as they're shown, previewed and added.
+pub fn options(advice: Advice, proposed: Moves, today: Night, steps: Steps) -> List<Stepped> {
+  :options(years, firsts, timelines) = advice else return []
+  room = Room { timelines, proposed, years, today }
+  firsts.map(it => room.step_to(it, steps.get((it.aim, copy it.added)) else 0))
 }

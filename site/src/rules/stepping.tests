@@ -1,4 +1,4 @@
-import ./agreement { Placement, Swap }
+import ./agreement { Agreement, Placement, Swap }
 import ./fixtures { in_2027, march, moves_of, weekend_family }
 import ./holiday { Holiday }
 import ./review
@@ -11,11 +11,13 @@ fn april_weekend() -> Moves { moves_of([1, 2], in_2027(4, 9), in_2027(4, 10), :b
 
 // The dates that 2 and 3 April become at each press of a button, until it's disabled.
 fn stops(agreed: Agreement, proposed: Moves, direction: Direction, today: Night) -> List<Text> {
-  room = Room(agreed, proposed, days.whole_year(2027), today)
+  years = days.whole_year(2027)
+  timelines = timeline.around(agreed, years)
+  room = Room { timelines, proposed, years, today }
   var moves = moves_of([1, 2], in_2027(4, 2), in_2027(4, 3), :a)
   for key, home in proposed { moves[key] = home }
 
-  first = Suggestion(:few_handovers, room.timelines, proposed, moves)
+  first = Suggestion(:few_handovers, timelines, proposed, moves)
   var at = room.step_to(first, 0), found = List<Text>()
   while at.next(direction) is some(weeks) {
     at = room.step_to(first, weeks)
@@ -44,10 +46,11 @@ test "a step passes over one child's holiday, an agreed stay and the proposal's 
 }
 
 test "dates that can't be given back are never shown" {
-  :options(years, options) = advise(weekend_family(), april_weekend(), march(5)) else panic("none")
-  first = options[1]
-  room = Room(weekend_family(), april_weekend(), years, march(5))
-  at = room.step_to(first, each(-4, 1, 3, 40, 100_000))
+  advice = advise(weekend_family(), april_weekend(), march(5))
+  :options(_, [_, first], _) = advice else panic("there aren't two options")
+  var steps = Steps()
+  steps[(first.aim, first.added)] = each(-4, 1, 3, 40, 100_000)
+  at = options(advice, april_weekend(), march(5), steps)[1]
   expect at == Stepped { shown: first, first: first.added, weeks: 0, earlier: -2, later: 2 }
 }
 
@@ -58,9 +61,9 @@ test "stepping stops at the calendar's first and last years" {
   )
   agreed = fixtures.family()
   proposed = moves_of([1], night, night, agreed.place(agreed.children[0], night).home.other())
-  :options(years, options) = advise(agreed, proposed, today) else panic("no options")
+  :options(years, found, _) = advise(agreed, proposed, today) else panic("no options")
   for direction in Direction.all {
-    expect_steps(agreed, proposed, years, today, options[0], direction)
+    expect_steps(agreed, proposed, years, today, found[0], direction)
   }
 }
 
@@ -102,7 +105,8 @@ fn expect_steps(
   first: Suggestion,
   direction: Direction,
 ) {
-  room = Room(agreed, proposed, years, today)
+  timelines = timeline.around(agreed, years)
+  room = Room { timelines, proposed, years, today }
   (by, back) = if direction == :later { (1, Direction.earlier) } else { (-1, Direction.later) }
   var at = room.step_to(first, 0)
   expect at.shown == first
@@ -136,6 +140,6 @@ test "each step goes to the nearest week that will do, and the other button come
   set_time_limit(5m)
   plan = sample.plan()
   (agreed, proposed, today) = (plan.agreement, proposed_in(plan), night_at(offset))
-  :options(years, options) = advise(agreed, proposed, today) else return
-  expect_steps(agreed, proposed, years, today, options[Int(choice) % options.size], direction)
+  :options(years, found, _) = advise(agreed, proposed, today) else return
+  expect_steps(agreed, proposed, years, today, found[Int(choice) % found.size], direction)
 }

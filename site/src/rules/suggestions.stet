@@ -35,10 +35,11 @@ pub fn Suggestion.new(
   }
 }
 
+// The options keep the timelines that were searched, which are slow to work out again.
 pub type Advice =
   | none_needed
   | none_found(searched: Span)
-  | options(period: Span, suggestions: List<Suggestion>)
+  | options(period: Span, suggestions: List<Suggestion>, timelines: List<Timeline>)
 
 // Whether a child's added nights are all still to come, and decided by the pattern. Whatever the
 // layers say, none is a night that a holiday gives to either parent.
@@ -85,7 +86,7 @@ spec fn makes_up(
 
 // Looks in the proposal's own years first, and goes on to a later one only if they have no room.
 pub fn advise(agreement: Agreement, proposed: Moves, today: Night) -> Advice {
-  claim if result is :options(years, suggestions) {
+  claim if result is :options(years, suggestions, _) {
     every suggestion in suggestions {
       every child in timeline.around(agreement, years) {
         restores_count(child, suggestion.moves, years)
@@ -94,7 +95,7 @@ pub fn advise(agreement: Agreement, proposed: Moves, today: Night) -> Advice {
     }
   }
 
-  claim if result is :options(years, suggestions) {
+  claim if result is :options(years, suggestions, _) {
     are_years_of(proposed, years)
       and not suggestions.is_empty()
       and every it in suggestions { makes_up(agreement, proposed, it.moves, years, today) }
@@ -145,7 +146,7 @@ fn advise_within(
   extent: Span,
 ) -> Advice {
   claim (result is :none_needed) == all_are_even(agreement, proposed, period)
-  claim if result is :options(years, suggestions) {
+  claim if result is :options(years, suggestions, _) {
     years == period and not suggestions.is_empty() and every it in suggestions {
       makes_up(agreement, proposed, it.moves, period, today)
         and every child in timeline.around(agreement, period) {
@@ -164,7 +165,7 @@ fn advise_within(
     make_up.counts_are_the_agreements(timelines, agreement, moves, period)
   }
 
-  :options(period, pick(timelines, proposed, found, extent))
+  :options(period, pick(timelines, proposed, found, extent), timelines)
 }
 
 fn candidates(

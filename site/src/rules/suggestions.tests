@@ -11,7 +11,7 @@ fn added_days(suggestion: Suggestion) -> List<Int> {
 }
 
 test "a weekend can be made up with a weekend, or without adding a handover" {
-  :options(period, found) =
+  :options(period, found, _) =
     advise(family(), moves_of([1, 2], march(19), march(21), :b), march(1)) else panic("no options")
   expect period == days.whole_year(2027)
   expect found[0].aim == :like_for_like and added_days(found[0]) == [12, 13, 14]
@@ -23,14 +23,14 @@ test "siblings stay together when one of them has a holiday" {
   var agreed = family()
   agreed.holidays.push(march_holiday("Mia's birthday", 13, 1, :always(:b)))
   agreed.holidays[0].only = 1
-  :options(_, found) =
+  :options(_, found, _) =
     advise(agreed, moves_of([1, 2], march(19), march(21), :b), march(1)) else panic("no options")
   expect found.all(it => it.impact.parted.is_empty() and not added_days(it).has(13))
 }
 
 test "a swap at the very end of a year is made up in the next" {
   eve = days.day_of(2027, 12, 31)
-  expect advise(family(), moves_of([1], eve, eve, :a), eve - 1) is :options(period, _)
+  expect advise(family(), moves_of([1], eve, eve, :a), eve - 1) is :options(period, _, _)
     and period == days.whole_years(2027, 2028)
 }
 
@@ -68,7 +68,7 @@ test "agreeing to any suggestion restores the counts and keeps the holidays" (
   proposed = moves_of([1, 2], march(day), march(day + nights - 1), to)
   advice = advise(before, proposed, march(today))
   expect advice is not :none_found(_)
-  :options(period, found) = advice else return
+  :options(period, found, _) = advice else return
   expect not found.is_empty()
   for suggestion in found {
     var after = copy before
@@ -88,14 +88,14 @@ test "the first and last nights that the calendar shows can be made up" {
   ends = days.whole_years(days.first_year, days.last_year)
   night = each(ends.first, ends.last)
   to = family().place(family().children[0], night).home.other()
-  expect advise(family(), moves_of([1], night, night, to), march(1)) is :options(_, _)
+  expect advise(family(), moves_of([1], night, night, to), march(1)) is :options(_, _, _)
 }
 
 test "a trade across New Year needs nothing more, but one child's even trade isn't enough" {
   eve = days.day_of(2027, 12, 31)
   var moves = moves_of([1, 2], eve, eve, :a)
   moves[(1, eve + 3)] = :b
-  expect advise(family(), moves, march(1)) is :options(period, _)
+  expect advise(family(), moves, march(1)) is :options(period, _, _)
     and period == days.whole_years(2027, 2028)
   moves[(2, eve + 4)] = :b
   expect advise(family(), moves, march(1)) == :none_needed
@@ -104,7 +104,7 @@ test "a trade across New Year needs nothing more, but one child's even trade isn
 test "a swap in a year that's over is made up in this one" {
   night = days.day_of(2025, 3, 3)
   to = family().place(family().children[0], night).home.other()
-  expect advise(family(), moves_of([1], night, night, to), march(1)) is :options(period, _)
+  expect advise(family(), moves_of([1], night, night, to), march(1)) is :options(period, _, _)
     and period == days.whole_years(2025, 2027)
 }
 
@@ -168,7 +168,7 @@ test "nights are offered whenever there are enough, from as few years as will do
   shortest = choices.first_where(it => has_room(was, now, proposed, it, today))
   expect (advice is :none_found(_)) == (shortest is none)
   if advice is :none_found(searched) { expect searched == choices.last() }
-  :options(period, found) = advice else return
+  :options(period, found, _) = advice else return
   expect period == shortest
 
   // Each one shows just the nights that it adds, and what the whole proposal would then come to.
@@ -199,8 +199,8 @@ test "a whole season can be made up, if the year has just enough nights left" {
   }
 
   proposed = moves_of([1, 2], days.day_of(2027, 1, 1), days.day_of(2027, 6, 27), to)
-  expect advise(agreed, proposed, days.day_of(2027, 7, 2)) is :options(period, _)
+  expect advise(agreed, proposed, days.day_of(2027, 7, 2)) is :options(period, _, _)
     and period == days.whole_year(2027)
-  expect advise(agreed, proposed, days.day_of(2027, 7, 3)) is :options(period, _)
+  expect advise(agreed, proposed, days.day_of(2027, 7, 3)) is :options(period, _, _)
     and period == days.whole_years(2027, 2028)
 }

@@ -2,9 +2,9 @@
 import widgets/toasts
 import ../rules/agreement { Moves }
 import ../rules/days { Night }
-import ../rules/impact { Block }
+import ../rules/impact
 import ../rules/review
-import ../rules/stepping { Direction, Room, Stepped }
+import ../rules/stepping { Direction, Stepped, Steps }
 import ../rules/stroke { Stroke }
 import ../rules/suggestions { Aim }
 import ./saved
@@ -22,26 +22,13 @@ var dragged: (Night, Night)? = none
 // The make-up nights that the pointer or the focus is on.
 pub var previewed: Aim? = none
 
-// How many weeks each suggestion has been moved. Midnight can give an aim other first dates, which
-// mustn't inherit its steps, so those are part of the key.
-var steps = Map<(Aim, List<Block>), Int>()
+var steps = Steps()
 
 pub live open = saved.family.proposals.first_where(it => it.id == @open_id)
 pub live moves: Moves = @open?.moves else Moves()
 pub live reviewed = review.of(saved.agreement, @moves)
 pub live advice = suggestions.advise(saved.agreement, @moves, today.night)
-
-live room: Room? = match @advice {
-  :options(years, _) => Room(saved.agreement, @moves, years, today.night)
-  else => none
-}
-
-// The suggestions as they're shown, previewed and added.
-pub live options: List<Stepped> = if @advice is :options(_, firsts) and @room is some(room) {
-  firsts.map(it => room.step_to(it, @steps.get((it.aim, copy it.added)) else 0))
-} else {
-  []
-}
+pub live options = stepping.options(@advice, @moves, today.night, @steps)
 
 // The one child whom a drag moves, or none if it moves them all.
 pub live only_child = saved.agreement.children.first_where(it => it.id == @chosen_child)?.id

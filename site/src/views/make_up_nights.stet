@@ -17,7 +17,7 @@ pub view MakeUpNights() {
       :none_found(searched) => <p>
         "There aren't enough ordinary nights by the end of {days.year_of(searched.last)} to give back, and holidays are never used."
       </p>
-      :options(period, _) => {
+      :options(period, _, _) => {
         <p>
           "Any one of these restores the count for {years(period)}, and takes nobody's holiday."
         </p>
