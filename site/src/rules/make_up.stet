@@ -10,8 +10,8 @@ pub spec fn restores_count(timeline: Timeline, moves: Moves, period: Span) -> Bo
     and timeline.overnights_after(moves, :b, period) == timeline.overnights(:b, period)
 }
 
-// Whether `moves` keeps all that's `proposed` for a child, and adds only nights that are still to
-// come and that no holiday or swap has decided or counts on.
+// Whether `moves` keeps all that's `proposed` for a child, and adds only changes of home, on nights
+// that are still to come and that no holiday or swap has decided or counts on.
 pub spec fn adds_ordinary_nights(
   timeline: Timeline,
   proposed: Moves,
@@ -23,7 +23,9 @@ pub spec fn adds_ordinary_nights(
       or (not proposed.has((timeline.child, night))
         and night > today
         and timeline.entries.get(night - timeline.first)?.layer == :pattern
-        and timeline.entries.get(night - timeline.first)?.is_spoken_for == false)
+        and timeline.entries.get(night - timeline.first)?.is_spoken_for == false
+        and timeline.entries.get(night - timeline.first)?.home.other()
+          == moves.get((timeline.child, night)))
   }
 }
 
@@ -33,11 +35,16 @@ pub spec fn adds_within(period: Span, proposed: Moves, moves: Moves) -> Bool {
     and every key, _ in moves { proposed.has(key) or period.has(key.1) }
 }
 
-spec fn are_same_for(child: Int, these: Moves, those: Moves) -> Bool {
+pub spec fn are_same_for(child: Int, these: Moves, those: Moves) -> Bool {
   every night: Night { these.get((child, night)) == those.get((child, night)) }
 }
 
-proof fn other_children_do_not_count(timeline: Timeline, these: Moves, those: Moves, period: Span) {
+pub proof fn other_children_do_not_count(
+  timeline: Timeline,
+  these: Moves,
+  those: Moves,
+  period: Span,
+) {
   require are_same_for(timeline.child, these, those)
   claim restores_count(timeline, these, period) == restores_count(timeline, those, period)
 

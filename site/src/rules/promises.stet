@@ -4,6 +4,7 @@ import ./agreement { Agreement, Child, Moves }
 import ./days { Night, Span }
 import ./pattern { Home }
 import ./plan { Plan }
+import ./stepping { Direction, Steps }
 import ./stroke { Stroke }
 import ./suggestions
 import ./tally { nights_with, sleeps_at }
@@ -49,20 +50,94 @@ pub fn reopening_does_what_was_shown(family: Plan, id: Int) -> ProofOnly<Bool> {
   )
 }
 
+// The years that the page names, and the nights that Add would give the proposal after any steps.
+// With no steps, those are the suggestion's own.
+fn offered(
+  agreed: Agreement,
+  proposed: Moves,
+  today: Night,
+  choice: Int,
+  steps: Steps,
+) -> (Span, Moves)? {
+  claim if result is some((years, moves)) {
+    suggestions.are_years_of(proposed, years)
+      and suggestions.makes_up(agreed, proposed, moves, years, today)
+  }
+
+  claim if steps.is_empty()
+      and suggestions.advise(agreed, proposed, today) is :options(_, firsts, _) {
+    identical(result?.1, firsts.get(choice)?.moves)
+  }
+
+  advice = suggestions.advise(agreed, proposed, today)
+  :options(years, _, timelines) = advice else return none
+  moves = try stepping.options(advice, proposed, today, steps).get(choice)?.shown.moves
+  proof suggestions.timelines_judge_truly(timelines, agreed, proposed, moves, years, today)
+  (years, moves)
+}
+
+// Wherever a suggestion has been stepped to, Add adds just the nights that it lists, and those are
+// its first ones moved together by whole weeks.
+pub fn adding_does_what_was_shown(
+  agreed: Agreement,
+  proposed: Moves,
+  today: Night,
+  choice: Int,
+  steps: Steps,
+) -> ProofOnly<Bool> {
+  claim result
+
+  advice = suggestions.advise(agreed, proposed, today)
+  :options(_, firsts, timelines) = advice else return proof_only(true)
+  first = firsts.get(choice) else return proof_only(true)
+  option =
+    stepping.options(advice, proposed, today, steps).get(choice) else return proof_only(false)
+  proof_only(
+    option.shown.shows_its_nights(timelines, proposed)
+      and stepping.are_moved(proposed, first.moves, option.weeks, option.shown.moves)
+  )
+}
+
+// After a step either way, the other button brings back the same dates.
+pub fn stepping_back_undoes_a_step(
+  agreed: Agreement,
+  proposed: Moves,
+  today: Night,
+  choice: Int,
+  steps: Steps,
+  there: Direction,
+  back: Direction,
+) -> ProofOnly<Bool> {
+  claim if there != back { result }
+
+  advice = suggestions.advise(agreed, proposed, today)
+  before = stepping.options(advice, proposed, today, steps).get(choice) else return proof_only(true)
+  if before.next(there) is none { return proof_only(true) }
+
+  var taken = steps
+  before.step(there, edit taken)
+  between = stepping.options(advice, proposed, today, taken)[choice]
+  prove between.weeks == before.next(there)
+  prove there == back or between.next(back) == before.weeks by { cases there }
+  between.step(back, edit taken)
+  after = stepping.options(advice, proposed, today, taken)[choice]
+  prove there == back or after.weeks == before.weeks
+  proof_only(between.weeks == before.next(there) and identical(after, before))
+}
+
 // Adding any suggestion to a proposal, and agreeing to it, leaves the agreed counts as they were.
 pub fn making_up_keeps_the_counts(
   family: Plan,
   id: Int,
   today: Night,
   choice: Int,
+  steps: Steps,
 ) -> ProofOnly<Bool> {
   claim result
 
   was = family.agreement
   proposed = family.proposals.first_where(it => it.id == id)?.moves else return proof_only(true)
-  :options(years, options, _) =
-    suggestions.advise(was, proposed, today) else return proof_only(true)
-  moves = options.get(choice)?.moves else return proof_only(true)
+  (years, moves) = offered(was, proposed, today, choice, steps) else return proof_only(true)
 
   var changed = copy family
   _ = changed.propose(id, moves)
@@ -115,15 +190,15 @@ pub fn making_up_leaves_the_stay_whole(
   drag: Stroke,
   today: Night,
   choice: Int,
+  steps: Steps,
 ) -> ProofOnly<Bool> {
   claim result
 
   was = family.agreement
   to = drag.to else return proof_only(true)
   earlier = family.proposals.first_where(it => it.id == id)?.moves else return proof_only(true)
-  :options(_, options, _) =
-    suggestions.advise(was, drag.apply(was, earlier), today) else return proof_only(true)
-  moves = options.get(choice)?.moves else return proof_only(true)
+  (_, moves) =
+    offered(was, drag.apply(was, earlier), today, choice, steps) else return proof_only(true)
 
   var changed = copy family
   _ = changed.propose(id, moves)
@@ -146,15 +221,14 @@ pub fn making_up_spares_an_agreed_stay(
   later: Moves,
   today: Night,
   choice: Int,
+  steps: Steps,
 ) -> ProofOnly<Bool> {
   claim result
 
   stay = family.proposals.first_where(it => it.id == id)?.moves else return proof_only(true)
   var changed = copy family
   changed.agree(id, today)
-  :options(_, options, _) =
-    suggestions.advise(changed.agreement, later, today) else return proof_only(true)
-  moves = options.get(choice)?.moves else return proof_only(true)
+  (_, moves) = offered(changed.agreement, later, today, choice, steps) else return proof_only(true)
   proof_only(
     every child in family.agreement.children {
       every night: Night {

@@ -4,6 +4,7 @@ import ./agreement { Agreement, Child, Moves }
 import ./days { Night, Span }
 import ./impact { Block, Impact }
 import ./make_up { adds_ordinary_nights, adds_within, restores_count }
+import ./pattern { Home }
 import ./tally { all_are_even, is_even, lie_within }
 import ./timeline { Timeline }
 
@@ -19,14 +20,41 @@ pub table Aim   | label: Str {
 // `moves` has the proposal's nights too, while `added` has just the make-up nights.
 pub data Suggestion { key aim: Aim, moves: Moves, added: List<Block>, impact: Impact }
 
+// Whether the dates that are listed are just the changes that it has beyond the proposal's.
+pub spec fn Suggestion.shows_its_nights(self, timelines: [Timeline], proposed: Moves) -> Bool {
+  every name: Text {
+    every night: Night {
+      every to: Home {
+        impact.has_night(@added, name, night, to) == any child in timelines {
+          child.name == name
+            and not proposed.has((child.child, night))
+            and impact.takes_to(@moves, child, night, to)
+        }
+      }
+    }
+  }
+}
+
 pub fn Suggestion.new(
   aim: Aim,
   timelines: [Timeline],
   proposed: Moves,
   moves: Moves,
 ) -> Suggestion {
+  claim result.aim == aim and identical(result.moves, moves)
+  claim result.shows_its_nights(timelines, proposed)
+
   var added = moves
   added.retain((key, _) => not proposed.has(key))
+  prove every child in timelines {
+    every night: Night {
+      every to: Home {
+        impact.takes_to(added, child, night, to)
+          == (not proposed.has((child.child, night)) and impact.takes_to(moves, child, night, to))
+      }
+    }
+  }
+
   Suggestion {
     aim,
     moves,
@@ -61,7 +89,7 @@ spec fn spares_holidays(
 }
 
 // Whether these are whole years, which begin with the proposal's first and hold all its nights.
-spec fn are_years_of(proposed: Moves, years: Span) -> Bool {
+pub spec fn are_years_of(proposed: Moves, years: Span) -> Bool {
   years == days.whole_years(days.year_of(years.first), days.year_of(years.last))
     and (any key, _ in proposed { days.year_of(key.1) == days.year_of(years.first) })
     and lie_within(proposed, years)
@@ -71,7 +99,7 @@ spec fn are_years_of(proposed: Moves, years: Span) -> Bool {
 
 // Whether `moves` is the proposal with make-up nights, all within `years`, that restore each
 // child's count there.
-spec fn makes_up(
+pub spec fn makes_up(
   agreement: Agreement,
   proposed: Moves,
   moves: Moves,
@@ -84,6 +112,34 @@ spec fn makes_up(
   }
 }
 
+// The same, as the timelines have it.
+pub spec fn makes_up_in(
+  timelines: [Timeline],
+  proposed: Moves,
+  moves: Moves,
+  years: Span,
+  today: Night,
+) -> Bool {
+  adds_within(years, proposed, moves) and every child in timelines {
+    restores_count(child, moves, years) and adds_ordinary_nights(child, proposed, moves, today)
+  }
+}
+
+pub proof fn timelines_judge_truly(
+  timelines: [Timeline],
+  agreement: Agreement,
+  proposed: Moves,
+  moves: Moves,
+  years: Span,
+  today: Night,
+) {
+  require timeline.are_of(timelines, agreement, years)
+  require makes_up_in(timelines, proposed, moves, years, today)
+  claim makes_up(agreement, proposed, moves, years, today)
+
+  make_up.counts_are_the_agreements(timelines, agreement, moves, years)
+}
+
 // Looks in the proposal's own years first, and goes on to a later one only if they have no room.
 pub fn advise(agreement: Agreement, proposed: Moves, today: Night) -> Advice {
   claim if result is :options(years, suggestions, _) {
@@ -92,6 +148,13 @@ pub fn advise(agreement: Agreement, proposed: Moves, today: Night) -> Advice {
         restores_count(child, suggestion.moves, years)
           and adds_ordinary_nights(child, proposed, suggestion.moves, today)
       }
+    }
+  }
+
+  claim if result is :options(years, suggestions, timelines) {
+    timeline.are_of(timelines, agreement, years) and every it in suggestions {
+      makes_up_in(timelines, proposed, it.moves, years, today)
+        and it.shows_its_nights(timelines, proposed)
     }
   }
 
@@ -153,6 +216,13 @@ fn advise_within(
           restores_count(child, it.moves, period)
             and adds_ordinary_nights(child, proposed, it.moves, today)
         }
+    }
+  }
+
+  claim if result is :options(_, suggestions, searched) {
+    timeline.are_of(searched, agreement, period) and every it in suggestions {
+      makes_up_in(searched, proposed, it.moves, period, today)
+        and it.shows_its_nights(searched, proposed)
     }
   }
 
@@ -268,6 +338,7 @@ fn pick(timelines: [Timeline], proposed: Moves, found: [Moves], extent: Span) ->
   }
 
   claim result.is_empty() == found.is_empty()
+  claim every it in result { it.shows_its_nights(timelines, proposed) }
 
   costs = found.map(moves => Costs(timelines, moves, extent))
   var picked = List<Suggestion>()

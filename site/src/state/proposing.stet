@@ -83,9 +83,10 @@ task end_preview {
 }
 
 pub fn step(aim: Aim, direction: Direction) {
+  claim never uses Storage.set
+
   from = option(aim) else return
-  weeks = from.next(direction) else return
-  @steps[(aim, from.first)] = weeks
+  from.step(direction, edit @steps)
   @previewed = aim
 }
 
