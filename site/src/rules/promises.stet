@@ -118,7 +118,7 @@ pub fn stepping_back_undoes_a_step(
   before.step(there, edit taken)
   between = stepping.options(advice, proposed, today, taken)[choice]
   prove between.weeks == before.next(there)
-  prove there == back or between.next(back) == before.weeks by { cases there }
+  prove there == back or between.next(back) == before.weeks
   between.step(back, edit taken)
   after = stepping.options(advice, proposed, today, taken)[choice]
   prove there == back or after.weeks == before.weeks

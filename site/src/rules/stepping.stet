@@ -63,11 +63,7 @@ fn Room.moves_at(self, nights: [Given], weeks: Int) -> Moves {
   claim if nights.all_distinct(it => (it.child, it.night)) { @is_laid(nights, weeks, result) }
 
   var moves = copy @proposed
-  for at, given in nights {
-    invariant if nights.all_distinct(it => (it.child, it.night)) {
-      @is_laid(nights[..at], weeks, moves)
-    }
-
+  for given in nights {
     moves[(given.child, Night(given.night + 7 * weeks))] = given.to
   }
 
@@ -306,13 +302,7 @@ proof fn Room.moving_keeps_the_rules(
   claim @is_made_up_by(moves) and are_moved(@proposed, first, weeks, moves)
 
   @first_dates_are_free(first, nights)
-  prove every it in nights {
-    every key, _ in @proposed { it.child != key.0 or it.night + 7 * weeks != key.1 }
-  }
 
-  prove every key, home in @proposed { moves.get(key) == home }
-  prove adds_within(@years, @proposed, moves)
-  prove every child in @timelines { adds_ordinary_nights(child, @proposed, moves, @today) }
   prove every child in @timelines { restores_count(child, moves, @years) } by {
     @any_week_will_do(nights, 0, first, child)
     @any_week_will_do(nights, weeks, moves, child)
