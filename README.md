@@ -91,6 +91,7 @@ and site/src/app.stet)
 **Make-up nights restore the count, and take nobody's holiday.** (`suggestions`, `make_up`,
 `promises`)
 
+- These hold for a suggestion on its first dates, and wherever it's been stepped to.
 - The years that a suggestion names are whole ones. They begin with the proposal's first, and hold
   every proposed night and every make-up night.
 - Adding a suggestion and then agreeing to it leaves each child's agreed count with each parent, over
@@ -100,8 +101,22 @@ and site/src/app.stet)
   dragged nights that were at that home already.
 - "None needed" is the answer just when no child's count would change, taking all years together.
 - It's only tested that nights are found whenever the years that are searched have enough, that no
-  more years are used than are needed, and that a suggestion's label and dates, and the last year
-  that's named as searched, are right.
+  more years are used than are needed, and that a suggestion's first label, its line about handovers
+  and stays, and the last year that's named as searched, are right.
+
+**A step can be taken back, and Add adds just what's shown.** (`stepping`, `promises`, and
+site/src/state/proposing.stet)
+
+- A step moves all of a suggestion's nights by the same whole weeks, for the same children and to the
+  same parent. It goes to the nearest week at which they can all be given back, and there's nowhere
+  to go just when no such week is left in the years that are named.
+- Later and then Earlier brings back the same dates, and so does the reverse, so long as the
+  calendar, the proposal and today's date are the same.
+- A step saves nothing, so it can't change the proposal or the calendar.
+- The nights that are worked out for a suggestion's list are just the changes that Add would add.
+  That goes by children's names, and turning the list into words is only tested.
+- It's only tested that a step leaves the other suggestions alone, when they start afresh, and that
+  the buttons, the heading and the preview follow these rules.
 
 **The summary lists just what agreeing would change.** (`review`, `changes`, `promises`)
 
@@ -146,8 +161,8 @@ and those about the page rest on Stet's experimental model of one.
 
 **Also only tested:** the year's stretches away and nights apart; the pattern editor and the holiday
 form, with its warning; that each control passes the right values to these rules; and all that the
-page draws. Generated families are used to compare summaries, suggestions, days and a later
-pattern's figures with a plain look at the calendar before and after.
+page draws. Generated families are used to compare summaries, suggestions and their steps, days and a
+later pattern's figures with a plain look at the calendar before and after.
 
 ## Later patterns, and turns in a break
 
@@ -179,7 +194,7 @@ pattern's figures with a plain look at the calendar before and after.
   to go, the button is disabled. A step one way and then the other brings back the same dates.
 - A night can be given back if it's after today, the pattern gives it to the other parent, and no
   holiday, agreed stay or night of the proposal has it. It also has to be in the years that the panel
-  names, since the count is restored over those. So stepping never goes on into another year.
+  names, since the count is restored over those. So a step never goes beyond those years.
 - A heading says "(moved)" while it's off its first dates. It keeps its label, though other dates may
   have more handovers or a longer stay. The line below the dates says what they come to.
 - A suggestion is previewed on the calendar when the pointer or the focus comes to it, or it's
