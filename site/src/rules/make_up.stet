@@ -35,16 +35,11 @@ pub spec fn adds_within(period: Span, proposed: Moves, moves: Moves) -> Bool {
     and every key, _ in moves { proposed.has(key) or period.has(key.1) }
 }
 
-pub spec fn are_same_for(child: Int, these: Moves, those: Moves) -> Bool {
+spec fn are_same_for(child: Int, these: Moves, those: Moves) -> Bool {
   every night: Night { these.get((child, night)) == those.get((child, night)) }
 }
 
-pub proof fn other_children_do_not_count(
-  timeline: Timeline,
-  these: Moves,
-  those: Moves,
-  period: Span,
-) {
+proof fn other_children_do_not_count(timeline: Timeline, these: Moves, those: Moves, period: Span) {
   require are_same_for(timeline.child, these, those)
   claim restores_count(timeline, these, period) == restores_count(timeline, those, period)
 
