@@ -93,5 +93,11 @@ test "the page survives random use" {
   set_time_limit(5m)
   tab = open_tab("/")
   tab.click(role(:tab, each("Month", "Agreement")))
-  tab.run_random_steps(60)
+  for _ in 0..60 {
+    tab.run_random_steps(1)
+
+    // A reload onto a shorter screen holds its scroll until a key or the wheel is used. A person
+    // scrolls with one of those, but a random click's own scrolling would be undone, and it'd miss.
+    tab.press("shift")
+  }
 }
