@@ -31,7 +31,8 @@ aren't kept in step.
 
 ## The rules, and what's proved
 
-The names in brackets are files in site/src/rules.
+Each rule is in bold, and is followed by its parts and its limits. A part is proved unless it's called
+only tested. The names in brackets are files in site/src/rules.
 
 **Each child has exactly one home each night.** Every child gets one home for every date, and no
 night is counted for both parents or for neither. (`agreement`, `timeline`, `tally`)
@@ -42,10 +43,13 @@ night is counted for both parents or for neither. (`agreement`, `timeline`, `tal
 - The latest agreed swap wins, then the highest holiday that gives the night to a parent. Any other
   night follows the child's latest pattern that has begun, or else the original, and each pattern
   repeats by date alone.
+- A swap wins only on the nights that it moved. If a dragged night was at that home already, a new
+  holiday, a change of pattern or reopening an earlier swap can still take it out of the stay.
 - Every night among a holiday's dates is found. Working out those dates is only tested, and so is
   which year's turn wins if two overlap.
 - An alternating holiday changes hands each year. A split one gives its first half, with any odd
-  night, to one parent and the rest to the other, and they change places each year.
+  night, to one parent and the rest to the other, and they change places each year. A holiday that
+  has only hand-entered dates goes by the year of each first night, so a parent can get two in a row.
 - A break in turns begins with the parent whose year it is, or who always begins, and changes hands
   just when a whole number of turns has gone by. Its own dates and terms decide each night that no
   swap or higher holiday has.
@@ -63,6 +67,8 @@ night is counted for both parents or for neither. (`agreement`, `timeline`, `tal
 - A pattern that's saved goes to each child whom it's for, and takes the place of none but the one
   that's being edited. It's never saved over patterns that have changed since its form opened, and a
   refusal changes nothing. That the form refuses no more than it should is only tested.
+- It isn't proved that the form stays with the child who was chosen. If another tab replaces the
+  whole calendar while it's open, it can save for a different child (see REVIEWS.md).
 - For each child, the earliest past night that would move is found, and so are just the nights that
   would leave a swap's stay. Running those searches for every affected child and swap, and the form's
   overnights and stretches, are only tested. So is copying patterns to a new child or a sibling.
@@ -77,16 +83,17 @@ and site/src/app.stet)
 - Agreeing puts each proposed night where it was proposed, and moves no other. It does nothing if
   the calendar is no longer the one that the parents were asked about.
 - Reopening a swap puts the nights that it decided back where they'd be without it, and moves no
-  other. Agreeing and then reopening brings back both the agreement and the proposal as they were.
-- The nights that are worked out for Reopen's question are just those that reopening then moves. It
-  does nothing if the calendar is no longer the one that was asked about.
+  other. Agreeing and then reopening brings back the agreement and the proposal's nights as they were.
+- The nights that are worked out for Reopen's question are just those that reopening then moves.
+  Reopening does nothing if the calendar is no longer the one that was asked about.
 - No control can add or reopen a swap until a question has been answered with yes, even one that's
   added later. What the question says is only tested.
 - Work on names, patterns and holidays can't change a swap or a proposal, though removing a child
   takes their nights out of both.
-- Undo, Redo, a link and a file each bring in a whole calendar, swaps and all, so they're outside
-  these proofs. It's only tested that the first two go back to what was there, and that the others
-  ask first.
+- Undo, Redo, **New calendar**, a link and a file can each replace the whole calendar, swaps and all,
+  so they're outside these proofs. It's only tested that Undo and Redo go back to what was there, and
+  that the others ask first. A link or a file doesn't ask if nothing is saved, or if what's saved
+  can't be read.
 
 **Make-up nights restore the count, and take nobody's holiday.** (`suggestions`, `make_up`,
 `promises`)
@@ -94,11 +101,14 @@ and site/src/app.stet)
 - These hold for a suggestion on its first dates, and wherever it's been stepped to.
 - The years that a suggestion names are whole ones. They begin with the proposal's first, and hold
   every proposed night and every make-up night.
-- Adding a suggestion and then agreeing to it leaves each child's agreed count with each parent, over
-  those years, as it was. It moves only nights that are after today, and that no holiday or agreed
-  swap has decided for that child. That's if the calendar doesn't change between the two steps.
-- A suggestion never breaks up a stay that's in the proposal or has been agreed. That includes the
-  dragged nights that were at that home already.
+- Adding a suggestion and then agreeing leaves each child's total with each parent as it was, if the
+  calendar doesn't change in between. The total is over those years together, so a single year's
+  count may change.
+- Make-up nights are after today, and no holiday or agreed swap has decided them for that child. They
+  can be in a school break that keeps the regular pattern.
+- A suggestion never breaks up a stay that's in the open proposal, or that this copy has as agreed.
+  That includes the dragged nights that were at that home already. It may use nights that are in a
+  proposal that's set aside.
 - "None needed" is the answer just when no child's count would change, taking all years together.
 - It's only tested that nights are found whenever the years that are searched have enough, that no
   more years are used than are needed, and that a suggestion's first label, its line about handovers
@@ -114,7 +124,7 @@ site/src/state/proposing.stet)
   calendar, the proposal and today's date are the same.
 - A step saves nothing, so it can't change the proposal or the calendar.
 - The nights that are worked out for a suggestion's list are just the changes that Add would add.
-  That goes by children's names, and turning the list into words is only tested.
+  Turning the list into words is only tested.
 - It's only tested that a step leaves the other suggestions alone, when they start afresh, and that
   the buttons, the heading and the preview follow these rules.
 
@@ -123,18 +133,20 @@ site/src/state/proposing.stet)
 - Its nights, school collections, new handovers and dropped handovers are all of those that would
   change, and no others. Each child has the right counts, before and after, for each year that the
   proposal touches. There's no summary just when no night would change.
-- The proof stops at those lists, and goes by children's names. That the page refuses a name that's
-  taken, in a form, a link or a file, is only tested.
 - It's only tested that each item comes once and in order, and that the sentences say what the lists
   hold. So are the holidays affected, the longer stretches and the changes for siblings, and which
   days are school days.
+- With three or more children, the changes for siblings miss two being parted on a night when another
+  was in a different home already (see REVIEWS.md).
 
-**The question before replacing lists every difference between the two agreements, and nothing
-else.** (`differences`, `plan`)
+**The question before replacing lists every difference in names, patterns, holidays and swapped
+nights, and nothing else.** (`differences`, `plan`)
 
 - For each child who's compared, a night is listed just when the two copies' swaps differ on it, and
   with the home that each gives it. Two holidays that are paired have something listed just when
   they differ.
+- A swap's title, the day on which it was agreed, and its dragged nights that were at that home
+  already aren't compared. So two copies can match and still offer different make-up nights.
 - "Replace mine" does nothing if the calendar is no longer the one that was compared.
 - The rest is only tested: pairing the children, the parents and the holidays, the other kinds of
   difference, the overnights and the wording. On generated pairs, making the listed changes to mine
@@ -143,18 +155,22 @@ else.** (`differences`, `plan`)
 **A proposal that's taken from a link moves the same named children, on the same nights, as it did
 for its sender, and changes nothing that's agreed.** (`exchange`, `ids`)
 
-- That's proved of the plan as it was read, where each copy's children have different names. Reading
-  the link, and taking its proposals only when the names and the terms match, are only tested.
+- That's proved once the link has been read. Reading it, and taking its proposals only when the two
+  agreements match, are only tested.
 
 **A calendar that the page has accepted opens again after any change.** (`exchange`, `edits`, `plan`,
 `setup`)
 
-- No edit gives two things the same id, or removes the last child. The check on what's read passes
-  just the plans that have a child and sound ids, however large those are.
-- A saved plan, a link or a file gets that check, and one of its dates, each time that it's read, and
-  is refused if it fails. A link or a file is then given new ids, so it can't have used them up.
-- It's only tested that a plan comes back from its text as it was, that one from before later
-  patterns and turns keeps its nights, and that new ids change nothing else.
+- Each time that a saved calendar, a link or a file is read, it's checked for a child, for valid dates
+  and for sound ids, which are the numbers that tell its children, holidays, swaps and proposals
+  apart. It's refused if it fails.
+- No edit can make it fail that check, as by giving two things the same id or removing the last child.
+- It's only tested that a calendar comes back from its text as it was, and that one from before later
+  patterns and turns keeps its nights. So is giving a link or a file new ids, which keeps them from
+  running out.
+
+The proofs about lists and links tell children apart by name. That the page refuses a name that's
+taken, in a form, a link or a file, is only tested.
 
 Finding a night's home is proved never to panic. The other claims hold whenever their code returns,
 and those about the page rest on Stet's experimental model of one.
