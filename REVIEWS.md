@@ -65,3 +65,77 @@ I saw each of these. README.md allows them, or names the gap.
 - **A saved calendar that can't be read is replaced without a question,** by a link or by the first
   drag on the example. The warning then goes. The browser's storage keeps a `plan.unread`, but the page
   has no way to get it back. I had to damage the text by hand to see this.
+
+## 8 January 2027, second review, of 8e4f4a8
+
+The code is the same as above, so those bugs stand. I looked where that review didn't, again on the
+released page in Chromium at Mon 1 March 2027. Unless a case says otherwise, Mia and Leo are on
+"Alternate weekends" from that Monday, with Alex and Sam.
+
+These were all right:
+
+- Storage that's full or blocked, which the page warns of. Midnight passing with stepped suggestions
+  and two tabs open. Today's date at UTC+14 and UTC−11.
+- Arrow keys over the ends of months and years, a day card's swap over New Year, and dates typed a key
+  at a time. Drags that were cancelled or let go off the calendar, and Ctrl+Z under each question.
+- Reordering holidays by key and by mouse, and sorting and paging the handovers.
+- Printing the year and the summary in dark mode, and each screen's width on a 360-pixel phone.
+- A 56-night proposal for 2017, which took under a second.
+- 2,000 random clicks, drags and entries, in eight runs. Nothing panicked, and each calendar opened
+  again.
+
+### Bugs
+
+**1. A holiday that's counted back from January seems to give this Christmas to the wrong parent.**
+
+- Input: under Agreement for 2027, add your own "Winter break", for the two weeks before school goes
+  back: "A weekday of a month", the first Monday of January, "14 days before", 14 nights. Leave
+  "Alternates by year" and "In 2027, with Alex", and save.
+- Right answer: the form and the list agree with the calendar about who has December 2027, or say that
+  their dates begin in 2026. This is where parents check whose turn it is.
+- What it did: the form says "2027: Mon 21 Dec – Sun 3 Jan with Alex", and the list for 2027 shows
+  just those dates, with no year. The calendar for 2027 gives 20–31 December to **Sam**. The dates
+  that were shown are last winter's, and only their weekdays give that away.
+- A fixed date of 1 January, from "1 day before", does the same with New Year's Eve. And if the form
+  is left on its first date, 1 January, exact dates of 20 December 2027 – 2 January 2028 go to Sam
+  under "In 2027, with Alex". The list for 2027 then says only "Fri 1 Jan with Alex".
+
+**2. In high-contrast mode, the year doesn't show where anyone sleeps.**
+
+- Input: open the example with forced colors on, as a Windows contrast theme has them. I used
+  Chromium's emulation of `forced-colors: active`.
+- Right answer: the two homes and the proposal can still be told apart. SPEC.md says that the page
+  shows where each child sleeps.
+- What it did: every day but today is an empty box with a date. The ribbons, the proposed nights, the
+  holidays' shading and their samples in the key are all gone. The month's words and a day's card can
+  still be read.
+
+**3. Searching the handovers for a date, as the table writes it, finds nothing.**
+
+- Input: under Handovers, whose first row is "Fri 5 Mar 2027", search for "Fri 5 Mar 2027", "Fri 5 Mar"
+  or "Fri".
+- Right answer: that row, and for "Fri" every Friday's. A parent could take it that there's no handover
+  that day.
+- What it did: "No results". "Sun" finds none either, while "5 Mar" finds the row.
+
+### For the owner to decide
+
+I saw each of these too.
+
+- **A revised proposal leaves the old one behind, under the same name.** Alex sends "Wedding", with
+  9–10 April and make-up nights on 2–3 April, and then sends it again with 16–17 April instead. Sam
+  opens both links, agrees the second, and reloads. The first "Wedding" is now open, ready to be marked
+  as agreed, and gives Alex 2–3 April as well.
+- **A reload or a link opens the newest proposal, and not the one that was open.** Propose 9–10 April,
+  set it aside, propose 7–8 May, and open April's again. A link that's copied now opens on May's, and
+  so does a reload. After "Set aside and start another" and a reload, the next drag joins May's.
+- **Arrow keys on a pattern's Length rewrite the pattern.** On "Alternate weeks, from Monday", choosing
+  "4 weeks" from the list moves no night. Pressing Down twice to reach it saves three weeks with Alex
+  and one with Sam, and Mia's 183 nights with Sam become 91. The grid shows it, and nothing asks.
+- **Removing one child can free a sibling's agreed stay for make-up nights.** Put Mia and Leo on
+  opposite alternate weeks, with Mia at Alex's first. Drag 15–21 March for both, which moves only Mia,
+  and agree. A drag over Leo's 22–24 March is offered 29–31 March. Remove Mia, and the swap goes from
+  the list, and 15–17 March is offered.
+- **Two years' dates for one holiday can overlap with no warning.** Enter only the dates 20 December
+  2027 – 5 January 2028 and 3–7 January 2028. The form shows 3–5 January with both parents, and saves.
+  The calendar gives the 4th to Sam, whose dates are the later ones.
