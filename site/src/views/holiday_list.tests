@@ -209,3 +209,100 @@ test "a form is saved just when its holiday and its child have outlasted another
   expect (tab.stored(:local, "plan") == theirs) == is_refused
   expect tab.is_visible(css("dialog .alert")) == is_refused
 }
+
+fn listed_turns(tab: BrowserTab) -> List<Text> { tab.texts(css(".holiday-row .turns div")) }
+
+// The label of the field that asks whose turn it is.
+fn question(tab: BrowserTab) -> Text { tab.name_of(css(`dialog select:has([value="a"])`)) }
+
+fn start_counting_back_from_january() -> BrowserTab {
+  tab = open_agreement(fixtures.weekend_family())
+  tab.click("Add holiday")
+  tab.click(role(:menuitem, "Your own, or a birthday"))
+  tab.type("Goes by", "A weekday of a month")
+  tab.type("Starts", "14 days before")
+  tab
+}
+
+test "a winter break that's counted back from January says which Christmas is whose" {
+  set_time_limit(2m)
+  tab = start_counting_back_from_january()
+  tab.type("Name", "Winter break")
+  tab.type("Nights", "14")
+  turns: List<Text> = [
+    "Mon 21 Dec 2026 to Sun 3 Jan 2027 with Alex",
+    "Mon 20 Dec 2027 to Sun 2 Jan 2028 with Sam",
+    "Mon 18 Dec to Sun 31 Dec 2028 with Alex",
+  ]
+  expect tab.texts(css(".preview .turns")) == turns
+  expect question(tab) == "Turn that begins on Mon 21 Dec 2026, with"
+  tab.click("Save")
+  expect listed_turns(tab) == turns[..2]
+  expect homes_from(stored_plan(tab).agreement, 0, in_2027(12, 25), 1) == "b"
+}
+
+test "the form names the turn that it asks about, however it's shared, and while it's half filled" {
+  set_time_limit(2m)
+  tab = start_counting_back_from_january()
+  tab.type("Nights", "")
+  tab.click("Enter exact dates for one year")
+  for (share, label) in [
+    ("Split in half, alternating", "First half from Mon 21 Dec 2026, with"),
+    ("In turns, alternating who begins", "First turn from Mon 21 Dec 2026, with"),
+    ("In turns, same parent begins", "First turn, with"),
+    ("Alternates by year", "Turn that begins on Mon 21 Dec 2026, with"),
+  ] {
+    tab.type("Shared how", share)
+    expect question(tab) == label
+  }
+
+  tab.type("First night", "2026-12-23")
+  expect question(tab) == "Turn that begins on Wed 23 Dec 2026, with"
+  tab.type("First night", "2027-01-01")
+  expect question(tab) == "In 2027, with"
+}
+
+test "exact dates in December that stand for the next year are listed in the year they begin too" {
+  set_time_limit(2m)
+  tab = start_adding("Your own, or a birthday")
+  tab.type("Name", "Winter")
+  tab.click("Enter exact dates for one year")
+  enter_dates(tab, 1, "2027-12-20", "2028-01-02")
+  expect question(tab) == "In 2027, with"
+  tab.click("Save")
+  expect listed_turns(tab) == ["Fri 1 Jan with Alex", "Mon 20 Dec 2027 to Sun 2 Jan 2028 with Sam"]
+}
+
+test "the ready-made winter break begins in its own year, and names none" {
+  set_time_limit(2m)
+  tab = start_adding("Winter break")
+  expect question(tab) == "First half in 2027, with"
+  expect tab.texts(css(".preview .turns div")) == [
+    "Mon 20 – Sun 26 Dec with Sam",
+    "Mon 27 Dec – Sun 2 Jan with Alex",
+    "Wed 20 – Tue 26 Dec with Alex",
+    "Wed 27 Dec – Tue 2 Jan with Sam",
+    "Thu 20 – Wed 26 Dec with Sam",
+    "Thu 27 Dec – Wed 2 Jan with Alex",
+  ]
+  tab.click("Save")
+  expect listed_turns(tab) == ["Mon 20 – Sun 26 Dec with Sam", "Mon 27 Dec – Sun 2 Jan with Alex"]
+}
+
+test "where two years' dates overlap, the form gives each night to the parent who has it" {
+  set_time_limit(2m)
+  tab = start_adding("Your own, or a birthday")
+  tab.type("Name", "Winter")
+  tab.type("Goes by", "Only the dates that I enter")
+  for _ in 0..2 { tab.click("Enter exact dates for one year") }
+
+  enter_dates(tab, 1, "2027-12-20", "2028-01-05")
+  enter_dates(tab, 2, "2028-01-03", "2028-01-07")
+  expect tab.texts(css(".preview .turns div")) == [
+    "Mon 20 Dec – Sun 2 Jan with Alex",
+    "Mon 3 Jan to Wed 5 Jan 2028 with Sam",
+    "Mon 3 – Fri 7 Jan with Sam",
+  ]
+  tab.click("Save")
+  expect homes_from(stored_plan(tab).agreement, 0, in_2027(12, 31), 8) == "aaabbbbb"
+}

@@ -9,6 +9,7 @@ import ../rules/fixtures { family, in_2027, march, march_holiday, moves_of }
 import ../rules/holiday { Holiday, Sharing }
 import ../rules/pattern { Preset }
 import ../rules/plan { Plan }
+import ../rules/timing { Timing }
 
 with test_tabs
 
@@ -290,4 +291,30 @@ test "any change to a break's turns is listed" {
     expect differences(tab) == ["Christmas: sharing | {mine} | {theirs}"]
     tab.click("Keep mine")
   }
+}
+
+test "a turn that begins in another year is named by its first night, as each copy has it" {
+  set_time_limit(2m)
+  var agreed = with_christmas()
+  agreed.holidays[0].timing = Timing { anchor: :weekday(:first, :monday, 1), offset: -14 }
+  tab = open_agreement(agreed)
+  mine = "Alternates by year, with Alex for the turn that begins on Mon 21 Dec 2026"
+  var sent = copy agreed
+  sent.holidays[0].timing.exceptions[2027] = days.between(in_2027(1, 1) - 9, in_2027(1, 3))
+  changes: List<(Sharing, Text)> = [
+    (:alternate(:a), "Alternates by year, with Sam for the turn that begins on Wed 23 Dec 2026"),
+    (:halves(:a), "Split in half, with Sam first from Wed 23 Dec 2026"),
+    (:turns(7, :b), "In turns of 7 nights, alternating by year, with Alex first from Wed 23 Dec 2026"),
+  ]
+  for (sharing, theirs) in changes {
+    sent.holidays[0].sharing = sharing
+    tab.visit(link_to(Plan { agreement: sent, next_id: 200 }))
+    expect differences(tab)[1] == "Christmas: sharing | {mine} | {theirs}"
+    tab.click("Keep mine")
+  }
+
+  tab.visit(link_to(Plan { agreement: family(), next_id: 200 }))
+  expect differences(tab) == [
+    "Christmas is only in mine | 1 night from 14 days before the first Monday of January. {mine}. School: closed. Number 1 in the order. | Not in this calendar",
+  ]
 }
