@@ -168,6 +168,20 @@ pub fn Holiday.closes_school(self, child: Int, day: Int) -> Bool {
 
 // Who has which of its nights in a year.
 pub fn Holiday.parts(self, year: Int) -> List<(Home?, Span)> {
+  claim every night: days.Day {
+    (any part in result { part.1.has(night) })
+      == (@timing.span_in(year) is some(span) and span.has(night))
+  }
+
+  // No night is put down to a parent other than the one whom the calendar gives it to.
+  claim every part in result {
+    every night: days.Day {
+      every child: Int {
+        if part.1.has(night) and is_for(self, child) { @home(child, night) == part.0 }
+      }
+    }
+  }
+
   turn = Turn { year, span: @timing.span_in(year) else return [] }
   var found = List<(Home?, Span)>()
   for night in turn.span.nights() {

@@ -7,6 +7,7 @@ import ../rules/setup
 import ../state/arranging
 import ../state/saved
 import ../words/dates
+import ../words/holiday_turns
 import ./holiday_dates { ExactDates, YearlyRule }
 import ./turns { Turns }
 
@@ -30,7 +31,8 @@ pub view HolidayDialog(initial: HolidayDraft, on.close) {
       if finished(@draft) is some(holiday) {
         <div class="preview">
           for year in @draft.year..@draft.year + 3 {
-            <b>"{year}"</b><Turns holiday={holiday} year={year}/>
+            <b>"{year}"</b>
+            <Turns lines={holiday_turns.of_turn(saved.parents, holiday, year)} year={year}/>
           }
         </div>
       }
@@ -78,13 +80,7 @@ view Sharing(edit draft: HolidayDraft) {
     </label>
     if @draft.share != :as_usual {
       <label>
-        match @draft.share {
-          :alternate => "In {@draft.year}, with"
-          :halves => "First half in {@draft.year}, with"
-          :turns => "First turn in {@draft.year}, with"
-          :fixed_turns => "First turn, with"
-          else => "With"
-        }
+        {holiday_turns.question(@draft)}
         <select value={edit @draft.home}>
           for home in Home.all {
             <option value={home.name}>{saved.parents.name(home)}</option>

@@ -8,6 +8,7 @@ import ../rules/holiday_draft { HolidayDraft }
 import ../state/arranging
 import ../state/saved
 import ../state/showing
+import ../words/holiday_turns
 import ./holiday_dialog { HolidayDialog }
 import ./turns { Turns }
 
@@ -64,7 +65,7 @@ view HolidayRow(holiday: Holiday, on.open) {
         " "
         <span class="badge">"{child.name} only"</span>
       }
-      <Turns holiday={holiday} year={showing.year}/>
+      <Turns lines={holiday_turns.in_list(saved.parents, holiday, showing.year)} year={showing.year}/>
     </div>
     <button
       class="ghost icon small"

@@ -1,21 +1,13 @@
-import ../rules/holiday { Holiday }
-import ../state/saved
-import ../words/dates
+import ../words/holiday_turns { Line }
 
-// A holiday's nights in one year, and who has them.
-pub view Turns(holiday: Holiday, year: Int) {
-  live parts = holiday.parts(year)
-
+// A holiday's nights under one year, and who has them.
+pub view Turns(lines: [Line], year: Int) {
   <div class="turns">
-    if @parts.is_empty() { "No dates in {year}" }
-    for i, (home, span) in @parts key i {
+    if lines.is_empty() { "No dates in {year}" }
+    for i, line in lines key i {
       <div>
-        if home is some(parent) {
-          <span class="dot home-{parent.name}"></span>
-          "{dates.with_weekdays(span)} with {saved.parents.name(parent)}"
-        } else {
-          "{dates.with_weekdays(span)}, regular pattern"
-        }
+        if line.home is some(home) { <span class="dot home-{home.name}"></span> }
+        {line.text}
       </div>
     }
   </div>
