@@ -47,6 +47,9 @@ night is counted for both parents or for neither. (`agreement`, `timeline`, `tal
   holiday, a change of pattern or reopening an earlier swap can still take it out of the stay.
 - Every night among a holiday's dates is found. Working out those dates is only tested, and so is
   which year's turn wins if two overlap.
+- The nights that are worked out for a turn, in the form and the list, are just that year's dates,
+  each with the parent whom this holiday gives it to on the calendar. A higher holiday or a swap isn't
+  shown there. Which turns a year lists, and their wording, are only tested.
 - An alternating holiday changes hands each year. A split one gives its first half, with any odd
   night, to one parent and the rest to the other, and they change places each year. A holiday that
   has only hand-entered dates goes by the year of each first night, so a parent can get two in a row.
@@ -202,6 +205,16 @@ later pattern's figures with a plain look at the calendar before and after.
 - A holiday or break can be shared in turns of 1 to 28 nights, counted from its first night each year
   and on through New Year. The last may be short. The parent who begins alternates by year, or is
   always the same. They're holiday nights, and a higher holiday or a swap doesn't shift them.
+
+## Holidays around New Year
+
+- A turn can begin outside the year that it stands for, as when it's counted back from January. All
+  its dates then carry their years, in the form and in the list. So does a half or a turn within a
+  break that begins after New Year. Dates with no year always begin in the year that they're under.
+- A year's list has that year's turn, and any other that begins in it, in date order.
+- Where the form or a link's differences ask or say whose turn a year is, they name its first night
+  instead, if that's in another year.
+- Where two years' dates overlap, both show those nights with the parent whom the calendar gives them.
 
 ## Stepping a suggestion
 

@@ -166,7 +166,8 @@ pub fn Holiday.closes_school(self, child: Int, day: Int) -> Bool {
   }
 }
 
-// Who has which of its nights in a year.
+// Who has which nights of a year's turn. Where two years' dates overlap, a night may go by the
+// other's.
 pub fn Holiday.parts(self, year: Int) -> List<(Home?, Span)> {
   claim every night: days.Day {
     (any part in result { part.1.has(night) })
@@ -182,10 +183,20 @@ pub fn Holiday.parts(self, year: Int) -> List<(Home?, Span)> {
     }
   }
 
-  turn = Turn { year, span: @timing.span_in(year) else return [] }
+  dates = @timing.span_in(year) else return []
   var found = List<(Home?, Span)>()
-  for night in turn.span.nights() {
-    home = @sharing.home(turn, night)
+  for night in dates.first..=dates.last {
+    invariant if found.last() is some(part) { part.1.last == night - 1 }
+    invariant every done: Int {
+      (any part in found { part.1.has(done) }) == (dates.first <= done < night)
+    }
+
+    home: Home? = if @timing.turn_on(night) is some(turn) {
+      @sharing.home(turn, night)
+    } else {
+      none
+    }
+
     if edit found.last() is some(part) and part.0 == home {
       part.1.last = night
     } else {

@@ -114,6 +114,17 @@ fn HolidayDraft.as_entered(self) -> Holiday {
   Holiday { id: @id, name: @name.trim(), timing, sharing, school: @school, only: @only }
 }
 
+// The first night of the turn that `home` is for, if that's in another year. Only first nights
+// count here, so the rest of the form may still be blank or wrong.
+pub fn HolidayDraft.first_night_outside(self) -> Int? {
+  var timing = HolidayDraft { ..self, nights: 1 }.usual_timing() catch Mistake(_) { return none }
+  for dates in @exact {
+    add_exception(edit timing, Dates { ..dates, last: dates.first }) catch Mistake(_) { continue }
+  }
+
+  timing.first_night_outside(@year)
+}
+
 fn HolidayDraft.nights_in_turn(self) -> TurnLength {
   @turn_length else fail Mistake { message: "A turn can have from 1 to {max_turn} nights." }
 }

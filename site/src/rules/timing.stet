@@ -52,6 +52,20 @@ pub fn Timing.span_in(self, year: Int) -> Span? {
   Span { first, last: first + @nights - 1 }
 }
 
+// The first night of a year's turn, if that's in another year.
+pub fn Timing.first_night_outside(self, year: Int) -> Int? {
+  first = (try @span_in(year)).first
+  if days.year_of(first) == year { none } else { first }
+}
+
+// The year's own turn and any other that begins in it, in date order.
+pub fn Timing.turns_listed_in(self, year: Int) -> List<Turn> {
+  [year - 1, year, year + 1]
+    .filter_map(it => @span_in(it).map(span => Turn { year: it, span }))
+    .filter(turn => turn.year == year or days.year_of(turn.span.first) == year)
+    .sorted_by(turn => turn.span.first)
+}
+
 // So a night can only belong to its own year's turn, or to the one before or after.
 proof fn stays_near_its_year(timing: Timing, year: days.Year, night: days.Day) {
   claim if timing.span_in(year) is some(span) and span.has(night) {

@@ -65,7 +65,10 @@ view HolidayRow(holiday: Holiday, on.open) {
         " "
         <span class="badge">"{child.name} only"</span>
       }
-      <Turns lines={holiday_turns.in_list(saved.parents, holiday, showing.year)} year={showing.year}/>
+      <Turns
+        lines={holiday_turns.in_list(saved.parents, holiday, showing.year)}
+        year={showing.year}
+      />
     </div>
     <button
       class="ghost icon small"

@@ -2,7 +2,7 @@
 import ../rules/agreement { Agreement, Child, Parents }
 import ../rules/days
 import ../rules/differences { Aspect }
-import ../rules/holiday { Holiday, Sharing, by_year }
+import ../rules/holiday { Holiday, by_year }
 import ../rules/pattern { Home, Pattern, max_weeks, preset_of }
 import ../rules/timing { Timing }
 import ./dates
@@ -69,7 +69,7 @@ pub fn whole_holiday(agreed: Agreement, at: Int, year: Int) -> Text {
     .sorted()
     .map(its_year => "For {its_year}, {exact_dates(it.timing, its_year)}")
   sentences = [usual_dates(it.timing)] + exact + [
-    sharing(agreed.parents, it.sharing, year),
+    sharing(agreed.parents, it, year),
     "School: {it.school.label.lower_ascii()}",
     "Number {at + 1} in the order",
   ]
@@ -93,7 +93,7 @@ pub fn holiday_aspect(agreed: Agreement, at: Int, aspect: Aspect, year: Int) -> 
     :name => it.name
     :dates => usual_dates(it.timing)
     :exact_dates(its_year) => exact_dates(it.timing, its_year)
-    :sharing => sharing(agreed.parents, it.sharing, year)
+    :sharing => sharing(agreed.parents, it, year)
     :school => it.school.label
     :children => whose(agreed, it)
   }
@@ -117,11 +117,14 @@ fn exact_dates(when: Timing, year: days.Year) -> Text {
   when.exceptions.get(year).map(span => dates.full_span(span)) else "None"
 }
 
-fn sharing(parents: Parents, shared: Sharing, year: Int) -> Text {
-  match shared {
+fn sharing(parents: Parents, named: Holiday, year: Int) -> Text {
+  first = named.timing.first_night_outside(year)
+  when = dates.turn(year, first)
+  match named.sharing {
+    :alternate(home) if first is some(night) => "Alternates by year, with {parents.name(by_year(home, year))} for the turn that begins on {dates.full(night)}"
     :alternate(home) => "Alternates by year, with {parents.name(by_year(home, year))} in {year}"
-    :halves(home) => "Split in half, with {parents.name(by_year(home, year))} first in {year}"
-    :turns(nights, home) => "In turns of {dates.nights(nights)}, alternating by year, with {parents.name(by_year(home, year))} first in {year}"
+    :halves(home) => "Split in half, with {parents.name(by_year(home, year))} first {when}"
+    :turns(nights, home) => "In turns of {dates.nights(nights)}, alternating by year, with {parents.name(by_year(home, year))} first {when}"
     :fixed_turns(nights, home) =>
       "In turns of {dates.nights(nights)}, with {parents.name(home)} first every year"
     :always(home) => "With {parents.name(home)} every year"
