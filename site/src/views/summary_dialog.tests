@@ -1,5 +1,9 @@
-import test_tabs { css }
+import test_tabs { BrowserTab, css }
 import ../helpers { open_family, wedding }
+import ../rules/agreement { Child }
+import ../rules/fixtures { family, march, moves_of }
+import ../rules/pattern { Home, Pattern }
+import ../rules/plan { Proposal }
 
 with test_tabs
 
@@ -65,4 +69,44 @@ test "on paper there's the summary, without its buttons or the calendar" {
     == "Fri 19 Mar to Sun 21 Mar 2027 (3 nights): Mia and Leo with Sam"
   expect tab.texts(css(".signatures p")) == ["Alex, signature and date", "Sam, signature and date"]
   expect not tab.is_visible("Print") and not tab.is_visible(css(".calendar"))
+}
+
+// Mia would go to Alex for a week that she and Leo have with Sam.
+fn mia_alone() -> Proposal {
+  Proposal { id: 9, moves: moves_of([1], march(8), march(14), :a) }
+}
+
+fn changes_for_siblings(tab: BrowserTab) -> List<Text> {
+  tab.click("Summary")
+  lines = tab.texts(css(".summary section:last-of-type li"))
+  tab.press("escape")
+  lines
+}
+
+test "of three children, the summary names each two who'd be parted or brought together" {
+  set_time_limit(2m)
+  var agreed = family()
+  with_alex = Pattern { start: march(1), cycle: List.filled(7, Home.a) }
+  agreed.children.push(Child { id: 3, name: "Ada", pattern: with_alex })
+  tab = open_family(agreed, [mia_alone()])
+  expect changes_for_siblings(tab)
+    == ["8–14 Mar: Mia and Leo in different homes", "8–14 Mar: Mia and Ada no longer apart"]
+
+  few = `.make-up li:has([aria-label$="Few handovers"])`
+  expect tab.texts(css("{few} .block")) == ["Mon 29 Mar – Sun 4 Apr, Mia with Sam"]
+  expect tab.texts(css("{few} small"))[0].ends_with(", siblings apart 14 nights")
+  tab.click("Add make-up nights: Few handovers")
+  expect changes_for_siblings(tab) == [
+    "8–14 Mar: Mia and Leo in different homes",
+    "29 Mar – 4 Apr: Mia and Leo in different homes",
+    "29 Mar – 4 Apr: Mia and Ada in different homes",
+    "8–14 Mar: Mia and Ada no longer apart",
+  ]
+  expect tab.texts(css(".apart-count")) == ["183 nights 190 if agreed"]
+}
+
+test "of two children, it names neither" {
+  set_time_limit(2m)
+  expect changes_for_siblings(open_family(proposals: [mia_alone()]))
+    == ["8–14 Mar: in different homes"]
 }
