@@ -98,6 +98,34 @@ pub spec fn lists_the_handovers(
   }
 }
 
+spec fn share_a_home(
+  agreement: Agreement,
+  moves: Moves,
+  one: Child,
+  other: Child,
+  night: Int,
+) -> Bool {
+  sleeps_at(agreement, moves, one, :a, night) == sleeps_at(agreement, moves, other, :a, night)
+}
+
+// Whether the nights are just those on which two children would share a home with `these` moves and
+// not with `those`.
+pub spec fn lists_the_siblings(
+  nights: [Int],
+  agreement: Agreement,
+  these: Moves,
+  those: Moves,
+) -> Bool {
+  every night: Int {
+    nights.has(night) == any j, other in agreement.children {
+      any i in 0..j {
+        share_a_home(agreement, these, agreement.children[i], other, night)
+          and not share_a_home(agreement, those, agreement.children[i], other, night)
+      }
+    }
+  }
+}
+
 pub spec fn touches(moves: Moves, year: Int) -> Bool {
   any key, _ in moves { days.year_of(key.1) == year }
 }

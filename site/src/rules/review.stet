@@ -38,6 +38,11 @@ pub fn of(agreement: Agreement, moves: Moves) -> Review? {
     changes.lists_the_collections(review.impact.collections, agreement, moves)
   }
 
+  claim if result is some(review) {
+    changes.lists_the_siblings(review.impact.parted, agreement, Moves(), moves)
+      and changes.lists_the_siblings(review.impact.reunited, agreement, moves, Moves())
+  }
+
   extent = try impact.extent(moves)
   period = days.whole_years(days.year_of(extent.first), days.year_of(extent.last))
   timelines = timeline.around(agreement, period)

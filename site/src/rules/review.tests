@@ -8,8 +8,20 @@ const watched = days.between(days.day_of(2027, 9, 1), days.day_of(2028, 4, 30))
 
 fn home(agreed: Agreement, child: Child, night: Int) -> Home { agreed.place(child, night).home }
 
-fn is_apart(agreed: Agreement, night: Int) -> Bool {
-  Set.of(agreed.children.map(child => home(agreed, child, night))).size > 1
+// Each night on which two children share a home in one calendar, and don't in the other.
+fn together_only_in(this: Agreement, that: Agreement) -> List<(Text, Text, Int)> {
+  var found = List<(Text, Text, Int)>()
+  for (i, j) in [(0, 1), (0, 2), (1, 2)] {
+    (one, other) = (this.children[i], this.children[j])
+    for night in watched.nights() {
+      if home(this, one, night) == home(this, other, night)
+          and home(that, one, night) != home(that, other, night) {
+        found.push((one.name, other.name, night))
+      }
+    }
+  }
+
+  found
 }
 
 // A child, a day, a home, and whether there's school.
@@ -69,9 +81,8 @@ test "a summary names the holidays that would change, and the nights that part s
   family = sample.plan()
   (was, now) = (family.agreement, once_agreed(family, proposed_in(family)))
   effect = of(was, proposed_in(family))?.impact else return
-  expect effect.parted == watched.nights().filter(it => is_apart(now, it) and not is_apart(was, it))
-  expect effect.reunited
-    == watched.nights().filter(it => is_apart(was, it) and not is_apart(now, it))
+  expect Set.of(effect.parted) == Set.of(together_only_in(was, now).map(it => it.2))
+  expect Set.of(effect.reunited) == Set.of(together_only_in(now, was).map(it => it.2))
 
   // A night belongs to the highest holiday that gives it to a parent, or else to any that has it.
   var names = Set<Text>()

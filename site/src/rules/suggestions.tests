@@ -28,6 +28,17 @@ test "siblings stay together when one of them has a holiday" {
   expect found.all(it => it.impact.parted.is_empty() and not added_days(it).has(13))
 }
 
+test "two children are kept together, even on nights when a third is elsewhere" {
+  var agreed = family()
+  agreed.children.push(Child { ..agreed.children[0], id: 3, name: "Ada" })
+  agreed.children[2].pattern.cycle = List.filled(7, Home.a)
+  agreed.holidays.push(march_holiday("Leo's camp", 27, 2, :always(:a)))
+  agreed.holidays[0].only = 2
+  :options(_, found, _) =
+    advise(agreed, moves_of([1], march(15), march(16), :b), march(1)) else panic("no options")
+  expect found.map(added_days) == [[27, 28]]
+}
+
 test "a swap at the very end of a year is made up in the next" {
   eve = days.day_of(2027, 12, 31)
   expect advise(family(), moves_of([1], eve, eve, :a), eve - 1) is :options(period, _, _)
