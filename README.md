@@ -114,8 +114,8 @@ and site/src/app.stet)
   proposal that's set aside.
 - "None needed" is the answer just when no child's count would change, taking all years together.
 - It's only tested that nights are found whenever the years that are searched have enough, that no
-  more years are used than are needed, and that a suggestion's first label, its line about handovers
-  and stays, and the last year that's named as searched, are right.
+  more years are used than are needed, and that a suggestion's first label, its line about handovers,
+  stays and siblings, and the last year that's named as searched, are right.
 
 **A step can be taken back, and Add adds just what's shown.** (`stepping`, `promises`, and
 site/src/state/proposing.stet)
@@ -136,11 +136,10 @@ site/src/state/proposing.stet)
 - Its nights, school collections, new handovers and dropped handovers are all of those that would
   change, and no others. Each child has the right counts, before and after, for each year that the
   proposal touches. There's no summary just when no night would change.
+- Its changes for siblings have, for each two children, just the nights on which they'd be parted,
+  and just those on which they'd no longer be apart.
 - It's only tested that each item comes once and in order, and that the sentences say what the lists
-  hold. So are the holidays affected, the longer stretches and the changes for siblings, and which
-  days are school days.
-- With three or more children, the changes for siblings miss two being parted on a night when another
-  was in a different home already (see REVIEWS.md).
+  hold. So are the holidays affected, the longer stretches, and which days are school days.
 
 **The question before replacing lists every difference in names, patterns, holidays and swapped
 nights, and nothing else.** (`differences`, `plan`)
@@ -276,6 +275,10 @@ later pattern's figures with a plain look at the calendar before and after.
   "A fixed date" with exact dates instead. It can still be saved.
 - **Reopen** asks first. It names the swap, and lists the nights that would move or says that none
   would.
+- The changes for siblings go by each two children, so one night can both part two and bring two
+  together. With three or more children, each line names its two. A suggestion's "siblings apart"
+  counts each night on which any two are newly parted, once, and the fewest of those comes before any
+  other aim. The year's figure and its marks count the nights when they aren't all in one home.
 - A stretch that crosses New Year counts in full, up to 130 nights beyond the year.
 - If another tab has changed the calendar meanwhile, **Mark as agreed**, **Reopen**, **Replace mine**,
   adding make-up nights and changing a name, pattern or holiday do nothing, and say so. An open

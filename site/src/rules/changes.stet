@@ -4,7 +4,9 @@ import time
 import ./agreement { Agreement, Child, Moves }
 import ./days { Span }
 import ./handover { Handover, Trip, has_trip }
-import ./impact { Block, Collection, Impact, changes_trip, has_collection, has_night, takes_to }
+import ./impact {
+  Block, Collection, Impact, Siblings, changes_trip, has_collection, has_night, takes_to,
+}
 import ./pattern { Home }
 import ./review { Count }
 import ./tally { lie_within, nights_with, sleeps_at }
@@ -108,19 +110,22 @@ spec fn share_a_home(
   sleeps_at(agreement, moves, one, :a, night) == sleeps_at(agreement, moves, other, :a, night)
 }
 
-// Whether the nights are just those on which two children would share a home with `these` moves and
-// not with `those`.
+// Whether each two children are listed for just the nights on which they'd share a home with
+// `these` moves and not with `those`.
 pub spec fn lists_the_siblings(
-  nights: [Int],
+  found: [Siblings],
   agreement: Agreement,
   these: Moves,
   those: Moves,
 ) -> Bool {
-  every night: Int {
-    nights.has(night) == any j, other in agreement.children {
-      any i in 0..j {
-        share_a_home(agreement, these, agreement.children[i], other, night)
-          and not share_a_home(agreement, those, agreement.children[i], other, night)
+  children = agreement.children
+  every i: Int {
+    every j: Int {
+      every night: Int {
+        impact.has_siblings(found, i, j, night)
+          == (0 <= i < j < children.size
+            and share_a_home(agreement, these, children[i], children[j], night)
+            and not share_a_home(agreement, those, children[i], children[j], night))
       }
     }
   }
@@ -239,6 +244,32 @@ pub proof fn impact_lists_the_handovers(
     every trip: Trip {
       changes_trip(moves, timelines[i], trip, false)
         == travels_only_with(Moves(), moves, agreement, child, trip)
+    }
+  }
+}
+
+pub proof fn impact_lists_the_siblings(
+  effect: Impact,
+  timelines: [Timeline],
+  agreement: Agreement,
+  moves: Moves,
+  period: Span,
+) {
+  require timeline.are_of(timelines, agreement, period) and lie_within(moves, period)
+  require impact.has_the_siblings(effect.parted, true, timelines, moves)
+  require impact.has_the_siblings(effect.reunited, false, timelines, moves)
+  claim lists_the_siblings(effect.parted, agreement, Moves(), moves)
+  claim lists_the_siblings(effect.reunited, agreement, moves, Moves())
+
+  prove every i, one in agreement.children {
+    every j, other in agreement.children {
+      every night: Int {
+        every are_parted: Bool {
+          impact.changes_siblings(moves, timelines[i], timelines[j], night, are_parted)
+            == (share_a_home(agreement, Moves(), one, other, night) == are_parted
+              and share_a_home(agreement, moves, one, other, night) != are_parted)
+        }
+      }
     }
   }
 }

@@ -16,6 +16,9 @@ pub data Collection { day: Int, by: Home, children: List<Text> }
 // A stretch away from a parent that would be longer than any that it joins or extends.
 pub data Stretch { from: Home, span: Span, children: List<Text> }
 
+// Two children, by their places in the family, and the nights on which they'd part or meet.
+pub data Siblings { one: Int, other: Int, nights: List<Int> }
+
 pub data Impact {
   blocks: List<Block> = [],
   holidays: List<Text> = [],
@@ -25,8 +28,8 @@ pub data Impact {
   extra_handovers: Int = 0,
   collections: List<Collection> = [],
   stretches: List<Stretch> = [],
-  parted: List<Int> = [],
-  reunited: List<Int> = [],
+  parted: List<Siblings> = [],
+  reunited: List<Siblings> = [],
 }
 
 pub fn extent(moves: Moves) -> Span? {
@@ -47,6 +50,8 @@ pub fn Impact.new(before: [Timeline], moves: Moves) -> Impact {
   claim has_the_collections(result.collections, before, moves)
   claim has_the_trips(result.added, true, before, moves)
   claim has_the_trips(result.removed, false, before, moves)
+  claim has_the_siblings(result.parted, true, before, moves)
+  claim has_the_siblings(result.reunited, false, before, moves)
 
   span = extent(moves) else return Impact {}
   after = before.map(it => it.after(moves))
@@ -77,14 +82,21 @@ pub fn Impact.new(before: [Timeline], moves: Moves) -> Impact {
       - handover.during(before, with_day_after).size,
     collections: collections(before, after),
     stretches: longer_stretches(before, after),
-    parted: timeline.nights_apart(after, span)
-      .filter(night => not timeline.are_apart(before, night)),
-    reunited: timeline.nights_apart(before, span)
-      .filter(night => not timeline.are_apart(after, night)),
+    parted: together_only_in(before, after, span),
+    reunited: together_only_in(after, before, span),
   }
 }
 
 pub fn Impact.longest_stretch(self) -> Int { @stretches.map(it => it.span.size()).max() else 0 }
+
+// The nights on which any two children would be newly parted.
+pub fn Impact.nights_parted(self) -> Set<Int> {
+  claim every night: Int {
+    result.has(night) == any it in @parted { it.nights.has(night) }
+  }
+
+  Set.of(@parted.flat_map(it => it.nights))
+}
 
 spec fn is_moved(before: Timeline, after: Timeline, night: Int, to: Home) -> Bool {
   before.is_at(to.other(), night) and after.is_at(to, night)
@@ -244,6 +256,78 @@ fn longer_stretches(before: [Timeline], after: [Timeline]) -> List<Stretch> {
     .sorted_by(it => it.span.first)
 }
 
+pub spec fn has_siblings(found: [Siblings], one: Int, other: Int, night: Int) -> Bool {
+  any it in found { it.one == one and it.other == other and it.nights.has(night) }
+}
+
+spec fn are_together(one: Timeline, other: Timeline, night: Int) -> Bool {
+  one.is_at(:a, night) == other.is_at(:a, night)
+}
+
+spec fn is_together_only_in(
+  these: [Timeline],
+  those: [Timeline],
+  one: Int,
+  other: Int,
+  night: Int,
+) -> Bool {
+  0 <= one < other < min(these.size, those.size)
+    and are_together(these[one], these[other], night)
+    and not are_together(those[one], those[other], night)
+}
+
+// Each two children who share a home in `these` timelines on nights when they don't in `those`.
+fn together_only_in(these: [Timeline], those: [Timeline], span: Span) -> List<Siblings> {
+  require these.size == those.size
+
+  claim every i: Int {
+    every j: Int {
+      every night: Int {
+        has_siblings(result, i, j, night)
+          == (span.has(night) and is_together_only_in(these, those, i, j, night))
+      }
+    }
+  }
+
+  var found = List<Siblings>()
+  for other in 0..these.size {
+    invariant every i: Int {
+      every j: Int {
+        every night: Int {
+          has_siblings(found, i, j, night)
+            == (j < other and span.has(night) and is_together_only_in(these, those, i, j, night))
+        }
+      }
+    }
+
+    for one in 0..other {
+      invariant every i: Int {
+        every j: Int {
+          every night: Int {
+            has_siblings(found, i, j, night)
+              == ((j < other or (j == other and i < one))
+                and span.has(night)
+                and is_together_only_in(these, those, i, j, night))
+          }
+        }
+      }
+
+      nights = span.nights().filter(
+        it => these[one].home(it) == these[other].home(it)
+          and those[one].home(it) != those[other].home(it)
+      )
+      prove every night: Int {
+        nights.has(night)
+          == (span.has(night) and is_together_only_in(these, those, one, other, night))
+      }
+
+      if not nights.is_empty() { found.push(Siblings { one, other, nights }) }
+    }
+  }
+
+  found
+}
+
 // The rest says what the claims on `Impact.new` mean. changes.stet restates them for an agreement.
 
 // Whether the timeline has this night, and the moves would take the child to this home instead.
@@ -305,6 +389,35 @@ pub spec fn has_the_collections(
         has_collection(collections, name, day, by) == any child in before {
           child.name == name and child.has_school(day) and takes_to(moves, child, day, by)
         }
+      }
+    }
+  }
+}
+
+// Whether the moves would part two children who share a home that night, or else reunite them.
+pub spec fn changes_siblings(
+  moves: Moves,
+  one: Timeline,
+  other: Timeline,
+  night: Int,
+  are_parted: Bool,
+) -> Bool {
+  are_together(one, other, night) == are_parted
+    and (ends_at(moves, one, night, :a) == ends_at(moves, other, night, :a)) != are_parted
+}
+
+pub spec fn has_the_siblings(
+  found: [Siblings],
+  are_parted: Bool,
+  before: [Timeline],
+  moves: Moves,
+) -> Bool {
+  every i: Int {
+    every j: Int {
+      every night: Int {
+        has_siblings(found, i, j, night)
+          == (0 <= i < j < before.size
+            and changes_siblings(moves, before[i], before[j], night, are_parted))
       }
     }
   }

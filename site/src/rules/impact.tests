@@ -7,6 +7,8 @@ fn impact_of(moves: Moves, agreed: Agreement = family()) -> Impact {
   Impact(timeline.of_all(agreed, in_march(-30, 60)), moves)
 }
 
+fn mia_and_leo(night: Int) -> Siblings { Siblings { one: 0, other: 1, nights: [night] } }
+
 test "starting a week early moves its handover from school to Saturday" {
   both: List<Text> = ["Mia", "Leo"]
   expect impact_of(moves_of([1, 2], march(6), march(7), :b)) == Impact {
@@ -22,7 +24,7 @@ test "one child's midweek night adds two handovers and a collection, and parts t
   expect impact.added.map(it => (it.day, it.to)) == [(march(3), Home.b), (march(4), Home.a)]
   expect impact.removed == []
   expect impact.collections == [Collection { day: march(3), by: :b, children: ["Leo"] }]
-  expect impact.parted == [march(3)] and impact.reunited == []
+  expect impact.parted == [mia_and_leo(march(3))] and impact.reunited == []
 }
 
 test "a holiday is named only when one of its nights would move" {
@@ -31,7 +33,7 @@ test "a holiday is named only when one of its nights would move" {
   agreed.holidays[0].only = 1
   expect impact_of(moves_of([1], march(3), march(3), :a), agreed).holidays == ["Mia's birthday"]
   leo_joins = impact_of(moves_of([1, 2], march(3), march(3), :b), agreed)
-  expect leo_joins.holidays == [] and leo_joins.reunited == [march(3)]
+  expect leo_joins.holidays == [] and leo_joins.reunited == [mia_and_leo(march(3))]
 }
 
 expect impact_of(Moves()) == Impact {}

@@ -18,7 +18,7 @@ pub fn Overnights.of(self, home: Home) -> Int {
 // Children whose numbers are the same share one Count.
 pub data Count { year: Int, before: Overnights, after: Overnights, children: List<Text> }
 
-pub data Review { impact: Impact, counts: List<Count>, searched: Span }
+pub data Review { impact: Impact, counts: List<Count>, searched: Span, children: List<Text> }
 
 // Returns none if the moves would change nothing.
 pub fn of(agreement: Agreement, moves: Moves) -> Review? {
@@ -41,6 +41,7 @@ pub fn of(agreement: Agreement, moves: Moves) -> Review? {
   claim if result is some(review) {
     changes.lists_the_siblings(review.impact.parted, agreement, Moves(), moves)
       and changes.lists_the_siblings(review.impact.reunited, agreement, moves, Moves())
+      and review.children == agreement.children.map(it => it.name)
   }
 
   extent = try impact.extent(moves)
@@ -50,11 +51,17 @@ pub fn of(agreement: Agreement, moves: Moves) -> Review? {
   proof changes.blocks_list_the_nights(effect.blocks, timelines, agreement, moves, period)
   proof changes.impact_lists_the_handovers(effect, timelines, agreement, moves, period)
   proof changes.impact_lists_the_collections(effect, timelines, agreement, moves, period)
+  proof changes.impact_lists_the_siblings(effect, timelines, agreement, moves, period)
   if effect.blocks.is_empty() { return none }
 
   found = counts(timelines, moves)
   proof counts_are_true(found, timelines, agreement, moves, period)
-  Review { impact: effect, counts: found, searched: timelines[0].span() }
+  Review {
+    impact: effect,
+    counts: found,
+    searched: timelines[0].span(),
+    children: agreement.children.map(it => it.name),
+  }
 }
 
 // A child's overnights in one year, as they're agreed and as they would be.

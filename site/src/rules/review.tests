@@ -9,14 +9,14 @@ const watched = days.between(days.day_of(2027, 9, 1), days.day_of(2028, 4, 30))
 fn home(agreed: Agreement, child: Child, night: Int) -> Home { agreed.place(child, night).home }
 
 // Each night on which two children share a home in one calendar, and don't in the other.
-fn together_only_in(this: Agreement, that: Agreement) -> List<(Text, Text, Int)> {
-  var found = List<(Text, Text, Int)>()
+fn together_only_in(this: Agreement, that: Agreement) -> List<(Int, Int, Int)> {
+  var found = List<(Int, Int, Int)>()
   for (i, j) in [(0, 1), (0, 2), (1, 2)] {
     (one, other) = (this.children[i], this.children[j])
     for night in watched.nights() {
       if home(this, one, night) == home(this, other, night)
           and home(that, one, night) != home(that, other, night) {
-        found.push((one.name, other.name, night))
+        found.push((i, j, night))
       }
     }
   }
@@ -81,8 +81,12 @@ test "a summary names the holidays that would change, and the nights that part s
   family = sample.plan()
   (was, now) = (family.agreement, once_agreed(family, proposed_in(family)))
   effect = of(was, proposed_in(family))?.impact else return
-  expect Set.of(effect.parted) == Set.of(together_only_in(was, now).map(it => it.2))
-  expect Set.of(effect.reunited) == Set.of(together_only_in(now, was).map(it => it.2))
+  (parted, reunited) = (together_only_in(was, now), together_only_in(now, was))
+  for (listed, expected) in [(effect.parted, parted), (effect.reunited, reunited)] {
+    expect listed.flat_map(it => it.nights.map(night => (it.one, it.other, night))) == expected
+  }
+
+  expect effect.nights_parted() == Set.of(parted.map(it => it.2))
 
   // A night belongs to the highest holiday that gives it to a parent, or else to any that has it.
   var names = Set<Text>()

@@ -301,7 +301,7 @@ data Costs { nights_apart: Int, unlike_nights: Int, handovers: Int, absence: Int
 fn Costs.new(timelines: [Timeline], moves: Moves, extent: Span) -> Costs {
   effect = Impact(timelines, moves)
   Costs {
-    nights_apart: effect.parted.size,
+    nights_apart: effect.nights_parted().size,
     unlike_nights: timelines.sum(child => unlike_nights(child, moves)),
     handovers: effect.extra_handovers,
     absence: effect.longest_stretch(),

@@ -140,7 +140,7 @@ fn keeps_its_aim(
   years: Span,
 ) -> Bool {
   effect = chosen.impact
-  if all.any(it => it.impact.parted.size < effect.parted.size) { return false }
+  if all.any(it => it.impact.nights_parted().size < effect.nights_parted().size) { return false }
   match chosen.aim {
     :few_handovers => all.all(it => effect.extra_handovers <= it.impact.extra_handovers)
     :short_absence => all.all(it => effect.longest_stretch() <= it.impact.longest_stretch())

@@ -123,7 +123,7 @@ fn outcome(effect: Impact) -> Text {
   }
 
   if not effect.parted.is_empty() {
-    parts.push("siblings apart {dates.nights(effect.parted.size)}")
+    parts.push("siblings apart {dates.nights(effect.nights_parted().size)}")
   }
 
   parts.join(", ")

@@ -304,7 +304,10 @@ test "a turn that begins in another year is named by its first night, as each co
   changes: List<(Sharing, Text)> = [
     (:alternate(:a), "Alternates by year, with Sam for the turn that begins on Wed 23 Dec 2026"),
     (:halves(:a), "Split in half, with Sam first from Wed 23 Dec 2026"),
-    (:turns(7, :b), "In turns of 7 nights, alternating by year, with Alex first from Wed 23 Dec 2026"),
+    (
+      :turns(7, :b),
+      "In turns of 7 nights, alternating by year, with Alex first from Wed 23 Dec 2026",
+    ),
   ]
   for (sharing, theirs) in changes {
     sent.holidays[0].sharing = sharing

@@ -2,7 +2,7 @@
 import ../rules/agreement { Parents }
 import ../rules/days { Span }
 import ../rules/handover { Handover }
-import ../rules/impact { Block, Collection, Impact, Stretch }
+import ../rules/impact { Block, Collection, Impact, Siblings, Stretch }
 import ../rules/pattern { Home }
 import ../rules/review { Count, Review }
 import ./dates
@@ -63,7 +63,8 @@ pub fn lines(topic: Topic, parents: Parents, review: Review) -> List<Text> {
     :removed_handovers => effect.removed.map(it => handover_line(parents, it, has_years))
     :school => effect.collections.map(it => collection_line(parents, it))
     :time_away => effect.stretches.map(it => stretch_line(parents, it, review.searched))
-    :siblings => sibling_lines(effect)
+    :siblings => sibling_lines(effect.parted, review.children, "in different homes")
+      + sibling_lines(effect.reunited, review.children, "no longer apart")
   }
 }
 
@@ -103,7 +104,13 @@ fn stretch_line(parents: Parents, stretch: Stretch, searched: Span) -> Text {
   "{who} for {phrases.stretch_length(stretch.span, searched)}{when}"
 }
 
-fn sibling_lines(effect: Impact) -> List<Text> {
-  days.runs_of(effect.parted).map(run => "{dates.brief_span(run)}: in different homes")
-    + days.runs_of(effect.reunited).map(run => "{dates.brief_span(run)}: no longer apart")
+// A line for each run of nights, by date. Two children need no names if there are no others.
+fn sibling_lines(found: [Siblings], names: [Text], change: Str) -> List<Text> {
+  found
+    .flat_map(it => {
+      who = if names.size > 2 { "{names[it.one]} and {names[it.other]} " } else { "" }
+      days.runs_of(it.nights).map(run => (run.first, "{dates.brief_span(run)}: {who}{change}"))
+    })
+    .sorted_by(it => it.0)
+    .map(it => it.1)
 }

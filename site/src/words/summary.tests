@@ -82,7 +82,7 @@ test "the signed sheet has a line for all that was found, and one count for each
     effect.removed.size,
     effect.collections.size,
     effect.stretches.size,
-    days.runs_of(effect.parted).size + days.runs_of(effect.reunited).size,
+    (effect.parted + effect.reunited).sum(it => days.runs_of(it.nights).size),
   ]
   expect sheet.sections.map(it => it.lines.count(line => line != "None")) == sizes
   expect sheet.plain_text().lines().count(line => line.starts_with("- "))
