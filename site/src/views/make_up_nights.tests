@@ -434,3 +434,26 @@ test "on a phone the buttons take taps, and stay under the finger" {
   tab.tap(button("Add", few))
   expect ribbon(tab, 18, 21) == "aBBa" and tab.has_text(css(".make-up"), "None needed")
 }
+
+// Mia's nights with Alex and with Sam, and the handovers.
+fn totals(tab: BrowserTab) -> List<Text> {
+  tab.texts(css(".child:first-child dd.overnights, .handover-count"))
+}
+
+test "the figures leave a suggestion out until it's added, though the calendar previews it" {
+  set_time_limit(2m)
+  on_phone = each(true, false)
+  tab = open_family(weekend_family(), [april_weekend()], on_phone: on_phone)
+  if on_phone {
+    tab.tap("Next month")
+    tab.tap(button("Later", few))
+  } else {
+    tab.click(button("Later", few))
+  }
+
+  expect ribbon(tab, april(15), april(18)) == "aBBa"
+  expect totals(tab) == ["313 85.8% 311 if agreed", "52 14.2% 54 if agreed", "52 54 if agreed"]
+  tab.click(button("Add", few))
+  expect totals(tab) == ["313 85.8%", "52 14.2%", "52"]
+  expect tab.texts(css(".away"))[1].ends_with(" 19 nights if agreed")
+}
