@@ -1,9 +1,10 @@
-import test_tabs { css }
-import ../helpers { open_family }
+import test_tabs { BrowserTab, css }
+import ../helpers { agree, day, open_family }
 import ../rules/fixtures { family, march, march_holiday, moves_of }
 import ../rules/holiday { Holiday }
 import ../rules/plan { Proposal }
 import ../rules/timing { Timing }
+import ../rules/days
 
 with test_tabs
 
@@ -51,4 +52,50 @@ test "a stretch with no end isn't given one" {
   var agreed = family()
   agreed.children[0].pattern.cycle = List.filled(7, Home.a)
   expect open_family(agreed).texts(css(".away"))[..2] == ["0 nights", "All year"]
+}
+
+fn numbers(tab: BrowserTab, selector: Str) -> List<Text> {
+  tab.texts(css(selector)).filter(it => not it.is_empty()).map(it => "{it.cut(' ').0}")
+}
+
+fn agreed_figures(tab: BrowserTab) -> List<Text> { numbers(tab, ".figures dd > :is(strong, b)") }
+
+test "whatever is done short of Add, the figures “if agreed” are those that agreeing gives" {
+  set_time_limit(5m)
+  children: List<Int> = each([1, 2], [2])
+  moves = moves_of(children, march(19), march(21), :b)
+  tab = open_family(proposals: [Proposal { id: 9, moves }])
+  tab.click("Month")
+  before = agreed_figures(tab)
+
+  // Every button of every suggestion is reached with the mouse, and then with the keys.
+  var promised = List<List<Text>>()
+  for option in 1..=tab.count(css(".make-up li")) {
+    for kind in [".steps > :last-child", ".steps > :first-child", ".add"] {
+      button = css(".make-up li:nth-child({option}) {kind}")
+      tab.hover(button)
+      promised.push(numbers(tab, ".if-agreed"))
+      tab.hover("Today")
+      tab.focus(button)
+      if kind != ".add" { tab.press("enter") }
+      promised.push(numbers(tab, ".if-agreed"))
+    }
+  }
+
+  agree(tab)
+  after = agreed_figures(tab)
+  changed = days.between(0, after.size - 1).nights().filter(i => after[i] != before[i])
+  expect promised.size >= 12 and not changed.is_empty()
+  for figures in promised { expect figures == changed.map(i => after[i]) }
+}
+
+test "they follow a drag while it's going on" {
+  set_time_limit(2m)
+  tab = open_family()
+  tab.hover(day(2))
+  tab.pointer_down()
+  tab.point_at(day(4), 10.0, 10.0)
+  expect numbers(tab, ".if-agreed") == ["179", "186", "179", "186", "54"]
+  tab.press("escape")
+  expect numbers(tab, ".if-agreed").is_empty()
 }
