@@ -228,6 +228,7 @@ later pattern's figures with a plain look at the calendar before and after.
 - A suggestion is previewed on the calendar when the pointer or the focus comes to it, or it's
   stepped, and until either leaves. So keyboard and touch show each step too. If the button that has
   the focus becomes disabled, the focus goes to the pair, and another press does nothing.
+- The figures "if agreed" never count a suggestion until it's added. They do follow a drag.
 - Steps aren't saved or undone, and change neither the proposal nor the calendar. Changing the
   proposal's nights or the agreement, in any tab, opening another proposal or reloading starts the
   suggestions afresh. Renaming the proposal or going to another screen doesn't.

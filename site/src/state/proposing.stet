@@ -7,6 +7,7 @@ import ../rules/review
 import ../rules/stepping { Direction, Stepped, Steps }
 import ../rules/stroke { Stroke }
 import ../rules/suggestions { Aim }
+import ../rules/timeline { Timeline }
 import ./saved
 import ./showing
 import ./today
@@ -35,11 +36,14 @@ pub live only_child = saved.agreement.children.first_where(it => it.id == @chose
 
 pub live stroke = @dragged.map(((from, until)) => stroke_between(from, until))
 
-// How the year would be with the open proposal, and with any drag or preview that's going on.
-pub live timelines = {
-  shown = @stroke?.apply(saved.agreement, @moves) else (suggested(@previewed) else @moves)
-  showing.timelines.map(it => it.after(shown))
-}
+// How the year would be if the open proposal were agreed, with any drag that's going on.
+pub live if_agreed = year_after(@stroke?.apply(saved.agreement, @moves) else @moves)
+
+// What the calendar draws. It may have a suggestion that's only previewed, so nothing counts it.
+pub live drawn =
+  if @stroke is none and suggested(@previewed) is some(all) { year_after(all) } else { @if_agreed }
+
+fn year_after(changes: Moves) -> List<Timeline> { showing.timelines.map(it => it.after(changes)) }
 
 pub fn option(aim: Aim) -> Stepped? { @options.first_where(it => it.shown.aim == aim) }
 

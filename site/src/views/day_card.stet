@@ -28,7 +28,7 @@ pub view DayCard(night: Night, on.close) {
     <div class="day-card" role="dialog" aria-label={dates.full(night)} on.keydown.escape={close()}>
       <h3>{dates.full(night)}</h3>
       for i, child in showing.timelines key child.child {
-        <ChildDay agreed={child} proposed={proposing.timelines[i]} night={night}/>
+        <ChildDay agreed={child} proposed={proposing.drawn[i]} night={night}/>
       }
       <SwapForm night={night} on.done={close()}/>
     </div>

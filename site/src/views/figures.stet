@@ -11,7 +11,7 @@ import ../words/phrases { time_away }
 pub view Figures() {
   <div class="figures">
     for i, child in showing.timelines key child.child {
-      <ChildFigures agreed={child} proposed={proposing.timelines[i]}/>
+      <ChildFigures agreed={child} proposed={proposing.if_agreed[i]}/>
     }
     <FamilyFigures/>
   </div>
@@ -70,7 +70,7 @@ view FamilyFigures() {
         <strong>"{@handovers}"</strong>
         <IfAgreed
           now="{@handovers}"
-          then="{handover.during(proposing.timelines, showing.period).size}"
+          then="{handover.during(proposing.if_agreed, showing.period).size}"
         />
       </dd>
     </div>
@@ -81,7 +81,7 @@ view FamilyFigures() {
           <b>{dates.nights(@apart)}</b>
           <IfAgreed
             now="{@apart}"
-            then="{timeline.nights_apart(proposing.timelines, showing.period).size}"
+            then="{timeline.nights_apart(proposing.if_agreed, showing.period).size}"
           />
         </dd>
       </div>
