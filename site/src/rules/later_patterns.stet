@@ -105,6 +105,13 @@ pub fn save(edit family: Plan, opened: [Child], change: Change) -> Bool {
     }
   }
 
+  // Whoever gets it was one of the children whom the form offered, by name and not just by id.
+  claim every i, child in was.children {
+    if family.agreement.children[i] != child {
+      any it in opened { change.is_for(it) and it.name_key() == child.name_key() }
+    }
+  }
+
   // Each child whom it's for gets it, and nobody loses a pattern other than the one that's edited.
   claim every i, child in was.children {
     if result and change.is_for(child) {

@@ -1,8 +1,10 @@
 // A form is open for Leo when another tab replaces the whole calendar, and so gives out new ids.
 import test_tabs { BrowserTab, css, open_tab, role }
-import ../helpers { enter_pattern, link_to, open_agreement, stored_plan }
+import ../helpers { change_unheard, day, enter_pattern, link_to, open_agreement, stored_plan }
 import ../rules/agreement { Agreement, Child }
-import ../rules/fixtures { weekend_family }
+import ../rules/exchange
+import ../rules/fixtures { in_2027, march_holiday, weekend_family }
+import ../rules/holiday { Holiday }
 import ../rules/plan { Plan }
 
 with test_tabs
@@ -57,4 +59,107 @@ test "a holiday that was refused is saved once its child is chosen again" {
   tab.type("Applies to", child)
   tab.click("Save")
   expect tab.texts(css(".holiday-row .badge")) == ["{child} only"]
+}
+
+// Each child has a later pattern and a holiday of their own. They're all alike, so that only the
+// names can tell two such families apart.
+fn alike(names: [Text]) -> Agreement {
+  var agreed = family_of(names)
+  for edit child in agreed.children { child.later[in_2027(9, 6)] = child.pattern }
+
+  camp = march_holiday("Camp", 10, 2, :always(:b))
+  agreed.holidays = agreed.children.map(it => Holiday { ..camp, id: 100 + it.id, only: it.id })
+  agreed
+}
+
+type Form = new_pattern | edited_pattern | new_holiday | edited_holiday | day_card
+
+// Fills it in for Leo, and returns the button that saves it.
+fn fill_in(tab: BrowserTab, form: Form) -> Str {
+  match form {
+    :new_pattern => enter_pattern(tab, "2027-06-07", "Every weekend", child: "Leo")
+    :edited_pattern => {
+      tab.click("Edit Leo's pattern from Mon 6 Sep 2027")
+      tab.type("Later pattern", "Every weekend")
+    }
+    :new_holiday => enter_holiday(tab, "Leo")
+    :edited_holiday => {
+      tab.click(test_tabs.in_row("Leo only", "Edit Camp"))
+      tab.type("Nights", "5")
+    }
+    :day_card => {
+      for target in ["Month", "Leo", day(2)] { tab.click(target) }
+      return "Propose"
+    }
+  }
+
+  "Save"
+}
+
+// The children for whom anything has been saved since the calendar was `was`.
+fn saved_for(tab: BrowserTab, was: Agreement) -> List<Text> {
+  now = stored_plan(tab)
+  was.children
+    .filter(child => {
+      own = [was, now.agreement].map(
+        it => it.holidays.filter(h => (h.only else child.id) == child.id)
+      )
+      not now.agreement.children.has(child)
+        or own[0] != own[1]
+        or now.proposals.any(it => it.moves.any((key, _) => key.0 == child.id))
+    })
+    .map(child => child.name)
+}
+
+test "whichever form it is and whoever the children become, it saves for Leo or says why not" {
+  set_time_limit(2m)
+  tab = open_agreement(alike(["Mia", "Leo"]))
+  button = fill_in(tab, Form.all[each(0..Form.all.size)])
+  names: List<Text> = each(["Mia", "Ada"], ["Leo", "Mia"], ["Mia"], ["Mia", "Leo", "Kit"])
+  theirs = exchange.to_text(Plan { agreement: alike(names), next_id: 200 })
+  tab.store(:local, "plan", theirs, is_heard: each(true, false))
+  tab.click(button)
+
+  is_in_place = names.get(1) == "Leo"
+  expect saved_for(tab, alike(names)) == if is_in_place { ["Leo"] } else { [] }
+  expect tab.count(css("dialog .alert.danger, .toast")) == if is_in_place { 0 } else { 1 }
+}
+
+test "once Leo has gone, a drag that was for him moves no nights until someone is chosen" {
+  set_time_limit(2m)
+  tab = open_agreement(weekend_family())
+  for target in ["Month", "Leo"] { tab.click(target) }
+
+  names: List<Text> = each(["Mia", "Ada"], ["Mia"])
+  replace_in_another_tab(names)
+  tab.drag(day(2), day(3))
+  expect saved_for(tab, family_of(names)).is_empty()
+  expect tab.count(css(".how [aria-pressed=true]")) == 0 and tab.has_text(css(".toast"), "Leo")
+  tab.click("Mia")
+  tab.drag(day(2), day(3))
+  expect saved_for(tab, family_of(names)) == ["Mia"]
+}
+
+test "the child whom a drag is for stays chosen when they're renamed here, until they're removed" {
+  set_time_limit(2m)
+  tab = helpers.open_family()
+  for target in ["Month", "Leo", "Agreement"] { tab.click(target) }
+
+  tab.type("Another child's name", "Kit")
+  tab.click("Add child")
+  tab.type("Leo's name", "Theo")
+  tab.click("Month")
+  expect tab.texts(css(".how [aria-pressed=true]")) == ["Theo"]
+  for target in ["Agreement", "Remove Theo", "Month"] { tab.click(target) }
+
+  expect tab.texts(css(".how [aria-pressed=true]")) == ["All children"]
+}
+
+test "“Remove Leo” doesn't remove a child who has only just taken his place" {
+  set_time_limit(2m)
+  tab = open_agreement(weekend_family())
+  change_unheard(tab, family_of(["Mia", "Ada"]), [])
+  tab.click("Remove Leo")
+  expect saved_for(tab, family_of(["Mia", "Ada"])).is_empty()
+  expect tab.is_visible("The calendar changed in another tab. Please try again.")
 }
