@@ -70,11 +70,17 @@ night is counted for both parents or for neither. (`agreement`, `timeline`, `tal
 - A pattern that's saved goes to each child whom it's for, and takes the place of none but the one
   that's being edited. It's never saved over patterns that have changed since its form opened, and a
   refusal changes nothing. That the form refuses no more than it should is only tested.
-- It isn't proved that the form stays with the child who was chosen. If another tab replaces the
-  whole calendar while it's open, it can save for a different child (see REVIEWS.md).
 - For each child, the earliest past night that would move is found, and so are just the nights that
   would leave a swap's stay. Running those searches for every affected child and swap, and the form's
   overnights and stretches, are only tested. So is copying patterns to a new child or a sibling.
+
+**A form never saves for a child who wasn't chosen.** (`later_patterns`, `setup`)
+
+- A later pattern goes only to children whom its form offered and was set to, under the same names.
+- The check before one child's holiday is saved passes only if that child still has the name that was
+  chosen. It's only tested that the form makes that check, and refuses no more than it should.
+- It's only tested that the forms go on showing the chosen child, and that a day's form, a drag and
+  **Remove** keep to theirs.
 
 **A proposal changes nothing until it's agreed.** (`plan`, `stroke`, `exchange`, `edits`, `promises`,
 and site/src/app.stet)
@@ -200,7 +206,7 @@ later pattern's figures with a plain look at the calendar before and after.
 - A new child gets all of the first child's patterns. **Same as Mia** puts all of hers in place of all
   of that child's.
 - The form saves nothing, and says so, if another tab has changed an affected child's patterns, or
-  has added or removed such a child. Any other change there doesn't stop it.
+  has added, removed or renamed such a child. Any other change there doesn't stop it.
 - A holiday or break can be shared in turns of 1 to 28 nights, counted from its first night each year
   and on through New Year. The last may be short. The parent who begins alternates by year, or is
   always the same. They're holiday nights, and a higher holiday or a swap doesn't shift them.
@@ -283,7 +289,12 @@ later pattern's figures with a plain look at the calendar before and after.
 - A stretch that crosses New Year counts in full, up to 130 nights beyond the year.
 - If another tab has changed the calendar meanwhile, **Mark as agreed**, **Reopen**, **Replace mine**,
   adding make-up nights and changing a name, pattern or holiday do nothing, and say so. An open
-  holiday form can still be saved, unless that holiday was changed or its child removed.
+  holiday form can still be saved, unless that holiday was changed or its child has gone.
+- A chosen child counts as gone if another tab has removed or renamed them, or has opened a calendar
+  that has them in another place. A rename can't be told from another child taking their place. A form
+  then saves nothing and says why, and a holiday's lets you choose again. A drag or a day's form
+  proposes nothing until you choose whose nights it moves, which is also so if Undo or Redo takes the
+  chosen child away.
 - The original pattern reaches back to 2000, so changing it changes past counts too.
 - Make-up dates have their years when the count is restored over more than one. A summary's handovers
   have theirs when its nights and handovers aren't all in one year.

@@ -40,11 +40,16 @@ pub fn Change.applied_to(self, child: Child) -> Child {
   Child { ..child, later }
 }
 
-// `taken` names the children who have another pattern that begins on that night.
-pub type Refusal = overtaken | taken(children: List<Text>)
+// `gone` names the one child whom it was for, and `taken` those who have another pattern that
+// begins on that night.
+pub type Refusal = gone(child: Text) | overtaken | taken(children: List<Text>)
 
 // `opened` has the children as they were when the form appeared.
 pub fn Change.refusal(self, opened: [Child], children: [Child]) -> Refusal? {
+  if opened.first_where(it => it.id == @only) is some(chosen) and not chosen.is_among(children) {
+    return :gone(chosen.name)
+  }
+
   is_unchanged = @finds_patterns(opened, children) and @finds_patterns(children, opened)
   if not is_unchanged or not children.any(it => @is_for(it)) { return :overtaken }
   clashing = children.filter(it => @is_for(it) and @replaces != @first and it.later.has(@first))
@@ -56,7 +61,7 @@ fn Change.finds_patterns(self, these: [Child], those: [Child]) -> Bool {
   these.all(
     child => not @is_for(child)
       or those.any(
-        it => it.id == child.id and it.pattern == child.pattern and it.later == child.later
+        it => it.is_same_as(child) and it.pattern == child.pattern and it.later == child.later
       )
   )
 }

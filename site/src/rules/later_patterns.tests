@@ -62,20 +62,24 @@ test "a first night that one child has already is refused for both, whether it's
   expect not save(edit family, children, change) and family == before
 }
 
-test "a form is overtaken just when the patterns of a child whom it's for have changed" {
+test "a form is overtaken just when a child whom it's for, or their patterns, have changed" {
   opened = stepped_up().children
   var now = copy opened
-  (what, is_for_all) = (each(0..5), each(true, false))
+  (what, is_for_all) = (each(0..6), each(true, false))
   match what {
     0 => now[1].pattern = now[1].pattern.a_week_later()
     1 => now[1].later.clear()
     2 => _ = now.pop()
     3 => now.push(Child { ..now[0], id: 3, name: "Kit" })
-    else => now[0] = Child { ..now[0], name: "Amelia", goes_to_school: false }
+    4 => now[1].name = "Ada"
+    else => now[0] = Child { ..now[0], name: "MIA", goes_to_school: false }
   }
 
   change = new_from(in_2027(6, 7), List.filled(7, Home.b), only: if is_for_all { none } else { 1 })
-  expect (change.refusal(opened, now) == :overtaken) == (is_for_all and what < 4)
+  expect change.refusal(opened, now)
+    == if is_for_all and what < 5 { some(Refusal.overtaken) } else { none }
+  now[0].name = "Amelia"
+  expect change.refusal(opened, now) == if is_for_all { Refusal.overtaken } else { :gone("Mia") }
 }
 
 // This lays each pattern over all the nights from its first on, earliest first.

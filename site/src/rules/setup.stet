@@ -98,18 +98,31 @@ pub fn names_problem(agreed: Agreement) -> Text? {
   family_problem(agreed.parents, agreed.children.map(it => it.name))
 }
 
-// Why a form can't be saved, if another tab has overtaken it. `opened` is the holiday that the
-// agreement had when the form appeared, and is none for a new one.
-pub fn holiday_conflict(agreed: Agreement, opened: Holiday?, holiday: Holiday) -> Text? {
-  if agreed.holidays.first_where(it => it.id == holiday.id) != opened {
-    return "This holiday was changed in another tab. Cancel to see how it stands now."
+pub type Conflict = changed | child_gone
+
+// Why a form can't be saved, if another tab has overtaken it. `opened` is the agreement when the
+// form appeared, and `chosen` is the holiday's one child as they were when they were chosen.
+pub fn holiday_conflict(
+  agreed: Agreement,
+  opened: Agreement,
+  holiday: Holiday,
+  chosen: Child?,
+) -> Conflict? {
+  claim if result is none and holiday.only is some(id) {
+    any child in agreed.children { child.id == id and child.name_key() == chosen?.name_key() }
   }
 
-  if holiday.only is some(id) and not agreed.children.any(it => it.id == id) {
-    return "That child was removed in another tab. Choose whom this applies to."
+  was: read Holiday? = opened.holidays.first_where(it => it.id == holiday.id)
+  if agreed.holidays.first_where(it => it.id == holiday.id) != was { return :changed }
+
+  // One that looks the same may now be another child's.
+  if opened.children.any(it => it.id == was?.only and not it.is_among(agreed.children)) {
+    return :changed
   }
 
-  none
+  id = try holiday.only
+  if chosen is some(child) and child.id == id and child.is_among(agreed.children) { return none }
+  :child_gone
 }
 
 // A holiday that isn't in the plan goes above any longer one, so that Christmas isn't lost under

@@ -1,7 +1,7 @@
 // Changes to the standing agreement: its names, its patterns and its holidays.
 import extra/sortable
 import widgets/toasts
-import ../rules/agreement { Child }
+import ../rules/agreement { Agreement, Child }
 import ../rules/days { Night }
 import ../rules/holiday { Holiday }
 import ../rules/later_patterns { Change }
@@ -9,13 +9,18 @@ import ../rules/pattern { Home, Pattern }
 import ../rules/plan { Plan }
 import ../rules/setup
 import ../words/phrases
+import ./proposing
 import ./saved
 
 // Tells the person, if another tab has got there first.
 fn change_setup(make_change: pure fn(edit Plan)) -> ignorable Bool {
   if saved.change_setup(make_change) { return true }
-  toasts.show("The calendar changed in another tab. Please try again.", kind: :warning)
+  ask_to_try_again()
   false
+}
+
+fn ask_to_try_again() {
+  toasts.show("The calendar changed in another tab. Please try again.", kind: :warning)
 }
 
 // Tells the person why, if a name can't be used.
@@ -30,7 +35,7 @@ pub fn rename_parent(home: Home, name: Str) {
   change_setup(family => setup.rename_parent(edit family, home, name.trim()))
 }
 
-fn change_child(id: Int, change: pure fn(edit Child)) {
+fn change_child(id: Int, change: pure fn(edit Child)) -> ignorable Bool {
   change_setup(family => {
     if edit family.agreement.children.first_where(it => it.id == id) is some(child) {
       change(edit child)
@@ -38,9 +43,11 @@ fn change_child(id: Int, change: pure fn(edit Child)) {
   })
 }
 
-pub fn rename_child(id: Int, name: Str) {
-  others = saved.agreement.children.filter(it => it.id != id).map(it => it.name)
-  if accepts(name, others) { change_child(id, child => child.name = name.trim()) }
+pub fn rename_child(child: Child, name: Str) {
+  others = saved.agreement.children.filter(it => it.id != child.id).map(it => it.name)
+  if accepts(name, others) and change_child(child.id, it => it.name = name.trim()) {
+    proposing.follow_child(child)
+  }
 }
 
 pub fn set_pattern(id: Int, pattern: Pattern) { change_child(id, child => child.pattern = pattern) }
@@ -76,14 +83,17 @@ pub fn add_child(name: Str) -> Bool {
 }
 
 pub fn remove_child(child: Child) {
+  saved.catch_up()
+  if not child.is_among(saved.agreement.children) { return ask_to_try_again() }
   saved.remove_child(child.id)
+  proposing.follow_child(child)
   toasts.show("{child.name} is removed from the calendar. Undo reverses that.")
 }
 
 // Returns false if it wasn't saved.
-pub fn save_holiday(opened: Holiday?, holiday: Holiday) -> Bool {
+pub fn save_holiday(opened: Agreement, holiday: Holiday, chosen: Child?) -> Bool {
   saved.catch_up()
-  if setup.holiday_conflict(saved.agreement, opened, holiday) is not none { return false }
+  if setup.holiday_conflict(saved.agreement, opened, holiday, chosen) is not none { return false }
   change_setup(family => setup.save_holiday(edit family, holiday))
 }
 

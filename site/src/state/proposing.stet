@@ -1,6 +1,6 @@
 // The proposal that's open, and the drag that's adding to it.
 import widgets/toasts
-import ../rules/agreement { Moves }
+import ../rules/agreement { Child, Moves }
 import ../rules/days { Night }
 import ../rules/impact
 import ../rules/review
@@ -15,7 +15,9 @@ import ./today
 // This is kept when its proposal is agreed or discarded, so that Undo opens it again.
 var open_id: Int? = saved.family.proposals.last()?.id
 
-var chosen_child: Int? = none
+// The one child whom a drag moves, as they were when they were chosen, or none if it moves them
+// all.
+pub var chosen_child: Child? = none
 
 // The nights on which a drag began and has now reached.
 var dragged: (Night, Night)? = none
@@ -31,8 +33,14 @@ pub live reviewed = review.of(saved.agreement, @moves)
 pub live advice = suggestions.advise(saved.agreement, @moves, today.night)
 pub live options = stepping.options(@advice, @moves, today.night, @steps)
 
-// The one child whom a drag moves, or none if it moves them all.
-pub live only_child = saved.agreement.children.first_where(it => it.id == @chosen_child)?.id
+// Their name, if they're no longer in the calendar. Nothing is proposed until someone else is
+// chosen.
+pub live lost_child: Text? = if @chosen_child is some(child)
+    and not child.is_among(saved.agreement.children) {
+  child.name
+} else {
+  none
+}
 
 pub live stroke = @dragged.map(((from, until)) => stroke_between(from, until))
 
@@ -40,8 +48,11 @@ pub live stroke = @dragged.map(((from, until)) => stroke_between(from, until))
 pub live if_agreed = year_after(@stroke?.apply(saved.agreement, @moves) else @moves)
 
 // What the calendar draws. It may have a suggestion that's only previewed, so nothing counts it.
-pub live drawn =
-  if @stroke is none and suggested(@previewed) is some(all) { year_after(all) } else { @if_agreed }
+pub live drawn = if @stroke is none and suggested(@previewed) is some(all) {
+  year_after(all)
+} else {
+  @if_agreed
+}
 
 fn year_after(changes: Moves) -> List<Timeline> { showing.timelines.map(it => it.after(changes)) }
 
@@ -50,12 +61,31 @@ pub fn option(aim: Aim) -> Stepped? { @options.first_where(it => it.shown.aim ==
 fn suggested(aim: Aim?) -> Moves? { option(try aim)?.shown.moves }
 
 pub fn stroke_between(from: Night, until: Night) -> Stroke {
-  Stroke.of_drag(saved.agreement, @moves, @only_child, from, until)
+  only = if @lost_child is none { @chosen_child?.id } else { none }
+  Stroke.of_drag(saved.agreement, @moves, only, from, until)
 }
 
-pub fn choose_child(id: Int?) { @chosen_child = id }
+pub fn choose_child(id: Int?) { @chosen_child = saved.child(id) }
 
-pub fn start_drag(night: Night) { @dragged = (night, night) }
+// This child has just been renamed or removed here, so their id can be trusted.
+pub fn follow_child(was: Child) {
+  if @chosen_child is some(child) and child.is_same_as(was) { choose_child(was.id) }
+}
+
+// Tells the person why, if nothing can be proposed.
+fn can_propose() -> Bool {
+  name = @lost_child else return true
+  toasts.show(
+    "The children have changed since you chose {name}. Please choose whose nights to move.",
+    kind: :warning,
+  )
+  false
+}
+
+pub fn start_drag(night: Night) {
+  if can_propose() { @dragged = (night, night) }
+}
+
 pub fn drag_to(night: Night) { @dragged = (@dragged?.0 else return, night) }
 pub fn cancel_drag() { @dragged = none }
 
@@ -72,9 +102,13 @@ pub fn finish_drag() {
   add(finished)
 }
 
-pub fn add(addition: Stroke) {
+// Returns false if it wasn't added.
+pub fn add(addition: Stroke) -> ignorable Bool {
+  saved.catch_up()
+  if not can_propose() { return false }
   id = @open_id
   @open_id = saved.change_proposals(family => addition.propose(edit family, id))
+  true
 }
 
 pub fn preview(aim: Aim?) { @previewed = aim }

@@ -1,7 +1,7 @@
 // The plan, which is kept in this browser. Every change to it goes through this file.
 import storage
 import extra/undo
-import ../rules/agreement { Parents }
+import ../rules/agreement { Child, Parents }
 import ../rules/edits
 import ../rules/example
 import ../rules/exchange
@@ -27,6 +27,8 @@ pub live is_empty = @slot.found is none
 pub live is_unreadable = @slot.is_unreadable
 pub live can_undo = @history.can_undo()
 pub live can_redo = @history.can_redo()
+
+pub fn child(id: Int?) -> Child? { @agreement.children.first_where(it => it.id == id) }
 
 // Takes in what another tab has just saved, which this one may not have heard of.
 pub fn catch_up() { @slot.read_again() }

@@ -54,16 +54,16 @@ view SwapForm(night: Night, on.done) {
   live last = min(night + (@nights else 1) - 1, days.whole_year(days.last_year).last)
   live stroke = proposing.stroke_between(night, @last)
   live children = saved.agreement.children.filter(it => @stroke.children.has(it.id))
+  live whom = proposing.lost_child else phrases.listed(@children.map(it => it.name))
   live aim = @stroke.to.map(home => "with {saved.parents.name(home)}") else "to take back"
 
   fn submit() {
-    proposing.add(copy @stroke)
-    on.done()
+    if proposing.add(copy @stroke) { on.done() }
   }
 
   <form on.submit={submit()}>
     <label>
-      "Nights {@aim} for {phrases.listed(@children.map(it => it.name))}, from this one"
+      "Nights {@aim} for {@whom}, from this one"
       <input id="swap-nights" inputmode="numeric" required value={edit @nights}/>
     </label>
     <button class="primary" autofocus>

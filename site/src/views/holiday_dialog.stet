@@ -1,5 +1,5 @@
 import widgets/dialog
-import ../rules/agreement { Agreement }
+import ../rules/agreement { Agreement, Child }
 import ../rules/holiday { Holiday, School }
 import ../rules/holiday_draft { HolidayDraft, Rule, Share }
 import ../rules/pattern { Home }
@@ -8,17 +8,21 @@ import ../state/arranging
 import ../state/saved
 import ../words/dates
 import ../words/holiday_turns
+import ../words/phrases
 import ./holiday_dates { ExactDates, YearlyRule }
 import ./turns { Turns }
 
 pub view HolidayDialog(initial: HolidayDraft, on.close) {
   var draft = initial
   var has_tried = false
-  var opened = saved.agreement.holidays.first_where(it => it.id == initial.id)
+  var opened = saved.agreement
+  var chosen = saved.child(initial.only)
 
   fn save() {
     @has_tried = true
-    if arranging.save_holiday(copy @opened, finished(@draft) else return) { on.close() }
+    if arranging.save_holiday(copy @opened, finished(@draft) else return, copy @chosen) {
+      on.close()
+    }
   }
 
   <dialog.AlertDialog class="holiday-dialog" aria-label="Holiday" on.close={on.close()}>
@@ -27,7 +31,7 @@ pub view HolidayDialog(initial: HolidayDraft, on.close) {
       <label>"Name" <input maxlength="40" value={edit @draft.name}/></label>
       <YearlyRule draft={edit @draft}/>
       <ExactDates exact={edit @draft.exact}/>
-      <Sharing draft={edit @draft}/>
+      <Sharing draft={edit @draft} chosen={edit @chosen}/>
       if finished(@draft) is some(holiday) {
         <div class="preview">
           for year in @draft.year..@draft.year + 3 {
@@ -37,7 +41,7 @@ pub view HolidayDialog(initial: HolidayDraft, on.close) {
         </div>
       }
       <RepeatWarning draft={@draft}/>
-      if @has_tried and problem(@draft, saved.agreement, @opened) is some(message) {
+      if @has_tried and problem(@draft, saved.agreement, @opened, @chosen) is some(message) {
         <p class="alert danger" role="alert">{message}</p>
       }
       <footer>
@@ -52,9 +56,12 @@ fn finished(draft: HolidayDraft) -> Holiday? {
   draft.finish() catch _ { return none }
 }
 
-fn problem(draft: HolidayDraft, agreed: Agreement, opened: Holiday?) -> Text? {
+fn problem(draft: HolidayDraft, agreed: Agreement, opened: Agreement, chosen: Child?) -> Text? {
   holiday = draft.finish() catch found { return found.message }
-  setup.holiday_conflict(agreed, opened, holiday)
+  match try setup.holiday_conflict(agreed, opened, holiday, chosen) {
+    :changed => "This holiday was changed in another tab. Cancel to see how it stands now."
+    :child_gone => "{phrases.gone(chosen?.name else "That child")} Choose whom this applies to."
+  }
 }
 
 view RepeatWarning(draft: HolidayDraft) {
@@ -70,7 +77,15 @@ view RepeatWarning(draft: HolidayDraft) {
   }
 }
 
-view Sharing(edit draft: HolidayDraft) {
+// Stands for a chosen child who has gone, since their own id may now be another's.
+const gone_id = -1
+
+view Sharing(edit draft: HolidayDraft, edit chosen: Child?) {
+  live has_gone = @chosen is some(child) and not child.is_among(saved.agreement.children)
+  live selected: Int? = if @has_gone { gone_id } else { @draft.only }
+
+  fn choose(id: Int?) { (@draft.only, @chosen) = (id, saved.child(id)) }
+
   <div class="pair">
     <label>
       "Shared how"
@@ -103,7 +118,10 @@ view Sharing(edit draft: HolidayDraft) {
     </label>
     <label>
       "Applies to"
-      <select value={edit @draft.only}>
+      <select value={@selected} on.change={choose(value)}>
+        if @has_gone and @chosen is some(child) {
+          <option value={gone_id} disabled>"{child.name} (choose again)"</option>
+        }
         <option value="">"All children"</option>
         for child in saved.agreement.children { <option value={child.id}>{child.name}</option> }
       </select>

@@ -18,8 +18,7 @@ pub view Month(
   on.choose: days.Night,
 ) {
   live span = days.whole_month(showing.year, month)
-  live cells =
-    @span.nights().map(night => sheet.cell(showing.timelines, proposing.drawn, night))
+  live cells = @span.nights().map(night => sheet.cell(showing.timelines, proposing.drawn, night))
 
   <section class="month" class.large={is_large} aria-label={dates.month_name(month)}>
     if not is_large { <h3>{dates.month_name(month)}</h3> }

@@ -38,7 +38,7 @@ pub view PatternDialog(initial: PatternDraft, on.close) {
             "Applies to"
             <select value={edit @draft.only}>
               <option value="">"All children"</option>
-              for child in saved.agreement.children {
+              for child in @opened {
                 <option value={child.id}>{child.name}</option>
               }
             </select>
@@ -79,7 +79,8 @@ pub view PatternDialog(initial: PatternDraft, on.close) {
 fn problem_with(entered: Change?, opened: [Child], children: [Child]) -> Text? {
   change = entered else return "Enter a first night from {days.first_year} to {days.last_year}."
   match try change.refusal(opened, children) {
-    :overtaken => "These patterns were changed in another tab, so this can't be saved. Cancel to see how they stand now."
+    :gone(name) => "{phrases.gone(name)} Cancel to see how things stand now."
+    :overtaken => "These children or their patterns were changed in another tab, so this can't be saved. Cancel to see how they stand now."
     :taken(names) => {
       have = if names.size == 1 { "has" } else { "have" }
       "{listed(names)} already {have} a pattern that begins on that night. Choose another night, or edit that pattern."

@@ -61,7 +61,7 @@ view ChildCard(child: Child, on.open: PatternDraft) {
         aria-label="{child.name}'s name"
         maxlength="30"
         value={child.name}
-        on.change={arranging.rename_child(child.id, value)}
+        on.change={arranging.rename_child(child, value)}
       />
       <label>
         <input

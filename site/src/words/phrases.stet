@@ -40,6 +40,10 @@ pub fn later_pattern(child: Str, first: Int) -> Text {
   "{child}'s pattern from {dates.full(first)}"
 }
 
+pub fn gone(child: Str) -> Text {
+  "{child} was removed, renamed or replaced in another tab, so this can't be saved."
+}
+
 pub fn place(is_at_school: Bool) -> Str {
   if is_at_school { "at school" } else { "in person" }
 }
