@@ -3,8 +3,8 @@
 
 A page test can't turn forced colors on, so this drives Chromium itself.
 """
-import base64, functools, http.server, json, os, shutil, struct, subprocess, sys, tempfile
-import threading, time, zlib
+import base64, functools, http.server, itertools, json, os, shutil, struct, subprocess, sys
+import tempfile, threading, time, zlib
 
 
 def march(day):
@@ -82,6 +82,27 @@ class Browser:
         shot = self.call("Page.captureScreenshot", clip={**clip, "scale": 1})
         return luminances(base64.b64decode(shot["data"]))
 
+    def look_with(self, selector, attribute, value):
+        """How an element would look with another class or style."""
+        element = find(selector)
+        was = self.run(f"{element}.getAttribute('{attribute}') ?? ''")
+        self.run(f"{element}.setAttribute('{attribute}', {json.dumps(value)})")
+        pixels = self.look(selector)
+        self.run(f"{element}.setAttribute('{attribute}', {json.dumps(was)})")
+        return pixels
+
+    def shows(self, selector):
+        return differ(self.look(selector), self.look_with(selector, "style", "visibility: hidden"))
+
+    def paint(self, selector):
+        """The colors and patterns that an element is drawn with, wherever its dot is."""
+        return self.run(f"""(style => [
+            style.backgroundColor,
+            style.backgroundImage.replace(/circle at [^,]*/, "circle"),
+            style.boxShadow,
+            style.borderTopWidth != "0px" && style.borderTop,
+        ])(getComputedStyle({find(selector)}))""")
+
     def close(self):
         self.session = {}
         self.call("Browser.close")
@@ -127,12 +148,50 @@ def day(number):
     return f"#night-{march(number)}"
 
 
+ON_THE_CALENDAR = {
+    "Alex": f"{day(3)} .ribbon",
+    "Sam": f"{day(10)} .ribbon",
+    "Holiday": day(25),
+    "Proposed": f"{day(18)} .ribbon",
+    "Agreed swap": f"{day(12)} .ribbon",
+    "New handover": f"{day(17)} .new-handover",
+    "Siblings apart": f"{day(12)} .apart",
+}
+
+
 def problems_in(tab):
     alex, sam, proposed = (tab.look(f"{day(number)} .ribbon") for number in (3, 10, 18))
     if not differ(alex, sam):
         yield "Alex's nights look like Sam's"
     if not differ(alex, proposed) or not differ(sam, proposed):
         yield "a proposed night looks like any other"
+
+    # Every kind of night has a look of its own, on every kind of day.
+    kinds = [f"home-{home} {kind}" for home in "ab" for kind in ("", "swapped", "proposed")]
+    for kind_of_day, number in (("an ordinary day", 3), ("a holiday", 25), ("today", 1)):
+        ribbon = f"{day(number)} .ribbon"
+        looks = {kind: tab.look_with(ribbon, "class", f"ribbon {kind}") for kind in kinds}
+        looks["no night"] = tab.look_with(ribbon, "style", "visibility: hidden")
+        for this, that in itertools.combinations(looks, 2):
+            if not differ(looks[this], looks[that]):
+                yield f"on {kind_of_day}, '{this}' looks like '{that}'"
+
+    for number in (3, 1):
+        classes = tab.run(f"{find(day(number))}.className")
+        if not differ(tab.look(day(number)), tab.look_with(day(number), "class", f"{classes} holiday")):
+            yield f"a holiday on {number} March looks like any other day"
+
+    # Every sample in the key shows, and is drawn as it is on the calendar.
+    names = tab.run("[...document.querySelectorAll('.legend li:has(span)')].map(it => it.textContent)")
+    for at, name in enumerate(names):
+        sample, drawn = f".legend li:nth-child({at + 1}) span", ON_THE_CALENDAR[name]
+        if not tab.shows(sample) or not tab.shows(drawn):
+            yield f"'{name}' doesn't show"
+        elif tab.paint(sample) != tab.paint(drawn):
+            yield f"the key's '{name}' is {tab.paint(sample)}, and the calendar's {tab.paint(drawn)}"
+
+    if not differ(tab.look(".dot.home-a"), tab.look(".dot.home-b")):
+        yield "the parents' dots look alike"
 
 
 class Files(http.server.SimpleHTTPRequestHandler):
