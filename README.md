@@ -186,7 +186,9 @@ and those about the page rest on Stet's experimental model of one.
 **Also only tested:** the year's stretches away and nights apart; the pattern editor and the holiday
 form, with its warning; that each control passes the right values to these rules; and all that the
 page draws. Generated families are used to compare summaries, suggestions and their steps, days and a
-later pattern's figures with a plain look at the calendar before and after.
+later pattern's figures with a plain look at the calendar before and after, and generated holidays to
+compare the form's and the list's words with the calendar. test/forced_colors.py looks at the pixels
+under Chromium's emulation of a light and a dark contrast theme. No real Windows theme has been tried.
 
 ## Later patterns, and turns in a break
 
@@ -298,6 +300,8 @@ later pattern's figures with a plain look at the calendar before and after.
 - The original pattern reaches back to 2000, so changing it changes past counts too.
 - Make-up dates have their years when the count is restored over more than one. A summary's handovers
   have theirs when its nights and handovers aren't all in one year.
+- In a contrast theme (forced colors), the calendar uses the theme's own colors. The first parent's
+  nights are solid and the other's hollow, a proposed night is striped, and a holiday has a box.
 - Under a month, a break that keeps the regular pattern names no parent, even for a swapped night. A
   holiday that gives its nights to a parent lists a swapped one with the parent who now has it.
 

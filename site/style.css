@@ -88,6 +88,27 @@ dialog.confirm p { margin-bottom: 0; overflow-y: auto; white-space: pre-line; }
 .mark.apart { border: 1.5px solid light-dark(#b23a62, #f291b1); border-radius: 50%; }
 .mark.new-handover { background: var(--foreground); rotate: 45deg; scale: 0.85; }
 
+/* A contrast theme takes away backgrounds, so these are drawn in its own colors. One home is solid
+   and the other hollow, which holds whatever those colors are. */
+@media (forced-colors: active) {
+  :is(.dot, .ribbon).home-a { --home: CanvasText; --other-home: Canvas; --on-home: Canvas; }
+  :is(.dot, .ribbon).home-b { --home: Canvas; --other-home: CanvasText; --on-home: CanvasText; }
+
+  .dot, .ribbon, .mark { forced-color-adjust: none; }
+  .dot { border: 1px solid CanvasText; }
+  .ribbon { border-block: 1px solid CanvasText; }
+  .ribbon.starts { border-inline-start: 1px solid CanvasText; }
+  .ribbon.ends { border-inline-end: 1px solid CanvasText; }
+
+  /* Thin stripes leave it plain which home is underneath. */
+  .ribbon.proposed {
+    background-image: repeating-linear-gradient(120deg, var(--other-home) 0 2px, transparent 2px 6px);
+  }
+
+  .mark.apart { border-color: CanvasText; }
+  .mark.new-handover { background: CanvasText; }
+}
+
 @media print {
   html, body { background: none; }
   .screen-only:not(:has(:modal)) { display: none !important; }

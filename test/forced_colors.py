@@ -100,7 +100,7 @@ class Browser:
             style.backgroundColor,
             style.backgroundImage.replace(/circle at [^,]*/, "circle"),
             style.boxShadow,
-            style.borderTopWidth != "0px" && style.borderTop,
+            style.borderBottomWidth != "0px" && style.borderBottom,
         ])(getComputedStyle({find(selector)}))""")
 
     def close(self):

@@ -19,3 +19,7 @@
   border-radius: 3px;
   background: var(--holiday);
 }
+
+@media (forced-colors: active) {
+  .holiday-swatch { background: Canvas; box-shadow: inset 0 0 0 2px LinkText; forced-color-adjust: none; }
+}

@@ -97,3 +97,14 @@ h3 {
   .large .ribbon.proposed { padding-left: 0.1rem; font-size: 0.6rem; }
   .destination { padding: 0 0.1rem; }
 }
+
+@media (forced-colors: active) {
+  /* Only a holiday has a box, and today keeps its ring without filling the whole day. */
+  .day, .day:hover, .day.holiday { border: 0; background: Canvas; color: CanvasText; forced-color-adjust: none; }
+  .day.holiday { box-shadow: inset 0 0 0 2px LinkText; }
+  .day:focus-visible { outline-color: Highlight; }
+  .day[aria-current] .date { background: CanvasText; color: Canvas; }
+  .large .day { border-top: 1px solid CanvasText; }
+  .destination { background: Canvas; color: CanvasText; }
+  .notes, .notes b, .notes .new-pattern { color: CanvasText; }
+}
