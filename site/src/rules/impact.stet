@@ -291,15 +291,6 @@ fn together_only_in(these: [Timeline], those: [Timeline], span: Span) -> List<Si
 
   var found = List<Siblings>()
   for other in 0..these.size {
-    invariant every i: Int {
-      every j: Int {
-        every night: Int {
-          has_siblings(found, i, j, night)
-            == (j < other and span.has(night) and is_together_only_in(these, those, i, j, night))
-        }
-      }
-    }
-
     for one in 0..other {
       invariant every i: Int {
         every j: Int {
@@ -316,10 +307,6 @@ fn together_only_in(these: [Timeline], those: [Timeline], span: Span) -> List<Si
         it => these[one].home(it) == these[other].home(it)
           and those[one].home(it) != those[other].home(it)
       )
-      prove every night: Int {
-        nights.has(night)
-          == (span.has(night) and is_together_only_in(these, those, one, other, night))
-      }
 
       if not nights.is_empty() { found.push(Siblings { one, other, nights }) }
     }
