@@ -12,3 +12,6 @@
   background: var(--desk);
   font-size: 0.8rem;
 }
+
+/* A label that names a first night may wrap, and the fields should still line up. */
+.pair { align-items: end; }
