@@ -305,6 +305,20 @@ under Chromium's emulation of a light and a dark contrast theme. No real Windows
 - Under a month, a break that keeps the regular pattern names no parent, even for a swapped night. A
   holiday that gives its nights to a parent lists a swapped one with the parent who now has it.
 
+## Known limits
+
+- The handovers' search finds nothing if it has a weekday in it. "5 Mar" finds a row, and "Fri 5 Mar"
+  doesn't.
+- The arrow keys on an original pattern's Length save each length on the way, which can change its
+  nights.
+- A summary's school collections, stretches and lines about siblings have no years.
+- A revised proposal that comes in a link leaves the old one beside it. A reload opens the newest
+  proposal, and not the one that was open.
+- A new holiday can break up an agreed stay with no warning. Removing a child can free a sibling's
+  agreed stay for make-up nights.
+- Two years' dates for one holiday can overlap with no warning.
+- If the saved calendar can't be read, the first change replaces it without asking.
+
 ## The code
 
 In site/src, `rules` has the plain functions and their claims, `words` turns their answers into
