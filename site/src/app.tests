@@ -1,7 +1,6 @@
 import test_tabs { css, open_blank_tab, open_tab, role, wait }
 import ./helpers { agree, day, open_family, ribbon, wedding }
-import ./rules/agreement { Swap }
-import ./rules/fixtures { family, march, march_holiday, moves_of }
+import ./rules/fixtures { family, march, march_holiday, moves_of, swap_of }
 
 with test_tabs
 
@@ -32,7 +31,7 @@ test "a break that keeps the regular pattern isn't credited with a swap inside i
   var agreed = fixtures.weekend_family()
   agreed.holidays.push(march_holiday("Break", 6, 10, :as_usual))
   moves = moves_of([1, 2], march(8), march(9), :b)
-  agreed.add_swap(Swap { id: 9, title: "", moves, agreed_on: march(1) })
+  agreed.add_swap(swap_of(moves))
   tab = open_family(agreed)
   tab.click("Month")
   expect ribbon(tab, 7, 10) == "abba" and tab.texts(css(".holiday-notes li")) == ["Break 6–15 Mar"]

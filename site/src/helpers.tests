@@ -3,7 +3,7 @@ import json
 import test_tabs { BrowserTab, css, open_blank_tab }
 import ./rules/agreement { Agreement }
 import ./rules/exchange
-import ./rules/fixtures { family, march, moves_of }
+import ./rules/fixtures { family, march, moves_of, plan_of }
 import ./rules/plan { Plan, Proposal }
 
 pub fn open_family(
@@ -17,14 +17,14 @@ pub fn open_family(
     tab.resize(320, 700)
   }
 
-  tab.store(:local, "plan", json.encode(Plan { agreement: agreed, proposals, next_id: 200 }))
+  tab.store(:local, "plan", json.encode(plan_of(agreed, proposals)))
   tab.visit("/")
   tab
 }
 
 // Another tab saves this plan, and the news hasn't yet reached `tab`.
 pub fn change_unheard(tab: BrowserTab, agreed: Agreement, proposals: List<Proposal>) {
-  changed = Plan { agreement: agreed, proposals, next_id: 200 }
+  changed = plan_of(agreed, proposals)
   tab.store(:local, "plan", json.encode(changed), is_heard: false)
 }
 

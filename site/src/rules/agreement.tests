@@ -1,17 +1,13 @@
-import ./fixtures { family, homes_from, in_2027, march, march_holiday, moves_of, year_count }
-import ./samples { Sample }
-
-fn first_fortnight(agreement: Agreement, child: Int = 0) -> Text {
-  List
-    .filled_by(14, i => "{agreement.place(agreement.children[child], march(i + 1)).home.name}")
-    .join("")
+import ./fixtures {
+  family, homes_from, in_2027, march, march_holiday, moves_of, swap_of, year_count,
 }
+import ./samples { Sample }
 
 test "the pattern carries on after a holiday as if there had been none" {
   var agreement = family()
-  expect first_fortnight(agreement) == "aaaaaaabbbbbbb"
+  expect homes_from(agreement, 0, march(1), 14) == "aaaaaaabbbbbbb"
   agreement.holidays.push(march_holiday("Trip", 3, 3, :always(:b)))
-  expect first_fortnight(agreement) == "aabbbaabbbbbbb"
+  expect homes_from(agreement, 0, march(1), 14) == "aabbbaabbbbbbb"
 }
 
 test "a later pattern takes over on its first night, and leaves the past as it was" {
@@ -33,8 +29,8 @@ test "holidays and swaps lie on top of a later pattern, which carries on after t
   agreed.children[0].later[march(3)] = Pattern { start: march(1), cycle: List.filled(7, Home.b) }
   agreed.holidays.push(march_holiday("Trip", 2, 3, :always(:a)))
   moves = moves_of([1], march(9), march(10), :a)
-  agreed.add_swap(Swap { id: 3, title: "", moves, agreed_on: march(1) })
-  expect first_fortnight(agreed) == "aaaabbbbaabbbb"
+  agreed.add_swap(swap_of(moves, id: 3))
+  expect homes_from(agreed, 0, march(1), 14) == "aaaabbbbaabbbb"
 }
 
 test "an earlier holiday wins, unless it leaves the nights as usual" {
@@ -44,7 +40,7 @@ test "an earlier holiday wins, unless it leaves the nights as usual" {
     march_holiday("Birthday", 4, 1, :always(:a)),
     march_holiday("Break", 2, 4, :always(:b)),
   ]
-  expect first_fortnight(agreement) == "abbabaabbbbbbb"
+  expect homes_from(agreement, 0, march(1), 14) == "abbabaabbbbbbb"
   expect agreement.holiday_on(1, march(3))?.name == "Break"
   expect agreement.holiday_on(1, march(4))?.name == "Birthday"
 }
@@ -53,11 +49,11 @@ test "the latest swap wins over earlier swaps and holidays, for its own children
   var agreement = family()
   agreement.holidays.push(march_holiday("Break", 1, 4, :always(:a)))
   agreement.swaps = [
-    Swap { id: 3, title: "", moves: moves_of([1], march(2), march(6), :b), agreed_on: march(1) },
-    Swap { id: 4, title: "", moves: moves_of([1], march(5), march(5), :a), agreed_on: march(1) },
+    swap_of(moves_of([1], march(2), march(6), :b), id: 3),
+    swap_of(moves_of([1], march(5), march(5), :a), id: 4),
   ]
-  expect first_fortnight(agreement) == "abbbababbbbbbb"
-  expect first_fortnight(agreement, child: 1) == "aaaaaaabbbbbbb"
+  expect homes_from(agreement, 0, march(1), 14) == "abbbababbbbbbb"
+  expect homes_from(agreement, 1, march(1), 14) == "aaaaaaabbbbbbb"
 }
 
 test "school is open on weekdays that no break closes" {
@@ -101,7 +97,7 @@ test "two copies have the same terms, however each came to be written down" (sam
         for key, home in swap.moves { all[key] = home }
       }
 
-      theirs.swaps = [Swap { id: 50, title: "", moves: all, agreed_on: march(2) }]
+      theirs.swaps = [Swap { ..swap_of(all, id: 50), agreed_on: march(2) }]
     }
   }
 
@@ -123,7 +119,7 @@ test "a copy with any one term changed doesn't have the same terms" (sample: Sam
     else => {
       night = samples.night_at(0)
       moves = moves_of([3], night, night, ours.place(ours.children[2], night).home.other())
-      theirs.add_swap(Swap { id: 50, title: "", moves, agreed_on: march(2) })
+      theirs.add_swap(Swap { ..swap_of(moves, id: 50), agreed_on: march(2) })
     }
   }
 

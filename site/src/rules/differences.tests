@@ -1,6 +1,6 @@
 // A list is right if making its changes to my copy gives theirs, and none of them can be left out.
-import ./agreement { Swap }
-import ./fixtures { family, march, march_holiday, moves_of }
+import ./agreement
+import ./fixtures { family, march, march_holiday, moves_of, swap_of }
 import ./samples { Offset, Sample, Who }
 import ./setup
 import ./timing
@@ -228,13 +228,7 @@ test "a holiday that's renamed to be just like the next hasn't changed places wi
 test "a second child of one name is only in mine, with their own swapped nights" {
   var mine = family(), theirs = family()
   mine.children[1].name = "MIA"
-  mine.add_swap(Swap {
-    id: 3,
-    title: "",
-    moves: moves_of([2], march(2), march(3), :b),
-    agreed_on: march(1),
-  })
-
+  mine.add_swap(swap_of(moves_of([2], march(2), march(3), :b), id: 3))
   _ = theirs.children.pop()
   expect Comparison(mine, theirs).differences == [
     :lone_child(:mine, mine.children[1]),

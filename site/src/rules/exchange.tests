@@ -1,8 +1,7 @@
-import ./agreement { Swap }
 import ./common_holidays { Common }
 import ./days
 import ./example
-import ./fixtures { march, moves_of }
+import ./fixtures { march, moves_of, swap_of }
 import ./holiday { Holiday }
 import ./review
 import ./samples { Sample, proposed_in }
@@ -150,7 +149,7 @@ test "a child who's added later doesn't inherit what a file had for nobody" {
 
   swap = sent.new_id()
   moves = moves_of([3, 5, 6], march(1), march(2), :b)
-  sent.agreement.swaps.push(Swap { id: swap, title: "", moves, agreed_on: march(1) })
+  sent.agreement.swaps.push(swap_of(moves, id: swap))
 
   var family = from_file(to_text(sent)) else panic("the file was refused")
   for name in ["Ada", "Kit"] {

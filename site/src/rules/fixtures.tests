@@ -1,13 +1,16 @@
 // A small family for the tests, whose nights are easy to work out by hand. Alex (a) has the weeks
 // that begin on 1, 15 and 29 March 2027, and Sam (b) has those that begin on 8 and 22 March.
 import time
-import ./agreement { Agreement, Child, Moves, Parents }
-import ./days
+import ./agreement { Agreement, Child, Moves, Parents, Swap }
+import ./days { Span }
 import ./holiday { Holiday, Sharing }
 import ./pattern { Home, Pattern, Preset }
+import ./plan { Plan, Proposal }
 import ./timing { Timing }
 
 pub fn march(day: Int) -> Int { days.day_of(2027, 3, 1) + day - 1 }
+
+pub fn in_march(first: Int, last: Int) -> Span { days.between(march(first), march(last)) }
 
 pub fn family() -> Agreement {
   weekly = Pattern { start: march(1), cycle: Preset.weeks_from_monday.cycle() }
@@ -81,4 +84,16 @@ pub fn moves_of(children: [Int], first: Int, last: Int, home: Home) -> Moves {
   }
 
   moves
+}
+
+pub fn swap_of(moves: Moves, id: Int = 9, title: Text = "") -> Swap {
+  Swap { id, title, moves, agreed_on: march(1) }
+}
+
+// A plan is refused unless its `next_id` is above all its ids. The tests choose theirs by hand, and
+// the highest are those of `march_holiday`, which go up to 131.
+const unused_id = 200
+
+pub fn plan_of(agreed: Agreement, proposals: List<Proposal> = []) -> Plan {
+  Plan { agreement: agreed, proposals, next_id: unused_id }
 }

@@ -1,7 +1,5 @@
 import ./agreement { Agreement }
-import ./fixtures { family, march, march_holiday, moves_of }
-
-fn in_march(first: Int, last: Int) -> Span { days.between(march(first), march(last)) }
+import ./fixtures { family, in_march, march, march_holiday, moves_of }
 
 fn impact_of(moves: Moves, agreed: Agreement = family()) -> Impact {
   Impact(timeline.of_all(agreed, in_march(-30, 60)), moves)

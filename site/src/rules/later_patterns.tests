@@ -1,4 +1,4 @@
-import ./fixtures { homes_from, in_2027, stepped_up, weekend_family, year_count }
+import ./fixtures { homes_from, in_2027, plan_of, stepped_up, weekend_family, year_count }
 import ./pattern { Cycle, Home, Preset, mirrored }
 import ./samples { Offset, Sample, Step, Who, night_at }
 
@@ -17,7 +17,7 @@ fn moved(child: Child, from: Night, to: Int) -> Change {
 }
 
 fn once_saved(agreed: Agreement, change: Change) -> Agreement {
-  var family = Plan { agreement: agreed, next_id: 200 }
+  var family = plan_of(agreed)
   expect save(edit family, agreed.children, change)
   family.agreement
 }

@@ -1,5 +1,5 @@
-import ./agreement { Agreement, Swap }
-import ./fixtures { family, march, march_holiday, moves_of }
+import ./agreement { Agreement }
+import ./fixtures { family, march, march_holiday, moves_of, swap_of }
 
 const month = days.whole_month(2027, 3)
 
@@ -18,13 +18,7 @@ test "make-up nights pass over holidays, agreed swaps and the past" {
   proposed = moves_of([1], march(2), march(3), :b)
   expect days_given(restore_in_march(agreed, proposed), 1, :a) == [8, 9]
   agreed.holidays.push(march_holiday("Sam's birthday", 9, 1, :always(:b)))
-  agreed.swaps.push(Swap {
-    id: 9,
-    title: "",
-    moves: moves_of([1], march(11), march(11), :b),
-    agreed_on: march(1),
-  })
-
+  agreed.swaps.push(swap_of(moves_of([1], march(11), march(11), :b)))
   expect days_given(restore_in_march(agreed, proposed, today: 8), 1, :a) == [10, 12]
   expect days_given(restore_in_march(agreed, proposed), 2, :a) == []
 }

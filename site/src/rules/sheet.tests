@@ -1,5 +1,5 @@
-import ./agreement { Agreement, Swap }
-import ./fixtures { family, march, march_holiday, moves_of }
+import ./agreement { Agreement }
+import ./fixtures { family, march, march_holiday, moves_of, swap_of }
 import ./samples { Offset, Sample, night_at, once_agreed, proposed_in }
 
 fn homes(agreed: Agreement, night: Int) -> List<Home> {
@@ -33,13 +33,7 @@ test "a day shows what's agreed, and marks just what the proposal would change" 
 test "a holiday's swapped night is noted with the parent who now has it" {
   var agreed = family()
   agreed.holidays.push(march_holiday("Break", 2, 3, :always(:b)))
-  agreed.swaps.push(Swap {
-    id: 9,
-    title: "",
-    moves: moves_of([1, 2], march(4), march(4), :a),
-    agreed_on: march(1),
-  })
-
+  agreed.swaps.push(swap_of(moves_of([1, 2], march(4), march(4), :a)))
   month = days.whole_month(2027, 3)
   expect holiday_runs(timeline.of_all(agreed, month), month) == [
     HolidayRun { name: "Break", home: :b, span: days.between(march(2), march(3)) },

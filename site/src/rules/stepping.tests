@@ -1,5 +1,5 @@
-import ./agreement { Agreement, Placement, Swap }
-import ./fixtures { in_2027, march, moves_of, weekend_family }
+import ./agreement { Agreement, Placement }
+import ./fixtures { in_2027, march, moves_of, swap_of, weekend_family }
 import ./holiday { Holiday }
 import ./review
 import ./samples { Offset, Sample, night_at, proposed_in }
@@ -40,7 +40,7 @@ test "a step passes over one child's holiday, an agreed stay and the proposal's 
   timing = Timing { anchor: :date(5, 1), nights: 1 }
   agreed.holidays.push(Holiday { id: 8, name: "Party", timing, sharing: :always(:b), only: 2 })
   stay = moves_of([1], in_2027(5, 13), in_2027(5, 14), :b)
-  agreed.add_swap(Swap { id: 9, title: "", moves: stay, agreed_on: march(1) })
+  agreed.add_swap(swap_of(stay))
   proposed[(1, in_2027(5, 29))] = :b
   expect stops(agreed, proposed, :later, march(1))[..2] == ["16–17 Apr", "11–12 Jun"]
 }

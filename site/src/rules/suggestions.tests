@@ -1,6 +1,6 @@
 import time
 import ./agreement { Placement, Swap }
-import ./fixtures { family, march, march_holiday, moves_of }
+import ./fixtures { family, march, march_holiday, moves_of, swap_of }
 import ./holiday { Sharing }
 import ./pattern { Home, Preset, mirrored }
 import ./review
@@ -83,7 +83,7 @@ test "agreeing to any suggestion restores the counts and keeps the holidays" (
   expect not found.is_empty()
   for suggestion in found {
     var after = copy before
-    after.add_swap(Swap { id: 9, title: "", moves: suggestion.moves, agreed_on: march(today) })
+    after.add_swap(Swap { ..swap_of(suggestion.moves), agreed_on: march(today) })
     for child in before.children {
       moved =
         period.nights().filter(it => before.place(child, it).home != after.place(child, it).home)

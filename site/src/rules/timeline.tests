@@ -1,6 +1,4 @@
-import ./fixtures { family, march, march_holiday, moves_of }
-
-fn in_march(first: Int, last: Int) -> Span { days.between(march(first), march(last)) }
+import ./fixtures { family, in_march, march, march_holiday, moves_of }
 
 test "overnights are counted within a period" {
   mia = of_all(family(), in_march(-30, 60))[0]

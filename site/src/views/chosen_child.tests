@@ -3,9 +3,9 @@ import test_tabs { BrowserTab, css, open_tab, role }
 import ../helpers { change_unheard, day, enter_pattern, link_to, open_agreement, stored_plan }
 import ../rules/agreement { Agreement, Child }
 import ../rules/exchange
-import ../rules/fixtures { in_2027, march_holiday, weekend_family }
+import ../rules/fixtures { in_2027, march_holiday, plan_of, weekend_family }
 import ../rules/holiday { Holiday }
-import ../rules/plan { Plan }
+import ../rules/plan
 
 with test_tabs
 
@@ -29,7 +29,7 @@ fn enter_holiday(tab: BrowserTab, child: Str) {
 }
 
 fn replace_in_another_tab(names: [Text]) {
-  open_tab(link_to(Plan { agreement: family_of(names), next_id: 200 })).click("Replace mine")
+  open_tab(link_to(plan_of(family_of(names)))).click("Replace mine")
 }
 
 test "neither form saves Leo's pattern or holiday for a child who has taken his place" {
@@ -116,7 +116,7 @@ test "whichever form it is and whoever the children become, it saves for Leo or 
   tab = open_agreement(alike(["Mia", "Leo"]))
   button = fill_in(tab, Form.all[each(0..Form.all.size)])
   names: List<Text> = each(["Mia", "Ada"], ["Leo", "Mia"], ["Mia"], ["Mia", "Leo", "Kit"])
-  theirs = exchange.to_text(Plan { agreement: alike(names), next_id: 200 })
+  theirs = exchange.to_text(plan_of(alike(names)))
   tab.store(:local, "plan", theirs, is_heard: each(true, false))
   tab.click(button)
 

@@ -1,8 +1,7 @@
 import json
 import test_tabs { BrowserTab, css, open_tab, role }
 import ../helpers { open_agreement, open_family, overnights, stored_plan }
-import ../rules/fixtures { family, homes_from, in_2027, march_holiday }
-import ../rules/plan { Plan }
+import ../rules/fixtures { family, homes_from, in_2027, march_holiday, plan_of }
 
 with test_tabs
 
@@ -202,7 +201,7 @@ test "a form is saved just when its holiday and its child have outlasted another
     else => agreed.parents.a = "Jo"
   }
 
-  theirs = json.encode(Plan { agreement: agreed, next_id: 200 })
+  theirs = json.encode(plan_of(agreed))
   tab.store(:local, "plan", theirs, is_heard: each(true, false))
   tab.click("Save")
   is_refused = change != "unrelated"

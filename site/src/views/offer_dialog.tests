@@ -1,14 +1,13 @@
 import test_tabs { BrowserTab, css }
 import ../helpers { link_to, open_agreement, open_family, overnights, ribbon, wedding }
-import ../rules/agreement { Agreement, Parents, Swap }
+import ../rules/agreement { Agreement, Parents }
 import ../rules/common_holidays { Common }
 import ../rules/days
 import ../rules/example
 import ../rules/exchange
-import ../rules/fixtures { family, in_2027, march, march_holiday, moves_of }
+import ../rules/fixtures { family, in_2027, march, march_holiday, moves_of, plan_of, swap_of }
 import ../rules/holiday { Holiday, Sharing }
 import ../rules/pattern { Preset }
-import ../rules/plan { Plan }
 import ../rules/timing { Timing }
 
 with test_tabs
@@ -19,7 +18,7 @@ fn with_christmas(sharing: Sharing = :alternate(:b)) -> Agreement {
 }
 
 fn link_with_wedding_agreed(agreed: Agreement) -> Text {
-  var plan = Plan { agreement: agreed, proposals: [wedding()], next_id: 200 }
+  var plan = plan_of(agreed, [wedding()])
   plan.agree(wedding().id, march(1))
   link_to(plan)
 }
@@ -61,7 +60,7 @@ test "the counts are for this year and next, whichever is showing, and for every
   tab.click("Next year")
   var sent = Agreement { ..with_christmas(), parents: Parents { a: "Alex", b: "Jo" } }
   sent.children[1].name = "Theo"
-  tab.visit(link_to(Plan { agreement: sent, next_id: 200 }))
+  tab.visit(link_to(plan_of(sent)))
   expect counts(tab) == [
     "Leo in 2027 | 182 with Alex, 183 with Sam | Not in this calendar",
     "Theo in 2027 | Not in this calendar | 182 with Alex, 183 with Jo",
@@ -76,7 +75,7 @@ test "\"Replace mine\" replaces nothing once another tab has changed the calenda
   tab = open_family()
   link = link_with_wedding_agreed(family())
   tab.visit(link)
-  var changed = Plan { agreement: family(), next_id: 200 }
+  var changed = plan_of(family())
   if each(true, false) {
     changed.agreement = with_christmas()
   } else {
@@ -202,12 +201,12 @@ test "whichever term a link changes, the question lists that and nothing else" {
   var agreed = with_christmas()
   agreed.holidays.push(Holiday { ..march_holiday("Trip", 3, 3, :as_usual), only: 1 })
   moves = moves_of([2], march(9), march(10), :a)
-  agreed.swaps.push(Swap { id: 50, title: "", moves, agreed_on: march(1) })
+  agreed.swaps.push(swap_of(moves, id: 50))
   tab = open_family(agreed)
   for which in 0..14 {
     var sent = copy agreed
     expected = change_term(edit sent, which)
-    tab.visit(link_to(Plan { agreement: sent, next_id: 200 }))
+    tab.visit(link_to(plan_of(sent)))
     expect differences(tab) == expected
     tab.click("Keep mine")
   }
@@ -218,7 +217,7 @@ const step_up = "Alternate weeks, from Monday. Every 2 weeks, as from Mon 6 Sep 
 test "a link's later pattern is listed for each child, with its first night and the overnights" {
   set_time_limit(2m)
   tab = open_family(fixtures.weekend_family())
-  tab.visit(link_to(Plan { agreement: fixtures.stepped_up(), next_id: 200 }))
+  tab.visit(link_to(plan_of(fixtures.stepped_up())))
   expect differences(tab) == [
     "Mia's pattern from Mon 6 Sep 2027 | Not in this calendar | {step_up}",
     "Leo's pattern from Mon 6 Sep 2027 | Not in this calendar | {step_up}",
@@ -237,7 +236,7 @@ test "a later pattern that's removed or changed is listed, and so are those of a
   var sent = fixtures.stepped_up()
   sent.children[0].later.clear()
   sent.children[1].later[in_2027(9, 6)].cycle = Preset.every_weekend.cycle()
-  tab.visit(link_to(Plan { agreement: sent, next_id: 200 }))
+  tab.visit(link_to(plan_of(sent)))
   expect differences(tab) == [
     "Mia's pattern from Mon 6 Sep 2027 | {step_up} | Not in this calendar",
     "Leo's pattern from Mon 6 Sep 2027 | {step_up} | Every weekend. Every week, as from Mon 6 Sep 2027: with Alex 6–9 Sep and 12 Sep; with Sam 10–11 Sep",
@@ -246,7 +245,7 @@ test "a later pattern that's removed or changed is listed, and so are those of a
 
   sent = fixtures.stepped_up()
   _ = sent.children.pop()
-  tab.visit(link_to(Plan { agreement: sent, next_id: 200 }))
+  tab.visit(link_to(plan_of(sent)))
   expect differences(tab) == [
     "Leo is only in mine | Goes to school. Alternate weekends. Every 2 weeks, as from Mon 1 Mar 2027: with Alex 1–4 Mar and 7–14 Mar; with Sam 5–6 Mar. Then: {step_up}. | Not in this calendar",
   ]
@@ -258,7 +257,7 @@ test "an original pattern that has ended is told on dates that it covered" {
   agreed.children[0].later[march(-13)] = agreed.children[0].pattern
   tab = open_family(agreed)
   agreed.children[0].pattern.cycle = Preset.every_weekend.cycle()
-  tab.visit(link_to(Plan { agreement: agreed, next_id: 200 }))
+  tab.visit(link_to(plan_of(agreed)))
   expect differences(tab) == [
     "Mia's original pattern | Alternate weeks, from Monday. Every 2 weeks, as from Mon 4 Jan 2027: with Alex 4–10 Jan; with Sam 11–17 Jan | Every weekend. Every week, as from Mon 4 Jan 2027: with Alex 4–7 Jan and 10 Jan; with Sam 8–9 Jan",
   ]
@@ -272,7 +271,7 @@ test "later patterns that were entered in the opposite order match, so the propo
     child.later = Map.of(child.later.keys().reversed(), first => (first, child.later[first]))
   }
 
-  tab.visit(link_to(Plan { agreement: sent, proposals: [wedding()], next_id: 200 }))
+  tab.visit(link_to(plan_of(sent, [wedding()])))
   expect not tab.is_visible("Replace mine") and ribbon(tab, 18, 22) == "abbAa"
   expect tab.is_visible("Its agreed calendar matches yours, and it has 1 new proposal.")
 }
@@ -287,7 +286,7 @@ test "any change to a break's turns is listed" {
     (:fixed_turns(7, :b), "In turns of 7 nights, with Sam first every year"),
   ]
   for (sharing, theirs) in changes {
-    tab.visit(link_to(Plan { agreement: with_christmas(sharing), next_id: 200 }))
+    tab.visit(link_to(plan_of(with_christmas(sharing))))
     expect differences(tab) == ["Christmas: sharing | {mine} | {theirs}"]
     tab.click("Keep mine")
   }
@@ -311,12 +310,12 @@ test "a turn that begins in another year is named by its first night, as each co
   ]
   for (sharing, theirs) in changes {
     sent.holidays[0].sharing = sharing
-    tab.visit(link_to(Plan { agreement: sent, next_id: 200 }))
+    tab.visit(link_to(plan_of(sent)))
     expect differences(tab)[1] == "Christmas: sharing | {mine} | {theirs}"
     tab.click("Keep mine")
   }
 
-  tab.visit(link_to(Plan { agreement: family(), next_id: 200 }))
+  tab.visit(link_to(plan_of(family())))
   expect differences(tab) == [
     "Christmas is only in mine | 1 night from 14 days before the first Monday of January. {mine}. School: closed. Number 1 in the order. | Not in this calendar",
   ]

@@ -1,8 +1,8 @@
 import test_tabs { BrowserTab, css }
 import ../helpers { enter_pattern, open_agreement, overnights, stored_plan }
-import ../rules/agreement { Agreement, Moves, Swap }
+import ../rules/agreement { Agreement, Moves }
 import ../rules/common_holidays { Common }
-import ../rules/fixtures { homes_from, in_2027, march, weekend_family }
+import ../rules/fixtures { homes_from, in_2027, march, swap_of, weekend_family }
 import ../rules/holiday { Holiday }
 import ../rules/stroke { Stroke }
 
@@ -54,7 +54,7 @@ fn with_trip_and_christmas() -> Agreement {
   agreed.holidays.push(Holiday { ..Common.christmas.holiday(), id: 9, sharing: :always(:b) })
   drag = Stroke.of_drag(agreed, Moves(), none, in_2027(9, 20), in_2027(9, 17))
   moves = drag.apply(agreed, Moves())
-  agreed.add_swap(Swap { id: 10, title: "Trip", moves, agreed_on: march(1) })
+  agreed.add_swap(swap_of(moves, id: 10, title: "Trip"))
   agreed
 }
 

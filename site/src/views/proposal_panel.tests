@@ -1,7 +1,6 @@
 import test_tabs { css, open_tab }
 import ../helpers { agree, change_unheard, day, open_family, overnights, ribbon, wedding }
-import ../rules/agreement { Swap }
-import ../rules/fixtures { family, march, moves_of }
+import ../rules/fixtures { family, march, moves_of, swap_of }
 
 with test_tabs
 
@@ -97,7 +96,7 @@ test "Undo and Redo don't erase a swap that another tab has only just agreed" {
   tab.click("Discard proposal")
   if step == "Redo" { tab.click("Undo") }
   var agreed = family()
-  agreed.swaps.push(Swap { id: 50, title: "", moves: wedding().moves, agreed_on: march(1) })
+  agreed.swaps.push(swap_of(wedding().moves, id: 50))
   change_unheard(tab, agreed, [])
   tab.click(step)
   expect overnights(tab) == "179 186 179 186"

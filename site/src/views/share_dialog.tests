@@ -2,7 +2,7 @@ import test_tabs { BrowserTab, css, open_tab }
 import ../helpers { agree, change_unheard, link_to, open_family, overnights, ribbon, wedding }
 import ../rules/agreement { Agreement }
 import ../rules/exchange
-import ../rules/fixtures { family, march, march_holiday, moves_of }
+import ../rules/fixtures { family, march, march_holiday, moves_of, plan_of }
 import ../rules/plan { Plan }
 import ../rules/setup
 
@@ -33,7 +33,7 @@ test "a link still brings a proposal after each parent has marked the same swap 
   set_time_limit(2m)
   alex = open_family(proposals: [wedding()])
   agree(alex)
-  var sams = Plan { agreement: family(), proposals: [wedding()], next_id: 200 }
+  var sams = plan_of(family(), [wedding()])
   sams.agree(wedding().id, march(2))
   _ = sams.propose(none, moves_of([1, 2], march(9), march(10), :a))
   alex.visit(link_to(sams))
@@ -194,7 +194,7 @@ test "a calendar that's already saved with one name twice opens, so that it can 
   set_time_limit(2m)
   tab = open_family(two_mias())
   expect overnights(tab) == "182 183 182 183"
-  link = link_to(Plan { agreement: family(), proposals: [wedding()], next_id: 200 })
+  link = link_to(plan_of(family(), [wedding()]))
   tab.visit(link)
   expect tab.has_text(css("dialog .alert"), "until you change a name. “Mia” is used twice.")
   tab.click("Keep mine")

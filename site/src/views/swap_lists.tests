@@ -1,14 +1,13 @@
 import test_tabs { BrowserTab, css }
 import ../helpers { open_family, overnights, ribbon, wedding }
-import ../rules/agreement { Agreement, Moves, Swap }
+import ../rules/agreement { Agreement, Moves }
 import ../rules/exchange
-import ../rules/fixtures { family, march, march_holiday, moves_of }
-import ../rules/plan { Plan }
+import ../rules/fixtures { family, march, march_holiday, moves_of, plan_of, swap_of }
 
 with test_tabs
 
 fn with_swap(moves: Moves) -> Agreement {
-  Agreement { ..family(), swaps: [Swap { id: 50, title: "Wedding", moves, agreed_on: march(1) }] }
+  Agreement { ..family(), swaps: [swap_of(moves, id: 50, title: "Wedding")] }
 }
 
 fn question(tab: BrowserTab) -> Text { tab.texts(css("dialog :is(h2, p)")).join(" ") }
@@ -36,7 +35,7 @@ test "nights that a later swap or a holiday would keep where they are aren't lis
     ([1, 2], "No nights would move."),
   )
   moves = moves_of(children, march(21), march(21), :a)
-  agreed.swaps.push(Swap { id: 51, title: "", moves, agreed_on: march(1) })
+  agreed.swaps.push(swap_of(moves, id: 51))
   tab = open_family(agreed)
   tab.click("Reopen Wedding")
   expect question(tab) == "Reopen “Wedding”? It would be a proposal again. {listed}"
@@ -48,7 +47,7 @@ test "a yes reopens nothing once another tab has changed the calendar" {
   tab = open_family(agreed)
   tab.click("Reopen Wedding")
   if each(true, false) { agreed.swaps.clear() } else { agreed.parents.a = "Jo" }
-  changed = exchange.to_text(Plan { agreement: agreed, next_id: 200 })
+  changed = exchange.to_text(plan_of(agreed))
   tab.store(:local, "plan", changed, is_heard: each(true, false))
   tab.click("Yes, reopen it")
   expect tab.stored(:local, "plan") == changed
