@@ -1,6 +1,5 @@
 // What the page tests share. Their clock starts on Monday 1 March 2027.
-import json
-import test_tabs { BrowserTab, css, open_blank_tab }
+import test_tabs { BrowserTab, css, open_blank_tab, role }
 import ./rules/agreement { Agreement }
 import ./rules/exchange
 import ./rules/fixtures { family, march, moves_of, plan_of }
@@ -17,32 +16,44 @@ pub fn open_family(
     tab.resize(320, 700)
   }
 
-  tab.store(:local, "plan", json.encode(plan_of(agreed, proposals)))
+  tab.store(:local, "plan", exchange.to_text(plan_of(agreed, proposals)))
   tab.visit("/")
   tab
 }
 
-// Another tab saves this plan, and the news hasn't yet reached `tab`.
-pub fn change_unheard(tab: BrowserTab, agreed: Agreement, proposals: List<Proposal>) {
-  changed = plan_of(agreed, proposals)
-  tab.store(:local, "plan", json.encode(changed), is_heard: false)
+// Another tab saves this plan. Unless it `is_heard`, the news hasn't yet reached `tab`. Returns the
+// text that was stored.
+pub fn save_in_another_tab(
+  tab: BrowserTab,
+  changed: Plan,
+  is_heard: Bool = true,
+) -> ignorable Text {
+  text = exchange.to_text(changed)
+  tab.store(:local, "plan", text, is_heard: is_heard)
+  text
 }
 
 pub fn link_to(sent: Plan) -> Text { "/#plan={exchange.to_link_code(sent)}" }
 
-// A day of March 2027 on the calendar.
-pub fn day(number: Int) -> Text { css("#night-{march(number)}") }
+pub fn day_of(night: Int) -> Text { css("#night-{night}") }
 
-// The color of the first child's ribbon on each of these days. A capital is a proposed change.
-pub fn ribbon(tab: BrowserTab, first: Int, last: Int) -> Text {
+// The color of the first child's ribbon on each of these nights. A capital is a proposed change.
+pub fn ribbon_of(tab: BrowserTab, first: Int, last: Int) -> Text {
   var letters = ""
-  for number in first..=last {
-    classes = tab.attribute(css("#night-{march(number)} :nth-child(1 of .ribbon)"), "class") else ""
+  for night in first..=last {
+    classes = tab.attribute(css("#night-{night} :nth-child(1 of .ribbon)"), "class") else ""
     letter = if classes.contains("home-a") { "a" } else { "b" }
     letters.add(if classes.contains("proposed") { letter.upper_ascii() } else { letter })
   }
 
   letters
+}
+
+// Most tests stay in March 2027, so these two take its day numbers in place of nights.
+pub fn day(of_march: Int) -> Text { day_of(march(of_march)) }
+
+pub fn ribbon(tab: BrowserTab, first_of_march: Int, last_of_march: Int) -> Text {
+  ribbon_of(tab, march(first_of_march), march(last_of_march))
 }
 
 // Both children would spend Alex's weekend of 19 to 21 March with Sam.
@@ -58,6 +69,17 @@ pub fn agree(tab: BrowserTab) {
 // Each child's agreed nights with Alex, and then with Sam.
 pub fn overnights(tab: BrowserTab) -> Text { tab.texts(css(".overnights strong")).join(" ") }
 
+// The rows in a section of a dialog. Each is its topic, and how that stands before and after.
+pub fn rows(tab: BrowserTab, section: Str) -> List<Text> {
+  tab.texts(css("dialog .{section} :is(h4, dd)")).chunks(3).map(it => it.join(" | "))
+}
+
+// Opens the form for a new holiday, under Agreement.
+pub fn add_holiday(tab: BrowserTab, kind: Str = "Your own, or a birthday") {
+  tab.click("Add holiday")
+  tab.click(role(:menuitem, kind))
+}
+
 // Fills in the form for a later pattern, under Agreement, and leaves it open.
 pub fn enter_pattern(tab: BrowserTab, first: Str, preset: Str, child: Str = "All children") {
   tab.click("Add a later pattern")
@@ -66,7 +88,7 @@ pub fn enter_pattern(tab: BrowserTab, first: Str, preset: Str, child: Str = "All
   tab.type("Later pattern", preset)
 }
 
-pub fn open_agreement(agreed: Agreement, proposals: List<Proposal> = []) -> BrowserTab {
+pub fn open_agreement(agreed: Agreement = family(), proposals: List<Proposal> = []) -> BrowserTab {
   tab = open_family(agreed, proposals)
   tab.click("Agreement")
   tab

@@ -1,6 +1,8 @@
 // A form is open for Leo when another tab replaces the whole calendar, and so gives out new ids.
-import test_tabs { BrowserTab, css, open_tab, role }
-import ../helpers { change_unheard, day, enter_pattern, link_to, open_agreement, stored_plan }
+import test_tabs { BrowserTab, css, open_tab }
+import ../helpers {
+  add_holiday, day, enter_pattern, link_to, open_agreement, save_in_another_tab, stored_plan,
+}
 import ../rules/agreement { Agreement, Child }
 import ../rules/exchange
 import ../rules/fixtures { in_2027, march_holiday, plan_of, weekend_family }
@@ -22,8 +24,7 @@ fn family_of(names: [Text]) -> Agreement {
 }
 
 fn enter_holiday(tab: BrowserTab, child: Str) {
-  tab.click("Add holiday")
-  tab.click(role(:menuitem, "Your own, or a birthday"))
+  add_holiday(tab)
   tab.type("Name", "Birthday")
   tab.type("Applies to", child)
 }
@@ -116,8 +117,7 @@ test "whichever form it is and whoever the children become, it saves for Leo or 
   tab = open_agreement(alike(["Mia", "Leo"]))
   button = fill_in(tab, Form.all[each(0..Form.all.size)])
   names: List<Text> = each(["Mia", "Ada"], ["Leo", "Mia"], ["Mia"], ["Mia", "Leo", "Kit"])
-  theirs = exchange.to_text(plan_of(alike(names)))
-  tab.store(:local, "plan", theirs, is_heard: each(true, false))
+  save_in_another_tab(tab, plan_of(alike(names)), is_heard: each(true, false))
   tab.click(button)
 
   is_in_place = names.get(1) == "Leo"
@@ -158,7 +158,7 @@ test "the child whom a drag is for stays chosen when they're renamed here, until
 test "“Remove Leo” doesn't remove a child who has only just taken his place" {
   set_time_limit(2m)
   tab = open_agreement(weekend_family())
-  change_unheard(tab, family_of(["Mia", "Ada"]), [])
+  save_in_another_tab(tab, plan_of(family_of(["Mia", "Ada"])), is_heard: false)
   tab.click("Remove Leo")
   expect saved_for(tab, family_of(["Mia", "Ada"])).is_empty()
   expect tab.is_visible("The calendar changed in another tab. Please try again.")

@@ -1,21 +1,13 @@
-import json
-import test_tabs { BrowserTab, css, open_tab, role }
-import ../helpers { open_agreement, open_family, overnights, stored_plan }
+import test_tabs { BrowserTab, css, open_tab }
+import ../helpers { add_holiday, open_agreement, overnights, save_in_another_tab, stored_plan }
 import ../rules/fixtures { family, homes_from, in_2027, march_holiday, plan_of }
 
 with test_tabs
 
-fn start_adding(name: Str) -> BrowserTab {
-  tab = open_family()
-  tab.click("Agreement")
-  tab.click("Add holiday")
-  tab.click(role(:menuitem, name))
-  tab
-}
-
 test "a holiday is given to one parent this year, and goes to the other the next" {
   set_time_limit(2m)
-  tab = start_adding("Thanksgiving")
+  tab = open_agreement()
+  add_holiday(tab, "Thanksgiving")
   tab.type("In 2027, with", "Sam")
   expect tab.texts(css(".preview .turns")) == [
     "Wed 24 – Sun 28 Nov with Sam",
@@ -30,8 +22,7 @@ test "a holiday is given to one parent this year, and goes to the other the next
 
 fn start_summer_in_turns() -> BrowserTab {
   tab = open_agreement(fixtures.weekend_family())
-  tab.click("Add holiday")
-  tab.click(role(:menuitem, "Summer break"))
+  add_holiday(tab, "Summer break")
   tab.type("Shared how", "In turns, alternating who begins")
   tab.type("First turn in 2027, with", "Sam")
   tab
@@ -55,8 +46,7 @@ test "a summer is shared in turns, which a higher holiday doesn't shift" {
   expect homes_from(stored_plan(tab).agreement, 0, in_2027(8, 22), 13) == "baaaaaaaaaaab"
   expect overnights(tab) == "292 73 292 73"
 
-  tab.click("Add holiday")
-  tab.click(role(:menuitem, "Your own, or a birthday"))
+  add_holiday(tab)
   for (field, entry) in [
     ("Name", "Fourth"), ("In month", "July"), ("Day", "4"), ("In 2027, with", "Sam"),
   ] {
@@ -95,7 +85,8 @@ test "turns of 0 or 29 nights are refused, and the same parent can begin every y
 
 test "a half-filled form says what's missing, and keeps the rest" {
   set_time_limit(2m)
-  tab = start_adding("Your own, or a birthday")
+  tab = open_agreement()
+  add_holiday(tab)
   tab.type("Goes by", "Only the dates that I enter")
   tab.click("Enter exact dates for one year")
   tab.type("First night", "2027-03-08")
@@ -118,7 +109,8 @@ fn enter_dates(tab: BrowserTab, row: Int, first: Str, last: Str) {
 
 test "the form warns when two New Years would begin with the same parent, and can still be saved" {
   set_time_limit(2m)
-  tab = start_adding("Your own, or a birthday")
+  tab = open_agreement()
+  add_holiday(tab)
   tab.type("Name", "New Year")
   tab.type("Goes by", "Only the dates that I enter")
   tab.type("In 2027, with", "Sam")
@@ -150,8 +142,7 @@ test "the higher of two holidays wins, and a canceled edit changes nothing" {
     march_holiday("Break", 1, 7, :always(:b)),
     march_holiday("Birthday", 3, 1, :always(:a)),
   ]
-  tab = open_family(agreed)
-  tab.click("Agreement")
+  tab = open_agreement(agreed)
   tab.click("Edit Break")
   tab.type("Nights", "2")
   tab.click("Cancel")
@@ -170,8 +161,7 @@ test "a form that was left open doesn't undo another tab's change to that holida
   set_time_limit(2m)
   var agreed = family()
   agreed.holidays.push(march_holiday("Ski week", 3, 3, :always(:b)))
-  tab = open_family(agreed)
-  tab.click("Agreement")
+  tab = open_agreement(agreed)
   tab.click("Edit Ski week")
   other = open_tab("/")
   other.click("Agreement")
@@ -188,8 +178,7 @@ test "a form is saved just when its holiday and its child have outlasted another
   set_time_limit(2m)
   var agreed = family()
   agreed.holidays.push(march_holiday("Ski week", 3, 3, :always(:b)))
-  tab = open_family(agreed)
-  tab.click("Agreement")
+  tab = open_agreement(agreed)
   tab.click("Edit Ski week")
   tab.type("Applies to", "Leo")
 
@@ -201,8 +190,7 @@ test "a form is saved just when its holiday and its child have outlasted another
     else => agreed.parents.a = "Jo"
   }
 
-  theirs = json.encode(plan_of(agreed))
-  tab.store(:local, "plan", theirs, is_heard: each(true, false))
+  theirs = save_in_another_tab(tab, plan_of(agreed), is_heard: each(true, false))
   tab.click("Save")
   is_refused = change != "unrelated"
   expect (tab.stored(:local, "plan") == theirs) == is_refused
@@ -216,8 +204,7 @@ fn question(tab: BrowserTab) -> Text { tab.name_of(css(`dialog select:has([value
 
 fn start_counting_back_from_january() -> BrowserTab {
   tab = open_agreement(fixtures.weekend_family())
-  tab.click("Add holiday")
-  tab.click(role(:menuitem, "Your own, or a birthday"))
+  add_holiday(tab)
   tab.type("Goes by", "A weekday of a month")
   tab.type("Starts", "14 days before")
   tab
@@ -263,7 +250,8 @@ test "the form names the turn that it asks about, however it's shared, and while
 
 test "exact dates in December that stand for the next year are listed in the year they begin too" {
   set_time_limit(2m)
-  tab = start_adding("Your own, or a birthday")
+  tab = open_agreement()
+  add_holiday(tab)
   tab.type("Name", "Winter")
   tab.click("Enter exact dates for one year")
   enter_dates(tab, 1, "2027-12-20", "2028-01-02")
@@ -274,7 +262,8 @@ test "exact dates in December that stand for the next year are listed in the yea
 
 test "the ready-made winter break begins in its own year, and names none" {
   set_time_limit(2m)
-  tab = start_adding("Winter break")
+  tab = open_agreement()
+  add_holiday(tab, "Winter break")
   expect question(tab) == "First half in 2027, with"
   expect tab.texts(css(".preview .turns div")) == [
     "Mon 20 – Sun 26 Dec with Sam",
@@ -290,7 +279,8 @@ test "the ready-made winter break begins in its own year, and names none" {
 
 test "where two years' dates overlap, the form gives each night to the parent who has it" {
   set_time_limit(2m)
-  tab = start_adding("Your own, or a birthday")
+  tab = open_agreement()
+  add_holiday(tab)
   tab.type("Name", "Winter")
   tab.type("Goes by", "Only the dates that I enter")
   for _ in 0..2 { tab.click("Enter exact dates for one year") }

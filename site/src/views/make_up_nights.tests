@@ -1,10 +1,13 @@
 import test_tabs { BrowserTab, css, wait }
 import ../helpers {
-  agree, change_unheard, day, open_family, overnights, ribbon, stored_plan, wedding,
+  agree, day, day_of, open_family, overnights, ribbon, ribbon_of, save_in_another_tab, stored_plan,
+  wedding,
 }
 import ../rules/agreement { Agreement }
 import ../rules/days
-import ../rules/fixtures { family, in_2027, march, march_holiday, moves_of, weekend_family }
+import ../rules/fixtures {
+  family, in_2027, march, march_holiday, moves_of, plan_of, weekend_family,
+}
 import ../rules/pattern { Home, Pattern, Preset }
 import ../rules/plan { Proposal }
 
@@ -85,7 +88,7 @@ test "a suggestion isn't added once another tab has made it a holiday" {
   tab = open_family(proposals: [wedding()])
   var agreed = family()
   agreed.holidays.push(march_holiday("Sam's birthday", 13, 1, :always(:b)))
-  change_unheard(tab, agreed, [wedding()])
+  save_in_another_tab(tab, plan_of(agreed, [wedding()]), is_heard: false)
   tab.click("Add make-up nights: Same days of the week")
   expect ribbon(tab, 11, 22) == "bbbbaaaaAAAb"
   expect tab.texts(css(".make-up .block"))[0] == "Fri 26 – Sun 28 Mar with Alex"
@@ -187,9 +190,6 @@ fn shown(tab: BrowserTab, aim: Str) -> List<Text> {
 
 fn headings(tab: BrowserTab) -> List<Text> { tab.texts(css(".make-up b")) }
 
-// A day of April, as `day` and `ribbon` count them.
-fn april(number: Int) -> Int { 31 + number }
-
 test "Later and Earlier step one suggestion through Sam's weekends, and change nothing else" {
   set_time_limit(2m)
   tab = open_april()
@@ -217,11 +217,11 @@ test "the preview follows each step, and goes with the pointer" {
   set_time_limit(2m)
   tab = open_april()
   tab.hover(button("Later", few))
-  expect ribbon(tab, april(2), april(17)) == "BBaaaaaAAaaaaabb"
+  expect ribbon_of(tab, in_2027(4, 2), in_2027(4, 17)) == "BBaaaaaAAaaaaabb"
   tab.click(button("Later", few))
-  expect ribbon(tab, april(2), april(17)) == "bbaaaaaAAaaaaaBB"
+  expect ribbon_of(tab, in_2027(4, 2), in_2027(4, 17)) == "bbaaaaaAAaaaaaBB"
   tab.hover("Today")
-  expect ribbon(tab, april(2), april(17)) == "bbaaaaaAAaaaaabb"
+  expect ribbon_of(tab, in_2027(4, 2), in_2027(4, 17)) == "bbaaaaaAAaaaaabb"
 }
 
 test "Add takes the dates that are shown, and one Undo takes out just those" {
@@ -311,7 +311,7 @@ test "a drag starts the suggestions afresh, and Undo doesn't bring their steps b
   set_time_limit(2m)
   tab = open_april()
   tab.click(button("Later", few))
-  tab.drag(day(april(11)), day(april(10)))
+  tab.drag(day_of(in_2027(4, 11)), day_of(in_2027(4, 10)))
   expect headings(tab) == [few]
   expect shown(tab, few)[1..3] == ["Sat 3 Apr with Alex", "Fri 16 – Sat 17 Apr with Alex"]
   tab.click("Undo")
@@ -353,7 +353,7 @@ test "moved dates aren't added once another tab has made them a holiday" {
   tab.click(button("Earlier", few))
   var agreed = weekend_family()
   agreed.holidays.push(march_holiday("Sam's birthday", 20, 1, :always(:b)))
-  change_unheard(tab, agreed, [april_weekend()])
+  save_in_another_tab(tab, plan_of(agreed, [april_weekend()]), is_heard: false)
   tab.click(button("Add", few))
   expect stored_plan(tab).proposals == [april_weekend()] and headings(tab) == [same_days, few]
   expect tab.is_visible("The calendar changed in another tab. Please choose again.")
@@ -398,9 +398,10 @@ test "a step by keyboard is previewed and read out, until the focus leaves" {
   tab.focus(button("Earlier", few))
   for key in ["tab", "enter", "space"] { tab.press(key) }
   expect tab.texts(spoken) == ["Fri 30 Apr – Sat 1 May with Alex"]
-  expect tab.is_focused(button("Later", few)) and ribbon(tab, april(29), april(32)) == "aBBa"
+  expect tab.is_focused(button("Later", few))
+    and ribbon_of(tab, in_2027(4, 29), in_2027(5, 2)) == "aBBa"
   tab.focus("Today")
-  expect tab.count(spoken) == 0 and ribbon(tab, april(29), april(32)) == "abba"
+  expect tab.count(spoken) == 0 and ribbon_of(tab, in_2027(4, 29), in_2027(5, 2)) == "abba"
 }
 
 test "the focus stays in the suggestion when its button is disabled, and doesn't step back" {
@@ -409,7 +410,7 @@ test "the focus stays in the suggestion when its button is disabled, and doesn't
   tab.focus(button("Later", same_days))
   for _ in 0..2 { tab.press("enter") }
   expect tab.is_focused("Other dates for Same days of the week")
-  expect ribbon(tab, april(16), april(17)) == "bB"
+  expect ribbon_of(tab, in_2027(4, 16), in_2027(4, 17)) == "bB"
   tab.press("tab")
   expect tab.is_focused(button("Earlier", same_days))
 }
@@ -451,7 +452,7 @@ test "the figures leave a suggestion out until it's added, though the calendar p
     tab.click(button("Later", few))
   }
 
-  expect ribbon(tab, april(15), april(18)) == "aBBa"
+  expect ribbon_of(tab, in_2027(4, 15), in_2027(4, 18)) == "aBBa"
   expect totals(tab) == ["313 85.8% 311 if agreed", "52 14.2% 54 if agreed", "52 54 if agreed"]
   tab.click(button("Add", few))
   expect totals(tab) == ["313 85.8%", "52 14.2%", "52"]

@@ -1,10 +1,11 @@
-import test_tabs { BrowserTab, css }
-import ../helpers { link_to, open_agreement, open_family, overnights, ribbon, wedding }
+import test_tabs { css }
+import ../helpers {
+  link_to, open_agreement, open_family, overnights, ribbon, rows, save_in_another_tab, wedding,
+}
 import ../rules/agreement { Agreement, Parents }
 import ../rules/common_holidays { Common }
 import ../rules/days
 import ../rules/example
-import ../rules/exchange
 import ../rules/fixtures { family, in_2027, march, march_holiday, moves_of, plan_of, swap_of }
 import ../rules/holiday { Holiday, Sharing }
 import ../rules/pattern { Preset }
@@ -23,11 +24,6 @@ fn link_with_wedding_agreed(agreed: Agreement) -> Text {
   link_to(plan)
 }
 
-// Each is its topic, how it stands in mine, and how it stands in theirs.
-fn rows(cells: [Text]) -> List<Text> { cells.chunks(3).map(it => it.join(" | ")) }
-fn differences(tab: BrowserTab) -> List<Text> { rows(tab.texts(css(".differences :is(h4, dd)"))) }
-fn counts(tab: BrowserTab) -> List<Text> { rows(tab.texts(css(".counts :is(h4, dd)"))) }
-
 const wedding_row =
   "Swapped nights for Mia and Leo, Fri 19 Mar to Sun 21 Mar 2027 | Not swapped | With Sam"
 
@@ -35,11 +31,11 @@ test "a changed holiday is listed beside the swap that was expected" {
   set_time_limit(2m)
   tab = open_family(with_christmas(), [wedding()])
   tab.visit(link_with_wedding_agreed(with_christmas(:always(:b))))
-  expect differences(tab) == [
+  expect rows(tab, "differences") == [
     "Christmas: sharing | Alternates by year, with Alex in 2027 | With Sam every year",
     wedding_row,
   ]
-  expect counts(tab)
+  expect rows(tab, "counts")
     == ["Mia and Leo in 2027 | 182 with Alex, 183 with Sam | 177 with Alex, 188 with Sam"]
   tab.click("Keep mine")
   expect overnights(tab) == "182 183 182 183" and ribbon(tab, 18, 22) == "aAAAb"
@@ -49,8 +45,8 @@ test "a holiday that's the same in both isn't mentioned" {
   set_time_limit(2m)
   tab = open_family(with_christmas(), [wedding()])
   tab.visit(link_with_wedding_agreed(with_christmas()))
-  expect differences(tab) == [wedding_row] and not tab.has_text(css("dialog"), "Christmas")
-  expect counts(tab)
+  expect rows(tab, "differences") == [wedding_row] and not tab.has_text(css("dialog"), "Christmas")
+  expect rows(tab, "counts")
     == ["Mia and Leo in 2027 | 182 with Alex, 183 with Sam | 179 with Alex, 186 with Sam"]
 }
 
@@ -61,7 +57,7 @@ test "the counts are for this year and next, whichever is showing, and for every
   var sent = Agreement { ..with_christmas(), parents: Parents { a: "Alex", b: "Jo" } }
   sent.children[1].name = "Theo"
   tab.visit(link_to(plan_of(sent)))
-  expect counts(tab) == [
+  expect rows(tab, "counts") == [
     "Leo in 2027 | 182 with Alex, 183 with Sam | Not in this calendar",
     "Theo in 2027 | Not in this calendar | 182 with Alex, 183 with Jo",
     "Mia in 2028 | 182 with Alex, 184 with Sam | 181 with Alex, 185 with Jo",
@@ -82,9 +78,9 @@ test "\"Replace mine\" replaces nothing once another tab has changed the calenda
     changed.proposals.push(wedding())
   }
 
-  tab.store(:local, "plan", exchange.to_text(changed), is_heard: each(true, false))
+  theirs = save_in_another_tab(tab, changed, is_heard: each(true, false))
   tab.click("Replace mine")
-  expect tab.stored(:local, "plan") == exchange.to_text(changed)
+  expect tab.stored(:local, "plan") == theirs
   expect tab.has_text(
     css(".toast"),
     "The calendar changed in another tab, so nothing was replaced.",
@@ -101,7 +97,7 @@ test "on a phone, a long list scrolls and both buttons stay in reach" {
   tab.resize(360, 640)
   tab.visit(link_to(example.family(march(1))))
   last = css(".counts li:last-child")
-  expect differences(tab).size == 9 and tab.bounding_box(last).y > 640
+  expect rows(tab, "differences").size == 9 and tab.bounding_box(last).y > 640
   for button in ["Keep mine", "Replace mine"] {
     box = tab.bounding_box(button)
     expect box.y > 0 and box.y + box.height <= 640 and box.x > 0 and box.x + box.width <= 360
@@ -207,7 +203,7 @@ test "whichever term a link changes, the question lists that and nothing else" {
     var sent = copy agreed
     expected = change_term(edit sent, which)
     tab.visit(link_to(plan_of(sent)))
-    expect differences(tab) == expected
+    expect rows(tab, "differences") == expected
     tab.click("Keep mine")
   }
 }
@@ -218,11 +214,11 @@ test "a link's later pattern is listed for each child, with its first night and 
   set_time_limit(2m)
   tab = open_family(fixtures.weekend_family())
   tab.visit(link_to(plan_of(fixtures.stepped_up())))
-  expect differences(tab) == [
+  expect rows(tab, "differences") == [
     "Mia's pattern from Mon 6 Sep 2027 | Not in this calendar | {step_up}",
     "Leo's pattern from Mon 6 Sep 2027 | Not in this calendar | {step_up}",
   ]
-  expect counts(tab) == [
+  expect rows(tab, "counts") == [
     "Mia and Leo in 2027 | 313 with Alex, 52 with Sam | 273 with Alex, 92 with Sam",
     "Mia and Leo in 2028 | 314 with Alex, 52 with Sam | 184 with Alex, 182 with Sam",
   ]
@@ -237,7 +233,7 @@ test "a later pattern that's removed or changed is listed, and so are those of a
   sent.children[0].later.clear()
   sent.children[1].later[in_2027(9, 6)].cycle = Preset.every_weekend.cycle()
   tab.visit(link_to(plan_of(sent)))
-  expect differences(tab) == [
+  expect rows(tab, "differences") == [
     "Mia's pattern from Mon 6 Sep 2027 | {step_up} | Not in this calendar",
     "Leo's pattern from Mon 6 Sep 2027 | {step_up} | Every weekend. Every week, as from Mon 6 Sep 2027: with Alex 6–9 Sep and 12 Sep; with Sam 10–11 Sep",
   ]
@@ -246,7 +242,7 @@ test "a later pattern that's removed or changed is listed, and so are those of a
   sent = fixtures.stepped_up()
   _ = sent.children.pop()
   tab.visit(link_to(plan_of(sent)))
-  expect differences(tab) == [
+  expect rows(tab, "differences") == [
     "Leo is only in mine | Goes to school. Alternate weekends. Every 2 weeks, as from Mon 1 Mar 2027: with Alex 1–4 Mar and 7–14 Mar; with Sam 5–6 Mar. Then: {step_up}. | Not in this calendar",
   ]
 }
@@ -258,7 +254,7 @@ test "an original pattern that has ended is told on dates that it covered" {
   tab = open_family(agreed)
   agreed.children[0].pattern.cycle = Preset.every_weekend.cycle()
   tab.visit(link_to(plan_of(agreed)))
-  expect differences(tab) == [
+  expect rows(tab, "differences") == [
     "Mia's original pattern | Alternate weeks, from Monday. Every 2 weeks, as from Mon 4 Jan 2027: with Alex 4–10 Jan; with Sam 11–17 Jan | Every weekend. Every week, as from Mon 4 Jan 2027: with Alex 4–7 Jan and 10 Jan; with Sam 8–9 Jan",
   ]
 }
@@ -287,7 +283,7 @@ test "any change to a break's turns is listed" {
   ]
   for (sharing, theirs) in changes {
     tab.visit(link_to(plan_of(with_christmas(sharing))))
-    expect differences(tab) == ["Christmas: sharing | {mine} | {theirs}"]
+    expect rows(tab, "differences") == ["Christmas: sharing | {mine} | {theirs}"]
     tab.click("Keep mine")
   }
 }
@@ -311,12 +307,12 @@ test "a turn that begins in another year is named by its first night, as each co
   for (sharing, theirs) in changes {
     sent.holidays[0].sharing = sharing
     tab.visit(link_to(plan_of(sent)))
-    expect differences(tab)[1] == "Christmas: sharing | {mine} | {theirs}"
+    expect rows(tab, "differences")[1] == "Christmas: sharing | {mine} | {theirs}"
     tab.click("Keep mine")
   }
 
   tab.visit(link_to(plan_of(family())))
-  expect differences(tab) == [
+  expect rows(tab, "differences") == [
     "Christmas is only in mine | 1 night from 14 days before the first Monday of January. {mine}. School: closed. Number 1 in the order. | Not in this calendar",
   ]
 }

@@ -1,6 +1,7 @@
 import test_tabs { BrowserTab, css, open_tab }
-import ../helpers { enter_pattern, open_agreement, overnights, stored_plan, wedding }
-import ../rules/exchange
+import ../helpers {
+  enter_pattern, open_agreement, overnights, save_in_another_tab, stored_plan, wedding,
+}
 import ../rules/fixtures {
   family, homes_from, in_2027, march, stepped_up, weekend_family, year_count,
 }
@@ -156,7 +157,7 @@ test "a form is saved just when another tab has left its child's patterns alone"
   var theirs = stored_plan(tab)
   changed = each(0, 1)
   theirs.agreement.children[changed].later.clear()
-  tab.store(:local, "plan", exchange.to_text(theirs), is_heard: each(true, false))
+  save_in_another_tab(tab, theirs, is_heard: each(true, false))
   tab.click("Save")
   expect (stored_plan(tab) == theirs) == (changed == 1)
   expect tab.count(css("dialog .alert"), showing: "changed in another tab") == changed

@@ -1,5 +1,5 @@
-import test_tabs { BrowserTab, css }
-import ../helpers { enter_pattern, open_agreement, overnights, stored_plan }
+import test_tabs { css }
+import ../helpers { enter_pattern, open_agreement, overnights, rows, stored_plan }
 import ../rules/agreement { Agreement, Moves }
 import ../rules/common_holidays { Common }
 import ../rules/fixtures { homes_from, in_2027, march, swap_of, weekend_family }
@@ -9,11 +9,6 @@ import ../rules/stroke { Stroke }
 with test_tabs
 
 const weeks = "Alternate weeks, from Monday"
-
-// Each is its topic, how it stands now, and how it would afterwards.
-fn rows(tab: BrowserTab, section: Str) -> List<Text> {
-  tab.texts(css("dialog .{section} :is(h4, dd)")).chunks(3).map(it => it.join(" | "))
-}
 
 test "the form gives the overnights and longest stretches for the first night's year and the next" {
   set_time_limit(2m)

@@ -1,6 +1,6 @@
 import test_tabs { BrowserTab, css }
-import ../helpers { change_unheard, day, open_family, overnights, ribbon, wedding }
-import ../rules/fixtures { family }
+import ../helpers { day, open_family, overnights, ribbon, save_in_another_tab, wedding }
+import ../rules/fixtures { family, plan_of }
 import ../rules/pattern { Preset }
 
 with test_tabs
@@ -74,7 +74,7 @@ test "a pattern that another tab has only just chosen isn't overwritten" {
   tab.click("Agreement")
   var agreed = family()
   agreed.children[0].pattern.cycle = Preset.every_weekend.cycle()
-  change_unheard(tab, agreed, [])
+  save_in_another_tab(tab, plan_of(agreed), is_heard: false)
   tab.click("Mia, Wed 3 Mar, with Alex")
   expect overnights(tab) == "260 105 182 183"
   expect tab.is_visible("The calendar changed in another tab. Please try again.")

@@ -1,6 +1,6 @@
 import test_tabs { css, open_tab }
-import ../helpers { agree, change_unheard, day, open_family, overnights, ribbon, wedding }
-import ../rules/fixtures { family, march, moves_of, swap_of }
+import ../helpers { agree, day, open_family, overnights, ribbon, save_in_another_tab, wedding }
+import ../rules/fixtures { family, march, moves_of, plan_of, swap_of }
 
 with test_tabs
 
@@ -83,7 +83,7 @@ test "nor does a yes cover a change that this tab hasn't heard of yet" {
   tab = open_family(proposals: [wedding()])
   tab.click("Mark as agreed")
   longer = Proposal { ..wedding(), moves: moves_of([1, 2], march(15), march(21), :b) }
-  change_unheard(tab, family(), [longer])
+  save_in_another_tab(tab, plan_of(family(), [longer]), is_heard: false)
   tab.click("Yes, it's agreed")
   expect overnights(tab) == "182 183 182 183" and ribbon(tab, 14, 22) == "bAAAAAAAb"
   expect tab.is_visible("The calendar changed in another tab. Please check the proposal again.")
@@ -97,7 +97,7 @@ test "Undo and Redo don't erase a swap that another tab has only just agreed" {
   if step == "Redo" { tab.click("Undo") }
   var agreed = family()
   agreed.swaps.push(swap_of(wedding().moves, id: 50))
-  change_unheard(tab, agreed, [])
+  save_in_another_tab(tab, plan_of(agreed), is_heard: false)
   tab.click(step)
   expect overnights(tab) == "179 186 179 186"
 }

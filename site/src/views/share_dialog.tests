@@ -1,5 +1,5 @@
 import test_tabs { BrowserTab, css, open_tab }
-import ../helpers { agree, change_unheard, link_to, open_family, overnights, ribbon, wedding }
+import ../helpers { agree, link_to, open_family, overnights, ribbon, save_in_another_tab, wedding }
 import ../rules/agreement { Agreement }
 import ../rules/exchange
 import ../rules/fixtures { family, march, march_holiday, moves_of, plan_of }
@@ -97,7 +97,7 @@ test "a link doesn't replace a calendar that another tab has only just saved" {
   sam = open_tab("/", browser: "sam")
   var own = family()
   own.holidays.push(march_holiday("Ski week", 3, 3, :always(:b)))
-  change_unheard(sam, own, [])
+  save_in_another_tab(sam, plan_of(own), is_heard: false)
   sam.visit(link)
   sam.click("Keep mine")
   expect overnights(sam) == "179 186 179 186"
@@ -240,7 +240,7 @@ test "a link that has used up its ids doesn't cost the calendar at the next chan
     tab.click("Replace mine")
   } else {
     // An earlier version of the page has taken it in.
-    tab.store(:local, "plan", exchange.to_text(used_up))
+    save_in_another_tab(tab, used_up)
   }
 
   tab.click("Agreement")

@@ -1,7 +1,6 @@
 import test_tabs { BrowserTab, css }
-import ../helpers { open_family, overnights, ribbon, wedding }
+import ../helpers { open_family, overnights, ribbon, save_in_another_tab, wedding }
 import ../rules/agreement { Agreement, Moves }
-import ../rules/exchange
 import ../rules/fixtures { family, march, march_holiday, moves_of, plan_of, swap_of }
 
 with test_tabs
@@ -47,8 +46,7 @@ test "a yes reopens nothing once another tab has changed the calendar" {
   tab = open_family(agreed)
   tab.click("Reopen Wedding")
   if each(true, false) { agreed.swaps.clear() } else { agreed.parents.a = "Jo" }
-  changed = exchange.to_text(plan_of(agreed))
-  tab.store(:local, "plan", changed, is_heard: each(true, false))
+  changed = save_in_another_tab(tab, plan_of(agreed), is_heard: each(true, false))
   tab.click("Yes, reopen it")
   expect tab.stored(:local, "plan") == changed
   expect tab.is_visible("The calendar changed in another tab, so nothing was reopened.")
