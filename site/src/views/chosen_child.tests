@@ -1,7 +1,8 @@
-// A form is open for Leo when another tab replaces the whole calendar, and so gives out new ids.
+// A form or a drag is for one child, when another tab or Undo changes who the children are.
 import test_tabs { BrowserTab, css, open_tab }
 import ../helpers {
-  add_holiday, day, enter_pattern, link_to, open_agreement, save_in_another_tab, stored_plan,
+  add_holiday, day, enter_pattern, link_to, open_agreement, ribbon, save_in_another_tab,
+  stored_plan,
 }
 import ../rules/agreement { Agreement, Child }
 import ../rules/exchange
@@ -162,4 +163,119 @@ test "“Remove Leo” doesn't remove a child who has only just taken his place"
   tab.click("Remove Leo")
   expect saved_for(tab, family_of(["Mia", "Ada"])).is_empty()
   expect tab.is_visible("The calendar changed in another tab. Please try again.")
+}
+
+const choose_again =
+  "The children have changed since you chose Kit. Please choose whose nights to move."
+
+fn choose_kit() -> BrowserTab {
+  tab = open_agreement(weekend_family())
+  tab.type("Another child's name", "Kit")
+  for target in ["Add child", "Month", "Kit"] { tab.click(target) }
+
+  tab
+}
+
+test "a child whom Undo takes away gets no drag, and is chosen again after Redo" {
+  set_time_limit(2m)
+  tab = choose_kit()
+  tab.click("Undo")
+  tab.drag(day(2), day(3))
+  expect stored_plan(tab).proposals.is_empty() and tab.is_visible(choose_again)
+  expect tab.count(css(".how [aria-pressed=true]")) == 0
+  tab.click("Redo")
+  expect tab.texts(css(".how [aria-pressed=true]")) == ["Kit"]
+  tab.drag(day(2), day(3))
+  expect tab.texts(css(".nights li")) == ["Tue 2 Mar to Wed 3 Mar 2027 (2 nights): Kit with Sam"]
+}
+
+test "a day's form still names a child who has gone, and proposes nothing" {
+  set_time_limit(2m)
+  tab = choose_kit()
+  for target in ["Undo", day(5)] { tab.click(target) }
+
+  expect tab.name_of(css("#swap-nights")) == "Nights with Alex for Kit, from this one"
+  tab.click("Propose")
+  expect stored_plan(tab).proposals.is_empty() and tab.is_visible(choose_again)
+}
+
+test "a drag whose child goes midway is still drawn, and proposes nothing" {
+  set_time_limit(2m)
+  tab = choose_kit()
+  tab.hover(day(2))
+  tab.pointer_down()
+  tab.point_at(day(4), 10.0, 10.0)
+  save_in_another_tab(tab, plan_of(weekend_family()))
+  expect tab.is_visible("3 nights with Sam") and ribbon(tab, 1, 5) == "aAAAb"
+  tab.pointer_up()
+  expect stored_plan(tab).proposals.is_empty() and tab.is_visible(choose_again)
+}
+
+fn rename_leo_in_another_tab(name: Str) {
+  other = open_tab("/")
+  other.click("Agreement")
+  other.type("Leo's name", name)
+  other.press("enter")
+}
+
+test "a form for Leo is refused once another tab has renamed him Theo" {
+  set_time_limit(2m)
+  tab = open_agreement(weekend_family())
+  (form, advice) = each(
+    (Form.new_holiday, "Choose whom this applies to."),
+    (Form.new_pattern, "Cancel to see how things stand now."),
+  )
+  button = fill_in(tab, form)
+  rename_leo_in_another_tab("Theo")
+  tab.click(button)
+  expect stored_plan(tab).agreement == family_of(["Mia", "Theo"])
+  expect tab.texts(css("dialog .alert"))
+    == ["Leo was removed, renamed or replaced in another tab, so this can't be saved. {advice}"]
+}
+
+test "a holiday for Leo is saved once another tab has renamed him LEO" {
+  set_time_limit(2m)
+  tab = open_agreement(weekend_family())
+  enter_holiday(tab, "Leo")
+  rename_leo_in_another_tab("LEO")
+  tab.click("Save")
+  expect tab.texts(css(".holiday-row .badge")) == ["LEO only"]
+}
+
+test "so is a later pattern, for him alone" {
+  set_time_limit(2m)
+  tab = open_agreement(weekend_family())
+  enter_pattern(tab, "2027-09-06", "Alternate weeks, from Monday", child: "Leo")
+  rename_leo_in_another_tab("LEO")
+  tab.click("Save")
+  expect stored_plan(tab).agreement.children.map(it => it.later.keys()) == [[], [in_2027(9, 6)]]
+}
+
+test "a form that's opened straight after a rename here is for that child" {
+  set_time_limit(2m)
+  tab = open_agreement(alike(["Mia", "Leo"]))
+  tab.type("Leo's name", "Theo")
+  if each(true, false) {
+    tab.click(css("article:last-of-type .later button:first-of-type"))
+    tab.type("Later pattern", "Every weekend")
+  } else {
+    tab.click(css("li:last-child .holiday-row button:first-of-type"))
+    tab.type("Nights", "5")
+  }
+
+  tab.click("Save")
+  expect saved_for(tab, alike(["Mia", "Theo"])) == ["Theo"]
+}
+
+test "a hand-edited holiday for a child who isn't there is saved only once someone is chosen" {
+  set_time_limit(2m)
+  camp = Holiday { ..march_holiday("Camp", 10, 2, :always(:b)), only: 7 }
+  tab = open_agreement(Agreement { ..weekend_family(), holidays: [camp] })
+  tab.click("Edit Camp")
+  expect tab.value("Applies to") == "" and not tab.has_text(css("dialog"), "choose again")
+  tab.click("Save")
+  expect tab.has_text(css("dialog .alert"), "That child was removed, renamed or replaced")
+  tab.type("Applies to", "Mia")
+  tab.click("Save")
+  expect stored_plan(tab).agreement.holidays == [Holiday { ..camp, only: 1 }]
 }

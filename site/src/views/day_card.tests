@@ -1,6 +1,8 @@
 import test_tabs { css }
-import ../helpers { agree, day, open_family, ribbon, wedding }
-import ../rules/fixtures { family, march, march_holiday }
+import ../helpers { add_holiday, agree, day, day_of, open_agreement, open_family, ribbon, wedding }
+import ../rules/days
+import ../rules/fixtures { family, in_2027, march, march_holiday, moves_of, weekend_family }
+import ../rules/plan { Proposal }
 
 with test_tabs
 
@@ -98,4 +100,36 @@ test "the month and the day mark a pattern's first night, even under a holiday" 
     "Mia sleeps at Alex's Fair No school. Sam hands over to Alex in person",
     "Leo sleeps at Alex's Fair First night of a new pattern No school. Sam hands over to Alex in person",
   ]
+}
+
+test "a night in a break that keeps the pattern names the break, before and after it's swapped" {
+  set_time_limit(2m)
+  tab = open_agreement(weekend_family())
+  add_holiday(tab, "Summer break")
+  for target in ["Save", "Year", day_of(in_2027(7, 6))] { tab.click(target) }
+
+  expect tab.texts(css(".child-day")) == ["Mia", "Leo"].map(
+    name => "{name} sleeps at Alex's Regular pattern, during Summer break No school"
+  )
+  tab.click("Propose")
+  agree(tab)
+  tab.click(day_of(in_2027(7, 6)))
+  expect tab.texts(css(".child-day")) == ["Mia", "Leo"].map(
+    name => "{name} sleeps at Sam's Agreed swap, during Summer break No school. Alex hands over to Sam in person"
+  )
+}
+
+test "a day's form stops at the calendar's last night" {
+  set_time_limit(2m)
+  last = days.all_years.last
+
+  // Opening a proposal goes to its year, which saves 72 presses of "Next year".
+  far = Proposal { id: 8, title: "Far", moves: moves_of([1], last, last, :b) }
+  tab = open_family(weekend_family(), [far, wedding()])
+  for target in ["Open Far", "Discard proposal", day_of(last - 1)] { tab.click(target) }
+
+  tab.type(css("#swap-nights"), "5")
+  tab.click("Propose")
+  expect tab.texts(css(".nights li"))
+    == ["Wed 30 Dec to Thu 31 Dec 2099 (2 nights): Mia and Leo with Sam"]
 }

@@ -277,6 +277,19 @@ test "the ready-made winter break begins in its own year, and names none" {
   expect listed_turns(tab) == ["Mon 20 – Sun 26 Dec with Sam", "Mon 27 Dec – Sun 2 Jan with Alex"]
 }
 
+test "a half that begins after New Year has its year" {
+  set_time_limit(2m)
+  tab = open_agreement(fixtures.weekend_family())
+  add_holiday(tab, "Winter break")
+  for (field, entry) in [("Day", "28"), ("Nights", "10"), ("First half in 2027, with", "Alex")] {
+    tab.type(field, entry)
+  }
+
+  tab.click("Save")
+  expect listed_turns(tab)
+    == ["Tue 28 Dec – Sat 1 Jan with Alex", "Sun 2 Jan to Thu 6 Jan 2028 with Sam"]
+}
+
 test "where two years' dates overlap, the form gives each night to the parent who has it" {
   set_time_limit(2m)
   tab = open_agreement()

@@ -118,6 +118,15 @@ test "a backup brings a discarded proposal back, and another kind of file does n
   expect ribbon(tab, 18, 22) == "aAAAb"
 }
 
+test "a link that was cut short is refused, and nothing is asked" {
+  set_time_limit(2m)
+  tab = open_family(fixtures.weekend_family())
+  link = link_from(tab)
+  tab.visit(link.first_bytes(link.size - 28))
+  expect tab.is_visible("That link is damaged, or was cut short.") and tab.count(css("dialog")) == 0
+  expect overnights(tab) == "313 52 313 52"
+}
+
 test "the page says so when its saved calendar can't be read" {
   set_time_limit(2m)
   tab = open_family()
