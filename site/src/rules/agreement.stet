@@ -65,14 +65,6 @@ pub proof fn nights_follow_the_latest_pattern(child: Child, night: days.Day) {
 // The name as the form compares it.
 pub fn Child.name_key(self) -> Text { unicode.name_key(@name) }
 
-// A calendar that replaces this one gives the same ids to other children, so it takes the name too
-// to know one again.
-pub fn Child.is_same_as(self, other: Child) -> Bool {
-  @id == other.id and @name_key() == other.name_key()
-}
-
-pub fn Child.is_among(self, children: [Child]) -> Bool { children.any(it => @is_same_as(it)) }
-
 // Where a child, by id, is to sleep on a night. As a Map, it can't name two homes for one night.
 pub type Moves = Map<(Int, Night), Home>
 

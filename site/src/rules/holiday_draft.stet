@@ -1,5 +1,7 @@
 // A holiday as its form holds it, where any field may be half filled in.
 import time
+import ./agreement { Child }
+import ./choice { Choice }
 import ./days { Span, Weekday }
 import ./holiday { Holiday, School, Sharing, TurnLength, by_year, max_turn }
 import ./pattern { Home }
@@ -41,10 +43,10 @@ pub data HolidayDraft {
   turn_length: TurnLength? = 7,
   home: Home = :a,
   school: School = :closed,
-  only: Int? = none,
+  choice: Choice = :all,
 }
 
-pub fn HolidayDraft.of(saved: Holiday, year: Int) -> HolidayDraft {
+pub fn HolidayDraft.of(saved: Holiday, year: Int, children: [Child]) -> HolidayDraft {
   spans = saved.timing.exceptions.values().sorted_by(span => span.first)
   var draft = HolidayDraft {
     year,
@@ -57,7 +59,7 @@ pub fn HolidayDraft.of(saved: Holiday, year: Int) -> HolidayDraft {
       last: days.date_of(span.last),
     }),
     school: saved.school,
-    only: saved.only,
+    choice: Choice.of(saved.only, children),
   }
 
   match saved.timing.anchor {
@@ -94,6 +96,8 @@ pub fn HolidayDraft.of(saved: Holiday, year: Int) -> HolidayDraft {
 }
 
 pub fn HolidayDraft.finish(self) -> Holiday {
+  claim if succeeds { result.id == @id and result.only == @choice.only() }
+
   if @name.is_blank() { fail Mistake { message: "Give the holiday a name." } }
   @as_entered()
 }
@@ -111,7 +115,7 @@ fn HolidayDraft.as_entered(self) -> Holiday {
   var timing = @usual_timing()
   for dates in @exact { add_exception(edit timing, dates) }
 
-  Holiday { id: @id, name: @name.trim(), timing, sharing, school: @school, only: @only }
+  Holiday { id: @id, name: @name.trim(), timing, sharing, school: @school, only: @choice.only() }
 }
 
 // The first night of the turn that `home` is for, if that's in another year. Only first nights

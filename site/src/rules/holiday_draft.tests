@@ -17,7 +17,7 @@ test "opening a holiday in any year and saving it changes nothing" (
   var saved = Holiday { ..common.holiday(), sharing }
   usual = saved.timing.span_in(2030) else panic("a common holiday has dates every year")
   saved.timing.exceptions[2030] = days.between(usual.first + 2, usual.last + 3)
-  expect HolidayDraft.of(saved, year).finish() == saved
+  expect HolidayDraft.of(saved, year, []).finish() == saved
 }
 
 test "dates in December can replace the next January's" {

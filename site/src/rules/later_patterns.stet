@@ -1,17 +1,18 @@
 // Adding, editing and removing the patterns that follow a child's original one.
 import time
 import ./agreement { Agreement, Child }
+import ./choice { Choice, are_same_child }
 import ./days { Night }
 import ./pattern { Pattern }
 import ./plan { Plan }
 
-// A later pattern for all the children, unless there's `only` one. If it's an edit, `replaces` is
-// the first night that the pattern has had until now.
-pub data Change { only: Int?, replaces: Night?, first: Night, pattern: Pattern }
+// A later pattern for the chosen children. If it's an edit, `replaces` is the first night that the
+// pattern has had until now.
+pub data Change { choice: Choice, replaces: Night?, first: Night, pattern: Pattern }
 
 // The same as its form holds it, where the date may be half filled in.
 pub data PatternDraft {
-  only: Int? = none,
+  choice: Choice = :all,
   replaces: Night? = none,
   first: time.Date? = none,
   pattern: Pattern,
@@ -28,10 +29,10 @@ pub fn PatternDraft.finish(self) -> Change? {
 
   first = try Night.of((try @first).day_number())
   start = if @replaces is none { days.monday_of(first) } else { @pattern.start }
-  Change { only: @only, replaces: @replaces, first, pattern: Pattern { ..@pattern, start } }
+  Change { choice: @choice, replaces: @replaces, first, pattern: Pattern { ..@pattern, start } }
 }
 
-pub fn Change.is_for(self, child: Child) -> Bool { @only is none or @only == child.id }
+pub fn Change.is_for(self, child: Child) -> Bool { @choice == :all or @choice.only() == child.id }
 
 pub fn Change.applied_to(self, child: Child) -> Child {
   var later = child.later
@@ -40,15 +41,12 @@ pub fn Change.applied_to(self, child: Child) -> Child {
   Child { ..child, later }
 }
 
-// `gone` names the one child whom it was for, and `taken` those who have another pattern that
-// begins on that night.
-pub type Refusal = gone(child: Text) | overtaken | taken(children: List<Text>)
+// `taken` names the children who have another pattern that begins on that night.
+pub type Refusal = gone | overtaken | taken(children: List<Text>)
 
 // `opened` has the children as they were when the form appeared.
 pub fn Change.refusal(self, opened: [Child], children: [Child]) -> Refusal? {
-  if opened.first_where(it => it.id == @only) is some(chosen) and not chosen.is_among(children) {
-    return :gone(chosen.name)
-  }
+  if @choice.has_gone(children) { return :gone }
 
   is_unchanged = @finds_patterns(opened, children) and @finds_patterns(children, opened)
   if not is_unchanged or not children.any(it => @is_for(it)) { return :overtaken }
@@ -61,7 +59,7 @@ fn Change.finds_patterns(self, these: [Child], those: [Child]) -> Bool {
   these.all(
     child => not @is_for(child)
       or those.any(
-        it => it.is_same_as(child) and it.pattern == child.pattern and it.later == child.later
+        it => are_same_child(it, child) and it.pattern == child.pattern and it.later == child.later
       )
   )
 }
@@ -137,7 +135,8 @@ pub fn save(edit family: Plan, opened: [Child], change: Change) -> Bool {
   claim every i, child in was.children {
     every night: Night {
       if moves(was, family.agreement, i, night) {
-        (change.only else child.id) == child.id and was.place(child, night).layer == :pattern
+        (change.choice.only() else child.id) == child.id
+          and was.place(child, night).layer == :pattern
       }
     }
   }

@@ -2,14 +2,14 @@ import ./fixtures { homes_from, in_2027, plan_of, stepped_up, weekend_family, ye
 import ./pattern { Cycle, Home, Preset, mirrored }
 import ./samples { Offset, Sample, Step, Who, night_at }
 
-fn new_from(first: Int, cycle: Cycle, only: Int? = none) -> Change {
+fn new_from(first: Int, cycle: Cycle, choice: Choice = :all) -> Change {
   pattern = Pattern { start: in_2027(3, 1), cycle }
-  PatternDraft { only, first: days.date_of(first), pattern }.finish() else panic("no such night")
+  PatternDraft { choice, first: days.date_of(first), pattern }.finish() else panic("no such night")
 }
 
 fn moved(child: Child, from: Night, to: Int) -> Change {
   PatternDraft {
-    only: child.id,
+    choice: :one(child),
     replaces: from,
     first: days.date_of(to),
     pattern: child.later[from],
@@ -24,7 +24,8 @@ fn once_saved(agreed: Agreement, change: Change) -> Agreement {
 
 test "a pattern that begins on a Wednesday has that week first, and keeps its weeks when it's moved" {
   sam_first = mirrored(Preset.weeks_from_monday.cycle())
-  agreed = once_saved(weekend_family(), new_from(in_2027(9, 8), sam_first, only: 1))
+  mia = weekend_family().children[0]
+  agreed = once_saved(weekend_family(), new_from(in_2027(9, 8), sam_first, choice: :one(mia)))
   expect homes_from(agreed, 0, in_2027(9, 5), 22) == "aaabbbbbaaaaaaabbbbbbb"
   expect [0, 1].map(child => year_count(agreed, child, 2027)) == [(270, 95), (313, 52)]
 
@@ -75,11 +76,12 @@ test "a form is overtaken just when a child whom it's for, or their patterns, ha
     else => now[0] = Child { ..now[0], name: "MIA", goes_to_school: false }
   }
 
-  change = new_from(in_2027(6, 7), List.filled(7, Home.b), only: if is_for_all { none } else { 1 })
+  whom: Choice = if is_for_all { :all } else { :one(opened[0]) }
+  change = new_from(in_2027(6, 7), List.filled(7, Home.b), choice: whom)
   expect change.refusal(opened, now)
     == if is_for_all and what < 5 { some(Refusal.overtaken) } else { none }
   now[0].name = "Amelia"
-  expect change.refusal(opened, now) == if is_for_all { Refusal.overtaken } else { :gone("Mia") }
+  expect change.refusal(opened, now) == if is_for_all { Refusal.overtaken } else { :gone }
 }
 
 // This lays each pattern over all the nights from its first on, earliest first.
@@ -113,7 +115,11 @@ test "after any edits, a night has its holiday or swap, or else the latest patte
         expect save(
           edit family,
           children,
-          new_from(first, new.preset.cycle(), only: new.only.map(it => Int(it))),
+          new_from(
+            first,
+            new.preset.cycle(),
+            choice: Choice.of(new.only.map(it => Int(it)), children),
+          ),
         ) == is_free
         if is_free {
           for i in affected { model[i].push((first, new.pattern())) }

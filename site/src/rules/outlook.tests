@@ -1,10 +1,11 @@
+import ./choice { Choice }
 import ./fixtures { in_2027, march, stepped_up, weekend_family }
 import ./pattern { Pattern, Preset }
 import ./samples { Offset, Sample, Step, night_at }
 
 fn every_weekend_from(first: Int, replaces: Night? = none) -> Change {
   pattern = Pattern { start: march(1), cycle: Preset.every_weekend.cycle() }
-  Change { only: none, replaces, first, pattern }
+  Change { choice: :all, replaces, first, pattern }
 }
 
 test "the years are the first night's and the next, with any that it leaves, up to the last" {
@@ -59,7 +60,13 @@ test "the form shows what a plain look at the calendar finds once it's saved" (
     none
   }
 
-  change = Change { only, replaces, first: night_at(step.from), pattern: step.pattern() }
+  change = Change {
+    choice: Choice.of(only, was.children),
+    replaces,
+    first: night_at(step.from),
+    pattern: step.pattern(),
+  }
+
   if not later_patterns.save(edit family, was.children, change) { return }
   (now, shown) = (family.agreement, Outlook(was, change, night_at(today)))
 

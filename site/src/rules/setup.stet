@@ -1,8 +1,10 @@
 // Changes to a plan's children and holidays.
 import unicode
 import ./agreement { Agreement, Child, LaterPatterns, Parents }
+import ./choice { Choice }
 import ./days { Night }
 import ./holiday { Holiday, is_for }
+import ./holiday_draft { HolidayDraft }
 import ./pattern { Home, Pattern }
 import ./plan { Plan }
 
@@ -98,31 +100,24 @@ pub fn names_problem(agreed: Agreement) -> Text? {
   family_problem(agreed.parents, agreed.children.map(it => it.name))
 }
 
-pub type Conflict = changed | child_gone
+pub type Conflict = changed | gone
 
 // Why a form can't be saved, if another tab has overtaken it. `opened` is the agreement when the
-// form appeared, and `chosen` is the holiday's one child as they were when they were chosen.
-pub fn holiday_conflict(
-  agreed: Agreement,
-  opened: Agreement,
-  holiday: Holiday,
-  chosen: Child?,
-) -> Conflict? {
-  claim if result is none and holiday.only is some(id) {
-    any child in agreed.children { child.id == id and child.name_key() == chosen?.name_key() }
+// form appeared.
+pub fn holiday_conflict(agreed: Agreement, opened: Agreement, draft: HolidayDraft) -> Conflict? {
+  claim if result is none and draft.choice.only() is some(id) {
+    draft.choice is :one(chosen)
+      and any child in agreed.children { child.id == id and child.name_key() == chosen.name_key() }
   }
 
-  was: read Holiday? = opened.holidays.first_where(it => it.id == holiday.id)
-  if agreed.holidays.first_where(it => it.id == holiday.id) != was { return :changed }
+  was: read Holiday? = opened.holidays.first_where(it => it.id == draft.id)
+  if agreed.holidays.first_where(it => it.id == draft.id) != was { return :changed }
 
-  // One that looks the same may now be another child's.
-  if opened.children.any(it => it.id == was?.only and not it.is_among(agreed.children)) {
-    return :changed
-  }
+  // One that looks the same may now be another child's. One that was nobody's can be given a child.
+  owner = Choice.of(was?.only, opened.children)
+  if owner is :one(_) and owner.has_gone(agreed.children) { return :changed }
 
-  id = try holiday.only
-  if chosen is some(child) and child.id == id and child.is_among(agreed.children) { return none }
-  :child_gone
+  if draft.choice.has_gone(agreed.children) { :gone } else { none }
 }
 
 // A holiday that isn't in the plan goes above any longer one, so that Christmas isn't lost under

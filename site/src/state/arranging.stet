@@ -4,6 +4,7 @@ import widgets/toasts
 import ../rules/agreement { Agreement, Child }
 import ../rules/days { Night }
 import ../rules/holiday { Holiday }
+import ../rules/holiday_draft { HolidayDraft, Mistake }
 import ../rules/later_patterns { Change }
 import ../rules/pattern { Home, Pattern }
 import ../rules/plan { Plan }
@@ -84,16 +85,17 @@ pub fn add_child(name: Str) -> Bool {
 
 pub fn remove_child(child: Child) {
   saved.catch_up()
-  if not child.is_among(saved.agreement.children) { return ask_to_try_again() }
+  if saved.has_gone(:one(child)) { return ask_to_try_again() }
   saved.remove_child(child.id)
   proposing.follow_child(child)
   toasts.show("{child.name} is removed from the calendar. Undo reverses that.")
 }
 
 // Returns false if it wasn't saved.
-pub fn save_holiday(opened: Agreement, holiday: Holiday, chosen: Child?) -> Bool {
+pub fn save_holiday(opened: Agreement, draft: HolidayDraft) -> Bool {
+  holiday = draft.finish() catch Mistake(_) { return false }
   saved.catch_up()
-  if setup.holiday_conflict(saved.agreement, opened, holiday, chosen) is not none { return false }
+  if setup.holiday_conflict(saved.agreement, opened, draft) is not none { return false }
   change_setup(family => setup.save_holiday(edit family, holiday))
 }
 

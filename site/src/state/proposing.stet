@@ -1,6 +1,7 @@
 // The proposal that's open, and the drag that's adding to it.
 import widgets/toasts
 import ../rules/agreement { Child, Moves }
+import ../rules/choice { Choice, are_same_child }
 import ../rules/days { Night }
 import ../rules/impact
 import ../rules/review
@@ -8,6 +9,7 @@ import ../rules/stepping { Direction, Stepped, Steps }
 import ../rules/stroke { Stroke }
 import ../rules/suggestions { Aim }
 import ../rules/timeline { Timeline }
+import ../words/phrases
 import ./saved
 import ./showing
 import ./today
@@ -15,9 +17,8 @@ import ./today
 // This is kept when its proposal is agreed or discarded, so that Undo opens it again.
 var open_id: Int? = saved.family.proposals.last()?.id
 
-// The one child whom a drag moves, as they were when they were chosen, or none if it moves them
-// all.
-pub var chosen_child: Child? = none
+// Whose nights a drag or a day's form moves.
+pub var choice = Choice.all
 
 // The nights on which a drag began and has now reached.
 var dragged: (Night, Night)? = none
@@ -33,16 +34,10 @@ pub live reviewed = review.of(saved.agreement, @moves)
 pub live advice = suggestions.advise(saved.agreement, @moves, today.night)
 pub live options = stepping.options(@advice, @moves, today.night, @steps)
 
-// Their name, if they're no longer in the calendar. Nothing is proposed until someone else is
-// chosen.
-pub live lost_child: Text? = if @chosen_child is some(child)
-    and not child.is_among(saved.agreement.children) {
-  child.name
-} else {
-  none
-}
+// Nothing is proposed while this is true.
+pub live has_gone = saved.has_gone(@choice)
 
-pub live stroke = @dragged.map(((from, until)) => stroke_between(from, until))
+pub live stroke = @dragged.map(((from, until)) => shown_between(from, until))
 
 // How the year would be if the open proposal were agreed, with any drag that's going on.
 pub live if_agreed = year_after(@stroke?.apply(saved.agreement, @moves) else @moves)
@@ -60,30 +55,33 @@ pub fn option(aim: Aim) -> Stepped? { @options.first_where(it => it.shown.aim ==
 
 fn suggested(aim: Aim?) -> Moves? { option(try aim)?.shown.moves }
 
-pub fn stroke_between(from: Night, until: Night) -> Stroke {
-  only = if @lost_child is none { @chosen_child?.id } else { none }
-  Stroke.of_drag(saved.agreement, @moves, only, from, until)
+fn stroke_between(from: Night, until: Night) -> Stroke? {
+  if @has_gone { return none }
+  Stroke.of_drag(saved.agreement, @moves, @choice.only(), from, until)
 }
 
-pub fn choose_child(id: Int?) { @chosen_child = saved.child(id) }
+// A day's form, or a drag that's under way, still has to name a home once its child has gone, so it
+// goes by all the children. That's only for show, since `add` takes no stroke from a view.
+pub fn shown_between(from: Night, until: Night) -> Stroke {
+  stroke_between(from, until) else Stroke.of_drag(saved.agreement, @moves, none, from, until)
+}
 
-// This child has just been renamed or removed here, so their id can be trusted.
+pub fn choose(only: Int?) { @choice = saved.choice(only) }
+
+// This child has just been renamed or removed here, so their id can be trusted. If they were
+// chosen, the choice takes their new name, or goes back to all the children.
 pub fn follow_child(was: Child) {
-  if @chosen_child is some(child) and child.is_same_as(was) { choose_child(was.id) }
+  if @choice is :one(child) and are_same_child(child, was) {
+    choose(was.id)
+    if @has_gone { choose(none) }
+  }
 }
 
-// Tells the person why, if nothing can be proposed.
-fn can_propose() -> Bool {
-  name = @lost_child else return true
-  toasts.show(
-    "The children have changed since you chose {name}. Please choose whose nights to move.",
-    kind: :warning,
-  )
-  false
-}
+fn ask_to_choose_again() { toasts.show(phrases.gone_from_drag(@choice), kind: :warning) }
 
 pub fn start_drag(night: Night) {
-  if can_propose() { @dragged = (night, night) }
+  if @has_gone { return ask_to_choose_again() }
+  @dragged = (night, night)
 }
 
 pub fn drag_to(night: Night) { @dragged = (@dragged?.0 else return, night) }
@@ -97,18 +95,22 @@ task end_drag_with_its_screen {
 }
 
 pub fn finish_drag() {
-  finished = copy (@stroke else return)
-  @dragged = none
-  add(finished)
+  (from, until) = @dragged.take() else return
+  add(from, until)
 }
 
-// Returns false if it wasn't added.
-pub fn add(addition: Stroke) -> ignorable Bool {
+// Adds the stroke that was on the screen. Returns false if its child had gone then, or has now.
+pub fn add(from: Night, until: Night) -> ignorable Bool {
+  seen = stroke_between(from, until)
   saved.catch_up()
-  if not can_propose() { return false }
-  id = @open_id
-  @open_id = saved.change_proposals(family => addition.propose(edit family, id))
-  true
+  if seen is some(addition) and not @has_gone {
+    id = @open_id
+    @open_id = saved.change_proposals(family => addition.propose(edit family, id))
+    return true
+  }
+
+  ask_to_choose_again()
+  false
 }
 
 pub fn preview(aim: Aim?) { @previewed = aim }
@@ -163,6 +165,6 @@ pub fn show(id: Int) {
 
 // Another plan's ids mean other things.
 pub fn start_over() {
-  (@open_id, @chosen_child) = (none, none)
+  (@open_id, @choice) = (none, :all)
   if saved.family.proposals.last()?.id is some(id) { show(id) }
 }

@@ -1,7 +1,8 @@
 // The plan, which is kept in this browser. Every change to it goes through this file.
 import storage
 import extra/undo
-import ../rules/agreement { Child, Parents }
+import ../rules/agreement { Parents }
+import ../rules/choice { Choice }
 import ../rules/edits
 import ../rules/example
 import ../rules/exchange
@@ -28,7 +29,8 @@ pub live is_unreadable = @slot.is_unreadable
 pub live can_undo = @history.can_undo()
 pub live can_redo = @history.can_redo()
 
-pub fn child(id: Int?) -> Child? { @agreement.children.first_where(it => it.id == id) }
+pub fn choice(only: Int?) -> Choice { Choice.of(only, @agreement.children) }
+pub fn has_gone(chosen: Choice) -> Bool { chosen.has_gone(@agreement.children) }
 
 // Takes in what another tab has just saved, which this one may not have heard of.
 pub fn catch_up() { @slot.read_again() }

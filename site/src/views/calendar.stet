@@ -126,7 +126,7 @@ view Instructions() {
       </span>
       <span class="by-touch">"Hold a night, then drag to propose a swap."</span>
     </p>
-    if saved.agreement.children.size > 1 or proposing.lost_child is not none {
+    if saved.agreement.children.size > 1 or proposing.has_gone {
       <div class="segmented" role="group" aria-label="Whose nights a drag moves">
         <ChildChoice id={none} label="All children"/>
         for child in saved.agreement.children { <ChildChoice id={child.id} label={child.name}/> }
@@ -138,8 +138,8 @@ view Instructions() {
 view ChildChoice(id: Int?, label: Str) {
   <button
     class="small"
-    aria-pressed={proposing.chosen_child?.id == id and proposing.lost_child is none}
-    on.click={proposing.choose_child(id)}
+    aria-pressed={proposing.choice.only() == id and not proposing.has_gone}
+    on.click={proposing.choose(id)}
   >
     {label}
   </button>

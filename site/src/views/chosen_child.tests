@@ -199,6 +199,17 @@ test "a day's form still names a child who has gone, and proposes nothing" {
   expect stored_plan(tab).proposals.is_empty() and tab.is_visible(choose_again)
 }
 
+test "nor does it propose for the others, if another tab has only just brought that child back" {
+  set_time_limit(2m)
+  tab = choose_kit()
+  with_kit = stored_plan(tab)
+  for target in ["Undo", day(2)] { tab.click(target) }
+
+  save_in_another_tab(tab, with_kit, is_heard: false)
+  tab.click("Propose")
+  expect stored_plan(tab).proposals.is_empty() and tab.is_visible(choose_again)
+}
+
 test "a drag whose child goes midway is still drawn, and proposes nothing" {
   set_time_limit(2m)
   tab = choose_kit()
@@ -249,6 +260,14 @@ test "so is a later pattern, for him alone" {
   rename_leo_in_another_tab("LEO")
   tab.click("Save")
   expect stored_plan(tab).agreement.children.map(it => it.later.keys()) == [[], [in_2027(9, 6)]]
+}
+
+test "a day's form for Leo takes his new capitals" {
+  set_time_limit(2m)
+  tab = open_agreement(weekend_family())
+  _ = fill_in(tab, :day_card)
+  rename_leo_in_another_tab("LEO")
+  expect tab.name_of(css("#swap-nights")) == "Nights with Sam for LEO, from this one"
 }
 
 test "a form that's opened straight after a rename here is for that child" {

@@ -52,13 +52,18 @@ view ChildDay(agreed: Timeline, proposed: Timeline, night: Night) {
 view SwapForm(night: Night, on.done) {
   var nights: Length? = 1
   live last = min(night + (@nights else 1) - 1, days.whole_year(days.last_year).last)
-  live stroke = proposing.stroke_between(night, @last)
+  live stroke = proposing.shown_between(night, @last)
   live children = saved.agreement.children.filter(it => @stroke.children.has(it.id))
-  live whom = proposing.lost_child else phrases.listed(@children.map(it => it.name))
+  live whom = if proposing.has_gone {
+    phrases.chosen(proposing.choice)
+  } else {
+    phrases.listed(@children.map(it => it.name))
+  }
+
   live aim = @stroke.to.map(home => "with {saved.parents.name(home)}") else "to take back"
 
   fn submit() {
-    if proposing.add(copy @stroke) { on.done() }
+    if proposing.add(night, @last) { on.done() }
   }
 
   <form on.submit={submit()}>

@@ -1,5 +1,6 @@
 import widgets/dialog
-import ../rules/agreement { Agreement, Child }
+import ../rules/agreement { Agreement }
+import ../rules/choice { Choice }
 import ../rules/holiday { Holiday, School }
 import ../rules/holiday_draft { HolidayDraft, Rule, Share }
 import ../rules/pattern { Home }
@@ -16,13 +17,10 @@ pub view HolidayDialog(initial: HolidayDraft, on.close) {
   var draft = initial
   var has_tried = false
   var opened = saved.agreement
-  var chosen = saved.child(initial.only)
 
   fn save() {
     @has_tried = true
-    if arranging.save_holiday(copy @opened, finished(@draft) else return, copy @chosen) {
-      on.close()
-    }
+    if arranging.save_holiday(copy @opened, copy @draft) { on.close() }
   }
 
   <dialog.AlertDialog class="holiday-dialog" aria-label="Holiday" on.close={on.close()}>
@@ -31,7 +29,7 @@ pub view HolidayDialog(initial: HolidayDraft, on.close) {
       <label>"Name" <input maxlength="40" value={edit @draft.name}/></label>
       <YearlyRule draft={edit @draft}/>
       <ExactDates exact={edit @draft.exact}/>
-      <Sharing draft={edit @draft} chosen={edit @chosen}/>
+      <Sharing draft={edit @draft}/>
       if finished(@draft) is some(holiday) {
         <div class="preview">
           for year in @draft.year..@draft.year + 3 {
@@ -41,7 +39,7 @@ pub view HolidayDialog(initial: HolidayDraft, on.close) {
         </div>
       }
       <RepeatWarning draft={@draft}/>
-      if @has_tried and problem(@draft, saved.agreement, @opened, @chosen) is some(message) {
+      if @has_tried and problem(@draft, saved.agreement, @opened) is some(message) {
         <p class="alert danger" role="alert">{message}</p>
       }
       <footer>
@@ -56,11 +54,11 @@ fn finished(draft: HolidayDraft) -> Holiday? {
   draft.finish() catch _ { return none }
 }
 
-fn problem(draft: HolidayDraft, agreed: Agreement, opened: Agreement, chosen: Child?) -> Text? {
-  holiday = draft.finish() catch found { return found.message }
-  match try setup.holiday_conflict(agreed, opened, holiday, chosen) {
+fn problem(draft: HolidayDraft, agreed: Agreement, opened: Agreement) -> Text? {
+  _ = draft.finish() catch found { return found.message }
+  match try setup.holiday_conflict(agreed, opened, draft) {
     :changed => "This holiday was changed in another tab. Cancel to see how it stands now."
-    :child_gone => "{phrases.gone(chosen?.name else "That child")} Choose whom this applies to."
+    :gone => "{phrases.gone_from_form(draft.choice)} Choose whom this applies to."
   }
 }
 
@@ -77,15 +75,7 @@ view RepeatWarning(draft: HolidayDraft) {
   }
 }
 
-// Stands for a chosen child who has gone, since their own id may now be another's.
-const gone_id = -1
-
-view Sharing(edit draft: HolidayDraft, edit chosen: Child?) {
-  live has_gone = @chosen is some(child) and not child.is_among(saved.agreement.children)
-  live selected: Int? = if @has_gone { gone_id } else { @draft.only }
-
-  fn choose(id: Int?) { (@draft.only, @chosen) = (id, saved.child(id)) }
-
+view Sharing(edit draft: HolidayDraft) {
   <div class="pair">
     <label>
       "Shared how"
@@ -116,15 +106,23 @@ view Sharing(edit draft: HolidayDraft, edit chosen: Child?) {
         for school in School.all { <option value={school.name}>{school.label}</option> }
       </select>
     </label>
-    <label>
-      "Applies to"
-      <select value={@selected} on.change={choose(value)}>
-        if @has_gone and @chosen is some(child) {
-          <option value={gone_id} disabled>"{child.name} (choose again)"</option>
-        }
-        <option value="">"All children"</option>
-        for child in saved.agreement.children { <option value={child.id}>{child.name}</option> }
-      </select>
-    </label>
+    <AppliesTo choice={edit @draft.choice}/>
   </div>
+}
+
+// A child who has gone has an option of their own, since their id may now be another's.
+view AppliesTo(edit choice: Choice) {
+  live has_gone = saved.has_gone(@choice)
+  live selected: Text = if @has_gone { "gone" } else { @choice.only().map(id => "{id}") else "" }
+
+  <label>
+    "Applies to"
+    <select value={@selected} on.change={@choice = saved.choice(value.to_int())}>
+      if @has_gone and @choice.name() is some(name) {
+        <option value="gone" disabled>"{name} (choose again)"</option>
+      }
+      <option value="">"All children"</option>
+      for child in saved.agreement.children { <option value="{child.id}">{child.name}</option> }
+    </select>
+  </label>
 }

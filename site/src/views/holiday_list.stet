@@ -15,7 +15,9 @@ import ./turns { Turns }
 pub view HolidayList() {
   var editing: HolidayDraft? = none
 
-  fn open(holiday: Holiday) { @editing = HolidayDraft.of(holiday, showing.year) }
+  fn open(holiday: Holiday) {
+    @editing = HolidayDraft.of(holiday, showing.year, saved.agreement.children)
+  }
 
   <section class="paper pile">
     <header>

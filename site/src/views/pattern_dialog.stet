@@ -1,6 +1,7 @@
 // The form that adds a later pattern, or edits one child's.
 import widgets/dialog
 import ../rules/agreement { Child }
+import ../rules/choice { Choice }
 import ../rules/days
 import ../rules/later_patterns { Change, PatternDraft }
 import ../state/arranging
@@ -16,9 +17,8 @@ pub view PatternDialog(initial: PatternDraft, on.close) {
 
   live change = @draft.finish()
   live problem = problem_with(@change, @opened, saved.agreement.children)
-  live title = if initial.replaces is some(first)
-      and @opened.first_where(it => it.id == initial.only) is some(child) {
-    phrases.later_pattern(child.name, first)
+  live title = if initial.replaces is some(first) and initial.choice.name() is some(name) {
+    phrases.later_pattern(name, first)
   } else {
     "A later pattern"
   }
@@ -36,7 +36,10 @@ pub view PatternDialog(initial: PatternDraft, on.close) {
         if initial.replaces is none {
           <label>
             "Applies to"
-            <select value={edit @draft.only}>
+            <select
+              value={@draft.choice.only()}
+              on.change={@draft.choice = Choice.of(value, @opened)}
+            >
               <option value="">"All children"</option>
               for child in @opened {
                 <option value={child.id}>{child.name}</option>
@@ -79,7 +82,7 @@ pub view PatternDialog(initial: PatternDraft, on.close) {
 fn problem_with(entered: Change?, opened: [Child], children: [Child]) -> Text? {
   change = entered else return "Enter a first night from {days.first_year} to {days.last_year}."
   match try change.refusal(opened, children) {
-    :gone(name) => "{phrases.gone(name)} Cancel to see how things stand now."
+    :gone => "{phrases.gone_from_form(change.choice)} Cancel to see how things stand now."
     :overtaken => "These children or their patterns were changed in another tab, so this can't be saved. Cancel to see how they stand now."
     :taken(names) => {
       have = if names.size == 1 { "has" } else { "have" }

@@ -48,7 +48,7 @@ view LaterRow(child: Child, first: Night, next: Night?, on.open: PatternDraft) {
   live pattern = child.later[first]
   live title = phrases.later_pattern(child.name, first)
   live draft = PatternDraft {
-    only: child.id,
+    choice: saved.choice(child.id),
     replaces: first,
     first: days.date_of(first),
     pattern: @pattern,

@@ -80,7 +80,7 @@ test "a year's list has its own turn and any that begins in it, as the calendar 
 }
 
 test "the form shows a year's turn as the calendar has it, and asks about that one" (terms: Terms) {
-  draft = HolidayDraft.of(terms.holiday(), 2027)
+  draft = HolidayDraft.of(terms.holiday(), 2027, [])
 
   // The form decides which year exact dates stand for, and refuses two sets for one year.
   entered = draft.finish() catch Mistake(_) { return }

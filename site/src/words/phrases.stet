@@ -1,5 +1,6 @@
 // The phrases that the page and the printed summary share. None of them takes a side.
 import ../rules/agreement { Moves, Parents }
+import ../rules/choice { Choice }
 import ../rules/days { Span }
 import ../rules/handover { Handover }
 import ../rules/impact
@@ -40,8 +41,14 @@ pub fn later_pattern(child: Str, first: Int) -> Text {
   "{child}'s pattern from {dates.full(first)}"
 }
 
-pub fn gone(child: Str) -> Text {
-  "{child} was removed, renamed or replaced in another tab, so this can't be saved."
+pub fn chosen(choice: Choice) -> Text { choice.name() else "That child" }
+
+pub fn gone_from_form(choice: Choice) -> Text {
+  "{chosen(choice)} was removed, renamed or replaced in another tab, so this can't be saved."
+}
+
+pub fn gone_from_drag(choice: Choice) -> Text {
+  "The children have changed since you chose {chosen(choice)}. Please choose whose nights to move."
 }
 
 pub fn place(is_at_school: Bool) -> Str {
