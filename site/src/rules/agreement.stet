@@ -158,7 +158,7 @@ pub fn Agreement.place(self, child: Child, night: days.Day) -> Placement {
 
   // However many holidays and swaps have come before it, any other night is just where it would
   // have been without them.
-  spec is_ordinary = every holiday in @holidays { holiday.timing.turn_on(night) is none }
+  spec is_ordinary = every holiday in @holidays { holiday.timing.occurrence_on(night) is none }
   claim if is_ordinary and swapped is none { result.home == child.regular_home(night) }
 
   if swap_home(@swaps, child.id, night) is some(home) { return Placement { home, layer: :swap } }
@@ -169,15 +169,16 @@ pub fn Agreement.place(self, child: Child, night: days.Day) -> Placement {
   Placement { home: child.regular_home(night), layer: :pattern }
 }
 
-// Where no swap or higher holiday has the night, a holiday's own dates and terms decide it. So its
-// turns aren't shifted by any pattern, or by the nights that others have taken from it.
-pub proof fn holidays_keep_their_turns(agreed: Agreement, child: Child, at: Int, night: days.Day) {
+// Where no swap or higher holiday has the night, a holiday's own dates and terms decide it. So it
+// isn't shifted by any pattern, or by the nights that others have taken from it.
+pub proof fn holidays_keep_their_nights(agreed: Agreement, child: Child, at: Int, night: days.Day) {
   require 0 <= at < agreed.holidays.size and holiday.is_for(agreed.holidays[at], child.id)
   require every higher in 0..at { agreed.holidays[higher].home(child.id, night) is none }
   require every swap in agreed.swaps { moved_to(swap.moves, child.id, night) is none }
 
   spec it = agreed.holidays[at]
-  claim if it.timing.turn_on(night) is some(turn) and it.sharing.home(turn, night) is some(home) {
+  claim if it.timing.occurrence_on(night) is some(occurrence)
+      and it.sharing.home(occurrence, night) is some(home) {
     agreed.place(child, night) == Placement { home, layer: :holiday }
   }
 }
@@ -383,7 +384,7 @@ pub fn Agreement.is_school_day(self, child: Child, day: days.Day) -> Bool {
 // The holiday that has this night, or else a break that only closes the school.
 pub fn Agreement.holiday_on(self, child: Int, night: Int) -> Holiday? {
   if @holidays.first_where(it => it.home(child, night) is not none) is some(found) { return found }
-  @holidays.first_where(it => it.turn_on(child, night) is not none)
+  @holidays.first_where(it => it.occurrence_on(child, night) is not none)
 }
 
 // Whether two parents' copies say the same, whenever and in whatever order each was written down.

@@ -1,8 +1,8 @@
-// Holidays and school breaks, and whose turn each one is.
+// Holidays and school breaks, and which parent has their nights.
 import json { Json }
 import ./days { Span }
 import ./pattern { Home }
-import ./timing { Timing, Turn }
+import ./timing { Occurrence, Timing }
 
 pub const max_turn = 28
 
@@ -41,23 +41,25 @@ pub spec fn is_for(holiday: Holiday, child: Int) -> Bool {
   holiday.only is none or holiday.only == child
 }
 
-pub fn Sharing.home(self, turn: Turn, night: days.Day) -> Home? {
+pub fn Sharing.home(self, occurrence: Occurrence, night: days.Day) -> Home? {
   claim (result is none) == (self == :as_usual)
   claim if self is :always(home) { result == home }
-  claim if self is :alternate(home) { (result == home) == (turn.year % 2 == 0) }
+  claim if self is :alternate(home) { (result == home) == (occurrence.year % 2 == 0) }
 
   // The first half has any odd night, and all the rest go to the other parent.
-  spec is_early = night - turn.span.first < (turn.span.last - turn.span.first + 2) / 2
-  claim if self is :halves(home) { (result == home) == (is_early == (turn.year % 2 == 0)) }
+  spec is_early =
+    night - occurrence.span.first < (occurrence.span.last - occurrence.span.first + 2) / 2
+  claim if self is :halves(home) { (result == home) == (is_early == (occurrence.year % 2 == 0)) }
 
   match self {
-    :alternate(home) => by_year(home, turn.year)
+    :alternate(home) => by_year(home, occurrence.year)
     :halves(home) => {
-      is_first_half = night - turn.span.first <= turn.span.last - night
-      by_year(if is_first_half { home } else { home.other() }, turn.year)
+      is_first_half = night - occurrence.span.first <= occurrence.span.last - night
+      by_year(if is_first_half { home } else { home.other() }, occurrence.year)
     }
-    :turns(nights, home) => in_turns(by_year(home, turn.year), nights, night - turn.span.first)
-    :fixed_turns(nights, home) => in_turns(home, nights, night - turn.span.first)
+    :turns(nights, home) =>
+      in_turns(by_year(home, occurrence.year), nights, night - occurrence.span.first)
+    :fixed_turns(nights, home) => in_turns(home, nights, night - occurrence.span.first)
     :always(home) => home
     :as_usual => none
   }
@@ -82,10 +84,10 @@ pub fn by_year(even_years: Home, year: Int) -> Home {
 }
 
 // Nobody has an alternating holiday, or the start of a split one, two years running.
-pub proof fn turns_alternate(
+pub proof fn years_alternate(
   home: Home,
-  this: Turn,
-  next: Turn,
+  this: Occurrence,
+  next: Occurrence,
   night: days.Day,
   next_night: days.Day,
 ) {
@@ -99,7 +101,7 @@ pub proof fn turns_alternate(
 
 // A split holiday has one handover. Its two parts are equal, or the first has one night more, and
 // the parents change places the next year, even if its dates and its length have changed.
-pub proof fn halves_are_fair(home: Home, this: Turn, next: Turn, middle: days.Day) {
+pub proof fn halves_are_fair(home: Home, this: Occurrence, next: Occurrence, middle: days.Day) {
   require next.year == this.year + 1
   require is_dated(this.span) and is_dated(next.span)
   require this.span.first <= middle < this.span.last
@@ -116,7 +118,7 @@ pub proof fn halves_are_fair(home: Home, this: Turn, next: Turn, middle: days.Da
 
 // A break changes hands just when a whole number of turns has gone by since its first night, so
 // only the last can be short.
-pub proof fn turns_are_whole(length: TurnLength, home: Home, this: Turn, night: days.Day) {
+pub proof fn turns_are_whole(length: TurnLength, home: Home, this: Occurrence, night: days.Day) {
   require is_dated(this.span) and this.span.first <= night < this.span.last
 
   spec (yearly, fixed) = (Sharing.turns(length, home), Sharing.fixed_turns(length, home))
@@ -125,7 +127,7 @@ pub proof fn turns_are_whole(length: TurnLength, home: Home, this: Turn, night: 
   claim (fixed.home(this, night) != fixed.home(this, night + 1)) == ends_turn
 }
 
-pub proof fn turns_begin_as_agreed(length: TurnLength, home: Home, this: Turn) {
+pub proof fn turns_begin_as_agreed(length: TurnLength, home: Home, this: Occurrence) {
   require is_dated(this.span)
 
   claim Sharing.fixed_turns(length, home).home(this, this.span.first) == home
@@ -136,38 +138,38 @@ spec fn is_dated(span: Span) -> Bool {
   days.Day.of(span.first) is not none and days.Day.of(span.last) is not none
 }
 
-pub fn Holiday.turn_on(self, child: Int, night: days.Day) -> Turn? {
+pub fn Holiday.occurrence_on(self, child: Int, night: days.Day) -> Occurrence? {
   if @only is some(id) and id != child { return none }
-  @timing.turn_on(night)
+  @timing.occurrence_on(night)
 }
 
 // The home that this holiday gives a child that night, if it gives one.
 pub fn Holiday.home(self, child: Int, night: days.Day) -> Home? {
   claim if not is_for(self, child) { result is none }
   claim if is_for(self, child) {
-    if @timing.turn_on(night) is some(turn) {
-      result == @sharing.home(turn, night)
+    if @timing.occurrence_on(night) is some(occurrence) {
+      result == @sharing.home(occurrence, night)
     } else {
       result is none
     }
   }
 
-  @sharing.home(try @turn_on(child, night), night)
+  @sharing.home(try @occurrence_on(child, night), night)
 }
 
 pub fn Holiday.closes_school(self, child: Int, day: Int) -> Bool {
   claim if result { is_for(self, child) }
 
-  turn = @turn_on(child, day) else return false
+  occurrence = @occurrence_on(child, day) else return false
   match @school {
     :closed => true
-    :closes_after => day > turn.span.first
+    :closes_after => day > occurrence.span.first
     :open => false
   }
 }
 
-// Who has which nights of a year's turn. Where two years' dates overlap, a night may go by the
-// other's.
+// Who has which nights of a year's occurrence. Where two years' dates overlap, a night may go by
+// the other's.
 pub fn Holiday.parts(self, year: Int) -> List<(Home?, Span)> {
   claim every night: days.Day {
     (any part in result { part.1.has(night) })
@@ -191,8 +193,8 @@ pub fn Holiday.parts(self, year: Int) -> List<(Home?, Span)> {
       (any part in found { part.1.has(done) }) == (dates.first <= done < night)
     }
 
-    home: Home? = if @timing.turn_on(night) is some(turn) {
-      @sharing.home(turn, night)
+    home: Home? = if @timing.occurrence_on(night) is some(occurrence) {
+      @sharing.home(occurrence, night)
     } else {
       none
     }

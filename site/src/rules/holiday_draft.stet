@@ -5,7 +5,7 @@ import ./choice { Choice }
 import ./days { Span, Weekday }
 import ./holiday { Holiday, School, Sharing, TurnLength, by_year, max_turn }
 import ./pattern { Home }
-import ./timing { Anchor, Length, Offset, Timing, Turn, Week, max_nights, suits }
+import ./timing { Anchor, Length, Occurrence, Offset, Timing, Week, max_nights, suits }
 
 pub table Rule | label: Str {
   date         | "A fixed date"
@@ -26,7 +26,8 @@ pub table Share | label: Str {
 pub data Dates { first: time.Date? = none, last: time.Date? = none }
 pub data Mistake { message: Text }
 
-// `home` is whose turn it is in `year`, since that's easier to answer than who has the even years.
+// `home` is who has or begins it in `year`, since that's easier to answer than who has the even
+// years.
 pub data HolidayDraft {
   year: Int,
   id: Int = 0,
@@ -118,8 +119,8 @@ fn HolidayDraft.as_entered(self) -> Holiday {
   Holiday { id: @id, name: @name.trim(), timing, sharing, school: @school, only: @choice.only() }
 }
 
-// The first night of the turn that `home` is for, if that's in another year. Only first nights
-// count here, so the rest of the form may still be blank or wrong.
+// The first night of the occurrence that `home` is for, if that's in another year. Only first
+// nights count here, so the rest of the form may still be blank or wrong.
 pub fn HolidayDraft.first_night_outside(self) -> Int? {
   var timing = HolidayDraft { ..self, nights: 1 }.usual_timing() catch Mistake(_) { return none }
   for dates in @exact {
@@ -136,18 +137,18 @@ fn HolidayDraft.nights_in_turn(self) -> TurnLength {
 // Two sets of dates in a row that would begin with the same parent.
 pub data Repeat { earlier: Span, later: Span, home: Home }
 
-// Hand-entered dates go by the year of their first night, so they may not take turns as expected.
+// Hand-entered dates go by the year of their first night, so they may not alternate as expected.
 pub fn HolidayDraft.repeats(self) -> List<Repeat> {
   if @rule != :by_hand or @share is :fixed_turns | :always | :as_usual { return [] }
   entered = @as_entered() catch Mistake(_) { return [] }
-  turns = entered.timing.exceptions
-    .map((year, span) => Turn { year, span })
+  occurrences = entered.timing.exceptions
+    .map((year, span) => Occurrence { year, span })
     .sorted_by(it => it.span.first)
-  homes = turns.map(turn => entered.sharing.home(turn, turn.span.first))
+  homes = occurrences.map(it => entered.sharing.home(it, it.span.first))
   var found = List<Repeat>()
-  for i in 1..turns.size {
+  for i in 1..occurrences.size {
     if homes[i] is some(home) and homes[i - 1] == home {
-      found.push(Repeat { earlier: turns[i - 1].span, later: turns[i].span, home })
+      found.push(Repeat { earlier: occurrences[i - 1].span, later: occurrences[i].span, home })
     }
   }
 
@@ -196,7 +197,8 @@ fn night_of(entered: time.Date?) -> days.Night {
     else fail Mistake { message: "Use dates from {days.first_year} to {days.last_year}." }
 }
 
-// Dates replace the turn that's nearest, so 31 December can stand in for the next New Year's Day.
+// Dates replace the occurrence that's nearest, so 31 December can stand in for the next New Year's
+// Day.
 fn year_replaced(timing: Timing, span: Span) -> days.Year? {
   own = days.year_of(span.first)
   usual = Timing { anchor: timing.anchor, offset: timing.offset }

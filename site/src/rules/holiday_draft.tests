@@ -48,7 +48,7 @@ test "each mistake is explained" {
   }
 }
 
-test "hand-entered dates in a row are reported just when they should take turns, and wouldn't" {
+test "hand-entered dates in a row are reported just when they should alternate, and wouldn't" {
   starts = ["2031-01-01", "2028-01-01", "2029-01-01", "2026-12-30"]
   draft = HolidayDraft {
     year: 2027,

@@ -93,7 +93,7 @@ test "a summary names the holidays that would change, and the nights that part s
   for child in was.children {
     for night in watched.nights().filter(it => home(was, child, it) != home(now, child, it)) {
       having = was.holidays.filter(
-        it => (it.only else child.id) == child.id and it.timing.turn_on(night) is not none
+        it => (it.only else child.id) == child.id and it.timing.occurrence_on(night) is not none
       )
       if having.min_by(it => it.sharing == :as_usual) is some(holiday) {
         _ = names.add(holiday.name)

@@ -52,21 +52,21 @@ pub fn Timing.span_in(self, year: Int) -> Span? {
   Span { first, last: first + @nights - 1 }
 }
 
-// The first night of a year's turn, if that's in another year.
+// The first night of a year's occurrence, if that's in another year.
 pub fn Timing.first_night_outside(self, year: Int) -> Int? {
   first = (try @span_in(year)).first
   if days.year_of(first) == year { none } else { first }
 }
 
-// The year's own turn and any other that begins in it, in date order.
-pub fn Timing.turns_listed_in(self, year: Int) -> List<Turn> {
+// The year's own occurrence and any other that begins in it, in date order.
+pub fn Timing.occurrences_listed_in(self, year: Int) -> List<Occurrence> {
   [year - 1, year, year + 1]
-    .filter_map(it => @span_in(it).map(span => Turn { year: it, span }))
-    .filter(turn => turn.year == year or days.year_of(turn.span.first) == year)
-    .sorted_by(turn => turn.span.first)
+    .filter_map(it => @span_in(it).map(span => Occurrence { year: it, span }))
+    .filter(occurrence => occurrence.year == year or days.year_of(occurrence.span.first) == year)
+    .sorted_by(occurrence => occurrence.span.first)
 }
 
-// So a night can only belong to its own year's turn, or to the one before or after.
+// So a night can only belong to its own year's occurrence, or to the one before or after.
 proof fn stays_near_its_year(timing: Timing, year: days.Year, night: days.Day) {
   claim if timing.span_in(year) is some(span) and span.has(night) {
     year - 1 <= days.year_of(night) <= year + 1
@@ -77,17 +77,18 @@ proof fn stays_near_its_year(timing: Timing, year: days.Year, night: days.Day) {
   days.years_follow_on(year)
 }
 
-// One year's turn of a holiday. A winter break that runs into January still has December's year.
-pub data Turn { year: Int, span: Span }
+// One year's dates of a holiday. A winter break that runs into January still has December's year.
+// The page sometimes calls this a turn, but in the code a turn is only a stretch within a break.
+pub data Occurrence { year: Int, span: Span }
 
-pub fn Timing.turn_on(self, night: days.Day) -> Turn? {
+pub fn Timing.occurrence_on(self, night: days.Day) -> Occurrence? {
   claim never panics
-  claim if result is some(turn) {
-    turn.span.has(night) and turn.span.last < turn.span.first + max_nights
+  claim if result is some(occurrence) {
+    occurrence.span.has(night) and occurrence.span.last < occurrence.span.first + max_nights
   }
 
   // A night is found just when it's among some year's dates, and it counts as that year's.
-  claim if result is some(turn) { @span_in(turn.year) == turn.span }
+  claim if result is some(occurrence) { @span_in(occurrence.year) == occurrence.span }
   claim every year: days.Year {
     if @span_in(year) is some(span) and span.has(night) { result is not none }
   } by {
@@ -97,7 +98,7 @@ pub fn Timing.turn_on(self, night: days.Day) -> Turn? {
   year = days.year_of(night)
   for candidate in [year, year - 1, year + 1] {
     if @span_in(candidate) is some(span) and span.has(night) {
-      return Turn { year: candidate, span }
+      return Occurrence { year: candidate, span }
     }
   }
 

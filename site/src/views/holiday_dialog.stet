@@ -8,10 +8,10 @@ import ../rules/setup
 import ../state/arranging
 import ../state/saved
 import ../words/dates
-import ../words/holiday_turns
+import ../words/occurrences
 import ../words/phrases
 import ./holiday_dates { ExactDates, YearlyRule }
-import ./turns { Turns }
+import ./holiday_lines { HolidayLines }
 
 pub view HolidayDialog(initial: HolidayDraft, on.close) {
   var draft = initial
@@ -34,7 +34,7 @@ pub view HolidayDialog(initial: HolidayDraft, on.close) {
         <div class="preview">
           for year in @draft.year..@draft.year + 3 {
             <b>"{year}"</b>
-            <Turns lines={holiday_turns.of_turn(saved.parents, holiday, year)} year={year}/>
+            <HolidayLines lines={occurrences.for_year(saved.parents, holiday, year)} year={year}/>
           }
         </div>
       }
@@ -85,7 +85,7 @@ view Sharing(edit draft: HolidayDraft) {
     </label>
     if @draft.share != :as_usual {
       <label>
-        {holiday_turns.question(@draft)}
+        {occurrences.question(@draft)}
         <select value={edit @draft.home}>
           for home in Home.all {
             <option value={home.name}>{saved.parents.name(home)}</option>

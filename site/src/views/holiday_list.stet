@@ -1,4 +1,4 @@
-// The holidays in order of priority, with whose turn each is in the year that's showing.
+// The holidays in order of priority, with who has each in the year that's showing.
 import icons { Icon }
 import extra/sortable { Sortable }
 import widgets/menus
@@ -8,9 +8,9 @@ import ../rules/holiday_draft { HolidayDraft }
 import ../state/arranging
 import ../state/saved
 import ../state/showing
-import ../words/holiday_turns
+import ../words/occurrences
 import ./holiday_dialog { HolidayDialog }
-import ./turns { Turns }
+import ./holiday_lines { HolidayLines }
 
 pub view HolidayList() {
   var editing: HolidayDraft? = none
@@ -67,8 +67,8 @@ view HolidayRow(holiday: Holiday, on.open) {
         " "
         <span class="badge">"{child.name} only"</span>
       }
-      <Turns
-        lines={holiday_turns.in_list(saved.parents, holiday, showing.year)}
+      <HolidayLines
+        lines={occurrences.in_list(saved.parents, holiday, showing.year)}
         year={showing.year}
       />
     </div>

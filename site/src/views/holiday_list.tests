@@ -9,7 +9,7 @@ test "a holiday is given to one parent this year, and goes to the other the next
   tab = open_agreement()
   add_holiday(tab, "Thanksgiving")
   tab.type("In 2027, with", "Sam")
-  expect tab.texts(css(".preview .turns")) == [
+  expect tab.texts(css(".preview .holiday-lines")) == [
     "Wed 24 – Sun 28 Nov with Sam",
     "Wed 22 – Sun 26 Nov with Alex",
     "Wed 21 – Sun 25 Nov with Sam",
@@ -32,7 +32,7 @@ test "a summer is shared in turns, which a higher holiday doesn't shift" {
   set_time_limit(2m)
   tab = start_summer_in_turns()
   tab.click("Save")
-  expect tab.texts(css(".holiday-row .turns div")) == [
+  expect tab.texts(css(".holiday-row .holiday-lines div")) == [
     "Fri 25 Jun – Thu 1 Jul with Sam",
     "Fri 2 – Thu 8 Jul with Alex",
     "Fri 9 – Thu 15 Jul with Sam",
@@ -58,7 +58,7 @@ test "a summer is shared in turns, which a higher holiday doesn't shift" {
   expect homes_from(stored_plan(tab).agreement, 0, in_2027(7, 1), 16) == "baabaaaabbbbbbba"
   tab.click("Remove Fourth")
   tab.click("Next year")
-  expect tab.texts(css(".holiday-row .turns div"))[0] == "Fri 30 Jun – Thu 6 Jul with Alex"
+  expect tab.texts(css(".holiday-row .holiday-lines div"))[0] == "Fri 30 Jun – Thu 6 Jul with Alex"
   expect overnights(tab) == "294 72 294 72"
 }
 
@@ -74,7 +74,7 @@ test "turns of 0 or 29 nights are refused, and the same parent can begin every y
   expect tab.texts(css("dialog .alert")) == ["A turn can have from 1 to 28 nights."]
   tab.type("Nights in each turn", "28")
   tab.type("Shared how", "In turns, same parent begins")
-  expect tab.texts(css(".preview .turns div:first-child")) == [
+  expect tab.texts(css(".preview .holiday-lines div:first-child")) == [
     "Fri 25 Jun – Thu 22 Jul with Sam",
     "Fri 30 Jun – Thu 27 Jul with Sam",
     "Fri 29 Jun – Thu 26 Jul with Sam",
@@ -197,9 +197,9 @@ test "a form is saved just when its holiday and its child have outlasted another
   expect tab.is_visible(css("dialog .alert")) == is_refused
 }
 
-fn listed_turns(tab: BrowserTab) -> List<Text> { tab.texts(css(".holiday-row .turns div")) }
+fn listed(tab: BrowserTab) -> List<Text> { tab.texts(css(".holiday-row .holiday-lines div")) }
 
-// The label of the field that asks whose turn it is.
+// The label of the field that chooses a parent.
 fn question(tab: BrowserTab) -> Text { tab.name_of(css(`dialog select:has([value="a"])`)) }
 
 fn start_counting_back_from_january() -> BrowserTab {
@@ -215,19 +215,19 @@ test "a winter break that's counted back from January says which Christmas is wh
   tab = start_counting_back_from_january()
   tab.type("Name", "Winter break")
   tab.type("Nights", "14")
-  turns: List<Text> = [
+  winters: List<Text> = [
     "Mon 21 Dec 2026 to Sun 3 Jan 2027 with Alex",
     "Mon 20 Dec 2027 to Sun 2 Jan 2028 with Sam",
     "Mon 18 Dec to Sun 31 Dec 2028 with Alex",
   ]
-  expect tab.texts(css(".preview .turns")) == turns
+  expect tab.texts(css(".preview .holiday-lines")) == winters
   expect question(tab) == "Turn that begins on Mon 21 Dec 2026, with"
   tab.click("Save")
-  expect listed_turns(tab) == turns[..2]
+  expect listed(tab) == winters[..2]
   expect homes_from(stored_plan(tab).agreement, 0, in_2027(12, 25), 1) == "b"
 }
 
-test "the form names the turn that it asks about, however it's shared, and while it's half filled" {
+test "the form names the occurrence that it asks about, however it's shared, and while it's half filled" {
   set_time_limit(2m)
   tab = start_counting_back_from_january()
   tab.type("Nights", "")
@@ -257,7 +257,7 @@ test "exact dates in December that stand for the next year are listed in the yea
   enter_dates(tab, 1, "2027-12-20", "2028-01-02")
   expect question(tab) == "In 2027, with"
   tab.click("Save")
-  expect listed_turns(tab) == ["Fri 1 Jan with Alex", "Mon 20 Dec 2027 to Sun 2 Jan 2028 with Sam"]
+  expect listed(tab) == ["Fri 1 Jan with Alex", "Mon 20 Dec 2027 to Sun 2 Jan 2028 with Sam"]
 }
 
 test "the ready-made winter break begins in its own year, and names none" {
@@ -265,7 +265,7 @@ test "the ready-made winter break begins in its own year, and names none" {
   tab = open_agreement()
   add_holiday(tab, "Winter break")
   expect question(tab) == "First half in 2027, with"
-  expect tab.texts(css(".preview .turns div")) == [
+  expect tab.texts(css(".preview .holiday-lines div")) == [
     "Mon 20 – Sun 26 Dec with Sam",
     "Mon 27 Dec – Sun 2 Jan with Alex",
     "Wed 20 – Tue 26 Dec with Alex",
@@ -274,7 +274,7 @@ test "the ready-made winter break begins in its own year, and names none" {
     "Thu 27 Dec – Wed 2 Jan with Alex",
   ]
   tab.click("Save")
-  expect listed_turns(tab) == ["Mon 20 – Sun 26 Dec with Sam", "Mon 27 Dec – Sun 2 Jan with Alex"]
+  expect listed(tab) == ["Mon 20 – Sun 26 Dec with Sam", "Mon 27 Dec – Sun 2 Jan with Alex"]
 }
 
 test "a half that begins after New Year has its year" {
@@ -286,8 +286,7 @@ test "a half that begins after New Year has its year" {
   }
 
   tab.click("Save")
-  expect listed_turns(tab)
-    == ["Tue 28 Dec – Sat 1 Jan with Alex", "Sun 2 Jan to Thu 6 Jan 2028 with Sam"]
+  expect listed(tab) == ["Tue 28 Dec – Sat 1 Jan with Alex", "Sun 2 Jan to Thu 6 Jan 2028 with Sam"]
 }
 
 test "where two years' dates overlap, the form gives each night to the parent who has it" {
@@ -300,7 +299,7 @@ test "where two years' dates overlap, the form gives each night to the parent wh
 
   enter_dates(tab, 1, "2027-12-20", "2028-01-05")
   enter_dates(tab, 2, "2028-01-03", "2028-01-07")
-  expect tab.texts(css(".preview .turns div")) == [
+  expect tab.texts(css(".preview .holiday-lines div")) == [
     "Mon 20 Dec – Sun 2 Jan with Alex",
     "Mon 3 Jan to Wed 5 Jan 2028 with Sam",
     "Mon 3 – Fri 7 Jan with Sam",

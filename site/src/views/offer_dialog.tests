@@ -288,7 +288,7 @@ test "any change to a break's turns is listed" {
   }
 }
 
-test "a turn that begins in another year is named by its first night, as each copy has it" {
+test "an occurrence that begins in another year is named by its first night, as each copy has it" {
   set_time_limit(2m)
   var agreed = with_christmas()
   agreed.holidays[0].timing = Timing { anchor: :weekday(:first, :monday, 1), offset: -14 }

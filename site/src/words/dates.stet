@@ -38,11 +38,6 @@ pub fn full_span(span: Span) -> Text {
   "{if is_one_year { short(span.first) } else { full(span.first) }} to {full(span.last)}"
 }
 
-// As in "in 2027", or "from Mon 21 Dec 2026" if that year's turn of a holiday begins in another.
-pub fn turn(year: Int, first_night_outside: Int?) -> Text {
-  first_night_outside.map(night => "from {full(night)}") else "in {year}"
-}
-
 pub fn nights(count: Int) -> Text { count.with_noun("night", "nights") }
 
 // As in "2 days before".

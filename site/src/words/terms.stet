@@ -6,6 +6,7 @@ import ../rules/holiday { Holiday, by_year }
 import ../rules/pattern { Home, Pattern, max_weeks, preset_of }
 import ../rules/timing { Timing }
 import ./dates
+import ./occurrences { Naming }
 import ./phrases { listed }
 
 pub fn schooling(child: Child) -> Text {
@@ -118,13 +119,11 @@ fn exact_dates(when: Timing, year: days.Year) -> Text {
 }
 
 fn sharing(parents: Parents, named: Holiday, year: Int) -> Text {
-  first = named.timing.first_night_outside(year)
-  when = dates.turn(year, first)
+  when = Naming(year, named.timing.first_night_outside(year))
   match named.sharing {
-    :alternate(home) if first is some(night) => "Alternates by year, with {parents.name(by_year(home, year))} for the turn that begins on {dates.full(night)}"
-    :alternate(home) => "Alternates by year, with {parents.name(by_year(home, year))} in {year}"
-    :halves(home) => "Split in half, with {parents.name(by_year(home, year))} first {when}"
-    :turns(nights, home) => "In turns of {dates.nights(nights)}, alternating by year, with {parents.name(by_year(home, year))} first {when}"
+    :alternate(home) => "Alternates by year, with {parents.name(by_year(home, year))} {when.whole}"
+    :halves(home) => "Split in half, with {parents.name(by_year(home, year))} first {when.start}"
+    :turns(nights, home) => "In turns of {dates.nights(nights)}, alternating by year, with {parents.name(by_year(home, year))} first {when.start}"
     :fixed_turns(nights, home) =>
       "In turns of {dates.nights(nights)}, with {parents.name(home)} first every year"
     :always(home) => "With {parents.name(home)} every year"

@@ -62,32 +62,34 @@ fn read_nights(lines: [Line], heading: Int) -> List<(Int, Home?)> {
   })
 }
 
-fn in_calendar(named: Holiday, turns: [Span]) -> List<(Int, Home?)> {
-  turns.flat_map(span => span.nights()).map(night => (night, named.home(1, night)))
+fn in_calendar(named: Holiday, spans: [Span]) -> List<(Int, Home?)> {
+  spans.flat_map(span => span.nights()).map(night => (night, named.home(1, night)))
 }
 
-test "a year's list has its own turn and any that begins in it, as the calendar has them" (
+test "a year's list has its own occurrence and any that begins in it, as the calendar has them" (
   terms: Terms,
 ) {
   named = terms.holiday()
-  turns = days.between(2020, 2035).nights().filter_map(year => {
+  spans = days.between(2020, 2035).nights().filter_map(year => {
     span = try named.timing.span_in(year)
     if year == 2027 or days.whole_year(2027).has(span.first) { span } else { none }
   })
 
   expect read_nights(in_list(both, named, 2027), 2027)
-    == in_calendar(named, turns.sorted_by(it => it.first))
+    == in_calendar(named, spans.sorted_by(it => it.first))
 }
 
-test "the form shows a year's turn as the calendar has it, and asks about that one" (terms: Terms) {
+test "the form shows a year's occurrence as the calendar has it, and asks about that one" (
+  terms: Terms,
+) {
   draft = HolidayDraft.of(terms.holiday(), 2027, [])
 
   // The form decides which year exact dates stand for, and refuses two sets for one year.
   entered = draft.finish() catch Mistake(_) { return }
-  turn = entered.timing.span_in(2027) else panic("it has dates every year")
-  expect read_nights(of_turn(both, entered, 2027), 2027) == in_calendar(entered, [turn])
+  span = entered.timing.span_in(2027) else panic("it has dates every year")
+  expect read_nights(for_year(both, entered, 2027), 2027) == in_calendar(entered, [span])
   if terms.sharing is :alternate(_) | :halves(_) | :turns(_, _) {
-    when = if days.whole_year(2027).has(turn.first) { "in 2027" } else { dates.full(turn.first) }
+    when = if days.whole_year(2027).has(span.first) { "in 2027" } else { dates.full(span.first) }
     expect question(draft).lower_ascii().ends_with("{when.lower_ascii()}, with")
   }
 }

@@ -1,8 +1,8 @@
-import ../words/holiday_turns { Line }
+import ../words/occurrences { Line }
 
 // A holiday's nights under one year, and who has them.
-pub view Turns(lines: [Line], year: Int) {
-  <div class="turns">
+pub view HolidayLines(lines: [Line], year: Int) {
+  <div class="holiday-lines">
     if lines.is_empty() { "No dates in {year}" }
     for i, line in lines key i {
       <div>

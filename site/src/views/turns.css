@@ -1,1 +1,0 @@
-.turns { display: flex; flex-wrap: wrap; gap: 0 0.9rem; color: var(--muted-foreground); font-size: 0.8rem; }
