@@ -8,8 +8,7 @@ import ./groups { gather }
 import ./holiday { Holiday }
 import ./ids
 import ./pattern { Home, Pattern, mirrored }
-import ./review { Overnights }
-import ./timeline { Timeline }
+import ./timeline { Overnights, Timeline }
 
 pub type Side = mine | theirs
 
@@ -72,7 +71,7 @@ pub fn Comparison.recounts(self, this_year: days.Year) -> List<Recount> {
 fn overnights(agreed: Agreement, id: Int, year: Int) -> Overnights? {
   whole = days.whole_year(year)
   nights = Timeline(agreed, try agreed.children.first_where(it => it.id == id), whole)
-  Overnights { a: nights.overnights(:a, whole), b: nights.overnights(:b, whole) }
+  Overnights(nights, whole)
 }
 
 // Whoever sets up a calendar comes first in it. If the parents have changed places in theirs, it's

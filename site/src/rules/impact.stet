@@ -315,7 +315,8 @@ fn together_only_in(these: [Timeline], those: [Timeline], span: Span) -> List<Si
   found
 }
 
-// The rest says what the claims on `Impact.new` mean. changes.stet restates them for an agreement.
+// The rest says what the claims on `Impact.new` mean. summary_spec.stet restates them for an
+// agreement.
 
 // Whether the timeline has this night, and the moves would take the child to this home instead.
 pub spec fn takes_to(moves: Moves, timeline: Timeline, night: Int, to: Home) -> Bool {

@@ -5,8 +5,7 @@ import ./groups { gather }
 import ./impact { Block, has_night }
 import ./later_patterns { Change }
 import ./pattern { Home }
-import ./review { Overnights }
-import ./timeline { Timeline }
+import ./timeline { Overnights, Timeline }
 
 // One child's year, with their longest stretch away from each parent.
 pub data Standing { overnights: Overnights, away_from_a: Span?, away_from_b: Span?, searched: Span }
@@ -63,7 +62,7 @@ fn year_ahead(agreed: Agreement, affected: [Affected], year: Int) -> List<YearAh
 
 fn Standing.new(nights: Timeline, year: Span) -> Standing {
   Standing {
-    overnights: Overnights { a: nights.overnights(:a, year), b: nights.overnights(:b, year) },
+    overnights: Overnights(nights, year),
     away_from_a: nights.longest_away(:a, year),
     away_from_b: nights.longest_away(:b, year),
     searched: nights.span(),

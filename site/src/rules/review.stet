@@ -1,19 +1,13 @@
 // All that the parents are shown about a proposal, whichever year is on the screen.
 import time
 import ./agreement { Agreement, Moves }
-import ./changes { touches }
 import ./days { Span }
 import ./groups { gather }
 import ./impact { Impact }
-import ./pattern { Home }
+import ./pattern
+import ./summary_spec { touches }
 import ./tally
-import ./timeline { Timeline }
-
-pub data Overnights { a: Int, b: Int }
-
-pub fn Overnights.of(self, home: Home) -> Int {
-  if home == :a { @a } else { @b }
-}
+import ./timeline { Overnights, Timeline }
 
 // Children whose numbers are the same share one Count.
 pub data Count { year: Int, before: Overnights, after: Overnights, children: List<Text> }
@@ -22,25 +16,27 @@ pub data Review { impact: Impact, counts: List<Count>, searched: Span, children:
 
 // Returns none if the moves would change nothing.
 pub fn of(agreement: Agreement, moves: Moves) -> Review? {
-  claim (result is none) == changes.changes_nothing(agreement, moves)
+  claim (result is none) == summary_spec.changes_nothing(agreement, moves)
   claim if result is some(review) {
-    changes.lists_the_nights(review.impact.blocks, agreement, moves)
+    summary_spec.lists_the_nights(review.impact.blocks, agreement, moves)
   }
 
   claim if result is some(review) {
-    changes.lists_the_handovers(review.impact.added, agreement, moves, Moves())
-      and changes.lists_the_handovers(review.impact.removed, agreement, Moves(), moves)
-  }
-
-  claim if result is some(review) { changes.lists_the_counts(review.counts, agreement, moves) }
-
-  claim if result is some(review) {
-    changes.lists_the_collections(review.impact.collections, agreement, moves)
+    summary_spec.lists_the_handovers(review.impact.added, agreement, moves, Moves())
+      and summary_spec.lists_the_handovers(review.impact.removed, agreement, Moves(), moves)
   }
 
   claim if result is some(review) {
-    changes.lists_the_siblings(review.impact.parted, agreement, Moves(), moves)
-      and changes.lists_the_siblings(review.impact.reunited, agreement, moves, Moves())
+    summary_spec.lists_the_counts(review.counts, agreement, moves)
+  }
+
+  claim if result is some(review) {
+    summary_spec.lists_the_collections(review.impact.collections, agreement, moves)
+  }
+
+  claim if result is some(review) {
+    summary_spec.lists_the_siblings(review.impact.parted, agreement, Moves(), moves)
+      and summary_spec.lists_the_siblings(review.impact.reunited, agreement, moves, Moves())
       and review.children == agreement.children.map(it => it.name)
   }
 
@@ -48,10 +44,10 @@ pub fn of(agreement: Agreement, moves: Moves) -> Review? {
   period = days.whole_years(days.year_of(extent.first), days.year_of(extent.last))
   timelines = timeline.around(agreement, period)
   effect = Impact(timelines, moves)
-  proof changes.blocks_list_the_nights(effect.blocks, timelines, agreement, moves, period)
-  proof changes.impact_lists_the_handovers(effect, timelines, agreement, moves, period)
-  proof changes.impact_lists_the_collections(effect, timelines, agreement, moves, period)
-  proof changes.impact_lists_the_siblings(effect, timelines, agreement, moves, period)
+  proof summary_spec.blocks_list_the_nights(effect.blocks, timelines, agreement, moves, period)
+  proof summary_spec.impact_lists_the_handovers(effect, timelines, agreement, moves, period)
+  proof summary_spec.impact_lists_the_collections(effect, timelines, agreement, moves, period)
+  proof summary_spec.impact_lists_the_siblings(effect, timelines, agreement, moves, period)
   if effect.blocks.is_empty() { return none }
 
   found = counts(timelines, moves)
@@ -73,14 +69,7 @@ fn Figures.new(child: Timeline, moves: Moves, year: Int) -> Figures {
   claim result.year == year and is_read_from(result, child, moves)
 
   whole = days.whole_year(year)
-  Figures {
-    year,
-    before: Overnights { a: child.overnights(:a, whole), b: child.overnights(:b, whole) },
-    after: Overnights {
-      a: child.overnights_after(moves, :a, whole),
-      b: child.overnights_after(moves, :b, whole),
-    },
-  }
+  Figures { year, before: Overnights(child, whole), after: Overnights.after(child, moves, whole) }
 }
 
 fn counts(timelines: [Timeline], moves: Moves) -> List<Count> {
@@ -177,12 +166,12 @@ proof fn counts_are_true(
       and days.whole_year(days.year_of(key.1)).last <= period.last
   }
 
-  claim changes.lists_the_counts(found, agreement, moves)
+  claim summary_spec.lists_the_counts(found, agreement, moves)
 
   prove every count in found {
     every i, child in agreement.children {
       is_read_from(count.figures(), timelines[i], moves)
-        == changes.is_true_of(count, agreement, moves, child)
+        == summary_spec.is_true_of(count, agreement, moves, child)
     }
   } by {
     tally.timelines_count_truly(

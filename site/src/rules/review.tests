@@ -1,6 +1,7 @@
 // Each summary is compared with a plain look at the calendar before and after it's agreed, which
 // uses no timeline.
 import ./agreement { Child }
+import ./pattern { Home }
 import ./samples { Sample, once_agreed, proposed_in }
 
 // This reaches well past the samples, and past any stretch that they could make.

@@ -136,6 +136,24 @@ pub fn Timeline.overnights_after(self, moves: Moves, home: Home, period: Span) -
   @entries.count(entry => period.has(entry.night) and @home_after(moves, entry) == home)
 }
 
+// A child's nights with each parent.
+pub data Overnights { a: Int, b: Int }
+
+pub fn Overnights.new(timeline: Timeline, period: Span) -> Overnights {
+  Overnights { a: timeline.overnights(:a, period), b: timeline.overnights(:b, period) }
+}
+
+pub fn Overnights.after(timeline: Timeline, moves: Moves, period: Span) -> Overnights {
+  Overnights {
+    a: timeline.overnights_after(moves, :a, period),
+    b: timeline.overnights_after(moves, :b, period),
+  }
+}
+
+pub fn Overnights.of(self, home: Home) -> Int {
+  if home == :a { @a } else { @b }
+}
+
 // No night is counted for both parents, or for neither, with a proposal or without.
 pub proof fn overnights_add_up(timeline: Timeline, moves: Moves, period: Span) {
   spec nights = timeline.entries.count(entry => period.has(entry.night))

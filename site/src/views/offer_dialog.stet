@@ -42,12 +42,12 @@ view Changes(offer: Offer) {
     }
     <section class="differences">
       <h3 class="caption">{@rows.size.with_noun("difference", "differences")}</h3>
-      <Rows rows={@rows} mine="Mine" theirs="Theirs"/>
+      <Rows rows={@rows} before="Mine" after="Theirs"/>
     </section>
     if not @counts.is_empty() {
       <section class="counts">
         <h3 class="caption">"Overnights that would change"</h3>
-        <Rows rows={@counts} mine="Now" theirs="After replacing"/>
+        <Rows rows={@counts} before="Now" after="After replacing"/>
       </section>
     }
   </div>

@@ -4,18 +4,17 @@ import ../rules/later_patterns { Change }
 import ../rules/outlook { Outlook, Standing, YearAhead }
 import ../state/saved
 import ../state/today
-import ../words/comparison { Row, shares }
 import ../words/dates
-import ../words/phrases { listed, swap_name, time_away }
-import ../words/summary { alphabetical, block_line }
+import ../words/phrases { alphabetical, block_line, listed, shares, swap_name, time_away }
+import ../words/row { Row }
 import ./rows { Rows }
 
 pub view PatternOutlook(change: Change) {
   live ahead = Outlook(saved.agreement, change, today.night)
   live order = alphabetical(saved.parents)
   live counts =
-    @ahead.years.map(it => row(it, year => shares(saved.parents, @order, year.overnights)))
-  live stretches = @ahead.years.map(it => row(it, year => longest_away(year, it.year)))
+    @ahead.years.map(it => year_row(it, year => shares(saved.parents, @order, year.overnights)))
+  live stretches = @ahead.years.map(it => year_row(it, year => longest_away(year, it.year)))
 
   fn longest_away(figures: Standing, year: Int) -> Text {
     @order
@@ -29,11 +28,11 @@ pub view PatternOutlook(change: Change) {
   <div class="outlook">
     <section class="counts">
       <h3 class="caption">"Overnights"</h3>
-      <Rows rows={@counts} mine="Now" theirs="Afterwards"/>
+      <Rows rows={@counts} before="Now" after="Afterwards"/>
     </section>
     <section class="stretches">
       <h3 class="caption">"Longest stretches away"</h3>
-      <Rows rows={@stretches} mine="Now" theirs="Afterwards"/>
+      <Rows rows={@stretches} before="Now" after="Afterwards"/>
     </section>
   </div>
   if @ahead.earliest_past is some(night) {
@@ -54,7 +53,7 @@ pub view PatternOutlook(change: Change) {
   }
 }
 
-fn row(year: YearAhead, describe: fn(Standing) -> Text) -> Row {
+fn year_row(year: YearAhead, describe: fn(Standing) -> Text) -> Row {
   topic = "{listed(year.children)} in {year.year}"
-  Row { topic, mine: describe(year.now), theirs: describe(year.afterwards) }
+  Row { topic, before: describe(year.now), after: describe(year.afterwards) }
 }

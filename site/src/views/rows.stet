@@ -1,12 +1,12 @@
-import ../words/comparison { Row }
+import ../words/row { Row }
 
 // Each row's two sides, under these labels.
-pub view Rows(rows: List<Row>, mine: Str, theirs: Str) {
+pub view Rows(rows: List<Row>, before: Str, after: Str) {
   <ul>
     for i, row in rows key i {
       <li>
         <h4>{row.topic}</h4>
-        <dl><dt>{mine}</dt><dd>{row.mine}</dd><dt>{theirs}</dt><dd>{row.theirs}</dd></dl>
+        <dl><dt>{before}</dt><dd>{row.before}</dd><dt>{after}</dt><dd>{row.after}</dd></dl>
       </li>
     }
   </ul>

@@ -3,16 +3,31 @@ import ../rules/agreement { Moves, Parents }
 import ../rules/choice { Choice }
 import ../rules/days { Span }
 import ../rules/handover { Handover }
-import ../rules/impact
+import ../rules/impact { Block }
 import ../rules/pattern { Home }
 import ../rules/sheet { Cell }
-import ../rules/timeline { Entry, Timeline }
+import ../rules/timeline { Entry, Overnights, Timeline }
 import ./dates
 
 // As in "Mia, Leo and Ada".
 pub fn listed(names: [Text]) -> Text {
   last = names.last() else return ""
   if names.size == 1 { last } else { "{names[..names.size - 1].join(", ")} and {last}" }
+}
+
+// The parents are named in this order, so that whoever set up the calendar doesn't come first.
+pub fn alphabetical(parents: Parents) -> List<Home> {
+  Home.all.sorted_by(home => parents.name(home).lower_ascii())
+}
+
+// As in "313 with Alex, 52 with Sam".
+pub fn shares(parents: Parents, order: [Home], nights: Overnights) -> Text {
+  order.map(home => "{nights.of(home)} with {parents.name(home)}").join(", ")
+}
+
+pub fn block_line(parents: Parents, block: Block) -> Text {
+  nights = "{dates.full_span(block.span)} ({dates.nights(block.span.size())})"
+  "{nights}: {listed(block.children)} with {parents.name(block.to)}"
 }
 
 // A stretch that reaches the edge of the nights that were `searched` may go on further.

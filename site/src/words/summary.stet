@@ -2,11 +2,11 @@
 import ../rules/agreement { Parents }
 import ../rules/days { Span }
 import ../rules/handover { Handover }
-import ../rules/impact { Block, Collection, Impact, Siblings, Stretch }
-import ../rules/pattern { Home }
+import ../rules/impact { Collection, Impact, Siblings, Stretch }
+import ../rules/pattern
 import ../rules/review { Count, Review }
 import ./dates
-import ./phrases { listed }
+import ./phrases { alphabetical, block_line, listed }
 
 pub table Topic     | heading: Str {
   nights            | "Nights that would change"
@@ -47,11 +47,6 @@ pub fn Summary.plain_text(self) -> Text {
   text
 }
 
-// The parents are named in this order, so that whoever set up the calendar doesn't come first.
-pub fn alphabetical(parents: Parents) -> List<Home> {
-  Home.all.sorted_by(home => parents.name(home).lower_ascii())
-}
-
 pub fn lines(topic: Topic, parents: Parents, review: Review) -> List<Text> {
   effect = review.impact
   has_years = spans_years(effect)
@@ -66,11 +61,6 @@ pub fn lines(topic: Topic, parents: Parents, review: Review) -> List<Text> {
     :siblings => sibling_lines(effect.parted, review.children, "in different homes")
       + sibling_lines(effect.reunited, review.children, "no longer apart")
   }
-}
-
-pub fn block_line(parents: Parents, block: Block) -> Text {
-  nights = "{dates.full_span(block.span)} ({dates.nights(block.span.size())})"
-  "{nights}: {listed(block.children)} with {parents.name(block.to)}"
 }
 
 fn count_line(parents: Parents, count: Count) -> Text {

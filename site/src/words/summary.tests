@@ -1,7 +1,7 @@
 import ../rules/agreement { Moves }
 import ../rules/fixtures { family, march, march_holiday, moves_of }
 import ../rules/holiday { Holiday }
-import ../rules/pattern { mirrored }
+import ../rules/pattern { Home, mirrored }
 import ../rules/samples { Sample, proposed_in }
 
 fn all_lines(agreed: agreement.Agreement, moves: Moves) -> List<Text> {

@@ -1,5 +1,5 @@
-// What agreeing to some moves would change, said from the agreement itself, and what it means for a
-// summary to list just that. Only proofs use this file.
+// The summary's specification: what agreeing to some moves would change, said from the agreement
+// itself, and what it means to list just that. Only proofs use this file.
 import time
 import ./agreement { Agreement, Child, Moves }
 import ./days { Span }
