@@ -4,7 +4,6 @@ import json { Json }
 import unicode
 import ./days { Night }
 import ./holiday { Holiday }
-import ./ids
 import ./pattern { Home, Pattern }
 
 pub data Parents { a: Text, b: Text }
@@ -68,6 +67,17 @@ pub fn Child.name_key(self) -> Text { unicode.name_key(@name) }
 // Where a child, by id, is to sleep on a night. As a Map, it can't name two homes for one night.
 pub type Moves = Map<(Int, Night), Home>
 
+pub fn laid_over(take under: Moves, over: Moves) -> Moves {
+  claim every key: (Int, Night) {
+    result.get(key) == if over.has(key) { over.get(key) } else { under.get(key) }
+  }
+
+  var all = under
+  for key, home in over { all[key] = home }
+
+  all
+}
+
 // `unchanged` has the proposed nights that were at that home already. The parents weren't shown
 // them, so they decide no night's home, and are only kept from being make-up nights.
 pub data Swap { key id: Int, title: Text, moves: Moves, agreed_on: Night, unchanged: Moves = Map() }
@@ -109,7 +119,7 @@ pub fn moved_to(moves: Moves, child: Int, night: Int) -> Home? {
   moves.get((child, try Night.of(night)))
 }
 
-spec fn latest_move(swaps: [Swap], child: Int, night: Int) -> Home? {
+pub spec fn latest_move(swaps: [Swap], child: Int, night: Int) -> Home? {
   latest = try swaps.last()
   if moved_to(latest.moves, child, night) is some(home) { return home }
   latest_move(swaps[..swaps.size - 1], child, night)
@@ -219,160 +229,6 @@ pub fn Agreement.add_swap(edit self, swap: Swap) {
   prove identical(@swaps[..@swaps.size - 1], was.swaps[..])
 }
 
-// Whether the nights that the swap at `gone` decided are back where they were before it, and no
-// other night has moved.
-pub spec fn undoes_swap(was: Agreement, now: Agreement, gone: Int) -> Bool {
-  every child in was.children {
-    every night: Night {
-      if moved_to(was.swaps[gone].moves, child.id, night) is none
-          or any later in gone + 1..was.swaps.size {
-            moved_to(was.swaps[later].moves, child.id, night) is not none
-          } {
-        now.place(child, night) == was.place(child, night)
-      } else {
-        now.place(child, night) == Agreement { ..was, swaps: was.swaps[..gone] }.place(child, night)
-      }
-    }
-  }
-}
-
-spec fn latest_of(earlier: [Swap], later: [Swap], child: Int, night: Int) -> Home? {
-  if latest_move(later, child, night) is some(home) { return home }
-  latest_move(earlier, child, night)
-}
-
-proof fn later_swaps_win(earlier: [Swap], later: [Swap], child: Int, night: Int) {
-  claim latest_move(earlier + later, child, night) == latest_of(earlier, later, child, night)
-
-  if later.size > 0 {
-    later_swaps_win(earlier, later[..later.size - 1], child, night)
-  }
-}
-
-pub fn Agreement.remove_swap(edit self, at: Int) -> Swap {
-  require 0 <= at < @swaps.size
-
-  spec was = old self
-  claim identical(self, Agreement { ..was, swaps: @swaps }) and identical(result, was.swaps[at])
-  claim identical(@swaps[..], was.swaps[..at] + was.swaps[at + 1..])
-  claim undoes_swap(was, self, at)
-
-  // The later swaps win as they did, and where none has the night, the earlier ones decide.
-  prove every child in was.children {
-    every night: Night {
-      latest_move(was.swaps[..at] + was.swaps[at + 1..], child.id, night)
-          == latest_of(was.swaps[..at], was.swaps[at + 1..], child.id, night)
-        and latest_move(was.swaps, child.id, night)
-          == latest_of(was.swaps[..at + 1], was.swaps[at + 1..], child.id, night)
-    }
-  } by {
-    later_swaps_win(was.swaps[..at], was.swaps[at + 1..], child.id, night)
-    later_swaps_win(was.swaps[..at + 1], was.swaps[at + 1..], child.id, night)
-  }
-
-  @swaps.remove(at)
-}
-
-// Where each of a swap's nights would be without it.
-pub fn Agreement.moves_back(self, at: Int) -> Moves {
-  require 0 <= at < @swaps.size
-
-  claim if @children.all_distinct(it => it.id) {
-    follows_for(result, @swaps[at].moves.keys(), @without_swap(at), @children)
-  }
-
-  without = @without_swap(at)
-  keys = @swaps[at].moves.keys()
-  var back = Moves()
-  for done, key in keys {
-    invariant if @children.all_distinct(it => it.id) {
-      follows_for(back, keys[..done], without, @children)
-    }
-
-    child = @children.first_where(it => it.id == key.0) else continue
-    back[key] = without.place(child, key.1).home
-  }
-
-  back
-}
-
-fn Agreement.without_swap(self, at: Int) -> Agreement {
-  Agreement { ..self, swaps: @swaps[..at] + @swaps[at + 1..] }
-}
-
-// Whether `moves` has these children's `nights` and no others, each at its home in `agreed`.
-spec fn follows_for(
-  moves: Moves,
-  nights: [(Int, Night)],
-  agreed: Agreement,
-  children: [Child],
-) -> Bool {
-  every child in children {
-    every night: Night {
-      moves.get((child.id, night))
-        == if nights.has((child.id, night)) { some(agreed.place(child, night).home) } else { none }
-    }
-  }
-}
-
-// Takes the child's own holidays and swaps too.
-pub fn Agreement.remove_child(edit self, id: Int) {
-  spec was = old self
-  claim identical(@children, was.children.filter(it => it.id != id))
-  claim every other: Int {
-    @holidays.count(it => it.id == other) <= was.holidays.count(it => it.id == other)
-  }
-
-  claim every other: Int {
-    @swaps.count(it => it.id == other) <= was.swaps.count(it => it.id == other)
-  }
-
-  claim every child in @children {
-    every night: Night { @place(child, night) == was.place(child, night) }
-  }
-
-  @children.retain(child => child.id != id)
-  @holidays = holidays_without(@holidays, id)
-  @swaps = swaps_without(@swaps, id)
-}
-
-fn holidays_without(holidays: [Holiday], gone: Int) -> List<Holiday> {
-  claim every child: Int {
-    every night: Night {
-      child == gone or holiday_home(result, child, night) == holiday_home(holidays, child, night)
-    }
-  }
-
-  holidays.filter(it => it.only != gone)
-}
-
-fn swaps_without(swaps: [Swap], gone: Int) -> List<Swap> {
-  claim moves_others_alike(result, swaps, gone)
-  claim every id: Int {
-    result.count(it => it.id == id) <= swaps.count(it => it.id == id)
-  }
-
-  var kept = List<Swap>()
-  for at, swap in swaps {
-    invariant moves_others_alike(kept, swaps[..at], gone)
-
-    var moves = swap.moves, unchanged = swap.unchanged
-    moves.retain((key, _) => key.0 != gone)
-    unchanged.retain((key, _) => key.0 != gone)
-    if not moves.is_empty() { kept.push(Swap { ..swap, moves, unchanged }) }
-  }
-
-  kept
-}
-
-spec fn moves_others_alike(these: [Swap], those: [Swap], besides: Int) -> Bool {
-  every child: Int {
-    every night: Night {
-      child == besides or latest_move(these, child, night) == latest_move(those, child, night)
-    }
-  }
-}
-
 pub fn Agreement.is_school_day(self, child: Child, day: days.Day) -> Bool {
   claim never panics
 
@@ -385,70 +241,4 @@ pub fn Agreement.is_school_day(self, child: Child, day: days.Day) -> Bool {
 pub fn Agreement.holiday_on(self, child: Int, night: Int) -> Holiday? {
   if @holidays.first_where(it => it.home(child, night) is not none) is some(found) { return found }
   @holidays.first_where(it => it.occurrence_on(child, night) is not none)
-}
-
-// Whether two parents' copies say the same, whenever and in whatever order each was written down.
-pub fn Agreement.has_terms_of(self, other: Agreement) -> Bool {
-  (ours, theirs) = ids.aligned(self, other)
-  ours.parents == theirs.parents
-    and ours.children.size == theirs.children.size
-    and ours.children.all(child => theirs.children.any(it => it.has_terms_of(child)))
-    and ours.holidays == theirs.holidays
-    and swapped_nights(ours.swaps) == swapped_nights(theirs.swaps)
-}
-
-fn Child.has_terms_of(self, other: Child) -> Bool {
-  @id == other.id and @goes_to_school == other.goes_to_school and @has_patterns_of(other)
-}
-
-pub fn Child.has_patterns_of(self, other: Child) -> Bool {
-  @pattern.is_same_as(other.pattern) and firsts_that_differ(@later, other.later).is_empty()
-}
-
-// The nights on which only one of the two begins a pattern, or they begin different ones, in order.
-pub fn firsts_that_differ(these: LaterPatterns, those: LaterPatterns) -> List<Night> {
-  claim every first: Night {
-    result.has(first)
-      == if these.get(first) is some(this) {
-        not (those.get(first) is some(that) and this.is_same_as(that))
-      } else {
-        those.has(first)
-      }
-  }
-
-  changed =
-    these.keys().filter(first => not those.has(first) or not these[first].is_same_as(those[first]))
-  (changed + those.keys().filter(first => not these.has(first))).sorted()
-}
-
-pub fn swapped_nights(swaps: [Swap]) -> Moves {
-  claim every child: Int {
-    every night: Night {
-      moved_to(result, child, night) == latest_move(swaps, child, night)
-    }
-  }
-
-  var nights = Moves()
-  for at, swap in swaps {
-    invariant every child: Int {
-      every night: Night {
-        moved_to(nights, child, night) == latest_move(swaps[..at], child, night)
-      }
-    }
-
-    nights = laid_over(nights, swap.moves)
-  }
-
-  nights
-}
-
-fn laid_over(take under: Moves, over: Moves) -> Moves {
-  claim every key: (Int, Night) {
-    result.get(key) == if over.has(key) { over.get(key) } else { under.get(key) }
-  }
-
-  var all = under
-  for key, home in over { all[key] = home }
-
-  all
 }

@@ -1,12 +1,11 @@
 // All that differs between my copy of the agreement and theirs.
 import unicode
-import ./agreement {
-  Agreement, Child, Moves, Parents, firsts_that_differ, moved_to, swapped_nights,
-}
+import ./agreement { Agreement, Child, Moves, Parents, moved_to }
 import ./days { Night, Span }
 import ./groups { gather }
 import ./holiday { Holiday }
 import ./ids
+import ./matching { firsts_that_differ, swapped_nights }
 import ./pattern { Home, Pattern, mirrored }
 import ./timeline { Overnights, Timeline }
 

@@ -1,6 +1,7 @@
 // A list is right if making its changes to my copy gives theirs, and none of them can be left out.
 import ./agreement
 import ./fixtures { family, march, march_holiday, moves_of, swap_of }
+import ./matching { have_same_terms }
 import ./samples { Offset, Sample, Who }
 import ./setup
 import ./timing
@@ -193,7 +194,7 @@ test "the list has every difference between two copies, and nothing else" (
     changed_copy(sample, other, their_changes.filter_map(it => it), samples.orders[2 * order - 1])
   compared = Comparison(mine, theirs)
   listed = compared.differences
-  expect listed.is_empty() == mine.has_terms_of(theirs)
+  expect listed.is_empty() == have_same_terms(mine, theirs)
 
   wanted = Terms { ..Terms(theirs), holidays: compared.theirs.holidays }
   expect terms_with(compared, listed) == wanted

@@ -3,6 +3,7 @@ import ./days
 import ./example
 import ./fixtures { march, moves_of, swap_of }
 import ./holiday { Holiday }
+import ./matching { have_same_terms }
 import ./review
 import ./samples { Sample, proposed_in }
 import ./setup
@@ -80,7 +81,7 @@ test "a proposal goes with the children's names, in whatever order they were add
 ) {
   var ours = sample.plan(), theirs = sample.plan(order: samples.orders[each(0..6)])
   theirs.agreement.children[0].name = theirs.agreement.children[0].name.upper_ascii()
-  expect theirs.agreement.has_terms_of(ours.agreement)
+  expect have_same_terms(theirs.agreement, ours.agreement)
   expect take_proposals(edit ours, theirs) == 0
   ours.proposals.clear()
   expect take_proposals(edit ours, theirs) == 1

@@ -1,8 +1,9 @@
 // A family's whole document: what's agreed, and beside it the proposals that aren't.
 import json { Json }
-import ./agreement { Agreement, Moves, Swap, takes_moves, undoes_swap }
+import ./agreement { Agreement, Moves, Swap, takes_moves }
 import ./days { Night }
-import ./pattern { Home }
+import ./pattern
+import ./reopening { undoes_swap }
 
 pub data Proposal { key id: Int, title: Text = "", moves: Moves = Map() }
 
@@ -162,7 +163,7 @@ pub fn Plan.reopen(edit self, id: Int) {
   }
 
   index = @agreement.swaps.find_where(it => it.id == id) else return
-  swap = @agreement.remove_swap(index)
+  swap = reopening.remove_swap(edit @agreement, index)
   @proposals.push(Proposal { id, title: swap.title, moves: swap.proposed() })
 }
 

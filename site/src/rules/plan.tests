@@ -1,4 +1,5 @@
 import ./fixtures { family, march, moves_of }
+import ./pattern { Home }
 
 fn new_plan() -> Plan { Plan { agreement: family(), next_id: 3 } }
 

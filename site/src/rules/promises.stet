@@ -4,6 +4,7 @@ import ./agreement { Agreement, Child, Moves }
 import ./days { Night, Span }
 import ./pattern { Home }
 import ./plan { Plan }
+import ./reopening
 import ./stepping { Direction, Steps }
 import ./stroke { Stroke }
 import ./suggestions
@@ -37,7 +38,7 @@ pub fn reopening_does_what_was_shown(family: Plan, id: Int) -> ProofOnly<Bool> {
 
   was = family.agreement
   at = was.swaps.find_where(it => it.id == id) else return proof_only(true)
-  back = was.moves_back(at)
+  back = reopening.moves_back(was, at)
   var changed = copy family
   changed.reopen(id)
   proof_only(

@@ -1,6 +1,7 @@
 // Changes to a plan's children and holidays.
 import unicode
 import ./agreement { Agreement, Child, LaterPatterns, Parents }
+import ./child_removal
 import ./choice { Choice }
 import ./days { Night }
 import ./holiday { Holiday, is_for }
@@ -58,7 +59,7 @@ pub fn remove_child(edit family: Plan, id: Int) {
   }
 
   if family.agreement.children.size <= 1 { return }
-  family.agreement.remove_child(id)
+  child_removal.remove_child(edit family.agreement, id)
   prove if was.has_sound_ids() { was.agreement.children.count(it => it.id == id) <= 1 }
   for edit proposal in family.proposals { proposal.moves.retain((key, _) => key.0 != id) }
 

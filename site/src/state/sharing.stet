@@ -4,6 +4,7 @@ import router
 import widgets/toasts
 import ../rules/exchange
 import ../rules/handover
+import ../rules/matching { have_same_terms }
 import ../rules/plan { Plan }
 import ../rules/setup
 import ../words/calendar_file
@@ -67,7 +68,7 @@ fn receive(found: Plan?, problem: Text) {
   }
 
   saved.catch_up()
-  if theirs.agreement.has_terms_of(saved.agreement) { return take_proposals(theirs) }
+  if have_same_terms(theirs.agreement, saved.agreement) { return take_proposals(theirs) }
   @offered = Offer { theirs, mine: saved.family }
   if saved.is_empty { accept_offer() }
 }

@@ -3,6 +3,7 @@ import icons { Icon }
 import ../rules/agreement { Child }
 import ../rules/days { Night }
 import ../rules/later_patterns { PatternDraft }
+import ../rules/matching { have_same_patterns }
 import ../state/arranging
 import ../state/saved
 import ../state/today
@@ -12,7 +13,7 @@ import ./pattern_editor { PatternEditor }
 
 pub view PatternList(child: Child, on.open: PatternDraft) {
   live firsts = child.later.keys().sorted()
-  live unlike = saved.agreement.children.filter(it => not it.has_patterns_of(child))
+  live unlike = saved.agreement.children.filter(it => not have_same_patterns(it, child))
 
   // The original is drawn on its last whole round, once this one would run into a later pattern.
   live day =

@@ -2,6 +2,7 @@
 import widgets/dialog
 import widgets/toasts
 import ../rules/agreement { Agreement }
+import ../rules/reopening
 import ../rules/review
 import ../state/proposing
 import ../state/saved
@@ -88,7 +89,7 @@ action ask_to_reopen(id: Int) {
 }
 
 fn what_reopening_moves(agreed: Agreement, at: Int) -> Text {
-  reviewed = review.of(agreed, agreed.moves_back(at)) else return "No nights would move."
+  reviewed = review.of(agreed, reopening.moves_back(agreed, at)) else return "No nights would move."
   lines = summary.lines(:nights, agreed.parents, reviewed).map(line => "\n• {line}")
   "These nights would move:{lines.join("")}"
 }
