@@ -1,74 +1,14 @@
 // Make-up nights. Any order of preference can be passed in, since the rules are all kept here.
-import ./agreement { Agreement, Moves, moved_to }
+import ./agreement { Agreement, Moves }
 import ./days { Night, Span }
+import ./make_up_spec { adds_within, makes_up }
 import ./pattern { Home }
 import ./tally { is_even }
-import ./timeline { Entry, Timeline, overnights_add_up }
-
-pub spec fn restores_count(timeline: Timeline, moves: Moves, period: Span) -> Bool {
-  timeline.overnights_after(moves, :a, period) == timeline.overnights(:a, period)
-    and timeline.overnights_after(moves, :b, period) == timeline.overnights(:b, period)
-}
-
-// Whether `moves` keeps all that's `proposed` for a child, and adds only changes of home, on nights
-// that are still to come and that no holiday or swap has decided or counts on.
-pub spec fn adds_ordinary_nights(
-  timeline: Timeline,
-  proposed: Moves,
-  moves: Moves,
-  today: Night,
-) -> Bool {
-  every night: Night {
-    moves.get((timeline.child, night)) == proposed.get((timeline.child, night))
-      or (not proposed.has((timeline.child, night))
-        and night > today
-        and timeline.entries.get(night - timeline.first)?.layer == :pattern
-        and timeline.entries.get(night - timeline.first)?.is_spoken_for == false
-        and timeline.entries.get(night - timeline.first)?.home.other()
-          == moves.get((timeline.child, night)))
-  }
-}
-
-// Whether `moves` keeps all that's `proposed`, and adds nothing outside the period.
-pub spec fn adds_within(period: Span, proposed: Moves, moves: Moves) -> Bool {
-  (every key, home in proposed { moves.get(key) == home })
-    and every key, _ in moves { proposed.has(key) or period.has(key.1) }
-}
-
-spec fn are_same_for(child: Int, these: Moves, those: Moves) -> Bool {
-  every night: Night { these.get((child, night)) == those.get((child, night)) }
-}
-
-proof fn other_children_do_not_count(timeline: Timeline, these: Moves, those: Moves, period: Span) {
-  require are_same_for(timeline.child, these, those)
-  claim restores_count(timeline, these, period) == restores_count(timeline, those, period)
-
-  prove every entry in timeline.entries {
-    timeline.home_after(these, entry) == timeline.home_after(those, entry)
-  }
-}
+import ./timeline { Timeline, overnights_add_up }
 
 // How many more nights the moves would give a child with parent A. It's negative for fewer.
 pub fn shift(timeline: Timeline, moves: Moves, period: Span) -> Int {
   timeline.overnights_after(moves, :a, period) - timeline.overnights(:a, period)
-}
-
-// Counts that are read from the timelines are the agreement's own.
-pub proof fn counts_are_the_agreements(
-  timelines: [Timeline],
-  agreement: Agreement,
-  moves: Moves,
-  period: Span,
-) {
-  require timeline.are_of(timelines, agreement, period)
-  claim every i, child in agreement.children {
-    restores_count(timelines[i], moves, period) == is_even(agreement, moves, child, period)
-      and (shift(timelines[i], moves, period) == 0) == is_even(agreement, moves, child, period)
-  } by {
-    tally.timelines_count_truly(timelines[i], agreement, child, moves, :a, period)
-    tally.timelines_count_truly(timelines[i], agreement, child, moves, :b, period)
-    overnights_add_up(timelines[i], moves, period)
-  }
 }
 
 // Whether a night with `giver` is free to be given back.
@@ -94,14 +34,7 @@ pub fn restore(
     every j in 0..i { timelines[i].child != timelines[j].child }
   }
 
-  claim if result is some(moves) {
-    every timeline in timelines {
-      restores_count(timeline, moves, period)
-        and adds_ordinary_nights(timeline, proposed, moves, today)
-    }
-  }
-
-  claim if result is some(moves) { adds_within(period, proposed, moves) }
+  claim if result is some(moves) { makes_up_in(timelines, proposed, moves, period, today) }
 
   var moves = proposed
   for at, timeline in timelines {
@@ -157,4 +90,89 @@ fn restore_child(
 
   proof overnights_add_up(timeline, moves, period)
   owed == 0
+}
+
+// The rest are steps in the proof. The search and stepping read timelines, so they claim
+// `makes_up_in`, and `timelines_judge_truly` turns that into the promise, `makes_up`.
+
+pub spec fn makes_up_in(
+  timelines: [Timeline],
+  proposed: Moves,
+  moves: Moves,
+  years: Span,
+  today: Night,
+) -> Bool {
+  adds_within(years, proposed, moves) and every child in timelines {
+    restores_count(child, moves, years) and adds_ordinary_nights(child, proposed, moves, today)
+  }
+}
+
+pub spec fn restores_count(timeline: Timeline, moves: Moves, period: Span) -> Bool {
+  timeline.overnights_after(moves, :a, period) == timeline.overnights(:a, period)
+    and timeline.overnights_after(moves, :b, period) == timeline.overnights(:b, period)
+}
+
+// Whether `moves` keeps all that's `proposed` for a child, and adds only changes of home, on nights
+// that are still to come and that no holiday or swap has decided or counts on.
+pub spec fn adds_ordinary_nights(
+  timeline: Timeline,
+  proposed: Moves,
+  moves: Moves,
+  today: Night,
+) -> Bool {
+  every night: Night {
+    moves.get((timeline.child, night)) == proposed.get((timeline.child, night))
+      or (not proposed.has((timeline.child, night))
+        and night > today
+        and timeline.entries.get(night - timeline.first)?.layer == :pattern
+        and timeline.entries.get(night - timeline.first)?.is_spoken_for == false
+        and timeline.entries.get(night - timeline.first)?.home.other()
+          == moves.get((timeline.child, night)))
+  }
+}
+
+pub proof fn timelines_judge_truly(
+  timelines: [Timeline],
+  agreement: Agreement,
+  proposed: Moves,
+  moves: Moves,
+  years: Span,
+  today: Night,
+) {
+  require timeline.are_of(timelines, agreement, years)
+  require makes_up_in(timelines, proposed, moves, years, today)
+  claim makes_up(agreement, proposed, moves, years, today)
+
+  counts_are_the_agreements(timelines, agreement, moves, years)
+}
+
+// Counts that are read from the timelines are the agreement's own.
+pub proof fn counts_are_the_agreements(
+  timelines: [Timeline],
+  agreement: Agreement,
+  moves: Moves,
+  period: Span,
+) {
+  require timeline.are_of(timelines, agreement, period)
+  claim every i, child in agreement.children {
+    restores_count(timelines[i], moves, period) == is_even(agreement, moves, child, period)
+      and (shift(timelines[i], moves, period) == 0) == is_even(agreement, moves, child, period)
+  } by {
+    tally.timelines_count_truly(timelines[i], agreement, child, moves, :a, period)
+    tally.timelines_count_truly(timelines[i], agreement, child, moves, :b, period)
+    overnights_add_up(timelines[i], moves, period)
+  }
+}
+
+spec fn are_same_for(child: Int, these: Moves, those: Moves) -> Bool {
+  every night: Night { these.get((child, night)) == those.get((child, night)) }
+}
+
+proof fn other_children_do_not_count(timeline: Timeline, these: Moves, those: Moves, period: Span) {
+  require are_same_for(timeline.child, these, those)
+  claim restores_count(timeline, these, period) == restores_count(timeline, those, period)
+
+  prove every entry in timeline.entries {
+    timeline.home_after(these, entry) == timeline.home_after(those, entry)
+  }
 }

@@ -1,4 +1,4 @@
-import ./agreement { Agreement }
+import ./agreement { Agreement, moved_to }
 import ./fixtures { family, march, march_holiday, moves_of, swap_of }
 
 const month = days.whole_month(2027, 3)

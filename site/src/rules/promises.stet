@@ -2,6 +2,8 @@
 // the page would, and claims how things then stand. Nothing calls them.
 import ./agreement { Agreement, Child, Moves }
 import ./days { Night, Span }
+import ./make_up
+import ./make_up_spec { are_years_of, makes_up }
 import ./pattern { Home }
 import ./plan { Plan }
 import ./reopening
@@ -61,8 +63,7 @@ fn offered(
   steps: Steps,
 ) -> (Span, Moves)? {
   claim if result is some((years, moves)) {
-    suggestions.are_years_of(proposed, years)
-      and suggestions.makes_up(agreed, proposed, moves, years, today)
+    are_years_of(proposed, years) and makes_up(agreed, proposed, moves, years, today)
   }
 
   claim if steps.is_empty()
@@ -73,7 +74,7 @@ fn offered(
   advice = suggestions.advise(agreed, proposed, today)
   :options(years, _, timelines) = advice else return none
   moves = try stepping.options(advice, proposed, today, steps).get(choice)?.shown.moves
-  proof suggestions.timelines_judge_truly(timelines, agreed, proposed, moves, years, today)
+  proof make_up.timelines_judge_truly(timelines, agreed, proposed, moves, years, today)
   (years, moves)
 }
 

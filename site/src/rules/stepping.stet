@@ -2,7 +2,7 @@
 import ./agreement { Moves }
 import ./days { Night, Span }
 import ./impact { Block }
-import ./make_up { adds_ordinary_nights, adds_within, is_spare, restores_count, shift }
+import ./make_up { is_spare, makes_up_in, restores_count, shift }
 import ./pattern { Home }
 import ./suggestions { Advice, Aim, Suggestion }
 import ./timeline { Entry, Timeline }
@@ -161,7 +161,7 @@ pub fn Stepped.step(self, direction: Direction, edit steps: Steps) {
 
 // Whether `moves` is the proposal with make-up nights that keep all their rules.
 spec fn Room.is_made_up_by(self, moves: Moves) -> Bool {
-  suggestions.makes_up_in(@timelines, @proposed, moves, @years, @today)
+  makes_up_in(@timelines, @proposed, moves, @years, @today)
 }
 
 // Whether a child's night could be given back to this home.

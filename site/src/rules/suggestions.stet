@@ -1,11 +1,12 @@
 // Tries many sets of make-up nights near a proposal, and picks a few that are good in different
 // ways.
-import ./agreement { Agreement, Child, Moves }
+import ./agreement { Agreement, Moves }
 import ./days { Night, Span }
 import ./impact { Block, Impact }
-import ./make_up { adds_ordinary_nights, adds_within, restores_count }
+import ./make_up { makes_up_in }
+import ./make_up_spec { are_years_of, makes_up }
 import ./pattern { Home }
-import ./tally { all_are_even, is_even, lie_within }
+import ./tally { all_are_even, is_even }
 import ./timeline { Timeline }
 
 // Make-up nights are tried from each day that's this close to the proposal.
@@ -69,95 +70,10 @@ pub type Advice =
   | none_found(searched: Span)
   | options(period: Span, suggestions: List<Suggestion>, timelines: List<Timeline>)
 
-// Whether a child's added nights are all still to come, and decided by the pattern. Whatever the
-// layers say, none is a night that a holiday gives to either parent.
-spec fn spares_holidays(
-  agreement: Agreement,
-  child: Child,
-  proposed: Moves,
-  moves: Moves,
-  today: Night,
-) -> Bool {
-  every night: Night {
-    if moves.has((child.id, night)) and not proposed.has((child.id, night)) {
-      night > today
-        and agreement.place(child, night).layer == :pattern
-        and not agreement.is_spoken_for(child.id, night)
-        and every holiday in agreement.holidays { holiday.home(child.id, night) is none }
-    }
-  }
-}
-
-// Whether these are whole years, which begin with the proposal's first and hold all its nights.
-pub spec fn are_years_of(proposed: Moves, years: Span) -> Bool {
-  years == days.whole_years(days.year_of(years.first), days.year_of(years.last))
-    and (any key, _ in proposed { days.year_of(key.1) == days.year_of(years.first) })
-    and lie_within(proposed, years)
-    and days.all_years.first <= years.first
-    and years.last <= days.all_years.last
-}
-
-// Whether `moves` is the proposal with make-up nights, all within `years`, that restore each
-// child's count there.
-pub spec fn makes_up(
-  agreement: Agreement,
-  proposed: Moves,
-  moves: Moves,
-  years: Span,
-  today: Night,
-) -> Bool {
-  adds_within(years, proposed, moves) and every child in agreement.children {
-    is_even(agreement, moves, child, years)
-      and spares_holidays(agreement, child, proposed, moves, today)
-  }
-}
-
-// The same, as the timelines have it.
-pub spec fn makes_up_in(
-  timelines: [Timeline],
-  proposed: Moves,
-  moves: Moves,
-  years: Span,
-  today: Night,
-) -> Bool {
-  adds_within(years, proposed, moves) and every child in timelines {
-    restores_count(child, moves, years) and adds_ordinary_nights(child, proposed, moves, today)
-  }
-}
-
-pub proof fn timelines_judge_truly(
-  timelines: [Timeline],
-  agreement: Agreement,
-  proposed: Moves,
-  moves: Moves,
-  years: Span,
-  today: Night,
-) {
-  require timeline.are_of(timelines, agreement, years)
-  require makes_up_in(timelines, proposed, moves, years, today)
-  claim makes_up(agreement, proposed, moves, years, today)
-
-  make_up.counts_are_the_agreements(timelines, agreement, moves, years)
-}
-
 // Looks in the proposal's own years first, and goes on to a later one only if they have no room.
 pub fn advise(agreement: Agreement, proposed: Moves, today: Night) -> Advice {
-  claim if result is :options(years, suggestions, _) {
-    every suggestion in suggestions {
-      every child in timeline.around(agreement, years) {
-        restores_count(child, suggestion.moves, years)
-          and adds_ordinary_nights(child, proposed, suggestion.moves, today)
-      }
-    }
-  }
-
-  claim if result is :options(years, suggestions, timelines) {
-    timeline.are_of(timelines, agreement, years) and every it in suggestions {
-      makes_up_in(timelines, proposed, it.moves, years, today)
-        and it.shows_its_nights(timelines, proposed)
-    }
-  }
-
+  // The promise: each suggestion restores the counts over the years that are named, and takes
+  // nobody's holiday.
   claim if result is :options(years, suggestions, _) {
     are_years_of(proposed, years)
       and not suggestions.is_empty()
@@ -166,6 +82,9 @@ pub fn advise(agreement: Agreement, proposed: Moves, today: Night) -> Advice {
 
   // None are needed just when no child's count would change, taking all the years together.
   claim (result is :none_needed) == all_are_even(agreement, proposed, days.all_years)
+
+  // This one is only for the proof that Earlier and Later keep the promise too.
+  claim result.holds_in_its_timelines(agreement, proposed, today)
 
   extent = impact.extent(proposed) else return :none_needed
   (first, last) = (days.year_of(extent.first), days.year_of(extent.last))
@@ -176,10 +95,39 @@ pub fn advise(agreement: Agreement, proposed: Moves, today: Night) -> Advice {
     period = days.whole_years(first, until)
     proof years_from_extent(agreement, proposed, extent, until)
     advice = advise_within(agreement, proposed, today, period, extent)
+    proof advice.keeps_the_promise(agreement, proposed, today)
     if advice is not :none_found(_) { return advice }
   }
 
   :none_found(days.whole_years(first, furthest))
+}
+
+// From here on, the claims are only steps in the proof of those on `advise`.
+
+spec fn Advice.holds_in_its_timelines(
+  self,
+  agreement: Agreement,
+  proposed: Moves,
+  today: Night,
+) -> Bool {
+  :options(years, suggestions, timelines) = self else return true
+  timeline.are_of(timelines, agreement, years) and every it in suggestions {
+    makes_up_in(timelines, proposed, it.moves, years, today)
+      and it.shows_its_nights(timelines, proposed)
+  }
+}
+
+proof fn Advice.keeps_the_promise(self, agreement: Agreement, proposed: Moves, today: Night) {
+  require @holds_in_its_timelines(agreement, proposed, today)
+  claim if self is :options(years, suggestions, _) {
+    every it in suggestions { makes_up(agreement, proposed, it.moves, years, today) }
+  }
+
+  if self is :options(years, suggestions, timelines) {
+    prove every it in suggestions { makes_up(agreement, proposed, it.moves, years, today) } by {
+      make_up.timelines_judge_truly(timelines, agreement, proposed, it.moves, years, today)
+    }
+  }
 }
 
 proof fn years_from_extent(agreement: Agreement, proposed: Moves, extent: Span, until: Int) {
@@ -210,31 +158,16 @@ fn advise_within(
 ) -> Advice {
   claim (result is :none_needed) == all_are_even(agreement, proposed, period)
   claim if result is :options(years, suggestions, _) {
-    years == period and not suggestions.is_empty() and every it in suggestions {
-      makes_up(agreement, proposed, it.moves, period, today)
-        and every child in timeline.around(agreement, period) {
-          restores_count(child, it.moves, period)
-            and adds_ordinary_nights(child, proposed, it.moves, today)
-        }
-    }
+    years == period and not suggestions.is_empty()
   }
 
-  claim if result is :options(_, suggestions, searched) {
-    timeline.are_of(searched, agreement, period) and every it in suggestions {
-      makes_up_in(searched, proposed, it.moves, period, today)
-        and it.shows_its_nights(searched, proposed)
-    }
-  }
+  claim result.holds_in_its_timelines(agreement, proposed, today)
 
   timelines = timeline.around(agreement, period)
   proof make_up.counts_are_the_agreements(timelines, agreement, proposed, period)
   if timelines.all(it => make_up.shift(it, proposed, period) == 0) { return :none_needed }
   found = candidates(timelines, proposed, period, today, extent)
   if found.is_empty() { return :none_found(period) }
-  prove every moves in found { makes_up(agreement, proposed, moves, period, today) } by {
-    make_up.counts_are_the_agreements(timelines, agreement, moves, period)
-  }
-
   :options(period, pick(timelines, proposed, found, extent), timelines)
 }
 
@@ -245,13 +178,7 @@ fn candidates(
   today: Night,
   extent: Span,
 ) -> List<Moves> {
-  claim every moves in result {
-    every child in timelines {
-      restores_count(child, moves, period) and adds_ordinary_nights(child, proposed, moves, today)
-    }
-  }
-
-  claim every moves in result { adds_within(period, proposed, moves) }
+  claim every moves in result { makes_up_in(timelines, proposed, moves, period, today) }
 
   nights = spare_nights(timelines, proposed, period, today)
   nearest = nights.map(it => gap(it.night, extent)).min() else return []

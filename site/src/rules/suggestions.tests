@@ -1,5 +1,5 @@
 import time
-import ./agreement { Placement, Swap }
+import ./agreement { Child, Placement, Swap }
 import ./fixtures { family, march, march_holiday, moves_of, swap_of }
 import ./holiday { Sharing }
 import ./pattern { Home, Preset, mirrored }
