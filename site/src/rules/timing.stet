@@ -72,6 +72,7 @@ proof fn stays_near_its_year(timing: Timing, year: days.Year, night: days.Day) {
     year - 1 <= days.year_of(night) <= year + 1
   }
 
+  // A night's year goes by which New Years it lies between, and those follow on.
   days.years_hold_their_days(night, year + 1)
   days.years_follow_on(year - 1)
   days.years_follow_on(year)
