@@ -1,6 +1,6 @@
 import test_tabs { css, open_blank_tab, open_tab, role, wait }
-import ./helpers { agree, day, open_family, ribbon, wedding }
-import ./rules/fixtures { family, march, march_holiday, moves_of, swap_of }
+import ./helpers { agree, day, day_of, open_family, overnights, ribbon, ribbon_of, wedding }
+import ./rules/fixtures { family, in_2027, march, march_holiday, moves_of, swap_of }
 
 with test_tabs
 
@@ -9,6 +9,53 @@ test "a first visit shows the example family's year, with today marked" {
   tab = open_tab("/")
   expect tab.count(css(".day")) == 365
   expect tab.name_of(css(".day[aria-current]")) == "Mon 1 Mar 2027, Mia with Alex, Leo with Alex"
+}
+
+test "the example in README.md runs as shown, in either week and up to 1 April" {
+  set_time_limit(2m)
+  days_later = each(0, 7, 31)
+  tab = open_blank_tab()
+  wait(days_later * 24h)
+  tab.visit("/")
+  expect tab.attribute(css(".day[aria-current]"), "id") == "night-{march(1) + days_later}"
+
+  tab.click("Set up your own")
+  tab.type("Your name", "Alex")
+  tab.type("The other parent's name", "Sam")
+  tab.type("Children, with commas between", "Mia, Leo")
+  tab.type("Regular pattern", "Alternate weekends")
+  tab.click("Create calendar")
+  if days_later == 7 {
+    for child in ["Mia", "Leo"] {
+      tab.click(css("article[aria-label={child}] button", text: "Start a week later"))
+    }
+  }
+
+  expect overnights(tab) == "313 52 313 52"
+
+  tab.click("Year")
+  tab.drag(day_of(in_2027(4, 9)), day_of(in_2027(4, 10)))
+  expect tab.count(css(".added_handovers li")) == 2
+  expect tab.is_visible("Mia and Leo in 2027: 311 with Alex (now 313), 54 with Sam (now 52)")
+
+  suggested = css(`.make-up li:has([aria-label$="Few handovers"]) .block`)
+  expect tab.texts(suggested) == ["Fri 2 – Sat 3 Apr with Alex"]
+  tab.click("Later make-up nights: Few handovers")
+  expect tab.texts(suggested) == ["Fri 16 – Sat 17 Apr with Alex"]
+  tab.click("Add make-up nights: Few handovers")
+
+  tab.click("Summary")
+  expect tab.texts(css(".summary li"))[..4] == [
+    "Fri 9 Apr to Sat 10 Apr 2027 (2 nights): Mia and Leo with Sam",
+    "Fri 16 Apr to Sat 17 Apr 2027 (2 nights): Mia and Leo with Alex",
+    "None",
+    "Mia and Leo in 2027: 313 with Alex (unchanged), 52 with Sam (unchanged)",
+  ]
+
+  tab.click("Close")
+  agree(tab)
+  expect ribbon_of(tab, in_2027(4, 9), in_2027(4, 17)) == "bbaaaaaaa"
+  expect overnights(tab) == "313 52 313 52" and tab.count(css(".agreed li")) == 1
 }
 
 test "a holiday is drawn over the pattern, and changes hands the next year" {
